@@ -1,0 +1,16 @@
+# Notes
+
+## Open questions about the spec
+SPEC.md is a brief, so these were decided here. The laundry should confirm them.
+- **What makes a measurement doubtful?** A square that shrank by over 15% or grew by over 2%, or that is over 3 points of shrinkage from the lot's median. Two readings agree if they're within 0.4% of the square's side, which is 2 mm in 500.
+- **How many groups are "a few"?** The technician gives each lot a limit, from 1 to 12. Keeping rolls off the exception list comes before saving a group, so a group may have just one roll.
+- **Which size do the tolerances apply to?** A lot has one finished length and one finished width. For a range of sizes with the same tolerances, enter the largest, which has the least room for error.
+- **Do the old tests count if a lot goes back to an earlier recipe?** No. A change of recipe discards them.
+
+## Rules that must always hold
+1. Every roll in a group is predicted to finish within the customer's tolerances, in both length and width.
+2. Each roll of a lot is in exactly one group or on the exception list.
+3. Changing the wash recipe withdraws the approval, and no test from the old recipe is used again.
+4. No roll is grouped on a measurement that's still in doubt.
+5. What gets approved is the plan that I was shown, and it doesn't change while it stays approved.
+6. Whatever the desk has confirmed is still there after a crash.
