@@ -1,0 +1,75 @@
+// Parses a line into a request. README.md lists the commands.
+import ./names { Name }
+import ./rejection { Rejection }
+import ./sizing { GroupLimit, Length, Millimeters, Target, Terms, Tolerance }
+
+pub type Request = new_lot(name: Name, recipe: Name, square: Length, terms: Terms)
+
+table Command | usage: Str {
+  new         | "NEW lot RECIPE recipe SQUARE mm LENGTH mm-under+over WIDTH mm-under+over GROUPS most"
+}
+
+pub fn parse(line: [u8]) -> Request {
+  text = line.utf8() else fail Rejection.unknown_command
+  words = text.words().list()
+  first = words.first() else fail Rejection.unknown_command
+  command = Command.from_name(first.lower_ascii()) else fail Rejection.unknown_command
+  arguments = words[1..]
+  match command {
+    :new => parse_new_lot(arguments)
+  }
+}
+
+fn parse_new_lot(words: [Str]) -> Request {
+  [name, _, _, _, _, ..] = words else fail Rejection.usage
+  :new_lot(
+    parse_name(name),
+    parse_name(labeled("RECIPE", words[1..3])),
+    parse_length(labeled("SQUARE", words[3..5])),
+    parse_terms(words[5..]),
+  )
+}
+
+fn parse_terms(words: [Str]) -> Terms {
+  if words.size != 6 { fail Rejection.usage }
+  Terms {
+    length: parse_target(labeled("LENGTH", words[0..2])) else fail Rejection.bad_target,
+    width: parse_target(labeled("WIDTH", words[2..4])) else fail Rejection.bad_target,
+    max_groups: parse_group_limit(labeled("GROUPS", words[4..6])) else fail Rejection.bad_groups,
+  }
+}
+
+// Returns the value in a pair of words such as "SQUARE 500".
+fn labeled(label: Str, words: [Str]) -> Text {
+  [given, value] = words else fail Rejection.usage
+  if not given.equals_no_case_ascii(label) { fail Rejection.usage }
+  value
+}
+
+fn parse_name(word: Str) -> Name { Name.of(word) else fail Rejection.bad_name }
+
+fn parse_group_limit(word: Str) -> GroupLimit? { GroupLimit.of(try word.parse_digits(10)) }
+
+// Accepts the decimal comma that Turkish uses. There's at most one digit after it, so that "1,040"
+// isn't taken for a length of about 1 mm.
+fn parse_millimeters(word: Str) -> Millimeters? {
+  number = word.replace(",", ".")
+  (whole, tenths) = number.cut('.')
+  if whole.parse_digits(10) is none or (tenths is some(digits) and digits.size != 1) { return none }
+  Millimeters.read(number)
+}
+
+fn parse_length(word: Str) -> Length {
+  millimeters = parse_millimeters(word) else fail Rejection.bad_length
+  Length.of(millimeters) else fail Rejection.bad_length
+}
+
+// Reads a word such as "1040-10+15".
+fn parse_target(word: Str) -> Target? {
+  (size_text, tolerances) = word.cut('-')
+  (under_text, over_text) = (try tolerances).cut('+')
+  size = try Length.of(try parse_millimeters(size_text))
+  under = try Tolerance.of(try parse_millimeters(under_text))
+  over = try Tolerance.of(try parse_millimeters(try over_text))
+  if under < size and over < size { Target { size, under, over } } else { none }
+}

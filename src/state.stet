@@ -1,0 +1,24 @@
+// The saved data.
+import server/saved_state
+import server/store
+import ./lots { Lot }
+import ./names { Name }
+import ./rejection { Rejection }
+
+const max_lots = 10_000
+
+pub type State { lots: store.Table<Name, Lot> = store.Table(max_rows: max_lots) }
+
+pub State is store.Tables
+
+pub const database = saved_state.Database<State>.new()
+
+pub State is saved_state.Stored {
+  fn rules(_before: State, _after: State, edit _tx: saved_state.Tx) {}
+}
+
+pub fn State.add_lot(edit self, name: Name, lot: Lot) {
+  if @lots.has(name) { fail Rejection.lot_exists }
+  if @lots.size() >= max_lots { fail Rejection.too_many_lots }
+  @lots.insert(name, lot)
+}
