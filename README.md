@@ -2,4 +2,4 @@
 A TCP server that turns test washes into a few groups of denim rolls, each with one enlarged cutting pattern.
 
     stet build
-    tmp/main --listen 127.0.0.1:7400 --data data
+    TOKENS=ayse:$(openssl rand -hex 16) tmp/main --listen 127.0.0.1:7400 --data data

@@ -1,12 +1,20 @@
 // These tests run the real main on a simulated network, disk and clock.
-import server/scenarios { power_loss, set_disk_fault, start, write_bytes }
+import server/scenarios { power_loss, set_disk_fault, start, wait, write_bytes }
 
 with scenarios
 
 const new_lot = "NEW PO-1 RECIPE stone SQUARE 500 LENGTH 1000-10+10 WIDTH 400-4+4 GROUPS 2"
 
 fn with_server(scenario: fn()) {
-  scenarios.run(main, settings: ["--listen", "127.0.0.1:8090"], scenario)
+  tokens = "TOKENS=ayse:{token_of("ayse")},emre:{token_of("emre")}"
+  scenarios.run(main, settings: ["--listen", "127.0.0.1:8090", tokens], scenario)
+}
+
+fn token_of(technician: Str) -> Text { "{technician}-0123456789abcdef" }
+
+fn sign_in(connection: Str, technician: Str = "ayse") {
+  expect send(connection, "LOGIN {token_of(technician)}")
+    == "OK denim desk, please LOGIN\nOK hello {technician}"
 }
 
 // Sends a request on the named connection, which stays open. Returns the reply without a refusal's
@@ -22,15 +30,18 @@ fn without_advice(line: Str) -> Text {
 
 test "a new lot survives a power failure, and its name can't be used again" {
   with_server(() => {
+    sign_in("before")
     expect send("before", new_lot) == "OK"
     power_loss()
     start([])
+    sign_in("after")
     expect send("after", new_lot) == "ERR lot_exists"
   })
 }
 
 test "a change that can't be saved is refused, and works once there's room" {
   with_server(() => {
+    sign_in("ayse")
     set_disk_fault(:full)
     expect send("ayse", new_lot) == "ERR not_saved"
     set_disk_fault(:ok)
@@ -40,7 +51,29 @@ test "a change that can't be saved is refused, and works once there's room" {
 
 test "a line that's too long closes the connection" {
   with_server(() => {
+    sign_in("ayse")
     reply = write_bytes("ayse", "x".repeat(5_000), 1s)
     expect reply.bytes().starts_with("ERR too_long") and reply.is_closed()
+  })
+}
+
+test "without a good token, the connection is closed and no command runs" {
+  with_server(() => {
+    (opening, answer) = each(("LOGIN guess", "ERR wrong_token"), (new_lot, "ERR login_first"))
+    reply = write_bytes("stranger", "{opening}\n{new_lot}\n", 1s)
+    expect reply.bytes().contains(answer) and reply.is_closed()
+
+    sign_in("ayse")
+    expect send("ayse", new_lot) == "OK"
+  })
+}
+
+test "a technician stays connected through a typo and a wash, until they quit" {
+  with_server(() => {
+    sign_in("emre", "emre")
+    expect send("emre", "NWE") == "ERR unknown_command"
+    wait(90m)
+    reply = write_bytes("emre", "quit\r\n", 1s)
+    expect reply.bytes() == "OK goodbye\n" and reply.is_closed()
   })
 }

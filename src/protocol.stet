@@ -9,6 +9,13 @@ table Command | usage: Str {
   new         | "NEW lot RECIPE recipe SQUARE mm LENGTH mm-under+over WIDTH mm-under+over GROUPS most"
 }
 
+// Returns the token from a line such as "LOGIN 9f2c…".
+pub fn parse_login(line: [u8]) -> Text? {
+  labeled("LOGIN", (try line.utf8()).words().list()) catch _ { return none }
+}
+
+pub fn is_quit(line: [u8]) -> Bool { line.trim().equals_no_case_ascii("QUIT") }
+
 pub fn parse(line: [u8]) -> Request {
   text = line.utf8() else fail Rejection.unknown_command
   words = text.words().list()

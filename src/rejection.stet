@@ -8,4 +8,10 @@ pub table Rejection | advice: Str {
   bad_groups        | "a lot may have 1 to 12 groups"
   lot_exists        | "a lot already has that name"
   too_many_lots     | "the desk is full"
+  login_first       | "begin with LOGIN and your token"
+  wrong_token       | "nobody has that token"
+  busy              | "try again later"
+  too_long          | "the line is too long"
+  not_saved         | "nothing was changed, so try again later"
+  maybe_saved       | "the change may have been saved, so check before you send it again"
 }
