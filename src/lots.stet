@@ -1,14 +1,48 @@
 // A lot is the rolls for one order, which all get the same wash.
 import server/store
 import ./names { Name }
+import ./rejection { Rejection }
 import ./sizing { Length, Terms }
+import ./washes { Test }
+
+const max_rolls = 1_000
 
 pub type Lot {
   pub readonly recipe: Name,
   pub readonly square: Length,  // The side of each marked square, before it's washed.
   pub readonly terms: Terms,
+  pub readonly rolls: Map<Name, Test> = Map(),
 }
 
 pub Lot is store.Row
 
 pub fn Lot.new(recipe: Name, square: Length, terms: Terms) -> Lot { Lot { recipe, square, terms } }
+
+// ## Rolls
+
+// If this fails, discard the lot, since some of the rolls may have been added.
+pub fn Lot.add_rolls(edit self, names: [Name]) {
+  if @rolls.size + names.size > max_rolls { fail Rejection.too_many_rolls }
+  for name in names {
+    if @rolls.has(name) { fail Rejection.roll_exists }
+    @rolls[name] = :untested
+  }
+}
+
+pub fn Lot.drop_roll(edit self, roll: Name) {
+  _ = @test_of(roll)
+  @rolls.retain((name, _) => name != roll)
+}
+
+pub fn Lot.set_aside(edit self, roll: Name) {
+  _ = @test_of(roll)
+  @rolls[roll] = :set_aside
+}
+
+// Starts a roll's test again.
+pub fn Lot.retest(edit self, roll: Name) {
+  _ = @test_of(roll)
+  @rolls[roll] = :untested
+}
+
+fn Lot.test_of(self, roll: Name) -> Test { @rolls.get(roll) else fail Rejection.no_such_roll }

@@ -4,6 +4,7 @@ import server/scenarios { power_loss, set_disk_fault, start, wait, write_bytes }
 with scenarios
 
 const new_lot = "NEW PO-1 RECIPE stone SQUARE 500 LENGTH 1000-10+10 WIDTH 400-4+4 GROUPS 2"
+const lot_line = "LOT PO-1 RECIPE stone SQUARE 500 LENGTH 1000-10+10 WIDTH 400-4+4 GROUPS 2"
 
 fn with_server(scenario: fn()) {
   tokens = "TOKENS=ayse:{token_of("ayse")},emre:{token_of("emre")}"
@@ -28,10 +29,17 @@ fn without_advice(line: Str) -> Text {
   if line.starts_with("ERR ") { line.words().list().first_items(2).join(" ") } else { line }
 }
 
+// Sends requests that all have to be accepted.
+fn send_all(connection: Str, requests: [Str]) {
+  for request in requests {
+    expect send(connection, request).lines().last() is some(last) and last.starts_with("OK")
+  }
+}
+
 test "a new lot survives a power failure, and its name can't be used again" {
   with_server(() => {
     sign_in("before")
-    expect send("before", new_lot) == "OK"
+    expect send("before", new_lot).starts_with("OK LOT PO-1")
     power_loss()
     start([])
     sign_in("after")
@@ -45,7 +53,7 @@ test "a change that can't be saved is refused, and works once there's room" {
     set_disk_fault(:full)
     expect send("ayse", new_lot) == "ERR not_saved"
     set_disk_fault(:ok)
-    expect send("ayse", new_lot) == "OK"
+    expect send("ayse", new_lot).starts_with("OK LOT PO-1")
   })
 }
 
@@ -64,7 +72,7 @@ test "without a good token, the connection is closed and no command runs" {
     expect reply.bytes().contains(answer) and reply.is_closed()
 
     sign_in("ayse")
-    expect send("ayse", new_lot) == "OK"
+    expect send("ayse", new_lot).starts_with("OK LOT PO-1")
   })
 }
 
@@ -75,5 +83,28 @@ test "a technician stays connected through a typo and a wash, until they quit" {
     wait(90m)
     reply = write_bytes("emre", "quit\r\n", 1s)
     expect reply.bytes() == "OK goodbye\n" and reply.is_closed()
+  })
+}
+
+test "another technician sees the rolls that were added, set aside and dropped" {
+  with_server(() => {
+    sign_in("ayse")
+    send_all("ayse", [new_lot, "ROLLS a b c ş", "ASIDE a", "ASIDE b", "RETEST b", "DROP c"])
+    expect send("ayse", "ROLLS d a") == "ERR roll_exists"
+
+    sign_in("emre", "emre")
+    expect send("emre", "STATUS") == "ERR no_lot_chosen"
+    expect send("emre", "USE PO-1") == "OK {lot_line} ROLLS 3"
+    expect send("emre", "STATUS")
+      == "ROLL a set_aside\nROLL b untested\nROLL ş untested\nOK {lot_line} ROLLS 3"
+  })
+}
+
+test "after a refused USE or NEW, commands don't go to the lot before it" {
+  with_server(() => {
+    sign_in("ayse")
+    send_all("ayse", [new_lot])
+    expect send("ayse", each("USE PO-2", "NEW PO-2 oops", new_lot)).starts_with("ERR")
+    expect send("ayse", "ROLLS a") == "ERR no_lot_chosen"
   })
 }

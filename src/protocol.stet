@@ -3,10 +3,23 @@ import ./names { Name }
 import ./rejection { Rejection }
 import ./sizing { GroupLimit, Length, Millimeters, Target, Terms, Tolerance }
 
-pub type Request = new_lot(name: Name, recipe: Name, square: Length, terms: Terms)
+pub type Request =
+  | new_lot(name: Name, recipe: Name, square: Length, terms: Terms)
+  | use_lot(Name)
+  | status
+  | add_rolls(List<Name>)
+  | drop_roll(Name)
+  | set_aside(Name)
+  | retest(Name)
 
 table Command | usage: Str {
   new         | "NEW lot RECIPE recipe SQUARE mm LENGTH mm-under+over WIDTH mm-under+over GROUPS most"
+  use         | "USE lot"
+  status      | "STATUS"
+  rolls       | "ROLLS roll..."
+  drop        | "DROP roll"
+  aside       | "ASIDE roll"
+  retest      | "RETEST roll"
 }
 
 // Returns the token from a line such as "LOGIN 9f2c…".
@@ -16,14 +29,26 @@ pub fn parse_login(line: [u8]) -> Text? {
 
 pub fn is_quit(line: [u8]) -> Bool { line.trim().equals_no_case_ascii("QUIT") }
 
+pub fn is_choice_of_lot(line: [u8]) -> Bool { command_of(line) is some(:new | :use) }
+
+fn command_of(line: [u8]) -> Command? {
+  Command.from_name((try line.words().first()).utf8_lossy().lower_ascii())
+}
+
 pub fn parse(line: [u8]) -> Request {
-  text = line.utf8() else fail Rejection.unknown_command
+  command = command_of(line) else fail Rejection.unknown_command
+  text = line.utf8() else fail Rejection.not_utf8
   words = text.words().list()
-  first = words.first() else fail Rejection.unknown_command
-  command = Command.from_name(first.lower_ascii()) else fail Rejection.unknown_command
   arguments = words[1..]
-  match command {
-    :new => parse_new_lot(arguments)
+  match (command, arguments) {
+    (:new, _) => parse_new_lot(arguments)
+    (:use, [lot]) => :use_lot(parse_name(lot))
+    (:status, []) => :status
+    (:rolls, [_, ..]) => :add_rolls(arguments.map(roll => parse_name(roll)))
+    (:drop, [roll]) => :drop_roll(parse_name(roll))
+    (:aside, [roll]) => :set_aside(parse_name(roll))
+    (:retest, [roll]) => :retest(parse_name(roll))
+    else => fail Rejection.usage
   }
 }
 

@@ -14,4 +14,10 @@ pub table Rejection | advice: Str {
   too_long          | "the line is too long"
   not_saved         | "nothing was changed, so try again later"
   maybe_saved       | "the change may have been saved, so check before you send it again"
+  no_such_lot       | "no lot has that name"
+  no_lot_chosen     | "send NEW or USE first"
+  roll_exists       | "a lot can have each roll only once"
+  no_such_roll      | "the lot has no such roll, and ROLLS adds one"
+  too_many_rolls    | "a lot may have 1000 rolls"
+  not_utf8          | "send text as UTF-8"
 }

@@ -1,20 +1,48 @@
 // One technician's dialogue with the desk, once they've signed in.
 import server/rules
 import ./lots { Lot }
-import ./protocol { Request }
+import ./names { Name }
+import ./protocol
+import ./rejection { Rejection }
+import ./replies
 import ./state { database }
 
-pub type Session { technician: Text }
+pub type Session { technician: Text, lot_name: Name? = none }
 
 pub fn Session.new(technician: Str) -> Session { Session { technician } }
 
 // Returns the reply, whose last line begins with "OK". A change is on disk by then.
-pub fn Session.respond(edit self, request: Request) -> Text {
-  match request {
+pub fn Session.respond(edit self, line: [u8]) -> Text {
+  // Even a refused NEW or USE leaves the old lot, since the next lines are meant for another.
+  if protocol.is_choice_of_lot(line) { self = Session(@technician) }
+
+  match protocol.parse(line) {
     :new_lot(name, recipe, square, terms) => {
       lot = Lot(recipe, square, terms)
       database.change(rules.no_caller(), (state, _) => state.add_lot(name, lot))
-      "OK"
+      @lot_name = name
+      replies.summary(name, lot)
     }
+    :use_lot(name) => {
+      lot = database.state().lot(name)
+      @lot_name = name
+      replies.summary(name, lot)
+    }
+    :status => replies.status(@chosen_name(), @chosen_lot())
+    :add_rolls(rolls) => @update(lot => lot.add_rolls(rolls))
+    :drop_roll(roll) => @update(lot => lot.drop_roll(roll))
+    :set_aside(roll) => @update(lot => lot.set_aside(roll))
+    :retest(roll) => @update(lot => lot.retest(roll))
   }
+}
+
+fn Session.chosen_name(self) -> Name { @lot_name else fail Rejection.no_lot_chosen }
+
+fn Session.chosen_lot(self) -> Lot { database.state().lot(@chosen_name()) }
+
+// Saves an edit to the chosen lot.
+fn Session.update(self, make_edit: pure fn(edit Lot) fails Rejection uses nothing) -> Text {
+  name = @chosen_name()
+  _ = database.change(rules.no_caller(), (state, _) => state.edit_lot(name, make_edit))
+  "OK"
 }

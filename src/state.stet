@@ -22,3 +22,13 @@ pub fn State.add_lot(edit self, name: Name, lot: Lot) {
   if @lots.size() >= max_lots { fail Rejection.too_many_lots }
   @lots.insert(name, lot)
 }
+
+pub fn State.lot(self, name: Name) -> Lot { @lots.get(name) else fail Rejection.no_such_lot }
+
+// Returns the lot as the edit left it. If the edit fails, the lot stays as it was.
+pub fn State.edit_lot(edit self, name: Name, make_edit: fn(edit Lot) fails Rejection) -> Lot {
+  var lot = @lot(name)
+  make_edit(edit lot)
+  @lots.put(name, lot)
+  lot
+}

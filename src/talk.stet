@@ -24,7 +24,7 @@ pub fn handle_connection(edit connection: listener.Connection, tokens: config.To
     connection.mark_idle()  // A shutdown doesn't wait for a connection that is between requests.
     line = connection.read_line(max_line_size)
     if protocol.is_quit(line) { return connection.send("OK goodbye\n") }
-    reply = dialogue.respond(protocol.parse(line)) catch e {
+    reply = dialogue.respond(line) catch e {
       match e {
         Rejection(reason) => refusal(reason)
         error.Error(failure) => report_failure(failure)

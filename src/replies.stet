@@ -1,0 +1,38 @@
+// Words the replies. Each is any number of detail lines, and then one line that begins with "OK".
+import ./lots { Lot }
+import ./names { Name }
+import ./sizing { Millimeters, Target }
+import ./washes { Test }
+
+pub fn summary(name: Name, lot: Lot) -> Text { "OK {describe_lot(name, lot)}" }
+
+pub fn status(name: Name, lot: Lot) -> Text {
+  reply(lot.rolls.map((roll, test) => "ROLL {roll} {describe_test(test)}"), describe_lot(name, lot))
+}
+
+fn reply(details: [Text], outcome: Str) -> Text {
+  var text = ""
+  for line in details { text.add("{line}\n") }
+
+  text + "OK {outcome}"
+}
+
+fn describe_lot(name: Name, lot: Lot) -> Text {
+  terms = lot.terms
+  "LOT {name} RECIPE {lot.recipe} SQUARE {millimeters(lot.square)}"
+    + " LENGTH {describe_target(terms.length)} WIDTH {describe_target(terms.width)}"
+    + " GROUPS {terms.max_groups} ROLLS {lot.rolls.size}"
+}
+
+fn describe_target(target: Target) -> Text {
+  "{millimeters(target.size)}-{millimeters(target.under)}+{millimeters(target.over)}"
+}
+
+fn describe_test(test: Test) -> Text {
+  match test {
+    :untested => "untested"
+    :set_aside => "set_aside"
+  }
+}
+
+fn millimeters(amount: Millimeters) -> Text { amount.text().without_trailing_zeros() }
