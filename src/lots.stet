@@ -3,7 +3,7 @@ import server/store
 import ./names { Name }
 import ./rejection { Rejection }
 import ./sizing { Length, Terms }
-import ./washes { Test }
+import ./washes { Reading, Test }
 
 const max_rolls = 1_000
 
@@ -46,3 +46,19 @@ pub fn Lot.retest(edit self, roll: Name) {
 }
 
 fn Lot.test_of(self, roll: Name) -> Test { @rolls.get(roll) else fail Rejection.no_such_roll }
+
+// ## Measurements
+
+pub fn Lot.check_recipe(self, recipe: Name) {
+  if recipe != @recipe { fail Rejection.wrong_recipe }
+}
+
+// Records a roll's first, second or third reading. `recipe` is the wash that the technician says
+// the square had.
+pub fn Lot.measure(edit self, recipe: Name, roll: Name, number: Int, reading: Reading) {
+  // A square from another wash is never recorded.
+  claim if recipe != old @recipe { fails and identical(self, old self) }
+
+  @check_recipe(recipe)
+  @rolls[roll] = @test_of(roll).with_reading(number, reading, @square)
+}

@@ -1,4 +1,5 @@
 // These tests run the real main on a simulated network, disk and clock.
+import tasks
 import server/scenarios { power_loss, set_disk_fault, start, wait, write_bytes }
 
 with scenarios
@@ -106,5 +107,40 @@ test "after a refused USE or NEW, commands don't go to the lot before it" {
     send_all("ayse", [new_lot])
     expect send("ayse", each("USE PO-2", "NEW PO-2 oops", new_lot)).starts_with("ERR")
     expect send("ayse", "ROLLS a") == "ERR no_lot_chosen"
+  })
+}
+
+test "a technician has to name the lot's recipe before measuring" {
+  with_server(() => {
+    for name in ["ayse", "emre"] { sign_in(name, name) }
+    send_all("ayse", [new_lot, "ROLLS a b", "MEASURE a 485 492,5"])
+
+    send_all("emre", ["USE PO-1"])
+    expect send("emre", "RECIPE enzyme") == "ERR wrong_recipe"
+    expect send("emre", "MEASURE b 480 490") == "ERR no_recipe_chosen"
+    expect send("emre", "RECIPE stone") == "OK"
+    expect send("emre", "MEASURE b 48 49") == "ERR impossible"
+    expect send("emre", "MEASURE c 480 490") == "ERR no_such_roll"
+    expect send("emre", "MEASURE b 480 490") == "OK"
+    expect send("emre", "STATUS")
+      == "ROLL a measured 485x492.5\nROLL b measured 480x490\nOK {lot_line} ROLLS 2"
+  })
+}
+
+// Signs both technicians in, each on a connection with their name, to work on PO-1.
+fn share_lot(rolls: Str) {
+  for name in ["ayse", "emre"] { sign_in(name, name) }
+  send_all("ayse", [new_lot, "ROLLS {rolls}"])
+  send_all("emre", ["USE PO-1", "RECIPE stone"])
+}
+
+test "when two technicians measure one roll at once, only one reading is taken" {
+  with_server(() => {
+    share_lot("a")
+    replies = simulate(only: [], () => {
+      tasks.map(["ayse", "emre"], name => send(name, "MEASURE a 485 490"))
+    })
+
+    expect replies.sorted() == ["ERR not_asked", "OK"]
   })
 }

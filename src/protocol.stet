@@ -2,6 +2,7 @@
 import ./names { Name }
 import ./rejection { Rejection }
 import ./sizing { GroupLimit, Length, Millimeters, Target, Terms, Tolerance }
+import ./washes { Reading }
 
 pub type Request =
   | new_lot(name: Name, recipe: Name, square: Length, terms: Terms)
@@ -11,6 +12,8 @@ pub type Request =
   | drop_roll(Name)
   | set_aside(Name)
   | retest(Name)
+  | choose_recipe(Name)
+  | measure(roll: Name, number: Int, reading: Reading)
 
 table Command | usage: Str {
   new         | "NEW lot RECIPE recipe SQUARE mm LENGTH mm-under+over WIDTH mm-under+over GROUPS most"
@@ -20,6 +23,8 @@ table Command | usage: Str {
   drop        | "DROP roll"
   aside       | "ASIDE roll"
   retest      | "RETEST roll"
+  recipe      | "RECIPE recipe"
+  measure     | "MEASURE roll length width"
 }
 
 // Returns the token from a line such as "LOGIN 9f2c…".
@@ -48,6 +53,8 @@ pub fn parse(line: [u8]) -> Request {
     (:drop, [roll]) => :drop_roll(parse_name(roll))
     (:aside, [roll]) => :set_aside(parse_name(roll))
     (:retest, [roll]) => :retest(parse_name(roll))
+    (:recipe, [recipe]) => :choose_recipe(parse_name(recipe))
+    (:measure, [roll, length, width]) => :measure(parse_name(roll), 1, parse_reading(length, width))
     else => fail Rejection.usage
   }
 }
@@ -94,6 +101,10 @@ fn parse_millimeters(word: Str) -> Millimeters? {
 fn parse_length(word: Str) -> Length {
   millimeters = parse_millimeters(word) else fail Rejection.bad_length
   Length.of(millimeters) else fail Rejection.bad_length
+}
+
+fn parse_reading(length: Str, width: Str) -> Reading {
+  Reading { length: parse_length(length), width: parse_length(width) }
 }
 
 // Reads a word such as "1040-10+15".

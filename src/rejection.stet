@@ -20,4 +20,8 @@ pub table Rejection | advice: Str {
   no_such_roll      | "the lot has no such roll, and ROLLS adds one"
   too_many_rolls    | "a lot may have 1000 rolls"
   not_utf8          | "send text as UTF-8"
+  no_recipe_chosen  | "send RECIPE and the name of the wash that your squares had"
+  wrong_recipe      | "the lot has another recipe, which STATUS shows"
+  not_asked         | "the desk isn't waiting for that reading, and STATUS shows what it has"
+  impossible        | "a washed side is half to one and a half times the square's, in mm"
 }

@@ -2,7 +2,7 @@
 import ./lots { Lot }
 import ./names { Name }
 import ./sizing { Millimeters, Target }
-import ./washes { Test }
+import ./washes { Reading, Test }
 
 pub fn summary(name: Name, lot: Lot) -> Text { "OK {describe_lot(name, lot)}" }
 
@@ -31,8 +31,13 @@ fn describe_target(target: Target) -> Text {
 fn describe_test(test: Test) -> Text {
   match test {
     :untested => "untested"
+    :single(reading) => "measured {describe_readings([reading])}"
     :set_aside => "set_aside"
   }
+}
+
+fn describe_readings(readings: [Reading]) -> Text {
+  readings.map(reading => "{millimeters(reading.length)}x{millimeters(reading.width)}").join(" ")
 }
 
 fn millimeters(amount: Millimeters) -> Text { amount.text().without_trailing_zeros() }

@@ -7,7 +7,11 @@ import ./rejection { Rejection }
 import ./replies
 import ./state { database }
 
-pub type Session { technician: Text, lot_name: Name? = none }
+pub type Session {
+  technician: Text,
+  lot_name: Name? = none,
+  recipe: Name? = none,  // The wash that this technician's squares had.
+}
 
 pub fn Session.new(technician: Str) -> Session { Session { technician } }
 
@@ -21,6 +25,7 @@ pub fn Session.respond(edit self, line: [u8]) -> Text {
       lot = Lot(recipe, square, terms)
       database.change(rules.no_caller(), (state, _) => state.add_lot(name, lot))
       @lot_name = name
+      @recipe = recipe
       replies.summary(name, lot)
     }
     :use_lot(name) => {
@@ -33,6 +38,16 @@ pub fn Session.respond(edit self, line: [u8]) -> Text {
     :drop_roll(roll) => @update(lot => lot.drop_roll(roll))
     :set_aside(roll) => @update(lot => lot.set_aside(roll))
     :retest(roll) => @update(lot => lot.retest(roll))
+    :choose_recipe(recipe) => {
+      @recipe = none
+      @chosen_lot().check_recipe(recipe)
+      @recipe = recipe
+      "OK"
+    }
+    :measure(roll, number, reading) => {
+      recipe = @recipe else fail Rejection.no_recipe_chosen
+      @update(lot => lot.measure(recipe, roll, number, reading))
+    }
   }
 }
 
