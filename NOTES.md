@@ -14,3 +14,6 @@ SPEC.md is a brief, so these were decided here. The laundry should confirm them.
 4. No roll is grouped on a measurement that's still in doubt.
 5. What gets approved is the plan that I was shown, and it doesn't change while it stays approved.
 6. Whatever the desk has confirmed is still there after a crash.
+
+## Other rules
+- A lot has a median once three of its squares have been read. Every reading is compared with it again after each new one, and a doubt is never taken back.

@@ -54,11 +54,35 @@ pub fn Lot.check_recipe(self, recipe: Name) {
 }
 
 // Records a roll's first, second or third reading. `recipe` is the wash that the technician says
-// the square had.
-pub fn Lot.measure(edit self, recipe: Name, roll: Name, number: Int, reading: Reading) {
+// the square had. Returns the rolls that have to be measured again because of it.
+pub fn Lot.measure(
+  edit self,
+  recipe: Name,
+  roll: Name,
+  number: Int,
+  reading: Reading,
+) -> List<Name> {
   // A square from another wash is never recorded.
   claim if recipe != old @recipe { fails and identical(self, old self) }
 
   @check_recipe(recipe)
-  @rolls[roll] = @test_of(roll).with_reading(number, reading, @square)
+  test = @test_of(roll).with_reading(number, reading, @square)
+  @rolls[roll] = test
+  outliers = doubt_outliers(edit @rolls, @square)
+  if test.next_number() is none { outliers } else { [roll] + outliers }
+}
+
+// This looks at every roll, since a slip in one of the first only shows once others are in. A doubt
+// stays even if the median moves back, so a technician who was asked for a reading can give it.
+fn doubt_outliers(edit rolls: Map<Name, Test>, square: Length) -> List<Name> {
+  median = washes.median_of(rolls.values()) else return []
+  var outliers = List<Name>()
+  for roll in rolls.keys() {
+    if rolls[roll] is :single(reading) and washes.is_outlier(reading, median, square) {
+      rolls[roll] = :doubted(reading, :outlier)
+      outliers.push(roll)
+    }
+  }
+
+  outliers
 }

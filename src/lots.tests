@@ -29,3 +29,22 @@ test "dropping a roll keeps the others in order" {
   expect lot.rolls.keys() == ["b", "c"]
   expect lot.drop_roll("a") fails :no_such_roll
 }
+
+fn Lot.measure_first(edit self, roll: Name, length: Length, width: Length) -> List<Name> {
+  @measure(@recipe, roll, 1, Reading { length, width })
+}
+
+test "a square over 3 points from the median is doubted, in either direction" {
+  var lot = lot_of(["a", "b", "c", "d", "e", "f"])
+  for roll in ["a", "b", "c"] { expect lot.measure_first(Name(roll), 480, 490) == [] }
+  expect lot.measure_first("d", 465, 505) == []
+  expect lot.measure_first("e", 495.1, 490) == ["e"]
+  expect lot.measure_first("f", 480, 474.9) == ["f"]
+}
+
+test "a slip in the first square is noticed once there are others to compare it with" {
+  var lot = lot_of(["a", "b", "c"])
+  expect lot.measure_first("a", 458, 490) == []
+  expect lot.measure_first("b", 485, 490) == []
+  expect lot.measure_first("c", 484, 490) == ["a"]
+}

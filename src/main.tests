@@ -121,7 +121,7 @@ test "a technician has to name the lot's recipe before measuring" {
     expect send("emre", "RECIPE stone") == "OK"
     expect send("emre", "MEASURE b 48 49") == "ERR impossible"
     expect send("emre", "MEASURE c 480 490") == "ERR no_such_roll"
-    expect send("emre", "MEASURE b 480 490") == "OK"
+    expect send("emre", "MEASURE b 480 490") == "OK b measured 480x490"
     expect send("emre", "STATUS")
       == "ROLL a measured 485x492.5\nROLL b measured 480x490\nOK {lot_line} ROLLS 2"
   })
@@ -141,6 +141,18 @@ test "when two technicians measure one roll at once, only one reading is taken" 
       tasks.map(["ayse", "emre"], name => send(name, "MEASURE a 485 490"))
     })
 
-    expect replies.sorted() == ["ERR not_asked", "OK"]
+    expect replies.sorted() == ["ERR not_asked", "OK a measured 485x490"]
+  })
+}
+
+test "a doubtful square is asked for again, and a line that's sent twice doesn't confirm it" {
+  with_server(() => {
+    share_lot("a")
+    expect send("ayse", "MEASURE a 384 490") == "REPEAT a 2 unusual\nOK a doubted 384x490"
+    expect send("ayse", "MEASURE a 384 490") == "ERR not_asked"
+    expect send("ayse", "REPEAT a 2 484 490")
+      == "REPEAT a 3 disagrees\nOK a disputed 384x490 484x490"
+    expect send("ayse", "REPEAT a 2 484 490") == "ERR not_asked"
+    expect send("emre", "REPEAT a 3 485 490") == "OK a confirmed 484x490 485x490"
   })
 }

@@ -25,6 +25,7 @@ table Command | usage: Str {
   retest      | "RETEST roll"
   recipe      | "RECIPE recipe"
   measure     | "MEASURE roll length width"
+  repeat      | "REPEAT roll number length width"
 }
 
 // Returns the token from a line such as "LOGIN 9f2c…".
@@ -55,6 +56,10 @@ pub fn parse(line: [u8]) -> Request {
     (:retest, [roll]) => :retest(parse_name(roll))
     (:recipe, [recipe]) => :choose_recipe(parse_name(recipe))
     (:measure, [roll, length, width]) => :measure(parse_name(roll), 1, parse_reading(length, width))
+    (:repeat, [roll, "2", length, width]) =>
+      :measure(parse_name(roll), 2, parse_reading(length, width))
+    (:repeat, [roll, "3", length, width]) =>
+      :measure(parse_name(roll), 3, parse_reading(length, width))
     else => fail Rejection.usage
   }
 }

@@ -10,6 +10,21 @@ pub fn status(name: Name, lot: Lot) -> Text {
   reply(lot.rolls.map((roll, test) => "ROLL {roll} {describe_test(test)}"), describe_lot(name, lot))
 }
 
+pub fn measured(lot: Lot, roll: Name, to_repeat: [Name]) -> Text {
+  requests = to_repeat.filter_map(name => request_for(name, lot.rolls[name]))
+  reply(requests, "{roll} {describe_test(lot.rolls[roll])}")
+}
+
+// Asks for a roll's next reading, with the words that the answer begins with.
+fn request_for(roll: Name, test: Test) -> Text? {
+  match test {
+    :untested => "MEASURE {roll}"
+    :doubted(_, doubt) => "REPEAT {roll} 2 {doubt.name}"
+    :disputed(_, _) => "REPEAT {roll} 3 disagrees"
+    :single(_) | :confirmed(_) | :erratic(_) | :set_aside => none
+  }
+}
+
 fn reply(details: [Text], outcome: Str) -> Text {
   var text = ""
   for line in details { text.add("{line}\n") }
@@ -32,6 +47,10 @@ fn describe_test(test: Test) -> Text {
   match test {
     :untested => "untested"
     :single(reading) => "measured {describe_readings([reading])}"
+    :doubted(reading, _) => "doubted {describe_readings([reading])}"
+    :disputed(first, second) => "disputed {describe_readings([first, second])}"
+    :confirmed(readings) => "confirmed {describe_readings(readings)}"
+    :erratic(readings) => "erratic {describe_readings(readings)}"
     :set_aside => "set_aside"
   }
 }

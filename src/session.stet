@@ -46,7 +46,10 @@ pub fn Session.respond(edit self, line: [u8]) -> Text {
     }
     :measure(roll, number, reading) => {
       recipe = @recipe else fail Rejection.no_recipe_chosen
-      @update(lot => lot.measure(recipe, roll, number, reading))
+      @change_lot(lot => {
+        to_repeat = lot.measure(recipe, roll, number, reading)
+        replies.measured(lot, roll, to_repeat)
+      })
     }
   }
 }
@@ -55,9 +58,19 @@ fn Session.chosen_name(self) -> Name { @lot_name else fail Rejection.no_lot_chos
 
 fn Session.chosen_lot(self) -> Lot { database.state().lot(@chosen_name()) }
 
-// Saves an edit to the chosen lot.
-fn Session.update(self, make_edit: pure fn(edit Lot) fails Rejection uses nothing) -> Text {
+// Saves an edit to the chosen lot, and returns the reply that the edit gives.
+fn Session.change_lot(
+  self,
+  make_edit: pure fn(edit Lot) -> Text fails Rejection uses nothing,
+) -> Text {
   name = @chosen_name()
-  _ = database.change(rules.no_caller(), (state, _) => state.edit_lot(name, make_edit))
-  "OK"
+  database.change(rules.no_caller(), (state, _) => state.edit_lot(name, make_edit))
+}
+
+// The same, for an edit whose reply is just "OK".
+fn Session.update(self, make_edit: pure fn(edit Lot) fails Rejection uses nothing) -> Text {
+  @change_lot(lot => {
+    make_edit(edit lot)
+    "OK"
+  })
 }

@@ -25,10 +25,14 @@ pub fn State.add_lot(edit self, name: Name, lot: Lot) {
 
 pub fn State.lot(self, name: Name) -> Lot { @lots.get(name) else fail Rejection.no_such_lot }
 
-// Returns the lot as the edit left it. If the edit fails, the lot stays as it was.
-pub fn State.edit_lot(edit self, name: Name, make_edit: fn(edit Lot) fails Rejection) -> Lot {
+// If the edit fails, the lot stays as it was.
+pub fn State.edit_lot<T: Owned>(
+  edit self,
+  name: Name,
+  make_edit: fn(edit Lot) -> T fails Rejection,
+) -> T {
   var lot = @lot(name)
-  make_edit(edit lot)
+  outcome = make_edit(edit lot)
   @lots.put(name, lot)
-  lot
+  outcome
 }

@@ -5,10 +5,28 @@ import ./sizing { Length }
 // A square's two sides after the wash.
 pub data Reading { length: Length, width: Length }
 
+pub type Doubt =
+  | unusual  // The square shrank or grew more than denim normally does.
+  | outlier  // It's far from the lot's other squares.
+
 pub type Test =
   | untested
-  | single(Reading)
-  | set_aside  // The technician took the roll out, as for a torn square.
+  | single(Reading)             // One reading, with no reason to doubt it.
+  | doubted(Reading, Doubt)     // It's waiting for a second reading.
+  | disputed(Reading, Reading)  // It's waiting for a third.
+  | confirmed(List<Reading>)    // The readings that agree with another.
+  | erratic(List<Reading>)      // No two of the three agree.
+  | set_aside                   // The technician took the roll out, as for a torn square.
+
+// These are in thousandths of the square's side.
+const max_usual_shrinkage = 150
+const max_usual_growth = 20
+const max_gap_from_median = 30
+const max_gap_between_readings = 4
+
+const min_readings_for_median = 3
+
+// ## Judging a reading
 
 // No wash halves a square or stretches it by half, so such a reading is a slip, as of the unit.
 // Repeating it mustn't get it accepted.
@@ -16,16 +34,84 @@ pub fn is_possible(reading: Reading, square: Length) -> Bool {
   [reading.length, reading.width].all(side => square <= side * 2 <= square * 3)
 }
 
-// Readings are numbered, so that one that's sent twice is never taken for a new one.
+fn is_usual(reading: Reading, square: Length) -> Bool {
+  [reading.length, reading.width].all(side => {
+    square * -max_usual_growth <= (square - side) * 1_000 <= square * max_usual_shrinkage
+  })
+}
+
+fn are_within(thousandths: u8, a: Reading, b: Reading, square: Length) -> Bool {
+  max((a.length - b.length).abs(), (a.width - b.width).abs()) * 1_000 <= square * Int(thousandths)
+}
+
+fn agree(a: Reading, b: Reading, square: Length) -> Bool {
+  are_within(max_gap_between_readings, a, b, square)
+}
+
+// Returns a lot's median length and median width, if it has enough readings to compare one with.
+pub fn median_of(tests: [Test]) -> Reading? {
+  readings = tests.filter_map(test => test.best_guess())
+  if readings.size < min_readings_for_median { return none }
+  Reading {
+    length: readings.map(reading => reading.length).sorted()[readings.size / 2],
+    width: readings.map(reading => reading.width).sorted()[readings.size / 2],
+  }
+}
+
+pub fn is_outlier(reading: Reading, median: Reading, square: Length) -> Bool {
+  not are_within(max_gap_from_median, reading, median, square)
+}
+
+// ## A test's steps
+
+// A doubted reading counts, or the first few squares would decide what's normal for a whole lot.
+fn Test.best_guess(self) -> Reading? {
+  match self {
+    :single(reading) | :doubted(reading, _) => reading
+    :confirmed(readings) => readings.first()
+    :untested | :disputed(_, _) | :erratic(_) | :set_aside => none
+  }
+}
+
+// The number of the reading that the desk is waiting for. Readings are numbered, so that one that's
+// sent twice can't confirm itself.
 pub fn Test.next_number(self) -> Int? {
   match self {
     :untested => 1
-    :single(_) | :set_aside => none
+    :doubted(_, _) => 2
+    :disputed(_, _) => 3
+    :single(_) | :confirmed(_) | :erratic(_) | :set_aside => none
   }
 }
 
 pub fn Test.with_reading(self, number: Int, reading: Reading, square: Length) -> Test {
-  if @next_number() != number { fail Rejection.not_asked }
+  // **Doubt.** A reading that was doubted counts only if another one agrees with it.
+  claim if succeeds and result is :single(only) { self is :untested and only == reading }
+  claim if succeeds and result is :confirmed(readings) {
+    readings.size >= 2 and every a in readings { readings.count(b => agree(a, b, square)) >= 2 }
+  }
+
   if not is_possible(reading, square) { fail Rejection.impossible }
-  :single(reading)
+  match (self, number) {
+    (:untested, 1) => if is_usual(reading, square) {
+      :single(reading)
+    } else {
+      :doubted(reading, :unusual)
+    }
+    (:doubted(first, _), 2) => if agree(first, reading, square) {
+      :confirmed([first, reading])
+    } else {
+      :disputed(first, reading)
+    }
+    (:disputed(first, second), 3) => match (
+      agree(first, reading, square),
+      agree(second, reading, square),
+    ) {
+      (true, true) => :confirmed([first, second, reading])
+      (true, false) => :confirmed([first, reading])
+      (false, true) => :confirmed([second, reading])
+      (false, false) => :erratic([first, second, reading])
+    }
+    else => fail Rejection.not_asked
+  }
 }
