@@ -1,5 +1,6 @@
 // A lot is the rolls for one order, which all get the same wash.
 import server/store
+import ./fit { Window }
 import ./names { Name }
 import ./rejection { Rejection }
 import ./sizing { Length, Terms }
@@ -48,6 +49,11 @@ pub fn Lot.retest(edit self, roll: Name) {
 fn Lot.test_of(self, roll: Name) -> Test { @rolls.get(roll) else fail Rejection.no_such_roll }
 
 // ## Measurements
+
+// The patterns that suit a roll with this test, or none if it has no readings to trust.
+pub fn Lot.window_of(self, test: Test) -> Window? {
+  fit.window_for(test.trusted(), @square, @terms)
+}
 
 pub fn Lot.check_recipe(self, recipe: Name) {
   if recipe != @recipe { fail Rejection.wrong_recipe }

@@ -73,6 +73,15 @@ fn Test.best_guess(self) -> Reading? {
   }
 }
 
+// The readings that a plan may rely on, of which there are none while the test is in doubt.
+pub fn Test.trusted(self) -> List<Reading> {
+  match self {
+    :single(reading) => [reading]
+    :confirmed(readings) => readings
+    :untested | :doubted(_, _) | :disputed(_, _) | :erratic(_) | :set_aside => []
+  }
+}
+
 // The number of the reading that the desk is waiting for. Readings are numbered, so that one that's
 // sent twice can't confirm itself.
 pub fn Test.next_number(self) -> Int? {

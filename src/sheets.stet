@@ -1,0 +1,100 @@
+// Sorts a lot's rolls into groups and exceptions. Every plan that's shown or approved is made here,
+// so the rules hold whatever patterns the search proposes.
+import ./fit { Pattern, suits, Window }
+import ./lots { Lot }
+import ./names { Name }
+import ./washes { Test }
+
+pub type Reason =
+  | no_group(own: Pattern)  // No group's pattern suits it, but this one would.
+  | no_pattern              // The tolerances are too tight for any pattern to suit it.
+  | erratic
+  | set_aside
+  | unmeasured
+
+pub data Group { pattern: Pattern, rolls: List<Name> }
+pub data Exception { roll: Name, reason: Reason }
+pub data Sheet { groups: List<Group>, exceptions: List<Exception> }
+
+spec fn times_listed(sheet: Sheet, roll: Name) -> Int {
+  sheet.groups.sum(group => group.rolls.count(name => name == roll))
+    + sheet.exceptions.count(exception => exception.roll == roll)
+}
+
+// The roll's test is beyond doubt, and by that test the pattern gives jeans of the right size.
+spec fn may_cut(lot: Lot, roll: Name, pattern: Pattern) -> Bool {
+  match lot.rolls.get(roll) {
+    some(:single(reading)) => suits(pattern, [reading], lot.square, lot.terms)
+    some(:confirmed(readings)) => suits(pattern, readings, lot.square, lot.terms)
+    else => false
+  }
+}
+
+// A pattern that no roll uses gets no group. An approval saves only its patterns, so a change to
+// how rolls are placed here would also change the sheets that are already approved.
+pub fn make(lot: Lot, patterns: [Pattern]) -> Sheet {
+  // **Tolerance.** Every grouped roll is predicted to finish within tolerance.
+  claim every group in result.groups {
+    every roll in group.rolls { may_cut(lot, roll, group.pattern) }
+  }
+
+  // **Exactly once.** Each of the lot's rolls is listed once, and nothing else is listed.
+  claim every roll: Name {
+    times_listed(result, roll) == if lot.rolls.has(roll) { 1 } else { 0 }
+  }
+
+  // No roll is given separate treatment if it could have joined a group.
+  claim every exception in result.exceptions {
+    every pattern in patterns { not may_cut(lot, exception.roll, pattern) }
+  }
+
+  var sheet = Sheet {
+    groups: patterns.map(pattern => Group { pattern, rolls: [] }),
+    exceptions: [],
+  }
+
+  for roll, test in lot.rolls {
+    invariant every name: Name {
+      times_listed(sheet, name) == if lot.rolls.has(name) and not _rest.has(name) { 1 } else { 0 }
+    }
+
+    window = lot.window_of(test)
+    if window is some(found) and closest_pattern(patterns, found) is some(index) {
+      sheet.groups[index].rolls.push(roll)
+    } else {
+      sheet.exceptions.push(Exception { roll, reason: reason_for(test, window) })
+    }
+  }
+
+  sheet.groups.retain(group => not group.rolls.is_empty())
+  sheet
+}
+
+// Of the patterns that are in a window, finds the one that's nearest to its middle.
+fn closest_pattern(patterns: [Pattern], window: Window) -> Size? {
+  claim if result is some(index) { index < patterns.size and window.has(patterns[index]) }
+  claim if result is none {
+    every pattern in patterns { not window.has(pattern) }
+  }
+
+  middle = window.middle()
+  index = try patterns.find_min_by(pattern => (not window.has(pattern), distance(pattern, middle)))
+  if window.has(patterns[index]) { index } else { none }
+}
+
+fn distance(a: Pattern, b: Pattern) -> Int {
+  (a.length - b.length).abs() + (a.width - b.width).abs()
+}
+
+fn reason_for(test: Test, window: Window?) -> Reason {
+  match test {
+    :single(_) | :confirmed(_) => if window is some(own) and not own.is_empty() {
+      :no_group(own.middle())
+    } else {
+      :no_pattern
+    }
+    :erratic(_) => :erratic
+    :set_aside => :set_aside
+    :untested | :doubted(_, _) | :disputed(_, _) => :unmeasured
+  }
+}

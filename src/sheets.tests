@@ -1,0 +1,41 @@
+import ./sizing { Length, Target, Terms }
+import ./washes { Reading }
+
+const terms = Terms {
+  length: Target { size: 1000, under: 10, over: 10 },
+  width: Target { size: 400, under: 4, over: 4 },
+  max_groups: 2,
+}
+
+// Each roll has these lengths for its readings, and keeps its width.
+fn lot_of(rolls: [(Name, List<Length>)], lot_terms: Terms = terms) -> Lot {
+  var lot = Lot("stone", 500, lot_terms)
+  for (roll, lengths) in rolls {
+    lot.add_rolls([roll])
+    for index, length in lengths {
+      _ = lot.measure("stone", roll, index + 1, Reading { length, width: 500 })
+    }
+  }
+
+  lot
+}
+
+fn longer_by(length: Int) -> Pattern { Pattern { length, width: 0 } }
+
+test "a roll that two patterns suit joins the closer one, and an unused pattern has no group" {
+  sheet = make(lot_of([("a", [500])]), [longer_by(9), longer_by(-2), longer_by(50)])
+  expect sheet == Sheet { groups: [Group { pattern: longer_by(-2), rolls: ["a"] }], exceptions: [] }
+}
+
+test "each exception has its reason" {
+  var lot = lot_of([("far", [400, 400]), ("wild", [400, 410, 420]), ("torn", []), ("open", [400])])
+  lot.set_aside("torn")
+  expect make(lot, [longer_by(0)]).exceptions.map(exception => exception.reason)
+    == [:no_group(longer_by(250)), :erratic, :set_aside, :unmeasured]
+}
+
+test "a roll whose two readings span more than the tolerance has no pattern" {
+  tight = Terms { ..terms, length: Target { size: 1000, under: 2, over: 2 } }
+  sheet = make(lot_of([("a", [400, 402])], tight), [longer_by(247)])
+  expect sheet.exceptions == [Exception { roll: "a", reason: :no_pattern }]
+}
