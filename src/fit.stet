@@ -62,6 +62,22 @@ pub fn Window.middle(self) -> Pattern {
   Pattern { length: @length.middle(), width: @width.middle() }
 }
 
+// Of the patterns that are in this window, finds the one that's nearest to its middle.
+pub fn Window.find_closest(self, patterns: [Pattern]) -> Size? {
+  claim if result is some(index) { index < patterns.size and @has(patterns[index]) }
+  claim if result is none {
+    every pattern in patterns { not @has(pattern) }
+  }
+
+  middle = @middle()
+  index = try patterns.find_min_by(pattern => (not @has(pattern), distance(pattern, middle)))
+  if @has(patterns[index]) { index } else { none }
+}
+
+fn distance(a: Pattern, b: Pattern) -> Int {
+  (a.length - b.length).abs() + (a.width - b.width).abs()
+}
+
 fn span_for(target: Target, square: Length, washed: Length) -> Span {
   claim every enlargement: Int {
     (result.low <= enlargement <= result.high)

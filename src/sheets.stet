@@ -59,7 +59,7 @@ pub fn make(lot: Lot, patterns: [Pattern]) -> Sheet {
     }
 
     window = lot.window_of(test)
-    if window is some(found) and closest_pattern(patterns, found) is some(index) {
+    if window is some(found) and found.find_closest(patterns) is some(index) {
       sheet.groups[index].rolls.push(roll)
     } else {
       sheet.exceptions.push(Exception { roll, reason: reason_for(test, window) })
@@ -68,22 +68,6 @@ pub fn make(lot: Lot, patterns: [Pattern]) -> Sheet {
 
   sheet.groups.retain(group => not group.rolls.is_empty())
   sheet
-}
-
-// Of the patterns that are in a window, finds the one that's nearest to its middle.
-fn closest_pattern(patterns: [Pattern], window: Window) -> Size? {
-  claim if result is some(index) { index < patterns.size and window.has(patterns[index]) }
-  claim if result is none {
-    every pattern in patterns { not window.has(pattern) }
-  }
-
-  middle = window.middle()
-  index = try patterns.find_min_by(pattern => (not window.has(pattern), distance(pattern, middle)))
-  if window.has(patterns[index]) { index } else { none }
-}
-
-fn distance(a: Pattern, b: Pattern) -> Int {
-  (a.length - b.length).abs() + (a.width - b.width).abs()
 }
 
 fn reason_for(test: Test, window: Window?) -> Reason {
