@@ -55,6 +55,8 @@ pub fn Lot.window_of(self, test: Test) -> Window? {
   fit.window_for(test.trusted(), @square, @terms)
 }
 
+pub fn Lot.awaits_readings(self) -> Bool { @rolls.any((_, test) => test.next_number() is not none) }
+
 pub fn Lot.check_recipe(self, recipe: Name) {
   if recipe != @recipe { fail Rejection.wrong_recipe }
 }

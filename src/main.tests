@@ -156,3 +156,40 @@ test "a doubtful square is asked for again, and a line that's sent twice doesn't
     expect send("emre", "REPEAT a 3 485 490") == "OK a confirmed 484x490 485x490"
   })
 }
+
+test "there's no plan until every roll is measured or set aside" {
+  with_server(() => {
+    share_lot("a b c")
+    send_all("ayse", ["MEASURE a 400 490", "ASIDE c"])
+    expect send("ayse", "PLAN") == "REPEAT a 2 unusual\nMEASURE b\nERR unmeasured"
+    send_all("ayse", ["DROP a", "DROP b", "DROP c"])
+    expect send("ayse", "PLAN") == "ERR no_rolls"
+  })
+}
+
+test "a plan gives each group's enlargement and each exception's reason" {
+  with_server(() => {
+    share_lot("a b c d e f")
+    send_all("ayse", ["MEASURE a 485 495", "MEASURE b 483 494", "MEASURE c 470 490"])
+    send_all("ayse", ["MEASURE d 400 490", "REPEAT d 2 401 490", "MEASURE e 471 490", "ASIDE f"])
+    expect send("emre", "PLAN") == """
+      GROUP 1 LENGTH +3.3% WIDTH +1.1% ROLLS 2
+      ROLL a FINISHES 1002 BY 400.4
+      ROLL b FINISHES 997.9 BY 399.5
+      GROUP 2 LENGTH +6.3% WIDTH +2.0% ROLLS 2
+      ROLL c FINISHES 999.2 BY 399.8
+      ROLL e FINISHES 1001.3 BY 399.8
+      EXCEPTION d no_group LENGTH +24.8% WIDTH +2.0%
+      EXCEPTION f set_aside
+      OK PROPOSED LOT PO-1 RECIPE stone GROUPS 2 EXCEPTIONS 2
+      """
+  })
+}
+
+test "a roll with two readings is predicted as a range" {
+  with_server(() => {
+    share_lot("a")
+    send_all("ayse", ["MEASURE a 401 500", "REPEAT a 2 400 500"])
+    expect send("ayse", "PLAN").contains("ROLL a FINISHES 998.4..1000.9 BY 400\n")
+  })
+}

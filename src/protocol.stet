@@ -14,6 +14,7 @@ pub type Request =
   | retest(Name)
   | choose_recipe(Name)
   | measure(roll: Name, number: Int, reading: Reading)
+  | plan
 
 table Command | usage: Str {
   new         | "NEW lot RECIPE recipe SQUARE mm LENGTH mm-under+over WIDTH mm-under+over GROUPS most"
@@ -26,6 +27,7 @@ table Command | usage: Str {
   recipe      | "RECIPE recipe"
   measure     | "MEASURE roll length width"
   repeat      | "REPEAT roll number length width"
+  plan        | "PLAN"
 }
 
 // Returns the token from a line such as "LOGIN 9f2c…".
@@ -60,6 +62,7 @@ pub fn parse(line: [u8]) -> Request {
       :measure(parse_name(roll), 2, parse_reading(length, width))
     (:repeat, [roll, "3", length, width]) =>
       :measure(parse_name(roll), 3, parse_reading(length, width))
+    (:plan, []) => :plan
     else => fail Rejection.usage
   }
 }

@@ -24,4 +24,8 @@ pub table Rejection | advice: Str {
   wrong_recipe      | "the lot has another recipe, which STATUS shows"
   not_asked         | "the desk isn't waiting for that reading, and STATUS shows what it has"
   impossible        | "a washed side is half to one and a half times the square's, in mm"
+  no_rolls          | "the lot has no rolls to plan for"
+  unmeasured        | "measure the rolls that are listed, or set them ASIDE"
 }
+
+pub fn Rejection.line(self) -> Text { "ERR {@name} {@advice}" }

@@ -1,8 +1,16 @@
-// Words the replies. Each is any number of detail lines, and then one line that begins with "OK".
+// Words the replies. Each is any number of detail lines, and then one that begins with OK or ERR.
+import ./fit { Pattern }
 import ./lots { Lot }
 import ./names { Name }
-import ./sizing { Millimeters, Target }
+import ./plans { Plan }
+import ./rejection { Rejection }
+import ./sheets { Reason }
+import ./sizing { Length, Millimeters, Target }
 import ./washes { Reading, Test }
+
+type Percent = Decimal(1)
+
+// ## Lots and measurements
 
 pub fn summary(name: Name, lot: Lot) -> Text { "OK {describe_lot(name, lot)}" }
 
@@ -15,6 +23,11 @@ pub fn measured(lot: Lot, roll: Name, to_repeat: [Name]) -> Text {
   reply(requests, "{roll} {describe_test(lot.rolls[roll])}")
 }
 
+pub fn unmeasured(lot: Lot) -> Text {
+  requests = lot.rolls.filter_map((roll, test) => request_for(roll, test))
+  (requests + [Rejection.unmeasured.line()]).join("\n")
+}
+
 // Asks for a roll's next reading, with the words that the answer begins with.
 fn request_for(roll: Name, test: Test) -> Text? {
   match test {
@@ -23,13 +36,6 @@ fn request_for(roll: Name, test: Test) -> Text? {
     :disputed(_, _) => "REPEAT {roll} 3 disagrees"
     :single(_) | :confirmed(_) | :erratic(_) | :set_aside => none
   }
-}
-
-fn reply(details: [Text], outcome: Str) -> Text {
-  var text = ""
-  for line in details { text.add("{line}\n") }
-
-  text + "OK {outcome}"
 }
 
 fn describe_lot(name: Name, lot: Lot) -> Text {
@@ -58,5 +64,66 @@ fn describe_test(test: Test) -> Text {
 fn describe_readings(readings: [Reading]) -> Text {
   readings.map(reading => "{millimeters(reading.length)}x{millimeters(reading.width)}").join(" ")
 }
+
+// ## Plans
+
+pub fn proposed(name: Name, plan: Plan) -> Text {
+  describe_sheet(name, plan.lot, plan.patterns, "PROPOSED")
+}
+
+fn describe_sheet(name: Name, lot: Lot, patterns: [Pattern], standing: Str) -> Text {
+  sheet = sheets.make(lot, patterns)
+  var lines = List<Text>()
+  for index, group in sheet.groups {
+    lines.push("GROUP {index + 1} {describe_pattern(group.pattern)} ROLLS {group.rolls.size}")
+    for roll in group.rolls { lines.push(describe_prediction(lot, roll, group.pattern)) }
+  }
+
+  for exception in sheet.exceptions {
+    lines.push("EXCEPTION {exception.roll} {describe_reason(exception.reason)}")
+  }
+
+  counts = "GROUPS {sheet.groups.size} EXCEPTIONS {sheet.exceptions.size}"
+  reply(lines, "{standing} LOT {name} RECIPE {lot.recipe} {counts}")
+}
+
+fn describe_pattern(pattern: Pattern) -> Text {
+  "LENGTH {percent(pattern.length)} WIDTH {percent(pattern.width)}"
+}
+
+fn describe_prediction(lot: Lot, roll: Name, pattern: Pattern) -> Text {
+  readings = lot.rolls[roll].trusted()
+  length =
+    describe_sizes(lot.terms.length, lot.square, readings.map(it => it.length), pattern.length)
+  width = describe_sizes(lot.terms.width, lot.square, readings.map(it => it.width), pattern.width)
+  "ROLL {roll} FINISHES {length} BY {width}"
+}
+
+// Gives a range if a roll's readings predict different sizes.
+fn describe_sizes(target: Target, square: Length, washed: [Length], enlargement: Int) -> Text {
+  sizes = washed.map(side => fit.finished_size(target, square, side, enlargement)).sorted()
+  (least, most) = (sizes[0], sizes[sizes.size - 1])
+  if least == most { millimeters(least) } else { "{millimeters(least)}..{millimeters(most)}" }
+}
+
+fn describe_reason(reason: Reason) -> Text {
+  match reason {
+    :no_group(own) => "no_group {describe_pattern(own)}"
+    :no_pattern => "no_pattern"
+    :erratic => "erratic"
+    :set_aside => "set_aside"
+    :unmeasured => "unmeasured"
+  }
+}
+
+// ## Pieces
+
+fn reply(details: [Text], outcome: Str) -> Text { (details + ["OK {outcome}"]).join("\n") }
+
+fn percent(tenths: Int) -> Text {
+  "{if tenths >= 0 { "+" } else { "" }}{Percent.units(tenths)}%"
+}
+
+expect [35, 0, -5].map(tenths => percent(tenths)) == ["+3.5%", "+0.0%", "-0.5%"]
 
 fn millimeters(amount: Millimeters) -> Text { amount.text().without_trailing_zeros() }

@@ -1,7 +1,9 @@
 // One technician's dialogue with the desk, once they've signed in.
+import cores
 import server/rules
 import ./lots { Lot }
 import ./names { Name }
+import ./plans
 import ./protocol
 import ./rejection { Rejection }
 import ./replies
@@ -15,7 +17,7 @@ pub type Session {
 
 pub fn Session.new(technician: Str) -> Session { Session { technician } }
 
-// Returns the reply, whose last line begins with "OK". A change is on disk by then.
+// Returns the reply, by which time any change is on disk.
 pub fn Session.respond(edit self, line: [u8]) -> Text {
   // Even a refused NEW or USE leaves the old lot, since the next lines are meant for another.
   if protocol.is_choice_of_lot(line) { self = Session(@technician) }
@@ -51,7 +53,16 @@ pub fn Session.respond(edit self, line: [u8]) -> Text {
         replies.measured(lot, roll, to_repeat)
       })
     }
+    :plan => @propose()
   }
+}
+
+fn Session.propose(self) -> Text {
+  lot = @chosen_lot()
+  if lot.rolls.is_empty() { fail Rejection.no_rolls }
+  if lot.awaits_readings() { return replies.unmeasured(lot) }
+  plan = cores.compute(() => plans.propose(lot)) else fail Rejection.busy
+  replies.proposed(@chosen_name(), plan)
 }
 
 fn Session.chosen_name(self) -> Name { @lot_name else fail Rejection.no_lot_chosen }

@@ -26,7 +26,7 @@ pub fn handle_connection(edit connection: listener.Connection, tokens: config.To
     if protocol.is_quit(line) { return connection.send("OK goodbye\n") }
     reply = dialogue.respond(line) catch e {
       match e {
-        Rejection(reason) => refusal(reason)
+        Rejection(reason) => reason.line()
         error.Error(failure) => report_failure(failure)
       }
     }
@@ -41,7 +41,7 @@ fn sign_in(edit connection: listener.Connection, tokens: config.Tokens) -> Text?
   connection.send("OK denim desk, please LOGIN\n")
   connection.mark_idle()
   token = protocol.parse_login(connection.read_line(max_line_size)) else {
-    connection.send("{refusal(:login_first)}\n")
+    connection.send("{Rejection.login_first.line()}\n")
     return none
   }
 
@@ -54,21 +54,20 @@ fn sign_in(edit connection: listener.Connection, tokens: config.Tokens) -> Text?
     :try_later => :busy
   }
 
-  connection.send("{refusal(reason)}\n")
+  connection.send("{reason.line()}\n")
   none
 }
 
-fn refusal(reason: Rejection) -> Text { "ERR {reason.name} {reason.advice}" }
-
 fn report_failure(failure: error.Error) -> Text {
   Log.line("can't save a change: {failure}")
-  refusal(if failure.had_no_effect() { :not_saved } else { :maybe_saved })
+  reason: Rejection = if failure.had_no_effect() { :not_saved } else { :maybe_saved }
+  reason.line()
 }
 
 pub fn send_goodbye(socket: net.Conn, reason: listener.EndReason) {
   match reason {
-    :full => _ = Net.write(socket, "{refusal(:busy)}\n")
-    :too_long => _ = Net.write(socket, "{refusal(:too_long)}\n")
+    :full => _ = Net.write(socket, "{Rejection.busy.line()}\n")
+    :too_long => _ = Net.write(socket, "{Rejection.too_long.line()}\n")
     :draining | :idle | :stopped(_) | :closed | :aborted => {}
   }
 }
