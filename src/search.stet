@@ -3,23 +3,50 @@
 // puts a roll with a pattern that suits it.
 import ./fit { Pattern, Window }
 
+// How many windows one search may look at. It's a count and not a time, so that a lot always gets
+// the same plan.
+const max_effort = 100_000_000
+
 // A pattern, and how many windows it's in.
 data Choice { pattern: Pattern, suited: Int }
 
 // Returns at most `limit` patterns, from the shortest to the longest.
 pub fn find_patterns(windows: [Window], limit: Size) -> List<Pattern> {
-  usable = windows.filter(window => not window.is_empty())
-  centered(first_guess(usable, limit), usable).sorted_by(pattern => (pattern.length, pattern.width))
+  claim result.size <= limit
+
+  usable = windows.filter(window => not window.is_empty()).sorted_by(window => window.length.high)
+  var search = Search { effort_left: max_effort }
+  best = search.improve(refined([], usable, limit), usable, limit)
+  centered(best, usable).sorted_by(pattern => (pattern.length, pattern.width))
 }
 
-// Keeps adding the pattern that suits the most rolls that are left.
-fn first_guess(windows: [Window], limit: Size) -> List<Pattern> {
-  var patterns = List<Pattern>()
+// ## A quick guess
+
+// Keeps adding the pattern that suits the most rolls that are left, and then moves one pattern at a
+// time for as long as that helps.
+fn refined(start: [Pattern], windows: [Window], limit: Size) -> List<Pattern> {
+  var patterns = copy start
   while patterns.size < limit and best_choice(left_out(windows, patterns)) is some(choice) {
     patterns.push(choice.pattern)
   }
 
+  while move_one(edit patterns, windows) {}
+
   patterns
+}
+
+// Returns false if no move of one pattern would leave fewer rolls out.
+fn move_one(edit patterns: List<Pattern>, windows: [Window]) -> Bool {
+  for index in 0..patterns.size {
+    rest = left_out(windows, patterns[..index] + patterns[index + 1..])
+    choice = best_choice(rest) else continue
+    if choice.suited > rest.count(window => window.has(patterns[index])) {
+      patterns[index] = choice.pattern
+      return true
+    }
+  }
+
+  false
 }
 
 fn left_out(windows: [Window], patterns: [Pattern]) -> List<Window> {
@@ -52,14 +79,91 @@ fn choices_at(length: Int, windows: [Window]) -> List<Choice> {
   choices
 }
 
+// ## A full search
+
+type Search { effort_left: Int }
+
+// Returns the best patterns that there are, or the best that it found before its effort ran out.
+// The windows are in order of their greatest length.
+fn Search.improve(edit self, guess: [Pattern], windows: [Window], limit: Size) -> List<Pattern> {
+  var best = copy guess
+  loop {
+    misses = left_out(windows, best).size
+    if misses == 0 { break }
+
+    // If a roll has to be left out, no pattern can be spared, since that roll could have had it.
+    better = @cover(windows, limit, misses - 1) else return best
+    best = refined(better, windows, limit)
+  }
+
+  while best.size > 1 { best = @cover(windows, best.size - 1, 0) else break }
+
+  best
+}
+
+// Finds at most `limit` patterns that leave at most `misses` windows out.
+//
+// The first window is either left out or has a pattern in it. No other window ends sooner, so that
+// pattern may as well be as long as the first window allows, and only its width has to be chosen.
+fn Search.cover(edit self, windows: [Window], limit: Size, misses: Int) -> List<Pattern>? {
+  claim terminates
+  claim if result is some(found) { found.size <= limit }
+
+  if windows.size <= misses { return [] }
+  if limit == 0 { return none }
+  for skipped in 0..=misses {
+    rest = windows[skipped..]
+    if not @spend(rest.size) or @must_miss_more(rest, limit, misses - skipped) { return none }
+    first = rest[0]
+    choices = choices_at(first.length.high, rest).filter(choice => first.has(choice.pattern))
+    for choice in choices.sorted_by(choice => -choice.suited) {
+      if not @spend(rest.size) { return none }
+      others = left_out(rest, [choice.pattern])
+
+      // allow(deep-input): each level uses up one of the lot's few groups
+      patterns = @cover(others, limit - 1, misses - skipped) else continue
+      return patterns + [choice.pattern]
+    }
+  }
+
+  none
+}
+
+// A quick test for a hopeless branch. It deals the windows into piles in which no two overlap. A
+// pattern suits only one window of a pile, so any that a pile has beyond `limit` are left out.
+fn Search.must_miss_more(edit self, windows: [Window], limit: Int, misses: Int) -> Bool {
+  var undealt = copy windows, certain_misses = 0
+  while certain_misses <= misses {
+    var pile = List<Window>(), others = List<Window>()
+    for window in undealt {
+      if not @spend(1 + pile.size) { return true }
+      is_apart = pile.all(dealt => dealt.overlap(window).is_empty())
+      if is_apart { pile.push(window) } else { others.push(window) }
+    }
+
+    if pile.size <= limit { return false }
+    certain_misses += pile.size - limit
+    undealt = others
+  }
+
+  true
+}
+
+fn Search.spend(edit self, effort: Int) -> Bool {
+  @effort_left -= effort
+  @effort_left >= 0
+}
+
+// ## The final patterns
+
 // The search leaves its patterns at the edge of a tolerance. This moves each one to the middle of
 // what its rolls allow, and drops any that has no rolls.
 fn centered(patterns: [Pattern], windows: [Window]) -> List<Pattern> {
-  var shared = Map<Size, Window>()
+  var shared: List<Window?> = patterns.map(_ => none)
   for window in windows {
     index = window.find_closest(patterns) else continue
-    shared[index] = window.overlap(shared.get(index) else window)
+    shared[index] = window.overlap(shared[index] else window)
   }
 
-  shared.map((_, window) => window.middle())
+  shared.filter_map(window => window?.middle())
 }

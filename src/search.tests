@@ -1,3 +1,4 @@
+import random
 import ./fit { Span }
 
 fn window(length: (Int, Int), width: (Int, Int) = (0, 0)) -> Window {
@@ -27,4 +28,50 @@ test "with too few groups, the rarest rolls are left out" {
 test "a roll that no pattern suits doesn't use up a group" {
   expect find_patterns([], 3) == []
   expect lengths_of(find_patterns([window((5, 4)), window((8, 8))], 3)) == [8]
+}
+
+test "the most popular pattern is passed over if it would cost a group" {
+  windows = [(0, 0), (0, 5), (0, 5), (5, 9), (5, 9), (9, 9)].map(length => window(length))
+  expect lengths_of(find_patterns(windows, each(2, 3))) == [0, 9]
+}
+
+// The model. It tries every way to give each window a group or none, and returns the fewest that
+// are left out and then the fewest groups. `groups` has what each group's windows have in common.
+fn best_possible(windows: [Window], groups: [Window], limit: Int) -> (Int, Int) {
+  first = windows.first() else return (0, groups.size)
+  (misses, group_count) = best_possible(windows[1..], groups, limit)
+  var best = (misses + 1, group_count)
+  if groups.size < limit {
+    best = min(best, best_possible(windows[1..], groups + [first], limit))
+  }
+
+  for index, group in groups {
+    var joined = copy groups
+    joined[index] = group.overlap(first)
+    if not joined[index].is_empty() { best = min(best, best_possible(windows[1..], joined, limit)) }
+  }
+
+  best
+}
+
+fn scattered(seed: u64, count: Size, spread: u8, widest: u8) -> List<Window> {
+  var rng = random.new(seed)
+  List.filled_by(count, _ => {
+    (length, width) = (rng.below(Int(spread)), rng.below(Int(spread)))
+    window((length, length + rng.below(Int(widest))), (width, width + rng.below(Int(widest))))
+  })
+}
+
+test "a small lot gets the fewest exceptions, and then the fewest groups" (seed: u64) {
+  windows = scattered(seed, 9, spread: 8, widest: 8)
+  limit = Size(seed % 4) + 1
+  patterns = find_patterns(windows, limit)
+  expect (left_out(windows, patterns).size, patterns.size) == best_possible(windows, [], limit)
+}
+
+test "a search that runs out of effort keeps its guess" {
+  windows = scattered(1, 50, spread: 40, widest: 20).sorted_by(window => window.length.high)
+  guess = refined([], windows, 4)
+  var search = Search { effort_left: 100 }
+  expect search.improve(guess, windows, 4) == guess
 }
