@@ -1,6 +1,6 @@
 // A lot is the rolls for one order, which all get the same wash.
 import server/store
-import ./fit { Window }
+import ./fit { Pattern, Window }
 import ./names { Name }
 import ./rejection { Rejection }
 import ./sizing { Length, Terms }
@@ -8,12 +8,27 @@ import ./washes { Reading, Test }
 
 const max_rolls = 1_000
 
+// The patterns are saved, so that a better search in a later release can't change them.
+pub data Approval { number: Int, technician: Text, at: Moment, patterns: List<Pattern> }
+
 pub type Lot {
   pub readonly recipe: Name,
   pub readonly square: Length,  // The side of each marked square, before it's washed.
   pub readonly terms: Terms,
   pub readonly rolls: Map<Name, Test> = Map(),
+  pub readonly approval: Approval? = none,
 }
+  // **Approval.** Nothing about a lot changes while it stays approved.
+  claim every method {
+    if old @approval is not none and @approval is not none { identical(self, old self) }
+  }
+
+  // An approved lot has no roll that's unmeasured or in doubt.
+  claim if @approval is not none {
+    every _, test in @rolls {
+      test is :single(_) | :confirmed(_) | :erratic(_) | :set_aside
+    }
+  }
 
 pub Lot is store.Row
 
@@ -23,6 +38,7 @@ pub fn Lot.new(recipe: Name, square: Length, terms: Terms) -> Lot { Lot { recipe
 
 // If this fails, discard the lot, since some of the rolls may have been added.
 pub fn Lot.add_rolls(edit self, names: [Name]) {
+  @check_not_approved()
   if @rolls.size + names.size > max_rolls { fail Rejection.too_many_rolls }
   for name in names {
     if @rolls.has(name) { fail Rejection.roll_exists }
@@ -31,17 +47,20 @@ pub fn Lot.add_rolls(edit self, names: [Name]) {
 }
 
 pub fn Lot.drop_roll(edit self, roll: Name) {
+  @check_not_approved()
   _ = @test_of(roll)
   @rolls.retain((name, _) => name != roll)
 }
 
 pub fn Lot.set_aside(edit self, roll: Name) {
+  @check_not_approved()
   _ = @test_of(roll)
   @rolls[roll] = :set_aside
 }
 
 // Starts a roll's test again.
 pub fn Lot.retest(edit self, roll: Name) {
+  @check_not_approved()
   _ = @test_of(roll)
   @rolls[roll] = :untested
 }
@@ -74,6 +93,7 @@ pub fn Lot.measure(
   claim if recipe != old @recipe { fails and identical(self, old self) }
 
   @check_recipe(recipe)
+  @check_not_approved()
   test = @test_of(roll).with_reading(number, reading, @square)
   @rolls[roll] = test
   outliers = doubt_outliers(edit @rolls, @square)
@@ -94,3 +114,25 @@ fn doubt_outliers(edit rolls: Map<Name, Test>, square: Length) -> List<Name> {
 
   outliers
 }
+
+// ## Approval
+
+pub fn Lot.check_not_approved(self) {
+  if @approval is not none { fail Rejection.approved }
+}
+
+// `seen` is the lot as it was when the technician was shown the plan.
+pub fn Lot.approve(edit self, seen: Lot, approval: Approval) {
+  // A plan can be approved exactly when it's complete and still up to date.
+  claim succeeds == (old self == seen and old @approval is none and not old @awaits_readings())
+  claim if succeeds {
+    @approval == approval and identical(self, Lot { ..old self, approval: @approval })
+  }
+
+  @check_not_approved()
+  if self != seen { fail Rejection.plan_outdated }
+  if @awaits_readings() { fail Rejection.unmeasured }
+  @approval = approval
+}
+
+pub fn Lot.withdraw(edit self) -> Approval { @approval.take() else fail Rejection.not_approved }

@@ -193,3 +193,77 @@ test "a roll with two readings is predicted as a range" {
     expect send("ayse", "PLAN").contains("ROLL a FINISHES 998.4..1000.9 BY 400\n")
   })
 }
+
+// Leaves PO-1 measured, with its plan shown to both technicians.
+fn share_plan() {
+  share_lot("a b")
+  send_all("ayse", ["MEASURE a 485 495", "MEASURE b 470 490", "PLAN"])
+  send_all("emre", ["PLAN"])
+}
+
+fn details_of(reply: Str) -> List<Text> {
+  reply.lines().filter(line => not line.starts_with("OK")).map(line => Text(line))
+}
+
+test "approval yields the plan that was shown, and so does SHEET after a power failure" {
+  with_server(() => {
+    share_plan()
+    expect send("emre", "SHEET") == "ERR not_approved"
+    plan = send("emre", "PLAN")
+    sheet = send("emre", "APPROVE")
+    expect details_of(sheet) == details_of(plan) and details_of(sheet).size == 4
+    expect sheet.contains("OK APPROVED 1 BY emre AT 20")
+
+    power_loss()
+    start([])
+    sign_in("cutter")
+    expect send("cutter", "USE PO-1") == "OK {lot_line} ROLLS 2 APPROVED 1"
+    expect send("cutter", "SHEET") == sheet
+  })
+}
+
+test "a plan can't be approved once someone has changed the lot" {
+  with_server(() => {
+    share_plan()
+    send_all("emre", ["RETEST a", "MEASURE a 484 495"])
+    expect send("ayse", "APPROVE") == "ERR plan_outdated"
+    expect send("ayse", "APPROVE") == "ERR no_plan"
+    send_all("ayse", ["PLAN", "APPROVE"])
+  })
+}
+
+test "an approved lot can't change until its approval is withdrawn" {
+  with_server(() => {
+    share_plan()
+    send_all("ayse", ["APPROVE"])
+    for request in ["ROLLS c", "DROP a", "ASIDE a", "RETEST a", "MEASURE a 480 490", "PLAN"] {
+      expect send("ayse", request) == "ERR approved"
+    }
+
+    expect send("emre", "WITHDRAW") == "OK WITHDRAWN 1"
+    expect send("ayse", each("SHEET", "WITHDRAW")) == "ERR not_approved"
+    send_all("ayse", ["ASIDE a", "PLAN"])
+    expect send("ayse", "APPROVE").contains("EXCEPTION a set_aside\nOK APPROVED 2 BY ayse")
+  })
+}
+
+test "when two technicians approve at once, the lot gets one approval" {
+  with_server(() => {
+    share_plan()
+    replies = simulate(only: [], () => tasks.map(["ayse", "emre"], name => send(name, "APPROVE")))
+    expect replies.count(reply => reply.contains("OK APPROVED 1 ")) == 1
+    expect replies.has("ERR approved")
+  })
+}
+
+test "when one technician approves as another retests a roll, only one of them succeeds" {
+  with_server(() => {
+    share_plan()
+    (approval, retest) = simulate(only: [], () => {
+      tasks.all(() => send("ayse", "APPROVE"), () => send("emre", "RETEST a"))
+    })
+
+    expect (approval.contains("OK APPROVED 1 ") and retest == "ERR approved")
+      or (approval == "ERR plan_outdated" and retest == "OK")
+  })
+}

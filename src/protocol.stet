@@ -15,6 +15,9 @@ pub type Request =
   | choose_recipe(Name)
   | measure(roll: Name, number: Int, reading: Reading)
   | plan
+  | approve
+  | sheet
+  | withdraw
 
 table Command | usage: Str {
   new         | "NEW lot RECIPE recipe SQUARE mm LENGTH mm-under+over WIDTH mm-under+over GROUPS most"
@@ -28,6 +31,9 @@ table Command | usage: Str {
   measure     | "MEASURE roll length width"
   repeat      | "REPEAT roll number length width"
   plan        | "PLAN"
+  approve     | "APPROVE"
+  sheet       | "SHEET"
+  withdraw    | "WITHDRAW"
 }
 
 // Returns the token from a line such as "LOGIN 9f2c…".
@@ -63,6 +69,9 @@ pub fn parse(line: [u8]) -> Request {
     (:repeat, [roll, "3", length, width]) =>
       :measure(parse_name(roll), 3, parse_reading(length, width))
     (:plan, []) => :plan
+    (:approve, []) => :approve
+    (:sheet, []) => :sheet
+    (:withdraw, []) => :withdraw
     else => fail Rejection.usage
   }
 }

@@ -1,6 +1,6 @@
 // Words the replies. Each is any number of detail lines, and then one that begins with OK or ERR.
 import ./fit { Pattern }
-import ./lots { Lot }
+import ./lots { Approval, Lot }
 import ./names { Name }
 import ./plans { Plan }
 import ./rejection { Rejection }
@@ -43,6 +43,7 @@ fn describe_lot(name: Name, lot: Lot) -> Text {
   "LOT {name} RECIPE {lot.recipe} SQUARE {millimeters(lot.square)}"
     + " LENGTH {describe_target(terms.length)} WIDTH {describe_target(terms.width)}"
     + " GROUPS {terms.max_groups} ROLLS {lot.rolls.size}"
+    + if lot.approval is some(approval) { " APPROVED {approval.number}" } else { "" }
 }
 
 fn describe_target(target: Target) -> Text {
@@ -70,6 +71,14 @@ fn describe_readings(readings: [Reading]) -> Text {
 pub fn proposed(name: Name, plan: Plan) -> Text {
   describe_sheet(name, plan.lot, plan.patterns, "PROPOSED")
 }
+
+pub fn approved(name: Name, lot: Lot) -> Text {
+  approval = lot.approval else fail Rejection.not_approved
+  standing = "APPROVED {approval.number} BY {approval.technician} AT {approval.at}"
+  describe_sheet(name, lot, approval.patterns, standing)
+}
+
+pub fn withdrawn(approval: Approval) -> Text { "OK WITHDRAWN {approval.number}" }
 
 fn describe_sheet(name: Name, lot: Lot, patterns: [Pattern], standing: Str) -> Text {
   sheet = sheets.make(lot, patterns)

@@ -3,7 +3,7 @@ import cores
 import server/rules
 import ./lots { Lot }
 import ./names { Name }
-import ./plans
+import ./plans { Plan }
 import ./protocol
 import ./rejection { Rejection }
 import ./replies
@@ -13,6 +13,7 @@ pub type Session {
   technician: Text,
   lot_name: Name? = none,
   recipe: Name? = none,  // The wash that this technician's squares had.
+  shown: Plan? = none,   // The plan that APPROVE would approve.
 }
 
 pub fn Session.new(technician: Str) -> Session { Session { technician } }
@@ -54,15 +55,32 @@ pub fn Session.respond(edit self, line: [u8]) -> Text {
       })
     }
     :plan => @propose()
+    :approve => @approve()
+    :sheet => replies.approved(@chosen_name(), @chosen_lot())
+    :withdraw => @change_lot(lot => replies.withdrawn(lot.withdraw()))
   }
 }
 
-fn Session.propose(self) -> Text {
+fn Session.propose(edit self) -> Text {
+  @shown = none
   lot = @chosen_lot()
+  lot.check_not_approved()
   if lot.rolls.is_empty() { fail Rejection.no_rolls }
   if lot.awaits_readings() { return replies.unmeasured(lot) }
   plan = cores.compute(() => plans.propose(lot)) else fail Rejection.busy
+  @shown = plan
   replies.proposed(@chosen_name(), plan)
+}
+
+// A plan is good for one try, so an approval that someone has withdrawn can't come back unseen.
+fn Session.approve(edit self) -> Text {
+  name = @chosen_name()
+  plan = @shown.take() else fail Rejection.no_plan
+  lot = database.change(
+    rules.no_caller(),
+    (state, tx) => state.approve(name, plan, @technician, tx.now),
+  )
+  replies.approved(name, lot)
 }
 
 fn Session.chosen_name(self) -> Name { @lot_name else fail Rejection.no_lot_chosen }

@@ -1,13 +1,17 @@
 // The saved data.
 import server/saved_state
 import server/store
-import ./lots { Lot }
+import ./lots { Approval, Lot }
 import ./names { Name }
+import ./plans { Plan }
 import ./rejection { Rejection }
 
 const max_lots = 10_000
 
-pub type State { lots: store.Table<Name, Lot> = store.Table(max_rows: max_lots) }
+pub type State {
+  lots: store.Table<Name, Lot> = store.Table(max_rows: max_lots),
+  approvals_given: Int = 0,
+}
 
 pub State is store.Tables
 
@@ -35,4 +39,14 @@ pub fn State.edit_lot<T: Owned>(
   outcome = make_edit(edit lot)
   @lots.put(name, lot)
   outcome
+}
+
+// Returns the approved lot. Each approval has a new number, so that a printed sheet can be told
+// from the one that replaced it.
+pub fn State.approve(edit self, name: Name, plan: Plan, technician: Str, now: Moment) -> Lot {
+  number = @approvals_given + 1
+  approval = Approval { number, technician, at: now, patterns: plan.patterns }
+  @edit_lot(name, lot => lot.approve(plan.lot, approval))
+  @approvals_given = number
+  @lot(name)
 }
