@@ -19,3 +19,4 @@ SPEC.md is a brief, so these were decided here. The laundry should confirm them.
 - A lot has a median once three of its squares have been read. Every reading is compared with it again after each new one, and a doubt is never taken back.
 - The search has a fixed allowance of work, which takes about half a second. A large, scattered lot can use it up, and then gets the best plan found so far.
 - A group's enlargement is the middle of what its rolls allow, so with uneven tolerances it aims at the middle of the range and not at the nominal size. A roll that suits two groups joins the closer one.
+- A change of recipe also brings back the rolls that were set aside, since each gets a new square.

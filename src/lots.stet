@@ -18,6 +18,13 @@ pub type Lot {
   pub readonly rolls: Map<Name, Test> = Map(),
   pub readonly approval: Approval? = none,
 }
+  // **Recipe.** Whatever changes the wash leaves no approval and no test behind.
+  claim every method {
+    if @recipe != old @recipe {
+      @approval is none and every _, test in @rolls { test is :untested }
+    }
+  }
+
   // **Approval.** Nothing about a lot changes while it stays approved.
   claim every method {
     if old @approval is not none and @approval is not none { identical(self, old self) }
@@ -113,6 +120,19 @@ fn doubt_outliers(edit rolls: Map<Name, Test>, square: Length) -> List<Name> {
   }
 
   outliers
+}
+
+// Returns the approval that this withdrew, if any. Naming the recipe that the lot already has
+// changes nothing, so the request is safe to send again.
+pub fn Lot.change_recipe(edit self, recipe: Name) -> Approval? {
+  claim @recipe == recipe
+  claim every roll: Name { @rolls.has(roll) == (old @rolls).has(roll) }
+
+  if recipe == @recipe { return none }
+  @recipe = recipe
+  for _, edit test in @rolls { test = :untested }
+
+  @approval.take()
 }
 
 // ## Approval

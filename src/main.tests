@@ -267,3 +267,76 @@ test "when one technician approves as another retests a roll, only one of them s
       or (approval == "ERR plan_outdated" and retest == "OK")
   })
 }
+
+test "changing the recipe withdraws the approval, and changing it back doesn't restore it" {
+  with_server(() => {
+    share_plan()
+    send_all("ayse", ["APPROVE"])
+    expect send("ayse", "CHANGE RECIPE enzyme") == "OK WITHDRAWN 1"
+    expect send("emre", "SHEET") == "ERR not_approved"
+
+    expect send("ayse", "CHANGE RECIPE stone") == "OK"
+    expect send("emre", "APPROVE") == "ERR plan_outdated"
+    expect send("emre", "SHEET") == "ERR not_approved"
+    expect send("emre", "PLAN") == "MEASURE a\nMEASURE b\nERR unmeasured"
+  })
+}
+
+test "a change to the recipe that the lot already has keeps its approval" {
+  with_server(() => {
+    share_plan()
+    sheet = send("ayse", "APPROVE")
+    expect send("ayse", "CHANGE RECIPE stone") == "OK"
+    expect send("ayse", "SHEET") == sheet
+  })
+}
+
+test "a technician who missed a change of recipe can't enter the old wash's squares" {
+  with_server(() => {
+    share_lot("a")
+    send_all("ayse", ["CHANGE RECIPE enzyme"])
+    expect send("emre", "MEASURE a 485 495") == "ERR wrong_recipe"
+    send_all("ayse", ["MEASURE a 480 490"])
+  })
+}
+
+test "after a refused choice of recipe, squares aren't entered under the one before it" {
+  with_server(() => {
+    share_lot("a")
+    expect send("ayse", each("RECIPE enzyme", "RECIPE a b", "CHANGE RECIPE ?")).starts_with("ERR")
+    expect send("ayse", "MEASURE a 485 495") == "ERR no_recipe_chosen"
+  })
+}
+
+test "however an approval races with a change of recipe, the lot ends up unapproved" {
+  with_server(() => {
+    share_plan()
+    (approval, change) = simulate(only: [], () => {
+      tasks.all(() => send("ayse", "APPROVE"), () => send("emre", "CHANGE RECIPE enzyme"))
+    })
+
+    expect (approval.contains("OK APPROVED 1 ") and change == "OK WITHDRAWN 1")
+      or (approval == "ERR plan_outdated" and change == "OK")
+    expect send("ayse", "SHEET") == "ERR not_approved"
+  })
+}
+
+// This runs many times, with a crash, a power loss or a disk fault at each write in turn.
+test "whatever fails, the recipe and the approval change together, and a confirmed change is kept" {
+  with_server(() => {
+    share_plan()
+    send_all("ayse", ["APPROVE"])
+    before = send("ayse", "STATUS")
+    reply = simulate(() => send("ayse", "CHANGE RECIPE enzyme"))
+
+    sign_in("cutter")
+    send_all("cutter", ["USE PO-1"])
+    after = send("cutter", "STATUS")
+    changed = "ROLL a untested\nROLL b untested\nOK {lot_line.replace("stone", "enzyme")} ROLLS 2"
+    match reply {
+      "OK WITHDRAWN 1" => expect after == changed
+      "ERR not_saved" => expect after == before
+      else => expect after == changed or after == before
+    }
+  })
+}

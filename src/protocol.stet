@@ -13,6 +13,7 @@ pub type Request =
   | set_aside(Name)
   | retest(Name)
   | choose_recipe(Name)
+  | change_recipe(Name)
   | measure(roll: Name, number: Int, reading: Reading)
   | plan
   | approve
@@ -34,6 +35,7 @@ table Command | usage: Str {
   approve     | "APPROVE"
   sheet       | "SHEET"
   withdraw    | "WITHDRAW"
+  change      | "CHANGE RECIPE recipe"
 }
 
 // Returns the token from a line such as "LOGIN 9f2c…".
@@ -44,6 +46,8 @@ pub fn parse_login(line: [u8]) -> Text? {
 pub fn is_quit(line: [u8]) -> Bool { line.trim().equals_no_case_ascii("QUIT") }
 
 pub fn is_choice_of_lot(line: [u8]) -> Bool { command_of(line) is some(:new | :use) }
+
+pub fn is_choice_of_recipe(line: [u8]) -> Bool { command_of(line) is some(:recipe | :change) }
 
 fn command_of(line: [u8]) -> Command? {
   Command.from_name((try line.words().first()).utf8_lossy().lower_ascii())
@@ -63,6 +67,7 @@ pub fn parse(line: [u8]) -> Request {
     (:aside, [roll]) => :set_aside(parse_name(roll))
     (:retest, [roll]) => :retest(parse_name(roll))
     (:recipe, [recipe]) => :choose_recipe(parse_name(recipe))
+    (:change, _) => :change_recipe(parse_name(labeled("RECIPE", arguments)))
     (:measure, [roll, length, width]) => :measure(parse_name(roll), 1, parse_reading(length, width))
     (:repeat, [roll, "2", length, width]) =>
       :measure(parse_name(roll), 2, parse_reading(length, width))

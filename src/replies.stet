@@ -78,7 +78,9 @@ pub fn approved(name: Name, lot: Lot) -> Text {
   describe_sheet(name, lot, approval.patterns, standing)
 }
 
-pub fn withdrawn(approval: Approval) -> Text { "OK WITHDRAWN {approval.number}" }
+pub fn withdrawn(approval: Approval?) -> Text {
+  if approval is some(given) { "OK WITHDRAWN {given.number}" } else { "OK" }
+}
 
 fn describe_sheet(name: Name, lot: Lot, patterns: [Pattern], standing: Str) -> Text {
   sheet = sheets.make(lot, patterns)

@@ -20,8 +20,9 @@ pub fn Session.new(technician: Str) -> Session { Session { technician } }
 
 // Returns the reply, by which time any change is on disk.
 pub fn Session.respond(edit self, line: [u8]) -> Text {
-  // Even a refused NEW or USE leaves the old lot, since the next lines are meant for another.
+  // Even a refused choice ends the one before it, since the next lines are meant for the new one.
   if protocol.is_choice_of_lot(line) { self = Session(@technician) }
+  if protocol.is_choice_of_recipe(line) { @recipe = none }
 
   match protocol.parse(line) {
     :new_lot(name, recipe, square, terms) => {
@@ -42,10 +43,14 @@ pub fn Session.respond(edit self, line: [u8]) -> Text {
     :set_aside(roll) => @update(lot => lot.set_aside(roll))
     :retest(roll) => @update(lot => lot.retest(roll))
     :choose_recipe(recipe) => {
-      @recipe = none
       @chosen_lot().check_recipe(recipe)
       @recipe = recipe
       "OK"
+    }
+    :change_recipe(recipe) => {
+      reply = @change_lot(lot => replies.withdrawn(lot.change_recipe(recipe)))
+      @recipe = recipe
+      reply
     }
     :measure(roll, number, reading) => {
       recipe = @recipe else fail Rejection.no_recipe_chosen

@@ -18,7 +18,16 @@ pub State is store.Tables
 pub const database = saved_state.Database<State>.new()
 
 pub State is saved_state.Stored {
-  fn rules(_before: State, _after: State, edit _tx: saved_state.Tx) {}
+  // This runs after every change, and nothing is saved if it's broken. Lot's claims cover its own
+  // methods, and this also covers a lot that's replaced or removed.
+  fn rules(before: State, after: State, edit tx: saved_state.Tx) {
+    is_kept = after.lots.all_changes(before.lots, (_, was, now) => respects_approval(was, now))
+    tx.guard_rule("an approved lot changes only by losing its approval", is_kept)
+  }
+}
+
+fn respects_approval(was: Lot?, now: Lot?) -> Bool {
+  was?.approval is none or (now is some(lot) and (lot.approval is none or now == was))
 }
 
 pub fn State.add_lot(edit self, name: Name, lot: Lot) {
