@@ -41,6 +41,12 @@ pub Lot is store.Row
 
 pub fn Lot.new(recipe: Name, square: Length, terms: Terms) -> Lot { Lot { recipe, square, terms } }
 
+// The tests are kept, since they don't depend on what the customer asks for.
+pub fn Lot.set_terms(edit self, terms: Terms) {
+  @check_not_approved()
+  @terms = terms
+}
+
 // ## Rolls
 
 // If this fails, discard the lot, since some of the rolls may have been added.

@@ -6,6 +6,7 @@ with scenarios
 
 const new_lot = "NEW PO-1 RECIPE stone SQUARE 500 LENGTH 1000-10+10 WIDTH 400-4+4 GROUPS 2"
 const lot_line = "LOT PO-1 RECIPE stone SQUARE 500 LENGTH 1000-10+10 WIDTH 400-4+4 GROUPS 2"
+const wider_terms = "TERMS LENGTH 1000-20+20 WIDTH 400-4+4 GROUPS 2"
 
 fn with_server(scenario: fn()) {
   tokens = "TOKENS=ayse:{token_of("ayse")},emre:{token_of("emre")}"
@@ -236,7 +237,8 @@ test "an approved lot can't change until its approval is withdrawn" {
   with_server(() => {
     share_plan()
     send_all("ayse", ["APPROVE"])
-    for request in ["ROLLS c", "DROP a", "ASIDE a", "RETEST a", "MEASURE a 480 490", "PLAN"] {
+    edits = ["ROLLS c", "DROP a", "ASIDE a", "RETEST a", "MEASURE a 480 490"]
+    for request in edits[..] + [wider_terms, "DELETE PO-1", "PLAN"] {
       expect send("ayse", request) == "ERR approved"
     }
 
@@ -338,5 +340,44 @@ test "whatever fails, the recipe and the approval change together, and a confirm
       "ERR not_saved" => expect after == before
       else => expect after == changed or after == before
     }
+  })
+}
+
+test "wider tolerances keep the tests, need a new plan, and can merge groups" {
+  with_server(() => {
+    share_plan()
+    send_all("emre", [wider_terms])
+    expect send("ayse", "APPROVE") == "ERR plan_outdated"
+    expect send("ayse", "PLAN").ends_with("GROUPS 1 EXCEPTIONS 0")
+  })
+}
+
+test "a deleted lot's plan can't be approved for a new lot with its name" {
+  with_server(() => {
+    share_plan()
+    send_all("emre", ["DELETE PO-1"])
+    expect send("ayse", "STATUS") == "ERR no_such_lot"
+    send_all("emre", [new_lot, "ROLLS a b", "MEASURE a 470 490", "MEASURE b 470 490"])
+    expect send("ayse", "APPROVE") == "ERR plan_outdated"
+  })
+}
+
+test "lots are listed a hundred at a time" {
+  with_server(() => {
+    sign_in("ayse")
+    expect send("ayse", "LOTS") == "OK END"
+    for number in 100..=200 { send_all("ayse", [new_lot.replace("PO-1", "PO-{number}")]) }
+
+    page = send("ayse", "LOTS")
+    expect page.lines().size == 101 and page.ends_with("OK MORE")
+    expect send("ayse", "LOTS PO-199") == "{lot_line.replace("PO-1", "PO-200")} ROLLS 0\nOK END"
+  })
+}
+
+test "HELP shows how to write each command" {
+  with_server(() => {
+    sign_in("ayse")
+    expect send("ayse", "MEASURE a") == "ERR usage"
+    expect send("ayse", "help").contains("USAGE MEASURE roll length width\n")
   })
 }

@@ -19,24 +19,34 @@ pub type Request =
   | approve
   | sheet
   | withdraw
+  | set_terms(Terms)
+  | list_lots(after: Name?)
+  | delete_lot(Name)
+  | help
 
 table Command | usage: Str {
-  new         | "NEW lot RECIPE recipe SQUARE mm LENGTH mm-under+over WIDTH mm-under+over GROUPS most"
+  new         | "NEW lot RECIPE name SQUARE mm LENGTH mm-under+over WIDTH mm-under+over GROUPS most"
   use         | "USE lot"
+  lots        | "LOTS [after]"
+  delete      | "DELETE lot"
   status      | "STATUS"
+  terms       | "TERMS LENGTH mm-under+over WIDTH mm-under+over GROUPS most"
   rolls       | "ROLLS roll..."
   drop        | "DROP roll"
-  aside       | "ASIDE roll"
-  retest      | "RETEST roll"
-  recipe      | "RECIPE recipe"
+  recipe      | "RECIPE name"
+  change      | "CHANGE RECIPE name"
   measure     | "MEASURE roll length width"
   repeat      | "REPEAT roll number length width"
+  retest      | "RETEST roll"
+  aside       | "ASIDE roll"
   plan        | "PLAN"
   approve     | "APPROVE"
   sheet       | "SHEET"
   withdraw    | "WITHDRAW"
-  change      | "CHANGE RECIPE recipe"
+  help        | "HELP"
 }
+
+pub fn usages() -> List<Text> { Command.all.map(command => Text(command.usage)) + ["QUIT"] }
 
 // Returns the token from a line such as "LOGIN 9f2c…".
 pub fn parse_login(line: [u8]) -> Text? {
@@ -77,6 +87,11 @@ pub fn parse(line: [u8]) -> Request {
     (:approve, []) => :approve
     (:sheet, []) => :sheet
     (:withdraw, []) => :withdraw
+    (:terms, _) => :set_terms(parse_terms(arguments))
+    (:lots, []) => :list_lots(none)
+    (:lots, [after]) => :list_lots(parse_name(after))
+    (:delete, [lot]) => :delete_lot(parse_name(lot))
+    (:help, []) => :help
     else => fail Rejection.usage
   }
 }

@@ -1,13 +1,13 @@
 // Why a request was refused. The client gets "ERR", the case's name and its advice.
 pub table Rejection | advice: Str {
-  unknown_command   | "there's no such command"
-  usage             | "those aren't the words that this command takes"
+  unknown_command   | "HELP lists the commands"
+  usage             | "HELP shows the words that each command takes"
   bad_name          | "a name is up to 64 bytes of letters, digits and - _ . /"
   bad_length        | "a length is 0.1 to 5000 mm, with one decimal at most"
   bad_target        | "write a size as 1040-10+15, with tolerances smaller than the size"
   bad_groups        | "a lot may have 1 to 12 groups"
   lot_exists        | "a lot already has that name"
-  too_many_lots     | "the desk is full"
+  too_many_lots     | "the desk is full, so DELETE a finished lot"
   login_first       | "begin with LOGIN and your token"
   wrong_token       | "nobody has that token"
   busy              | "try again later"

@@ -1,4 +1,5 @@
 // Words the replies. Each is any number of detail lines, and then one that begins with OK or ERR.
+import server/store
 import ./fit { Pattern }
 import ./lots { Approval, Lot }
 import ./names { Name }
@@ -8,11 +9,25 @@ import ./sheets { Reason }
 import ./sizing { Length, Millimeters, Target }
 import ./washes { Reading, Test }
 
+const lots_per_page = 100
+
 type Percent = Decimal(1)
+
+pub fn help(usages: [Text]) -> Text { reply(usages.map(usage => "USAGE {usage}"), "HELP") }
 
 // ## Lots and measurements
 
 pub fn summary(name: Name, lot: Lot) -> Text { "OK {describe_lot(name, lot)}" }
+
+pub fn lot_list(take rows: store.Iter<Name, Lot>) -> Text {
+  var lines = List<Text>()
+  for row in take rows {
+    if lines.size == lots_per_page { return reply(lines, "MORE") }
+    lines.push(describe_lot(row.key(), row.value()))
+  }
+
+  reply(lines, "END")
+}
 
 pub fn status(name: Name, lot: Lot) -> Text {
   reply(lot.rolls.map((roll, test) => "ROLL {roll} {describe_test(test)}"), describe_lot(name, lot))

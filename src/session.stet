@@ -63,6 +63,13 @@ pub fn Session.respond(edit self, line: [u8]) -> Text {
     :approve => @approve()
     :sheet => replies.approved(@chosen_name(), @chosen_lot())
     :withdraw => @change_lot(lot => replies.withdrawn(lot.withdraw()))
+    :set_terms(terms) => @update(lot => lot.set_terms(terms))
+    :list_lots(after) => replies.lot_list(database.state().lots_after(after))
+    :delete_lot(name) => {
+      database.change(rules.no_caller(), (state, _) => state.delete_lot(name))
+      "OK"
+    }
+    :help => replies.help(protocol.usages())
   }
 }
 

@@ -38,6 +38,16 @@ pub fn State.add_lot(edit self, name: Name, lot: Lot) {
 
 pub fn State.lot(self, name: Name) -> Lot { @lots.get(name) else fail Rejection.no_such_lot }
 
+// The lots in order of their names.
+pub fn State.lots_after(self, name: Name?) -> store.Iter<Name, Lot> {
+  if name is some(last) { @lots.all().after(last) } else { @lots.all() }
+}
+
+pub fn State.delete_lot(edit self, name: Name) {
+  @lot(name).check_not_approved()
+  @lots.remove(name)
+}
+
 // If the edit fails, the lot stays as it was.
 pub fn State.edit_lot<T: Owned>(
   edit self,
