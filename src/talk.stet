@@ -14,6 +14,7 @@ pub const options: listener.Options = listener.Options {
   request_read_timeout: 5m,
   shutdown_timeout: 4s,
   files_per_connection: 0,
+  memory_per_connection: 512 << 10,  // A session holds a copy of the lot whose plan it was shown.
 }
 
 pub fn handle_connection(edit connection: listener.Connection, tokens: config.Tokens) {

@@ -1,0 +1,133 @@
+#!/usr/bin/env python3
+"""Takes the largest lots through the built server, and checks the printed sheets from outside.
+
+The check works from the readings that were sent, in exact fractions, and shares no code with the
+server. The test runner sets PROGRAM and PORT.
+"""
+import os
+import random
+import socket
+import subprocess
+import time
+from concurrent.futures import ThreadPoolExecutor
+from fractions import Fraction
+
+TOKEN = os.urandom(16).hex()
+PORT = int(os.environ["PORT"])
+SQUARE = 500
+TARGETS = [(1040, 10, 15), (420, 5, 4)]  # The size, under and over, for length and then width.
+TERMS = "LENGTH {}-{}+{} WIDTH {}-{}+{}".format(*TARGETS[0], *TARGETS[1])
+
+
+def start_server():
+    server = subprocess.Popen(
+        [os.environ["PROGRAM"], "--listen", f"127.0.0.1:{PORT}"],
+        env={**os.environ, "TOKENS": f"ayse:{TOKEN}"},
+        stdout=subprocess.PIPE,
+    )
+    assert server.stdout.readline().startswith(b"listening"), "the server didn't start"
+    return server
+
+
+class Client:
+    def __init__(self):
+        self.socket = socket.create_connection(("127.0.0.1", PORT), timeout=60)
+        self.lines = self.socket.makefile(encoding="utf-8")
+        self.lines.readline()
+        self.ask(f"LOGIN {TOKEN}")
+
+    def ask(self, request):
+        """Returns the reply's lines as lists of words. The request has to be accepted."""
+        self.socket.sendall(f"{request}\n".encode())
+        reply = []
+        while not reply or reply[-1][0] not in ("OK", "ERR"):
+            reply.append(self.lines.readline().split())
+        assert reply[-1][0] == "OK", (request, reply[-1])
+        return reply
+
+
+def measure_lot(client, lot, spread, groups):
+    """Enters 1,000 rolls with the longest names, and returns each roll's readings."""
+    rng = random.Random(lot)
+    client.ask(f"NEW {lot} RECIPE taş SQUARE {SQUARE} {TERMS} GROUPS {groups}")
+    readings = {f"{number:064}": [] for number in range(1000)}
+    for first in range(0, 1000, 50):
+        client.ask("ROLLS " + " ".join(list(readings)[first : first + 50]))
+
+    def enter(command, roll, tenths):
+        readings[roll].append([Fraction(side, 10) for side in tenths])
+        reply = client.ask(f"{command} {tenths[0] / 10} {tenths[1] / 10}")
+        for _, asked, number, _ in reply[:-1]:
+            again = [int(side * 10) + rng.randint(-20, 20) for side in readings[asked][0]]
+            enter(f"REPEAT {asked} {number}", asked, again)
+
+    for roll in readings:
+        tenths = [round(rng.triangular(mean - spread, mean + spread)) for mean in (4800, 4900)]
+        enter(f"MEASURE {roll}", roll, tenths)
+    return readings
+
+
+def suits(enlargements, readings):
+    return all(
+        size - under <= size * (1 + enlargement) * washed / SQUARE <= size + over
+        for reading in readings
+        for (size, under, over), enlargement, washed in zip(TARGETS, enlargements, reading)
+    )
+
+
+def check_sheet(sheet, readings, max_groups):
+    """Returns the number of exceptions."""
+    patterns, grouped, exceptions = [], [], []
+    for words in sheet[:-1]:
+        if words[0] == "GROUP":
+            patterns.append([Fraction(percent[:-1]) / 100 for percent in (words[3], words[5])])
+        elif words[0] == "ROLL":
+            assert suits(patterns[-1], readings[words[1]]), f"out of tolerance: {words}"
+            grouped.append(words[1])
+        else:
+            assert not any(suits(pattern, readings[words[1]]) for pattern in patterns), words
+            exceptions.append(words[1])
+    assert sorted(grouped + exceptions) == sorted(readings), "a roll is missing or listed twice"
+    assert 1 <= len(patterns) <= max_groups
+    return len(exceptions)
+
+
+def approve_lot(lot, spread, groups):
+    client = Client()
+    readings = measure_lot(client, lot, spread, groups)
+    began = time.monotonic()
+    plan = client.ask("PLAN")
+    seconds = time.monotonic() - began
+    sheet = client.ask("APPROVE")
+    assert sheet[:-1] == plan[:-1], "the approved sheet isn't the plan that was shown"
+    exceptions = check_sheet(sheet, readings, groups)
+    print(f"{lot}: {exceptions} exceptions, planned in {seconds:.2f} s")
+    return sheet, exceptions
+
+
+def main():
+    # Each lot has its squares' spread in tenths of a millimeter, and its limit on groups.
+    lots = {"even": (80, 6), "mixed": (200, 4), "wild": (2000, 12)}
+    server = start_server()
+    try:
+        with ThreadPoolExecutor() as pool:
+            results = dict(zip(lots, pool.map(lambda lot: approve_lot(lot, *lots[lot]), lots)))
+        assert results["even"][1] == 0, "an even lot needs no exceptions"
+
+        server.kill()
+        server.wait()
+        server = start_server()
+        client = Client()
+        for lot, (sheet, _) in results.items():
+            client.ask(f"USE {lot}")
+            assert client.ask("SHEET") == sheet, "a sheet changed in a restart"
+            assert len(client.ask("STATUS")) == 1001
+            assert client.ask("CHANGE RECIPE enzim") == [["OK", "WITHDRAWN", sheet[-1][2]]]
+
+        server.terminate()
+        assert server.wait(10) == 0, "the server didn't stop cleanly"
+    finally:
+        server.kill()
+
+
+main()
