@@ -1,5 +1,111 @@
 # Denim Shrinkage Grouping Desk
-A TCP server that turns test washes into a few groups of denim rolls, each with one enlarged cutting pattern.
+A TCP server that turns test washes into a few groups of denim rolls. Each group shares one enlarged cutting pattern that brings the finished jeans within the customer's tolerances, and the other rolls go on an exception list.
 
+## Running it
     stet build
-    TOKENS=ayse:$(openssl rand -hex 16) tmp/main --listen 127.0.0.1:7400 --data data
+    export TOKEN=$(python3 -c 'import secrets; print(secrets.token_hex(16))')
+    TOKENS=ayse:$TOKEN tmp/main --listen 127.0.0.1:7400 --data data
+
+`TOKENS` has a `name:token` pair for each technician, with commas between them. Lots are saved in the `--data` folder. Connect with any line-based client, such as `nc 127.0.0.1 7400`. There's no encryption, so keep the server on a network that you trust.
+
+## A dialogue
+The technician sends the lines that are marked `>`, with their own token in place of `$TOKEN`.
+
+    OK denim desk, please LOGIN
+    > LOGIN $TOKEN
+    OK hello ayse
+    > NEW PO-881 RECIPE taş-60 SQUARE 500 LENGTH 1040-10+10 WIDTH 420-5+5 GROUPS 2
+    OK LOT PO-881 RECIPE taş-60 SQUARE 500 LENGTH 1040-10+10 WIDTH 420-5+5 GROUPS 2 ROLLS 0
+    > ROLLS R1 R2 R3 R4 R5
+    OK
+    > MEASURE R1 485 495
+    OK R1 measured 485x495
+    > MEASURE R2 483,5 494
+    OK R2 measured 483.5x494
+    > MEASURE R3 472 490
+    OK R3 measured 472x490
+    > MEASURE R4 437 491
+    REPEAT R4 2 outlier
+    OK R4 doubted 437x491
+    > REPEAT R4 2 473 491
+    REPEAT R4 3 disagrees
+    OK R4 disputed 437x491 473x491
+    > REPEAT R4 3 473.5 491
+    OK R4 confirmed 473x491 473.5x491
+    > MEASURE R5 420 488
+    REPEAT R5 2 unusual
+    OK R5 doubted 420x488
+    > REPEAT R5 2 421 488
+    OK R5 confirmed 420x488 421x488
+    > PLAN
+    GROUP 1 LENGTH +3.2% WIDTH +1.1% ROLLS 2
+    ROLL R1 FINISHES 1041.1 BY 420.4
+    ROLL R2 FINISHES 1037.9 BY 419.5
+    GROUP 2 LENGTH +5.8% WIDTH +1.9% ROLLS 2
+    ROLL R3 FINISHES 1038.7 BY 419.4
+    ROLL R4 FINISHES 1040.9..1042 BY 420.3
+    EXCEPTION R5 no_group LENGTH +18.9% WIDTH +2.4%
+    OK PROPOSED LOT PO-881 RECIPE taş-60 GROUPS 2 EXCEPTIONS 1
+    > APPROVE
+    GROUP 1 LENGTH +3.2% WIDTH +1.1% ROLLS 2
+    ROLL R1 FINISHES 1041.1 BY 420.4
+    ROLL R2 FINISHES 1037.9 BY 419.5
+    GROUP 2 LENGTH +5.8% WIDTH +1.9% ROLLS 2
+    ROLL R3 FINISHES 1038.7 BY 419.4
+    ROLL R4 FINISHES 1040.9..1042 BY 420.3
+    EXCEPTION R5 no_group LENGTH +18.9% WIDTH +2.4%
+    OK APPROVED 1 BY ayse AT 2027-01-09T10:00:36.685Z LOT PO-881 RECIPE taş-60 GROUPS 2 EXCEPTIONS 1
+    > CHANGE RECIPE enzim-45
+    OK WITHDRAWN 1
+    > SHEET
+    ERR not_approved the lot has no approval, so don't cut it
+    > QUIT
+    OK goodbye
+
+## Commands
+A reply is any number of detail lines, and then one line that begins with `OK`, or with `ERR`, a word and some advice. A refused request changes no lot, apart from `ERR maybe_saved`. Lengths are in millimeters, with one decimal at most, after a point or a comma. Commands may be in either case, but names are case-sensitive.
+
+| Command | What it does |
+|-|-|
+| `LOGIN token` | Has to come first, or the connection is closed. |
+| `NEW lot RECIPE name SQUARE mm LENGTH size WIDTH size GROUPS most` | Creates a lot and chooses it. `SQUARE` is the marked side before washing. The size `1040-10+15` allows 1030 to 1055. |
+| `USE lot`, `RECIPE name` | Choose a lot, and say which wash your squares had. Readings are taken only while that's the lot's recipe. |
+| `ROLLS roll...`, `DROP roll` | Add rolls to the lot, or take one out of it. |
+| `MEASURE roll length width` | Gives a washed square's sides. The reply may ask for this roll or an earlier one to be repeated. |
+| `REPEAT roll number length width` | Gives the second or third reading, when asked. |
+| `RETEST roll`, `ASIDE roll` | Discard a roll's readings, to start again or to put it on the exception list. |
+| `STATUS` | Lists each roll and its readings. |
+| `TERMS LENGTH size WIDTH size GROUPS most` | Changes the sizes or the limit on groups, and keeps the tests. |
+| `PLAN` | Proposes groups, or lists the readings that are still needed. |
+| `APPROVE` | Approves the plan that you were last shown, unless the lot has changed since. The lot is then locked. |
+| `SHEET` | Prints the approved groups and exceptions. Check it before cutting, since nobody is told of a withdrawal. |
+| `WITHDRAW` | Withdraws the approval, and keeps the tests. |
+| `CHANGE RECIPE name` | Changes the wash, withdraws the approval and **discards the tests**. |
+| `LOTS [after]`, `DELETE lot` | List the lots, 100 at a time, or delete one that isn't approved. |
+| `HELP`, `QUIT` | List the commands, or end the dialogue. |
+
+A finished size is predicted as `size × (1 + enlargement) × washed side ÷ square`, and enlargements go in steps of 0.1%. A roll that was measured again has to fit by each of the readings that agree. NOTES.md says when a reading is doubted.
+
+| Exception | Why the roll needs separate treatment |
+|-|-|
+| `no_group` | No group's pattern suits it. The line gives an enlargement that would. |
+| `no_pattern` | The tolerances are too tight for any enlargement to suit its readings. |
+| `erratic` | No two of its three readings agree. |
+| `set_aside` | A technician set it aside. |
+
+The desk holds 10,000 lots of up to 1,000 rolls, and a line may have 4,096 bytes.
+
+## What's proved
+- Every grouped roll has a settled test, and is predicted to finish within tolerance in both length and width, with no rounding.
+- Each roll of a lot is in exactly one group or on the exception list. It's an exception only if no group's pattern suits it.
+- Whatever changes a lot's recipe leaves it with no approval and no tests, and a reading that's given for another recipe is refused.
+- An approved lot has no roll that's waiting for a reading, and doesn't change while it stays approved. Approval is refused if the lot differs from the one that the plan was made for.
+- The search never proposes more patterns than it's asked for.
+
+Each save also checks that no approved lot is replaced or deleted.
+
+## What's only tested
+- Which readings are doubted, and which agree.
+- Reading requests and printing replies, including the figures on a sheet, and that a connection keeps track of its lot, its recipe and the plan that it was shown.
+- That the search finds the fewest exceptions and then the fewest groups. It's compared with trying every grouping on small lots. On a large, scattered lot it may stop short of the best.
+- Signing in, technicians who act at once, and that confirmed changes survive a crash or a power failure.
