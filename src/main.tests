@@ -381,3 +381,90 @@ test "HELP shows how to write each command" {
     expect send("ayse", "help").contains("USAGE MEASURE roll length width\n")
   })
 }
+
+// ## A group's enlargement is the middle of what its rolls allow
+
+const jeans = "RECIPE taş SQUARE 500 LENGTH 1040-10+10 WIDTH 420-5+5 GROUPS 2"
+
+// Makes a lot whose rolls R1, R2 and so on have these squares.
+fn measure_lot(name: Str, terms: Str, squares: [Str]) {
+  sign_in("ayse")
+  send_all("ayse", ["NEW {name} {terms}"])
+  for index, square in squares {
+    send_all("ayse", ["ROLLS R{index + 1}", "MEASURE R{index + 1} {square}"])
+  }
+}
+
+// The plan has to be what APPROVE gives, and what SHEET gives after a restart.
+fn expect_approved_as_shown(name: Str, plan: Str) {
+  sheet = send("ayse", "APPROVE")
+  expect details_of(sheet) == details_of(plan)
+
+  power_loss()
+  start([])
+  sign_in("cutter")
+  send_all("cutter", ["USE {name}"])
+  expect send("cutter", "SHEET") == sheet
+}
+
+test "a roll that has a group to itself gets the middle of what it allows" {
+  with_server(() => {
+    measure_lot("A", jeans.replace("GROUPS 2", "GROUPS 3"), ["478 486", "475 486", "487 484"])
+    plan = send("ayse", "PLAN")
+    expect plan == """
+      GROUP 1 LENGTH +2.6% WIDTH +3.3% ROLLS 1
+      ROLL R3 FINISHES 1039.3 BY 420
+      GROUP 2 LENGTH +4.9% WIDTH +2.9% ROLLS 2
+      ROLL R1 FINISHES 1043 BY 420.1
+      ROLL R2 FINISHES 1036.4 BY 420.1
+      OK PROPOSED LOT A RECIPE taş GROUPS 2 EXCEPTIONS 0
+      """
+    expect_approved_as_shown("A", plan)
+  })
+}
+
+test "a group is in the middle in width too" {
+  with_server(() => {
+    measure_lot("B", jeans, ["480 476", "480 488", "480 477"])
+    expect send("ayse", "PLAN") == """
+      GROUP 1 LENGTH +4.1% WIDTH +2.4% ROLLS 1
+      ROLL R2 FINISHES 1039.3 BY 419.8
+      GROUP 2 LENGTH +4.1% WIDTH +4.9% ROLLS 2
+      ROLL R1 FINISHES 1039.3 BY 419.4
+      ROLL R3 FINISHES 1039.3 BY 420.3
+      OK PROPOSED LOT B RECIPE taş GROUPS 2 EXCEPTIONS 0
+      """
+  })
+}
+
+test "with uneven tolerances, a group aims at the middle of the range" {
+  with_server(() => {
+    squares = ["478 490", "487 490", "477 490", "487 490"]
+    measure_lot("C", jeans.replace("1040-10+10", "1040-5+15"), squares)
+    expect send("ayse", "PLAN") == """
+      GROUP 1 LENGTH +3.1% WIDTH +2.0% ROLLS 2
+      ROLL R2 FINISHES 1044.4 BY 419.8
+      ROLL R4 FINISHES 1044.4 BY 419.8
+      GROUP 2 LENGTH +5.2% WIDTH +2.0% ROLLS 2
+      ROLL R1 FINISHES 1045.9 BY 419.8
+      ROLL R3 FINISHES 1043.8 BY 419.8
+      OK PROPOSED LOT C RECIPE taş GROUPS 2 EXCEPTIONS 0
+      """
+  })
+}
+
+test "groups are in the middle with the rolls in another order, and one set aside" {
+  with_server(() => {
+    measure_lot("D", jeans, ["487 484", "475 486", "478 486"])
+    send_all("ayse", ["ROLLS R4", "ASIDE R4"])
+    expect send("ayse", "PLAN") == """
+      GROUP 1 LENGTH +2.6% WIDTH +3.3% ROLLS 1
+      ROLL R1 FINISHES 1039.3 BY 420
+      GROUP 2 LENGTH +4.9% WIDTH +2.9% ROLLS 2
+      ROLL R2 FINISHES 1036.4 BY 420.1
+      ROLL R3 FINISHES 1043 BY 420.1
+      EXCEPTION R4 set_aside
+      OK PROPOSED LOT D RECIPE taş GROUPS 2 EXCEPTIONS 1
+      """
+  })
+}

@@ -1,5 +1,6 @@
 import ./lots { Approval }
 import ./names { Name }
+import ./replies
 import ./sheets
 import ./sizing { Length, Target, Terms }
 import ./washes { Reading }
@@ -85,4 +86,48 @@ test "whatever is done to a lot, an approved sheet rests on its present tests" (
 
   expect desk.lot.approval is not none
   desk.expect_good_sheet()
+}
+
+// ## A group's enlargement is the middle of what its rolls allow
+
+const jeans = Terms {
+  length: Target { size: 1040, under: 10, over: 10 },
+  width: Target { size: 420, under: 5, over: 5 },
+  max_groups: 3,
+}
+
+// The rolls are R1, R2 and so on.
+fn lot_of(squares: [(Length, Length)], terms: Terms = jeans) -> Lot {
+  var lot = Lot("taş", 500, terms)
+  for index, (length, width) in squares {
+    roll = Name("R{index + 1}")
+    lot.add_rolls([roll])
+    _ = lot.measure("taş", roll, 1, Reading { length, width })
+  }
+
+  lot
+}
+
+test "an approved sheet that's off its middle reads as it did, until it's withdrawn" {
+  var lot = lot_of([(478, 486), (475, 486), (487, 484)])
+  patterns = [Pattern { length: 36, width: 31 }, Pattern { length: 52, width: 29 }]
+  lot.approve(lot, Approval { number: 1, technician: "ayse", at: Moment.epoch(), patterns })
+  expect replies.approved("A", lot).starts_with("""
+    GROUP 1 LENGTH +3.6% WIDTH +3.1% ROLLS 1
+    ROLL R3 FINISHES 1049.4 BY 419.2
+    GROUP 2 LENGTH +5.2% WIDTH +2.9% ROLLS 2
+    ROLL R1 FINISHES 1045.9 BY 420.1
+    ROLL R2 FINISHES 1039.4 BY 420.1
+    OK APPROVED 1 BY ayse
+    """)
+
+  _ = lot.withdraw()
+  expect replies.proposed("A", propose(lot)) == """
+    GROUP 1 LENGTH +2.6% WIDTH +3.3% ROLLS 1
+    ROLL R3 FINISHES 1039.3 BY 420
+    GROUP 2 LENGTH +4.9% WIDTH +2.9% ROLLS 2
+    ROLL R1 FINISHES 1043 BY 420.1
+    ROLL R2 FINISHES 1036.4 BY 420.1
+    OK PROPOSED LOT A RECIPE taş GROUPS 2 EXCEPTIONS 0
+    """
 }
