@@ -1,8 +1,9 @@
+import random
 import ./lots { Approval }
 import ./names { Name }
 import ./replies
 import ./sheets
-import ./sizing { Length, Target, Terms }
+import ./sizing { GroupLimit, Length, Target, Terms, Tolerance }
 import ./washes { Reading }
 
 // There are few rolls and recipes, so that steps often meet on the same one.
@@ -130,4 +131,52 @@ test "an approved sheet that's off its middle reads as it did, until it's withdr
     ROLL R2 FINISHES 1036.4 BY 420.1
     OK PROPOSED LOT A RECIPE taş GROUPS 2 EXCEPTIONS 0
     """
+}
+
+// The model. It tries each enlargement in turn on squares of 500, and takes the middle one of those
+// that suit them all, or the lower of two.
+fn middle_for(target: Target, sides: [Length]) -> Int {
+  (smallest, largest) = (target.size - target.under, target.size + target.over)
+  allowed = List.filled_by(100, i => i).filter(enlargement => sides.all(side => {
+    finished = target.size.units * side.units * (1_000 + enlargement)
+    smallest.units * 5_000_000 <= finished <= largest.units * 5_000_000
+  }))
+
+  allowed[(allowed.size - 1) / 2]
+}
+
+fn middle_of(lot: Lot, rolls: [Name]) -> Pattern {
+  readings = rolls.flat_map(roll => lot.rolls[roll].trusted())
+  Pattern {
+    length: middle_for(lot.terms.length, readings.map(reading => reading.length)),
+    width: middle_for(lot.terms.width, readings.map(reading => reading.width)),
+  }
+}
+
+fn drawn_target(edit rng: random.Rng, size: Length, least: Int) -> Target {
+  (under, over) = (least + rng.below(least * 2), least + rng.below(least * 2))
+  Target { size, under: Tolerance.units(under), over: Tolerance.units(over) }
+}
+
+// Twenty rolls whose squares are close enough that none is doubted, with uneven tolerances.
+fn drawn_lot(seed: u64) -> Lot {
+  var rng = random.new(seed)
+  terms = Terms {
+    length: drawn_target(edit rng, 1040, 50),
+    width: drawn_target(edit rng, 420, 25),
+    max_groups: GroupLimit(1 + rng.below(5)),
+  }
+
+  squares = List.filled_by(20, _ => {
+    (Length.units(4_730 + rng.below(150)), Length.units(4_760 + rng.below(150)))
+  })
+
+  lot_of(squares, terms)
+}
+
+test "every group of a proposed sheet is in the middle of what its rolls allow" (seed: u64) {
+  lot = drawn_lot(seed)
+  for group in sheets.make(lot, propose(lot).patterns).groups {
+    expect group.pattern == middle_of(lot, group.rolls)
+  }
 }

@@ -1,6 +1,6 @@
 // Sorts a lot's rolls into groups and exceptions. Every plan that's shown or approved is made here,
 // so the rules hold whatever patterns the search proposes.
-import ./fit { Pattern, suits, Window }
+import ./fit { Pattern, Span, suits, Window }
 import ./lots { Lot }
 import ./names { Name }
 import ./washes { Test }
@@ -27,6 +27,27 @@ spec fn may_cut(lot: Lot, roll: Name, pattern: Pattern) -> Bool {
     some(:single(reading)) => suits(pattern, [reading], lot.square, lot.terms)
     some(:confirmed(readings)) => suits(pattern, readings, lot.square, lot.terms)
     else => false
+  }
+}
+
+// `allowed` has the patterns that suit all of these rolls, and no other.
+spec fn is_allowed_by(allowed: Window, lot: Lot, rolls: [Name]) -> Bool {
+  every pattern: Pattern {
+    allowed.has(pattern) == every roll in rolls { may_cut(lot, roll, pattern) }
+  }
+}
+
+// There's as much room above the enlargement as below it, or one step more.
+spec fn is_midway(enlargement: Int, span: Span) -> Bool {
+  0 <= (span.high - enlargement) - (enlargement - span.low) <= 1
+}
+
+// The group's enlargement is the middle of what its rolls allow, in length and in width.
+pub spec fn is_centered(lot: Lot, group: Group) -> Bool {
+  any allowed: Window {
+    is_allowed_by(allowed, lot, group.rolls)
+      and is_midway(group.pattern.length, allowed.length)
+      and is_midway(group.pattern.width, allowed.width)
   }
 }
 

@@ -4,6 +4,7 @@
 The check works from the readings that were sent, in exact fractions, and shares no code with the
 server. The test runner sets PROGRAM and PORT.
 """
+import math
 import os
 import random
 import socket
@@ -75,12 +76,25 @@ def suits(enlargements, readings):
     )
 
 
+def middle_of(readings):
+    """Returns the enlargements midway between the least and the most that suit every reading."""
+    middle = []
+    for (size, under, over), sides in zip(TARGETS, zip(*readings)):
+        least = math.ceil(1000 * (size - under) * SQUARE / (size * min(sides)))
+        most = math.floor(1000 * (size + over) * SQUARE / (size * max(sides)))
+        middle.append(Fraction((least + most) // 2, 1000) - 1)
+    return middle
+
+
 def check_sheet(sheet, readings, max_groups):
     """Returns the number of exceptions."""
     patterns, grouped, exceptions = [], [], []
-    for words in sheet[:-1]:
+    for at, words in enumerate(sheet[:-1]):
         if words[0] == "GROUP":
             patterns.append([Fraction(percent[:-1]) / 100 for percent in (words[3], words[5])])
+            rolls = [line[1] for line in sheet[at + 1 : at + 1 + int(words[7])]]
+            relied_on = [reading for roll in rolls for reading in readings[roll]]
+            assert patterns[-1] == middle_of(relied_on), f"off its middle: {words}"
         elif words[0] == "ROLL":
             assert suits(patterns[-1], readings[words[1]]), f"out of tolerance: {words}"
             grouped.append(words[1])
