@@ -69,13 +69,14 @@ pub fn Window.find_closest(self, patterns: [Pattern]) -> Size? {
     every pattern in patterns { not @has(pattern) }
   }
 
-  middle = @middle()
-  index = try patterns.find_min_by(pattern => (not @has(pattern), distance(pattern, middle)))
+  index = try patterns.find_min_by(pattern => (not @has(pattern), @distance_to(pattern)))
   if @has(patterns[index]) { index } else { none }
 }
 
-fn distance(a: Pattern, b: Pattern) -> Int {
-  (a.length - b.length).abs() + (a.width - b.width).abs()
+// How far a pattern is from this window's middle.
+pub fn Window.distance_to(self, pattern: Pattern) -> Int {
+  middle = @middle()
+  (pattern.length - middle.length).abs() + (pattern.width - middle.width).abs()
 }
 
 fn span_for(target: Target, square: Length, washed: Length) -> Span {

@@ -8,8 +8,15 @@ import ./washes { Reading, Test }
 
 const max_rolls = 1_000
 
-// The patterns are saved, so that a better search in a later release can't change them.
-pub data Approval { number: Int, technician: Text, at: Moment, patterns: List<Pattern> }
+// The plan's patterns and held rolls are saved, so that a better search in a later release can't
+// change them.
+pub data Approval {
+  number: Int,
+  technician: Text,
+  at: Moment,
+  patterns: List<Pattern>,
+  held: Map<Name, Pattern> = Map(),
+}
 
 pub type Lot {
   pub readonly recipe: Name,

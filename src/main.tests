@@ -468,3 +468,31 @@ test "groups are in the middle with the rolls in another order, and one set asid
       """
   })
 }
+
+// Sending each of these rolls to the first of its closest groups would go round in a circle.
+test "a roll that's held in its group stays there in the approved sheet" {
+  with_server(() => {
+    sign_in("ayse")
+    send_all("ayse", ["NEW E RECIPE taş SQUARE 500 LENGTH 1040-8+8 WIDTH 420-4+4 GROUPS 3"])
+    squares = [
+      ("402.5 406.5", "403 408.5"),
+      ("402 403.5", "402 404.5"),
+      ("400 404", "401 404"),
+      ("401 400", "402 400.5"),
+      ("400.5 406.5", "401.5 407.5"),
+      ("400.5 407", "400.5 407.5"),
+      ("401.5 403.5", "402 403.5"),
+      ("401.5 401", "403 402"),
+      ("402 404", "403 405.5"),
+      ("400.5 404", "400.5 404.5"),
+      ("402 404.5", "402 406"),
+    ]
+
+    for index, (first, second) in squares {
+      roll = "R{index + 1}"
+      send_all("ayse", ["ROLLS {roll}", "MEASURE {roll} {first}", "REPEAT {roll} 2 {second}"])
+    }
+
+    expect_approved_as_shown("E", send("ayse", "PLAN"))
+  })
+}

@@ -52,8 +52,9 @@ fn Desk.run(edit self, step: Step) {
     }
     :plan => @shown = propose(@lot)
     :approve => {
-      Plan { lot, patterns } = @shown else return
-      @lot.approve(lot, Approval { number: 1, technician: "ayse", at: Moment.epoch(), patterns })
+      Plan { lot, patterns, held } = @shown else return
+      at = Moment.epoch()
+      @lot.approve(lot, Approval { number: 1, technician: "ayse", at, patterns, held })
     }
     :withdraw => _ = @lot.withdraw()
   }
@@ -62,8 +63,8 @@ fn Desk.run(edit self, step: Step) {
 // The last reading of a settled test is always one that counts. Legs of 1000 mm may be 10 mm out.
 fn Desk.expect_good_sheet(self) {
   approval = @lot.approval else return
-  sheet = sheets.make(@lot, approval.patterns)
-  expect sheet == sheets.make(@lot, propose(@lot).patterns)
+  sheet = sheets.make(@lot, approval.patterns, approval.held)
+  expect sheet == propose(@lot).sheet()
   for group in sheet.groups {
     for roll in group.rolls {
       expect @entered.get(roll)?.last() is some(washed)
@@ -137,7 +138,7 @@ test "an approved sheet that's off its middle reads as it did, until it's withdr
 // that suit them all, or the lower of two.
 fn middle_for(target: Target, sides: [Length]) -> Int {
   (smallest, largest) = (target.size - target.under, target.size + target.over)
-  allowed = List.filled_by(100, i => i).filter(enlargement => sides.all(side => {
+  allowed = List.filled_by(300, i => i).filter(enlargement => sides.all(side => {
     finished = target.size.units * side.units * (1_000 + enlargement)
     smallest.units * 5_000_000 <= finished <= largest.units * 5_000_000
   }))
@@ -174,9 +175,85 @@ fn drawn_lot(seed: u64) -> Lot {
   lot_of(squares, terms)
 }
 
+fn expect_centered(plan: Plan) {
+  for group in plan.sheet().groups { expect group.pattern == middle_of(plan.lot, group.rolls) }
+}
+
+// The rolls that another group suits, and is closer to.
+fn misplaced(plan: Plan) -> List<Name> {
+  groups = plan.sheet().groups
+  groups.flat_map(group => group.rolls.filter(roll => {
+    window = window_of(plan.lot, roll)
+    own = middle_of(plan.lot, [roll])
+    groups.any(other => {
+      window.has(other.pattern) and gap(other.pattern, own) < gap(group.pattern, own)
+    })
+  }))
+}
+
+fn gap(a: Pattern, b: Pattern) -> Int { (a.length - b.length).abs() + (a.width - b.width).abs() }
+
 test "every group of a proposed sheet is in the middle of what its rolls allow" (seed: u64) {
-  lot = drawn_lot(seed)
-  for group in sheets.make(lot, propose(lot).patterns).groups {
-    expect group.pattern == middle_of(lot, group.rolls)
+  expect_centered(propose(drawn_lot(seed)))
+}
+
+test "in ordinary lots, each roll is also in its closest group" {
+  for seed in 0..200 {
+    plan = propose(drawn_lot(u64(seed)))
+    expect misplaced(plan) == [] and plan.held.is_empty()
   }
+}
+
+test "a roll that was left out joins a group whose pattern moves to suit it" {
+  lot = lot_of([(487, 484), (491, 484)])
+  expect settled(lot, [Pattern { length: 36, width: 33 }]).sheet().groups
+    == [Group { pattern: Pattern { length: 22, width: 33 }, rolls: ["R1", "R2"] }]
+}
+
+// Circles need rolls whose windows differ in size. These squares shrank so much that each was read
+// twice, so a row has two lengths and widths.
+fn lot_read_twice(leg: Tolerance, waist: Tolerance, squares: [[Length; 4]]) -> Lot {
+  length = Target { size: 1040, under: leg, over: leg }
+  width = Target { size: 420, under: waist, over: waist }
+  var lot = Lot("taş", 500, Terms { ..jeans, length, width })
+  for index, sides in squares {
+    roll = Name("R{index + 1}")
+    lot.add_rolls([roll])
+    _ = lot.measure("taş", roll, 1, Reading { length: sides[0], width: sides[1] })
+    _ = lot.measure("taş", roll, 2, Reading { length: sides[2], width: sides[3] })
+  }
+
+  lot
+}
+
+test "if only ties send rolls round in a circle, both rules are kept" {
+  lot = lot_read_twice(10, 2, [
+    [401.5, 400.5, 401.5, 401.5],
+    [401, 400.5, 402.5, 401],
+    [400.5, 401, 402.5, 401],
+    [401, 400.5, 402.5, 402],
+  ])
+
+  plan = settled(lot, [Pattern { length: 244, width: 246 }, Pattern { length: 245, width: 247 }])
+  expect_centered(plan)
+  expect misplaced(plan) == []
+}
+
+test "if the two rules pull against each other, the middle comes first" {
+  lot = lot_read_twice(8, 3, [
+    [403.5, 405, 405, 406],
+    [402, 404, 403, 404],
+    [401, 400.5, 401, 401.5],
+    [401.5, 406, 403.5, 406.5],
+    [401.5, 406, 403, 406.5],
+    [401, 405, 401, 407],
+    [403, 400.5, 404, 402.5],
+    [403.5, 406, 403.5, 407.5],
+    [402, 405, 404, 406.5],
+  ])
+
+  start = [(239, 229), (241, 232), (247, 247)].map(((length, width)) => Pattern { length, width })
+  plan = settled(lot, start)
+  expect_centered(plan)
+  expect misplaced(plan) == ["R6"]
 }

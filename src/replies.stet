@@ -5,7 +5,7 @@ import ./lots { Approval, Lot }
 import ./names { Name }
 import ./plans { Plan }
 import ./rejection { Rejection }
-import ./sheets { Reason }
+import ./sheets { Reason, Sheet }
 import ./sizing { Length, Millimeters, Target }
 import ./washes { Reading, Test }
 
@@ -84,21 +84,20 @@ fn describe_readings(readings: [Reading]) -> Text {
 // ## Plans
 
 pub fn proposed(name: Name, plan: Plan) -> Text {
-  describe_sheet(name, plan.lot, plan.patterns, "PROPOSED")
+  describe_sheet(name, plan.lot, plan.sheet(), "PROPOSED")
 }
 
 pub fn approved(name: Name, lot: Lot) -> Text {
   approval = lot.approval else fail Rejection.not_approved
   standing = "APPROVED {approval.number} BY {approval.technician} AT {approval.at}"
-  describe_sheet(name, lot, approval.patterns, standing)
+  describe_sheet(name, lot, sheets.make(lot, approval.patterns, approval.held), standing)
 }
 
 pub fn withdrawn(approval: Approval?) -> Text {
   if approval is some(given) { "OK WITHDRAWN {given.number}" } else { "OK" }
 }
 
-fn describe_sheet(name: Name, lot: Lot, patterns: [Pattern], standing: Str) -> Text {
-  sheet = sheets.make(lot, patterns)
+fn describe_sheet(name: Name, lot: Lot, sheet: Sheet, standing: Str) -> Text {
   var lines = List<Text>()
   for index, group in sheet.groups {
     lines.push("GROUP {index + 1} {describe_pattern(group.pattern)} ROLLS {group.rolls.size}")

@@ -10,14 +10,14 @@ const max_effort = 100_000_000
 // A pattern, and how many windows it's in.
 data Choice { pattern: Pattern, suited: Int }
 
-// Returns at most `limit` patterns, from the shortest to the longest.
+// Returns at most `limit` patterns. They're at the edge of a tolerance, until plans.stet centers
+// them.
 pub fn find_patterns(windows: [Window], limit: Size) -> List<Pattern> {
   claim result.size <= limit
 
   usable = windows.filter(window => not window.is_empty()).sorted_by(window => window.length.high)
   var search = Search { effort_left: max_effort }
-  best = search.improve(refined([], usable, limit), usable, limit)
-  centered(best, usable).sorted_by(pattern => (pattern.length, pattern.width))
+  search.improve(refined([], usable, limit), usable, limit)
 }
 
 // ## A quick guess
@@ -152,18 +152,4 @@ fn Search.must_miss_more(edit self, windows: [Window], limit: Int, misses: Int) 
 fn Search.spend(edit self, effort: Int) -> Bool {
   @effort_left -= effort
   @effort_left >= 0
-}
-
-// ## The final patterns
-
-// The search leaves its patterns at the edge of a tolerance. This moves each one to the middle of
-// what its rolls allow, and drops any that has no rolls.
-fn centered(patterns: [Pattern], windows: [Window]) -> List<Pattern> {
-  var shared: List<Window?> = patterns.map(_ => none)
-  for window in windows {
-    index = window.find_closest(patterns) else continue
-    shared[index] = window.overlap(shared[index] else window)
-  }
-
-  shared.filter_map(window => window?.middle())
 }

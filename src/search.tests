@@ -8,31 +8,35 @@ fn window(length: (Int, Int), width: (Int, Int) = (0, 0)) -> Window {
   }
 }
 
-fn lengths_of(patterns: [Pattern]) -> List<Int> { patterns.map(pattern => pattern.length) }
+// For each pattern that's found, the positions of the windows that it's in.
+fn suited(windows: [Window], limit: Size) -> List<List<Int>> {
+  positions = List.filled_by(windows.size, at => at)
+  find_patterns(windows, limit)
+    .map(pattern => positions.filter(at => windows[at].has(pattern)))
+    .sorted()
+}
 
-test "a pattern is in the middle of what its rolls allow" {
-  expect find_patterns([window((0, 20), (0, 8)), window((10, 30), (4, 40))], 3)
-    == [Pattern { length: 15, width: 6 }]
+test "rolls that overlap share a pattern" {
+  expect suited([window((0, 20), (0, 8)), window((10, 30), (4, 40))], 3) == [[0, 1]]
 }
 
 test "rolls that match in length but not in width get their own patterns" {
-  expect find_patterns([window((0, 4), (10, 12)), window((0, 4), (0, 2))], 3)
-    == [Pattern { length: 2, width: 1 }, Pattern { length: 2, width: 11 }]
+  expect suited([window((0, 4), (10, 12)), window((0, 4), (0, 2))], 3) == [[0], [1]]
 }
 
 test "with too few groups, the rarest rolls are left out" {
   windows = [50, 0, 0, 90, 90, 90].map(low => window((low, low + 2)))
-  expect lengths_of(find_patterns(windows, 2)) == [1, 91]
+  expect suited(windows, 2) == [[1, 2], [3, 4, 5]]
 }
 
 test "a roll that no pattern suits doesn't use up a group" {
   expect find_patterns([], 3) == []
-  expect lengths_of(find_patterns([window((5, 4)), window((8, 8))], 3)) == [8]
+  expect suited([window((5, 4)), window((8, 8))], 3) == [[1]]
 }
 
 test "the most popular pattern is passed over if it would cost a group" {
   windows = [(0, 0), (0, 5), (0, 5), (5, 9), (5, 9), (9, 9)].map(length => window(length))
-  expect lengths_of(find_patterns(windows, each(2, 3))) == [0, 9]
+  expect suited(windows, each(2, 3)) == [[0, 1, 2], [3, 4, 5]]
 }
 
 // The model. It tries every way to give each window a group or none, and returns the fewest that

@@ -22,7 +22,7 @@ spec fn times_listed(sheet: Sheet, roll: Name) -> Int {
 }
 
 // The roll's test is beyond doubt, and by that test the pattern gives jeans of the right size.
-spec fn may_cut(lot: Lot, roll: Name, pattern: Pattern) -> Bool {
+pub spec fn may_cut(lot: Lot, roll: Name, pattern: Pattern) -> Bool {
   match lot.rolls.get(roll) {
     some(:single(reading)) => suits(pattern, [reading], lot.square, lot.terms)
     some(:confirmed(readings)) => suits(pattern, readings, lot.square, lot.terms)
@@ -31,7 +31,7 @@ spec fn may_cut(lot: Lot, roll: Name, pattern: Pattern) -> Bool {
 }
 
 // `allowed` has the patterns that suit all of these rolls, and no other.
-spec fn is_allowed_by(allowed: Window, lot: Lot, rolls: [Name]) -> Bool {
+pub spec fn is_allowed_by(allowed: Window, lot: Lot, rolls: [Name]) -> Bool {
   every pattern: Pattern {
     allowed.has(pattern) == every roll in rolls { may_cut(lot, roll, pattern) }
   }
@@ -51,9 +51,9 @@ pub spec fn is_centered(lot: Lot, group: Group) -> Bool {
   }
 }
 
-// A pattern that no roll uses gets no group. An approval saves only its patterns, so a change to
-// how rolls are placed here would also change the sheets that are already approved.
-pub fn make(lot: Lot, patterns: [Pattern]) -> Sheet {
+// A pattern that no roll uses gets no group. An approval saves only `patterns` and `held`, so a
+// change to how rolls are placed here would also change the sheets that are already approved.
+pub fn make(lot: Lot, patterns: [Pattern], held: Map<Name, Pattern>) -> Sheet {
   // **Tolerance.** Every grouped roll is predicted to finish within tolerance.
   claim every group in result.groups {
     every roll in group.rolls { may_cut(lot, roll, group.pattern) }
@@ -69,6 +69,8 @@ pub fn make(lot: Lot, patterns: [Pattern]) -> Sheet {
     every pattern in patterns { not may_cut(lot, exception.roll, pattern) }
   }
 
+  claim result.groups.size <= patterns.size
+
   var sheet = Sheet {
     groups: patterns.map(pattern => Group { pattern, rolls: [] }),
     exceptions: [],
@@ -80,7 +82,7 @@ pub fn make(lot: Lot, patterns: [Pattern]) -> Sheet {
     }
 
     window = lot.window_of(test)
-    if window is some(found) and found.find_closest(patterns) is some(index) {
+    if window is some(found) and find_place(found, patterns, held.get(roll)) is some(index) {
       sheet.groups[index].rolls.push(roll)
     } else {
       sheet.exceptions.push(Exception { roll, reason: reason_for(test, window) })
@@ -89,6 +91,15 @@ pub fn make(lot: Lot, patterns: [Pattern]) -> Sheet {
 
   sheet.groups.retain(group => not group.rolls.is_empty())
   sheet
+}
+
+// A roll joins the closest pattern that suits it, unless it's held with another that does.
+fn find_place(window: Window, patterns: [Pattern], held_with: Pattern?) -> Size? {
+  if held_with is some(pattern) and window.has(pattern) and patterns.find(pattern) is some(index) {
+    return index
+  }
+
+  window.find_closest(patterns)
 }
 
 fn reason_for(test: Test, window: Window?) -> Reason {

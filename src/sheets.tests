@@ -23,19 +23,26 @@ fn lot_of(rolls: [(Name, List<Length>)], lot_terms: Terms = terms) -> Lot {
 fn longer_by(length: Int) -> Pattern { Pattern { length, width: 0 } }
 
 test "a roll that two patterns suit joins the closer one, and an unused pattern has no group" {
-  sheet = make(lot_of([("a", [500])]), [longer_by(9), longer_by(-2), longer_by(50)])
+  sheet = make(lot_of([("a", [500])]), [longer_by(9), longer_by(-2), longer_by(50)], Map())
   expect sheet == Sheet { groups: [Group { pattern: longer_by(-2), rolls: ["a"] }], exceptions: [] }
+}
+
+test "a held roll stays with its pattern, but only if the plan has it and it suits the roll" {
+  (held_with, joins) = each((9, 9), (8, -2), (50, -2))
+  held = Map.of_pairs([(Name("a"), longer_by(held_with))])
+  sheet = make(lot_of([("a", [500])]), [longer_by(9), longer_by(-2), longer_by(50)], held)
+  expect sheet.groups == [Group { pattern: longer_by(joins), rolls: ["a"] }]
 }
 
 test "each exception has its reason" {
   var lot = lot_of([("far", [400, 400]), ("wild", [400, 410, 420]), ("torn", []), ("open", [400])])
   lot.set_aside("torn")
-  expect make(lot, [longer_by(0)]).exceptions.map(exception => exception.reason)
+  expect make(lot, [longer_by(0)], Map()).exceptions.map(exception => exception.reason)
     == [:no_group(longer_by(250)), :erratic, :set_aside, :unmeasured]
 }
 
 test "a roll whose two readings span more than the tolerance has no pattern" {
   tight = Terms { ..terms, length: Target { size: 1000, under: 2, over: 2 } }
-  sheet = make(lot_of([("a", [400, 402])], tight), [longer_by(247)])
+  sheet = make(lot_of([("a", [400, 402])], tight), [longer_by(247)], Map())
   expect sheet.exceptions == [Exception { roll: "a", reason: :no_pattern }]
 }

@@ -64,7 +64,7 @@ pub fn State.edit_lot<T: Owned>(
 // from the one that replaced it.
 pub fn State.approve(edit self, name: Name, plan: Plan, technician: Str, now: Moment) -> Lot {
   number = @approvals_given + 1
-  approval = Approval { number, technician, at: now, patterns: plan.patterns }
+  approval = Approval { number, technician, at: now, patterns: plan.patterns, held: plan.held }
   @edit_lot(name, lot => lot.approve(plan.lot, approval))
   @approvals_given = number
   @lot(name)
