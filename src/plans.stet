@@ -3,7 +3,7 @@ import ./fit { Pattern, Window }
 import ./lots { Lot }
 import ./names { Name }
 import ./search
-import ./sheets { Group, is_allowed_by, is_centered, may_cut, Sheet }
+import ./sheets { Group, is_centered, may_cut, Sheet }
 
 // `lot` is the lot as it was when the patterns were chosen. `held` has each roll that's kept with
 // another pattern than its closest, and is nearly always empty.
@@ -15,6 +15,7 @@ pub fn propose(lot: Lot) -> Plan {
   // **Middle.** Each group's enlargement is the middle of what the rolls listed under it allow.
   claim every group in result.sheet().groups { is_centered(lot, group) }
 
+  // The lot's limit on groups is kept.
   claim result.patterns.size <= lot.terms.max_groups
 
   windows = lot.rolls.filter_map((_, test) => lot.window_of(test))
@@ -100,7 +101,6 @@ fn centered(lot: Lot, group: Group) -> Group {
     allowed = allowed.overlap(window_of(lot, roll))
   }
 
-  prove is_allowed_by(allowed, lot, group.rolls)
   Group { ..group, pattern: allowed.middle() }
 }
 

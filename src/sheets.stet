@@ -31,7 +31,7 @@ pub spec fn may_cut(lot: Lot, roll: Name, pattern: Pattern) -> Bool {
 }
 
 // `allowed` has the patterns that suit all of these rolls, and no other.
-pub spec fn is_allowed_by(allowed: Window, lot: Lot, rolls: [Name]) -> Bool {
+spec fn is_allowed_by(allowed: Window, lot: Lot, rolls: [Name]) -> Bool {
   every pattern: Pattern {
     allowed.has(pattern) == every roll in rolls { may_cut(lot, roll, pattern) }
   }
