@@ -14,9 +14,12 @@ SPEC.md is a brief, so these were decided here. The laundry should confirm them.
 4. No roll is grouped on a measurement that's still in doubt.
 5. What gets approved is the plan that I was shown, and it doesn't change while it stays approved.
 6. Whatever the desk has confirmed is still there after a crash.
+7. On every proposed sheet, a group's enlargement is the middle of what the rolls listed under it allow, in length and in width. A middle that falls between two steps of 0.1% takes the lower one.
 
 ## Other rules
 - A lot has a median once three of its squares have been read. Every reading is compared with it again after each new one, and a doubt is never taken back.
 - The search has a fixed allowance of work, which takes about half a second. A large, scattered lot can use it up, and then gets the best plan found so far.
-- A group's enlargement is the middle of what its rolls allow, so with uneven tolerances it aims at the middle of the range and not at the nominal size. A roll that suits two groups joins the closer one.
+- With uneven tolerances, a group's enlargement aims at the middle of the range and not at the nominal size.
+- A roll that suits two groups joins the closer one, by the gaps from its own middle in length and in width, added together. On rare lots that pulls against rule 7, because moving rolls keeps shifting the middles round in a circle. Then the middle comes first, and a roll may stay in a group that suits it but isn't its closest.
+- An approved sheet keeps the enlargements that it was approved with, even if they're off the middle, since it may have been cut already. WITHDRAW and PLAN give a centered one.
 - A change of recipe also brings back the rolls that were set aside, since each gets a new square.

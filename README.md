@@ -100,7 +100,8 @@ The desk holds 10,000 lots of up to 1,000 rolls, and a line may have 4,096 bytes
 - Each roll of a lot is in exactly one group or on the exception list. It's an exception only if no group's pattern suits it.
 - Whatever changes a lot's recipe leaves it with no approval and no tests, and a reading that's given for another recipe is refused.
 - An approved lot has no roll that's waiting for a reading, and doesn't change while it stays approved. Approval is refused if the lot differs from the one that the plan was made for.
-- The search never proposes more patterns than it's asked for.
+- In a proposed plan, each group's enlargement is the middle of what the rolls listed under it allow, in both length and width, or the lower step if the middle falls between two.
+- A plan never has more patterns than the lot's limit on groups. Centering the search's patterns adds none, and leaves out no roll that one of them suited.
 
 Each save also checks that no approved lot is replaced or deleted.
 
@@ -108,4 +109,6 @@ Each save also checks that no approved lot is replaced or deleted.
 - Which readings are doubted, and which agree.
 - Reading requests and printing replies, including the figures on a sheet, and that a connection keeps track of its lot, its recipe and the plan that it was shown.
 - That the search finds the fewest exceptions and then the fewest groups. It's compared with trying every grouping on small lots. On a large, scattered lot it may stop short of the best.
+- That centering comes to an end, and that a roll which suits two groups joins the closer one. NOTES.md says when it may not.
+- That an approved sheet lists the same groups as the plan that was shown, and that one which is off its middle still reads as it did.
 - Signing in, technicians who act at once, and that confirmed changes survive a crash or a power failure.
