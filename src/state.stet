@@ -18,16 +18,49 @@ pub State is store.Tables
 pub const database = saved_state.Database<State>.new()
 
 pub State is saved_state.Stored {
-  // This runs after every change, and nothing is saved if it's broken. Lot's claims cover its own
-  // methods, and this also covers a lot that's replaced or removed.
+  // These are proved for every command, and also run after every change, which isn't saved if it
+  // breaks one. Lot's claims cover its own methods, and these also cover a lot that's replaced or
+  // removed.
   fn rules(before: State, after: State, edit tx: saved_state.Tx) {
-    is_kept = after.lots.all_changes(before.lots, (_, was, now) => respects_approval(was, now))
-    tx.guard_rule("an approved lot changes only by losing its approval", is_kept)
+    approvals_hold =
+      after.lots.all_changes(before.lots, (_, was, now) => respects_approval(was, now))
+    kept_approvals = tx.keeps_rule(
+      "an approved lot changes only by losing its approval, or its recipe and tests too",
+      approvals_hold,
+    )
+    proved require kept_approvals
+
+    recipes_hold = after.lots.all_changes(before.lots, (_, was, now) => respects_recipe(was, now))
+    kept_recipes = tx.keeps_rule("a new recipe leaves no approval and no tests", recipes_hold)
+    proved require kept_recipes
   }
 }
 
 fn respects_approval(was: Lot?, now: Lot?) -> Bool {
-  was?.approval is none or (now is some(lot) and (lot.approval is none or now == was))
+  some(approved) = was else return true
+  if approved.approval is none { return true }
+  some(lot) = now else return false
+
+  // `==` ignores the order of a Map, and a sheet doesn't.
+  is_same_lot = lot.square == approved.square
+    and lot.terms == approved.terms
+    and lot.rolls.keys() == approved.rolls.keys()
+  if lot.recipe != approved.recipe { return is_same_lot and is_fresh(lot) }
+  is_same_lot
+    and lot.rolls == approved.rolls
+    and (lot.approval is none or lot.approval == approved.approval)
+}
+
+fn respects_recipe(was: Lot?, now: Lot?) -> Bool {
+  if was is some(earlier) and now is some(lot) and lot.recipe != earlier.recipe {
+    is_fresh(lot)
+  } else {
+    true
+  }
+}
+
+fn is_fresh(lot: Lot) -> Bool {
+  lot.approval is none and lot.rolls.all((_, test) => test is :untested)
 }
 
 pub fn State.add_lot(edit self, name: Name, lot: Lot) {

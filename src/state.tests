@@ -1,18 +1,82 @@
-import ./sizing { Target, Terms }
+// These tests break the rules on purpose. No command does, so nothing else would notice if one of
+// them allowed too much.
+import ./sizing { Length, Target, Terms }
+import ./washes { Reading }
 
-fn approved_lot(recipe: Name) -> Lot {
-  size = Target { size: 1000, under: 10, over: 10 }
-  var lot = Lot(recipe, 500, Terms { length: size, width: size, max_groups: 1 })
-  lot.approve(lot, Approval { number: 1, technician: "ayse", at: Moment.epoch(), patterns: [] })
+const size = Target { size: 1000, under: 10, over: 10 }
+const terms = Terms { length: size, width: size, max_groups: 1 }
+
+fn untested_lot(
+  recipe: Name = "stone",
+  rolls: [Name] = ["a", "b"],
+  square: Length = 500,
+  lot_terms: Terms = terms,
+) -> Lot {
+  var lot = Lot(recipe, square, lot_terms)
+  lot.add_rolls(rolls)
   lot
+}
+
+fn measured(take lot: Lot, length: Length = 485) -> Lot {
+  for roll in lot.rolls.keys() {
+    _ = lot.measure(lot.recipe, roll, 1, Reading { length, width: 490 })
+  }
+
+  lot
+}
+
+fn approved(take lot: Lot, number: Int = 1) -> Lot {
+  lot.approve(lot, Approval { number, technician: "ayse", at: Moment.epoch(), patterns: [] })
+  lot
+}
+
+fn approved_lot(recipe: Name) -> Lot { approved(measured(untested_lot(recipe))) }
+
+// Whether the store's rules let `now` take the place of `was`.
+fn may_save(was: Lot, now: Lot?) -> Bool {
+  var before = State {}
+  before.lots.put("A", was)
+  var after = copy before, tx = saved_state.fake_tx("", Moment.epoch())
+  if now is some(lot) { after.lots.put("A", lot) } else { after.lots.remove("A") }
+  saved_state.run_rules(before, after, edit tx)
+  tx.broken_rule is none
 }
 
 test "the store refuses to replace or remove an approved lot" {
   stone = approved_lot("stone")
-  expect not respects_approval(stone, approved_lot("enzyme"))
-  expect not respects_approval(stone, none)
+  expect not may_save(stone, approved_lot("enzyme"))
+  expect not may_save(stone, approved(measured(untested_lot()), number: 2))
+  expect not may_save(stone, none)
 
   var changed = copy stone
   _ = changed.change_recipe("enzyme")
-  expect respects_approval(stone, changed) and respects_approval(changed, none)
+  expect may_save(stone, changed) and may_save(changed, none)
+}
+
+test "an approved lot may stay as it is, or lose just its approval" {
+  expect may_save(approved_lot("stone"), approved_lot("stone"))
+  expect may_save(approved_lot("stone"), measured(untested_lot()))
+}
+
+test "no other unapproved lot can take an approved lot's place" {
+  recipe = each(Name("stone"), Name("enzyme"))
+  other = each(
+    untested_lot(recipe, rolls: ["a"]),
+    untested_lot(recipe, rolls: ["b", "a"]),
+    untested_lot(recipe, square: 499),
+    untested_lot(recipe, lot_terms: Terms { ..terms, max_groups: 2 }),
+  )
+  expect not may_save(approved_lot("stone"), each(other, measured(other)))
+}
+
+test "an approved lot's tests go only with its recipe, and then all of them do" {
+  other = each(untested_lot(), measured(untested_lot(), 484), measured(untested_lot("enzyme")))
+  expect not may_save(approved_lot("stone"), other)
+}
+
+test "the store refuses a new recipe that keeps a test, even if the lot isn't approved" {
+  stone = measured(untested_lot())
+  expect not may_save(stone, each(measured(untested_lot("enzyme")), approved_lot("enzyme")))
+  expect not may_save(stone, approved(untested_lot("enzyme", rolls: [])))
+  expect may_save(stone, untested_lot("enzyme")) and may_save(stone, none)
 }
