@@ -154,18 +154,24 @@ pub fn Lot.check_not_approved(self) {
   if @approval is not none { fail Rejection.approved }
 }
 
+// `==` ignores the order of the rolls, and a sheet doesn't.
+pub fn Lot.is_same_as(self, other: Lot) -> Bool {
+  self == other and @rolls.keys() == other.rolls.keys()
+}
+
 // `seen` is the lot as it was when the technician was shown the plan.
 pub fn Lot.approve(edit self, seen: Lot, approval: Approval) {
   // A plan can be approved exactly when it's complete and still up to date.
-  claim succeeds == (old self == seen and old @approval is none and not old @awaits_readings())
-  claim if succeeds {
-    @approval == approval and identical(self, Lot { ..old self, approval: @approval })
-  }
+  claim succeeds
+    == ((old self).is_same_as(seen) and old @approval is none and not old @awaits_readings())
+  claim if succeeds { identical(self, Lot { ..seen, approval }) }
 
   @check_not_approved()
-  if self != seen { fail Rejection.plan_outdated }
+  if not @is_same_as(seen) { fail Rejection.plan_outdated }
   if @awaits_readings() { fail Rejection.unmeasured }
-  @approval = approval
+  self = Lot { ..seen, approval }
 }
+
+pub fn Lot.without_approval(self) -> Lot { Lot { ..self, approval: none } }
 
 pub fn Lot.withdraw(edit self) -> Approval { @approval.take() else fail Rejection.not_approved }

@@ -233,6 +233,16 @@ test "a plan can't be approved once someone has changed the lot" {
   })
 }
 
+test "a plan can't be approved once its rolls are in another order, since the sheet would be too" {
+  with_server(() => {
+    share_lot("a b")
+    send_all("ayse", ["MEASURE a 485 495", "MEASURE b 484 495", "PLAN"])
+    send_all("emre", ["DROP a", "ROLLS a", "MEASURE a 485 495"])
+    expect send("ayse", "APPROVE") == "ERR plan_outdated"
+    expect_approved_as_shown("PO-1", send("ayse", "PLAN"))
+  })
+}
+
 test "an approved lot can't change until its approval is withdrawn" {
   with_server(() => {
     share_plan()

@@ -11,6 +11,12 @@ pub data Plan { lot: Lot, patterns: List<Pattern>, held: Map<Name, Pattern> }
 
 pub fn Plan.sheet(self) -> Sheet { sheets.make(@lot, @patterns, @held) }
 
+// Returns none if the lot isn't approved.
+pub fn approved_plan(lot: Lot) -> Plan? {
+  approval = try lot.approval
+  Plan { lot: lot.without_approval(), patterns: approval.patterns, held: approval.held }
+}
+
 pub fn propose(lot: Lot) -> Plan {
   // **Middle.** Each group's enlargement is the middle of what the rolls listed under it allow.
   claim every group in result.sheet().groups { is_centered(lot, group) }

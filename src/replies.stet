@@ -83,21 +83,22 @@ fn describe_readings(readings: [Reading]) -> Text {
 
 // ## Plans
 
-pub fn proposed(name: Name, plan: Plan) -> Text {
-  describe_sheet(name, plan.lot, plan.sheet(), "PROPOSED")
-}
+pub fn proposed(name: Name, plan: Plan) -> Text { describe_plan(name, plan, "PROPOSED") }
 
 pub fn approved(name: Name, lot: Lot) -> Text {
   approval = lot.approval else fail Rejection.not_approved
+  plan = plans.approved_plan(lot) else fail Rejection.not_approved
   standing = "APPROVED {approval.number} BY {approval.technician} AT {approval.at}"
-  describe_sheet(name, lot, sheets.make(lot, approval.patterns, approval.held), standing)
+  describe_plan(name, plan, standing)
 }
 
 pub fn withdrawn(approval: Approval?) -> Text {
   if approval is some(given) { "OK WITHDRAWN {given.number}" } else { "OK" }
 }
 
-fn describe_sheet(name: Name, lot: Lot, sheet: Sheet, standing: Str) -> Text {
+fn describe_plan(name: Name, plan: Plan, standing: Str) -> Text {
+  lot = plan.lot
+  sheet = plan.sheet()
   var lines = List<Text>()
   for index, group in sheet.groups {
     lines.push("GROUP {index + 1} {describe_pattern(group.pattern)} ROLLS {group.rolls.size}")

@@ -96,6 +96,18 @@ pub fn State.edit_lot<T: Owned>(
 // Returns the approved lot. Each approval has a new number, so that a printed sheet can be told
 // from the one that replaced it.
 pub fn State.approve(edit self, name: Name, plan: Plan, technician: Str, now: Moment) -> Lot {
+  // **As shown.** The plan that's read back from the saved lot is the one that was shown.
+  claim if succeeds {
+    identical(@lots.row(name), some(result)) and identical(plans.approved_plan(result), some(plan))
+  }
+
+  // Any complete plan for the lot as it stands is accepted.
+  claim succeeds
+    == ((old @lots).row(name) is some(lot)
+      and lot.is_same_as(plan.lot)
+      and lot.approval is none
+      and not lot.awaits_readings())
+
   number = @approvals_given + 1
   approval = Approval { number, technician, at: now, patterns: plan.patterns, held: plan.held }
   @edit_lot(name, lot => lot.approve(plan.lot, approval))
