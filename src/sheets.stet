@@ -3,7 +3,6 @@
 import ./fit { Pattern, Span, suits, Window }
 import ./lots { Lot }
 import ./names { Name }
-import ./washes { Test }
 
 pub type Reason =
   | no_group(own: Pattern)  // No group's pattern suits it, but this one would.
@@ -51,6 +50,19 @@ pub spec fn is_centered(lot: Lot, group: Group) -> Bool {
   }
 }
 
+// What each reason tells the cutting room about a roll.
+pub spec fn is_reason(reason: Reason, lot: Lot, roll: Name) -> Bool {
+  test = lot.rolls.get(roll) else return false
+  match reason {
+    :no_group(own) => may_cut(lot, roll, own)
+    :no_pattern => test is :single(_) | :confirmed(_)
+      and every pattern: Pattern { not may_cut(lot, roll, pattern) }
+    :erratic => test is :erratic(_)
+    :set_aside => test is :set_aside
+    :unmeasured => test is :untested | :doubted(_, _) | :disputed(_, _)
+  }
+}
+
 // A pattern that no roll uses gets no group. An approval saves only `patterns` and `held`, so a
 // change to how rolls are placed here would also change the sheets that are already approved.
 pub fn make(lot: Lot, patterns: [Pattern], held: Map<Name, Pattern>) -> Sheet {
@@ -69,6 +81,9 @@ pub fn make(lot: Lot, patterns: [Pattern], held: Map<Name, Pattern>) -> Sheet {
     every pattern in patterns { not may_cut(lot, exception.roll, pattern) }
   }
 
+  // **Reasons.** Each exception's reason is true, so a `no_group` enlargement suits its roll.
+  claim every exception in result.exceptions { is_reason(exception.reason, lot, exception.roll) }
+
   claim result.groups.size <= patterns.size
 
   var sheet = Sheet {
@@ -76,16 +91,15 @@ pub fn make(lot: Lot, patterns: [Pattern], held: Map<Name, Pattern>) -> Sheet {
     exceptions: [],
   }
 
-  for roll, test in lot.rolls {
+  for roll, _ in lot.rolls {
     invariant every name: Name {
       times_listed(sheet, name) == if lot.rolls.has(name) and not _rest.has(name) { 1 } else { 0 }
     }
 
-    window = lot.window_of(test)
-    if window is some(found) and find_place(found, patterns, held.get(roll)) is some(index) {
+    if find_place(lot, roll, patterns, held.get(roll)) is some(index) {
       sheet.groups[index].rolls.push(roll)
     } else {
-      sheet.exceptions.push(Exception { roll, reason: reason_for(test, window) })
+      sheet.exceptions.push(Exception { roll, reason: reason_for(lot, roll) })
     }
   }
 
@@ -94,7 +108,16 @@ pub fn make(lot: Lot, patterns: [Pattern], held: Map<Name, Pattern>) -> Sheet {
 }
 
 // A roll joins the closest pattern that suits it, unless it's held with another that does.
-fn find_place(window: Window, patterns: [Pattern], held_with: Pattern?) -> Size? {
+fn find_place(lot: Lot, roll: Name, patterns: [Pattern], held_with: Pattern?) -> Size? {
+  claim if result is some(index) {
+    index < patterns.size and may_cut(lot, roll, patterns[index])
+  }
+
+  claim if result is none {
+    every pattern in patterns { not may_cut(lot, roll, pattern) }
+  }
+
+  window = try lot.window_of(lot.rolls[roll])
   if held_with is some(pattern) and window.has(pattern) and patterns.find(pattern) is some(index) {
     return index
   }
@@ -102,9 +125,12 @@ fn find_place(window: Window, patterns: [Pattern], held_with: Pattern?) -> Size?
   window.find_closest(patterns)
 }
 
-fn reason_for(test: Test, window: Window?) -> Reason {
+fn reason_for(lot: Lot, roll: Name) -> Reason {
+  claim is_reason(result, lot, roll)
+
+  test = lot.rolls[roll]
   match test {
-    :single(_) | :confirmed(_) => if window is some(own) and not own.is_empty() {
+    :single(_) | :confirmed(_) => if lot.window_of(test) is some(own) and not own.is_empty() {
       :no_group(own.middle())
     } else {
       :no_pattern

@@ -46,3 +46,10 @@ test "a roll whose two readings span more than the tolerance has no pattern" {
   sheet = make(lot_of([("a", [400, 402])], tight), [longer_by(247)], Map())
   expect sheet.exceptions == [Exception { roll: "a", reason: :no_pattern }]
 }
+
+test "the enlargement that a `no_group` line gives would put its roll in a group" (loss: u8) {
+  length = Length.units(4_200 - Int(loss))
+  lot = lot_of([("far", [length, Length(length + 1.5)])])
+  expect make(lot, [], Map()).exceptions is [Exception { reason: :no_group(own), .. }]
+    and make(lot, [own], Map()).groups == [Group { pattern: own, rolls: ["far"] }]
+}
