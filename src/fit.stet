@@ -39,6 +39,11 @@ pub spec fn suits(pattern: Pattern, readings: [Reading], square: Length, terms: 
   }
 }
 
+// How far apart two patterns are. Approved sheets depend on this, as sheets.stet explains.
+pub spec fn gap(a: Pattern, b: Pattern) -> Int {
+  (a.length - b.length).abs() + (a.width - b.width).abs()
+}
+
 pub fn Span.has(self, enlargement: Int) -> Bool { @low <= enlargement <= @high }
 
 fn Span.overlap(self, other: Span) -> Span {
@@ -67,6 +72,16 @@ pub fn Window.find_closest(self, patterns: [Pattern]) -> Size? {
   claim if result is some(index) { index < patterns.size and @has(patterns[index]) }
   claim if result is none {
     every pattern in patterns { not @has(pattern) }
+  }
+
+  // Of those that are equally near, it's the first.
+  claim if result is some(index) {
+    every at, other in patterns {
+      if @has(other) {
+        gap(patterns[index], @middle()) < gap(other, @middle())
+          or (gap(patterns[index], @middle()) == gap(other, @middle()) and index <= at)
+      }
+    }
   }
 
   index = try patterns.find_min_by(pattern => (not @has(pattern), @distance_to(pattern)))

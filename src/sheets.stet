@@ -1,6 +1,8 @@
 // Sorts a lot's rolls into groups and exceptions. Every plan that's shown or approved is made here,
 // so the rules hold whatever patterns the search proposes.
-import ./fit { Pattern, Span, suits, Window }
+part proofs/sheets
+
+import ./fit { gap, Pattern, Span, suits, Window }
 import ./lots { Lot }
 import ./names { Name }
 
@@ -41,20 +43,24 @@ spec fn is_midway(enlargement: Int, span: Span) -> Bool {
   0 <= (span.high - enlargement) - (enlargement - span.low) <= 1
 }
 
-// The group's enlargement is the middle of what its rolls allow, in length and in width.
-pub spec fn is_centered(lot: Lot, group: Group) -> Bool {
+// The pattern is the middle of what these rolls allow, in length and in width.
+pub spec fn is_middle(pattern: Pattern, lot: Lot, rolls: [Name]) -> Bool {
   any allowed: Window {
-    is_allowed_by(allowed, lot, group.rolls)
-      and is_midway(group.pattern.length, allowed.length)
-      and is_midway(group.pattern.width, allowed.width)
+    is_allowed_by(allowed, lot, rolls)
+      and is_midway(pattern.length, allowed.length)
+      and is_midway(pattern.width, allowed.width)
   }
+}
+
+pub spec fn is_centered(lot: Lot, group: Group) -> Bool {
+  is_middle(group.pattern, lot, group.rolls)
 }
 
 // What each reason tells the cutting room about a roll.
 pub spec fn is_reason(reason: Reason, lot: Lot, roll: Name) -> Bool {
   test = lot.rolls.get(roll) else return false
   match reason {
-    :no_group(own) => may_cut(lot, roll, own)
+    :no_group(own) => may_cut(lot, roll, own) and is_middle(own, lot, [roll])
     :no_pattern => test is :single(_) | :confirmed(_)
       and every pattern: Pattern { not may_cut(lot, roll, pattern) }
     :erratic => test is :erratic(_)
@@ -63,8 +69,52 @@ pub spec fn is_reason(reason: Reason, lot: Lot, roll: Name) -> Bool {
   }
 }
 
-// A pattern that no roll uses gets no group. An approval saves only `patterns` and `held`, so a
-// change to how rolls are placed here would also change the sheets that are already approved.
+// ## What a saved plan means
+//
+// An approval saves only `patterns` and `held`, and its sheet is worked out again each time that
+// it's printed. These definitions, with those above, leave only one sheet for each approval. Don't
+// change them to suit new code, since that would change sheets that may have been cut already. To
+// group new plans differently, have plans.stet hold each roll where it should go.
+
+// The pattern suits the roll, and none of the others that do is closer to the roll's own middle.
+spec fn is_closest(pattern: Pattern, lot: Lot, roll: Name, patterns: [Pattern]) -> Bool {
+  may_cut(lot, roll, pattern) and every own: Pattern {
+    if is_middle(own, lot, [roll]) {
+      every other in patterns {
+        if may_cut(lot, roll, other) { gap(pattern, own) <= gap(other, own) }
+      }
+    }
+  }
+}
+
+// The position of a roll's pattern, or none if it's an exception. A tie goes to the first.
+pub spec fn place_of(lot: Lot, roll: Name, patterns: [Pattern], held: Map<Name, Pattern>) -> Int? {
+  if held.get(roll) is some(kept) and may_cut(lot, roll, kept) and patterns.has(kept) {
+    patterns.find_where(pattern => pattern == kept)
+  } else {
+    patterns.find_where(pattern => is_closest(pattern, lot, roll, patterns))
+  }
+}
+
+// Rolls are listed in the lot's order.
+pub spec fn rolls_at(
+  place: Int?,
+  lot: Lot,
+  patterns: [Pattern],
+  held: Map<Name, Pattern>,
+) -> [Name] {
+  lot.rolls.keys().filter(roll => place_of(lot, roll, patterns, held) == place)
+}
+
+// Groups are in the patterns' order, and a pattern that no roll uses gets no group.
+pub spec fn groups_of(lot: Lot, patterns: [Pattern], held: Map<Name, Pattern>) -> [Group] {
+  range_list(0, patterns.size)
+    .map(at => Group { pattern: patterns[at], rolls: rolls_at(at, lot, patterns, held) })
+    .filter(group => not group.rolls.is_empty())
+}
+
+// ## Making a sheet
+
 pub fn make(lot: Lot, patterns: [Pattern], held: Map<Name, Pattern>) -> Sheet {
   // **Tolerance.** Every grouped roll is predicted to finish within tolerance.
   claim every group in result.groups {
@@ -84,6 +134,10 @@ pub fn make(lot: Lot, patterns: [Pattern], held: Map<Name, Pattern>) -> Sheet {
   // **Reasons.** Each exception's reason is true, so a `no_group` enlargement suits its roll.
   claim every exception in result.exceptions { is_reason(exception.reason, lot, exception.roll) }
 
+  // **As approved.** The same lot and plan give the same sheet in every release.
+  claim result.groups == groups_of(lot, patterns, held)
+  claim result.exceptions.map(exception => exception.roll) == rolls_at(none, lot, patterns, held)
+
   claim result.groups.size <= patterns.size
 
   var sheet = Sheet {
@@ -91,24 +145,37 @@ pub fn make(lot: Lot, patterns: [Pattern], held: Map<Name, Pattern>) -> Sheet {
     exceptions: [],
   }
 
-  for roll, _ in lot.rolls {
+  rolls = lot.rolls.keys()
+  for done, roll in rolls {
     invariant every name: Name {
-      times_listed(sheet, name) == if lot.rolls.has(name) and not _rest.has(name) { 1 } else { 0 }
+      times_listed(sheet, name) == rolls[..done].count(it => it == name)
     }
 
-    if find_place(lot, roll, patterns, held.get(roll)) is some(index) {
+    invariant sheet.groups.size == patterns.size
+    invariant every at, group in sheet.groups {
+      group.pattern == patterns[at]
+        and group.rolls == rolls[..done].filter(it => place_of(lot, it, patterns, held) == at)
+    }
+
+    invariant sheet.exceptions.map(exception => exception.roll)
+      == rolls[..done].filter(it => place_of(lot, it, patterns, held) is none)
+
+    if find_place(lot, roll, patterns, held) is some(index) {
       sheet.groups[index].rolls.push(roll)
     } else {
       sheet.exceptions.push(Exception { roll, reason: reason_for(lot, roll) })
     }
   }
 
+  prove sheet.groups == range_list(0, patterns.size)
+    .map(at => Group { pattern: patterns[at], rolls: rolls_at(at, lot, patterns, held) })
   sheet.groups.retain(group => not group.rolls.is_empty())
   sheet
 }
 
 // A roll joins the closest pattern that suits it, unless it's held with another that does.
-fn find_place(lot: Lot, roll: Name, patterns: [Pattern], held_with: Pattern?) -> Size? {
+fn find_place(lot: Lot, roll: Name, patterns: [Pattern], held: Map<Name, Pattern>) -> Size? {
+  claim result == place_of(lot, roll, patterns, held)
   claim if result is some(index) {
     index < patterns.size and may_cut(lot, roll, patterns[index])
   }
@@ -118,8 +185,19 @@ fn find_place(lot: Lot, roll: Name, patterns: [Pattern], held_with: Pattern?) ->
   }
 
   window = try lot.window_of(lot.rolls[roll])
-  if held_with is some(pattern) and window.has(pattern) and patterns.find(pattern) is some(index) {
+  if held.get(roll) is some(kept) and window.has(kept) and patterns.find(kept) is some(index) {
     return index
+  }
+
+  prove is_allowed_by(window, lot, [roll])
+  if window.is_empty() { return none }
+  proof only_middle(window, lot, [roll])
+  prove is_middle(window.middle(), lot, [roll])
+  prove every pattern in patterns {
+    is_closest(pattern, lot, roll, patterns)
+      == (window.has(pattern) and every other in patterns {
+        if window.has(other) { gap(pattern, window.middle()) <= gap(other, window.middle()) }
+      })
   }
 
   window.find_closest(patterns)

@@ -1,0 +1,138 @@
+// Approved sheets may have been cut already, so they have to read as they always did. The model
+// here prints one as the first releases did, and shares no code with the program. If a test fails,
+// mend the program and not the model.
+import random
+import ./sizing { Terms, Tolerance }
+
+// A roll's readings that count, in tenths of a millimeter. It was set aside if there are none.
+data Roll { name: Name, lengths: List<Int>, widths: List<Int>, held_with: Pattern? }
+data Saved { terms: Terms, rolls: List<Roll>, patterns: List<Pattern> }
+
+// The enlargements that suit all of these sides, on squares of 500 mm.
+fn allowed(target: Target, sides: [Int]) -> List<Int> {
+  (size, under, over) = (target.size.units, target.under.units, target.over.units)
+  List.filled_by(400, i => i - 50).filter(enlargement => sides.all(side => {
+    (size - under) * 5_000_000 <= size * side * (1_000 + enlargement) <= (size + over) * 5_000_000
+  }))
+}
+
+// The position of the roll's pattern, or else the reason that it has none.
+type Verdict = joins(Int) | left_out(Text)
+
+fn verdict_on(roll: Roll, saved: Saved) -> Verdict {
+  if roll.lengths.is_empty() { return :left_out("set_aside") }
+  lengths = allowed(saved.terms.length, roll.lengths)
+  widths = allowed(saved.terms.width, roll.widths)
+  if lengths.is_empty() or widths.is_empty() { return :left_out("no_pattern") }
+
+  own = Pattern { length: lengths[(lengths.size - 1) / 2], width: widths[(widths.size - 1) / 2] }
+  var verdict = Verdict.left_out("no_group {plain_pattern(own)}"), least_gap = Int.max_value()
+  for at, pattern in saved.patterns {
+    if not lengths.has(pattern.length) or not widths.has(pattern.width) { continue }
+    if roll.held_with == pattern { return :joins(at) }
+    gap = (pattern.length - own.length).abs() + (pattern.width - own.width).abs()
+    if gap < least_gap { (verdict, least_gap) = (Verdict.joins(at), gap) }
+  }
+
+  verdict
+}
+
+fn plain_pattern(pattern: Pattern) -> Text {
+  [length, width] = [pattern.length, pattern.width].map(tenths => {
+    "{if tenths < 0 { "-" } else { "+" }}{tenths.abs() / 10}.{tenths.abs() % 10}%"
+  }) else panic("two were given")
+
+  "LENGTH {length} WIDTH {width}"
+}
+
+// Each size is rounded to the nearest tenth, or to the even one of two.
+fn plain_sizes(target: Target, sides: [Int], enlargement: Int) -> Text {
+  var sizes = [sides.min() else 0, sides.max() else 0].map(side => {
+    exact = target.size.units * side * (1_000 + enlargement)
+    (below, rest) = (exact / 5_000_000, exact % 5_000_000)
+    tenths = if rest + below % 2 > 2_500_000 { below + 1 } else { below }
+    if tenths % 10 == 0 { "{tenths / 10}" } else { "{tenths / 10}.{tenths % 10}" }
+  })
+
+  sizes.dedup()
+  sizes.join("..")
+}
+
+fn plain_sheet(saved: Saved) -> List<Text> {
+  verdicts = saved.rolls.map(roll => (roll, verdict_on(roll, saved)))
+  var lines = List<Text>(), groups = 0, exceptions = 0
+  for at, pattern in saved.patterns {
+    members = verdicts.filter(((_, verdict)) => verdict == :joins(at))
+    if members.is_empty() { continue }
+    groups += 1
+    lines.push("GROUP {groups} {plain_pattern(pattern)} ROLLS {members.size}")
+    for (roll, _) in members {
+      length = plain_sizes(saved.terms.length, roll.lengths, pattern.length)
+      width = plain_sizes(saved.terms.width, roll.widths, pattern.width)
+      lines.push("ROLL {roll.name} FINISHES {length} BY {width}")
+    }
+  }
+
+  for (roll, verdict) in verdicts {
+    :left_out(reason) = verdict else continue
+    exceptions += 1
+    lines.push("EXCEPTION {roll.name} {reason}")
+  }
+
+  standing = "APPROVED 7 BY ayse AT {Moment.epoch()}"
+  lines + ["OK {standing} LOT A RECIPE taş GROUPS {groups} EXCEPTIONS {exceptions}"]
+}
+
+// The patterns and squares are close together, so that ties and repeated patterns are common. The
+// widths are around the square's own, so some enlargements are negative.
+fn drawn(seed: u64) -> Saved {
+  var rng = random.new(seed)
+  [length, width] = [(Length(1250), 120), (Length(420), 40)].map(((size, widest)) => Target {
+    size,
+    under: Tolerance.units(rng.below(widest)),
+    over: Tolerance.units(rng.below(widest)),
+  }) else panic("two were given")
+
+  (usual_length, count) = if rng.below(2) == 0 { (4_800, 1) } else { (4_000, 2) }
+  patterns = List.filled_by(rng.below(7), _ => Pattern {
+    length: 5_000_000 / usual_length - 1_004 + 2 * rng.below(5),
+    width: 2 * rng.below(5) - 4,
+  })
+
+  var rolls = List<Roll>()
+  for number in 0..10 {
+    (long, wide) = (usual_length - 40 + rng.below(60), 4_960 + rng.below(60))
+    readings = if rng.below(10) == 0 { 0 } else { count }
+    rolls.push(Roll {
+      name: Name("R{number * 7 % 10}"),
+      lengths: List.filled_by(readings, _ => long + rng.below(21)),
+      widths: List.filled_by(readings, _ => wide + rng.below(21)),
+      held_with: patterns.get(rng.below(16)),
+    })
+  }
+
+  Saved { terms: Terms { length, width, max_groups: 6 }, rolls, patterns }
+}
+
+fn approved_lot(saved: Saved) -> Lot {
+  var lot = Lot("taş", 500, saved.terms), held = Map<Name, Pattern>()
+  for roll in saved.rolls {
+    lot.add_rolls([roll.name])
+    if roll.lengths.is_empty() { _ = lot.set_aside(roll.name) }
+    for at, length in roll.lengths {
+      reading = Reading { length: Length.units(length), width: Length.units(roll.widths[at]) }
+      _ = lot.measure("taş", roll.name, at + 1, reading)
+    }
+
+    if roll.held_with is some(pattern) { held[roll.name] = pattern }
+  }
+
+  at = Moment.epoch()
+  lot.approve(lot, Approval { number: 7, technician: "ayse", at, patterns: saved.patterns, held })
+  lot
+}
+
+test "whatever an approval saved, its sheet reads as it did in the first releases" (seed: u64) {
+  saved = drawn(seed)
+  expect approved("A", approved_lot(saved)) == plain_sheet(saved).join("\n")
+}
