@@ -20,6 +20,6 @@ SPEC.md is a brief, so these were decided here. The laundry should confirm them.
 - A lot has a median once three of its squares have been read. Every reading is compared with it again after each new one, and a doubt is never taken back.
 - The search has a fixed allowance of work, which takes about half a second. A large, scattered lot can use it up, and then gets the best plan found so far.
 - With uneven tolerances, a group's enlargement aims at the middle of the range and not at the nominal size.
-- A roll that suits two groups joins the closer one, by the gaps from its own middle in length and in width, added together. On rare lots that pulls against rule 7, because moving rolls keeps shifting the middles round in a circle. Then the middle comes first, and a roll may stay in a group that suits it but isn't its closest.
+- A roll that suits two groups joins the closer one, by the gaps from its own middle in length and in width, added together. On rare lots that pulls against rule 7, because moving rolls keeps shifting the middles round in a circle. Then the middle comes first, and a roll may stay in a group that suits it but isn't its closest. The same goes for a lot whose rolls are still moving after 200 rounds of centering.
 - An approved sheet keeps the enlargements that it was approved with, even if they're off the middle, since it may have been cut already. WITHDRAW and PLAN give a centered one.
 - A change of recipe also brings back the rolls that were set aside, since each gets a new square.

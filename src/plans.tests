@@ -257,3 +257,31 @@ test "if the two rules pull against each other, the middle comes first" {
   expect_centered(plan)
   expect misplaced(plan) == ["R6"]
 }
+
+// ## Centering ends
+
+test "however soon the rounds run out, groups are centered and no roll is lost" (seed: u64) {
+  lot = drawn_lot(seed)
+  var rng = random.new(seed)
+  start = List.filled_by(5, _ => Pattern { length: 20 + rng.below(40), width: 15 + rng.below(40) })
+  plan = settled(lot, start, rounds: Size(seed % 3))
+  expect_centered(plan)
+
+  left_out_at_first = sheets.make(lot, start, Map()).exceptions.map(exception => exception.roll)
+  expect plan.sheet().exceptions.all(exception => left_out_at_first.has(exception.roll))
+}
+
+test "once every roll is held, an exception can still join a group" {
+  lot = lot_of([(487, 484), (491, 484)])
+  expect settled(lot, [Pattern { length: 36, width: 33 }], rounds: 0).sheet().groups
+    == [Group { pattern: Pattern { length: 22, width: 33 }, rolls: ["R1", "R2"] }]
+}
+
+test "once every roll is held, groups that have the same middle become one" {
+  patterns = [Pattern { length: 24, width: 33 }, Pattern { length: 28, width: 33 }]
+  held = Map.of_pairs([(Name("R2"), patterns[1])])
+  start = Plan { lot: lot_of([(487, 484), (487, 484)]), patterns, held }
+  expect start.sheet().groups.size == 2
+  expect held_in_place(start).sheet().groups
+    == [Group { pattern: Pattern { length: 26, width: 33 }, rolls: ["R1", "R2"] }]
+}

@@ -31,6 +31,25 @@ pub spec fn may_cut(lot: Lot, roll: Name, pattern: Pattern) -> Bool {
   }
 }
 
+pub spec fn has_pattern(lot: Lot, roll: Name, patterns: [Pattern]) -> Bool {
+  any pattern in patterns { may_cut(lot, roll, pattern) }
+}
+
+pub spec fn left_out(lot: Lot, patterns: [Pattern]) -> Int {
+  lot.rolls.keys().count(roll => not has_pattern(lot, roll, patterns))
+}
+
+// No roll is in two different groups.
+pub spec fn are_apart(groups: [Group]) -> Bool {
+  every a in groups {
+    every b in groups {
+      every roll in a.rolls {
+        if b.rolls.has(roll) { a == b }
+      }
+    }
+  }
+}
+
 // `allowed` has the patterns that suit all of these rolls, and no other.
 spec fn is_allowed_by(allowed: Window, lot: Lot, rolls: [Name]) -> Bool {
   every pattern: Pattern {
@@ -138,7 +157,12 @@ pub fn make(lot: Lot, patterns: [Pattern], held: Map<Name, Pattern>) -> Sheet {
   claim result.groups == groups_of(lot, patterns, held)
   claim result.exceptions.map(exception => exception.roll) == rolls_at(none, lot, patterns, held)
 
-  claim result.groups.size <= patterns.size
+  // These are what centering relies on.
+  claim result.groups.size <= patterns.size and are_apart(result.groups)
+  claim result.exceptions.size == left_out(lot, patterns)
+  claim every roll: Name {
+    has_pattern(lot, roll, patterns) == any group in result.groups { group.rolls.has(roll) }
+  }
 
   var sheet = Sheet {
     groups: patterns.map(pattern => Group { pattern, rolls: [] }),
@@ -159,6 +183,12 @@ pub fn make(lot: Lot, patterns: [Pattern], held: Map<Name, Pattern>) -> Sheet {
 
     invariant sheet.exceptions.map(exception => exception.roll)
       == rolls[..done].filter(it => place_of(lot, it, patterns, held) is none)
+    invariant sheet.exceptions.size == rolls[..done].count(it => not has_pattern(lot, it, patterns))
+    invariant every name in rolls[..done] {
+      if has_pattern(lot, name, patterns) {
+        any group in sheet.groups { group.rolls.has(name) }
+      }
+    }
 
     if find_place(lot, roll, patterns, held) is some(index) {
       sheet.groups[index].rolls.push(roll)
