@@ -29,6 +29,9 @@ pub fn propose(lot: Lot) -> Plan {
   // **Middle.** Each group's enlargement is the middle of what the rolls listed under it allow.
   claim every group in result.sheet().groups { is_centered(lot, group) }
 
+  // The search and the centering both come to an end.
+  claim terminates
+
   // The plan is for this lot, and keeps its limit on groups.
   claim identical(result.lot, lot)
   claim result.patterns.size <= lot.terms.max_groups

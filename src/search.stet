@@ -1,6 +1,8 @@
 // Chooses a lot's patterns. It tries to leave out as few rolls as it can, and then to use as few
 // patterns as it can. Nothing here has to be right for a plan to be safe, since sheets.stet only
 // puts a roll with a pattern that suits it.
+part proofs/search
+
 import ./fit { Pattern, Window }
 
 // How many windows one search may look at. It's a count and not a time, so that a lot always gets
@@ -10,9 +12,15 @@ const max_effort = 100_000_000
 // A pattern, and how many windows it's in.
 data Choice { pattern: Pattern, suited: Int }
 
+// How many of the windows have none of the patterns in them.
+spec fn missed(windows: [Window], patterns: [Pattern]) -> Int {
+  windows.count(window => not patterns.any(pattern => window.has(pattern)))
+}
+
 // Returns at most `limit` patterns. They're at the edge of a tolerance, until plans.stet centers
 // them.
 pub fn find_patterns(windows: [Window], limit: Size) -> List<Pattern> {
+  claim terminates
   claim result.size <= limit
 
   usable = windows.filter(window => not window.is_empty()).sorted_by(window => window.length.high)
@@ -25,22 +33,37 @@ pub fn find_patterns(windows: [Window], limit: Size) -> List<Pattern> {
 // Keeps adding the pattern that suits the most rolls that are left, and then moves one pattern at a
 // time for as long as that helps.
 fn refined(start: [Pattern], windows: [Window], limit: Size) -> List<Pattern> {
+  claim missed(windows, result) <= missed(windows, start)
+
   var patterns = copy start
   while patterns.size < limit and best_choice(left_out(windows, patterns)) is some(choice) {
+    invariant missed(windows, patterns) <= missed(windows, start)
+
     patterns.push(choice.pattern)
   }
 
-  while move_one(edit patterns, windows) {}
+  while move_one(edit patterns, windows) {
+    decreases missed(windows, patterns)
+    invariant missed(windows, patterns) <= missed(windows, start)
+  }
 
   patterns
 }
 
 // Returns false if no move of one pattern would leave fewer rolls out.
 fn move_one(edit patterns: List<Pattern>, windows: [Window]) -> Bool {
+  claim if result {
+    missed(windows, patterns) < missed(windows, old patterns)
+  } else {
+    patterns == old patterns
+  }
+
   for index in 0..patterns.size {
     rest = left_out(windows, patterns[..index] + patterns[index + 1..])
     choice = best_choice(rest) else continue
-    if choice.suited > rest.count(window => window.has(patterns[index])) {
+    suited = rest.count(window => window.has(choice.pattern))
+    if suited > rest.count(window => window.has(patterns[index])) {
+      proof one_replaced(windows, patterns, index, choice.pattern)
       patterns[index] = choice.pattern
       return true
     }
@@ -86,14 +109,20 @@ type Search { effort_left: Int }
 // Returns the best patterns that there are, or the best that it found before its effort ran out.
 // The windows are in order of their greatest length.
 fn Search.improve(edit self, guess: [Pattern], windows: [Window], limit: Size) -> List<Pattern> {
+  claim terminates
+
   var best = copy guess
   loop {
+    decreases missed(windows, best)
+
     misses = left_out(windows, best).size
+    prove misses == missed(windows, best)
     if misses == 0 { break }
 
     // If a roll has to be left out, no pattern can be spared, since that roll could have had it.
     better = @cover(windows, limit, misses - 1) else return best
     best = refined(better, windows, limit)
+    prove missed(windows, best) < misses
   }
 
   while best.size > 1 { best = @cover(windows, best.size - 1, 0) else break }
@@ -107,7 +136,7 @@ fn Search.improve(edit self, guess: [Pattern], windows: [Window], limit: Size) -
 // pattern may as well be as long as the first window allows, and only its width has to be chosen.
 fn Search.cover(edit self, windows: [Window], limit: Size, misses: Int) -> List<Pattern>? {
   claim terminates
-  claim if result is some(found) { found.size <= limit }
+  claim if result is some(found) { found.size <= limit and missed(windows, found) <= misses }
 
   if windows.size <= misses { return [] }
   if limit == 0 { return none }
@@ -122,6 +151,7 @@ fn Search.cover(edit self, windows: [Window], limit: Size, misses: Int) -> List<
 
       // allow(deep-input): each level uses up one of the lot's few groups
       patterns = @cover(others, limit - 1, misses - skipped) else continue
+      proof one_added(windows, skipped, patterns, choice.pattern)
       return patterns + [choice.pattern]
     }
   }
