@@ -26,6 +26,23 @@ const max_gap_between_readings = 4
 
 const min_readings_for_median = 3
 
+// ## The rules in NOTES.md
+//
+// These have their own figures, so that a slip in the code or its constants can't change them too.
+
+// The square shrank by over 15% or grew by over 2%.
+pub spec fn is_unusual(reading: Reading, square: Length) -> Bool {
+  any side in [reading.length, reading.width] {
+    side.units * 100 < square.units * 85 or side.units * 100 > square.units * 102
+  }
+}
+
+// Both sides are within 0.4% of the square's.
+spec fn are_alike(a: Reading, b: Reading, square: Length) -> Bool {
+  (a.length.units - b.length.units).abs() * 250 <= square.units
+    and (a.width.units - b.width.units).abs() * 250 <= square.units
+}
+
 // ## Judging a reading
 
 // No wash halves a square or stretches it by half, so such a reading is a slip, as of the unit.
@@ -97,8 +114,36 @@ pub fn Test.with_reading(self, number: Int, reading: Reading, square: Length) ->
   // **Doubt.** A reading that was doubted counts only if another one agrees with it.
   claim if succeeds and result is :single(only) { self is :untested and only == reading }
   claim if succeeds and result is :confirmed(readings) {
-    readings.size >= 2 and every a in readings { readings.count(b => agree(a, b, square)) >= 2 }
+    readings.size >= 2 and every a in readings { readings.count(b => are_alike(a, b, square)) >= 2 }
   }
+
+  // A first reading is doubted exactly if the square is unusual.
+  claim if succeeds and self is :untested {
+    result
+      == if is_unusual(reading, square) { :doubted(reading, :unusual) } else { :single(reading) }
+  }
+
+  // A repeat is kept with each earlier reading that it agrees with, and only with those.
+  claim if succeeds and self is :doubted(first, _) {
+    result
+      == if are_alike(first, reading, square) {
+        :confirmed([first, reading])
+      } else {
+        :disputed(first, reading)
+      }
+  }
+
+  claim if succeeds and self is :disputed(first, second) {
+    if are_alike(first, reading, square) or are_alike(second, reading, square) {
+      result is :confirmed(kept)
+        and kept == [first, second].filter(it => are_alike(it, reading, square)) + [reading]
+    } else {
+      result == :erratic([first, second, reading])
+    }
+  }
+
+  // Any possible reading is taken, if it's the one that the desk is waiting for.
+  claim succeeds == (is_possible(reading, square) and @next_number() == number)
 
   if not is_possible(reading, square) { fail Rejection.impossible }
   match (self, number) {
