@@ -1,10 +1,12 @@
 // A lot is the rolls for one order, which all get the same wash.
+part proofs/lots
+
 import server/store
 import ./fit { Pattern, Window }
 import ./names { Name }
 import ./rejection { Rejection }
 import ./sizing { Length, Terms }
-import ./washes { Reading, Test }
+import ./washes { compared, is_unusual, Reading, stands_out, Test }
 
 const max_rolls = 1_000
 
@@ -89,6 +91,12 @@ fn Lot.test_of(self, roll: Name) -> Test { @rolls.get(roll) else fail Rejection.
 
 // ## Measurements
 
+spec fn Lot.has_no_outlier(self) -> Bool {
+  every _, test in @rolls {
+    if test is :single(reading) { not stands_out(reading, compared(@rolls.values()), @square) }
+  }
+}
+
 // The patterns that suit a roll with this test, or none if it has no readings to trust.
 pub fn Lot.window_of(self, test: Test) -> Window? {
   fit.window_for(test.trusted(), @square, @terms)
@@ -112,6 +120,29 @@ pub fn Lot.measure(
   // A square from another wash is never recorded.
   claim if recipe != old @recipe { fails and identical(self, old self) }
 
+  // Any other is, if it's possible and the desk is waiting for it.
+  claim succeeds
+    == (recipe == old @recipe
+      and old @approval is none
+      and washes.is_possible(reading, @square)
+      and (old @rolls).get(roll) is some(test)
+      and test.next_number() == number)
+
+  // **Outliers.** No reading that stands out from the lot is left undoubted, whenever it was given.
+  claim if succeeds { @has_no_outlier() }
+
+  // The reading goes to its roll, and no test changes otherwise, except to be doubted as an
+  // outlier.
+  claim if succeeds {
+    every name, test in old @rolls {
+      @rolls.get(name) == screened(
+        if name == roll { test.with_reading(number, reading, @square) } else { test },
+        compared(@rolls.values()),
+        @square,
+      )
+    }
+  }
+
   @check_recipe(recipe)
   @check_not_approved()
   test = @test_of(roll).with_reading(number, reading, @square)
@@ -123,16 +154,41 @@ pub fn Lot.measure(
 // This looks at every roll, since a slip in one of the first only shows once others are in. A doubt
 // stays even if the median moves back, so a technician who was asked for a reading can give it.
 fn doubt_outliers(edit rolls: Map<Name, Test>, square: Length) -> List<Name> {
+  claim rolls.keys() == (old rolls).keys()
+  claim every roll: Name {
+    rolls.get(roll)
+      == if (old rolls).get(roll) is some(test) {
+        some(screened(test, compared((old rolls).values()), square))
+      } else {
+        none
+      }
+  }
+
+  claim compared(rolls.values()) == compared((old rolls).values())
+
   median = washes.median_of(rolls.values()) else return []
+  spec before = rolls
+  spec others = compared(rolls.values())
   var outliers = List<Name>()
-  for roll in rolls.keys() {
-    if rolls[roll] is :single(reading) and washes.is_outlier(reading, median, square) {
-      rolls[roll] = :doubted(reading, :outlier)
+  for roll, edit test in rolls {
+    if test is :single(reading) and washes.is_outlier(reading, median, square) {
+      test = :doubted(reading, :outlier)
       outliers.push(roll)
     }
   }
 
+  prove rolls.values() == before.values().map(test => screened(test, others, square))
+  proof same_compared(before.values(), others, square)
   outliers
+}
+
+// A test as it should be after a comparison with these readings.
+spec fn screened(test: Test, others: [Reading], square: Length) -> Test {
+  if test is :single(reading) and stands_out(reading, others, square) {
+    :doubted(reading, :outlier)
+  } else {
+    test
+  }
 }
 
 // Returns the approval that this withdrew, if any. Naming the recipe that the lot already has

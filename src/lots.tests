@@ -48,3 +48,10 @@ test "a slip in the first square is noticed once there are others to compare it 
   expect lot.measure_first("b", 485, 490) == []
   expect lot.measure_first("c", 484, 490) == ["a"]
 }
+
+test "of an even number of squares, the median is the longer of the middle two" {
+  var lot = lot_of(["a", "b", "c", "d"])
+  expect lot.measure_first("a", 470, 490) == [] and lot.measure_first("b", 470, 490) == []
+  expect lot.measure_first("c", 490, 490) == ["c"]
+  expect lot.measure_first("d", 490, 490) == ["a", "b"]
+}

@@ -1,4 +1,6 @@
 // One roll's test wash: the readings of its square, and whether they can be trusted.
+part proofs/washes
+
 import ./rejection { Rejection }
 import ./sizing { Length }
 
@@ -43,6 +45,31 @@ spec fn are_alike(a: Reading, b: Reading, square: Length) -> Bool {
     and (a.width.units - b.width.units).abs() * 250 <= square.units
 }
 
+// The readings that a lot's median is taken from.
+pub spec fn compared(tests: [Test]) -> [Reading] { tests.filter_map(test => counted(test)) }
+
+pub spec fn counted(test: Test) -> Reading? {
+  match test {
+    :single(reading) | :doubted(reading, _) => reading
+    :confirmed(readings) => readings.first()
+    else => none
+  }
+}
+
+// The reading is over 3 points of shrinkage from the median of three or more.
+pub spec fn stands_out(reading: Reading, others: [Reading], square: Length) -> Bool {
+  others.size >= 3
+    and (is_far(reading.length, others.map(it => it.length), square)
+      or is_far(reading.width, others.map(it => it.width), square))
+}
+
+// The median is that far from a side just if half of the sides are, in one direction. Of an even
+// number, the median is the longer of the middle two.
+spec fn is_far(side: Length, sides: [Length], square: Length) -> Bool {
+  sides.count(it => (it.units - side.units) * 100 > square.units * 3) * 2 >= sides.size
+    or sides.count(it => (side.units - it.units) * 100 > square.units * 3) * 2 > sides.size
+}
+
 // ## Judging a reading
 
 // No wash halves a square or stretches it by half, so such a reading is a slip, as of the unit.
@@ -67,12 +94,41 @@ fn agree(a: Reading, b: Reading, square: Length) -> Bool {
 
 // Returns a lot's median length and median width, if it has enough readings to compare one with.
 pub fn median_of(tests: [Test]) -> Reading? {
+  claim every reading: Reading {
+    every square: Length {
+      stands_out(reading, compared(tests), square)
+        == (result is some(median) and is_outlier(reading, median, square))
+    }
+  }
+
   readings = tests.filter_map(test => test.best_guess())
+  prove readings == compared(tests)
   if readings.size < min_readings_for_median { return none }
   Reading {
-    length: readings.map(reading => reading.length).sorted()[readings.size / 2],
-    width: readings.map(reading => reading.width).sorted()[readings.size / 2],
+    length: median_side(readings.map(reading => reading.length)),
+    width: median_side(readings.map(reading => reading.width)),
   }
+}
+
+fn median_side(sides: [Length]) -> Length {
+  require sides.size > 0
+  claim every side: Length {
+    every square: Length {
+      is_far(side, sides, square) == ((side.units - result.units).abs() * 100 > square.units * 3)
+    }
+  }
+
+  sorted = sides.sorted()
+  prove every side: Length {
+    every square: Length {
+      is_far(side, sides, square)
+        == ((side.units - sorted[sides.size / 2].units).abs() * 100 > square.units * 3)
+    }
+  } by {
+    far_from_median(side, sides, sorted, square)
+  }
+
+  sorted[sides.size / 2]
 }
 
 pub fn is_outlier(reading: Reading, median: Reading, square: Length) -> Bool {

@@ -1,0 +1,7 @@
+// Lemmas about the definitions in lots.stet.
+part of lots
+
+// A doubt doesn't move the median.
+proof fn same_compared(tests: [Test], others: [Reading], square: Length) {
+  claim compared(tests.map(test => screened(test, others, square))) == compared(tests)
+}

@@ -1,0 +1,32 @@
+// Lemmas about the definitions in washes.stet.
+part of washes
+
+proof fn far_from_median(side: Length, sides: [Length], sorted: [Length], square: Length) {
+  require sides.size > 0, is_permutation(sorted, sides)
+  require every j in 0..sorted.size {
+    every i in 0..j { sorted[i] <= sorted[j] }
+  }
+
+  spec half = sides.size / 2
+  claim is_far(side, sides, square)
+    == ((side.units - sorted[half].units).abs() * 100 > square.units * 3)
+
+  spec longer = sorted.count(it => (it.units - side.units) * 100 > square.units * 3)
+  spec shorter = sorted.count(it => (side.units - it.units) * 100 > square.units * 3)
+  prove is_far(side, sides, square) == is_far(side, sorted, square)
+  split_count(sorted, half, it => (it.units - side.units) * 100 > square.units * 3)
+  split_count(sorted, half, it => (side.units - it.units) * 100 > square.units * 3)
+  prove (longer * 2 >= sides.size) == ((sorted[half].units - side.units) * 100 > square.units * 3)
+  prove (shorter * 2 > sides.size) == ((side.units - sorted[half].units) * 100 > square.units * 3)
+}
+
+proof fn split_count(sides: [Length], at: Int, f: fn(Length) -> Bool) {
+  require 0 <= at < sides.size
+  claim if every i in 0..=at { f(sides[i]) } { sides.count(f) > at }
+  claim if every i in 0..=at { not f(sides[i]) } { sides.count(f) < sides.size - at }
+  claim if every i in at..sides.size { f(sides[i]) } { sides.count(f) >= sides.size - at }
+  claim if every i in at..sides.size { not f(sides[i]) } { sides.count(f) <= at }
+
+  prove sides.count(f) == sides[..at].count(f) + sides[at..].count(f)
+  prove sides.count(f) == sides[..at + 1].count(f) + sides[at + 1..].count(f)
+}
