@@ -3,6 +3,7 @@
 ## Open questions about the spec
 SPEC.md is a brief, so these were decided here. The laundry should confirm them.
 - **What makes a measurement doubtful?** A square that shrank by over 15% or grew by over 2%, or that is over 3 points of shrinkage from the lot's median. Two readings agree if they're within 0.4% of the square's side, which is 2 mm in 500.
+- **Should taking a roll out make others doubtful?** Yes, if the median moves away from them, since they'd otherwise be grouped on one reading that's now an outlier. So DROP and ASIDE may ask for repeats.
 - **How many groups are "a few"?** The technician gives each lot a limit, from 1 to 12. Keeping rolls off the exception list comes before saving a group, so a group may have just one roll.
 - **Which size do the tolerances apply to?** A lot has one finished length and one finished width. For a range of sizes with the same tolerances, enter the largest, which has the least room for error.
 - **Do the old tests count if a lot goes back to an earlier recipe?** No. A change of recipe discards them.
@@ -17,7 +18,7 @@ SPEC.md is a brief, so these were decided here. The laundry should confirm them.
 7. On every proposed sheet, a group's enlargement is the middle of what the rolls listed under it allow, in length and in width. A middle that falls between two steps of 0.1% takes the lower one.
 
 ## Other rules
-- A lot has a median once three of its squares have been read. Every reading is compared with it again after each new one, and a doubt is never taken back.
+- A lot has a median once three of its squares have been read. Of an even number, it's the longer of the middle two. Every reading is compared with it again after each new one, and after a roll is dropped or set aside. A doubt is never taken back.
 - The search has a fixed allowance of work, which takes about half a second. A large, scattered lot can use it up, and then gets the best plan found so far.
 - With uneven tolerances, a group's enlargement aims at the middle of the range and not at the nominal size.
 - A roll that suits two groups joins the closer one, by the gaps from its own middle in length and in width, added together. On rare lots that pulls against rule 7, because moving rolls keeps shifting the middles round in a circle. Then the middle comes first, and a roll may stay in a group that suits it but isn't its closest. The same goes for a lot whose rolls are still moving after 200 rounds of centering.

@@ -70,7 +70,7 @@ A reply is any number of detail lines, and then one line that begins with `OK`, 
 | `LOGIN token` | Has to come first, or the connection is closed. |
 | `NEW lot RECIPE name SQUARE mm LENGTH size WIDTH size GROUPS most` | Creates a lot and chooses it. `SQUARE` is the marked side before washing. The size `1040-10+15` allows 1030 to 1055. |
 | `USE lot`, `RECIPE name` | Choose a lot, and say which wash your squares had. Readings are taken only while that's the lot's recipe. |
-| `ROLLS roll...`, `DROP roll` | Add rolls to the lot, or take one out of it. |
+| `ROLLS roll...`, `DROP roll` | Add rolls to the lot, or take one out of it. That can move the median, so the reply to `DROP` or `ASIDE` may ask for other rolls to be repeated. |
 | `MEASURE roll length width` | Gives a washed square's sides. The reply may ask for this roll or an earlier one to be repeated. |
 | `REPEAT roll number length width` | Gives the second or third reading, when asked. |
 | `RETEST roll`, `ASIDE roll` | Discard a roll's readings, to start again or to put it on the exception list. |

@@ -39,6 +39,11 @@ pub type Lot {
     if old @approval is not none and @approval is not none { identical(self, old self) }
   }
 
+  // **Doubt.** No change leaves a doubtful reading trusted. A new lot has none.
+  claim every method {
+    if (old self).is_screened() { @is_screened() }
+  }
+
   // An approved lot has no roll that's unmeasured or in doubt.
   claim if @approval is not none {
     every _, test in @rolls {
@@ -48,7 +53,11 @@ pub type Lot {
 
 pub Lot is store.Row
 
-pub fn Lot.new(recipe: Name, square: Length, terms: Terms) -> Lot { Lot { recipe, square, terms } }
+pub fn Lot.new(recipe: Name, square: Length, terms: Terms) -> Lot {
+  claim result.is_screened()
+
+  Lot { recipe, square, terms }
+}
 
 // The tests are kept, since they don't depend on what the customer asks for.
 pub fn Lot.set_terms(edit self, terms: Terms) {
@@ -68,19 +77,23 @@ pub fn Lot.add_rolls(edit self, names: [Name]) {
   }
 }
 
-pub fn Lot.drop_roll(edit self, roll: Name) {
+// Taking a roll out can move the median, so this and set_aside return the rolls that have to be
+// measured again because of it.
+pub fn Lot.drop_roll(edit self, roll: Name) -> List<Name> {
   @check_not_approved()
   _ = @test_of(roll)
   @rolls.retain((name, _) => name != roll)
+  doubt_outliers(edit @rolls, @square)
 }
 
-pub fn Lot.set_aside(edit self, roll: Name) {
+pub fn Lot.set_aside(edit self, roll: Name) -> List<Name> {
   @check_not_approved()
   _ = @test_of(roll)
   @rolls[roll] = :set_aside
+  doubt_outliers(edit @rolls, @square)
 }
 
-// Starts a roll's test again.
+// Starts a roll's test again. The others are compared with the median once this one is settled.
 pub fn Lot.retest(edit self, roll: Name) {
   @check_not_approved()
   _ = @test_of(roll)
@@ -95,6 +108,14 @@ spec fn Lot.has_no_outlier(self) -> Bool {
   every _, test in @rolls {
     if test is :single(reading) { not stands_out(reading, compared(@rolls.values()), @square) }
   }
+}
+
+// No roll rests on one unusual reading. Nor does one rest on an outlier, by the time that the lot
+// can be planned.
+spec fn Lot.is_screened(self) -> Bool {
+  (every _, test in @rolls {
+    if test is :single(reading) { not is_unusual(reading, @square) }
+  }) and (@has_no_outlier() or any _, test in @rolls { test is :untested })
 }
 
 // The patterns that suit a roll with this test, or none if it has no readings to trust.

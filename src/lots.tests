@@ -25,7 +25,7 @@ test "a lot holds a thousand rolls" {
 
 test "dropping a roll keeps the others in order" {
   var lot = lot_of(["a", "b", "c"])
-  lot.drop_roll("a")
+  _ = lot.drop_roll("a")
   expect lot.rolls.keys() == ["b", "c"]
   expect lot.drop_roll("a") fails :no_such_roll
 }

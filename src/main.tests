@@ -158,6 +158,20 @@ test "a doubtful square is asked for again, and a line that's sent twice doesn't
   })
 }
 
+test "a square that's an outlier once another roll has gone is asked for again" {
+  with_server(() => {
+    share_lot("a b c d e")
+    for square in ["a 485 490", "b 485 490", "c 470 490", "d 495 490", "e 495 490"] {
+      expect send("ayse", "MEASURE {square}").starts_with("OK")
+    }
+
+    // This moves the median from 485 to 495, which is 5 points from c.
+    expect send("ayse", each("ASIDE a", "DROP a")) == "REPEAT c 2 outlier\nOK"
+    expect send("emre", "PLAN") == "REPEAT c 2 outlier\nERR unmeasured"
+    send_all("emre", ["REPEAT c 2 470 490", "PLAN", "APPROVE"])
+  })
+}
+
 test "there's no plan until every roll is measured or set aside" {
   with_server(() => {
     share_lot("a b c")

@@ -43,7 +43,7 @@ fn Desk.run(edit self, step: Step) {
       @entered[roll.name] = []
     }
     :set_aside(roll) => {
-      @lot.set_aside(Name(roll.name))
+      _ = @lot.set_aside(Name(roll.name))
       @entered[roll.name] = []
     }
     :change_recipe(recipe) => {

@@ -38,6 +38,10 @@ pub fn measured(lot: Lot, roll: Name, to_repeat: [Name]) -> Text {
   reply(requests, "{roll} {describe_test(lot.rolls[roll])}")
 }
 
+pub fn taken_out(lot: Lot, to_repeat: [Name]) -> Text {
+  (to_repeat.filter_map(name => request_for(name, lot.rolls[name])) + ["OK"]).join("\n")
+}
+
 pub fn unmeasured(lot: Lot) -> Text {
   requests = lot.rolls.filter_map((roll, test) => request_for(roll, test))
   (requests + [Rejection.unmeasured.line()]).join("\n")

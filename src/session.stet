@@ -39,8 +39,14 @@ pub fn Session.respond(edit self, line: [u8]) -> Text {
     }
     :status => replies.status(@chosen_name(), @chosen_lot())
     :add_rolls(rolls) => @update(lot => lot.add_rolls(rolls))
-    :drop_roll(roll) => @update(lot => lot.drop_roll(roll))
-    :set_aside(roll) => @update(lot => lot.set_aside(roll))
+    :drop_roll(roll) => @change_lot(lot => {
+      to_repeat = lot.drop_roll(roll)
+      replies.taken_out(lot, to_repeat)
+    })
+    :set_aside(roll) => @change_lot(lot => {
+      to_repeat = lot.set_aside(roll)
+      replies.taken_out(lot, to_repeat)
+    })
     :retest(roll) => @update(lot => lot.retest(roll))
     :choose_recipe(recipe) => {
       @chosen_lot().check_recipe(recipe)

@@ -36,7 +36,7 @@ test "a held roll stays with its pattern, but only if the plan has it and it sui
 
 test "each exception has its reason" {
   var lot = lot_of([("far", [400, 400]), ("wild", [400, 410, 420]), ("torn", []), ("open", [400])])
-  lot.set_aside("torn")
+  _ = lot.set_aside("torn")
   expect make(lot, [longer_by(0)], Map()).exceptions.map(exception => exception.reason)
     == [:no_group(longer_by(250)), :erratic, :set_aside, :unmeasured]
 }
