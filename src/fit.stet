@@ -128,6 +128,14 @@ pub fn window_for(readings: [Reading], square: Length, terms: Terms) -> Window? 
   window
 }
 
+// The same formula in tenths of a millimeter, rounded to the nearest, or to the even one of two.
+pub spec fn prediction(target: Target, square: Length, washed: Length, enlargement: Int) -> Int {
+  exact = target.size.units * washed.units * (1_000 + enlargement)
+  divisor = square.units * 1_000
+  (below, rest) = (exact.floor_div(divisor), exact.floor_mod(divisor))
+  if rest * 2 + below.floor_mod(2) > divisor { below + 1 } else { below }
+}
+
 // The predicted size, to the nearest tenth of a millimeter.
 pub fn finished_size(
   target: Target,
@@ -135,6 +143,11 @@ pub fn finished_size(
   washed: Length,
   enlargement: Int,
 ) -> Millimeters {
+  claim if is_in_tolerance(target, square, washed, enlargement) {
+    result.units == prediction(target, square, washed, enlargement)
+      and target.size - target.under <= result <= target.size + target.over
+  }
+
   target.size.mul_div((whole + enlargement) * washed.units, whole * square.units, :half_even)
     else panic("a finished size is a few meters at most")
 }

@@ -1,17 +1,14 @@
 // Words the replies. Each is any number of detail lines, and then one that begins with OK or ERR.
 import server/store
-import ./fit { Pattern }
 import ./lots { Approval, Lot }
 import ./names { Name }
 import ./plans { Plan }
+import ./printout { millimeters }
 import ./rejection { Rejection }
-import ./sheets { Reason, Sheet }
-import ./sizing { Length, Millimeters, Target }
+import ./sizing { Target }
 import ./washes { Reading, Test }
 
 const lots_per_page = 100
-
-type Percent = Decimal(1)
 
 pub fn help(usages: [Text]) -> Text { reply(usages.map(usage => "USAGE {usage}"), "HELP") }
 
@@ -103,57 +100,10 @@ pub fn withdrawn(approval: Approval?) -> Text {
 fn describe_plan(name: Name, plan: Plan, standing: Str) -> Text {
   lot = plan.lot
   sheet = plan.sheet()
-  var lines = List<Text>()
-  for index, group in sheet.groups {
-    lines.push("GROUP {index + 1} {describe_pattern(group.pattern)} ROLLS {group.rolls.size}")
-    for roll in group.rolls { lines.push(describe_prediction(lot, roll, group.pattern)) }
-  }
-
-  for exception in sheet.exceptions {
-    lines.push("EXCEPTION {exception.roll} {describe_reason(exception.reason)}")
-  }
-
   counts = "GROUPS {sheet.groups.size} EXCEPTIONS {sheet.exceptions.size}"
-  reply(lines, "{standing} LOT {name} RECIPE {lot.recipe} {counts}")
-}
-
-fn describe_pattern(pattern: Pattern) -> Text {
-  "LENGTH {percent(pattern.length)} WIDTH {percent(pattern.width)}"
-}
-
-fn describe_prediction(lot: Lot, roll: Name, pattern: Pattern) -> Text {
-  readings = lot.rolls[roll].trusted()
-  length =
-    describe_sizes(lot.terms.length, lot.square, readings.map(it => it.length), pattern.length)
-  width = describe_sizes(lot.terms.width, lot.square, readings.map(it => it.width), pattern.width)
-  "ROLL {roll} FINISHES {length} BY {width}"
-}
-
-// Gives a range if a roll's readings predict different sizes.
-fn describe_sizes(target: Target, square: Length, washed: [Length], enlargement: Int) -> Text {
-  sizes = washed.map(side => fit.finished_size(target, square, side, enlargement)).sorted()
-  (least, most) = (sizes[0], sizes[sizes.size - 1])
-  if least == most { millimeters(least) } else { "{millimeters(least)}..{millimeters(most)}" }
-}
-
-fn describe_reason(reason: Reason) -> Text {
-  match reason {
-    :no_group(own) => "no_group {describe_pattern(own)}"
-    :no_pattern => "no_pattern"
-    :erratic => "erratic"
-    :set_aside => "set_aside"
-    :unmeasured => "unmeasured"
-  }
+  reply(printout.lines_of(lot, sheet), "{standing} LOT {name} RECIPE {lot.recipe} {counts}")
 }
 
 // ## Pieces
 
 fn reply(details: [Text], outcome: Str) -> Text { (details + ["OK {outcome}"]).join("\n") }
-
-fn percent(tenths: Int) -> Text {
-  "{if tenths >= 0 { "+" } else { "" }}{Percent.units(tenths)}%"
-}
-
-expect [35, 0, -5].map(tenths => percent(tenths)) == ["+3.5%", "+0.0%", "-0.5%"]
-
-fn millimeters(amount: Millimeters) -> Text { amount.text().without_trailing_zeros() }

@@ -2,7 +2,8 @@
 // here prints one as the first releases did, and shares no code with the program. If a test fails,
 // mend the program and not the model.
 import random
-import ./sizing { Terms, Tolerance }
+import ./fit { Pattern }
+import ./sizing { Length, Terms, Tolerance }
 
 // A roll's readings that count, in tenths of a millimeter. It was set aside if there are none.
 data Roll { name: Name, lengths: List<Int>, widths: List<Int>, held_with: Pattern? }

@@ -1,0 +1,119 @@
+// Prints a sheet's lines, which are what the cutting room works from. reader.stet has the terms
+// that the claims use.
+part proofs/printout
+
+import ./fit { is_in_tolerance, Pattern, prediction }
+import ./lots { Lot }
+import ./names { Name }
+import ./reader {
+  gives, is_true_exception, is_true_roll, is_word, millimeters_text, percent_text, range_text,
+  shows_sizes, word,
+}
+import ./sheets { Exception, Group, is_reason, may_cut, Sheet }
+import ./sizing { Length, Millimeters, Target }
+
+type Percent = Decimal(1)
+
+pub fn lines_of(lot: Lot, sheet: Sheet) -> List<Text> {
+  proved require every group in sheet.groups {
+    every roll in group.rolls { may_cut(lot, roll, group.pattern) }
+  }
+
+  proved require every exception in sheet.exceptions {
+    is_reason(exception.reason, lot, exception.roll)
+  }
+
+  var lines = List<Text>()
+  for index, group in sheet.groups {
+    lines.push(group_line(index + 1, group))
+    for roll in group.rolls { lines.push(roll_line(lot, roll, group.pattern)) }
+  }
+
+  for exception in sheet.exceptions { lines.push(exception_line(lot, exception)) }
+
+  lines
+}
+
+// ## Lines
+
+fn group_line(number: Int, group: Group) -> Text {
+  claim not result.has('\n') and word(result, 0) == "GROUP" and gives(result, 2, group.pattern)
+  claim word(result, 1) == signed_decimal(number)
+    and word(result, 7) == signed_decimal(group.rolls.size)
+
+  (length, width) = (percent(group.pattern.length), percent(group.pattern.width))
+  line_of(["GROUP", "{number}", "LENGTH", length, "WIDTH", width, "ROLLS", "{group.rolls.size}"])
+}
+
+fn roll_line(lot: Lot, roll: Name, pattern: Pattern) -> Text {
+  proved require may_cut(lot, roll, pattern)
+  claim not result.has('\n')
+    and word(result, 0) == "ROLL"
+    and is_true_roll(result, lot, roll, pattern)
+
+  readings = lot.rolls[roll].trusted()
+  length = sizes(lot.terms.length, lot.square, readings.map(it => it.length), pattern.length)
+  width = sizes(lot.terms.width, lot.square, readings.map(it => it.width), pattern.width)
+  proof names.is_one_word(roll)
+  line_of(["ROLL", roll, "FINISHES", length, "BY", width])
+}
+
+fn exception_line(lot: Lot, exception: Exception) -> Text {
+  proved require is_reason(exception.reason, lot, exception.roll)
+  claim not result.has('\n') and word(result, 0) == "EXCEPTION"
+  claim is_true_exception(result, lot, exception.roll, exception.reason)
+
+  roll = exception.roll
+  proof names.is_one_word(roll)
+  match exception.reason {
+    :no_group(own) => line_of([
+      "EXCEPTION",
+      roll,
+      "no_group",
+      "LENGTH",
+      percent(own.length),
+      "WIDTH",
+      percent(own.width),
+    ])
+    :no_pattern => line_of(["EXCEPTION", roll, "no_pattern"])
+    :erratic => line_of(["EXCEPTION", roll, "erratic"])
+    :set_aside => line_of(["EXCEPTION", roll, "set_aside"])
+    :unmeasured => line_of(["EXCEPTION", roll, "unmeasured"])
+  }
+}
+
+fn line_of(words: [Str]) -> Text {
+  proved require words.size > 0 and every text in words { is_word(text) }
+  claim not result.has('\n') and every at, text in words { word(result, at) == text.bytes }
+
+  proof splits_back(words.map(text => text.bytes), ' ')
+  words.join(" ")
+}
+
+// ## Figures
+
+// Gives a range if a roll's readings predict different sizes.
+fn sizes(target: Target, square: Length, sides: [Length], enlargement: Int) -> Text {
+  proved require every side in sides { is_in_tolerance(target, square, side, enlargement) }
+  claim is_word(result) and shows_sizes(result, target, square, sides, enlargement)
+
+  shortest = sides.min() else panic("a grouped roll has readings")
+  longest = sides.max() else panic("a grouped roll has readings")
+  least = fit.finished_size(target, square, shortest, enlargement)
+  most = fit.finished_size(target, square, longest, enlargement)
+  if least == most { millimeters(least) } else { "{millimeters(least)}..{millimeters(most)}" }
+}
+
+fn percent(tenths: Int) -> Text {
+  claim is_word(result) and result.bytes == percent_text(tenths)
+
+  "{if tenths >= 0 { "+" } else { "" }}{Percent.units(tenths).text()}%"
+}
+
+expect [35, 0, -5].map(tenths => percent(tenths)) == ["+3.5%", "+0.0%", "-0.5%"]
+
+pub fn millimeters(amount: Millimeters) -> Text {
+  claim is_word(result) and result.bytes == millimeters_text(amount.units)
+
+  if amount.units % 10 == 0 { "{amount.units / 10}" } else { amount.text() }
+}

@@ -1,0 +1,96 @@
+// How the cutting room reads a printed sheet, and what it relies on. These are only for claims, and
+// go by the bytes that are sent.
+import ./fit { Pattern, prediction }
+import ./lots { Lot }
+import ./names { Name }
+import ./sheets { is_reason, may_cut, Reason }
+import ./sizing { Length, Target }
+
+// ## Words and figures
+
+pub spec fn is_word(text: [u8]) -> Bool { not text.has(' ') and not text.has('\n') }
+
+pub spec fn word(line: [u8], at: Int) -> [u8] { line.parts(' ').get(at) else [] }
+
+// As in +3.5% or -0.5%.
+pub spec fn percent_text(tenths: Int) -> [u8] {
+  (if tenths >= 0 { "+".bytes } else { [] }) + fixed_point_text(tenths, 1) + "%".bytes
+}
+
+// As in 1040 or 1037.9.
+pub spec fn millimeters_text(tenths: Int) -> [u8] {
+  if tenths % 10 == 0 { signed_decimal(tenths / 10) } else { fixed_point_text(tenths, 1) }
+}
+
+// As in 1040.9..1042, or just one size if they're the same.
+pub spec fn range_text(least: Int, most: Int) -> [u8] {
+  if least == most { return millimeters_text(least) }
+  millimeters_text(least) + "..".bytes + millimeters_text(most)
+}
+
+// ## Lines
+
+// The line has these enlargements, in the words from `at` on.
+pub spec fn gives(line: [u8], at: Int, pattern: Pattern) -> Bool {
+  word(line, at) == "LENGTH"
+    and word(line, at + 1) == percent_text(pattern.length)
+    and word(line, at + 2) == "WIDTH"
+    and word(line, at + 3) == percent_text(pattern.width)
+}
+
+// The sizes run from the least prediction for these sides to the greatest, and are within
+// tolerance.
+pub spec fn shows_sizes(
+  text: [u8],
+  target: Target,
+  square: Length,
+  sides: [Length],
+  enlargement: Int,
+) -> Bool {
+  any shortest in sides {
+    any longest in sides {
+      (every side in sides { shortest <= side <= longest })
+        and text == range_text(
+          prediction(target, square, shortest, enlargement),
+          prediction(target, square, longest, enlargement),
+        )
+        and target.size.units - target.under.units
+          <= prediction(target, square, shortest, enlargement)
+        and prediction(target, square, longest, enlargement)
+          <= target.size.units + target.over.units
+    }
+  }
+}
+
+// A ROLL line, for a roll that's to be cut with this pattern.
+pub spec fn is_true_roll(line: [u8], lot: Lot, roll: Name, pattern: Pattern) -> Bool {
+  test = lot.rolls.get(roll) else return false
+  readings = test.trusted()
+  word(line, 1) == roll.bytes
+    and may_cut(lot, roll, pattern)
+    and shows_sizes(
+      word(line, 3),
+      lot.terms.length,
+      lot.square,
+      readings.map(it => it.length),
+      pattern.length,
+    )
+    and shows_sizes(
+      word(line, 5),
+      lot.terms.width,
+      lot.square,
+      readings.map(it => it.width),
+      pattern.width,
+    )
+}
+
+// An EXCEPTION line.
+pub spec fn is_true_exception(line: [u8], lot: Lot, roll: Name, reason: Reason) -> Bool {
+  word(line, 1) == roll.bytes and is_reason(reason, lot, roll) and match reason {
+    :no_group(own) => word(line, 2) == "no_group" and gives(line, 3, own)
+    :no_pattern => word(line, 2) == "no_pattern"
+    :erratic => word(line, 2) == "erratic"
+    :set_aside => word(line, 2) == "set_aside"
+    :unmeasured => word(line, 2) == "unmeasured"
+  }
+}
