@@ -6,10 +6,10 @@ import ./fit { is_in_tolerance, Pattern, prediction }
 import ./lots { Lot }
 import ./names { Name }
 import ./reader {
-  gives, is_true_exception, is_true_roll, is_word, millimeters_text, percent_text, range_text,
-  shows_sizes, word,
+  are_true, as_bytes, heading, is_detail, is_true_line, times_printed, gives, is_true_exception,
+  is_true_roll, is_word, millimeters_text, percent_text, range_text, shows_sizes, word,
 }
-import ./sheets { Exception, Group, is_reason, may_cut, Sheet }
+import ./sheets { Exception, Group, is_reason, may_cut, Sheet, times_listed }
 import ./sizing { Length, Millimeters, Target }
 
 type Percent = Decimal(1)
@@ -23,15 +23,63 @@ pub fn lines_of(lot: Lot, sheet: Sheet) -> List<Text> {
     is_reason(exception.reason, lot, exception.roll)
   }
 
-  var lines = List<Text>()
-  for index, group in sheet.groups {
-    lines.push(group_line(index + 1, group))
-    for roll in group.rolls { lines.push(roll_line(lot, roll, group.pattern)) }
+  claim are_true(as_bytes(result), lot) and every line in result { is_detail(line) }
+  claim every roll: Name {
+    times_printed(as_bytes(result), roll) == times_listed(sheet, roll)
   }
 
-  for exception in sheet.exceptions { lines.push(exception_line(lot, exception)) }
+  var lines = List<Text>()
+  for index, group in sheet.groups {
+    invariant are_true(as_bytes(lines), lot) and every line in lines { is_detail(line) }
+    invariant every name: Name {
+      times_printed(as_bytes(lines), name)
+        == sheet.groups[..index].sum(earlier => earlier.rolls.count(it => it == name))
+    }
+
+    add_group(edit lines, lot, index + 1, group)
+  }
+
+  for done, exception in sheet.exceptions {
+    invariant are_true(as_bytes(lines), lot) and every line in lines { is_detail(line) }
+    invariant every name: Name {
+      times_printed(as_bytes(lines), name)
+        == sheet.groups.sum(group => group.rolls.count(it => it == name))
+          + sheet.exceptions[..done].count(it => it.roll == name)
+    }
+
+    next = exception_line(lot, exception)
+    proof one_more_line(lines, next, lot)
+    lines.push(next)
+  }
 
   lines
+}
+
+fn add_group(edit lines: List<Text>, lot: Lot, number: Int, group: Group) {
+  proved require every roll in group.rolls { may_cut(lot, roll, group.pattern) }
+  proved require are_true(as_bytes(lines), lot) and every line in lines { is_detail(line) }
+  claim are_true(as_bytes(lines), lot) and every line in lines { is_detail(line) }
+  claim every name: Name {
+    times_printed(as_bytes(lines), name)
+      == times_printed(as_bytes(old lines), name) + group.rolls.count(it => it == name)
+  }
+
+  first = group_line(number, group)
+  proof one_more_line(lines, first, lot)
+  spec title = first
+  lines.push(first)
+  for done, roll in group.rolls {
+    invariant are_true(as_bytes(lines), lot) and every line in lines { is_detail(line) }
+    invariant heading(as_bytes(lines)) == title.bytes
+    invariant every name: Name {
+      times_printed(as_bytes(lines), name)
+        == times_printed(as_bytes(old lines), name) + group.rolls[..done].count(it => it == name)
+    }
+
+    next = roll_line(lot, roll, group.pattern)
+    proof one_more_line(lines, next, lot)
+    lines.push(next)
+  }
 }
 
 // ## Lines

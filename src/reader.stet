@@ -94,3 +94,54 @@ pub spec fn is_true_exception(line: [u8], lot: Lot, roll: Name, reason: Reason) 
     :unmeasured => word(line, 2) == "unmeasured"
   }
 }
+
+// ## Sheets
+
+pub spec fn as_bytes(lines: [Text]) -> [[u8]] { lines.map(line => line.bytes) }
+
+// One line, which doesn't end a reply.
+pub spec fn is_detail(line: [u8]) -> Bool { not line.has('\n') and word(line, 0) != "OK" }
+
+// A reply's lines, up to the one that begins with OK.
+pub spec fn details_in(reply: [u8]) -> [[u8]] {
+  lines = reply.parts('\n')
+  lines[..lines.find_where(line => word(line, 0) == "OK") else lines.size]
+}
+
+// The last of these lines that begins with GROUP.
+pub spec fn heading(above: [[u8]]) -> [u8] {
+  line = above.last() else return []
+  if word(line, 0) == "GROUP" { line } else { heading(above[..above.size - 1]) }
+}
+
+// A roll is cut with the enlargement that's printed in the heading above it.
+pub spec fn is_true_line(line: [u8], above: [[u8]], lot: Lot) -> Bool {
+  if word(line, 0) == "ROLL" {
+    any roll: Name {
+      any pattern: Pattern {
+        gives(heading(above), 2, pattern) and is_true_roll(line, lot, roll, pattern)
+      }
+    }
+  } else if word(line, 0) == "EXCEPTION" {
+    any roll: Name {
+      any reason: Reason { is_true_exception(line, lot, roll, reason) }
+    }
+  } else {
+    word(line, 0) == "GROUP"
+  }
+}
+
+pub spec fn are_true(lines: [[u8]], lot: Lot) -> Bool {
+  every at, line in lines { is_true_line(line, lines[..at], lot) }
+}
+
+pub spec fn times_printed(lines: [[u8]], roll: Name) -> Int {
+  lines.count(line => word(line, 0) != "GROUP" and word(line, 1) == roll.bytes)
+}
+
+// **Tolerance** and **Exactly once**, as they're printed.
+pub spec fn is_true_sheet(lines: [[u8]], lot: Lot) -> Bool {
+  are_true(lines, lot) and every roll: Name {
+    times_printed(lines, roll) == if lot.rolls.has(roll) { 1 } else { 0 }
+  }
+}

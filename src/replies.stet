@@ -1,9 +1,12 @@
 // Words the replies. Each is any number of detail lines, and then one that begins with OK or ERR.
+part proofs/replies
+
 import server/store
 import ./lots { Approval, Lot }
 import ./names { Name }
 import ./plans { Plan }
 import ./printout { millimeters }
+import ./reader { as_bytes, details_in, is_detail, is_true_sheet, word }
 import ./rejection { Rejection }
 import ./sizing { Target }
 import ./washes { Reading, Test }
@@ -84,9 +87,23 @@ fn describe_readings(readings: [Reading]) -> Text {
 
 // ## Plans
 
-pub fn proposed(name: Name, plan: Plan) -> Text { describe_plan(name, plan, "PROPOSED") }
+pub fn proposed(name: Name, plan: Plan) -> Text {
+  claim is_true_sheet(details_in(result), plan.lot)
+  claim details_in(result) == as_bytes(printed(plan))
 
+  describe_plan(name, plan, "PROPOSED")
+}
+
+// The reply to APPROVE and to SHEET.
 pub fn approved(name: Name, lot: Lot) -> Text {
+  claim succeeds == (lot.approval is not none)
+  claim if succeeds { is_true_sheet(details_in(result), lot.without_approval()) }
+
+  // Above the last line, it's what PLAN gave for the same plan.
+  claim if succeeds {
+    plans.approved_plan(lot) is some(plan) and details_in(result) == as_bytes(printed(plan))
+  }
+
   approval = lot.approval else fail Rejection.not_approved
   plan = plans.approved_plan(lot) else fail Rejection.not_approved
   standing = "APPROVED {approval.number} BY {approval.technician} AT {approval.at}"
@@ -98,12 +115,24 @@ pub fn withdrawn(approval: Approval?) -> Text {
 }
 
 fn describe_plan(name: Name, plan: Plan, standing: Str) -> Text {
+  claim is_true_sheet(details_in(result), plan.lot)
+  claim details_in(result) == as_bytes(printed(plan))
+
   lot = plan.lot
   sheet = plan.sheet()
   counts = "GROUPS {sheet.groups.size} EXCEPTIONS {sheet.exceptions.size}"
   reply(printout.lines_of(lot, sheet), "{standing} LOT {name} RECIPE {lot.recipe} {counts}")
 }
 
+fn printed(plan: Plan) -> List<Text> { printout.lines_of(plan.lot, plan.sheet()) }
+
 // ## Pieces
 
-fn reply(details: [Text], outcome: Str) -> Text { (details + ["OK {outcome}"]).join("\n") }
+fn reply(details: [Text], outcome: Str) -> Text {
+  claim if every line in details { is_detail(line) } { details_in(result) == as_bytes(details) }
+
+  last = "OK {outcome}"
+  proof reply_reads_back(as_bytes(details), outcome)
+  prove as_bytes(details + [last]) == as_bytes(details) + ["OK ".bytes + outcome.bytes]
+  (details + [last]).join("\n")
+}

@@ -17,7 +17,7 @@ pub data Group { pattern: Pattern, rolls: List<Name> }
 pub data Exception { roll: Name, reason: Reason }
 pub data Sheet { groups: List<Group>, exceptions: List<Exception> }
 
-spec fn times_listed(sheet: Sheet, roll: Name) -> Int {
+pub spec fn times_listed(sheet: Sheet, roll: Name) -> Int {
   sheet.groups.sum(group => group.rolls.count(name => name == roll))
     + sheet.exceptions.count(exception => exception.roll == roll)
 }
