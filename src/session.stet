@@ -7,7 +7,7 @@ import ./plans { Plan }
 import ./protocol
 import ./rejection { Rejection }
 import ./replies
-import ./state { database }
+import ./state { database, State }
 
 pub type Session {
   technician: Text,
@@ -80,6 +80,11 @@ pub fn Session.respond(edit self, line: [u8]) -> Text {
 }
 
 fn Session.propose(edit self) -> Text {
+  // The plan that's kept for APPROVE is the one in the reply.
+  claim if succeeds and @shown is some(plan) {
+    @lot_name is some(name) and result == replies.proposed(name, plan)
+  }
+
   @shown = none
   lot = @chosen_lot()
   lot.check_not_approved()
@@ -92,6 +97,10 @@ fn Session.propose(edit self) -> Text {
 
 // A plan is good for one try, so an approval that someone has withdrawn can't come back unseen.
 fn Session.approve(edit self) -> Text {
+  claim before State.approve(_, given_name, given_plan, _, _) {
+    old @lot_name == given_name and identical(old @shown, some(given_plan))
+  }
+
   name = @chosen_name()
   plan = @shown.take() else fail Rejection.no_plan
   lot = database.change(
