@@ -367,6 +367,41 @@ test "whatever fails, the recipe and the approval change together, and a confirm
   })
 }
 
+test "whatever fails, an approval is saved whole or not at all, and a confirmed one is kept" {
+  with_server(() => {
+    share_plan()
+    plan = send("ayse", "PLAN")
+    reply = simulate(() => send("ayse", "APPROVE"))
+
+    sign_in("cutter")
+    send_all("cutter", ["USE PO-1"])
+    sheet = send("cutter", "SHEET")
+    if reply.contains("OK APPROVED") { expect sheet == reply }
+    if reply == "ERR not_saved" { expect sheet == "ERR not_approved" }
+    expect sheet == "ERR not_approved"
+      or (details_of(sheet) == details_of(plan) and sheet.contains("OK APPROVED 1 BY ayse"))
+  })
+}
+
+test "whatever fails, a reading is saved with the doubts that it raises, and a confirmed one is kept" {
+  with_server(() => {
+    share_lot("a b c")
+    send_all("ayse", ["MEASURE a 458 490", "MEASURE b 485 490"])
+    before = send("ayse", "STATUS")
+    reply = simulate(() => send("ayse", "MEASURE c 484 490"))
+
+    sign_in("cutter")
+    send_all("cutter", ["USE PO-1"])
+    after = send("cutter", "STATUS")
+    changed = before.replace("a measured", "a doubted").replace("c untested", "c measured 484x490")
+    match reply {
+      "REPEAT a 2 outlier\nOK c measured 484x490" => expect after == changed
+      "ERR not_saved" => expect after == before
+      else => expect after == changed or after == before
+    }
+  })
+}
+
 test "wider tolerances keep the tests, need a new plan, and can merge groups" {
   with_server(() => {
     share_plan()
