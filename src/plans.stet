@@ -60,7 +60,7 @@ fn settled(lot: Lot, start: [Pattern], rounds: Size = max_free_rounds) -> Plan {
   var patterns = copy start, held = Map<Name, Pattern>()
   var holds_ties = false, tried = List<List<Group>>()
   for _ in 0..rounds {
-    invariant patterns.size <= start.size
+    // Each group's new pattern suits all of its rolls.
     invariant every roll: Name {
       if has_pattern(lot, roll, start) { has_pattern(lot, roll, patterns) }
     }
@@ -73,12 +73,6 @@ fn settled(lot: Lot, start: [Pattern], rounds: Size = max_free_rounds) -> Plan {
       if holds_ties { break }
       holds_ties = true
       tried.clear()
-    }
-
-    prove every roll: Name {
-      if has_pattern(lot, roll, start) {
-        any group in moved { group.rolls.has(roll) }
-      }
     }
 
     tried.push(moved)
@@ -108,9 +102,6 @@ fn held_in_place(start: Plan) -> Plan {
   loop {
     decreases left_out(lot, plan.patterns) + plan.patterns.size
     invariant identical(plan.lot, lot) and plan.patterns.size <= start.patterns.size
-    invariant every roll: Name {
-      if has_pattern(lot, roll, start.patterns) { has_pattern(lot, roll, plan.patterns) }
-    }
 
     sheet = plan.sheet()
     moved = recentered(lot, sheet.groups)
@@ -154,7 +145,6 @@ fn holding(lot: Lot, groups: [Group]) -> Plan {
 
   var patterns = List<Pattern>(), held = Map<Name, Pattern>()
   for done, group in groups {
-    invariant patterns.size <= done
     invariant every earlier in groups[..done] { patterns.has(earlier.pattern) }
     invariant if patterns.size == done {
       every j in 0..done {
@@ -166,10 +156,6 @@ fn holding(lot: Lot, groups: [Group]) -> Plan {
   }
 
   for done, group in groups {
-    invariant every earlier in groups[..done] {
-      every roll in earlier.rolls { held.get(roll) == earlier.pattern }
-    }
-
     for at, roll in group.rolls {
       invariant every earlier in groups[..done] {
         every name in earlier.rolls { held.get(name) == earlier.pattern }

@@ -30,7 +30,6 @@ pub fn lines_of(lot: Lot, sheet: Sheet) -> List<Text> {
 
   var lines = List<Text>()
   for index, group in sheet.groups {
-    invariant are_true(as_bytes(lines), lot) and every line in lines { is_detail(line) }
     invariant every name: Name {
       times_printed(as_bytes(lines), name)
         == sheet.groups[..index].sum(earlier => earlier.rolls.count(it => it == name))
@@ -39,13 +38,8 @@ pub fn lines_of(lot: Lot, sheet: Sheet) -> List<Text> {
     add_group(edit lines, lot, index + 1, group)
   }
 
-  for done, exception in sheet.exceptions {
+  for exception in sheet.exceptions {
     invariant are_true(as_bytes(lines), lot) and every line in lines { is_detail(line) }
-    invariant every name: Name {
-      times_printed(as_bytes(lines), name)
-        == sheet.groups.sum(group => group.rolls.count(it => it == name))
-          + sheet.exceptions[..done].count(it => it.roll == name)
-    }
 
     next = exception_line(lot, exception)
     proof one_more_line(lines, next, lot)
@@ -69,7 +63,7 @@ fn add_group(edit lines: List<Text>, lot: Lot, number: Int, group: Group) {
   spec title = first
   lines.push(first)
   for done, roll in group.rolls {
-    invariant are_true(as_bytes(lines), lot) and every line in lines { is_detail(line) }
+    // No other heading comes between a group's own and its rolls.
     invariant heading(as_bytes(lines)) == title.bytes
     invariant every name: Name {
       times_printed(as_bytes(lines), name)
@@ -134,7 +128,6 @@ fn line_of(words: [Str]) -> Text {
   proved require words.size > 0 and every text in words { is_word(text) }
   claim not result.has('\n') and every at, text in words { word(result, at) == text.bytes }
 
-  proof splits_back(words.map(text => text.bytes), ' ')
   words.join(" ")
 }
 

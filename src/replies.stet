@@ -133,6 +133,5 @@ fn reply(details: [Text], outcome: Str) -> Text {
 
   last = "OK {outcome}"
   proof reply_reads_back(as_bytes(details), outcome)
-  prove as_bytes(details + [last]) == as_bytes(details) + ["OK ".bytes + outcome.bytes]
   (details + [last]).join("\n")
 }

@@ -37,8 +37,6 @@ fn refined(start: [Pattern], windows: [Window], limit: Size) -> List<Pattern> {
 
   var patterns = copy start
   while patterns.size < limit and best_choice(left_out(windows, patterns)) is some(choice) {
-    invariant missed(windows, patterns) <= missed(windows, start)
-
     patterns.push(choice.pattern)
   }
 

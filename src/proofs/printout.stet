@@ -1,11 +1,6 @@
 // Lemmas for the proofs in printout.stet.
 part of printout
 
-pub proof fn splits_back(pieces: [[u8]], separator: u8) {
-  require pieces.size > 0, every piece in pieces { not piece.has(separator) }
-  claim pieces.join([separator]).parts(separator) == pieces
-}
-
 proof fn one_more_line(lines: [Text], next: Text, lot: Lot) {
   spec (above, all) = (as_bytes(lines), as_bytes(lines + [next]))
   claim all == above + [next.bytes]
@@ -17,6 +12,5 @@ proof fn one_more_line(lines: [Text], next: Text, lot: Lot) {
         + if word(next, 0) != "GROUP" and word(next, 1) == roll.bytes { 1 } else { 0 }
   }
 
-  prove all == above + [next.bytes]
   prove every at in 0..=above.size { all[..at] == above[..at] }
 }

@@ -8,11 +8,6 @@ proof fn reply_reads_back(details: [[u8]], outcome: [u8]) {
   }
 
   if every line in details { is_detail(line) } {
-    if details.size > 0 {
-      printout.splits_back(details, '\n')
-      parts_join(details.join("\n"), '\n', last)
-    }
-
     prove (details + [last]).join("\n").parts('\n') == details + last.parts('\n')
     spec first = outcome.parts('\n')[0]
     prove last.parts('\n')[0] == "OK ".bytes + first

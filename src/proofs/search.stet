@@ -14,11 +14,7 @@ proof fn one_replaced(windows: [Window], patterns: [Pattern], index: Int, next: 
     == missed(windows, patterns) + rest.count(window => window.has(patterns[index]))
 
   spec others = patterns[..index] + patterns[index + 1..]
-  spec moved = patterns.with_item_at(index, next)
-  prove patterns == patterns[..index] + [patterns[index]] + patterns[index + 1..]
-  prove moved == patterns[..index] + [next] + patterns[index + 1..]
   with_one_more(windows, others, patterns[index], patterns)
-  with_one_more(windows, others, next, moved)
 }
 
 proof fn with_one_more(windows: [Window], others: [Pattern], extra: Pattern, all: [Pattern]) {

@@ -30,7 +30,4 @@ proof fn only_window(a: Window, b: Window, lot: Lot, rolls: [Name]) {
 proof fn same_answer(pattern: Pattern, a: Window, b: Window, lot: Lot, rolls: [Name]) {
   require is_allowed_by(a, lot, rolls), is_allowed_by(b, lot, rolls)
   claim a.has(pattern) == b.has(pattern)
-
-  prove a.has(pattern) == every roll in rolls { may_cut(lot, roll, pattern) }
-  prove b.has(pattern) == every roll in rolls { may_cut(lot, roll, pattern) }
 }

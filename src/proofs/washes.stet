@@ -11,13 +11,8 @@ proof fn far_from_median(side: Length, sides: [Length], sorted: [Length], square
   claim is_far(side, sides, square)
     == ((side.units - sorted[half].units).abs() * 100 > square.units * 3)
 
-  spec longer = sorted.count(it => (it.units - side.units) * 100 > square.units * 3)
-  spec shorter = sorted.count(it => (side.units - it.units) * 100 > square.units * 3)
-  prove is_far(side, sides, square) == is_far(side, sorted, square)
   split_count(sorted, half, it => (it.units - side.units) * 100 > square.units * 3)
   split_count(sorted, half, it => (side.units - it.units) * 100 > square.units * 3)
-  prove (longer * 2 >= sides.size) == ((sorted[half].units - side.units) * 100 > square.units * 3)
-  prove (shorter * 2 > sides.size) == ((side.units - sorted[half].units) * 100 > square.units * 3)
 }
 
 proof fn split_count(sides: [Length], at: Int, f: fn(Length) -> Bool) {
