@@ -96,19 +96,39 @@ A finished size is predicted as `size × (1 + enlargement) × washed side ÷ squ
 The desk holds 10,000 lots of up to 1,000 rolls, and a line may have 4,096 bytes.
 
 ## What's proved
-- Every grouped roll has a settled test, and is predicted to finish within tolerance in both length and width, with no rounding.
-- Each roll of a lot is in exactly one group or on the exception list. It's an exception only if no group's pattern suits it.
-- Whatever changes a lot's recipe leaves it with no approval and no tests, and a reading that's given for another recipe is refused.
-- An approved lot has no roll that's waiting for a reading, and doesn't change while it stays approved. Approval is refused if the lot differs from the one that the plan was made for.
-- In a proposed plan, each group's enlargement is the middle of what the rolls listed under it allow, in both length and width, or the lower step if the middle falls between two.
-- A plan never has more patterns than the lot's limit on groups. Centering the search's patterns adds none, and leaves out no roll that one of them suited.
+**The printed sheet.** These are proved of the text of a reply to `PLAN`, `APPROVE` or `SHEET`, above its last line. src/reader.stet says how the claims read it.
+- Every roll on a `ROLL` line has a settled test. With the enlargement in the `GROUP` line above it, it's predicted to finish within tolerance in both length and width, with no rounding. The sizes on its line are those predictions, to the nearest tenth, and are within tolerance too.
+- Each roll of the lot is on exactly one `ROLL` or `EXCEPTION` line, and no other roll is on one.
+- Each exception's reason is true, and the enlargement on a `no_group` line suits its roll.
 
-Each save also checks that no approved lot is replaced or deleted.
+**The plan.** These stop at the sheet's contents, before they're printed.
+- A roll is an exception only if no group's pattern suits it.
+- In a proposed plan, each group's enlargement is the middle of what the rolls listed under it allow, in both length and width, or the lower step if the middle falls between two.
+- A plan never has more groups than the lot's limit. Centering the search's patterns adds none, and leaves out no roll that one of them suited.
+- The search and the centering both come to an end.
+
+**Approval.**
+- `APPROVE` saves the plan that `PLAN` printed, and that plan is what's read back from the lot. It prints as the same text, above the last line.
+- Approval is refused exactly if the lot is gone or approved already, has a roll that's waiting for a reading, or differs from the one that the plan was made for, even in the order of its rolls. That's once the connection has a plan, and apart from a failure to save.
+- A saved plan has just one sheet: the claims fix each roll's group, the order of groups and rolls, and each exception. So a change to how rolls are placed can't alter an approved sheet and still be proved, unless it also edits those claims' definitions in src/sheets.stet or src/fit.stet.
+
+**Doubt.**
+- A first reading that shrank by over 15% or grew by over 2% is doubted. After each reading, so is every unrepeated one that's over 3 points from the lot's median. A reading raises no other doubt.
+- No change to a lot leaves such a reading trusted, once every roll has been read or set aside. A lot that an earlier release saved after a `DROP` or an `ASIDE` may have such an outlier, until its next reading, `DROP` or `ASIDE`.
+- A doubted reading counts only if another is within 0.4% of the square's side of it. A roll is erratic only if its second reading doesn't agree with the first, and its third agrees with neither.
+- A possible reading that an unapproved lot is waiting for is always taken, unless it's given for another recipe, and then it never is.
+
+**Saved lots.** These are proved for every command, and each save checks them too.
+- An approved lot can't be deleted or replaced. It can only lose its approval, or else change its recipe and lose its approval and its tests together.
+- Whatever changes a lot's recipe leaves it with no approval and no tests.
+
+The proofs take the store's word that it keeps what it's given. They're about requests that finish, and not one that panics or runs out of memory.
 
 ## What's only tested
-- Which readings are doubted, and which agree.
-- Reading requests and printing replies, including the figures on a sheet, and that a connection keeps track of its lot, its recipe and the plan that it was shown.
-- That the search finds the fewest exceptions and then the fewest groups. It's compared with trying every grouping on small lots. On a large, scattered lot it may stop short of the best.
-- That centering comes to an end, and that a roll which suits two groups joins the closer one. NOTES.md says when it may not.
-- That an approved sheet lists the same groups as the plan that was shown, and that one which is off its middle still reads as it did.
-- Signing in, technicians who act at once, and that confirmed changes survive a crash or a power failure.
+- That the wording and rounding of an approved sheet stay as they were in the first releases, with its groups' numbers and its last line. A plain model prints generated approvals, and has to match to the byte.
+- Reading requests, and wording the other replies, including which repeats they ask for.
+- That a connection keeps track of its lot and its recipe, keeps the plan that it was shown until `APPROVE`, and sends the sheet of the lot that it chose.
+- That `PLAN` is refused while a roll is waiting for a reading, and which readings are refused as impossible.
+- That the search finds the fewest exceptions and then the fewest groups. It's compared with trying every grouping on small lots. On a large, scattered lot it may stop short of the best. How long it takes isn't proved.
+- That a plan seldom has to hold a roll away from its closest group. NOTES.md says when it may.
+- Signing in, technicians who act at once, and that confirmed changes survive a crash or a power failure. A reading, an approval and a change of recipe are each tried with a fault at every write.

@@ -13,8 +13,8 @@ import ./sheets {
 // How long rolls may go on changing groups. The most that 1,500 drawn lots needed was 25 rounds.
 const max_free_rounds = 200
 
-// `lot` is the lot as it was when the patterns were chosen. `held` has each roll that's kept with
-// another pattern than its closest, and is nearly always empty.
+// `lot` is the lot as it was when the patterns were chosen. `held` has the rolls that are kept
+// with a pattern even if another is as close or closer, and is nearly always empty.
 pub data Plan { lot: Lot, patterns: List<Pattern>, held: Map<Name, Pattern> }
 
 pub fn Plan.sheet(self) -> Sheet { sheets.make(@lot, @patterns, @held) }
