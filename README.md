@@ -113,7 +113,7 @@ The desk holds 10,000 lots of up to 1,000 rolls, and a line may have 4,096 bytes
 - A saved plan has just one sheet: the claims fix each roll's group, the order of groups and rolls, and each exception. So a change to how rolls are placed can't alter an approved sheet and still be proved, unless it also edits those claims' definitions in src/sheets.stet or src/fit.stet.
 
 **Doubt.**
-- A first reading that shrank by over 15% or grew by over 2% is doubted. After each reading, so is every unrepeated one that's over 3 points from the lot's median. A reading raises no other doubt.
+- A first reading that shrank by over 15% or grew by over 2% is doubted. After each reading, so is every unrepeated one that's over 3 points from the lot's median. No other is marked as an outlier.
 - No change to a lot leaves such a reading trusted, once every roll has been read or set aside. A lot that an earlier release saved after a `DROP` or an `ASIDE` may have such an outlier, until its next reading, `DROP` or `ASIDE`.
 - A doubted reading counts only if another is within 0.4% of the square's side of it. A roll is erratic only if its second reading doesn't agree with the first, and its third agrees with neither.
 - A possible reading that an unapproved lot is waiting for is always taken, unless it's given for another recipe, and then it never is.

@@ -80,6 +80,8 @@ pub fn Lot.add_rolls(edit self, names: [Name]) {
 // Taking a roll out can move the median, so this and set_aside return the rolls that have to be
 // measured again because of it.
 pub fn Lot.drop_roll(edit self, roll: Name) -> List<Name> {
+  claim if succeeds { @has_no_outlier() }
+
   @check_not_approved()
   _ = @test_of(roll)
   @rolls.retain((name, _) => name != roll)
@@ -87,6 +89,8 @@ pub fn Lot.drop_roll(edit self, roll: Name) -> List<Name> {
 }
 
 pub fn Lot.set_aside(edit self, roll: Name) -> List<Name> {
+  claim if succeeds { @has_no_outlier() }
+
   @check_not_approved()
   _ = @test_of(roll)
   @rolls[roll] = :set_aside
