@@ -55,3 +55,8 @@ test "of an even number of squares, the median is the longer of the middle two" 
   expect lot.measure_first("c", 490, 490) == ["c"]
   expect lot.measure_first("d", 490, 490) == ["a", "b"]
 }
+
+// A lot with any tests at all, as an earlier release might have saved it.
+pub fn as_saved(recipe: Name, square: Length, lot_terms: Terms, rolls: Map<Name, Test>) -> Lot {
+  Lot { recipe, square, terms: lot_terms, rolls }
+}

@@ -1,0 +1,65 @@
+// Dialogues about lots that an earlier release saved, and that no command can make today.
+import system { FakeDisk }
+import server/saved_state
+import ./lots { Approval }
+import ./sizing { Length, Target, Terms }
+import ./washes { Reading, Test }
+
+with Fs, Disk, FileInfo, FileControl = FakeDisk.new()
+
+const terms = Terms {
+  length: Target { size: 1040, under: 10, over: 10 },
+  width: Target { size: 420, under: 5, over: 5 },
+  max_groups: 3,
+}
+
+// Each roll has one reading, which is trusted. The rolls are R1, R2 and so on.
+fn lot_of(lengths: [Length]) -> Lot {
+  var rolls = Map<Name, Test>()
+  for index, length in lengths {
+    rolls[Name("R{index + 1}")] = :single(Reading { length, width: 490 })
+  }
+
+  lots.as_saved("stone", 500, terms, rolls)
+}
+
+// Returns a dialogue in which the lot and its recipe have been chosen.
+fn dialogue_about(lot: Lot) -> Session {
+  database.change(rules.no_caller(), (state, _) => state.add_lot("A", lot))
+  var dialogue = Session("ayse")
+  for request in ["USE A", "RECIPE stone"] { _ = dialogue.respond(request) }
+
+  dialogue
+}
+
+// The median was 485 until a fifth roll was dropped. Now it's 495, which is 5 points from R2.
+fn lot_with_outlier() -> Lot { lot_of([485, 470, 495, 495]) }
+
+fn expect_repeat_before_approval(edit dialogue: Session) {
+  expect dialogue.respond("PLAN").starts_with("REPEAT R2 2 outlier\nERR unmeasured")
+  expect dialogue.respond("APPROVE") fails Rejection.no_plan
+  expect dialogue.respond("STATUS").contains("ROLL R2 doubted 470x490\n")
+  expect dialogue.respond("REPEAT R2 2 471 490") == "OK R2 confirmed 470x490 471x490"
+  expect dialogue.respond("PLAN").ends_with("GROUPS 3 EXCEPTIONS 0")
+  expect dialogue.respond("APPROVE").contains("OK APPROVED ")
+}
+
+test "an outlier that an earlier release left trusted is asked for again before there's a plan" {
+  with saved_state.Store = database.open_in("data") {
+    var dialogue = dialogue_about(lot_with_outlier())
+    expect_repeat_before_approval(edit dialogue)
+  }
+}
+
+test "a sheet that was approved with such an outlier reads as it did, until it's withdrawn" {
+  with saved_state.Store = database.open_in("data") {
+    var lot = lot_with_outlier()
+    patterns = plans.propose(lot).patterns
+    lot.approve(lot, Approval { number: 7, technician: "emre", at: Moment.epoch(), patterns })
+
+    var dialogue = dialogue_about(lot)
+    expect dialogue.respond("SHEET").contains("ROLL R2 FINISHES 1040.2 BY 419.8\nOK APPROVED 7 ")
+    expect dialogue.respond("WITHDRAW") == "OK WITHDRAWN 7"
+    expect_repeat_before_approval(edit dialogue)
+  }
+}
