@@ -108,7 +108,7 @@ fn Lot.test_of(self, roll: Name) -> Test { @rolls.get(roll) else fail Rejection.
 
 // ## Measurements
 
-spec fn Lot.has_no_outlier(self) -> Bool {
+pub spec fn Lot.has_no_outlier(self) -> Bool {
   every _, test in @rolls {
     if test is :single(reading) { not stands_out(reading, compared(@rolls.values()), @square) }
   }

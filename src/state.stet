@@ -101,6 +101,9 @@ pub fn State.approve(edit self, name: Name, plan: Plan, technician: Str, now: Mo
     identical(@lots.row(name), some(result)) and identical(plans.approved_plan(result), some(plan))
   }
 
+  // **Doubt.** No new approval rests on one reading that stands out, whatever was saved.
+  claim if succeeds { result.has_no_outlier() }
+
   // Any complete plan for the lot as it stands is accepted.
   claim succeeds
     == ((old @lots).row(name) is some(lot)
