@@ -23,5 +23,5 @@ SPEC.md is a brief, so these were decided here. The laundry should confirm them.
 - With uneven tolerances, a group's enlargement aims at the middle of the range and not at the nominal size.
 - A roll that suits two groups joins the closer one, by the gaps from its own middle in length and in width, added together. On rare lots that pulls against rule 7, because moving rolls keeps shifting the middles round in a circle. Then the middle comes first, and a roll may stay in a group that suits it but isn't its closest. The same goes for a lot whose rolls are still moving after 200 rounds of centering.
 - Dropping a roll and entering it again moves it to the end of the lot. That changes the sheet's order, so it takes a new PLAN, even with the same readings.
-- An approved sheet keeps the enlargements that it was approved with, even if they're off the middle, since it may have been cut already. WITHDRAW and PLAN give a centered one.
+- A sheet that an earlier release approved stays as it is, since it may have been cut already, even if a group is off its middle or rests on an unrepeated outlier. After WITHDRAW, PLAN asks for the repeat and gives a centered one.
 - A change of recipe also brings back the rolls that were set aside, since each gets a new square.

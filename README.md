@@ -109,12 +109,13 @@ The desk holds 10,000 lots of up to 1,000 rolls, and a line may have 4,096 bytes
 
 **Approval.**
 - `APPROVE` saves the plan that `PLAN` printed, and that plan is what's read back from the lot. It prints as the same text, above the last line.
-- Approval is refused exactly if the lot is gone or approved already, has a roll that's waiting for a reading, or differs from the one that the plan was made for, even in the order of its rolls. That's once the connection has a plan, and apart from a failure to save.
+- Approval is refused exactly if the lot is gone or approved already, has a roll that's waiting for a reading or is an unrepeated outlier, or differs from the one that the plan was made for, even in the order of its rolls. That's once the connection has a plan, and apart from a failure to save.
 - A saved plan has just one sheet: the claims fix each roll's group, the order of groups and rolls, and each exception. So a change to how rolls are placed can't alter an approved sheet and still be proved, unless it also edits those claims' definitions in src/sheets.stet or src/fit.stet.
 
 **Doubt.**
 - A first reading that shrank by over 15% or grew by over 2% is doubted. After each reading, so is every unrepeated one that's over 3 points from the lot's median. No other is marked as an outlier.
-- No change to a lot leaves such a reading trusted, once every roll has been read or set aside. A lot that an earlier release saved after a `DROP` or an `ASIDE` may have such an outlier, until its next reading, `DROP` or `ASIDE`.
+- No change to a lot leaves such a reading trusted, once every roll has been read or set aside.
+- No proposed plan and no new approval rests on an unrepeated outlier, even in a lot that an earlier release saved.
 - A doubted reading counts only if another is within 0.4% of the square's side of it. A roll is erratic only if its second reading doesn't agree with the first, and its third agrees with neither.
 - A possible reading that an unapproved lot is waiting for is always taken, unless it's given for another recipe, and then it never is.
 

@@ -176,6 +176,18 @@ pub fn Lot.measure(
   if test.next_number() is none { outliers } else { [roll] + outliers }
 }
 
+// Doubts any outlier in a lot that's otherwise ready for a plan. Only a lot that an earlier release
+// saved can have one. If it's waiting for a reading, it's compared with the median after that.
+pub fn Lot.screen(edit self) {
+  claim if @approval is none and not @awaits_readings() { @has_no_outlier() }
+
+  // Any other lot stays as it is.
+  claim identical(self, old self)
+    or (old @approval is none and not (old self).has_no_outlier() and @awaits_readings())
+
+  if @approval is none and not @awaits_readings() { _ = doubt_outliers(edit @rolls, @square) }
+}
+
 // This looks at every roll, since a slip in one of the first only shows once others are in. A doubt
 // stays even if the median moves back, so a technician who was asked for a reading can give it.
 fn doubt_outliers(edit rolls: Map<Name, Test>, square: Length) -> List<Name> {

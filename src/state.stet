@@ -69,7 +69,22 @@ pub fn State.add_lot(edit self, name: Name, lot: Lot) {
   @lots.insert(name, lot)
 }
 
-pub fn State.lot(self, name: Name) -> Lot { @lots.get(name) else fail Rejection.no_such_lot }
+// Commands get their lot from here, so that its readings are judged by today's rule for outliers.
+pub fn State.lot(self, name: Name) -> Lot {
+  claim if succeeds and result.approval is none and not result.awaits_readings() {
+    result.has_no_outlier()
+  }
+
+  // It's the lot that was saved, unless that had an outlier.
+  claim succeeds == (@lots.row(name) is not none)
+  claim if succeeds and @lots.row(name) is some(saved) {
+    if saved.approval is not none or saved.has_no_outlier() { identical(result, saved) }
+  }
+
+  var lot = @lots.get(name) else fail Rejection.no_such_lot
+  lot.screen()
+  lot
+}
 
 // The lots in order of their names.
 pub fn State.lots_after(self, name: Name?) -> store.Iter<Name, Lot> {
@@ -109,7 +124,8 @@ pub fn State.approve(edit self, name: Name, plan: Plan, technician: Str, now: Mo
     == ((old @lots).row(name) is some(lot)
       and lot.is_same_as(plan.lot)
       and lot.approval is none
-      and not lot.awaits_readings())
+      and not lot.awaits_readings()
+      and lot.has_no_outlier())
 
   number = @approvals_given + 1
   approval = Approval { number, technician, at: now, patterns: plan.patterns, held: plan.held }
