@@ -7,6 +7,12 @@ SPEC.md is a brief, so these were decided here. The laundry should confirm them.
 - **How many groups are "a few"?** The technician gives each lot a limit, from 1 to 12. Keeping rolls off the exception list comes before saving a group, so a group may have just one roll.
 - **Which size do the tolerances apply to?** A lot has one finished length and one finished width. For a range of sizes with the same tolerances, enter the largest, which has the least room for error.
 - **Do the old tests count if a lot goes back to an earlier recipe?** No. A change of recipe discards them.
+- **Can a recipe change and keep its name?** The desk assumes not. `CHANGE RECIPE` with the lot's own name answers OK and keeps the approval and the tests, so that it's safe to send twice. It also covers just the chosen lot. If the laundry alters a wash, it has to give it a new name on each lot that uses it. The alternative is one command that withdraws every approval for a recipe.
+- **Is a quick plan worth extra exceptions?** The search stops after about half a second, and the reply doesn't say if it was cut short. A longer search found fewer exceptions for 126 of 796 drawn lots, which had 100 rolls or more. For one with 500 rolls and 12 groups, the desk lists 13 where none are needed. The alternatives are a better search, or a warning in the reply.
+- **Should a withdrawal cancel the plans that others were shown?** It doesn't. If Ayşe sends PLAN, and Emre approves and then withdraws, her APPROVE still works, since the lot is as she saw it. The alternative is to ask her for a new PLAN.
+- **Should a connection keep its lot after a slip?** It does after an unknown command, so `UES B` and then `CHANGE RECIPE x` discards the earlier lot's tests. It also follows a lot that's deleted and made again under the same name, even with another square. The alternative is to ask for a new USE.
+- **Should a very small lot have every square read twice?** It doesn't. With no median, 458 typed for 485 is trusted. That's so with two rolls, or with three if one is erratic.
+- **Should sheets that an earlier release approved be checked again?** They aren't, and SHEET gives no warning if one rests on an unrepeated outlier. The alternative is to withdraw those.
 
 ## Rules that must always hold
 1. Every roll in a group is predicted to finish within the customer's tolerances, in both length and width.
@@ -18,10 +24,11 @@ SPEC.md is a brief, so these were decided here. The laundry should confirm them.
 7. On every proposed sheet, a group's enlargement is the middle of what the rolls listed under it allow, in length and in width. A middle that falls between two steps of 0.1% takes the lower one.
 
 ## Other rules
-- A lot has a median once three of its squares have been read. Of an even number, it's the longer of the middle two. Every reading is compared with it again after each new one, and after a roll is dropped or set aside. A doubt is never taken back.
+- A lot has a median once three of its rolls have a reading that counts. A doubted one does, and so does the first of those that agree, but a disputed or erratic roll has none. Of an even number, it's the longer of the middle two. Every reading is compared with it again after each new one, and after a roll is dropped or set aside. A doubt is never taken back.
 - The search has a fixed allowance of work, which takes about half a second. A large, scattered lot can use it up, and then gets the best plan found so far.
 - With uneven tolerances, a group's enlargement aims at the middle of the range and not at the nominal size.
 - A roll that suits two groups joins the closer one, by the gaps from its own middle in length and in width, added together. On rare lots that pulls against rule 7, because moving rolls keeps shifting the middles round in a circle. Then the middle comes first, and a roll may stay in a group that suits it but isn't its closest. The same goes for a lot whose rolls are still moving after 200 rounds of centering.
+- A plan is good for one APPROVE, even if that's refused or can't be saved. Another try takes a new PLAN.
 - Dropping a roll and entering it again moves it to the end of the lot. That changes the sheet's order, so it takes a new PLAN, even with the same readings.
 - A sheet that an earlier release approved stays as it is, since it may have been cut already, even if a group is off its middle or rests on an unrepeated outlier. After WITHDRAW, PLAN asks for the repeat and gives a centered one.
 - A change of recipe also brings back the rolls that were set aside, since each gets a new square.

@@ -247,6 +247,17 @@ test "a plan can't be approved once someone has changed the lot" {
   })
 }
 
+test "an approval that can't be saved uses up its plan, and works after another PLAN" {
+  with_server(() => {
+    share_plan()
+    set_disk_fault(:full)
+    expect send("ayse", "APPROVE") == "ERR not_saved"
+    set_disk_fault(:ok)
+    expect send("ayse", "APPROVE") == "ERR no_plan"
+    expect_approved_as_shown("PO-1", send("ayse", "PLAN"))
+  })
+}
+
 test "a plan can't be approved once its rolls are in another order, since the sheet would be too" {
   with_server(() => {
     share_lot("a b")

@@ -95,7 +95,8 @@ fn Session.propose(edit self) -> Text {
   replies.proposed(@chosen_name(), plan)
 }
 
-// A plan is good for one try, so an approval that someone has withdrawn can't come back unseen.
+// A plan is good for one try, so sending APPROVE again can't bring back an approval that someone
+// has withdrawn. Another connection's plan for the same lot can still be approved.
 fn Session.approve(edit self) -> Text {
   claim before State.approve(_, given_name, given_plan, _, _) {
     old @lot_name == given_name and identical(old @shown, some(given_plan))
