@@ -77,10 +77,10 @@ A reply is any number of detail lines, and then one line that begins with `OK`, 
 | `STATUS` | Lists each roll and its readings. |
 | `TERMS LENGTH size WIDTH size GROUPS most` | Changes the sizes or the limit on groups, and keeps the tests. |
 | `PLAN` | Proposes groups, or lists the readings that are still needed. |
-| `APPROVE` | Approves the plan that you were last shown, unless the lot has changed since. The lot is then locked. |
+| `APPROVE` | Approves the plan that you were last shown, unless the lot is no longer as it was then. The lot is then locked. |
 | `SHEET` | Prints the approved groups and exceptions. Check it before cutting, since nobody is told of a withdrawal. |
 | `WITHDRAW` | Withdraws the approval, and keeps the tests. |
-| `CHANGE RECIPE name` | Changes the wash, withdraws the approval and **discards the tests**. |
+| `CHANGE RECIPE name` | Changes this lot's wash, withdraws the approval and **discards the tests**. Naming the recipe that it already has changes nothing. |
 | `LOTS [after]`, `DELETE lot` | List the lots, 100 at a time, or delete one that isn't approved. |
 | `HELP`, `QUIT` | List the commands, or end the dialogue. |
 
@@ -102,7 +102,7 @@ The desk holds 10,000 lots of up to 1,000 rolls, and a line may have 4,096 bytes
 - Each exception's reason is true, and the enlargement on a `no_group` line suits its roll.
 
 **The plan.** These stop at the sheet's contents, before they're printed.
-- A roll is an exception only if no group's pattern suits it.
+- A roll is an exception only if none of the sheet's enlargements suits it. That the plan has good groups, or any at all, is only tested.
 - In a proposed plan, each group's enlargement is the middle of what the rolls listed under it allow, in both length and width, or the lower step if the middle falls between two.
 - A plan never has more groups than the lot's limit. Centering the search's patterns adds none, and leaves out no roll that one of them suited.
 - The search and the centering both come to an end.
@@ -113,11 +113,11 @@ The desk holds 10,000 lots of up to 1,000 rolls, and a line may have 4,096 bytes
 - A saved plan has just one sheet: the claims fix each roll's group, the order of groups and rolls, and each exception. So a change to how rolls are placed can't alter an approved sheet and still be proved, unless it also edits those claims' definitions in src/sheets.stet or src/fit.stet.
 
 **Doubt.**
-- A first reading that shrank by over 15% or grew by over 2% is doubted. After each reading, so is every unrepeated one that's over 3 points from the lot's median. No other is marked as an outlier.
+- A first reading that shrank by over 15% or grew by over 2% is doubted. After each reading, so is every unrepeated one that's over 3 points from the lot's median, if enough rolls have been read to give one. No other is marked as an outlier.
 - No change to a lot leaves such a reading trusted, once every roll has been read or set aside.
 - No proposed plan and no new approval rests on an unrepeated outlier, even in a lot that an earlier release saved.
 - A doubted reading counts only if another is within 0.4% of the square's side of it. A roll is erratic only if its second reading doesn't agree with the first, and its third agrees with neither.
-- A possible reading that an unapproved lot is waiting for is always taken, unless it's given for another recipe, and then it never is.
+- A possible reading that an unapproved lot is waiting for is always taken, unless it's given for another recipe, and then it never is. That's apart from a failure to save.
 
 **Saved lots.** These are proved for every command, and each save checks them too.
 - An approved lot can't be deleted or replaced. It can only lose its approval, or else change its recipe and lose its approval and its tests together.
@@ -128,8 +128,9 @@ The proofs take the store's word that it keeps what it's given. They're about re
 ## What's only tested
 - That the wording and rounding of an approved sheet stay as they were in the first releases, with its groups' numbers and its last line. A plain model prints generated approvals, and has to match to the byte.
 - Reading requests, and wording the other replies, including which repeats they ask for.
+- That `TERMS`, `ROLLS`, `DROP`, `ASIDE`, `RETEST`, `WITHDRAW` and `DELETE` make the change that was asked for, and that a reading or a change of recipe is then saved in the chosen lot.
 - That a connection keeps track of its lot and its recipe, keeps the plan that it was shown until `APPROVE`, and sends the sheet of the lot that it chose.
 - That `PLAN` is refused while a roll is waiting for a reading, and which readings are refused as impossible.
-- That the search finds the fewest exceptions and then the fewest groups. It's compared with trying every grouping on small lots. On a large, scattered lot it may stop short of the best. How long it takes isn't proved.
+- That the search finds the fewest exceptions and then the fewest groups. It's compared with trying every grouping on small lots. From about 100 scattered rolls up, it may stop short of the best without saying so, and list exceptions that another grouping would avoid. How long it takes isn't proved.
 - That a plan seldom has to hold a roll away from its closest group. NOTES.md says when it may.
 - Signing in, technicians who act at once, and that confirmed changes survive a crash or a power failure. A reading, an approval and a change of recipe are each tried with a fault at every write.
