@@ -73,7 +73,7 @@ fn Desk.expect_good_sheet(self) {
   }
 }
 
-test "whatever is done to a lot, an approved sheet rests on its present tests" (steps: List<Step>) {
+fn expect_good_sheets(steps: [Step]) {
   size = Target { size: 1000, under: 10, over: 10 }
   var desk = Desk { lot: Lot("stone", 500, Terms { length: size, width: size, max_groups: 2 }) }
   desk.lot.add_rolls(["a", "b", "c", "d"])
@@ -82,12 +82,23 @@ test "whatever is done to a lot, an approved sheet rests on its present tests" (
     desk.expect_good_sheet()
   }
 
-  // From any state, the lot can still be measured and approved.
+  // From any state, the lot can still be measured and approved. One roll's last reading can put
+  // another in doubt, so each may need three rounds of its own.
   if desk.lot.approval is not none { desk.run(:withdraw) }
-  for step in [Step.measure_all(20), :plan, :approve] { desk.run(step) }
+  for _ in Roll.all { desk.run(:measure_all(20)) }
+  for step in [Step.plan, :approve] { desk.run(step) }
 
   expect desk.lot.approval is not none
   desk.expect_good_sheet()
+}
+
+test "whatever is done to a lot, an approved sheet rests on its present tests" (steps: List<Step>) {
+  expect_good_sheets(steps)
+}
+
+// Settling d moves the median from 464 to 480, and only then are a and b asked for again.
+test "a lot can be approved after one roll's repeats have put others in doubt" {
+  expect_good_sheets([:measure_all(36), :retest(:c), :retest(:d), :measure(:d, :stone, 52)])
 }
 
 // ## A group's enlargement is the middle of what its rolls allow
