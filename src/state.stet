@@ -75,10 +75,11 @@ pub fn State.lot(self, name: Name) -> Lot {
     result.has_no_outlier()
   }
 
-  // It's the lot that was saved, unless that had an outlier.
+  // It's the lot that was saved, unless that had an outlier, which is then waiting for a repeat.
   claim succeeds == (@lots.row(name) is not none)
   claim if succeeds and @lots.row(name) is some(saved) {
-    if saved.approval is not none or saved.has_no_outlier() { identical(result, saved) }
+    identical(result, saved)
+      or (saved.approval is none and not saved.has_no_outlier() and result.awaits_readings())
   }
 
   var lot = @lots.get(name) else fail Rejection.no_such_lot
@@ -130,6 +131,7 @@ pub fn State.approve(edit self, name: Name, plan: Plan, technician: Str, now: Mo
   number = @approvals_given + 1
   approval = Approval { number, technician, at: now, patterns: plan.patterns, held: plan.held }
   @edit_lot(name, lot => lot.approve(plan.lot, approval))
+  prove (old @lots).row(name) is some(saved) and identical((old self).lot(name), saved)
   @approvals_given = number
   @lot(name)
 }
