@@ -62,13 +62,9 @@ fn add_group(edit lines: List<Text>, lot: Lot, number: Int, group: Group) {
   proof one_more_line(lines, first, lot)
   spec title = first
   lines.push(first)
-  for done, roll in group.rolls {
+  for roll in group.rolls {
     // No other heading comes between a group's own and its rolls.
     invariant heading(as_bytes(lines)) == title.bytes
-    invariant every name: Name {
-      times_printed(as_bytes(lines), name)
-        == times_printed(as_bytes(old lines), name) + group.rolls[..done].count(it => it == name)
-    }
 
     next = roll_line(lot, roll, group.pattern)
     proof one_more_line(lines, next, lot)

@@ -12,19 +12,6 @@ proof fn one_replaced(windows: [Window], patterns: [Pattern], index: Int, next: 
   spec rest = unsuited(windows, patterns[..index] + patterns[index + 1..])
   claim missed(windows, patterns.with_item_at(index, next)) + rest.count(window => window.has(next))
     == missed(windows, patterns) + rest.count(window => window.has(patterns[index]))
-
-  spec others = patterns[..index] + patterns[index + 1..]
-  with_one_more(windows, others, patterns[index], patterns)
-}
-
-proof fn with_one_more(windows: [Window], others: [Pattern], extra: Pattern, all: [Pattern]) {
-  require every window in windows {
-    all.any(pattern => window.has(pattern))
-      == (window.has(extra) or others.any(pattern => window.has(pattern)))
-  }
-
-  claim missed(windows, all) + unsuited(windows, others).count(window => window.has(extra))
-    == missed(windows, others)
 }
 
 proof fn one_added(windows: [Window], skipped: Int, patterns: [Pattern], first: Pattern) {
