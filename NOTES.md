@@ -8,7 +8,7 @@ SPEC.md is a brief, so these were decided here. The laundry should confirm them.
 - **Which size do the tolerances apply to?** A lot has one finished length and one finished width. For a range of sizes with the same tolerances, enter the largest, which has the least room for error.
 - **Do the old tests count if a lot goes back to an earlier recipe?** No. A change of recipe discards them.
 - **Can a recipe change and keep its name?** The desk assumes not. `CHANGE RECIPE` with the lot's own name answers OK and keeps the approval and the tests, so that it's safe to send twice. It also covers just the chosen lot. If the laundry alters a wash, it has to give it a new name on each lot that uses it. The alternative is one command that withdraws every approval for a recipe.
-- **Is a quick plan worth extra exceptions?** The search stops after about half a second, and the reply doesn't say if it was cut short. A longer search found fewer exceptions for 126 of 796 drawn lots, which had 100 rolls or more. For one with 500 rolls and 12 groups, the desk lists 13 where none are needed. The alternatives are a better search, or a warning in the reply.
+- **Is a quick plan worth extra exceptions?** The search stops after about half a second, and the reply doesn't say if it was cut short. A longer search found fewer exceptions for 126 of 796 drawn lots of 60 to 1,000 rolls, though for none under 100. For one with 500 rolls and 12 groups, the desk lists 13 where none are needed. The alternatives are a better search, or a warning in the reply.
 - **Should a withdrawal cancel the plans that others were shown?** It doesn't. If Ayşe sends PLAN, and Emre approves and then withdraws, her APPROVE still works, since the lot is as she saw it. The alternative is to ask her for a new PLAN.
 - **Should a connection keep its lot after a slip?** It does after an unknown command, so `UES B` and then `CHANGE RECIPE x` discards the earlier lot's tests. It also follows a lot that's deleted and made again under the same name, even with another square. The alternative is to ask for a new USE.
 - **Should a very small lot have every square read twice?** It doesn't. With no median, 458 typed for 485 is trusted. That's so with two rolls, or with three if one is erratic.
