@@ -566,3 +566,68 @@ test "a roll that's held in its group stays there in the approved sheet" {
     expect_approved_as_shown("E", send("ayse", "PLAN"))
   })
 }
+
+// ## A lot with no median
+
+// Makes a lot on Ayşe's connection, with all of its rolls added before the first is measured. Those
+// after the last square are left untested.
+fn make_lot(name: Str, rolls: Str, squares: [Str]) {
+  send_all("ayse", ["NEW {name} {jeans}", "ROLLS {rolls}"])
+  for index, square in squares { send_all("ayse", ["MEASURE R{index + 1} {square}"]) }
+}
+
+// None of these rolls is doubted.
+fn make_usual_lot(name: Str) {
+  make_lot(name, "R1 R2 R3", ["485 495", "484 495", "486 495"])
+}
+
+const both_unchecked = "REPEAT R1 2 unchecked\nREPEAT R2 2 unchecked"
+
+test "a lot of two rolls has both read again, which shows up a typing slip" {
+  with_server(() => {
+    sign_in("ayse")
+    make_lot("S", "R1 R2", [])
+    expect send("ayse", "MEASURE R1 458 495") == "OK R1 measured 458x495"
+    expect send("ayse", "MEASURE R2 484 495") == "{both_unchecked}\nOK R2 doubted 484x495"
+    expect send("ayse", "REPEAT R1 2 485 495")
+      == "REPEAT R1 3 disagrees\nOK R1 disputed 458x495 485x495"
+    expect send("ayse", "REPEAT R1 3 485 495") == "OK R1 confirmed 485x495 485x495"
+    expect send("ayse", "REPEAT R2 2 484 495") == "OK R2 confirmed 484x495 484x495"
+    expect send("ayse", "PLAN") == """
+      GROUP 1 LENGTH +3.2% WIDTH +1.0% ROLLS 2
+      ROLL R1 FINISHES 1041.1 BY 420
+      ROLL R2 FINISHES 1038.9 BY 420
+      OK PROPOSED LOT S RECIPE taş GROUPS 1 EXCEPTIONS 0
+      """
+  })
+}
+
+test "taking out the third roll has the other two read again" {
+  with_server(() => {
+    sign_in("ayse")
+    make_usual_lot("A")
+    expect send("ayse", each("ASIDE R3", "DROP R3")) == "{both_unchecked}\nOK"
+    expect send("ayse", "PLAN") == "{both_unchecked}\nERR unmeasured"
+  })
+}
+
+test "when the third roll turns out erratic, the other two are read again" {
+  with_server(() => {
+    sign_in("ayse")
+    make_lot("A", "R1 R2 R3", ["485 495", "484 495", "448 495"])
+    expect send("ayse", "REPEAT R3 2 460 495")
+      == "REPEAT R3 3 disagrees\nOK R3 disputed 448x495 460x495"
+    expect send("ayse", "REPEAT R3 3 470 495")
+      == "{both_unchecked}\nOK R3 erratic 448x495 460x495 470x495"
+  })
+}
+
+test "a lot with no median asks for repeats once nothing else is awaited, and just of single ones" {
+  with_server(() => {
+    sign_in("ayse")
+    make_lot("A", "R1 R2 R3", ["400 495", "484 495"])
+    expect send("ayse", "DROP R3") == "OK"
+    expect send("ayse", "REPEAT R1 2 400 495")
+      == "REPEAT R2 2 unchecked\nOK R1 confirmed 400x495 400x495"
+  })
+}

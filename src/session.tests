@@ -14,13 +14,19 @@ const terms = Terms {
 }
 
 // Each roll has one reading, which is trusted. The rolls are R1, R2 and so on.
-fn lot_of(lengths: [Length]) -> Lot {
+fn lot_of(lengths: [Length], width: Length = 490) -> Lot {
   var rolls = Map<Name, Test>()
   for index, length in lengths {
-    rolls[Name("R{index + 1}")] = :single(Reading { length, width: 490 })
+    rolls[Name("R{index + 1}")] = :single(Reading { length, width })
   }
 
   lots.as_saved("stone", 500, terms, rolls)
+}
+
+fn approved_earlier(take lot: Lot) -> Lot {
+  patterns = plans.propose(lot).patterns
+  lot.approve(lot, Approval { number: 7, technician: "emre", at: Moment.epoch(), patterns })
+  lot
 }
 
 // Returns a dialogue in which the lot and its recipe have been chosen.
@@ -53,13 +59,43 @@ test "an outlier that an earlier release left trusted is asked for again before 
 
 test "a sheet that was approved with such an outlier reads as it did, until it's withdrawn" {
   with saved_state.Store = database.open_in("data") {
-    var lot = lot_with_outlier()
-    patterns = plans.propose(lot).patterns
-    lot.approve(lot, Approval { number: 7, technician: "emre", at: Moment.epoch(), patterns })
-
-    var dialogue = dialogue_about(lot)
+    var dialogue = dialogue_about(approved_earlier(lot_with_outlier()))
     expect dialogue.respond("SHEET").contains("ROLL R2 FINISHES 1040.2 BY 419.8\nOK APPROVED 7 ")
     expect dialogue.respond("WITHDRAW") == "OK WITHDRAWN 7"
     expect_repeat_before_approval(edit dialogue)
+  }
+}
+
+// Neither reading has a median to be checked by.
+fn lot_of_two() -> Lot { lot_of([485, 484], width: 495) }
+
+const sheet_of_two = """
+  GROUP 1 LENGTH +3.2% WIDTH +1.0% ROLLS 2
+  ROLL R1 FINISHES 1041.1 BY 420
+  ROLL R2 FINISHES 1038.9 BY 420
+  """
+
+fn expect_both_repeated(edit dialogue: Session) {
+  expect dialogue.respond("PLAN")
+    .starts_with("REPEAT R1 2 unchecked\nREPEAT R2 2 unchecked\nERR unmeasured")
+  expect dialogue.respond("REPEAT R1 2 485 495") == "OK R1 confirmed 485x495 485x495"
+  expect dialogue.respond("REPEAT R2 2 484 495") == "OK R2 confirmed 484x495 484x495"
+  expect dialogue.respond("PLAN").starts_with("{sheet_of_two}\nOK PROPOSED ")
+  expect dialogue.respond("APPROVE").starts_with("{sheet_of_two}\nOK APPROVED ")
+}
+
+test "a small lot that an earlier release saved is read again before there's a plan" {
+  with saved_state.Store = database.open_in("data") {
+    var dialogue = dialogue_about(lot_of_two())
+    expect_both_repeated(edit dialogue)
+  }
+}
+
+test "a small lot that was approved on single readings keeps its sheet, until it's withdrawn" {
+  with saved_state.Store = database.open_in("data") {
+    var dialogue = dialogue_about(approved_earlier(lot_of_two()))
+    expect dialogue.respond("SHEET").starts_with("{sheet_of_two}\nOK APPROVED 7 ")
+    expect dialogue.respond("WITHDRAW") == "OK WITHDRAWN 7"
+    expect_both_repeated(edit dialogue)
   }
 }
