@@ -114,6 +114,13 @@ pub spec fn Lot.has_no_outlier(self) -> Bool {
   }
 }
 
+// A roll rests on one reading only if three or more count, so that there's a median to check it by.
+pub spec fn Lot.has_no_unchecked(self) -> Bool {
+  every _, test in @rolls {
+    if test is :single(_) { compared(@rolls.values()).size >= 3 }
+  }
+}
+
 // No roll rests on one unusual reading. Nor does one rest on an outlier, by the time that the lot
 // can be planned.
 spec fn Lot.is_screened(self) -> Bool {

@@ -117,8 +117,9 @@ pub fn State.approve(edit self, name: Name, plan: Plan, technician: Str, now: Mo
     identical(@lots.row(name), some(result)) and identical(plans.approved_plan(result), some(plan))
   }
 
-  // **Doubt.** No new approval rests on one reading that stands out, whatever was saved.
-  claim if succeeds { result.has_no_outlier() }
+  // **Doubt.** No new approval rests on one reading that stands out, or that has no median to be
+  // checked by, whatever was saved.
+  claim if succeeds { result.has_no_outlier() and result.has_no_unchecked() }
 
   // Any complete plan for the lot as it stands is accepted.
   claim succeeds
