@@ -11,7 +11,6 @@ SPEC.md is a brief, so these were decided here. The laundry should confirm them.
 - **Is a quick plan worth extra exceptions?** The search stops after about half a second, and the reply doesn't say if it was cut short. A longer search found fewer exceptions for 126 of 796 drawn lots of 60 to 1,000 rolls, though for none under 100. For one with 500 rolls and 12 groups, the desk lists 13 where none are needed. The alternatives are a better search, or a warning in the reply.
 - **Should a withdrawal cancel the plans that others were shown?** It doesn't. If Ayşe sends PLAN, and Emre approves and then withdraws, her APPROVE still works, since the lot is as she saw it. The alternative is to ask her for a new PLAN.
 - **Should a connection keep its lot after a slip?** It does after an unknown command, so `UES B` and then `CHANGE RECIPE x` discards the earlier lot's tests. It also follows a lot that's deleted and made again under the same name, even with another square. The alternative is to ask for a new USE.
-- **Should a very small lot have every square read twice?** It doesn't. With no median, 458 typed for 485 is trusted. That's so with two rolls, or with three if one is erratic.
 - **Should sheets that an earlier release approved be checked again?** They aren't, and SHEET gives no warning if one rests on an unrepeated outlier. The alternative is to withdraw those.
 
 ## Rules that must always hold
@@ -22,13 +21,16 @@ SPEC.md is a brief, so these were decided here. The laundry should confirm them.
 5. What gets approved is the plan that I was shown, and it doesn't change while it stays approved.
 6. Whatever the desk has confirmed is still there after a crash.
 7. On every proposed sheet, a group's enlargement is the middle of what the rolls listed under it allow, in length and in width. A middle that falls between two steps of 0.1% takes the lower one.
+8. No new plan or approval rests on a single reading in a lot that has no median to check it by.
 
 ## Other rules
 - A lot has a median once three of its rolls have a reading that counts. A doubted one does, and so does the first of those that agree, but a disputed or erratic roll has none. Of an even number, it's the longer of the middle two. Every reading is compared with it again after each new one, and after a roll is dropped or set aside. A doubt is never taken back.
+- When a reading, DROP or ASIDE leaves a lot with no median and no roll waiting for a reading, each roll that rests on one reading is doubted as `unchecked`. So if rolls are added and measured one at a time, the first two are read twice.
+- An unapproved lot that an earlier release saved is judged by today's rules of doubt before any command sees it. STATUS shows those doubts and PLAN asks for their repeats, but no other reply does.
 - The search has a fixed allowance of work, which takes about half a second. A large, scattered lot can use it up, and then gets the best plan found so far.
 - With uneven tolerances, a group's enlargement aims at the middle of the range and not at the nominal size.
 - A roll that suits two groups joins the closer one, by the gaps from its own middle in length and in width, added together. On rare lots that pulls against rule 7, because moving rolls keeps shifting the middles round in a circle. Then the middle comes first, and a roll may stay in a group that suits it but isn't its closest. The same goes for a lot whose rolls are still moving after 200 rounds of centering.
 - A plan is good for one APPROVE, even if that's refused or can't be saved. Another try takes a new PLAN.
 - Dropping a roll and entering it again moves it to the end of the lot. That changes the sheet's order, so it takes a new PLAN, even with the same readings.
-- A sheet that an earlier release approved stays as it is, since it may have been cut already, even if a group is off its middle or rests on an unrepeated outlier. After WITHDRAW, PLAN asks for the repeat and gives a centered one.
+- A sheet that an earlier release approved stays as it is, since it may have been cut already, even if a group is off its middle or rests on an unrepeated outlier or an unchecked reading. After WITHDRAW, PLAN asks for the repeats and gives a centered one.
 - A change of recipe also brings back the rolls that were set aside, since each gets a new square.

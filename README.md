@@ -70,8 +70,8 @@ A reply is any number of detail lines, and then one line that begins with `OK`, 
 | `LOGIN token` | Has to come first, or the connection is closed. |
 | `NEW lot RECIPE name SQUARE mm LENGTH size WIDTH size GROUPS most` | Creates a lot and chooses it. `SQUARE` is the marked side before washing. The size `1040-10+15` allows 1030 to 1055. |
 | `USE lot`, `RECIPE name` | Choose a lot, and say which wash your squares had. Readings are taken only while that's the lot's recipe. |
-| `ROLLS roll...`, `DROP roll` | Add rolls to the lot, or take one out of it. That can move the median, so the reply to `DROP` or `ASIDE` may ask for other rolls to be repeated. |
-| `MEASURE roll length width` | Gives a washed square's sides. The reply may ask for this roll or an earlier one to be repeated. |
+| `ROLLS roll...`, `DROP roll` | Add rolls to the lot, or take one out of it. That can move the median or leave none, so the reply to `DROP` or `ASIDE` may ask for other rolls to be repeated. |
+| `MEASURE roll length width` | Gives a washed square's sides. The reply may ask for this roll or earlier ones to be repeated. With under three rolls to compare, it asks for every square twice. |
 | `REPEAT roll number length width` | Gives the second or third reading, when asked. |
 | `RETEST roll`, `ASIDE roll` | Discard a roll's readings, to start again or to put it on the exception list. |
 | `STATUS` | Lists each roll and its readings. |
@@ -109,13 +109,14 @@ The desk holds 10,000 lots of up to 1,000 rolls, and a line may have 4,096 bytes
 
 **Approval.**
 - `APPROVE` saves the plan that `PLAN` printed, and that plan is what's read back from the lot. It prints as the same text, above the last line.
-- Approval is refused exactly if the lot is gone or approved already, has a roll that's waiting for a reading or is an unrepeated outlier, or differs from the one that the plan was made for, even in the order of its rolls. That's once the connection has a plan, and apart from a failure to save.
+- Approval is refused exactly if the lot is gone or approved already, has a roll that's waiting for a reading or rests on one that's an outlier or unchecked, or differs from the one that the plan was made for, even in the order of its rolls. That's once the connection has a plan, and apart from a failure to save.
 - A saved plan has just one sheet: the claims fix each roll's group, the order of groups and rolls, and each exception. So a change to how rolls are placed can't alter an approved sheet and still be proved, unless it also edits those claims' definitions in src/sheets.stet or src/fit.stet.
 
 **Doubt.**
 - A first reading that shrank by over 15% or grew by over 2% is doubted. After each reading, so is every unrepeated one that's over 3 points from the lot's median, if enough rolls have been read to give one. No other is marked as an outlier.
+- If a reading leaves a lot with no median and nothing to wait for, every unrepeated one is doubted as unchecked, and otherwise none is.
 - No change to a lot leaves such a reading trusted, once every roll has been read or set aside.
-- No proposed plan and no new approval rests on an unrepeated outlier, even in a lot that an earlier release saved.
+- No proposed plan and no new approval rests on an unrepeated outlier, or on a single reading in a lot with no median, even in a lot that an earlier release saved.
 - A doubted reading counts only if another is within 0.4% of the square's side of it. A roll is erratic only if its second reading doesn't agree with the first, and its third agrees with neither.
 - A possible reading that an unapproved lot is waiting for is always taken, unless it's given for another recipe, and then it never is. That's apart from a failure to save.
 

@@ -77,24 +77,28 @@ pub fn Lot.add_rolls(edit self, names: [Name]) {
   }
 }
 
-// Taking a roll out can move the median, so this and set_aside return the rolls that have to be
-// measured again because of it.
+// Taking a roll out can move the median or leave none, so this and set_aside return the rolls that
+// have to be measured again because of it.
 pub fn Lot.drop_roll(edit self, roll: Name) -> List<Name> {
-  claim if succeeds { @has_no_outlier() }
+  claim if succeeds {
+    @has_no_outlier() and (@has_no_unchecked() or @awaits_readings())
+  }
 
   @check_not_approved()
   _ = @test_of(roll)
   @rolls.retain((name, _) => name != roll)
-  doubt_outliers(edit @rolls, @square)
+  raise_doubts(edit @rolls, @square)
 }
 
 pub fn Lot.set_aside(edit self, roll: Name) -> List<Name> {
-  claim if succeeds { @has_no_outlier() }
+  claim if succeeds {
+    @has_no_outlier() and (@has_no_unchecked() or @awaits_readings())
+  }
 
   @check_not_approved()
   _ = @test_of(roll)
   @rolls[roll] = :set_aside
-  doubt_outliers(edit @rolls, @square)
+  raise_doubts(edit @rolls, @square)
 }
 
 // Starts a roll's test again. The others are compared with the median once this one is settled.
@@ -108,25 +112,30 @@ fn Lot.test_of(self, roll: Name) -> Test { @rolls.get(roll) else fail Rejection.
 
 // ## Measurements
 
-pub spec fn Lot.has_no_outlier(self) -> Bool {
+spec fn Lot.has_no_outlier(self) -> Bool {
   every _, test in @rolls {
     if test is :single(reading) { not stands_out(reading, compared(@rolls.values()), @square) }
   }
 }
 
 // A roll rests on one reading only if three or more count, so that there's a median to check it by.
-pub spec fn Lot.has_no_unchecked(self) -> Bool {
+spec fn Lot.has_no_unchecked(self) -> Bool {
   every _, test in @rolls {
     if test is :single(_) { compared(@rolls.values()).size >= 3 }
   }
 }
 
-// No roll rests on one unusual reading. Nor does one rest on an outlier, by the time that the lot
-// can be planned.
+// Each single reading has been compared with a median, and is near it.
+pub spec fn Lot.is_checked(self) -> Bool { @has_no_outlier() and @has_no_unchecked() }
+
+// No roll rests on one unusual reading. Nor does one rest on an outlier or an unchecked reading, by
+// the time that the lot can be planned.
 spec fn Lot.is_screened(self) -> Bool {
   (every _, test in @rolls {
     if test is :single(reading) { not is_unusual(reading, @square) }
-  }) and (@has_no_outlier() or any _, test in @rolls { test is :untested })
+  })
+    and (@has_no_outlier() or any _, test in @rolls { test is :untested })
+    and (@has_no_unchecked() or @awaits_readings())
 }
 
 // The patterns that suit a roll with this test, or none if it has no readings to trust.
@@ -134,7 +143,11 @@ pub fn Lot.window_of(self, test: Test) -> Window? {
   fit.window_for(test.trusted(), @square, @terms)
 }
 
-pub fn Lot.awaits_readings(self) -> Bool { @rolls.any((_, test) => test.next_number() is not none) }
+pub fn Lot.awaits_readings(self) -> Bool { is_waiting(@rolls) }
+
+fn is_waiting(rolls: Map<Name, Test>) -> Bool {
+  rolls.any((_, test) => test.next_number() is not none)
+}
 
 pub fn Lot.check_recipe(self, recipe: Name) {
   if recipe != @recipe { fail Rejection.wrong_recipe }
@@ -163,14 +176,18 @@ pub fn Lot.measure(
   // **Outliers.** No reading that stands out from the lot is left undoubted, whenever it was given.
   claim if succeeds { @has_no_outlier() }
 
-  // The reading goes to its roll, and no test changes otherwise, except to be doubted as an
-  // outlier.
-  claim if succeeds {
+  // The reading goes to its roll, and no test changes otherwise, except to be doubted as an outlier
+  // or, if it was the last that the lot was waiting for, as unchecked.
+  claim if succeeds and (old @rolls).get(roll) is some(earlier) {
     every name, test in old @rolls {
       @rolls.get(name) == screened(
         if name == roll { test.with_reading(number, reading, @square) } else { test },
         compared(@rolls.values()),
         @square,
+        earlier.with_reading(number, reading, @square).next_number() is none
+          and every other, its_test in old @rolls {
+            other == roll or its_test.next_number() is none
+          },
       )
     }
   }
@@ -179,30 +196,31 @@ pub fn Lot.measure(
   @check_not_approved()
   test = @test_of(roll).with_reading(number, reading, @square)
   @rolls[roll] = test
-  outliers = doubt_outliers(edit @rolls, @square)
-  if test.next_number() is none { outliers } else { [roll] + outliers }
+  doubted = raise_doubts(edit @rolls, @square)
+  if test.next_number() is none { doubted } else { [roll] + doubted }
 }
 
-// Doubts any outlier in a lot that's otherwise ready for a plan. Only a lot that an earlier release
-// saved can have one. If it's waiting for a reading, it's compared with the median after that.
+// Doubts any outlier or unchecked reading in a lot that's otherwise ready for a plan. Only a lot
+// that an earlier release saved can have one. If it's waiting for a reading, it's judged after
+// that.
 pub fn Lot.screen(edit self) {
-  claim if @approval is none and not @awaits_readings() { @has_no_outlier() }
+  claim if @approval is none and not @awaits_readings() { @is_checked() }
 
   // Any other lot stays as it is.
   claim identical(self, old self)
-    or (old @approval is none and not (old self).has_no_outlier() and @awaits_readings())
+    or (old @approval is none and not (old self).is_checked() and @awaits_readings())
 
-  if @approval is none and not @awaits_readings() { _ = doubt_outliers(edit @rolls, @square) }
+  if @approval is none and not @awaits_readings() { _ = raise_doubts(edit @rolls, @square) }
 }
 
 // This looks at every roll, since a slip in one of the first only shows once others are in. A doubt
 // stays even if the median moves back, so a technician who was asked for a reading can give it.
-fn doubt_outliers(edit rolls: Map<Name, Test>, square: Length) -> List<Name> {
+fn raise_doubts(edit rolls: Map<Name, Test>, square: Length) -> List<Name> {
   claim rolls.keys() == (old rolls).keys()
   claim every roll: Name {
     rolls.get(roll)
       == if (old rolls).get(roll) is some(test) {
-        some(screened(test, compared((old rolls).values()), square))
+        some(screened(test, compared((old rolls).values()), square, not is_waiting(old rolls)))
       } else {
         none
       }
@@ -210,28 +228,31 @@ fn doubt_outliers(edit rolls: Map<Name, Test>, square: Length) -> List<Name> {
 
   claim compared(rolls.values()) == compared((old rolls).values())
 
-  median = washes.median_of(rolls.values()) else return []
+  median = washes.median_of(rolls.values())
+  is_complete = not is_waiting(rolls)
   spec before = rolls
   spec others = compared(rolls.values())
-  var outliers = List<Name>()
+  var doubted = List<Name>()
   for roll, edit test in rolls {
-    if test is :single(reading) and washes.is_outlier(reading, median, square) {
-      test = :doubted(reading, :outlier)
-      outliers.push(roll)
+    if test is :single(reading)
+        and washes.doubt_about(reading, median, square, is_complete) is some(doubt) {
+      test = :doubted(reading, doubt)
+      doubted.push(roll)
     }
   }
 
-  prove rolls.values() == before.values().map(test => screened(test, others, square))
-  proof same_compared(before.values(), others, square)
-  outliers
+  prove rolls.values() == before.values().map(test => screened(test, others, square, is_complete))
+  proof same_compared(before.values(), others, square, is_complete)
+  doubted
 }
 
-// A test as it should be after a comparison with these readings.
-spec fn screened(test: Test, others: [Reading], square: Length) -> Test {
-  if test is :single(reading) and stands_out(reading, others, square) {
-    :doubted(reading, :outlier)
-  } else {
-    test
+// A test as it should be after a comparison with these readings. `is_complete` says that no roll is
+// waiting for another.
+spec fn screened(test: Test, others: [Reading], square: Length, is_complete: Bool) -> Test {
+  match test {
+    :single(reading) if stands_out(reading, others, square) => :doubted(reading, :outlier)
+    :single(reading) if others.size < 3 and is_complete => :doubted(reading, :unchecked)
+    else => test
   }
 }
 

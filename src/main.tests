@@ -114,7 +114,7 @@ test "after a refused USE or NEW, commands don't go to the lot before it" {
 test "a technician has to name the lot's recipe before measuring" {
   with_server(() => {
     for name in ["ayse", "emre"] { sign_in(name, name) }
-    send_all("ayse", [new_lot, "ROLLS a b", "MEASURE a 485 492,5"])
+    send_all("ayse", [new_lot, "ROLLS a b d", "MEASURE a 485 492,5"])
 
     send_all("emre", ["USE PO-1"])
     expect send("emre", "RECIPE enzyme") == "ERR wrong_recipe"
@@ -124,7 +124,7 @@ test "a technician has to name the lot's recipe before measuring" {
     expect send("emre", "MEASURE c 480 490") == "ERR no_such_roll"
     expect send("emre", "MEASURE b 480 490") == "OK b measured 480x490"
     expect send("emre", "STATUS")
-      == "ROLL a measured 485x492.5\nROLL b measured 480x490\nOK {lot_line} ROLLS 2"
+      == "ROLL a measured 485x492.5\nROLL b measured 480x490\nROLL d untested\nOK {lot_line} ROLLS 3"
   })
 }
 
@@ -137,7 +137,7 @@ fn share_lot(rolls: Str) {
 
 test "when two technicians measure one roll at once, only one reading is taken" {
   with_server(() => {
-    share_lot("a")
+    share_lot("a b")
     replies = simulate(only: [], () => {
       tasks.map(["ayse", "emre"], name => send(name, "MEASURE a 485 490"))
     })
@@ -209,11 +209,17 @@ test "a roll with two readings is predicted as a range" {
   })
 }
 
+// In a lot of under three rolls, each square has to be read twice.
+fn read_twice(connection: Str, squares: [(Str, Str)]) {
+  for (roll, sides) in squares { send_all(connection, ["MEASURE {roll} {sides}"]) }
+  for (roll, sides) in squares { send_all(connection, ["REPEAT {roll} 2 {sides}"]) }
+}
+
 // Leaves PO-1 measured, with its plan shown to both technicians.
 fn share_plan() {
   share_lot("a b")
-  send_all("ayse", ["MEASURE a 485 495", "MEASURE b 470 490", "PLAN"])
-  send_all("emre", ["PLAN"])
+  read_twice("ayse", [("a", "485 495"), ("b", "470 490")])
+  for name in ["ayse", "emre"] { send_all(name, ["PLAN"]) }
 }
 
 fn details_of(reply: Str) -> List<Text> {
@@ -240,7 +246,8 @@ test "approval yields the plan that was shown, and so does SHEET after a power f
 test "a plan can't be approved once someone has changed the lot" {
   with_server(() => {
     share_plan()
-    send_all("emre", ["RETEST a", "MEASURE a 484 495"])
+    send_all("emre", ["RETEST a"])
+    read_twice("emre", [("a", "484 495")])
     expect send("ayse", "APPROVE") == "ERR plan_outdated"
     expect send("ayse", "APPROVE") == "ERR no_plan"
     send_all("ayse", ["PLAN", "APPROVE"])
@@ -261,8 +268,10 @@ test "an approval that can't be saved uses up its plan, and works after another 
 test "a plan can't be approved once its rolls are in another order, since the sheet would be too" {
   with_server(() => {
     share_lot("a b")
-    send_all("ayse", ["MEASURE a 485 495", "MEASURE b 484 495", "PLAN"])
-    send_all("emre", ["DROP a", "ROLLS a", "MEASURE a 485 495"])
+    read_twice("ayse", [("a", "485 495"), ("b", "484 495")])
+    send_all("ayse", ["PLAN"])
+    send_all("emre", ["DROP a", "ROLLS a"])
+    read_twice("emre", [("a", "485 495")])
     expect send("ayse", "APPROVE") == "ERR plan_outdated"
     expect_approved_as_shown("PO-1", send("ayse", "PLAN"))
   })
@@ -460,9 +469,8 @@ const jeans = "RECIPE taş SQUARE 500 LENGTH 1040-10+10 WIDTH 420-5+5 GROUPS 2"
 fn measure_lot(name: Str, terms: Str, squares: [Str]) {
   sign_in("ayse")
   send_all("ayse", ["NEW {name} {terms}"])
-  for index, square in squares {
-    send_all("ayse", ["ROLLS R{index + 1}", "MEASURE R{index + 1} {square}"])
-  }
+  for number in 1..=squares.size { send_all("ayse", ["ROLLS R{number}"]) }
+  for index, square in squares { send_all("ayse", ["MEASURE R{index + 1} {square}"]) }
 }
 
 // The plan has to be what APPROVE gives, and what SHEET gives after a restart.

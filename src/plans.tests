@@ -4,7 +4,7 @@ import ./names { Name }
 import ./replies
 import ./sheets
 import ./sizing { GroupLimit, Length, Target, Terms, Tolerance }
-import ./washes { Reading }
+import ./washes { Reading, Test }
 
 // There are few rolls and recipes, so that steps often meet on the same one.
 type Roll = a | b | c | d
@@ -109,16 +109,14 @@ const jeans = Terms {
   max_groups: 3,
 }
 
-// The rolls are R1, R2 and so on.
+// Each roll has one reading, which is trusted. The rolls are R1, R2 and so on.
 fn lot_of(squares: [(Length, Length)], terms: Terms = jeans) -> Lot {
-  var lot = Lot("taş", 500, terms)
+  var rolls = Map<Name, Test>()
   for index, (length, width) in squares {
-    roll = Name("R{index + 1}")
-    lot.add_rolls([roll])
-    _ = lot.measure("taş", roll, 1, Reading { length, width })
+    rolls[Name("R{index + 1}")] = :single(Reading { length, width })
   }
 
-  lot
+  lots.as_saved("taş", 500, terms, rolls)
 }
 
 test "an approved sheet that's off its middle reads as it did, until it's withdrawn" {

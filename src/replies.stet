@@ -90,7 +90,7 @@ fn describe_readings(readings: [Reading]) -> Text {
 pub fn proposed(name: Name, plan: Plan) -> Text {
   // **Doubt.** No plan that's shown rests on one reading that stands out, or that has no median to
   // be checked by, whatever was saved.
-  proved require plan.lot.has_no_outlier() and plan.lot.has_no_unchecked()
+  proved require plan.lot.is_checked()
   claim is_true_sheet(details_in(result), plan.lot)
   claim details_in(result) == as_bytes(printed(plan))
 

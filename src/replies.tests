@@ -116,18 +116,23 @@ fn drawn(seed: u64) -> Saved {
 }
 
 fn approved_lot(saved: Saved) -> Lot {
-  var lot = Lot("taş", 500, saved.terms), held = Map<Name, Pattern>()
+  var tests = Map<Name, Test>(), held = Map<Name, Pattern>()
   for roll in saved.rolls {
-    lot.add_rolls([roll.name])
-    if roll.lengths.is_empty() { _ = lot.set_aside(roll.name) }
-    for at, length in roll.lengths {
-      reading = Reading { length: Length.units(length), width: Length.units(roll.widths[at]) }
-      _ = lot.measure("taş", roll.name, at + 1, reading)
+    readings = List.filled_by(roll.lengths.size, at => Reading {
+      length: Length.units(roll.lengths[at]),
+      width: Length.units(roll.widths[at]),
+    })
+
+    tests[roll.name] = match readings {
+      [] => :set_aside
+      [only] => :single(only)
+      else => :confirmed(readings)
     }
 
     if roll.held_with is some(pattern) { held[roll.name] = pattern }
   }
 
+  var lot = lots.as_saved("taş", 500, saved.terms, tests)
   at = Moment.epoch()
   lot.approve(lot, Approval { number: 7, technician: "ayse", at, patterns: saved.patterns, held })
   lot

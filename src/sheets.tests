@@ -23,14 +23,14 @@ fn lot_of(rolls: [(Name, List<Length>)], lot_terms: Terms = terms) -> Lot {
 fn longer_by(length: Int) -> Pattern { Pattern { length, width: 0 } }
 
 test "a roll that two patterns suit joins the closer one, and an unused pattern has no group" {
-  sheet = make(lot_of([("a", [500])]), [longer_by(9), longer_by(-2), longer_by(50)], Map())
+  sheet = make(lot_of([("a", [500, 500])]), [longer_by(9), longer_by(-2), longer_by(50)], Map())
   expect sheet == Sheet { groups: [Group { pattern: longer_by(-2), rolls: ["a"] }], exceptions: [] }
 }
 
 test "a held roll stays with its pattern, but only if the plan has it and it suits the roll" {
   (held_with, joins) = each((9, 9), (8, -2), (50, -2))
   held = Map.of_pairs([(Name("a"), longer_by(held_with))])
-  sheet = make(lot_of([("a", [500])]), [longer_by(9), longer_by(-2), longer_by(50)], held)
+  sheet = make(lot_of([("a", [500, 500])]), [longer_by(9), longer_by(-2), longer_by(50)], held)
   expect sheet.groups == [Group { pattern: longer_by(joins), rolls: ["a"] }]
 }
 

@@ -69,17 +69,17 @@ pub fn State.add_lot(edit self, name: Name, lot: Lot) {
   @lots.insert(name, lot)
 }
 
-// Commands get their lot from here, so that its readings are judged by today's rule for outliers.
+// Commands get their lot from here, so that its readings are judged by today's rules of doubt.
 pub fn State.lot(self, name: Name) -> Lot {
   claim if succeeds and result.approval is none and not result.awaits_readings() {
-    result.has_no_outlier()
+    result.is_checked()
   }
 
-  // It's the lot that was saved, unless that had an outlier, which is then waiting for a repeat.
+  // It's the lot that was saved, unless that had a reading to doubt, and now waits for its repeat.
   claim succeeds == (@lots.row(name) is not none)
   claim if succeeds and @lots.row(name) is some(saved) {
     identical(result, saved)
-      or (saved.approval is none and not saved.has_no_outlier() and result.awaits_readings())
+      or (saved.approval is none and not saved.is_checked() and result.awaits_readings())
   }
 
   var lot = @lots.get(name) else fail Rejection.no_such_lot
@@ -119,7 +119,7 @@ pub fn State.approve(edit self, name: Name, plan: Plan, technician: Str, now: Mo
 
   // **Doubt.** No new approval rests on one reading that stands out, or that has no median to be
   // checked by, whatever was saved.
-  claim if succeeds { result.has_no_outlier() and result.has_no_unchecked() }
+  claim if succeeds { result.is_checked() }
 
   // Any complete plan for the lot as it stands is accepted.
   claim succeeds
@@ -127,7 +127,7 @@ pub fn State.approve(edit self, name: Name, plan: Plan, technician: Str, now: Mo
       and lot.is_same_as(plan.lot)
       and lot.approval is none
       and not lot.awaits_readings()
-      and lot.has_no_outlier())
+      and lot.is_checked())
 
   number = @approvals_given + 1
   approval = Approval { number, technician, at: now, patterns: plan.patterns, held: plan.held }

@@ -17,9 +17,12 @@ fn untested_lot(
   lot
 }
 
+// These lots are too small for a median, so each roll is read twice.
 fn measured(take lot: Lot, length: Length = 485) -> Lot {
-  for roll in lot.rolls.keys() {
-    _ = lot.measure(lot.recipe, roll, 1, Reading { length, width: 490 })
+  for number in 1..=2 {
+    for roll in lot.rolls.keys() {
+      _ = lot.measure(lot.recipe, roll, number, Reading { length, width: 490 })
+    }
   }
 
   lot

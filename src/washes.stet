@@ -8,8 +8,9 @@ import ./sizing { Length }
 pub data Reading { length: Length, width: Length }
 
 pub type Doubt =
-  | unusual  // The square shrank or grew more than denim normally does.
-  | outlier  // It's far from the lot's other squares.
+  | unusual    // The square shrank or grew more than denim normally does.
+  | outlier    // It's far from the lot's other squares.
+  | unchecked  // The lot has too few other squares to compare it with.
 
 pub type Test =
   | untested
@@ -94,6 +95,7 @@ fn agree(a: Reading, b: Reading, square: Length) -> Bool {
 
 // Returns a lot's median length and median width, if it has enough readings to compare one with.
 pub fn median_of(tests: [Test]) -> Reading? {
+  claim (result is none) == (compared(tests).size < 3)
   claim every reading: Reading {
     every square: Length {
       stands_out(reading, compared(tests), square)
@@ -131,7 +133,21 @@ fn median_side(sides: [Length]) -> Length {
   sorted[sides.size / 2]
 }
 
-pub fn is_outlier(reading: Reading, median: Reading, square: Length) -> Bool {
+// Judges a single reading by its lot's median. A lot that isn't complete may still get one.
+pub fn doubt_about(
+  reading: Reading,
+  median: Reading?,
+  square: Length,
+  is_complete: Bool,
+) -> Doubt? {
+  match median {
+    some(usual) if is_outlier(reading, usual, square) => :outlier
+    none if is_complete => :unchecked
+    else => none
+  }
+}
+
+fn is_outlier(reading: Reading, median: Reading, square: Length) -> Bool {
   not are_within(max_gap_from_median, reading, median, square)
 }
 

@@ -2,6 +2,6 @@
 part of lots
 
 // A doubt doesn't move the median.
-proof fn same_compared(tests: [Test], others: [Reading], square: Length) {
-  claim compared(tests.map(test => screened(test, others, square))) == compared(tests)
+proof fn same_compared(tests: [Test], others: [Reading], square: Length, is_complete: Bool) {
+  claim compared(tests.map(test => screened(test, others, square, is_complete))) == compared(tests)
 }
