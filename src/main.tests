@@ -639,3 +639,77 @@ test "a lot with no median asks for repeats once nothing else is awaited, and ju
       == "REPEAT R2 2 unchecked\nOK R1 confirmed 400x495 400x495"
   })
 }
+
+// ## A command reaches only the lot that was meant
+
+test "a mistyped command ends the choice of lot, and a blank line doesn't" {
+  with_server(() => {
+    sign_in("ayse")
+    make_usual_lot("A")
+    send_all("ayse", ["PLAN"])
+    sheet = send("ayse", "APPROVE")
+    for blank in ["", " \t\r"] { expect send("ayse", blank) == "ERR unknown_command" }
+    expect send("ayse", "SHEET") == sheet
+
+    refusal = write_bytes("ayse", "UES B\n", 10s).bytes()
+    expect refusal.starts_with("ERR unknown_command ") and refusal.contains("send USE again")
+    expect send("ayse", "CHANGE RECIPE enzim") == "ERR no_lot_chosen"
+    send_all("ayse", ["USE A"])
+    expect send("ayse", "SHEET") == sheet
+  })
+}
+
+test "a mistyped command ends the choice of recipe and the plan too" {
+  with_server(() => {
+    share_plan()
+    expect send("ayse", each("APROVE", "LOGIN again", "\u{feff}USE B")) == "ERR unknown_command"
+    expect send("ayse", "MEASURE a 485 495") == "ERR no_recipe_chosen"
+    expect send("ayse", "APPROVE") == "ERR no_lot_chosen"
+  })
+}
+
+// Ayşe makes L, and then Emre deletes it and makes another.
+fn replace_lot(terms: Str) {
+  for name in ["ayse", "emre"] { sign_in(name, name) }
+  send_all("ayse", ["NEW L {jeans}"])
+  send_all("emre", ["DELETE L", "NEW L {terms}", "ROLLS R1 R2 R3"])
+}
+
+test "a connection doesn't follow its lot's name to another lot, however alike" {
+  with_server(() => {
+    terms = jeans.replace("SQUARE 500", each("SQUARE 480", "SQUARE 500"))
+    replace_lot(terms)
+    for request in ["MEASURE R1 470 475", "STATUS", "CHANGE RECIPE enzim"] {
+      expect send("ayse", request) == "ERR no_such_lot"
+    }
+
+    expect send("emre", "STATUS")
+      == "ROLL R1 untested\nROLL R2 untested\nROLL R3 untested\nOK LOT L {terms} ROLLS 3"
+    send_all("ayse", ["USE L", "RECIPE taş"])
+    expect send("ayse", "MEASURE R1 470 475") == "OK R1 measured 470x475"
+  })
+}
+
+test "DELETE and LOTS also take a deleted lot's name to be free, until the next USE" {
+  with_server(() => {
+    replace_lot(jeans)
+    expect send("ayse", "DELETE L") == "ERR no_such_lot"
+    expect send("ayse", "LOTS") == "OK END"
+    send_all("ayse", ["USE L"])
+    expect send("ayse", "LOTS") == "LOT L {jeans} ROLLS 3\nOK END"
+    expect send("ayse", "DELETE L") == "OK"
+  })
+}
+
+test "however a change races with the replacing of its lot, the new lot doesn't get it" {
+  with_server(() => {
+    share_lot("a")
+    (reply, _) = simulate(only: [], () => {
+      tasks.all(() => send("ayse", "ROLLS b"), () => send_all("emre", ["DELETE PO-1", new_lot]))
+    })
+
+    expect reply == "OK" or reply == "ERR no_such_lot"
+    expect send("ayse", "ROLLS c") == "ERR no_such_lot"
+    expect send("emre", "STATUS") == "OK {lot_line} ROLLS 0"
+  })
+}
