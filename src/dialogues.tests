@@ -1,0 +1,148 @@
+// Two technicians send drawn requests about two lots, and the desk has to agree with a plain model
+// of what each of them means. The model keeps every lot that was ever made, so a technician's
+// choice is one of those and not a name.
+import random
+import system { FakeDisk, FakeEnv }
+import server/saved_state
+import ./rejection { Rejection }
+import ./session { Session }
+import ./state { database }
+
+with Fs, Disk, FileInfo, FileControl = FakeDisk.new(), Env = FakeEnv.new()
+
+type LotName = a | b
+type Recipe = stone | enzyme
+
+type Step =
+  | make(LotName)
+  | use(LotName)
+  | delete(LotName)
+  | slip
+  | blank
+  | change_recipe(Recipe)
+  | measure
+
+// Every lot has the same terms, rolls and readings, so that only its history tells it from another.
+data ModelLot {
+  name: LotName,
+  recipe: Recipe = :stone,
+  is_measured: Bool = false,
+  is_deleted: Bool = false,
+}
+
+// `chosen` is a position in the model's lots.
+data Technician { chosen: Size? = none }
+
+type Model { lots: List<ModelLot> = [] }
+
+fn Model.find(self, name: LotName) -> Size? {
+  @lots.find_where(lot => lot.name == name and not lot.is_deleted)
+}
+
+// Returns "OK", or the word that the step is refused with.
+fn Model.run(edit self, edit me: Technician, step: Step) -> Text {
+  if step is :make(_) | :use(_) | :slip { me = Technician {} }
+  match step {
+    :make(name) => {
+      if @find(name) is not none { return "lot_exists" }
+      me.chosen = @lots.size
+      @lots.push(ModelLot { name })
+    }
+    :use(name) => me.chosen = @find(name) else return "no_such_lot"
+    :delete(name) => {
+      meant = if me.chosen is some(at) and @lots[at].name == name { some(at) } else { @find(name) }
+      edit lot = @lots[meant else return "no_such_lot"]
+      if lot.is_deleted { return "no_such_lot" }
+      lot.is_deleted = true
+    }
+    :slip | :blank => return "unknown_command"
+    else => return @run_on_chosen(edit me, step)
+  }
+
+  "OK"
+}
+
+fn Model.run_on_chosen(edit self, edit me: Technician, step: Step) -> Text {
+  edit lot = @lots[me.chosen else return "no_lot_chosen"]
+  if lot.is_deleted { return "no_such_lot" }
+  match step {
+    :change_recipe(recipe) => if recipe != lot.recipe { lot = ModelLot { name: lot.name, recipe } }
+    :measure => {
+      if lot.is_measured { return "not_asked" }
+      lot.is_measured = true
+    }
+    else => panic("that step isn't about the chosen lot")
+  }
+
+  "OK"
+}
+
+const terms = "SQUARE 500 LENGTH 1040-10+10 WIDTH 420-5+5 GROUPS 2"
+
+// `recipe` is that of the technician's lot.
+fn requests_for(step: Step, recipe: Recipe) -> List<Text> {
+  match step {
+    :make(name) => ["NEW {name.name} RECIPE stone {terms}", "ROLLS x y z"]
+    :use(name) => ["USE {name.name}"]
+    :delete(name) => ["DELETE {name.name}"]
+    :slip => ["UES b"]
+    :blank => [" "]
+    :change_recipe(next) => ["CHANGE RECIPE {next.name}"]
+    :measure => [
+      "RECIPE {recipe.name}",
+      "MEASURE x 485 495",
+      "MEASURE y 484 495",
+      "MEASURE z 486 495",
+    ]
+  }
+}
+
+// Stops at the first request that's refused, and returns its word.
+fn outcome_of(edit dialogue: Session, requests: [Text]) -> Text {
+  for request in requests {
+    reply = dialogue.respond(request) catch Rejection(reason) { return reason.name }
+    if reply.contains("ERR unmeasured") { return "unmeasured" }
+  }
+
+  "OK"
+}
+
+// A newcomer sees each lot as the model has it.
+fn expect_same_lots(model: Model) {
+  for name in LotName.all {
+    var onlooker = Session("cutter")
+    is_there = outcome_of(edit onlooker, ["USE {name.name}"]) == "OK"
+    expect is_there == (model.find(name) is not none)
+    lot = model.lots[model.find(name) else continue]
+    status = onlooker.respond("STATUS")
+    expect status.contains(" RECIPE {lot.recipe.name} ")
+    expect status.count(" measured ") == if lot.is_measured { 3 } else { 0 }
+  }
+}
+
+fn drawn_step(edit rng: random.Rng) -> Step {
+  (name, recipe) = (LotName.all[rng.below(2)], Recipe.all[rng.below(2)])
+  match rng.below(12) {
+    0..=1 => :make(name)
+    2..=4 => :use(name)
+    5 => :delete(name)
+    6 => :slip
+    7 => :blank
+    8..=9 => :change_recipe(recipe)
+    else => :measure
+  }
+}
+
+test "whatever two technicians send, each command reaches just the lot that was meant" (seed: u64) {
+  with saved_state.Store = database.open_in("data") {
+    var rng = random.new(seed), model = Model {}
+    var technicians = [Technician {}, Technician {}], dialogues = [Session("ayse"), Session("emre")]
+    for _ in 0..200 {
+      (who, step) = (rng.below(2), drawn_step(edit rng))
+      recipe = technicians[who].chosen.map(at => model.lots[at].recipe) else :stone
+      outcome = outcome_of(edit dialogues[who], requests_for(step, recipe))
+      expect (step, outcome) == (step, model.run(edit technicians[who], step))
+      expect_same_lots(model)
+    }
+  }
+}
