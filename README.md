@@ -65,6 +65,8 @@ The technician sends the lines that are marked `>`, with their own token in plac
 ## Commands
 A reply is any number of detail lines, and then one line that begins with `OK`, or with `ERR`, a word and some advice. A refused request changes no lot, apart from `ERR maybe_saved`. Lengths are in millimeters, with one decimal at most, after a point or a comma. Commands may be in either case, but names are case-sensitive.
 
+A refused `NEW` or `USE` ends your choice of lot, with its recipe and plan. So does any line that gets `ERR unknown_command`, unless it's blank.
+
 | Command | What it does |
 |-|-|
 | `LOGIN token` | Has to come first, or the connection is closed. |

@@ -55,7 +55,10 @@ pub fn parse_login(line: [u8]) -> Text? {
 
 pub fn is_quit(line: [u8]) -> Bool { line.trim().equals_no_case_ascii("QUIT") }
 
-pub fn is_choice_of_lot(line: [u8]) -> Bool { command_of(line) is some(:new | :use) }
+// A word that's no command may be a mistyped NEW or USE.
+pub fn may_be_choice_of_lot(line: [u8]) -> Bool {
+  line.words().first() is not none and command_of(line) is some(:new | :use) | none
+}
 
 pub fn is_choice_of_recipe(line: [u8]) -> Bool { command_of(line) is some(:recipe | :change) }
 

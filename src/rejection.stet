@@ -1,6 +1,6 @@
 // Why a request was refused. The client gets "ERR", the case's name and its advice.
 pub table Rejection | advice: Str {
-  unknown_command   | "HELP lists the commands"
+  unknown_command   | "HELP lists the commands, and unless the line was blank, send USE again"
   usage             | "HELP shows the words that each command takes"
   bad_name          | "a name is up to 64 bytes of letters, digits and - _ . /"
   bad_length        | "a length is 0.1 to 5000 mm, with one decimal at most"

@@ -21,7 +21,7 @@ pub fn Session.new(technician: Str) -> Session { Session { technician } }
 // Returns the reply, by which time any change is on disk.
 pub fn Session.respond(edit self, line: [u8]) -> Text {
   // Even a refused choice ends the one before it, since the next lines are meant for the new one.
-  if protocol.is_choice_of_lot(line) { self = Session(@technician) }
+  if protocol.may_be_choice_of_lot(line) { self = Session(@technician) }
   if protocol.is_choice_of_recipe(line) { @recipe = none }
 
   match protocol.parse(line) {
