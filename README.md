@@ -65,7 +65,7 @@ The technician sends the lines that are marked `>`, with their own token in plac
 ## Commands
 A reply is any number of detail lines, and then one line that begins with `OK`, or with `ERR`, a word and some advice. A refused request changes no lot, apart from `ERR maybe_saved`. Lengths are in millimeters, with one decimal at most, after a point or a comma. Commands may be in either case, but names are case-sensitive.
 
-A refused `NEW` or `USE` ends your choice of lot, with its recipe and plan. So does any line that gets `ERR unknown_command`, unless it's blank.
+A refused `NEW` or `USE` ends your choice of lot, with its recipe and plan. So does any line that gets `ERR unknown_command`, unless it's blank. If the lot that you chose is deleted, you're answered as if its name were still free until your choice ends, even by `DELETE` and `LOTS`, and even if someone has made another lot of that name.
 
 | Command | What it does |
 |-|-|
@@ -125,6 +125,9 @@ The desk holds 10,000 lots of up to 1,000 rolls, and a line may have 4,096 bytes
 **Saved lots.** These are proved for every command, and each save checks them too.
 - An approved lot can't be deleted or replaced. It can only lose its approval, or else change its recipe and lose its approval and its tests together.
 - Whatever changes a lot's recipe leaves it with no approval and no tests.
+- Each new lot gets a serial that no other has had, and keeps it.
+
+**The right lot.** An edit, an approval or a deletion is given a name and a serial, and changes no lot but the one that has both. That a connection gives those of the lot that it chose is proved for `APPROVE`, and otherwise only tested.
 
 The proofs take the store's word that it keeps what it's given. They're about requests that finish, and not one that panics or runs out of memory.
 

@@ -26,6 +26,9 @@ pub type Lot {
   pub readonly terms: Terms,
   pub readonly rolls: Map<Name, Test> = Map(),
   pub readonly approval: Approval? = none,
+
+  // Tells the lot from any other that had its name. It's 0 for one that an earlier release made.
+  pub readonly serial: Int = 0,
 }
   // **Recipe.** Whatever changes the wash leaves no approval and no test behind.
   claim every method {
@@ -58,6 +61,8 @@ pub fn Lot.new(recipe: Name, square: Length, terms: Terms) -> Lot {
 
   Lot { recipe, square, terms }
 }
+
+pub fn Lot.with_serial(self, serial: Int) -> Lot { Lot { ..self, serial } }
 
 // The tests are kept, since they don't depend on what the customer asks for.
 pub fn Lot.set_terms(edit self, terms: Terms) {
@@ -286,10 +291,12 @@ pub fn Lot.approve(edit self, seen: Lot, approval: Approval) {
   claim succeeds
     == ((old self).is_same_as(seen) and old @approval is none and not old @awaits_readings())
   claim if succeeds { identical(self, Lot { ..seen, approval }) }
+  claim if succeeds and (old self).is_checked() { @is_checked() }
 
   @check_not_approved()
   if not @is_same_as(seen) { fail Rejection.plan_outdated }
   if @awaits_readings() { fail Rejection.unmeasured }
+  prove @rolls.values() == seen.rolls.values()
   self = Lot { ..seen, approval }
 }
 

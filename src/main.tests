@@ -436,8 +436,9 @@ test "a deleted lot's plan can't be approved for a new lot with its name" {
     share_plan()
     send_all("emre", ["DELETE PO-1"])
     expect send("ayse", "STATUS") == "ERR no_such_lot"
-    send_all("emre", [new_lot, "ROLLS a b", "MEASURE a 470 490", "MEASURE b 470 490"])
-    expect send("ayse", "APPROVE") == "ERR plan_outdated"
+    send_all("emre", [new_lot, "ROLLS a b"])
+    read_twice("emre", [("a", "485 495"), ("b", "470 490")])
+    expect send("ayse", "APPROVE") == "ERR no_such_lot"
   })
 }
 

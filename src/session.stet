@@ -7,11 +7,11 @@ import ./plans { Plan }
 import ./protocol
 import ./rejection { Rejection }
 import ./replies
-import ./state { database, State }
+import ./state { database, LotId, State }
 
 pub type Session {
   technician: Text,
-  lot_name: Name? = none,
+  chosen: LotId? = none,
   recipe: Name? = none,  // The wash that this technician's squares had.
   shown: Plan? = none,   // The plan that APPROVE would approve.
 }
@@ -27,17 +27,17 @@ pub fn Session.respond(edit self, line: [u8]) -> Text {
   match protocol.parse(line) {
     :new_lot(name, recipe, square, terms) => {
       lot = Lot(recipe, square, terms)
-      database.change(rules.no_caller(), (state, _) => state.add_lot(name, lot))
-      @lot_name = name
+      @chosen = database.change(rules.no_caller(), (state, _) => state.add_lot(name, lot))
       @recipe = recipe
       replies.summary(name, lot)
     }
     :use_lot(name) => {
-      lot = database.state().lot(name)
-      @lot_name = name
-      replies.summary(name, lot)
+      saved = database.state()
+      id = saved.id_of(name)
+      @chosen = id
+      replies.summary(name, saved.lot(id))
     }
-    :status => replies.status(@chosen_name(), @chosen_lot())
+    :status => replies.status(@chosen_id().name, @chosen_lot())
     :add_rolls(rolls) => @update(lot => lot.add_rolls(rolls))
     :drop_roll(roll) => @change_lot(lot => {
       to_repeat = lot.drop_roll(roll)
@@ -67,12 +67,14 @@ pub fn Session.respond(edit self, line: [u8]) -> Text {
     }
     :plan => @propose()
     :approve => @approve()
-    :sheet => replies.approved(@chosen_name(), @chosen_lot())
+    :sheet => replies.approved(@chosen_id().name, @chosen_lot())
     :withdraw => @change_lot(lot => replies.withdrawn(lot.withdraw()))
     :set_terms(terms) => @update(lot => lot.set_terms(terms))
-    :list_lots(after) => replies.lot_list(database.state().lots_after(after))
+    :list_lots(after) => replies.lot_list(database.state().lots_after(after), @chosen)
     :delete_lot(name) => {
-      database.change(rules.no_caller(), (state, _) => state.delete_lot(name))
+      // The chosen lot's name means that lot, even if another has taken it since.
+      own = if @chosen?.name == name { @chosen } else { none }
+      database.change(rules.no_caller(), (state, _) => state.delete_lot(own else state.id_of(name)))
       "OK"
     }
     :help => replies.help(protocol.usages())
@@ -82,7 +84,7 @@ pub fn Session.respond(edit self, line: [u8]) -> Text {
 fn Session.propose(edit self) -> Text {
   // The plan that's kept for APPROVE is the one in the reply.
   claim if succeeds and @shown is some(plan) {
-    @lot_name is some(name) and result == replies.proposed(name, plan)
+    @chosen is some(id) and result == replies.proposed(id.name, plan)
   }
 
   @shown = none
@@ -92,36 +94,36 @@ fn Session.propose(edit self) -> Text {
   if lot.awaits_readings() { return replies.unmeasured(lot) }
   plan = cores.compute(() => plans.propose(lot)) else fail Rejection.busy
   @shown = plan
-  replies.proposed(@chosen_name(), plan)
+  replies.proposed(@chosen_id().name, plan)
 }
 
 // A plan is good for one try, so sending APPROVE again can't bring back an approval that someone
 // has withdrawn. Another connection's plan for the same lot can still be approved.
 fn Session.approve(edit self) -> Text {
-  claim before State.approve(_, given_name, given_plan, _, _) {
-    old @lot_name == given_name and identical(old @shown, some(given_plan))
+  claim before State.approve(_, given_id, given_plan, _, _) {
+    old @chosen == given_id and identical(old @shown, some(given_plan))
   }
 
-  name = @chosen_name()
+  id = @chosen_id()
   plan = @shown.take() else fail Rejection.no_plan
   lot = database.change(
     rules.no_caller(),
-    (state, tx) => state.approve(name, plan, @technician, tx.now),
+    (state, tx) => state.approve(id, plan, @technician, tx.now),
   )
-  replies.approved(name, lot)
+  replies.approved(id.name, lot)
 }
 
-fn Session.chosen_name(self) -> Name { @lot_name else fail Rejection.no_lot_chosen }
+fn Session.chosen_id(self) -> LotId { @chosen else fail Rejection.no_lot_chosen }
 
-fn Session.chosen_lot(self) -> Lot { database.state().lot(@chosen_name()) }
+fn Session.chosen_lot(self) -> Lot { database.state().lot(@chosen_id()) }
 
 // Saves an edit to the chosen lot, and returns the reply that the edit gives.
 fn Session.change_lot(
   self,
   make_edit: pure fn(edit Lot) -> Text fails Rejection uses nothing,
 ) -> Text {
-  name = @chosen_name()
-  database.change(rules.no_caller(), (state, _) => state.edit_lot(name, make_edit))
+  id = @chosen_id()
+  database.change(rules.no_caller(), (state, _) => state.edit_lot(id, make_edit))
 }
 
 // The same, for an edit whose reply is just "OK".

@@ -31,7 +31,7 @@ fn approved_earlier(take lot: Lot) -> Lot {
 
 // Returns a dialogue in which the lot and its recipe have been chosen.
 fn dialogue_about(lot: Lot) -> Session {
-  database.change(rules.no_caller(), (state, _) => state.add_lot("A", lot))
+  _ = database.change(rules.no_caller(), (state, _) => state.add_lot("A", lot))
   var dialogue = Session("ayse")
   for request in ["USE A", "RECIPE stone"] { _ = dialogue.respond(request) }
 

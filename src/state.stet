@@ -11,7 +11,11 @@ const max_lots = 10_000
 pub type State {
   lots: store.Table<Name, Lot> = store.Table(max_rows: max_lots),
   approvals_given: Int = 0,
+  lots_made: Int = 0,
 }
+
+// One lot for good. A deleted lot's name can be given to another, but its serial can't.
+pub data LotId { name: Name, serial: Int }
 
 pub State is store.Tables
 
@@ -33,6 +37,15 @@ pub State is saved_state.Stored {
     recipes_hold = after.lots.all_changes(before.lots, (_, was, now) => respects_recipe(was, now))
     kept_recipes = tx.keeps_rule("a new recipe leaves no approval and no tests", recipes_hold)
     proved require kept_recipes
+
+    serials_hold = before.lots_made <= after.lots_made
+      and after.lots.all_changes(before.lots, (_, was, now) => {
+        respects_serial(was, now, before.lots_made, after.lots_made)
+      })
+
+    kept_serials =
+      tx.keeps_rule("a lot keeps its serial, and a new lot gets a new one", serials_hold)
+    proved require kept_serials
   }
 }
 
@@ -59,30 +72,61 @@ fn respects_recipe(was: Lot?, now: Lot?) -> Bool {
   }
 }
 
+fn respects_serial(was: Lot?, now: Lot?, made_before: Int, made_now: Int) -> Bool {
+  some(lot) = now else return true
+  if was is some(earlier) {
+    lot.serial == earlier.serial
+  } else {
+    made_before < lot.serial <= made_now
+  }
+}
+
 fn is_fresh(lot: Lot) -> Bool {
   lot.approval is none and lot.rolls.all((_, test) => test is :untested)
 }
 
-pub fn State.add_lot(edit self, name: Name, lot: Lot) {
+pub fn State.add_lot(edit self, name: Name, lot: Lot) -> LotId {
   if @lots.has(name) { fail Rejection.lot_exists }
   if @lots.size() >= max_lots { fail Rejection.too_many_lots }
-  @lots.insert(name, lot)
+  @lots_made += 1
+  @lots.insert(name, lot.with_serial(@lots_made))
+  LotId { name, serial: @lots_made }
+}
+
+// The lot that has this name now.
+pub fn State.id_of(self, name: Name) -> LotId {
+  lot = @lots.get(name) else fail Rejection.no_such_lot
+  LotId { name, serial: lot.serial }
+}
+
+// The lot with this id, as it's saved.
+spec fn State.saved(self, id: LotId) -> Lot? {
+  if @lots.row(id.name) is some(lot) and lot.serial == id.serial { lot } else { none }
+}
+
+// **The right lot.** No lot differs but the one with this id, even if another has taken its name.
+spec fn changes_only(id: LotId, before: State, after: State) -> Bool {
+  every name: Name {
+    (name == id.name and before.saved(id) is not none)
+      or identical(after.lots.row(name), before.lots.row(name))
+  }
 }
 
 // Commands get their lot from here, so that its readings are judged by today's rules of doubt.
-pub fn State.lot(self, name: Name) -> Lot {
+pub fn State.lot(self, id: LotId) -> Lot {
   claim if succeeds and result.approval is none and not result.awaits_readings() {
     result.is_checked()
   }
 
   // It's the lot that was saved, unless that had a reading to doubt, and now waits for its repeat.
-  claim succeeds == (@lots.row(name) is not none)
-  claim if succeeds and @lots.row(name) is some(saved) {
+  claim succeeds == (@saved(id) is not none)
+  claim if succeeds and @saved(id) is some(saved) {
     identical(result, saved)
       or (saved.approval is none and not saved.is_checked() and result.awaits_readings())
   }
 
-  var lot = @lots.get(name) else fail Rejection.no_such_lot
+  var lot = @lots.get(id.name) else fail Rejection.no_such_lot
+  if lot.serial != id.serial { fail Rejection.no_such_lot }
   lot.screen()
   lot
 }
@@ -92,38 +136,44 @@ pub fn State.lots_after(self, name: Name?) -> store.Iter<Name, Lot> {
   if name is some(last) { @lots.all().after(last) } else { @lots.all() }
 }
 
-pub fn State.delete_lot(edit self, name: Name) {
-  @lot(name).check_not_approved()
-  @lots.remove(name)
+pub fn State.delete_lot(edit self, id: LotId) {
+  claim changes_only(id, old self, self)
+
+  @lot(id).check_not_approved()
+  @lots.remove(id.name)
 }
 
 // If the edit fails, the lot stays as it was.
 pub fn State.edit_lot<T: Owned>(
   edit self,
-  name: Name,
+  id: LotId,
   make_edit: fn(edit Lot) -> T fails Rejection,
 ) -> T {
-  var lot = @lot(name)
+  claim changes_only(id, old self, self)
+
+  var lot = @lot(id)
   outcome = make_edit(edit lot)
-  @lots.put(name, lot)
+  @lots.put(id.name, lot)
   outcome
 }
 
 // Returns the approved lot. Each approval has a new number, so that a printed sheet can be told
 // from the one that replaced it.
-pub fn State.approve(edit self, name: Name, plan: Plan, technician: Str, now: Moment) -> Lot {
+pub fn State.approve(edit self, id: LotId, plan: Plan, technician: Str, now: Moment) -> Lot {
   // **As shown.** The plan that's read back from the saved lot is the one that was shown.
   claim if succeeds {
-    identical(@lots.row(name), some(result)) and identical(plans.approved_plan(result), some(plan))
+    identical(@saved(id), some(result)) and identical(plans.approved_plan(result), some(plan))
   }
 
   // **Doubt.** No new approval rests on one reading that stands out, or that has no median to be
   // checked by, whatever was saved.
   claim if succeeds { result.is_checked() }
 
+  claim changes_only(id, old self, self)
+
   // Any complete plan for the lot as it stands is accepted.
   claim succeeds
-    == ((old @lots).row(name) is some(lot)
+    == ((old self).saved(id) is some(lot)
       and lot.is_same_as(plan.lot)
       and lot.approval is none
       and not lot.awaits_readings()
@@ -131,8 +181,8 @@ pub fn State.approve(edit self, name: Name, plan: Plan, technician: Str, now: Mo
 
   number = @approvals_given + 1
   approval = Approval { number, technician, at: now, patterns: plan.patterns, held: plan.held }
-  @edit_lot(name, lot => lot.approve(plan.lot, approval))
-  prove (old @lots).row(name) is some(saved) and identical((old self).lot(name), saved)
+  @edit_lot(id, lot => lot.approve(plan.lot, approval))
+  prove (old self).saved(id) is some(saved) and identical((old self).lot(id), saved)
   @approvals_given = number
-  @lot(name)
+  @lot(id)
 }

@@ -39,8 +39,13 @@ fn approved_lot(recipe: Name) -> Lot { approved(measured(untested_lot(recipe))) 
 fn may_save(was: Lot, now: Lot?) -> Bool {
   var before = State {}
   before.lots.put("A", was)
-  var after = copy before, tx = saved_state.fake_tx("", Moment.epoch())
+  var after = copy before
   if now is some(lot) { after.lots.put("A", lot) } else { after.lots.remove("A") }
+  may_follow(before, after)
+}
+
+fn may_follow(before: State, after: State) -> Bool {
+  var tx = saved_state.fake_tx("", Moment.epoch())
   saved_state.run_rules(before, after, edit tx)
   tx.broken_rule is none
 }
@@ -82,4 +87,24 @@ test "the store refuses a new recipe that keeps a test, even if the lot isn't ap
   expect not may_save(stone, each(measured(untested_lot("enzyme")), approved_lot("enzyme")))
   expect not may_save(stone, approved(untested_lot("enzyme", rolls: [])))
   expect may_save(stone, untested_lot("enzyme")) and may_save(stone, none)
+}
+
+test "the store refuses to change a lot's serial, or to give one out twice" {
+  expect not may_save(untested_lot(), untested_lot().with_serial(1))
+
+  (serial, lots_made, is_allowed) = each((4, 4, true), (3, 4, false), (3, 3, false), (4, 3, false))
+  before = State { lots_made: 3 }
+  var after = State { lots_made }
+  after.lots.put("A", untested_lot().with_serial(serial))
+  expect may_follow(before, after) == is_allowed
+  expect not may_follow(before, State { lots_made: 2 })
+}
+
+test "a lot from before there were serials isn't confused with a new one of its name" {
+  var state = State {}
+  state.lots.put("A", untested_lot())
+  id = state.id_of("A")
+  state.delete_lot(id)
+  _ = state.add_lot("A", untested_lot())
+  expect state.lot(id) fails :no_such_lot
 }
