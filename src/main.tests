@@ -714,3 +714,42 @@ test "however a change races with the replacing of its lot, the new lot doesn't 
     expect send("emre", "STATUS") == "OK {lot_line} ROLLS 0"
   })
 }
+
+// ## A withdrawn approval stays withdrawn
+
+test "a plan from before an approval is refused after its withdrawal, but only for that lot" {
+  with_server(() => {
+    for name in ["ayse", "emre"] { sign_in(name, name) }
+    for lot in ["B", "A"] { make_usual_lot(lot) }
+    send_all("ayse", ["PLAN"])
+    send_all("emre", ["USE A", "PLAN", "APPROVE", "WITHDRAW"])
+    expect send("ayse", "APPROVE") == "ERR plan_outdated"
+    expect send("ayse", "SHEET") == "ERR not_approved"
+
+    send_all("ayse", ["PLAN"])
+    send_all("emre", ["USE B", "PLAN", "APPROVE", "WITHDRAW"])
+    expect send("ayse", "APPROVE").contains("OK APPROVED 3 BY ayse")
+  })
+}
+
+test "so is one whose approval a change of recipe withdrew, though the lot is put back as it was" {
+  with_server(() => {
+    share_plan()
+    send_all("emre", ["APPROVE", "CHANGE RECIPE enzyme", "CHANGE RECIPE stone"])
+    read_twice("emre", [("a", "485 495"), ("b", "470 490")])
+    expect send("ayse", "APPROVE") == "ERR plan_outdated"
+  })
+}
+
+test "however an earlier plan's APPROVE races with a withdrawal, the lot ends up unapproved" {
+  with_server(() => {
+    share_plan()
+    send_all("emre", ["APPROVE"])
+    (approval, withdrawal) = simulate(only: [], () => {
+      tasks.all(() => send("ayse", "APPROVE"), () => send("emre", "WITHDRAW"))
+    })
+
+    expect approval == "ERR approved" or approval == "ERR plan_outdated"
+    expect withdrawal == "OK WITHDRAWN 1" and send("ayse", "SHEET") == "ERR not_approved"
+  })
+}
