@@ -21,17 +21,22 @@ type Step =
   | blank
   | change_recipe(Recipe)
   | measure
+  | plan
+  | approve
+  | withdraw
 
 // Every lot has the same terms, rolls and readings, so that only its history tells it from another.
 data ModelLot {
   name: LotName,
   recipe: Recipe = :stone,
   is_measured: Bool = false,
+  is_approved: Bool = false,
   is_deleted: Bool = false,
+  approvals: Int = 0,  // How many it has ever had.
 }
 
-// `chosen` is a position in the model's lots.
-data Technician { chosen: Size? = none }
+// `chosen` is a position in the model's lots, and `seen` is that lot as it was at PLAN.
+data Technician { chosen: Size? = none, seen: ModelLot? = none }
 
 type Model { lots: List<ModelLot> = [] }
 
@@ -53,6 +58,7 @@ fn Model.run(edit self, edit me: Technician, step: Step) -> Text {
       meant = if me.chosen is some(at) and @lots[at].name == name { some(at) } else { @find(name) }
       edit lot = @lots[meant else return "no_such_lot"]
       if lot.is_deleted { return "no_such_lot" }
+      if lot.is_approved { return "approved" }
       lot.is_deleted = true
     }
     :slip | :blank => return "unknown_command"
@@ -64,12 +70,30 @@ fn Model.run(edit self, edit me: Technician, step: Step) -> Text {
 
 fn Model.run_on_chosen(edit self, edit me: Technician, step: Step) -> Text {
   edit lot = @lots[me.chosen else return "no_lot_chosen"]
+  seen = if step is :plan | :approve { me.seen.take() } else { none }
+  if step is :approve and seen is none { return "no_plan" }
   if lot.is_deleted { return "no_such_lot" }
+  if step is :measure | :plan | :approve and lot.is_approved { return "approved" }
   match step {
-    :change_recipe(recipe) => if recipe != lot.recipe { lot = ModelLot { name: lot.name, recipe } }
+    :change_recipe(recipe) => if recipe != lot.recipe {
+      lot = ModelLot { ..lot, recipe, is_measured: false, is_approved: false }
+    }
     :measure => {
       if lot.is_measured { return "not_asked" }
       lot.is_measured = true
+    }
+    :plan => {
+      if not lot.is_measured { return "unmeasured" }
+      me.seen = lot
+    }
+    :approve => {
+      if seen != lot { return "plan_outdated" }
+      lot.is_approved = true
+      lot.approvals += 1
+    }
+    :withdraw => {
+      if not lot.is_approved { return "not_approved" }
+      lot.is_approved = false
     }
     else => panic("that step isn't about the chosen lot")
   }
@@ -87,6 +111,9 @@ fn requests_for(step: Step, recipe: Recipe) -> List<Text> {
     :delete(name) => ["DELETE {name.name}"]
     :slip => ["UES b"]
     :blank => [" "]
+    :plan => ["PLAN"]
+    :approve => ["APPROVE"]
+    :withdraw => ["WITHDRAW"]
     :change_recipe(next) => ["CHANGE RECIPE {next.name}"]
     :measure => [
       "RECIPE {recipe.name}",
@@ -116,28 +143,32 @@ fn expect_same_lots(model: Model) {
     lot = model.lots[model.find(name) else continue]
     status = onlooker.respond("STATUS")
     expect status.contains(" RECIPE {lot.recipe.name} ")
+    expect status.contains(" APPROVED ") == lot.is_approved
     expect status.count(" measured ") == if lot.is_measured { 3 } else { 0 }
   }
 }
 
+// The steps that end a choice are rare, so that a plan often waits while a colleague acts.
 fn drawn_step(edit rng: random.Rng) -> Step {
-  (name, recipe) = (LotName.all[rng.below(2)], Recipe.all[rng.below(2)])
-  match rng.below(12) {
-    0..=1 => :make(name)
-    2..=4 => :use(name)
-    5 => :delete(name)
-    6 => :slip
-    7 => :blank
-    8..=9 => :change_recipe(recipe)
-    else => :measure
+  (name, recipe) = (LotName.all[rng.below(3) / 2], Recipe.all[rng.below(2)])
+  match rng.below(32) {
+    0 => :make(name)
+    1..=3 => :use(name)
+    4 => :delete(name)
+    5 => if rng.below(2) == 0 { :slip } else { :blank }
+    6..=7 => :change_recipe(recipe)
+    8..=13 => :measure
+    14..=22 => :plan
+    23..=26 => :approve
+    else => :withdraw
   }
 }
 
-test "whatever two technicians send, each command reaches just the lot that was meant" (seed: u64) {
+test "whatever two technicians send, the desk answers as the model does" (seed: u64) {
   with saved_state.Store = database.open_in("data") {
     var rng = random.new(seed), model = Model {}
     var technicians = [Technician {}, Technician {}], dialogues = [Session("ayse"), Session("emre")]
-    for _ in 0..200 {
+    for _ in 0..600 {
       (who, step) = (rng.below(2), drawn_step(edit rng))
       recipe = technicians[who].chosen.map(at => model.lots[at].recipe) else :stone
       outcome = outcome_of(edit dialogues[who], requests_for(step, recipe))
