@@ -9,7 +9,6 @@ SPEC.md is a brief, so these were decided here. The laundry should confirm them.
 - **Do the old tests count if a lot goes back to an earlier recipe?** No. A change of recipe discards them.
 - **Can a recipe change and keep its name?** The desk assumes not. `CHANGE RECIPE` with the lot's own name answers OK and keeps the approval and the tests, so that it's safe to send twice. It also covers just the chosen lot. If the laundry alters a wash, it has to give it a new name on each lot that uses it. The alternative is one command that withdraws every approval for a recipe.
 - **Is a quick plan worth extra exceptions?** The search stops after about half a second, and the reply doesn't say if it was cut short. A longer search found fewer exceptions for 126 of 796 drawn lots of 60 to 1,000 rolls, though for none under 100. For one with 500 rolls and 12 groups, the desk lists 13 where none are needed. The alternatives are a better search, or a warning in the reply.
-- **Should a withdrawal cancel the plans that others were shown?** It doesn't. If Ayşe sends PLAN, and Emre approves and then withdraws, her APPROVE still works, since the lot is as she saw it. The alternative is to ask her for a new PLAN.
 - **Should sheets that an earlier release approved be checked again?** They aren't, and SHEET gives no warning if one rests on an unrepeated outlier. The alternative is to withdraw those.
 
 ## Rules that must always hold
@@ -22,6 +21,7 @@ SPEC.md is a brief, so these were decided here. The laundry should confirm them.
 7. On every proposed sheet, a group's enlargement is the middle of what the rolls listed under it allow, in length and in width. A middle that falls between two steps of 0.1% takes the lower one.
 8. No new plan or approval rests on a single reading in a lot that has no median to check it by.
 9. A command changes only the lot that I last chose, and never another that took its name. NEW and DELETE name their own lot, but the chosen lot's name means the chosen lot.
+10. Once an approval is withdrawn, by WITHDRAW or by a change of recipe, the lot is approved again only from a plan that was shown after that.
 
 ## Other rules
 - A lot has a median once three of its rolls have a reading that counts. A doubted one does, and so does the first of those that agree, but a disputed or erratic roll has none. Of an even number, it's the longer of the middle two. Every reading is compared with it again after each new one, and after a roll is dropped or set aside. A doubt is never taken back.

@@ -79,7 +79,7 @@ A refused `NEW` or `USE` ends your choice of lot, with its recipe and plan. So d
 | `STATUS` | Lists each roll and its readings. |
 | `TERMS LENGTH size WIDTH size GROUPS most` | Changes the sizes or the limit on groups, and keeps the tests. |
 | `PLAN` | Proposes groups, or lists the readings that are still needed. |
-| `APPROVE` | Approves the plan that you were last shown, unless the lot is no longer as it was then. The lot is then locked. |
+| `APPROVE` | Approves the plan that you were last shown, unless the lot is no longer as it was then, or anyone has approved it since. The lot is then locked. |
 | `SHEET` | Prints the approved groups and exceptions. Check it before cutting, since nobody is told of a withdrawal. |
 | `WITHDRAW` | Withdraws the approval, and keeps the tests. |
 | `CHANGE RECIPE name` | Changes this lot's wash, withdraws the approval and **discards the tests**. Naming the recipe that it already has changes nothing. |
@@ -112,6 +112,7 @@ The desk holds 10,000 lots of up to 1,000 rolls, and a line may have 4,096 bytes
 **Approval.**
 - `APPROVE` saves the plan that `PLAN` printed, and that plan is what's read back from the lot. It prints as the same text, above the last line.
 - Approval is refused exactly if the lot is gone or approved already, has a roll that's waiting for a reading or rests on one that's an outlier or unchecked, or differs from the one that the plan was made for, even in the order of its rolls. That's once the connection has a plan, and apart from a failure to save.
+- Each of a lot's methods counts an approval that it withdraws, and never takes that back. A plan is refused unless the count is what it was when the plan was made.
 - A saved plan has just one sheet: the claims fix each roll's group, the order of groups and rolls, and each exception. So a change to how rolls are placed can't alter an approved sheet and still be proved, unless it also edits those claims' definitions in src/sheets.stet or src/fit.stet.
 
 **Doubt.**

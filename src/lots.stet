@@ -29,6 +29,9 @@ pub type Lot {
 
   // Tells the lot from any other that had its name. It's 0 for one that an earlier release made.
   pub readonly serial: Int = 0,
+
+  // Tells the lot from how it was before each approval, so that a plan from then is out of date.
+  pub readonly withdrawals: Int = 0,
 }
   // **Recipe.** Whatever changes the wash leaves no approval and no test behind.
   claim every method {
@@ -40,6 +43,12 @@ pub type Lot {
   // **Approval.** Nothing about a lot changes while it stays approved.
   claim every method {
     if old @approval is not none and @approval is not none { identical(self, old self) }
+  }
+
+  // **Withdrawal.** However an approval is lost, that's counted for good, and nothing else is.
+  claim every method {
+    @withdrawals
+      == old @withdrawals + if old @approval is not none and @approval is none { 1 } else { 0 }
   }
 
   // **Doubt.** No change leaves a doubtful reading trusted. A new lot has none.
@@ -271,6 +280,7 @@ pub fn Lot.change_recipe(edit self, recipe: Name) -> Approval? {
   @recipe = recipe
   for _, edit test in @rolls { test = :untested }
 
+  if @approval is not none { @withdrawals += 1 }
   @approval.take()
 }
 
@@ -302,4 +312,8 @@ pub fn Lot.approve(edit self, seen: Lot, approval: Approval) {
 
 pub fn Lot.without_approval(self) -> Lot { Lot { ..self, approval: none } }
 
-pub fn Lot.withdraw(edit self) -> Approval { @approval.take() else fail Rejection.not_approved }
+pub fn Lot.withdraw(edit self) -> Approval {
+  approval = @approval.take() else fail Rejection.not_approved
+  @withdrawals += 1
+  approval
+}

@@ -97,8 +97,7 @@ fn Session.propose(edit self) -> Text {
   replies.proposed(@chosen_id().name, plan)
 }
 
-// A plan is good for one try, so sending APPROVE again can't bring back an approval that someone
-// has withdrawn. Another connection's plan for the same lot can still be approved.
+// A plan is good for one try.
 fn Session.approve(edit self) -> Text {
   claim before State.approve(_, given_id, given_plan, _, _) {
     old @chosen == given_id and identical(old @shown, some(given_plan))

@@ -169,6 +169,9 @@ pub fn State.approve(edit self, id: LotId, plan: Plan, technician: Str, now: Mom
   // checked by, whatever was saved.
   claim if succeeds { result.is_checked() }
 
+  // **Withdrawal.** The lot has lost no approval since the plan was made.
+  claim if succeeds { (old self).saved(id)?.withdrawals == plan.lot.withdrawals }
+
   claim changes_only(id, old self, self)
 
   // Any complete plan for the lot as it stands is accepted.
