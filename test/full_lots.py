@@ -119,6 +119,36 @@ def approve_lot(lot, spread, groups):
     return sheet, exceptions
 
 
+def plan_of(lot, tolerances, groups, squares):
+    """Enters squares in tenths of a millimeter, none of them doubtful, and returns their plan."""
+    client = Client()
+    terms = "LENGTH 1040-{0}+{0} WIDTH 420-{1}+{1}".format(*tolerances)
+    client.ask(f"NEW {lot} RECIPE taş SQUARE {SQUARE} {terms} GROUPS {groups}")
+    rolls = [f"R{number + 1}" for number in range(len(squares))]
+    for first in range(0, len(rolls), 500):
+        client.ask("ROLLS " + " ".join(rolls[first : first + 500]))
+    for roll, (length, width) in zip(rolls, squares):
+        assert len(client.ask(f"MEASURE {roll} {length / 10} {width / 10}")) == 1, "it's doubted"
+    plan = client.ask("PLAN")
+    assert client.ask("PLAN") == plan, f"{lot} got another plan when asked again"
+    return plan
+
+
+def check_exceptions(lot, tolerances, groups, squares, enough):
+    """Returns a complaint if the plan has more exceptions than are known to be enough."""
+    exceptions = sum(words[0] == "EXCEPTION" for words in plan_of(lot, tolerances, groups, squares))
+    return [f"{lot} has {exceptions} exceptions where {enough} will do"] * (exceptions > enough)
+
+
+def known_lots():
+    """A search that only moves one pattern at a time gives these 78 and 45 exceptions."""
+    numbers = range(1, 501)
+    g = [(462 + i % 11 + i % 19, 476 + i % 9 + i % 13) for i in numbers]
+    h = [(462 + i % 7 + i % 9 + i % 11, 476 + i % 8 + i % 13) for i in numbers]
+    yield "G", (10, 5), 4, [(length * 10, width * 10) for length, width in g], 57
+    yield "H", (5, 2.5), 10, [(length * 10, width * 10) for length, width in h], 29
+
+
 def main():
     # Each lot has its squares' spread in tenths of a millimeter, and its limit on groups.
     lots = {"even": (80, 6), "mixed": (200, 4), "wild": (2000, 12)}
@@ -127,6 +157,10 @@ def main():
         with ThreadPoolExecutor() as pool:
             results = dict(zip(lots, pool.map(lambda lot: approve_lot(lot, *lots[lot]), lots)))
         assert results["even"][1] == 0, "an even lot needs no exceptions"
+
+        with ThreadPoolExecutor(4) as pool:
+            complaints = sum(pool.map(lambda lot: check_exceptions(*lot), known_lots()), [])
+        assert not complaints, complaints
 
         server.kill()
         server.wait()
