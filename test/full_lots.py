@@ -120,15 +120,17 @@ def approve_lot(lot, spread, groups):
 
 
 def plan_of(lot, tolerances, groups, squares):
-    """Enters squares in tenths of a millimeter, none of them doubtful, and returns their plan."""
+    """Enters squares in tenths of a millimeter, repeats any just the same, and returns their plan."""
     client = Client()
     terms = "LENGTH 1040-{0}+{0} WIDTH 420-{1}+{1}".format(*tolerances)
     client.ask(f"NEW {lot} RECIPE taş SQUARE {SQUARE} {terms} GROUPS {groups}")
     rolls = [f"R{number + 1}" for number in range(len(squares))]
     for first in range(0, len(rolls), 500):
         client.ask("ROLLS " + " ".join(rolls[first : first + 500]))
-    for roll, (length, width) in zip(rolls, squares):
-        assert len(client.ask(f"MEASURE {roll} {length / 10} {width / 10}")) == 1, "it's doubted"
+    sides = {roll: f"{length / 10} {width / 10}" for roll, (length, width) in zip(rolls, squares)}
+    for roll in rolls:
+        for _, asked, _, _ in client.ask(f"MEASURE {roll} {sides[roll]}")[:-1]:
+            client.ask(f"REPEAT {asked} 2 {sides[asked]}")
     plan = client.ask("PLAN")
     assert client.ask("PLAN") == plan, f"{lot} got another plan when asked again"
     return plan
@@ -149,6 +151,39 @@ def known_lots():
     yield "H", (5, 2.5), 10, [(length * 10, width * 10) for length, width in h], 29
 
 
+def planted_lot(seed):
+    """Draws a lot around neighboring enlargements that suit all of its rolls but a few strays."""
+    rng = random.Random(seed)
+    count, groups = rng.choice([300, 600, 1000]), rng.randint(4, 12)
+    tolerances = rng.choice([(10, 5), (7, 4), (5, 2.5)])
+
+    # The enlargements are in thousandths of the size, in a ragged grid that's three across.
+    sizes = (1040, 420)
+    spans = [2000 * tolerance / size for tolerance, size in zip(tolerances, sizes)]
+    planted = [
+        [round(1030 + span * (place + rng.uniform(-0.3, 0.3))) for span, place in zip(spans, places)]
+        for places in (divmod(number, 3) for number in range(groups))
+    ]
+
+    def is_suited(square):
+        return any(
+            all(
+                abs(size * scale * side - size * SQUARE * 10_000) <= tolerance * SQUARE * 10_000
+                for size, tolerance, scale, side in zip(sizes, tolerances, scales, square)
+            )
+            for scales in planted
+        )
+
+    strays = rng.choice([0, 10, 30])
+    squares = []
+    while len(squares) < count:
+        square = (rng.randint(4450, 4950), rng.randint(4450, 4950))
+        if is_suited(square) == (len(squares) >= strays):
+            squares.append(square)
+    rng.shuffle(squares)
+    return f"planted-{seed}", tolerances, groups, squares, strays
+
+
 def main():
     # Each lot has its squares' spread in tenths of a millimeter, and its limit on groups.
     lots = {"even": (80, 6), "mixed": (200, 4), "wild": (2000, 12)}
@@ -158,8 +193,9 @@ def main():
             results = dict(zip(lots, pool.map(lambda lot: approve_lot(lot, *lots[lot]), lots)))
         assert results["even"][1] == 0, "an even lot needs no exceptions"
 
+        large_lots = [*known_lots(), *map(planted_lot, range(12))]
         with ThreadPoolExecutor(4) as pool:
-            complaints = sum(pool.map(lambda lot: check_exceptions(*lot), known_lots()), [])
+            complaints = sum(pool.map(lambda lot: check_exceptions(*lot), large_lots), [])
         assert not complaints, complaints
 
         server.kill()
