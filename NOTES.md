@@ -8,7 +8,6 @@ SPEC.md is a brief, so these were decided here. The laundry should confirm them.
 - **Which size do the tolerances apply to?** A lot has one finished length and one finished width. For a range of sizes with the same tolerances, enter the largest, which has the least room for error.
 - **Do the old tests count if a lot goes back to an earlier recipe?** No. A change of recipe discards them.
 - **Can a recipe change and keep its name?** The desk assumes not. `CHANGE RECIPE` with the lot's own name answers OK and keeps the approval and the tests, so that it's safe to send twice. It also covers just the chosen lot. If the laundry alters a wash, it has to give it a new name on each lot that uses it. The alternative is one command that withdraws every approval for a recipe.
-- **Is a quick plan worth extra exceptions?** The search stops after about half a second, and the reply doesn't say if it was cut short. A longer search found fewer exceptions for 126 of 796 drawn lots of 60 to 1,000 rolls, though for none under 100. For one with 500 rolls and 12 groups, the desk lists 13 where none are needed. The alternatives are a better search, or a warning in the reply.
 - **Should sheets that an earlier release approved be checked again?** They aren't, and SHEET gives no warning if one rests on an unrepeated outlier. The alternative is to withdraw those.
 
 ## Rules that must always hold
@@ -27,7 +26,7 @@ SPEC.md is a brief, so these were decided here. The laundry should confirm them.
 - A lot has a median once three of its rolls have a reading that counts. A doubted one does, and so does the first of those that agree, but a disputed or erratic roll has none. Of an even number, it's the longer of the middle two. Every reading is compared with it again after each new one, and after a roll is dropped or set aside. A doubt is never taken back.
 - When a reading, DROP or ASIDE leaves a lot with no median and no roll waiting for a reading, each roll that rests on one reading is doubted as `unchecked`. So if rolls are added and measured one at a time, the first two are read twice.
 - An unapproved lot that an earlier release saved is judged by today's rules of doubt before any command sees it. STATUS shows those doubts and PLAN asks for their repeats, but no other reply does.
-- The search has a fixed allowance of work, which takes about half a second. A large, scattered lot can use it up, and then gets the best plan found so far.
+- The same lot always gets the same plan, so the search's allowance is a count and not a time. PLAN may take two seconds for 1,000 rolls.
 - With uneven tolerances, a group's enlargement aims at the middle of the range and not at the nominal size.
 - A roll that suits two groups joins the closer one, by the gaps from its own middle in length and in width, added together. On rare lots that pulls against rule 7, because moving rolls keeps shifting the middles round in a circle. Then the middle comes first, and a roll may stay in a group that suits it but isn't its closest. The same goes for a lot whose rolls are still moving after 200 rounds of centering.
 - A second LOGIN, and QUIT with more words after it, get `ERR unknown_command`, and so end the choice of lot too.

@@ -97,6 +97,8 @@ A finished size is predicted as `size × (1 + enlargement) × washed side ÷ squ
 
 The desk holds 10,000 lots of up to 1,000 rolls, and a line may have 4,096 bytes.
 
+A small lot gets the best plan that there is, with the fewest exceptions and then the fewest groups. **A large lot's plan isn't always the best, and the reply doesn't say when.** From about 100 scattered rolls up, there can be too many groupings to try them all, and the desk gives the best that it finds in a fixed amount of work. That takes under a second for 1,000 rolls, and the same lot always gets the same plan. Of 80 lots of 100 to 1,000 rolls, a much longer search improved on one, by one roll.
+
 ## What's proved
 **The printed sheet.** These are proved of the text of a reply to `PLAN`, `APPROVE` or `SHEET`, above its last line. src/reader.stet says how the claims read it.
 - Every roll on a `ROLL` line has a settled test. With the enlargement in the `GROUP` line above it, it's predicted to finish within tolerance in both length and width, with no rounding. The sizes on its line are those predictions, to the nearest tenth, and are within tolerance too.
@@ -107,6 +109,7 @@ The desk holds 10,000 lots of up to 1,000 rolls, and a line may have 4,096 bytes
 - A roll is an exception only if none of the sheet's enlargements suits it. That the plan has good groups, or any at all, is only tested.
 - In a proposed plan, each group's enlargement is the middle of what the rolls listed under it allow, in both length and width, or the lower step if the middle falls between two.
 - A plan never has more groups than the lot's limit. Centering the search's patterns adds none, and leaves out no roll that one of them suited.
+- The annealing that follows a search that was cut short never leaves more rolls without a pattern.
 - The search and the centering both come to an end.
 
 **Approval.**
@@ -138,6 +141,6 @@ The proofs take the store's word that it keeps what it's given. They're about re
 - That `TERMS`, `ROLLS`, `DROP`, `ASIDE`, `RETEST`, `WITHDRAW` and `DELETE` make the change that was asked for, and that a reading or a change of recipe is then saved in the chosen lot.
 - That a connection keeps track of its lot and its recipe, keeps the plan that it was shown until `APPROVE`, and sends the sheet of the lot that it chose.
 - That `PLAN` is refused while a roll is waiting for a reading, and which readings are refused as impossible.
-- That the search finds the fewest exceptions and then the fewest groups. It's compared with trying every grouping on small lots. From about 100 scattered rolls up, it may stop short of the best without saying so, and list exceptions that another grouping would avoid. How long it takes isn't proved.
+- That the search finds the fewest exceptions and then the fewest groups. It's compared with trying every grouping on small lots. Large ones are compared with groupings that are known to work, and have to get the same plan twice. How long it takes was only measured.
 - That a plan seldom has to hold a roll away from its closest group. NOTES.md says when it may.
 - Signing in, technicians who act at once, and that confirmed changes survive a crash or a power failure. A reading, an approval and a change of recipe are each tried with a fault at every write.

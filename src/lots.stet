@@ -8,7 +8,7 @@ import ./rejection { Rejection }
 import ./sizing { Length, Terms }
 import ./washes { compared, is_unusual, Reading, stands_out, Test }
 
-const max_rolls = 1_000
+pub const max_rolls = 1_000
 
 // The plan's patterns and held rolls are saved, so that a better search in a later release can't
 // change them.

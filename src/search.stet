@@ -3,11 +3,13 @@
 // puts a roll with a pattern that suits it.
 part proofs/search
 
+import ./annealing { Annealer }
 import ./fit { Pattern, Window }
 
-// How many windows one search may look at. It's a count and not a time, so that a lot always gets
-// the same plan.
+// How many windows the full search may look at, and how many runs of annealing follow if that isn't
+// enough. They're counts and not times, so that a lot always gets the same plan.
 const max_effort = 100_000_000
+const annealing_runs = 100
 
 // A pattern, and how many windows it's in.
 data Choice { pattern: Pattern, suited: Int }
@@ -25,7 +27,8 @@ pub fn find_patterns(windows: [Window], limit: Size) -> List<Pattern> {
 
   usable = windows.filter(window => not window.is_empty()).sorted_by(window => window.length.high)
   var search = Search { effort_left: max_effort }
-  search.improve(refined([], usable, limit), usable, limit)
+  found = search.improve(refined([], usable, limit), usable, limit)
+  if search.effort_left >= 0 { found } else { annealed(found, usable, limit) }
 }
 
 // ## A quick guess
@@ -180,4 +183,29 @@ fn Search.must_miss_more(edit self, windows: [Window], limit: Int, misses: Int) 
 fn Search.spend(edit self, effort: Int) -> Bool {
   @effort_left -= effort
   @effort_left >= 0
+}
+
+// ## For a lot that's too large for the full search
+
+// Keeps the best of many runs. Once no roll is left out, the runs try for one pattern fewer.
+fn annealed(
+  start: [Pattern],
+  windows: [Window],
+  limit: Size,
+  runs: Size = annealing_runs,
+) -> List<Pattern> {
+  claim terminates
+  claim missed(windows, result) <= missed(windows, start)
+  claim if start.size <= limit { result.size <= limit }
+
+  var annealer = Annealer(windows), best = copy start
+  for _ in 0..runs {
+    misses = left_out(windows, best).size
+    count = if misses == 0 { best.size - 1 } else { limit }
+    if count < 1 { break }
+    found = annealer.run(count)
+    if (left_out(windows, found).size, found.size) < (misses, best.size) { best = found }
+  }
+
+  best
 }

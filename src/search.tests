@@ -79,3 +79,24 @@ test "a search that runs out of effort keeps its guess" {
   var search = Search { effort_left: 100 }
   expect search.improve(guess, windows, 4) == guess
 }
+
+test "annealing alone finds the best plan for these small lots" {
+  for seed in 0..12 {
+    windows = scattered(u64(seed), 9, spread: 8, widest: 8)
+    limit = Size(seed % 4) + 1
+    patterns = annealed([], windows, limit, runs: 5)
+    expect (left_out(windows, patterns).size, patterns.size) == best_possible(windows, [], limit)
+  }
+}
+
+test "annealing drops the patterns that aren't needed, down to the last" {
+  windows = [window((0, 5)), window((2, 7)), window((5, 9))]
+  start = windows.map(window => window.middle())
+  expect annealed(start, windows, 3) == [Pattern { length: 5, width: 0 }]
+}
+
+test "annealing counts the first and the last of a thousand rolls, whatever their signs" {
+  var windows = List.filled_by(1_000, at => window((at * 3 - 999, at * 3 - 999), (-at, 7)))
+  windows[999] = windows[0]
+  expect annealed([], windows, 1, runs: 1).map(pattern => pattern.length) == [-999]
+}

@@ -143,7 +143,7 @@ def check_exceptions(lot, tolerances, groups, squares, enough):
 
 
 def known_lots():
-    """A search that only moves one pattern at a time gives these 78 and 45 exceptions."""
+    """Two lots of 500 rolls, each with the exceptions that a known grouping leaves."""
     numbers = range(1, 501)
     g = [(462 + i % 11 + i % 19, 476 + i % 9 + i % 13) for i in numbers]
     h = [(462 + i % 7 + i % 9 + i % 11, 476 + i % 8 + i % 13) for i in numbers]
