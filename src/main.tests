@@ -328,12 +328,21 @@ test "changing the recipe withdraws the approval, and changing it back doesn't r
   })
 }
 
-test "a change to the recipe that the lot already has keeps its approval" {
+test "a change to the recipe that the lot already has says so, and keeps its approval" {
   with_server(() => {
     share_plan()
     sheet = send("ayse", "APPROVE")
-    expect send("ayse", "CHANGE RECIPE stone") == "OK"
+    expect send("ayse", "CHANGE RECIPE stone") == "OK UNCHANGED"
     expect send("ayse", "SHEET") == sheet
+  })
+}
+
+test "a change to the same recipe keeps the tests and the plan, and chooses that recipe" {
+  with_server(() => {
+    share_plan()
+    expect send("ayse", "CHANGE RECIPE stone") == "OK UNCHANGED"
+    send_all("ayse", ["APPROVE", "WITHDRAW", "RETEST a", "USE PO-1", "CHANGE RECIPE stone"])
+    send_all("ayse", ["MEASURE a 485 495"])
   })
 }
 
@@ -656,6 +665,7 @@ test "a mistyped command ends the choice of lot, and a blank line doesn't" {
     expect refusal.starts_with("ERR unknown_command ") and refusal.contains("send USE again")
     expect send("ayse", "CHANGE RECIPE enzim") == "ERR no_lot_chosen"
     send_all("ayse", ["USE A"])
+    expect send("ayse", "CHANGE RECIPE taş") == "OK UNCHANGED"
     expect send("ayse", "SHEET") == sheet
   })
 }
