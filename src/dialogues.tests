@@ -44,7 +44,7 @@ fn Model.find(self, name: LotName) -> Size? {
   @lots.find_where(lot => lot.name == name and not lot.is_deleted)
 }
 
-// Returns "OK", or the word that the step is refused with.
+// Returns "OK", "OK UNCHANGED", or the word that the step is refused with.
 fn Model.run(edit self, edit me: Technician, step: Step) -> Text {
   if step is :make(_) | :use(_) | :slip { me = Technician {} }
   match step {
@@ -75,7 +75,8 @@ fn Model.run_on_chosen(edit self, edit me: Technician, step: Step) -> Text {
   if lot.is_deleted { return "no_such_lot" }
   if step is :measure | :plan | :approve and lot.is_approved { return "approved" }
   match step {
-    :change_recipe(recipe) => if recipe != lot.recipe {
+    :change_recipe(recipe) => {
+      if recipe == lot.recipe { return "OK UNCHANGED" }
       lot = ModelLot { ..lot, recipe, is_measured: false, is_approved: false }
     }
     :measure => {
@@ -124,11 +125,12 @@ fn requests_for(step: Step, recipe: Recipe) -> List<Text> {
   }
 }
 
-// Stops at the first request that's refused, and returns its word.
+// Sends a step's requests until one is refused, and returns the outcome in the model's words.
 fn outcome_of(edit dialogue: Session, requests: [Text]) -> Text {
   for request in requests {
     reply = dialogue.respond(request) catch Rejection(reason) { return reason.name }
     if reply.contains("ERR unmeasured") { return "unmeasured" }
+    if reply == "OK UNCHANGED" { return reply }
   }
 
   "OK"
