@@ -82,7 +82,7 @@ A refused `NEW` or `USE` ends your choice of lot, with its recipe and plan. So d
 | `APPROVE` | Approves the plan that you were last shown, unless the lot is no longer as it was then, or anyone has approved it since. The lot is then locked. |
 | `SHEET` | Prints the approved groups and exceptions. Check it before cutting, since nobody is told of a withdrawal. |
 | `WITHDRAW` | Withdraws the approval, and keeps the tests. |
-| `CHANGE RECIPE name` | Changes this lot's wash, withdraws the approval and **discards the tests**. Naming the recipe that it already has changes nothing. |
+| `CHANGE RECIPE name` | Changes this lot's wash, withdraws the approval and **discards the tests**. Naming the recipe that it already has changes nothing, and gets `OK UNCHANGED`. |
 | `LOTS [after]`, `DELETE lot` | List the lots, 100 at a time, or delete one that isn't approved. |
 | `HELP`, `QUIT` | List the commands, or end the dialogue. |
 

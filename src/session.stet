@@ -54,7 +54,14 @@ pub fn Session.respond(edit self, line: [u8]) -> Text {
       "OK"
     }
     :change_recipe(recipe) => {
-      reply = @change_lot(lot => replies.withdrawn(lot.change_recipe(recipe)))
+      reply = @change_lot(lot => {
+        if recipe == lot.recipe {
+          "OK UNCHANGED"
+        } else {
+          replies.withdrawn(lot.change_recipe(recipe))
+        }
+      })
+
       @recipe = recipe
       reply
     }
