@@ -1,14 +1,7 @@
 # Notes
 
 ## Open questions about the spec
-SPEC.md is a brief, so these were decided here. The laundry should confirm them.
-- **What makes a measurement doubtful?** A square that shrank by over 15% or grew by over 2%, or that is over 3 points of shrinkage from the lot's median. Two readings agree if they're within 0.4% of the square's side, which is 2 mm in 500.
-- **Should taking a roll out make others doubtful?** Yes, if the median moves away from them, since they'd otherwise be grouped on one reading that's now an outlier. So DROP and ASIDE may ask for repeats.
-- **How many groups are "a few"?** The technician gives each lot a limit, from 1 to 12. Keeping rolls off the exception list comes before saving a group, so a group may have just one roll.
-- **Which size do the tolerances apply to?** A lot has one finished length and one finished width. For a range of sizes with the same tolerances, enter the largest, which has the least room for error.
-- **Do the old tests count if a lot goes back to an earlier recipe?** No. A change of recipe discards them.
-- **Can a recipe change and keep its name?** The desk assumes not. `CHANGE RECIPE` with the lot's own name answers OK and keeps the approval and the tests, so that it's safe to send twice. It also covers just the chosen lot. If the laundry alters a wash, it has to give it a new name on each lot that uses it. The alternative is one command that withdraws every approval for a recipe.
-- **Should sheets that an earlier release approved be checked again?** They aren't, and SHEET gives no warning if one rests on an unrepeated outlier. The alternative is to withdraw those.
+- **Should `LOTS` hide a lot that took the name of mine?** It does, and `DELETE` of that name gets `ERR no_such_lot`, since a connection whose lot was deleted is answered as if the name were still free. The alternative is for `LOTS` alone to list it.
 
 ## Rules that must always hold
 1. Every roll in a group is predicted to finish within the customer's tolerances, in both length and width.
@@ -23,14 +16,18 @@ SPEC.md is a brief, so these were decided here. The laundry should confirm them.
 10. Once an approval is withdrawn, by WITHDRAW or by a change of recipe, the lot is approved again only from a plan that was shown after that.
 
 ## Other rules
-- A lot has a median once three of its rolls have a reading that counts. A doubted one does, and so does the first of those that agree, but a disputed or erratic roll has none. Of an even number, it's the longer of the middle two. Every reading is compared with it again after each new one, and after a roll is dropped or set aside. A doubt is never taken back.
+- A measurement is doubtful if its square shrank by over 15% or grew by over 2%, or is over 3 points of shrinkage from the lot's median. Two readings agree if they're within 0.4% of the square's side, which is 2 mm in 500.
+- A lot has a median once three of its rolls have a reading that counts. A doubted one does, and so does the first of those that agree, but a disputed or erratic roll has none. Of an even number, it's the longer of the middle two. Every reading is compared with it again after each new one, and after a roll is dropped or set aside, so DROP and ASIDE may ask for repeats. A doubt is never taken back.
 - When a reading, DROP or ASIDE leaves a lot with no median and no roll waiting for a reading, each roll that rests on one reading is doubted as `unchecked`. So if rolls are added and measured one at a time, the first two are read twice.
 - An unapproved lot that an earlier release saved is judged by today's rules of doubt before any command sees it. STATUS shows those doubts and PLAN asks for their repeats, but no other reply does.
+- The technician gives each lot a limit of 1 to 12 groups. Keeping rolls off the exception list comes before saving a group, so a group may have just one roll.
+- A lot has one finished length and one finished width. For a range of sizes with the same tolerances, enter the largest, which has the least room for error.
 - The same lot always gets the same plan, so the search's allowance is a count and not a time. PLAN may take two seconds for 1,000 rolls.
 - With uneven tolerances, a group's enlargement aims at the middle of the range and not at the nominal size.
 - A roll that suits two groups joins the closer one, by the gaps from its own middle in length and in width, added together. On rare lots that pulls against rule 7, because moving rolls keeps shifting the middles round in a circle. Then the middle comes first, and a roll may stay in a group that suits it but isn't its closest. The same goes for a lot whose rolls are still moving after 200 rounds of centering.
 - A second LOGIN, and QUIT with more words after it, get `ERR unknown_command`, and so end the choice of lot too.
 - A plan is good for one APPROVE, even if that's refused or can't be saved. Another try takes a new PLAN.
 - Dropping a roll and entering it again moves it to the end of the lot. That changes the sheet's order, so it takes a new PLAN, even with the same readings.
-- A sheet that an earlier release approved stays as it is, since it may have been cut already, even if a group is off its middle or rests on an unrepeated outlier or an unchecked reading. After WITHDRAW, PLAN asks for the repeats and gives a centered one.
-- A change of recipe also brings back the rolls that were set aside, since each gets a new square.
+- A sheet that an earlier release approved stays as it is, since it may have been cut already, even if a group is off its middle or rests on an unrepeated outlier or an unchecked reading. It isn't checked again, and SHEET gives no warning. After WITHDRAW, PLAN asks for the repeats and gives a centered one.
+- A change of recipe covers just the chosen lot, and discards its tests, so they don't count if it goes back to an earlier recipe. It also brings back the rolls that were set aside, since each gets a new square.
+- An altered wash needs a new name, on each lot that uses it. `CHANGE RECIPE` with the lot's own name keeps the approval and the tests, so that it's safe to send twice.
