@@ -73,7 +73,7 @@ A refused `NEW` or `USE` ends your choice of lot, with its recipe and plan. So d
 | `NEW lot RECIPE name SQUARE mm LENGTH size WIDTH size GROUPS most` | Creates a lot and chooses it. `SQUARE` is the marked side before washing. The size `1040-10+15` allows 1030 to 1055. |
 | `USE lot`, `RECIPE name` | Choose a lot, and say which wash your squares had. Readings are taken only while that's the lot's recipe. |
 | `ROLLS roll...`, `DROP roll` | Add rolls to the lot, or take one out of it. That can move the median or leave none, so the reply to `DROP` or `ASIDE` may ask for other rolls to be repeated. |
-| `MEASURE roll length width` | Gives a washed square's sides. The reply may ask for this roll or earlier ones to be repeated. With under three rolls to compare, it asks for every square twice. |
+| `MEASURE roll length width` | Gives a washed square's sides. The reply may ask for this roll or earlier ones to be repeated. If the last reading leaves under three rolls to compare, every square has to be read twice. |
 | `REPEAT roll number length width` | Gives the second or third reading, when asked. |
 | `RETEST roll`, `ASIDE roll` | Discard a roll's readings, to start again or to put it on the exception list. |
 | `STATUS` | Lists each roll and its readings. |
@@ -120,8 +120,8 @@ A small lot gets the best plan that there is, with the fewest exceptions and the
 
 **Doubt.**
 - A first reading that shrank by over 15% or grew by over 2% is doubted. After each reading, so is every unrepeated one that's over 3 points from the lot's median, if enough rolls have been read to give one. No other is marked as an outlier.
-- If a reading leaves a lot with no median and nothing to wait for, every unrepeated one is doubted as unchecked, and otherwise none is.
 - No change to a lot leaves such a reading trusted, once every roll has been read or set aside.
+- A reading marks the unrepeated ones as unchecked exactly if it leaves the lot with no median and nothing to wait for. `DROP` and `ASIDE` leave none trusted in such a lot either.
 - No proposed plan and no new approval rests on an unrepeated outlier, or on a single reading in a lot with no median, even in a lot that an earlier release saved.
 - A doubted reading counts only if another is within 0.4% of the square's side of it. A roll is erratic only if its second reading doesn't agree with the first, and its third agrees with neither.
 - A possible reading that an unapproved lot is waiting for is always taken, unless it's given for another recipe, and then it never is. That's apart from a failure to save.
@@ -129,7 +129,7 @@ A small lot gets the best plan that there is, with the fewest exceptions and the
 **Saved lots.** These are proved for every command, and each save checks them too.
 - An approved lot can't be deleted or replaced. It can only lose its approval, or else change its recipe and lose its approval and its tests together.
 - Whatever changes a lot's recipe leaves it with no approval and no tests.
-- Each new lot gets a serial that no other has had, and keeps it.
+- Each new lot gets a serial that no earlier lot has had, and keeps it.
 
 **The right lot.** An edit, an approval or a deletion is given a name and a serial, and changes no lot but the one that has both. That a connection gives those of the lot that it chose is proved for `APPROVE`, and otherwise only tested.
 
@@ -139,7 +139,7 @@ The proofs take the store's word that it keeps what it's given. They're about re
 - That the wording and rounding of an approved sheet stay as they were in the first releases, with its groups' numbers and its last line. A plain model prints generated approvals, and has to match to the byte.
 - Reading requests, and wording the other replies, including which repeats they ask for.
 - That `TERMS`, `ROLLS`, `DROP`, `ASIDE`, `RETEST`, `WITHDRAW` and `DELETE` make the change that was asked for, and that a reading or a change of recipe is then saved in the chosen lot.
-- That a connection keeps track of its lot and its recipe, keeps the plan that it was shown until `APPROVE`, and sends the sheet of the lot that it chose.
+- That a connection keeps track of its lot and its recipe, keeps the plan that it was shown until `APPROVE`, and sends the sheet of the lot that it chose. That includes what a slip or a deletion ends, and when the reply is `OK UNCHANGED`. Drawn dialogues of two technicians are compared with a plain model.
 - That `PLAN` is refused while a roll is waiting for a reading, and which readings are refused as impossible.
 - That the search finds the fewest exceptions and then the fewest groups. It's compared with trying every grouping on small lots. Large ones are compared with groupings that are known to work, and have to get the same plan twice. How long it takes was only measured.
 - That a plan seldom has to hold a roll away from its closest group. NOTES.md says when it may.
