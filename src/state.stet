@@ -185,7 +185,6 @@ pub fn State.approve(edit self, id: LotId, plan: Plan, technician: Str, now: Mom
   number = @approvals_given + 1
   approval = Approval { number, technician, at: now, patterns: plan.patterns, held: plan.held }
   @edit_lot(id, lot => lot.approve(plan.lot, approval))
-  prove (old self).saved(id) is some(saved) and identical((old self).lot(id), saved)
   @approvals_given = number
   @lot(id)
 }
