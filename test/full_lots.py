@@ -2,7 +2,8 @@
 """Takes the largest lots through the built server, and checks the printed sheets from outside.
 
 The check works from the readings that were sent, in exact fractions, and shares no code with the
-server. The test runner sets PROGRAM and PORT.
+server. Other large lots have to get no more exceptions than a grouping that's known to work.
+The test runner sets PROGRAM and PORT.
 """
 import math
 import os
@@ -120,7 +121,7 @@ def approve_lot(lot, spread, groups):
 
 
 def plan_of(lot, tolerances, groups, squares):
-    """Enters squares in tenths of a millimeter, repeats any just the same, and returns their plan."""
+    """Enters squares in tenths of a millimeter, with equal repeats, and returns their plan."""
     client = Client()
     terms = "LENGTH 1040-{0}+{0} WIDTH 420-{1}+{1}".format(*tolerances)
     client.ask(f"NEW {lot} RECIPE taş SQUARE {SQUARE} {terms} GROUPS {groups}")
@@ -161,7 +162,7 @@ def planted_lot(seed):
     sizes = (1040, 420)
     spans = [2000 * tolerance / size for tolerance, size in zip(tolerances, sizes)]
     planted = [
-        [round(1030 + span * (place + rng.uniform(-0.3, 0.3))) for span, place in zip(spans, places)]
+        [round(1030 + span * (at + rng.uniform(-0.3, 0.3))) for span, at in zip(spans, places)]
         for places in (divmod(number, 3) for number in range(groups))
     ]
 
