@@ -65,7 +65,7 @@ The technician sends the lines that are marked `>`, with their own token in plac
 ## Commands
 A reply is any number of detail lines, and then one line that begins with `OK`, or with `ERR`, a word and some advice. A refused request changes no lot, apart from `ERR maybe_saved`. Lengths are in millimeters, with one decimal at most, after a point or a comma. Commands may be in either case, but names are case-sensitive.
 
-A refused `NEW` or `USE` ends your choice of lot, with its recipe and plan. So does any line that gets `ERR unknown_command`, unless it's blank. If the lot that you chose is deleted, you're answered as if its name were still free until your choice ends, even by `DELETE` and `LOTS`, and even if someone has made another lot of that name.
+A refused `NEW` or `USE` ends your choice of lot, with its recipe and plan. So does any line that gets `ERR unknown_command`, unless it's blank. If the lot that you chose is deleted, you're answered as if its name were still free until your choice ends, even by `DELETE`, and even if someone has made another lot of that name. Only `LOTS` shows that one.
 
 | Command | What it does |
 |-|-|

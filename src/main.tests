@@ -701,11 +701,11 @@ test "a connection doesn't follow its lot's name to another lot, however alike" 
   })
 }
 
-test "DELETE and LOTS also take a deleted lot's name to be free, until the next USE" {
+test "DELETE also takes a deleted lot's name to be free until the next USE, but LOTS lists it" {
   with_server(() => {
     replace_lot(jeans)
-    expect send("ayse", "DELETE L") == "ERR no_such_lot"
-    expect send("ayse", "LOTS") == "OK END"
+    expect send("ayse", "LOTS") == "LOT L {jeans} ROLLS 3\nOK END"
+    for request in ["STATUS", "DELETE L"] { expect send("ayse", request) == "ERR no_such_lot" }
     send_all("ayse", ["USE L"])
     expect send("ayse", "LOTS") == "LOT L {jeans} ROLLS 3\nOK END"
     expect send("ayse", "DELETE L") == "OK"

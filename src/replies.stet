@@ -9,7 +9,6 @@ import ./printout { millimeters }
 import ./reader { as_bytes, details_in, is_detail, is_true_sheet, word }
 import ./rejection { Rejection }
 import ./sizing { Target }
-import ./state { LotId }
 import ./washes { Reading, Test }
 
 const lots_per_page = 100
@@ -20,11 +19,9 @@ pub fn help(usages: [Text]) -> Text { reply(usages.map(usage => "USAGE {usage}")
 
 pub fn summary(name: Name, lot: Lot) -> Text { "OK {describe_lot(name, lot)}" }
 
-// Leaves out a lot that has taken the name of the one that the technician chose.
-pub fn lot_list(take rows: store.Iter<Name, Lot>, chosen: LotId?) -> Text {
+pub fn lot_list(take rows: store.Iter<Name, Lot>) -> Text {
   var lines = List<Text>()
   for row in take rows {
-    if chosen is some(id) and row.key() == id.name and row.value().serial != id.serial { continue }
     if lines.size == lots_per_page { return reply(lines, "MORE") }
     lines.push(describe_lot(row.key(), row.value()))
   }

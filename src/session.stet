@@ -77,7 +77,7 @@ pub fn Session.respond(edit self, line: [u8]) -> Text {
     :sheet => replies.approved(@chosen_id().name, @chosen_lot())
     :withdraw => @change_lot(lot => replies.withdrawn(lot.withdraw()))
     :set_terms(terms) => @update(lot => lot.set_terms(terms))
-    :list_lots(after) => replies.lot_list(database.state().lots_after(after), @chosen)
+    :list_lots(after) => replies.lot_list(database.state().lots_after(after))
     :delete_lot(name) => {
       // The chosen lot's name means that lot, even if another has taken it since.
       own = if @chosen?.name == name { @chosen } else { none }
