@@ -20,6 +20,8 @@ pub data Approval {
   held: Map<Name, Pattern> = Map(),
 }
 
+type LaterDelivery = Int where it >= 2
+
 pub type Lot {
   pub readonly recipe: Name,
   pub readonly square: Length,  // The side of each marked square, before it's washed.
@@ -32,6 +34,9 @@ pub type Lot {
 
   // Tells the lot from how it was before each approval, so that a plan from then is out of date.
   pub readonly withdrawals: Int = 0,
+
+  // The delivery of each roll that came after the lot's first approval. The others are delivery 1.
+  pub readonly deliveries: Map<Name, LaterDelivery> = Map(),
 }
   // **Recipe.** Whatever changes the wash leaves no approval and no test behind.
   claim every method {
@@ -40,9 +45,9 @@ pub type Lot {
     }
   }
 
-  // **Approval.** Nothing about a lot changes while it stays approved.
+  // **Approval.** Nothing that was approved changes while the lot stays approved.
   claim every method {
-    if old @approval is not none and @approval is not none { identical(self, old self) }
+    if old @approval is not none and @approval is not none { @keeps_approved(old self) }
   }
 
   // **Withdrawal.** However an approval is lost, that's counted for good, and nothing else is.
@@ -56,10 +61,10 @@ pub type Lot {
     if (old self).is_screened() { @is_screened() }
   }
 
-  // An approved lot has no roll that's unmeasured or in doubt.
+  // In an approved lot, only a late roll is unmeasured or in doubt.
   claim if @approval is not none {
-    every _, test in @rolls {
-      test is :single(_) | :confirmed(_) | :erratic(_) | :set_aside
+    every roll, test in @rolls {
+      test is :single(_) | :confirmed(_) | :erratic(_) | :set_aside or @is_late(roll)
     }
   }
 
@@ -81,13 +86,23 @@ pub fn Lot.set_terms(edit self, terms: Terms) {
 
 // ## Rolls
 
-// If this fails, discard the lot, since some of the rolls may have been added.
+// If this or add_late_rolls fails, discard the lot, since some of the rolls may have been added.
 pub fn Lot.add_rolls(edit self, names: [Name]) {
   @check_not_approved()
+  @append(names)
+}
+
+pub fn Lot.add_late_rolls(edit self, names: [Name]) {
+  if @approval is none { fail Rejection.not_approved }
+  @append(names)
+}
+
+fn Lot.append(edit self, names: [Name]) {
   if @rolls.size + names.size > max_rolls { fail Rejection.too_many_rolls }
   for name in names {
     if @rolls.has(name) { fail Rejection.roll_exists }
     @rolls[name] = :untested
+    if @approval is not none { @deliveries[name] = 2 }
   }
 }
 
@@ -123,6 +138,29 @@ pub fn Lot.retest(edit self, roll: Name) {
 }
 
 fn Lot.test_of(self, roll: Name) -> Test { @rolls.get(roll) else fail Rejection.no_such_roll }
+
+// ## Deliveries
+
+pub fn Lot.delivery_of(self, roll: Name) -> Int { @deliveries.get(roll) else 1 }
+
+// The roll came after the latest approval.
+pub fn Lot.is_late(self, roll: Name) -> Bool { @delivery_of(roll) > 1 }
+
+pub fn Lot.late_rolls(self) -> List<Name> { @rolls.keys().filter(roll => @is_late(roll)) }
+
+pub fn Lot.late_count(self) -> Int { @deliveries.count((roll, _) => @is_late(roll)) }
+
+// Some of the rolls, as a new lot of their own.
+pub fn Lot.only(self, is_wanted: fn(Name) -> Bool) -> Lot {
+  rolls = @rolls.filter((roll, _) => is_wanted(roll))
+  Lot { recipe: @recipe, square: @square, terms: @terms, rolls }
+}
+
+// All that `was` had approved is in this lot too, in the same order.
+pub fn Lot.keeps_approved(self, was: Lot) -> Bool {
+  @approval == was.approval
+    and @only(roll => not @is_late(roll)).is_same_as(was.only(roll => not was.is_late(roll)))
+}
 
 // ## Measurements
 
@@ -281,6 +319,7 @@ pub fn Lot.change_recipe(edit self, recipe: Name) -> Approval? {
   for _, edit test in @rolls { test = :untested }
 
   if @approval is not none { @withdrawals += 1 }
+  @deliveries.clear()
   @approval.take()
 }
 
@@ -315,5 +354,6 @@ pub fn Lot.without_approval(self) -> Lot { Lot { ..self, approval: none } }
 pub fn Lot.withdraw(edit self) -> Approval {
   approval = @approval.take() else fail Rejection.not_approved
   @withdrawals += 1
+  @deliveries.clear()
   approval
 }

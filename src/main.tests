@@ -468,6 +468,7 @@ test "HELP shows how to write each command" {
     sign_in("ayse")
     expect send("ayse", "MEASURE a") == "ERR usage"
     expect send("ayse", "help").contains("USAGE MEASURE roll length width\n")
+    expect send("ayse", "help").contains("USAGE LATE roll...\n")
   })
 }
 
@@ -761,5 +762,58 @@ test "however an earlier plan's APPROVE races with a withdrawal, the lot ends up
 
     expect approval == "ERR approved" or approval == "ERR plan_outdated"
     expect withdrawal == "OK WITHDRAWN 1" and send("ayse", "SHEET") == "ERR not_approved"
+  })
+}
+
+// ## Late rolls
+
+const three_groups = "RECIPE taş SQUARE 500 LENGTH 1040-10+10 WIDTH 420-5+5 GROUPS 3"
+
+const first_delivery = """
+  GROUP 1 LENGTH +3.2% WIDTH +1.0% ROLLS 2
+  ROLL R1 FINISHES 1041.1 BY 420
+  ROLL R2 FINISHES 1038.9 BY 420
+  GROUP 2 LENGTH +5.7% WIDTH +1.0% ROLLS 1
+  ROLL R3 FINISHES 1039.9 BY 420
+  """
+
+// Ayşe approves lot A as number 1. Returns its sheet.
+fn approve_first_delivery() -> Text {
+  measure_lot("A", three_groups, ["485 495", "484 495", "473 495"])
+  send_all("ayse", ["PLAN"])
+  sheet = send("ayse", "APPROVE")
+  expect sheet.starts_with("{first_delivery}\nOK APPROVED 1 BY ayse ")
+  sheet
+}
+
+// The sheet of lot A's first approval, once these rolls have come.
+fn with_late_lines(sheet: Str, rolls: [Str]) -> Text {
+  late = rolls.map(roll => "EXCEPTION {roll} late\n").join("")
+  sheet
+    .replace("OK APPROVED", "{late}OK APPROVED")
+    .replace("EXCEPTIONS 0", "EXCEPTIONS {rolls.size}")
+}
+
+test "late rolls are counted in the lot's line, and are exceptions on the standing sheet" {
+  with_server(() => {
+    sheet = approve_first_delivery()
+    expect send("ayse", "LATE R4 R5 R6 R7 R8") == "OK"
+    late = ["R4", "R5", "R6", "R7", "R8"]
+    line = "LOT A {three_groups} ROLLS 8 APPROVED 1 LATE 5"
+    expect send("ayse", "STATUS")
+      .ends_with("473x495\n{late.map(roll => "ROLL {roll} untested\n").join("")}OK {line}")
+    expect send("ayse", "USE A") == "OK {line}" and send("ayse", "LOTS") == "{line}\nOK END"
+    expect send("ayse", "SHEET") == with_late_lines(sheet, late)
+  })
+}
+
+test "LATE is refused as ROLLS is, and then adds no roll" {
+  with_server(() => {
+    sheet = approve_first_delivery()
+    expect send("ayse", each("LATE R4 R1", "LATE R4 R4")) == "ERR roll_exists"
+    expect send("ayse", "LATE R4 ?") == "ERR bad_name" and send("ayse", "LATE") == "ERR usage"
+    expect send("ayse", "PLAN") == "ERR approved" and send("ayse", "SHEET") == sheet
+    send_all("ayse", ["WITHDRAW"])
+    expect send("ayse", "LATE R4") == "ERR not_approved"
   })
 }

@@ -1,6 +1,7 @@
 // A plan that's proposed for a lot.
 part proofs/plans
 
+import ./deliveries
 import ./fit { Pattern, Window }
 import ./lots { Lot }
 import ./names { Name }
@@ -17,7 +18,10 @@ const max_free_rounds = 200
 // with a pattern even if another is as close or closer, and is nearly always empty.
 pub data Plan { lot: Lot, patterns: List<Pattern>, held: Map<Name, Pattern> }
 
-pub fn Plan.sheet(self) -> Sheet { sheets.make(@lot, @patterns, @held) }
+pub fn Plan.sheet(self) -> Sheet { deliveries.whole_sheet(@lot, @patterns, @held) }
+
+// The sheet of a lot that has just one delivery, which is all that centering is given.
+fn Plan.simple_sheet(self) -> Sheet { sheets.make(@lot, @patterns, @held) }
 
 // Returns none if the lot isn't approved.
 pub fn approved_plan(lot: Lot) -> Plan? {
@@ -49,7 +53,7 @@ pub fn propose(lot: Lot) -> Plan {
 fn settled(lot: Lot, start: [Pattern], rounds: Size = max_free_rounds) -> Plan {
   claim terminates
   claim identical(result.lot, lot)
-  claim every group in result.sheet().groups { is_centered(lot, group) }
+  claim every group in result.simple_sheet().groups { is_centered(lot, group) }
 
   // Settling adds no pattern, and any roll that had a pattern still has one.
   claim result.patterns.size <= start.size
@@ -89,7 +93,7 @@ fn settled(lot: Lot, start: [Pattern], rounds: Size = max_free_rounds) -> Plan {
 fn held_in_place(start: Plan) -> Plan {
   claim terminates
   claim identical(result.lot, start.lot)
-  claim every group in result.sheet().groups { is_centered(start.lot, group) }
+  claim every group in result.simple_sheet().groups { is_centered(start.lot, group) }
   claim result.patterns.size <= start.patterns.size
   claim every roll: Name {
     if has_pattern(start.lot, roll, start.patterns) {
@@ -103,10 +107,10 @@ fn held_in_place(start: Plan) -> Plan {
     decreases left_out(lot, plan.patterns) + plan.patterns.size
     invariant identical(plan.lot, lot) and plan.patterns.size <= start.patterns.size
 
-    sheet = plan.sheet()
+    sheet = plan.simple_sheet()
     moved = recentered(lot, sheet.groups)
     next = holding(lot, moved)
-    next_sheet = next.sheet()
+    next_sheet = next.simple_sheet()
     prove every roll: Name {
       has_pattern(lot, roll, plan.patterns) == any group in moved { group.rolls.has(roll) }
     }

@@ -117,6 +117,7 @@ fn exception_line(lot: Lot, exception: Exception) -> Text {
     :erratic => line_of(["EXCEPTION", roll, "erratic"])
     :set_aside => line_of(["EXCEPTION", roll, "set_aside"])
     :unmeasured => line_of(["EXCEPTION", roll, "unmeasured"])
+    :late => line_of(["EXCEPTION", roll, "late"])
   }
 }
 

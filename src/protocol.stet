@@ -9,6 +9,7 @@ pub type Request =
   | use_lot(Name)
   | status
   | add_rolls(List<Name>)
+  | add_late_rolls(List<Name>)
   | drop_roll(Name)
   | set_aside(Name)
   | retest(Name)
@@ -32,6 +33,7 @@ table Command | usage: Str {
   status      | "STATUS"
   terms       | "TERMS LENGTH mm-under+over WIDTH mm-under+over GROUPS most"
   rolls       | "ROLLS roll..."
+  late        | "LATE roll..."
   drop        | "DROP roll"
   recipe      | "RECIPE name"
   change      | "CHANGE RECIPE name"
@@ -76,6 +78,7 @@ pub fn parse(line: [u8]) -> Request {
     (:use, [lot]) => :use_lot(parse_name(lot))
     (:status, []) => :status
     (:rolls, [_, ..]) => :add_rolls(arguments.map(roll => parse_name(roll)))
+    (:late, [_, ..]) => :add_late_rolls(arguments.map(roll => parse_name(roll)))
     (:drop, [roll]) => :drop_roll(parse_name(roll))
     (:aside, [roll]) => :set_aside(parse_name(roll))
     (:retest, [roll]) => :retest(parse_name(roll))

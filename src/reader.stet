@@ -92,6 +92,7 @@ pub spec fn is_true_exception(line: [u8], lot: Lot, roll: Name, reason: Reason) 
     :erratic => word(line, 2) == "erratic"
     :set_aside => word(line, 2) == "set_aside"
     :unmeasured => word(line, 2) == "unmeasured"
+    :late => word(line, 2) == "late"
   }
 }
 

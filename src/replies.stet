@@ -59,10 +59,11 @@ fn request_for(roll: Name, test: Test) -> Text? {
 
 fn describe_lot(name: Name, lot: Lot) -> Text {
   terms = lot.terms
+  approval = if lot.approval is some(given) { " APPROVED {given.number}" } else { "" }
+  late = if lot.late_count() > 0 { " LATE {lot.late_count()}" } else { "" }
   "LOT {name} RECIPE {lot.recipe} SQUARE {millimeters(lot.square)}"
     + " LENGTH {describe_target(terms.length)} WIDTH {describe_target(terms.width)}"
-    + " GROUPS {terms.max_groups} ROLLS {lot.rolls.size}"
-    + if lot.approval is some(approval) { " APPROVED {approval.number}" } else { "" }
+    + " GROUPS {terms.max_groups} ROLLS {lot.rolls.size}{approval}{late}"
 }
 
 fn describe_target(target: Target) -> Text {

@@ -39,6 +39,7 @@ pub fn Session.respond(edit self, line: [u8]) -> Text {
     }
     :status => replies.status(@chosen_id().name, @chosen_lot())
     :add_rolls(rolls) => @update(lot => lot.add_rolls(rolls))
+    :add_late_rolls(rolls) => @update(lot => lot.add_late_rolls(rolls))
     :drop_roll(roll) => @change_lot(lot => {
       to_repeat = lot.drop_roll(roll)
       replies.taken_out(lot, to_repeat)

@@ -12,6 +12,7 @@ pub type Reason =
   | erratic
   | set_aside
   | unmeasured
+  | late  // It came after the latest approval.
 
 pub data Group { pattern: Pattern, rolls: List<Name> }
 pub data Exception { roll: Name, reason: Reason }
@@ -85,6 +86,7 @@ pub spec fn is_reason(reason: Reason, lot: Lot, roll: Name) -> Bool {
     :erratic => test is :erratic(_)
     :set_aside => test is :set_aside
     :unmeasured => test is :untested | :doubted(_, _) | :disputed(_, _)
+    :late => lot.is_late(roll)
   }
 }
 

@@ -29,7 +29,7 @@ pub State is saved_state.Stored {
     approvals_hold =
       after.lots.all_changes(before.lots, (_, was, now) => respects_approval(was, now))
     kept_approvals = tx.keeps_rule(
-      "an approved lot changes only by losing its approval, or its recipe and tests too",
+      "an approved lot keeps what was approved, or loses its approval, or its recipe and tests too",
       approvals_hold,
     )
     proved require kept_approvals
@@ -53,15 +53,15 @@ fn respects_approval(was: Lot?, now: Lot?) -> Bool {
   some(approved) = was else return true
   if approved.approval is none { return true }
   some(lot) = now else return false
+  if lot.approval is not none { return lot.keeps_approved(approved) }
 
   // `==` ignores the order of a Map, and a sheet doesn't.
   is_same_lot = lot.square == approved.square
     and lot.terms == approved.terms
     and lot.rolls.keys() == approved.rolls.keys()
-  if lot.recipe != approved.recipe { return is_same_lot and is_fresh(lot) }
   is_same_lot
-    and lot.rolls == approved.rolls
-    and (lot.approval is none or lot.approval == approved.approval)
+    and lot.deliveries.is_empty()
+    and if lot.recipe == approved.recipe { lot.rolls == approved.rolls } else { is_fresh(lot) }
 }
 
 fn respects_recipe(was: Lot?, now: Lot?) -> Bool {

@@ -82,6 +82,34 @@ test "an approved lot's tests go only with its recipe, and then all of them do" 
   expect not may_save(approved_lot("stone"), other)
 }
 
+fn with_late_roll(take lot: Lot) -> Lot {
+  lot.add_late_rolls(["c"])
+  lot
+}
+
+test "an approved lot may gain and lose late rolls, but nothing else may change with them" {
+  (stone, with_late) = (approved_lot("stone"), with_late_roll(approved_lot("stone")))
+  expect may_save(stone, with_late) and may_save(with_late, stone)
+
+  other = each(
+    approved(measured(untested_lot(), 484)),
+    approved(measured(untested_lot(rolls: ["b", "a"]))),
+    approved(measured(untested_lot(rolls: ["a"]))),
+    approved(measured(untested_lot(square: 499))),
+    approved(measured(untested_lot()), number: 2),
+  )
+  expect not may_save(stone, with_late_roll(other))
+}
+
+test "a lot that loses its approval keeps its late rolls, as ordinary ones" {
+  with_late = with_late_roll(approved_lot("stone"))
+  expect not may_save(with_late, each(with_late.without_approval(), measured(untested_lot())))
+
+  var withdrawn = copy with_late
+  _ = withdrawn.withdraw()
+  expect may_save(with_late, withdrawn)
+}
+
 test "the store refuses a new recipe that keeps a test, even if the lot isn't approved" {
   stone = measured(untested_lot())
   expect not may_save(stone, each(measured(untested_lot("enzyme")), approved_lot("enzyme")))
