@@ -56,9 +56,14 @@ pub type Lot {
       == old @withdrawals + if old @approval is not none and @approval is none { 1 } else { 0 }
   }
 
-  // **Doubt.** No change leaves a doubtful reading trusted. A new lot has none.
+  // **Doubt.** No change leaves a doubtful reading trusted. A new lot has none. A withdrawal opens
+  // rolls that the median may have moved away from, and `screen` checks those before any plan.
   claim every method {
-    if (old self).is_screened() { @is_screened() }
+    if (old self).has_no_unusual() { @has_no_unusual() }
+  }
+
+  claim every method {
+    if (old self).is_screened() and @withdrawals == old @withdrawals { @is_screened() }
   }
 
   // In an approved lot, only a late roll is unmeasured or in doubt.
@@ -71,7 +76,7 @@ pub type Lot {
 pub Lot is store.Row
 
 pub fn Lot.new(recipe: Name, square: Length, terms: Terms) -> Lot {
-  claim result.is_screened()
+  claim result.has_no_unusual() and result.is_screened()
 
   Lot { recipe, square, terms }
 }
@@ -113,10 +118,10 @@ pub fn Lot.drop_roll(edit self, roll: Name) -> List<Name> {
     @has_no_outlier() and (@has_no_unchecked() or @awaits_readings())
   }
 
-  @check_not_approved()
-  _ = @test_of(roll)
+  _ = @open_test(roll)
   @rolls.retain((name, _) => name != roll)
-  raise_doubts(edit @rolls, @square)
+  @deliveries.swap_remove(roll)
+  raise_doubts(edit @rolls, @square, @deliveries, @approved_deliveries())
 }
 
 pub fn Lot.set_aside(edit self, roll: Name) -> List<Name> {
@@ -124,24 +129,37 @@ pub fn Lot.set_aside(edit self, roll: Name) -> List<Name> {
     @has_no_outlier() and (@has_no_unchecked() or @awaits_readings())
   }
 
-  @check_not_approved()
-  _ = @test_of(roll)
+  _ = @open_test(roll)
   @rolls[roll] = :set_aside
-  raise_doubts(edit @rolls, @square)
+  raise_doubts(edit @rolls, @square, @deliveries, @approved_deliveries())
 }
 
 // Starts a roll's test again. The others are compared with the median once this one is settled.
 pub fn Lot.retest(edit self, roll: Name) {
-  @check_not_approved()
-  _ = @test_of(roll)
+  _ = @open_test(roll)
   @rolls[roll] = :untested
 }
 
-fn Lot.test_of(self, roll: Name) -> Test { @rolls.get(roll) else fail Rejection.no_such_roll }
+// The test of a roll that may still be changed.
+fn Lot.open_test(self, roll: Name) -> Test {
+  if not @is_open(roll) { fail Rejection.approved }
+  @rolls.get(roll) else fail Rejection.no_such_roll
+}
 
 // ## Deliveries
 
-pub fn Lot.delivery_of(self, roll: Name) -> Int { @deliveries.get(roll) else 1 }
+pub fn Lot.delivery_of(self, roll: Name) -> Int { delivery_in(@deliveries, roll) }
+
+fn delivery_in(deliveries: Map<Name, LaterDelivery>, roll: Name) -> Int {
+  deliveries.get(roll) else 1
+}
+
+fn Lot.approved_deliveries(self) -> Int {
+  if @approval is none { 0 } else { 1 }
+}
+
+// No approval covers the roll, because it's late or the lot isn't approved.
+pub fn Lot.is_open(self, roll: Name) -> Bool { @delivery_of(roll) > @approved_deliveries() }
 
 // The roll came after the latest approval.
 pub fn Lot.is_late(self, roll: Name) -> Bool { @delivery_of(roll) > 1 }
@@ -164,29 +182,35 @@ pub fn Lot.keeps_approved(self, was: Lot) -> Bool {
 
 // ## Measurements
 
+// The median is the whole lot's, but an approved roll isn't checked again.
 spec fn Lot.has_no_outlier(self) -> Bool {
-  every _, test in @rolls {
-    if test is :single(reading) { not stands_out(reading, compared(@rolls.values()), @square) }
+  every roll, test in @rolls {
+    if @is_open(roll) and test is :single(reading) {
+      not stands_out(reading, compared(@rolls.values()), @square)
+    }
   }
 }
 
 // A roll rests on one reading only if three or more count, so that there's a median to check it by.
 spec fn Lot.has_no_unchecked(self) -> Bool {
-  every _, test in @rolls {
-    if test is :single(_) { compared(@rolls.values()).size >= 3 }
+  every roll, test in @rolls {
+    if @is_open(roll) and test is :single(_) { compared(@rolls.values()).size >= 3 }
   }
 }
 
-// Each single reading has been compared with a median, and is near it.
+// Each open roll's single reading has been compared with a median, and is near it.
 pub spec fn Lot.is_checked(self) -> Bool { @has_no_outlier() and @has_no_unchecked() }
 
-// No roll rests on one unusual reading. Nor does one rest on an outlier or an unchecked reading, by
-// the time that the lot can be planned.
-spec fn Lot.is_screened(self) -> Bool {
-  (every _, test in @rolls {
+spec fn Lot.has_no_unusual(self) -> Bool {
+  every _, test in @rolls {
     if test is :single(reading) { not is_unusual(reading, @square) }
-  })
-    and (@has_no_outlier() or any _, test in @rolls { test is :untested })
+  }
+}
+
+// No open roll rests on an outlier or an unchecked reading, by the time that the lot can be
+// planned.
+spec fn Lot.is_screened(self) -> Bool {
+  (@has_no_outlier() or any _, test in @rolls { test is :untested })
     and (@has_no_unchecked() or @awaits_readings())
 }
 
@@ -220,7 +244,7 @@ pub fn Lot.measure(
   // Any other is, if it's possible and the desk is waiting for it.
   claim succeeds
     == (recipe == old @recipe
-      and old @approval is none
+      and (old self).is_open(roll)
       and washes.is_possible(reading, @square)
       and (old @rolls).get(roll) is some(test)
       and test.next_number() == number)
@@ -228,11 +252,12 @@ pub fn Lot.measure(
   // **Outliers.** No reading that stands out from the lot is left undoubted, whenever it was given.
   claim if succeeds { @has_no_outlier() }
 
-  // The reading goes to its roll, and no test changes otherwise, except to be doubted as an outlier
-  // or, if it was the last that the lot was waiting for, as unchecked.
+  // The reading goes to its roll, and no test changes otherwise, except that an open roll is
+  // doubted as an outlier or, if it was the last that the lot was waiting for, as unchecked.
   claim if succeeds and (old @rolls).get(roll) is some(earlier) {
     every name, test in old @rolls {
       @rolls.get(name) == screened(
+        @is_open(name),
         if name == roll { test.with_reading(number, reading, @square) } else { test },
         compared(@rolls.values()),
         @square,
@@ -245,34 +270,48 @@ pub fn Lot.measure(
   }
 
   @check_recipe(recipe)
-  @check_not_approved()
-  test = @test_of(roll).with_reading(number, reading, @square)
+  test = @open_test(roll).with_reading(number, reading, @square)
   @rolls[roll] = test
-  doubted = raise_doubts(edit @rolls, @square)
+  doubted = raise_doubts(edit @rolls, @square, @deliveries, @approved_deliveries())
   if test.next_number() is none { doubted } else { [roll] + doubted }
 }
 
-// Doubts any outlier or unchecked reading in a lot that's otherwise ready for a plan. Only a lot
-// that an earlier release saved can have one. If it's waiting for a reading, it's judged after
-// that.
+// Doubts any outlier or unchecked reading in a lot that's otherwise ready for a plan. A lot can
+// have one only if an earlier release saved it, or its approval was withdrawn. If it's waiting for
+// a reading, it's judged after that.
 pub fn Lot.screen(edit self) {
-  claim if @approval is none and not @awaits_readings() { @is_checked() }
+  claim if not @awaits_readings() { @is_checked() }
 
   // Any other lot stays as it is.
-  claim identical(self, old self)
-    or (old @approval is none and not (old self).is_checked() and @awaits_readings())
+  claim identical(self, old self) or (not (old self).is_checked() and @awaits_readings())
 
-  if @approval is none and not @awaits_readings() { _ = raise_doubts(edit @rolls, @square) }
+  if not @awaits_readings() {
+    _ = raise_doubts(edit @rolls, @square, @deliveries, @approved_deliveries())
+  }
 }
 
-// This looks at every roll, since a slip in one of the first only shows once others are in. A doubt
-// stays even if the median moves back, so a technician who was asked for a reading can give it.
-fn raise_doubts(edit rolls: Map<Name, Test>, square: Length) -> List<Name> {
+// This looks at every roll that came after the `approved` deliveries, since a slip in one of the
+// first only shows once others are in. A doubt stays even if the median moves back, so a technician
+// who was asked for a reading can give it.
+fn raise_doubts(
+  edit rolls: Map<Name, Test>,
+  square: Length,
+  deliveries: Map<Name, LaterDelivery>,
+  approved: Int,
+) -> List<Name> {
   claim rolls.keys() == (old rolls).keys()
   claim every roll: Name {
     rolls.get(roll)
       == if (old rolls).get(roll) is some(test) {
-        some(screened(test, compared((old rolls).values()), square, not is_waiting(old rolls)))
+        some(
+          screened(
+            delivery_in(deliveries, roll) > approved,
+            test,
+            compared((old rolls).values()),
+            square,
+            not is_waiting(old rolls),
+          )
+        )
       } else {
         none
       }
@@ -283,24 +322,30 @@ fn raise_doubts(edit rolls: Map<Name, Test>, square: Length) -> List<Name> {
   median = washes.median_of(rolls.values())
   is_complete = not is_waiting(rolls)
   spec before = rolls
-  spec others = compared(rolls.values())
   var doubted = List<Name>()
   for roll, edit test in rolls {
     if test is :single(reading)
-        and washes.doubt_about(reading, median, square, is_complete) is some(doubt) {
+        and washes.doubt_about(reading, median, square, is_complete) is some(doubt)
+        and delivery_in(deliveries, roll) > approved {
       test = :doubted(reading, doubt)
       doubted.push(roll)
     }
   }
 
-  prove rolls.values() == before.values().map(test => screened(test, others, square, is_complete))
-  proof same_compared(before.values(), others, square, is_complete)
+  proof same_compared(before.values(), rolls.values())
   doubted
 }
 
 // A test as it should be after a comparison with these readings. `is_complete` says that no roll is
 // waiting for another.
-spec fn screened(test: Test, others: [Reading], square: Length, is_complete: Bool) -> Test {
+spec fn screened(
+  is_open: Bool,
+  test: Test,
+  others: [Reading],
+  square: Length,
+  is_complete: Bool,
+) -> Test {
+  if not is_open { return test }
   match test {
     :single(reading) if stands_out(reading, others, square) => :doubted(reading, :outlier)
     :single(reading) if others.size < 3 and is_complete => :doubted(reading, :unchecked)

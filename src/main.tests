@@ -817,3 +817,82 @@ test "LATE is refused as ROLLS is, and then adds no roll" {
     expect send("ayse", "LATE R4") == "ERR not_approved"
   })
 }
+
+test "only a late roll can be changed, and dropping it leaves the sheet as it was" {
+  with_server(() => {
+    sheet = approve_first_delivery()
+    send_all("ayse", ["LATE R4"])
+    edits = ["DROP R1", "ASIDE R2", "RETEST R3", "MEASURE R9 485 495", "REPEAT R1 2 485 495"]
+    for request in edits[..] + ["ROLLS R5", "DELETE A", wider_terms] {
+      expect send("ayse", request) == "ERR approved"
+    }
+
+    send_all("ayse", ["MEASURE R4 488 494", "RETEST R4", "MEASURE R4 487 494", "ASIDE R4"])
+    expect send("ayse", "SHEET") == with_late_lines(sheet, ["R4"])
+    expect send("ayse", "DROP R4") == "OK" and send("ayse", "SHEET") == sheet
+    expect send("ayse", "USE A") == "OK LOT A {three_groups} ROLLS 3 APPROVED 1"
+  })
+}
+
+// These move the median to 489, which is 3.2 points from R3.
+fn move_median_from_r3() {
+  send_all("ayse", ["LATE R4 R5 R6 R7"])
+  expect send("ayse", "MEASURE R4 449 495") == "REPEAT R4 2 outlier\nOK R4 doubted 449x495"
+  expect send("ayse", "REPEAT R4 2 489 495")
+    == "REPEAT R4 3 disagrees\nOK R4 disputed 449x495 489x495"
+  expect send("ayse", "REPEAT R4 3 489 495") == "OK R4 confirmed 489x495 489x495"
+  for roll in ["R5", "R6", "R7"] {
+    expect send("ayse", "MEASURE {roll} 490 495") == "OK {roll} measured 490x495"
+  }
+}
+
+test "a late roll is doubted by the whole lot's median, and an approved one only once it's withdrawn" {
+  with_server(() => {
+    _ = approve_first_delivery()
+    move_median_from_r3()
+    expect send("ayse", "STATUS").contains("ROLL R3 measured 473x495\n")
+    expect send("ayse", "WITHDRAW") == "OK WITHDRAWN 1"
+    expect send("ayse", "PLAN") == "REPEAT R3 2 outlier\nERR unmeasured"
+  })
+}
+
+test "if a roll is waiting at a withdrawal, the approved ones are checked once it's read" {
+  with_server(() => {
+    _ = approve_first_delivery()
+    move_median_from_r3()
+    send_all("ayse", ["LATE R8", "WITHDRAW"])
+    expect send("ayse", "MEASURE R8 490 495") == "REPEAT R3 2 outlier\nOK R8 measured 490x495"
+  })
+}
+
+test "a late roll is read twice if the lot still has no median" {
+  with_server(() => {
+    share_lot("a")
+    read_twice("ayse", [("a", "485 495")])
+    send_all("ayse", ["PLAN", "APPROVE", "LATE b c", "MEASURE b 484 495"])
+    expect send("ayse", each("DROP c", "ASIDE c")) == "REPEAT b 2 unchecked\nOK"
+  })
+}
+
+test "after WITHDRAW no roll is late, and a plan starts afresh" {
+  with_server(() => {
+    _ = approve_first_delivery()
+    send_all("ayse", ["LATE R4", "MEASURE R4 488 494"])
+    expect send("ayse", "WITHDRAW") == "OK WITHDRAWN 1"
+    expect send("ayse", "STATUS").ends_with(" ROLLS 4")
+    plan = send("ayse", "PLAN")
+    expect plan.starts_with("GROUP 1 LENGTH +2.9% WIDTH +1.1% ROLLS 3\n")
+    expect plan.contains("ROLL R4 FINISHES 1044.5 BY 419.5\n") and not plan.contains("DELIVERY")
+  })
+}
+
+test "a change of recipe discards the late rolls' tests too" {
+  with_server(() => {
+    _ = approve_first_delivery()
+    send_all("ayse", ["LATE R4", "MEASURE R4 488 494"])
+    expect send("ayse", "CHANGE RECIPE enzim") == "OK WITHDRAWN 1"
+    status = send("ayse", "STATUS")
+    expect status.count(" untested\n") == 4 and status.ends_with(" ROLLS 4")
+    expect send("ayse", "SHEET") == "ERR not_approved"
+  })
+}

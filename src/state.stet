@@ -59,9 +59,10 @@ fn respects_approval(was: Lot?, now: Lot?) -> Bool {
   is_same_lot = lot.square == approved.square
     and lot.terms == approved.terms
     and lot.rolls.keys() == approved.rolls.keys()
-  is_same_lot
     and lot.deliveries.is_empty()
-    and if lot.recipe == approved.recipe { lot.rolls == approved.rolls } else { is_fresh(lot) }
+  if lot.recipe != approved.recipe { return is_same_lot and is_fresh(lot) }
+  is_same_lot
+    and approved.rolls.all((roll, test) => approved.is_late(roll) or lot.rolls.get(roll) == test)
 }
 
 fn respects_recipe(was: Lot?, now: Lot?) -> Bool {
@@ -114,15 +115,12 @@ spec fn changes_only(id: LotId, before: State, after: State) -> Bool {
 
 // Commands get their lot from here, so that its readings are judged by today's rules of doubt.
 pub fn State.lot(self, id: LotId) -> Lot {
-  claim if succeeds and result.approval is none and not result.awaits_readings() {
-    result.is_checked()
-  }
+  claim if succeeds and not result.awaits_readings() { result.is_checked() }
 
   // It's the lot that was saved, unless that had a reading to doubt, and now waits for its repeat.
   claim succeeds == (@saved(id) is not none)
   claim if succeeds and @saved(id) is some(saved) {
-    identical(result, saved)
-      or (saved.approval is none and not saved.is_checked() and result.awaits_readings())
+    identical(result, saved) or (not saved.is_checked() and result.awaits_readings())
   }
 
   var lot = @lots.get(id.name) else fail Rejection.no_such_lot
@@ -167,7 +165,7 @@ pub fn State.approve(edit self, id: LotId, plan: Plan, technician: Str, now: Mom
 
   // **Doubt.** No new approval rests on one reading that stands out, or that has no median to be
   // checked by, whatever was saved.
-  claim if succeeds { result.is_checked() }
+  claim if succeeds { result.without_approval().is_checked() }
 
   // **Withdrawal.** The lot has lost no approval since the plan was made.
   claim if succeeds { (old self).saved(id)?.withdrawals == plan.lot.withdrawals }

@@ -2,6 +2,8 @@
 part of lots
 
 // A doubt doesn't move the median.
-proof fn same_compared(tests: [Test], others: [Reading], square: Length, is_complete: Bool) {
-  claim compared(tests.map(test => screened(test, others, square, is_complete))) == compared(tests)
+proof fn same_compared(before: [Test], after: [Test]) {
+  require before.size == after.size
+  require every at, test in before { washes.counted(after[at]) == washes.counted(test) }
+  claim compared(after) == compared(before)
 }
