@@ -11,7 +11,7 @@ import ./washes { compared, is_unusual, Reading, stands_out, Test }
 pub const max_rolls = 1_000
 
 // The plan's patterns and held rolls are saved, so that a better search in a later release can't
-// change them.
+// change them. For late rolls, they're those of the new groups.
 pub data Approval {
   number: Int,
   technician: Text,
@@ -37,6 +37,10 @@ pub type Lot {
 
   // The delivery of each roll that came after the lot's first approval. The others are delivery 1.
   pub readonly deliveries: Map<Name, LaterDelivery> = Map(),
+
+  // The approvals of the deliveries before the one that `approval` is for, starting with
+  // delivery 1.
+  pub readonly earlier: List<Approval> = [],
 }
   // **Recipe.** Whatever changes the wash leaves no approval and no test behind.
   claim every method {
@@ -107,7 +111,7 @@ fn Lot.append(edit self, names: [Name]) {
   for name in names {
     if @rolls.has(name) { fail Rejection.roll_exists }
     @rolls[name] = :untested
-    if @approval is not none { @deliveries[name] = 2 }
+    if @approval is not none { @deliveries[name] = @earlier.size + 2 }
   }
 }
 
@@ -155,14 +159,14 @@ fn delivery_in(deliveries: Map<Name, LaterDelivery>, roll: Name) -> Int {
 }
 
 fn Lot.approved_deliveries(self) -> Int {
-  if @approval is none { 0 } else { 1 }
+  @earlier.size + if @approval is none { 0 } else { 1 }
 }
 
 // No approval covers the roll, because it's late or the lot isn't approved.
 pub fn Lot.is_open(self, roll: Name) -> Bool { @delivery_of(roll) > @approved_deliveries() }
 
 // The roll came after the latest approval.
-pub fn Lot.is_late(self, roll: Name) -> Bool { @delivery_of(roll) > 1 }
+pub fn Lot.is_late(self, roll: Name) -> Bool { @delivery_of(roll) > @earlier.size + 1 }
 
 pub fn Lot.late_rolls(self) -> List<Name> { @rolls.keys().filter(roll => @is_late(roll)) }
 
@@ -174,10 +178,22 @@ pub fn Lot.only(self, is_wanted: fn(Name) -> Bool) -> Lot {
   Lot { recipe: @recipe, square: @square, terms: @terms, rolls }
 }
 
-// All that `was` had approved is in this lot too, in the same order.
+pub fn Lot.delivery(self, number: Int) -> Lot { @only(roll => @delivery_of(roll) == number) }
+
+// The delivery that the lot's approval is for, or else its plan.
+pub fn Lot.last_delivery(self) -> Lot { @delivery(@earlier.size + 1) }
+
+fn Lot.approvals(self) -> List<Approval> {
+  if @approval is some(latest) { @earlier + [latest] } else { @earlier }
+}
+
+// Each approval that `was` has is in this lot too, with the same rolls in the same order.
 pub fn Lot.keeps_approved(self, was: Lot) -> Bool {
-  @approval == was.approval
-    and @only(roll => not @is_late(roll)).is_same_as(was.only(roll => not was.is_late(roll)))
+  count = was.approved_deliveries()
+  kept = @only(roll => @delivery_of(roll) <= count)
+  @approvals().first_items(count) == was.approvals()
+    and kept.is_same_as(was.only(roll => was.delivery_of(roll) <= count))
+    and kept.rolls.all((roll, _) => @delivery_of(roll) == was.delivery_of(roll))
 }
 
 // ## Measurements
@@ -365,6 +381,7 @@ pub fn Lot.change_recipe(edit self, recipe: Name) -> Approval? {
 
   if @approval is not none { @withdrawals += 1 }
   @deliveries.clear()
+  @earlier.clear()
   @approval.take()
 }
 
@@ -379,16 +396,27 @@ pub fn Lot.is_same_as(self, other: Lot) -> Bool {
   self == other and @rolls.keys() == other.rolls.keys()
 }
 
-// `seen` is the lot as it was when the technician was shown the plan.
+// An approved lot has something to plan or approve only if it has late rolls.
+pub fn Lot.check_open(self) {
+  if @late_count() == 0 { @check_not_approved() }
+}
+
+// The lot as a plan has it: any approval is now an earlier one, and the late rolls are the last
+// delivery. It's never saved like this.
+pub fn Lot.for_plan(self) -> Lot { Lot { ..self, approval: none, earlier: @approvals() } }
+
+// `seen` is the lot of the plan that the technician was shown.
 pub fn Lot.approve(edit self, seen: Lot, approval: Approval) {
   // A plan can be approved exactly when it's complete and still up to date.
   claim succeeds
-    == ((old self).is_same_as(seen) and old @approval is none and not old @awaits_readings())
+    == ((old self).for_plan().is_same_as(seen)
+      and (old @approval is none or (old self).late_count() > 0)
+      and not old @awaits_readings())
   claim if succeeds { identical(self, Lot { ..seen, approval }) }
-  claim if succeeds and (old self).is_checked() { @is_checked() }
+  claim if succeeds and (old self).is_checked() { seen.is_checked() }
 
-  @check_not_approved()
-  if not @is_same_as(seen) { fail Rejection.plan_outdated }
+  @check_open()
+  if not @for_plan().is_same_as(seen) { fail Rejection.plan_outdated }
   if @awaits_readings() { fail Rejection.unmeasured }
   prove @rolls.values() == seen.rolls.values()
   self = Lot { ..seen, approval }
@@ -396,9 +424,11 @@ pub fn Lot.approve(edit self, seen: Lot, approval: Approval) {
 
 pub fn Lot.without_approval(self) -> Lot { Lot { ..self, approval: none } }
 
+// Withdraws every delivery, and returns the latest approval.
 pub fn Lot.withdraw(edit self) -> Approval {
   approval = @approval.take() else fail Rejection.not_approved
   @withdrawals += 1
   @deliveries.clear()
+  @earlier.clear()
   approval
 }

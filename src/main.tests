@@ -896,3 +896,125 @@ test "a change of recipe discards the late rolls' tests too" {
     expect send("ayse", "SHEET") == "ERR not_approved"
   })
 }
+
+// ## Planning and approving late rolls
+
+fn measure_second_delivery() {
+  send_all("ayse", ["LATE R4 R5 R6 R7 R8"])
+  expect send("ayse", "PLAN")
+    == "MEASURE R4\nMEASURE R5\nMEASURE R6\nMEASURE R7\nMEASURE R8\nERR unmeasured"
+  for square in ["R4 488 494", "R5 474 495", "R6 492 495", "R7 494 496", "R8 484 483"] {
+    expect send("ayse", "MEASURE {square}").starts_with("OK")
+  }
+}
+
+const two_deliveries = """
+  GROUP 1 LENGTH +3.2% WIDTH +1.0% ROLLS 3
+  ROLL R1 FINISHES 1041.1 BY 420
+  ROLL R2 FINISHES 1038.9 BY 420
+  ROLL R4 FINISHES 1047.5 BY 419.1 DELIVERY 2
+  GROUP 2 LENGTH +5.7% WIDTH +1.0% ROLLS 2
+  ROLL R3 FINISHES 1039.9 BY 420
+  ROLL R5 FINISHES 1042.1 BY 420 DELIVERY 2
+  GROUP 3 LENGTH +1.4% WIDTH +0.9% ROLLS 2
+  ROLL R6 FINISHES 1037.7 BY 419.5 DELIVERY 2
+  ROLL R7 FINISHES 1041.9 BY 420.4 DELIVERY 2
+  EXCEPTION R8 no_group LENGTH +3.3% WIDTH +3.5% DELIVERY 2
+  """
+
+test "late rolls join the approved groups or make new ones, once that's approved" {
+  with_server(() => {
+    first = approve_first_delivery()
+    measure_second_delivery()
+    power_loss()
+    start([])
+    sign_in("emre", "emre")
+    send_all("emre", ["USE A"])
+    counts = "LOT A RECIPE taş GROUPS 3 EXCEPTIONS 1"
+    expect send("emre", "PLAN") == "{two_deliveries}\nOK PROPOSED {counts}"
+    expect send("emre", "SHEET") == with_late_lines(first, ["R4", "R5", "R6", "R7", "R8"])
+
+    second = send("emre", "APPROVE")
+    expect second.starts_with("{two_deliveries}\nOK APPROVED 2 BY emre AT ")
+      and second.ends_with(counts)
+    power_loss()
+    start([])
+    sign_in("cutter")
+    send_all("cutter", ["USE A"])
+    expect send("cutter", "SHEET") == second and send("cutter", "PLAN") == "ERR approved"
+    expect send("cutter", "STATUS").ends_with("ROLLS 8 APPROVED 2")
+  })
+}
+
+test "a third delivery adds to the second, and after WITHDRAW they count from 1 again" {
+  with_server(() => {
+    _ = approve_first_delivery()
+    measure_second_delivery()
+    send_all("ayse", ["PLAN", "APPROVE", "LATE R9 R10", "MEASURE R9 491 495", "ASIDE R10"])
+    expect send("ayse", "RETEST R8") == "ERR approved"
+    three_deliveries = two_deliveries
+        .replace("+0.9% ROLLS 2", "+0.9% ROLLS 3")
+        .replace("EXCEPTION R8", "ROLL R9 FINISHES 1035.6 BY 419.5 DELIVERY 3\nEXCEPTION R8")
+      + "\nEXCEPTION R10 set_aside DELIVERY 3"
+    expect send("ayse", "PLAN")
+      == "{three_deliveries}\nOK PROPOSED LOT A RECIPE taş GROUPS 3 EXCEPTIONS 2"
+    expect send("ayse", "APPROVE").starts_with("{three_deliveries}\nOK APPROVED 3 ")
+
+    expect send("ayse", "WITHDRAW") == "OK WITHDRAWN 3"
+    send_all("ayse", ["DROP R3", "DROP R5", "PLAN", "APPROVE", "LATE R3", "ASIDE R3"])
+    plan = send("ayse", "PLAN")
+    expect plan.count("DELIVERY") == 1 and plan.contains("EXCEPTION R3 set_aside DELIVERY 2\n")
+  })
+}
+
+test "a late roll joins the closest approved group, and of two the lower number" {
+  with_server(() => {
+    measure_lot("B", three_groups, ["488 495", "483 495", "477 493", "477 493"])
+    send_all("ayse", ["PLAN", "APPROVE", "LATE R5 R6", "MEASURE R5 481 494", "MEASURE R6 481 493"])
+    expect send("ayse", "PLAN") == """
+      GROUP 1 LENGTH +3.0% WIDTH +1.0% ROLLS 3
+      ROLL R1 FINISHES 1045.5 BY 420
+      ROLL R2 FINISHES 1034.8 BY 420
+      ROLL R5 FINISHES 1030.5 BY 419.1 DELIVERY 2
+      GROUP 2 LENGTH +4.8% WIDTH +1.4% ROLLS 3
+      ROLL R3 FINISHES 1039.8 BY 419.9
+      ROLL R4 FINISHES 1039.8 BY 419.9
+      ROLL R6 FINISHES 1048.5 BY 419.9 DELIVERY 2
+      OK PROPOSED LOT B RECIPE taş GROUPS 2 EXCEPTIONS 0
+      """
+  })
+}
+
+test "an approved roll isn't checked again when a later delivery is planned or approved" {
+  with_server(() => {
+    _ = approve_first_delivery()
+    move_median_from_r3()
+    plan = send("ayse", "PLAN")
+    expect plan.contains("ROLL R4 FINISHES 1049.7 BY 420 DELIVERY 2\nGROUP 2 ")
+    expect plan.contains("GROUP 3 LENGTH +2.0% WIDTH +1.0% ROLLS 3\n")
+    expect plan.count("FINISHES 1039.6 BY 420 DELIVERY 2\n") == 3
+    expect details_of(send("ayse", "APPROVE")) == details_of(plan)
+    expect send("ayse", "WITHDRAW") == "OK WITHDRAWN 2"
+    expect send("ayse", "PLAN") == "REPEAT R3 2 outlier\nERR unmeasured"
+  })
+}
+
+// Leaves lot A with the late roll R4, and its plan shown to both technicians.
+fn share_late_plan() {
+  _ = approve_first_delivery()
+  sign_in("emre", "emre")
+  send_all("ayse", ["LATE R4", "MEASURE R4 488 494", "PLAN"])
+  send_all("emre", ["USE A", "PLAN"])
+}
+
+test "a plan for late rolls is refused once they're approved, or more have come" {
+  with_server(() => {
+    share_late_plan()
+    sheet = send("emre", "APPROVE")
+    expect sheet.contains("OK APPROVED 2 BY emre ") and send("ayse", "APPROVE") == "ERR approved"
+    send_all("ayse", ["LATE R5", "MEASURE R5 474 495", "PLAN"])
+    send_all("emre", ["LATE R6"])
+    expect send("ayse", "APPROVE") == "ERR plan_outdated"
+    expect send("ayse", "SHEET") == with_late_lines(sheet, ["R5", "R6"])
+  })
+}

@@ -14,8 +14,9 @@ import ./sheets {
 // How long rolls may go on changing groups. The most that 1,500 drawn lots needed was 25 rounds.
 const max_free_rounds = 200
 
-// `lot` is the lot as it was when the patterns were chosen. `held` has the rolls that are kept
-// with a pattern even if another is as close or closer, and is nearly always empty.
+// `lot` is the lot as it was when the patterns were chosen, and they're for the new groups of its
+// last delivery. `held` has the rolls that are kept with a pattern even if another is as close or
+// closer, and is nearly always empty.
 pub data Plan { lot: Lot, patterns: List<Pattern>, held: Map<Name, Pattern> }
 
 pub fn Plan.sheet(self) -> Sheet { deliveries.whole_sheet(@lot, @patterns, @held) }
@@ -29,19 +30,26 @@ pub fn approved_plan(lot: Lot) -> Plan? {
   Plan { lot: lot.without_approval(), patterns: approval.patterns, held: approval.held }
 }
 
+// Plans the rolls that no approval covers. Those that an approved group suits need no pattern.
 pub fn propose(lot: Lot) -> Plan {
-  // **Middle.** Each group's enlargement is the middle of what the rolls listed under it allow.
-  claim every group in result.sheet().groups { is_centered(lot, group) }
+  spec approved = deliveries.earlier_sheet(lot.for_plan()).groups.size
+
+  // **Middle.** Each new group's enlargement is the middle of what the rolls listed under it allow.
+  claim every at, group in result.sheet().groups { at < approved or is_centered(lot, group) }
 
   // The search and the centering both come to an end.
   claim terminates
 
   // The plan is for this lot, and keeps its limit on groups.
-  claim identical(result.lot, lot)
-  claim result.patterns.size <= lot.terms.max_groups
+  claim identical(result.lot, lot.for_plan())
+  claim result.sheet().groups.size <= lot.terms.max_groups
 
-  windows = lot.rolls.filter_map((_, test) => lot.window_of(test))
-  settled(lot, search.find_patterns(windows, lot.terms.max_groups))
+  planned = lot.for_plan()
+  standing = deliveries.earlier_sheet(planned).patterns()
+  rest = deliveries.unsuited(planned.last_delivery(), standing)
+  windows = rest.rolls.filter_map((_, test) => rest.window_of(test))
+  own = settled(rest, search.find_patterns(windows, lot.terms.max_groups - standing.size))
+  Plan { ..own, lot: planned }
 }
 
 // Moving each pattern to the middle of its rolls can leave a roll closer to another pattern, and

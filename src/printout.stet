@@ -93,7 +93,7 @@ fn roll_line(lot: Lot, roll: Name, pattern: Pattern) -> Text {
   length = sizes(lot.terms.length, lot.square, readings.map(it => it.length), pattern.length)
   width = sizes(lot.terms.width, lot.square, readings.map(it => it.width), pattern.width)
   proof names.is_one_word(roll)
-  line_of(["ROLL", roll, "FINISHES", length, "BY", width])
+  marked_line(lot, roll, ["ROLL", roll, "FINISHES", length, "BY", width])
 }
 
 fn exception_line(lot: Lot, exception: Exception) -> Text {
@@ -104,7 +104,7 @@ fn exception_line(lot: Lot, exception: Exception) -> Text {
   roll = exception.roll
   proof names.is_one_word(roll)
   match exception.reason {
-    :no_group(own) => line_of([
+    :no_group(own) => marked_line(lot, roll, [
       "EXCEPTION",
       roll,
       "no_group",
@@ -113,12 +113,21 @@ fn exception_line(lot: Lot, exception: Exception) -> Text {
       "WIDTH",
       percent(own.width),
     ])
-    :no_pattern => line_of(["EXCEPTION", roll, "no_pattern"])
-    :erratic => line_of(["EXCEPTION", roll, "erratic"])
-    :set_aside => line_of(["EXCEPTION", roll, "set_aside"])
-    :unmeasured => line_of(["EXCEPTION", roll, "unmeasured"])
+    :no_pattern => marked_line(lot, roll, ["EXCEPTION", roll, "no_pattern"])
+    :erratic => marked_line(lot, roll, ["EXCEPTION", roll, "erratic"])
+    :set_aside => marked_line(lot, roll, ["EXCEPTION", roll, "set_aside"])
+    :unmeasured => marked_line(lot, roll, ["EXCEPTION", roll, "unmeasured"])
     :late => line_of(["EXCEPTION", roll, "late"])
   }
+}
+
+// A roll's line ends with its delivery, unless that's the first.
+fn marked_line(lot: Lot, roll: Name, words: [Str]) -> Text {
+  proved require words.size > 0 and every text in words { is_word(text) }
+  claim not result.has('\n') and every at, text in words { word(result, at) == text.bytes }
+
+  delivery = lot.delivery_of(roll)
+  if delivery == 1 { line_of(words) } else { line_of(words + ["DELIVERY", "{delivery}"]) }
 }
 
 fn line_of(words: [Str]) -> Text {

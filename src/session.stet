@@ -97,7 +97,7 @@ fn Session.propose(edit self) -> Text {
 
   @shown = none
   lot = @chosen_lot()
-  lot.check_not_approved()
+  lot.check_open()
   if lot.rolls.is_empty() { fail Rejection.no_rolls }
   if lot.awaits_readings() { return replies.unmeasured(lot) }
   plan = cores.compute(() => plans.propose(lot)) else fail Rejection.busy

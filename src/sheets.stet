@@ -1,5 +1,5 @@
-// Sorts a lot's rolls into groups and exceptions. Every plan that's shown or approved is made here,
-// so the rules hold whatever patterns the search proposes.
+// Sorts a lot's rolls into groups and exceptions. Every roll that's shown or approved is placed
+// here, so the rules hold whatever patterns the search proposes.
 part proofs/sheets
 
 import ./fit { gap, Pattern, Span, suits, Window }
@@ -17,6 +17,8 @@ pub type Reason =
 pub data Group { pattern: Pattern, rolls: List<Name> }
 pub data Exception { roll: Name, reason: Reason }
 pub data Sheet { groups: List<Group>, exceptions: List<Exception> }
+
+pub fn Sheet.patterns(self) -> List<Pattern> { @groups.map(group => group.pattern) }
 
 pub spec fn times_listed(sheet: Sheet, roll: Name) -> Int {
   sheet.groups.sum(group => group.rolls.count(name => name == roll))
@@ -206,7 +208,7 @@ pub fn make(lot: Lot, patterns: [Pattern], held: Map<Name, Pattern>) -> Sheet {
 }
 
 // A roll joins the closest pattern that suits it, unless it's held with another that does.
-fn find_place(lot: Lot, roll: Name, patterns: [Pattern], held: Map<Name, Pattern>) -> Size? {
+pub fn find_place(lot: Lot, roll: Name, patterns: [Pattern], held: Map<Name, Pattern>) -> Size? {
   claim result == place_of(lot, roll, patterns, held)
   claim if result is some(index) {
     index < patterns.size and may_cut(lot, roll, patterns[index])

@@ -60,6 +60,7 @@ fn respects_approval(was: Lot?, now: Lot?) -> Bool {
     and lot.terms == approved.terms
     and lot.rolls.keys() == approved.rolls.keys()
     and lot.deliveries.is_empty()
+    and lot.earlier.is_empty()
   if lot.recipe != approved.recipe { return is_same_lot and is_fresh(lot) }
   is_same_lot
     and approved.rolls.all((roll, test) => approved.is_late(roll) or lot.rolls.get(roll) == test)
@@ -175,8 +176,8 @@ pub fn State.approve(edit self, id: LotId, plan: Plan, technician: Str, now: Mom
   // Any complete plan for the lot as it stands is accepted.
   claim succeeds
     == ((old self).saved(id) is some(lot)
-      and lot.is_same_as(plan.lot)
-      and lot.approval is none
+      and lot.for_plan().is_same_as(plan.lot)
+      and (lot.approval is none or lot.late_count() > 0)
       and not lot.awaits_readings()
       and lot.is_checked())
 
