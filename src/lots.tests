@@ -70,3 +70,10 @@ test "of an even number of squares, the median is the longer of the middle two" 
 pub fn as_saved(recipe: Name, square: Length, lot_terms: Terms, rolls: Map<Name, Test>) -> Lot {
   Lot { recipe, square, terms: lot_terms, rolls }
 }
+
+// The lot with these tests, whatever doubts their readings would have raised.
+pub fn with_tests(take lot: Lot, tests: [(Name, Test)]) -> Lot {
+  for (roll, test) in tests { lot.rolls[roll] = test }
+
+  lot
+}

@@ -3,7 +3,7 @@
 // mend the program and not the model.
 import random
 import ./fit { Pattern }
-import ./sizing { Length, Terms, Tolerance }
+import ./sizing { GroupLimit, Length, Terms, Tolerance }
 
 // A roll's readings that count, in tenths of a millimeter. It was set aside if there are none.
 data Roll { name: Name, lengths: List<Int>, widths: List<Int>, held_with: Pattern? }
@@ -86,7 +86,7 @@ fn plain_sheet(saved: Saved) -> List<Text> {
 
 // The patterns and squares are close together, so that ties and repeated patterns are common. The
 // widths are around the square's own, so some enlargements are negative.
-fn drawn(seed: u64) -> Saved {
+fn drawn(seed: u64, roll_count: Int = 10) -> Saved {
   var rng = random.new(seed)
   [length, width] = [(Length(1250), 120), (Length(420), 40)].map(((size, widest)) => Target {
     size,
@@ -101,11 +101,11 @@ fn drawn(seed: u64) -> Saved {
   })
 
   var rolls = List<Roll>()
-  for number in 0..10 {
+  for number in 0..roll_count {
     (long, wide) = (usual_length - 40 + rng.below(60), 4_960 + rng.below(60))
     readings = if rng.below(10) == 0 { 0 } else { count }
     rolls.push(Roll {
-      name: Name("R{number * 7 % 10}"),
+      name: Name("R{number * 7 % roll_count}"),
       lengths: List.filled_by(readings, _ => long + rng.below(21)),
       widths: List.filled_by(readings, _ => wide + rng.below(21)),
       held_with: patterns.get(rng.below(16)),
@@ -115,20 +115,23 @@ fn drawn(seed: u64) -> Saved {
   Saved { terms: Terms { length, width, max_groups: 6 }, rolls, patterns }
 }
 
+fn test_of(roll: Roll) -> Test {
+  readings = List.filled_by(roll.lengths.size, at => Reading {
+    length: Length.units(roll.lengths[at]),
+    width: Length.units(roll.widths[at]),
+  })
+
+  match readings {
+    [] => :set_aside
+    [only] => :single(only)
+    else => :confirmed(readings)
+  }
+}
+
 fn approved_lot(saved: Saved) -> Lot {
   var tests = Map<Name, Test>(), held = Map<Name, Pattern>()
   for roll in saved.rolls {
-    readings = List.filled_by(roll.lengths.size, at => Reading {
-      length: Length.units(roll.lengths[at]),
-      width: Length.units(roll.widths[at]),
-    })
-
-    tests[roll.name] = match readings {
-      [] => :set_aside
-      [only] => :single(only)
-      else => :confirmed(readings)
-    }
-
+    tests[roll.name] = test_of(roll)
     if roll.held_with is some(pattern) { held[roll.name] = pattern }
   }
 
@@ -141,4 +144,85 @@ fn approved_lot(saved: Saved) -> Lot {
 test "whatever an approval saved, its sheet reads as it did in the first releases" (seed: u64) {
   saved = drawn(seed)
   expect approved("A", approved_lot(saved)) == plain_sheet(saved).join("\n")
+}
+
+// ## Late rolls
+
+// A sheet as the cutting room has it on paper. A delivery only adds lines to it.
+data PaperGroup { pattern: Pattern, lines: List<Text> }
+data Paper { groups: List<PaperGroup> = [], exceptions: List<Text> = [] }
+
+fn Paper.patterns(self) -> List<Pattern> { @groups.map(group => group.pattern) }
+
+// Each roll joins the closest group on the paper that suits it, or else goes by the saved patterns.
+fn Paper.add(edit self, saved: Saved, delivery: Int) {
+  mark = if delivery == 1 { "" } else { " DELIVERY {delivery}" }
+  standing = Saved { ..saved, patterns: @patterns() }
+  for pattern in saved.patterns { @groups.push(PaperGroup { pattern, lines: [] }) }
+  for roll in saved.rolls {
+    at = match (verdict_on(Roll { ..roll, held_with: none }, standing), verdict_on(roll, saved)) {
+      (:joins(approved), _) => approved
+      (_, :joins(added)) => standing.patterns.size + added
+      (_, :left_out(reason)) => {
+        @exceptions.push("EXCEPTION {roll.name} {reason}{mark}")
+        continue
+      }
+    }
+
+    length = plain_sizes(saved.terms.length, roll.lengths, @groups[at].pattern.length)
+    width = plain_sizes(saved.terms.width, roll.widths, @groups[at].pattern.width)
+    @groups[at].lines.push("ROLL {roll.name} FINISHES {length} BY {width}{mark}")
+  }
+
+  @groups.retain(group => not group.lines.is_empty())
+}
+
+fn Paper.text(self, standing: Str, late: [Roll] = []) -> Text {
+  var lines = List<Text>()
+  for at, group in @groups {
+    lines.push("GROUP {at + 1} {plain_pattern(group.pattern)} ROLLS {group.lines.size}")
+    lines += group.lines
+  }
+
+  lines += @exceptions + late.map(roll => "EXCEPTION {roll.name} late")
+  counts = "GROUPS {@groups.size} EXCEPTIONS {@exceptions.size + late.size}"
+  (lines + ["OK {standing} LOT A RECIPE taş {counts}"]).join("\n")
+}
+
+// The rolls that no approved group suits have to get the plan of a lot that has only them.
+fn plan_apart(late: Saved, paper: Paper) -> Saved {
+  room = GroupLimit.of(late.terms.max_groups - paper.groups.size) else return late
+  rest = late.rolls.filter(
+    roll => verdict_on(roll, Saved { ..late, patterns: paper.patterns() }) is :left_out(_)
+  )
+  tests = Map.of(rest, roll => (roll.name, test_of(roll)))
+  plan = plans.propose(lots.as_saved("taş", 500, Terms { ..late.terms, max_groups: room }, tests))
+  rolls = late.rolls.map(roll => Roll { ..roll, held_with: plan.held.get(roll.name) })
+  Saved { ..late, rolls, patterns: plan.patterns }
+}
+
+// The first approval may have patterns that no roll uses, or the same one twice, and late rolls
+// mustn't bring those to life.
+test "whatever an approval saved, each delivery adds to its sheet as the model does" (seed: u64) {
+  var rng = random.new(seed)
+  whole = drawn(seed, roll_count: 30)
+  first = Saved { ..whole, rolls: whole.rolls[..1 + rng.below(8)] }
+  var lot = approved_lot(first), paper = Paper {}, done = first.rolls.size, number = 7
+  paper.add(first, 1)
+  while done < whole.rolls.size {
+    late = whole.rolls[done..].first_items(1 + rng.below(10))
+      .map(roll => Roll { ..roll, held_with: none })
+    lot.add_late_rolls(late.map(roll => roll.name))
+    lot = lots.with_tests(lot, late.map(roll => (roll.name, test_of(roll))))
+    expect approved("A", lot) == paper.text("APPROVED {number} BY ayse AT {Moment.epoch()}", late)
+
+    (done, number) = (done + late.size, number + 1)
+    paper.add(plan_apart(Saved { ..whole, rolls: late, patterns: [] }, paper), number - 6)
+    plan = plans.propose(lot)
+    expect proposed("A", plan) == paper.text("PROPOSED")
+
+    Plan { lot: seen, patterns, held } = plan
+    lot.approve(seen, Approval { number, technician: "ayse", at: Moment.epoch(), patterns, held })
+    expect approved("A", lot) == paper.text("APPROVED {number} BY ayse AT {Moment.epoch()}")
+  }
 }

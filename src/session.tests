@@ -99,3 +99,17 @@ test "a small lot that was approved on single readings keeps its sheet, until it
     expect_both_repeated(edit dialogue)
   }
 }
+
+test "a lot that was approved on single readings takes late rolls, and isn't checked again" {
+  with saved_state.Store = database.open_in("data") {
+    var dialogue = dialogue_about(approved_earlier(lot_of_two()))
+    for request in ["LATE R3", "ASIDE R3"] { expect dialogue.respond(request) == "OK" }
+
+    sheet = "{sheet_of_two}\nEXCEPTION R3 set_aside DELIVERY 2"
+    expect dialogue.respond("PLAN").starts_with("{sheet}\nOK PROPOSED ")
+    expect dialogue.respond("APPROVE").starts_with("{sheet}\nOK APPROVED ")
+    expect dialogue.respond("WITHDRAW").starts_with("OK WITHDRAWN ")
+    expect dialogue.respond("DROP R3") == "OK"
+    expect_both_repeated(edit dialogue)
+  }
+}

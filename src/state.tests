@@ -29,7 +29,13 @@ fn measured(take lot: Lot, length: Length = 485) -> Lot {
 }
 
 fn approved(take lot: Lot, number: Int = 1) -> Lot {
-  lot.approve(lot, Approval { number, technician: "ayse", at: Moment.epoch(), patterns: [] })
+  lot.approve(lot.for_plan(), Approval {
+    number,
+    technician: "ayse",
+    at: Moment.epoch(),
+    patterns: [],
+  })
+
   lot
 }
 
@@ -99,6 +105,20 @@ test "an approved lot may gain and lose late rolls, but nothing else may change 
     approved(measured(untested_lot()), number: 2),
   )
   expect not may_save(stone, with_late_roll(other))
+}
+
+fn with_second_delivery(take lot: Lot) -> Lot {
+  lot = with_late_roll(lot)
+  _ = lot.set_aside("c")
+  approved(lot, number: 2)
+}
+
+test "an approved lot may gain a delivery on top of the approval that it has, and never lose one" {
+  (stone, twice) = (approved_lot("stone"), with_second_delivery(approved_lot("stone")))
+  expect may_save(stone, twice)
+  expect not may_save(twice, each(stone, with_late_roll(stone), twice.without_approval()))
+  expect not may_save(stone, with_second_delivery(approved(measured(untested_lot()), number: 3)))
+  expect not may_save(stone, with_second_delivery(approved(measured(untested_lot(), 484))))
 }
 
 test "a lot that loses its approval keeps its late rolls, as ordinary ones" {
