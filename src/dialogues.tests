@@ -20,20 +20,25 @@ type Step =
   | slip
   | blank
   | change_recipe(Recipe)
+  | late
   | measure
   | plan
   | approve
   | withdraw
 
-// Every lot has the same terms, rolls and readings, so that only its history tells it from another.
+// Every lot has the same terms and readings, so that only its history tells it from another. Its
+// rolls are R1, R2 and so on, and are measured and approved in that order.
 data ModelLot {
   name: LotName,
   recipe: Recipe = :stone,
-  is_measured: Bool = false,
-  is_approved: Bool = false,
+  rolls: Int = 3,
+  measured: Int = 0,
+  approved: Int = 0,
   is_deleted: Bool = false,
   approvals: Int = 0,  // How many it has ever had.
 }
+
+fn ModelLot.is_approved(self) -> Bool { @approved > 0 }
 
 // `chosen` is a position in the model's lots, and `seen` is that lot as it was at PLAN.
 data Technician { chosen: Size? = none, seen: ModelLot? = none }
@@ -58,7 +63,7 @@ fn Model.run(edit self, edit me: Technician, step: Step) -> Text {
       meant = if me.chosen is some(at) and @lots[at].name == name { some(at) } else { @find(name) }
       edit lot = @lots[meant else return "no_such_lot"]
       if lot.is_deleted { return "no_such_lot" }
-      if lot.is_approved { return "approved" }
+      if lot.is_approved() { return "approved" }
       lot.is_deleted = true
     }
     :slip | :blank => return "unknown_command"
@@ -73,28 +78,32 @@ fn Model.run_on_chosen(edit self, edit me: Technician, step: Step) -> Text {
   seen = if step is :plan | :approve { me.seen.take() } else { none }
   if step is :approve and seen is none { return "no_plan" }
   if lot.is_deleted { return "no_such_lot" }
-  if step is :measure | :plan | :approve and lot.is_approved { return "approved" }
+  if step is :measure | :plan | :approve and lot.approved == lot.rolls { return "approved" }
   match step {
     :change_recipe(recipe) => {
       if recipe == lot.recipe { return "OK UNCHANGED" }
-      lot = ModelLot { ..lot, recipe, is_measured: false, is_approved: false }
+      lot = ModelLot { ..lot, recipe, measured: 0, approved: 0 }
+    }
+    :late => {
+      if not lot.is_approved() { return "not_approved" }
+      lot.rolls += 1
     }
     :measure => {
-      if lot.is_measured { return "not_asked" }
-      lot.is_measured = true
+      if lot.measured == lot.rolls { return "not_asked" }
+      lot.measured = lot.rolls
     }
     :plan => {
-      if not lot.is_measured { return "unmeasured" }
+      if lot.measured < lot.rolls { return "unmeasured" }
       me.seen = lot
     }
     :approve => {
       if seen != lot { return "plan_outdated" }
-      lot.is_approved = true
+      lot.approved = lot.rolls
       lot.approvals += 1
     }
     :withdraw => {
-      if not lot.is_approved { return "not_approved" }
-      lot.is_approved = false
+      if not lot.is_approved() { return "not_approved" }
+      lot.approved = 0
     }
     else => panic("that step isn't about the chosen lot")
   }
@@ -104,10 +113,10 @@ fn Model.run_on_chosen(edit self, edit me: Technician, step: Step) -> Text {
 
 const terms = "SQUARE 500 LENGTH 1040-10+10 WIDTH 420-5+5 GROUPS 2"
 
-// `recipe` is that of the technician's lot.
-fn requests_for(step: Step, recipe: Recipe) -> List<Text> {
+// `lot` is the one that the technician chose. If it's all measured, its last roll is sent again.
+fn requests_for(step: Step, lot: ModelLot) -> List<Text> {
   match step {
-    :make(name) => ["NEW {name.name} RECIPE stone {terms}", "ROLLS x y z"]
+    :make(name) => ["NEW {name.name} RECIPE stone {terms}", "ROLLS R1 R2 R3"]
     :use(name) => ["USE {name.name}"]
     :delete(name) => ["DELETE {name.name}"]
     :slip => ["UES b"]
@@ -116,12 +125,15 @@ fn requests_for(step: Step, recipe: Recipe) -> List<Text> {
     :approve => ["APPROVE"]
     :withdraw => ["WITHDRAW"]
     :change_recipe(next) => ["CHANGE RECIPE {next.name}"]
-    :measure => [
-      "RECIPE {recipe.name}",
-      "MEASURE x 485 495",
-      "MEASURE y 484 495",
-      "MEASURE z 486 495",
-    ]
+    :late => ["LATE R{lot.rolls + 1}"]
+    :measure => {
+      var requests: List<Text> = ["RECIPE {lot.recipe.name}"]
+      for number in min(lot.measured + 1, lot.rolls)..=lot.rolls {
+        requests.push("MEASURE R{number} {484 + number % 3} 495")
+      }
+
+      requests
+    }
   }
 }
 
@@ -145,15 +157,21 @@ fn expect_same_lots(model: Model) {
     lot = model.lots[model.find(name) else continue]
     status = onlooker.respond("STATUS")
     expect status.contains(" RECIPE {lot.recipe.name} ")
-    expect status.contains(" APPROVED ") == lot.is_approved
-    expect status.count(" measured ") == if lot.is_measured { 3 } else { 0 }
+    expect status.contains(" APPROVED ") == lot.is_approved()
+    expect status.count(" measured ") == lot.measured
+    late = if lot.is_approved() { lot.rolls - lot.approved } else { 0 }
+    expect if late > 0 { status.ends_with(" LATE {late}") } else { not status.contains(" LATE ") }
+    if lot.is_approved() {
+      sheet = onlooker.respond("SHEET")
+      expect sheet.count(" FINISHES ") == lot.approved and sheet.count(" late\n") == late
+    }
   }
 }
 
 // The steps that end a choice are rare, so that a plan often waits while a colleague acts.
 fn drawn_step(edit rng: random.Rng) -> Step {
   (name, recipe) = (LotName.all[rng.below(3) / 2], Recipe.all[rng.below(2)])
-  match rng.below(32) {
+  match rng.below(35) {
     0 => :make(name)
     1..=3 => :use(name)
     4 => :delete(name)
@@ -162,6 +180,7 @@ fn drawn_step(edit rng: random.Rng) -> Step {
     8..=13 => :measure
     14..=22 => :plan
     23..=26 => :approve
+    27..=29 => :late
     else => :withdraw
   }
 }
@@ -172,8 +191,8 @@ test "whatever two technicians send, the desk answers as the model does" (seed: 
     var technicians = [Technician {}, Technician {}], dialogues = [Session("ayse"), Session("emre")]
     for _ in 0..600 {
       (who, step) = (rng.below(2), drawn_step(edit rng))
-      recipe = technicians[who].chosen.map(at => model.lots[at].recipe) else :stone
-      outcome = outcome_of(edit dialogues[who], requests_for(step, recipe))
+      lot = technicians[who].chosen.map(at => model.lots[at]) else ModelLot { name: :a }
+      outcome = outcome_of(edit dialogues[who], requests_for(step, lot))
       expect (step, outcome) == (step, model.run(edit technicians[who], step))
       expect_same_lots(model)
     }

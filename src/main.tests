@@ -1018,3 +1018,49 @@ test "a plan for late rolls is refused once they're approved, or more have come"
     expect send("ayse", "SHEET") == with_late_lines(sheet, ["R5", "R6"])
   })
 }
+
+test "a plan is refused if the lot has been approved since, though it has late rolls again" {
+  with_server(() => {
+    share_late_plan()
+    send_all("emre", ["APPROVE", "LATE R5"])
+    expect send("ayse", "APPROVE") == "ERR plan_outdated"
+  })
+}
+
+test "when two technicians approve late rolls at once, they make one delivery" {
+  with_server(() => {
+    share_late_plan()
+    replies = simulate(only: [], () => tasks.map(["ayse", "emre"], name => send(name, "APPROVE")))
+    expect replies.has("ERR approved") and replies.has(send("ayse", "SHEET"))
+  })
+}
+
+test "however an approval races with another late roll, that roll stays late" {
+  with_server(() => {
+    share_late_plan()
+    (approval, _) = simulate(only: [], () => {
+      tasks.all(() => send("ayse", "APPROVE"), () => send_all("emre", ["LATE R5", "ASIDE R5"]))
+    })
+
+    sheet = send("ayse", "SHEET")
+    expect sheet.contains("EXCEPTION R5 late\n")
+    expect (approval.contains("OK APPROVED 2 ") and sheet.contains("ROLL R4 "))
+      or (approval == "ERR plan_outdated" and sheet.contains("EXCEPTION R4 late\n"))
+  })
+}
+
+test "whatever fails, a delivery is approved whole or stays late, and a confirmed one is kept" {
+  with_server(() => {
+    share_late_plan()
+    (before, plan) = (send("ayse", "SHEET"), send("ayse", "PLAN"))
+    reply = simulate(() => send("ayse", "APPROVE"))
+
+    sign_in("cutter")
+    send_all("cutter", ["USE A"])
+    sheet = send("cutter", "SHEET")
+    if reply.contains("OK APPROVED") { expect sheet == reply }
+    if reply == "ERR not_saved" { expect sheet == before }
+    expect sheet == before
+      or (details_of(sheet) == details_of(plan) and sheet.contains("OK APPROVED 2 BY ayse"))
+  })
+}
