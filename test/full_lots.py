@@ -1,5 +1,5 @@
 #!/usr/bin/env python3
-"""Takes the largest lots through the built server, and checks the printed sheets from outside.
+"""Takes the largest lots through the built server, whole or in deliveries, and checks the sheets.
 
 The check works from the readings that were sent, in exact fractions, and shares no code with the
 server. Other large lots have to get no more exceptions than a grouping that's known to work.
@@ -48,13 +48,12 @@ class Client:
         return reply
 
 
-def measure_lot(client, lot, spread, groups):
-    """Enters 1,000 rolls with the longest names, and returns each roll's readings."""
-    rng = random.Random(lot)
-    client.ask(f"NEW {lot} RECIPE taş SQUARE {SQUARE} {TERMS} GROUPS {groups}")
-    readings = {f"{number:064}": [] for number in range(1000)}
-    for first in range(0, 1000, 50):
-        client.ask("ROLLS " + " ".join(list(readings)[first : first + 50]))
+def measure_rolls(client, rng, spread, readings, count, command="ROLLS"):
+    """Enters more rolls with the longest names, and adds each one's readings to `readings`."""
+    rolls = [f"{len(readings) + number:064}" for number in range(count)]
+    readings.update({roll: [] for roll in rolls})
+    for first in range(0, count, 50):
+        client.ask(" ".join([command, *rolls[first : first + 50]]))
 
     def enter(command, roll, tenths):
         readings[roll].append([Fraction(side, 10) for side in tenths])
@@ -63,9 +62,16 @@ def measure_lot(client, lot, spread, groups):
             again = [int(side * 10) + rng.randint(-20, 20) for side in readings[asked][0]]
             enter(f"REPEAT {asked} {number}", asked, again)
 
-    for roll in readings:
+    for roll in rolls:
         tenths = [round(rng.triangular(mean - spread, mean + spread)) for mean in (4800, 4900)]
         enter(f"MEASURE {roll}", roll, tenths)
+
+
+def measure_lot(client, lot, spread, groups, count=1000):
+    """Makes a lot, and returns each roll's readings."""
+    client.ask(f"NEW {lot} RECIPE taş SQUARE {SQUARE} {TERMS} GROUPS {groups}")
+    readings = {}
+    measure_rolls(client, random.Random(lot), spread, readings, count)
     return readings
 
 
@@ -118,6 +124,57 @@ def approve_lot(lot, spread, groups):
     exceptions = check_sheet(sheet, readings, groups)
     print(f"{lot}: {exceptions} exceptions, planned in {seconds:.2f} s")
     return sheet, exceptions
+
+
+def lines_by_group(sheet):
+    """Returns the lines under each group's number and enlargements, and the exceptions under ()."""
+    lines = {(): []}
+    for words in sheet[:-1]:
+        if words[0] == "GROUP":
+            heading = (words[1], words[3], words[5])
+            lines[heading] = []
+        else:
+            lines[heading if words[0] == "ROLL" else ()].append(words)
+    return lines
+
+
+def check_delivery(before, after, delivery, readings):
+    """The sheet `after` may only add to `before`, with a marked line for each late roll."""
+    before, after = lines_by_group(before), lines_by_group(after)
+    assert list(after)[: len(before)] == list(before), "an approved group changed"
+    patterns = {key: [Fraction(percent[:-1]) / 100 for percent in key[1:]] for key in after if key}
+    for key, lines in after.items():
+        approved = before.get(key, [])
+        assert lines[: len(approved)] == approved, "an approved line changed"
+        added = lines[len(approved) :]
+        for words in added:
+            assert words[-2:] == ["DELIVERY", str(delivery)], words
+            suiting = [group for group in patterns if suits(patterns[group], readings[words[1]])]
+            approved_groups = [group for group in suiting if group in before]
+            assert key in (approved_groups or suiting or [()]), words
+        if key not in before:
+            relied_on = [reading for words in added for reading in readings[words[1]]]
+            assert patterns[key] == middle_of(relied_on), f"off its middle: {key}"
+    listed = [words[1] for lines in after.values() for words in lines]
+    assert sorted(listed) == sorted(readings), "a roll is missing or listed twice"
+
+
+def approve_deliveries(lot, spread, groups):
+    """Fills a lot in twelve deliveries, and returns its sheet and its number of exceptions."""
+    client = Client()
+    readings = measure_lot(client, lot, spread, groups, count=3)
+    client.ask("PLAN")
+    sheet = client.ask("APPROVE")
+    for delivery, count in enumerate([987] + [1] * 10, 2):
+        measure_rolls(client, random.Random(delivery), spread, readings, count, "LATE")
+        late = [["EXCEPTION", roll, "late"] for roll in list(readings)[-count:]]
+        assert client.ask("SHEET")[:-1] == sheet[:-1] + late, "the standing sheet changed"
+        plan = client.ask("PLAN")
+        check_delivery(sheet, plan, delivery, readings)
+        sheet = client.ask("APPROVE")
+        assert sheet[:-1] == plan[:-1], "the approved sheet isn't the plan that was shown"
+    assert int(sheet[-1][-3]) <= groups
+    return sheet, int(sheet[-1][-1])
 
 
 def plan_of(lot, tolerances, groups, squares):
@@ -193,6 +250,7 @@ def main():
         with ThreadPoolExecutor() as pool:
             results = dict(zip(lots, pool.map(lambda lot: approve_lot(lot, *lots[lot]), lots)))
         assert results["even"][1] == 0, "an even lot needs no exceptions"
+        results["late"] = approve_deliveries("late", 200, 8)
 
         large_lots = [*known_lots(), *map(planted_lot, range(12))]
         with ThreadPoolExecutor(4) as pool:
