@@ -1,53 +1,252 @@
 // Puts together a lot's sheet, one delivery at a time. A delivery only adds to the sheet before it,
 // which may have been cut already.
+part proofs/deliveries
+
 import ./fit { Pattern }
-import ./lots { Lot }
+import ./lots { Approval, Lot }
 import ./names { Name }
-import ./sheets { Exception, find_place, Sheet }
+import ./sheets {
+  Exception, find_place, groups_of, has_pattern, is_reason, may_cut, rolls_at, Sheet, times_listed,
+}
 
-// `lot` has just the delivery's rolls. The patterns are for those that no earlier group suits.
-data Delivery { lot: Lot, patterns: List<Pattern>, held: Map<Name, Pattern> }
+// Each group has the same number and enlargement, and starts with the same rolls. So do the
+// exceptions, with the same reasons.
+pub spec fn only_adds(after: Sheet, before: Sheet) -> Bool {
+  before.exceptions.is_prefix_of(after.exceptions)
+    and before.groups.size <= after.groups.size
+    and every at, group in before.groups {
+      after.groups[at].pattern == group.pattern and group.rolls.is_prefix_of(after.groups[at].rolls)
+    }
+}
 
-// The sheet of the lot's earlier approvals, and of one more delivery with these patterns. Any rolls
-// that came after that are exceptions, after all the others.
+// **Tolerance** and **Reasons**, as in sheets.make.
+pub spec fn is_sound(sheet: Sheet, lot: Lot) -> Bool {
+  (every group in sheet.groups {
+    every roll in group.rolls { may_cut(lot, roll, group.pattern) }
+  }) and every exception in sheet.exceptions { is_reason(exception.reason, lot, exception.roll) }
+}
+
+// Each roll of the deliveries up to `last` is listed once, and nothing else is listed.
+spec fn lists_up_to(sheet: Sheet, lot: Lot, last: Int) -> Bool {
+  every roll: Name {
+    times_listed(sheet, roll)
+      == if lot.rolls.has(roll) and lot.delivery_of(roll) <= last { 1 } else { 0 }
+  }
+}
+
+// These approvals give the lot's first deliveries this sheet.
+pub spec fn is_sheet_of(sheet: Sheet, lot: Lot, approvals: [Approval]) -> Bool {
+  last = approvals.last() else return sheet.groups.is_empty() and sheet.exceptions.is_empty()
+  any before: Sheet {
+    is_sheet_of(before, lot, approvals[..approvals.size - 1])
+      and with_delivery(before, lot.delivery(approvals.size), last.patterns, last.held) returns _
+      and with_delivery(before, lot.delivery(approvals.size), last.patterns, last.held) == sheet
+  }
+}
+
+// **As cut.** While a lot stays approved, each change keeps what was approved (state.stet). Then
+// its approved sheet is only added to.
+pub proof fn approved_sheet_stays(was: Lot, now: Lot, first: Approval, latest: Approval) {
+  require identical(was.approval, some(first)), identical(now.approval, some(latest))
+  require now.keeps_approved(was)
+  claim only_adds(
+    planned_sheet(now.without_approval(), latest.patterns, latest.held),
+    planned_sheet(was.without_approval(), first.patterns, first.held),
+  )
+
+  if planned_sheet(was.without_approval(), first.patterns, first.held) returns before {
+    if planned_sheet(now.without_approval(), latest.patterns, latest.held) returns after {
+      prove is_sheet_of(before, was.without_approval(), was.approvals())
+      prove is_sheet_of(after, now.without_approval(), now.approvals())
+      adds_from(was, now, before, after, now.approvals().size)
+    }
+  }
+}
+
+// The planned sheet, and then an exception for each late roll.
 pub fn whole_sheet(lot: Lot, patterns: [Pattern], held: Map<Name, Pattern>) -> Sheet {
-  var sheet =
-    with_delivery(earlier_sheet(lot), Delivery { lot: lot.last_delivery(), patterns, held })
-  for roll in lot.late_rolls() { sheet.exceptions.push(Exception { roll, reason: :late }) }
+  claim is_sound(result, lot)
+
+  // **Exactly once.** Each of the lot's rolls is listed once, and nothing else is listed.
+  claim every roll: Name {
+    times_listed(result, roll) == if lot.rolls.has(roll) { 1 } else { 0 }
+  }
+
+  // **Late.** A roll is in no group until a plan or an approval covers its delivery.
+  claim every group in result.groups {
+    every roll in group.rolls { not lot.is_late(roll) }
+  }
+
+  spec planned = planned_sheet(lot, patterns, held)
+  claim planned_sheet(lot, patterns, held) returns _
+  claim result.groups == planned.groups
+  claim result.exceptions
+    == planned.exceptions + lot.late_rolls().map(roll => Exception { roll, reason: :late })
+
+  var sheet = planned_sheet(lot, patterns, held)
+  sheet.exceptions += lot.late_rolls().map(roll => Exception { roll, reason: :late })
+  prove every roll: Name {
+    times_listed(sheet, roll)
+      == times_listed(planned, roll) + lot.late_rolls().count(it => it == roll)
+  }
+
+  prove every roll: Name {
+    lot.late_rolls().count(it => it == roll)
+      == if lot.rolls.has(roll) and lot.is_late(roll) { 1 } else { 0 }
+  } by {
+    listed_once(lot, roll)
+  }
 
   sheet
 }
 
-pub fn earlier_sheet(lot: Lot) -> Sheet {
+// The sheet of the lot's earlier approvals, and of one more delivery with these patterns.
+fn planned_sheet(lot: Lot, patterns: [Pattern], held: Map<Name, Pattern>) -> Sheet {
+  claim is_sound(result, lot) and lists_up_to(result, lot, lot.earlier.size + 1)
+  claim every approval: Approval {
+    if approval.patterns == patterns
+        and identical(approval.held, held)
+        and lot.earlier.size < Size.max_items() {
+      is_sheet_of(result, lot, lot.earlier + [approval])
+    }
+  } by {
+    one_more_approval(lot, approval)
+  }
+
+  proof sound_in_whole(lot.last_delivery(), lot)
+  with_delivery(sheet_of(lot, lot.earlier), lot.last_delivery(), patterns, held)
+}
+
+// The sheet of the lot's first deliveries, which got these approvals.
+pub fn sheet_of(lot: Lot, approvals: [Approval]) -> Sheet {
+  claim is_sheet_of(result, lot, approvals)
+  claim is_sound(result, lot) and lists_up_to(result, lot, approvals.size)
+
   var sheet = Sheet { groups: [], exceptions: [] }
-  for at, approval in lot.earlier {
-    delivery = Delivery {
-      lot: lot.delivery(at + 1),
-      patterns: approval.patterns,
-      held: approval.held,
-    }
+  for done, approval in approvals {
+    invariant is_sheet_of(sheet, lot, approvals[..done])
+    invariant is_sound(sheet, lot) and lists_up_to(sheet, lot, done)
 
-    sheet = with_delivery(sheet, delivery)
+    delivery = lot.delivery(done + 1)
+    proof sound_in_whole(delivery, lot)
+    sheet = with_delivery(sheet, delivery, approval.patterns, approval.held)
   }
 
   sheet
 }
 
-fn with_delivery(take sheet: Sheet, delivery: Delivery) -> Sheet {
-  standing = sheet.patterns()
-  for roll in delivery.lot.rolls.keys() {
-    if find_place(delivery.lot, roll, standing, Map()) is some(at) {
-      sheet.groups[at].rolls.push(roll)
-    }
+// `delivery` has just the rolls to add. The patterns are for those that no group of `before` suits.
+// Approved sheets depend on these claims, as they do on the definitions in sheets.stet.
+pub fn with_delivery(
+  before: Sheet,
+  delivery: Lot,
+  patterns: [Pattern],
+  held: Map<Name, Pattern>,
+) -> Sheet {
+  spec others = unsuited(delivery, before.patterns())
+  claim only_adds(result, before) and result.groups.size <= before.groups.size + patterns.size
+
+  // **Joining.** A roll that any of the groups suits joins the closest, or the first of those.
+  claim every at, group in before.groups {
+    result.groups[at].pattern == group.pattern
+      and result.groups[at].rolls == group.rolls + rolls_at(at, delivery, before.patterns(), Map())
   }
 
-  rest = sheets.make(unsuited(delivery.lot, standing), delivery.patterns, delivery.held)
-  sheet.groups += rest.groups
-  sheet.exceptions += rest.exceptions
+  // The others are sorted as a lot of their own, whose groups and exceptions come after.
+  claim result.groups[before.groups.size..] == groups_of(others, patterns, held)
+  spec added = result.exceptions[before.exceptions.size..]
+  claim added.map(exception => exception.roll) == rolls_at(none, others, patterns, held)
+  claim every exception in added {
+    is_reason(exception.reason, others, exception.roll) and exception.reason is not :late
+  }
+
+  // No roll is given separate treatment if it could have joined a group, old or new.
+  claim every exception in added {
+    every group in result.groups { not may_cut(delivery, exception.roll, group.pattern) }
+  }
+
+  claim every roll: Name {
+    times_listed(result, roll)
+      == times_listed(before, roll) + if delivery.rolls.has(roll) { 1 } else { 0 }
+  }
+
+  claim every lot: Lot {
+    if is_sound(before, lot) and stands_for(delivery, lot) { is_sound(result, lot) }
+  }
+
+  standing = before.patterns()
+  var sheet = copy before
+  rolls = delivery.rolls.keys()
+  for done, roll in rolls {
+    invariant sheet.groups.size == standing.size and sheet.exceptions == before.exceptions
+    invariant every at, group in sheet.groups {
+      group.pattern == standing[at]
+        and group.rolls
+          == before.groups[at].rolls
+            + rolls[..done].filter(it => sheets.place_of(delivery, it, standing, Map()) == at)
+    }
+
+    invariant every name: Name {
+      times_listed(sheet, name)
+        == times_listed(before, name)
+          + if has_pattern(delivery, name, standing) {
+            rolls[..done].count(it => it == name)
+          } else {
+            0
+          }
+    }
+
+    invariant every lot: Lot {
+      if is_sound(before, lot) and stands_for(delivery, lot) { is_sound(sheet, lot) }
+    }
+
+    if find_place(delivery, roll, standing, Map()) is some(at) { sheet.groups[at].rolls.push(roll) }
+  }
+
+  rest = unsuited(delivery, standing)
+  proof sound_in_whole(rest, delivery)
+  own = sheets.make(rest, patterns, held)
+  spec joined = sheet
+  prove every name: Name {
+    times_listed(joined, name)
+      == times_listed(before, name) + if has_pattern(delivery, name, standing) { 1 } else { 0 }
+  } by {
+    listed_once(delivery, name)
+  }
+
+  prove every exception in own.exceptions { rest.rolls.has(exception.roll) }
+  prove every exception in own.exceptions { not has_pattern(delivery, exception.roll, standing) }
+  prove every exception in own.exceptions {
+    every pattern in patterns { not may_cut(delivery, exception.roll, pattern) }
+  }
+
+  prove every group in own.groups { patterns.has(group.pattern) }
+  sheet.groups += own.groups
+  sheet.exceptions += own.exceptions
+  proof listed_in_both(joined, own, sheet)
   sheet
 }
 
 // The rolls that none of these patterns suits, as a lot of their own.
 pub fn unsuited(lot: Lot, patterns: [Pattern]) -> Lot {
-  lot.only(roll => find_place(lot, roll, patterns, Map()) is none)
+  claim result.is_part_of(lot)
+  claim result.rolls.keys() == lot.rolls.keys().filter(roll => not has_pattern(lot, roll, patterns))
+  claim every roll: Name {
+    result.rolls.has(roll) == (lot.rolls.has(roll) and not has_pattern(lot, roll, patterns))
+  }
+
+  proof filter_same(
+    lot.rolls.keys(),
+    roll => not is_suited(lot, roll, patterns),
+    roll => not has_pattern(lot, roll, patterns),
+  )
+  lot.only(roll => not is_suited(lot, roll, patterns))
+}
+
+fn is_suited(lot: Lot, roll: Name, patterns: [Pattern]) -> Bool {
+  claim result == has_pattern(lot, roll, patterns)
+
+  lot.rolls.get(roll) is some(test)
+    and lot.window_of(test) is some(window)
+    and patterns.any(pattern => window.has(pattern))
 }

@@ -60,6 +60,13 @@ pub type Lot {
       == old @withdrawals + if old @approval is not none and @approval is none { 1 } else { 0 }
   }
 
+  // **Afresh.** A lot that isn't approved has no late roll and no earlier delivery.
+  claim every method {
+    if @approval is none and (old @approval is not none or (old self).has_one_delivery()) {
+      @has_one_delivery()
+    }
+  }
+
   // **Doubt.** No change leaves a doubtful reading trusted. A new lot has none. A withdrawal opens
   // rolls that the median may have moved away from, and `screen` checks those before any plan.
   claim every method {
@@ -72,15 +79,16 @@ pub type Lot {
 
   // In an approved lot, only a late roll is unmeasured or in doubt.
   claim if @approval is not none {
-    every roll, test in @rolls {
-      test is :single(_) | :confirmed(_) | :erratic(_) | :set_aside or @is_late(roll)
+    every roll in @rolls.keys() {
+      @rolls[roll] is :single(_) | :confirmed(_) | :erratic(_) | :set_aside
+        or (@deliveries.get(roll) else 1) > @earlier.size + 1
     }
   }
 
 pub Lot is store.Row
 
 pub fn Lot.new(recipe: Name, square: Length, terms: Terms) -> Lot {
-  claim result.has_no_unusual() and result.is_screened()
+  claim result.has_one_delivery() and result.has_no_unusual() and result.is_screened()
 
   Lot { recipe, square, terms }
 }
@@ -109,9 +117,18 @@ pub fn Lot.add_late_rolls(edit self, names: [Name]) {
 fn Lot.append(edit self, names: [Name]) {
   if @rolls.size + names.size > max_rolls { fail Rejection.too_many_rolls }
   for name in names {
+    invariant identical(self, Lot { ..old self, rolls: @rolls, deliveries: @deliveries })
+    invariant if @approval is not none { @keeps_approved(old self) }
+    invariant if @approval is none { identical(@deliveries, old @deliveries) }
+    invariant if (old self).has_no_unusual() { @has_no_unusual() }
+    invariant if (old self).is_screened() { @is_screened() }
+
     if @rolls.has(name) { fail Rejection.roll_exists }
+    spec (rolls, deliveries) = (@rolls.keys(), @deliveries)
     @rolls[name] = :untested
     if @approval is not none { @deliveries[name] = @earlier.size + 2 }
+    prove @rolls.keys() == rolls + [name]
+    proof one_more_late(@earlier.size + 1, rolls, deliveries, name, @deliveries)
   }
 }
 
@@ -125,6 +142,14 @@ pub fn Lot.drop_roll(edit self, roll: Name) -> List<Name> {
   _ = @open_test(roll)
   @rolls.retain((name, _) => name != roll)
   @deliveries.swap_remove(roll)
+  prove @rolls.keys() == (old @rolls).keys().filter(name => name != roll)
+  proof one_less_late(
+    @approved_deliveries(),
+    (old @rolls).keys(),
+    old @deliveries,
+    roll,
+    @deliveries,
+  )
   raise_doubts(edit @rolls, @square, @deliveries, @approved_deliveries())
 }
 
@@ -162,6 +187,8 @@ fn Lot.approved_deliveries(self) -> Int {
   @earlier.size + if @approval is none { 0 } else { 1 }
 }
 
+pub fn Lot.has_one_delivery(self) -> Bool { @deliveries.is_empty() and @earlier.is_empty() }
+
 // No approval covers the roll, because it's late or the lot isn't approved.
 pub fn Lot.is_open(self, roll: Name) -> Bool { @delivery_of(roll) > @approved_deliveries() }
 
@@ -172,28 +199,56 @@ pub fn Lot.late_rolls(self) -> List<Name> { @rolls.keys().filter(roll => @is_lat
 
 pub fn Lot.late_count(self) -> Int { @deliveries.count((roll, _) => @is_late(roll)) }
 
+// Each of this lot's rolls is in `whole`, and would finish the same there.
+pub spec fn Lot.is_part_of(self, whole: Lot) -> Bool {
+  @square == whole.square and @terms == whole.terms and every roll: Name {
+    if @rolls.has(roll) { @rolls.get(roll) == whole.rolls.get(roll) }
+  }
+}
+
 // Some of the rolls, as a new lot of their own.
 pub fn Lot.only(self, is_wanted: fn(Name) -> Bool) -> Lot {
+  claim result.is_part_of(self) and result.rolls.keys() == @rolls.keys().filter(is_wanted)
+  claim every roll: Name {
+    result.rolls.has(roll) == (@rolls.has(roll) and is_wanted(roll))
+  }
+
   rolls = @rolls.filter((roll, _) => is_wanted(roll))
   Lot { recipe: @recipe, square: @square, terms: @terms, rolls }
 }
 
-pub fn Lot.delivery(self, number: Int) -> Lot { @only(roll => @delivery_of(roll) == number) }
+pub fn Lot.delivery(self, number: Int) -> Lot {
+  claim result.is_part_of(self)
+  claim result.rolls.keys() == @rolls.keys().filter(roll => @delivery_of(roll) == number)
+  claim every roll: Name {
+    result.rolls.has(roll) == (@rolls.has(roll) and @delivery_of(roll) == number)
+  }
+
+  @only(roll => @delivery_of(roll) == number)
+}
 
 // The delivery that the lot's approval is for, or else its plan.
 pub fn Lot.last_delivery(self) -> Lot { @delivery(@earlier.size + 1) }
 
-fn Lot.approvals(self) -> List<Approval> {
+pub fn Lot.approvals(self) -> List<Approval> {
   if @approval is some(latest) { @earlier + [latest] } else { @earlier }
 }
 
-// Each approval that `was` has is in this lot too, with the same rolls in the same order.
+fn rolls_up_to(last: Int, rolls: [Name], deliveries: Map<Name, LaterDelivery>) -> List<Name> {
+  rolls.filter(roll => delivery_in(deliveries, roll) <= last)
+}
+
+// Each approval that `was` has is in this lot too, with the same rolls and tests in the same order.
 pub fn Lot.keeps_approved(self, was: Lot) -> Bool {
   count = was.approved_deliveries()
-  kept = @only(roll => @delivery_of(roll) <= count)
-  @approvals().first_items(count) == was.approvals()
-    and kept.is_same_as(was.only(roll => was.delivery_of(roll) <= count))
-    and kept.rolls.all((roll, _) => @delivery_of(roll) == was.delivery_of(roll))
+  (@recipe, @square, @terms) == (was.recipe, was.square, was.terms)
+    and @approvals().first_items(count) == was.approvals()
+    and rolls_up_to(count, @rolls.keys(), @deliveries)
+      == rolls_up_to(count, was.rolls.keys(), was.deliveries)
+    and was.rolls.all((roll, test) => {
+      was.is_open(roll)
+        or (@rolls.get(roll) == test and @delivery_of(roll) == was.delivery_of(roll))
+    })
 }
 
 // ## Measurements
@@ -298,6 +353,8 @@ pub fn Lot.measure(
 pub fn Lot.screen(edit self) {
   claim if not @awaits_readings() { @is_checked() }
 
+  claim identical(self, Lot { ..old self, rolls: @rolls })
+
   // Any other lot stays as it is.
   claim identical(self, old self) or (not (old self).is_checked() and @awaits_readings())
 
@@ -373,7 +430,7 @@ spec fn screened(
 // changes nothing, so the request is safe to send again.
 pub fn Lot.change_recipe(edit self, recipe: Name) -> Approval? {
   claim @recipe == recipe
-  claim every roll: Name { @rolls.has(roll) == (old @rolls).has(roll) }
+  claim @rolls.keys() == (old @rolls).keys()
 
   if recipe == @recipe { return none }
   @recipe = recipe
@@ -419,6 +476,14 @@ pub fn Lot.approve(edit self, seen: Lot, approval: Approval) {
   if not @for_plan().is_same_as(seen) { fail Rejection.plan_outdated }
   if @awaits_readings() { fail Rejection.unmeasured }
   prove @rolls.values() == seen.rolls.values()
+  prove every roll: Name { @delivery_of(roll) == seen.delivery_of(roll) }
+  proof filter_same(
+    @rolls.keys(),
+    roll => delivery_in(@deliveries, roll) <= @approved_deliveries(),
+    roll => delivery_in(seen.deliveries, roll) <= @approved_deliveries(),
+  )
+  prove rolls_up_to(@approved_deliveries(), seen.rolls.keys(), seen.deliveries)
+    == rolls_up_to(@approved_deliveries(), @rolls.keys(), @deliveries)
   self = Lot { ..seen, approval }
 }
 

@@ -21,9 +21,6 @@ pub data Plan { lot: Lot, patterns: List<Pattern>, held: Map<Name, Pattern> }
 
 pub fn Plan.sheet(self) -> Sheet { deliveries.whole_sheet(@lot, @patterns, @held) }
 
-// The sheet of a lot that has just one delivery, which is all that centering is given.
-fn Plan.simple_sheet(self) -> Sheet { sheets.make(@lot, @patterns, @held) }
-
 // Returns none if the lot isn't approved.
 pub fn approved_plan(lot: Lot) -> Plan? {
   approval = try lot.approval
@@ -32,7 +29,7 @@ pub fn approved_plan(lot: Lot) -> Plan? {
 
 // Plans the rolls that no approval covers. Those that an approved group suits need no pattern.
 pub fn propose(lot: Lot) -> Plan {
-  spec approved = deliveries.earlier_sheet(lot.for_plan()).groups.size
+  spec approved = deliveries.sheet_of(lot.for_plan(), lot.for_plan().earlier).groups.size
 
   // **Middle.** Each new group's enlargement is the middle of what the rolls listed under it allow.
   claim every at, group in result.sheet().groups { at < approved or is_centered(lot, group) }
@@ -45,10 +42,11 @@ pub fn propose(lot: Lot) -> Plan {
   claim result.sheet().groups.size <= lot.terms.max_groups
 
   planned = lot.for_plan()
-  standing = deliveries.earlier_sheet(planned).patterns()
+  standing = deliveries.sheet_of(planned, planned.earlier).patterns()
   rest = deliveries.unsuited(planned.last_delivery(), standing)
   windows = rest.rolls.filter_map((_, test) => rest.window_of(test))
   own = settled(rest, search.find_patterns(windows, lot.terms.max_groups - standing.size))
+  proof deliveries.centered_in_whole(rest, lot, own.patterns, own.held)
   Plan { ..own, lot: planned }
 }
 
@@ -57,11 +55,12 @@ pub fn propose(lot: Lot) -> Plan {
 // goes round in a circle, it holds the rolls that would be no closer in another group. After a
 // second circle, or when its rounds run out, it holds them all, since the middle comes first.
 //
-// A roll's own group always suits it, so no round adds an exception or a group.
+// `lot` has just one delivery. A roll's own group always suits it, so no round adds an exception or
+// a group.
 fn settled(lot: Lot, start: [Pattern], rounds: Size = max_free_rounds) -> Plan {
   claim terminates
   claim identical(result.lot, lot)
-  claim every group in result.simple_sheet().groups { is_centered(lot, group) }
+  claim every group in groups_of(lot, result.patterns, result.held) { is_centered(lot, group) }
 
   // Settling adds no pattern, and any roll that had a pattern still has one.
   claim result.patterns.size <= start.size
@@ -101,7 +100,10 @@ fn settled(lot: Lot, start: [Pattern], rounds: Size = max_free_rounds) -> Plan {
 fn held_in_place(start: Plan) -> Plan {
   claim terminates
   claim identical(result.lot, start.lot)
-  claim every group in result.simple_sheet().groups { is_centered(start.lot, group) }
+  claim every group in groups_of(start.lot, result.patterns, result.held) {
+    is_centered(start.lot, group)
+  }
+
   claim result.patterns.size <= start.patterns.size
   claim every roll: Name {
     if has_pattern(start.lot, roll, start.patterns) {
@@ -115,10 +117,10 @@ fn held_in_place(start: Plan) -> Plan {
     decreases left_out(lot, plan.patterns) + plan.patterns.size
     invariant identical(plan.lot, lot) and plan.patterns.size <= start.patterns.size
 
-    sheet = plan.simple_sheet()
+    sheet = sheets.make(lot, plan.patterns, plan.held)
     moved = recentered(lot, sheet.groups)
     next = holding(lot, moved)
-    next_sheet = next.simple_sheet()
+    next_sheet = sheets.make(lot, next.patterns, next.held)
     prove every roll: Name {
       has_pattern(lot, roll, plan.patterns) == any group in moved { group.rolls.has(roll) }
     }

@@ -7,7 +7,7 @@ import ./lots { Lot }
 import ./names { Name }
 import ./reader {
   are_true, as_bytes, heading, is_detail, is_true_line, times_printed, gives, is_true_exception,
-  is_true_roll, is_word, millimeters_text, percent_text, range_text, shows_sizes, word,
+  is_marked, is_true_roll, is_word, millimeters_text, percent_text, range_text, shows_sizes, word,
 }
 import ./sheets { Exception, Group, is_reason, may_cut, Sheet, times_listed }
 import ./sizing { Length, Millimeters, Target }
@@ -16,7 +16,7 @@ type Percent = Decimal(1)
 
 pub fn lines_of(lot: Lot, sheet: Sheet) -> List<Text> {
   proved require every group in sheet.groups {
-    every roll in group.rolls { may_cut(lot, roll, group.pattern) }
+    every roll in group.rolls { may_cut(lot, roll, group.pattern) and not lot.is_late(roll) }
   }
 
   proved require every exception in sheet.exceptions {
@@ -50,7 +50,10 @@ pub fn lines_of(lot: Lot, sheet: Sheet) -> List<Text> {
 }
 
 fn add_group(edit lines: List<Text>, lot: Lot, number: Int, group: Group) {
-  proved require every roll in group.rolls { may_cut(lot, roll, group.pattern) }
+  proved require every roll in group.rolls {
+    may_cut(lot, roll, group.pattern) and not lot.is_late(roll)
+  }
+
   proved require are_true(as_bytes(lines), lot) and every line in lines { is_detail(line) }
   claim are_true(as_bytes(lines), lot) and every line in lines { is_detail(line) }
   claim every name: Name {
@@ -84,7 +87,7 @@ fn group_line(number: Int, group: Group) -> Text {
 }
 
 fn roll_line(lot: Lot, roll: Name, pattern: Pattern) -> Text {
-  proved require may_cut(lot, roll, pattern)
+  proved require may_cut(lot, roll, pattern) and not lot.is_late(roll)
   claim not result.has('\n')
     and word(result, 0) == "ROLL"
     and is_true_roll(result, lot, roll, pattern)
@@ -125,6 +128,7 @@ fn exception_line(lot: Lot, exception: Exception) -> Text {
 fn marked_line(lot: Lot, roll: Name, words: [Str]) -> Text {
   proved require words.size > 0 and every text in words { is_word(text) }
   claim not result.has('\n') and every at, text in words { word(result, at) == text.bytes }
+  claim is_marked(result, words.size, lot, roll)
 
   delivery = lot.delivery_of(roll)
   if delivery == 1 { line_of(words) } else { line_of(words + ["DELIVERY", "{delivery}"]) }
@@ -133,6 +137,7 @@ fn marked_line(lot: Lot, roll: Name, words: [Str]) -> Text {
 fn line_of(words: [Str]) -> Text {
   proved require words.size > 0 and every text in words { is_word(text) }
   claim not result.has('\n') and every at, text in words { word(result, at) == text.bytes }
+  claim result.parts(' ').size == words.size
 
   words.join(" ")
 }

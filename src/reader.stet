@@ -62,11 +62,21 @@ pub spec fn shows_sizes(
   }
 }
 
+// From word `at` on, the line gives the roll's delivery, or nothing if that's the first.
+pub spec fn is_marked(line: [u8], at: Int, lot: Lot, roll: Name) -> Bool {
+  if lot.delivery_of(roll) == 1 { return line.parts(' ').size == at }
+  line.parts(' ').size == at + 2
+    and word(line, at) == "DELIVERY"
+    and word(line, at + 1) == signed_decimal(lot.delivery_of(roll))
+}
+
 // A ROLL line, for a roll that's to be cut with this pattern.
 pub spec fn is_true_roll(line: [u8], lot: Lot, roll: Name, pattern: Pattern) -> Bool {
   test = lot.rolls.get(roll) else return false
   readings = test.trusted()
   word(line, 1) == roll.bytes
+    and not lot.is_late(roll)
+    and is_marked(line, 6, lot, roll)
     and may_cut(lot, roll, pattern)
     and shows_sizes(
       word(line, 3),
@@ -87,11 +97,12 @@ pub spec fn is_true_roll(line: [u8], lot: Lot, roll: Name, pattern: Pattern) -> 
 // An EXCEPTION line.
 pub spec fn is_true_exception(line: [u8], lot: Lot, roll: Name, reason: Reason) -> Bool {
   word(line, 1) == roll.bytes and is_reason(reason, lot, roll) and match reason {
-    :no_group(own) => word(line, 2) == "no_group" and gives(line, 3, own)
-    :no_pattern => word(line, 2) == "no_pattern"
-    :erratic => word(line, 2) == "erratic"
-    :set_aside => word(line, 2) == "set_aside"
-    :unmeasured => word(line, 2) == "unmeasured"
+    :no_group(own) =>
+      word(line, 2) == "no_group" and gives(line, 3, own) and is_marked(line, 7, lot, roll)
+    :no_pattern => word(line, 2) == "no_pattern" and is_marked(line, 3, lot, roll)
+    :erratic => word(line, 2) == "erratic" and is_marked(line, 3, lot, roll)
+    :set_aside => word(line, 2) == "set_aside" and is_marked(line, 3, lot, roll)
+    :unmeasured => word(line, 2) == "unmeasured" and is_marked(line, 3, lot, roll)
     :late => word(line, 2) == "late"
   }
 }

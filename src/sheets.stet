@@ -155,7 +155,9 @@ pub fn make(lot: Lot, patterns: [Pattern], held: Map<Name, Pattern>) -> Sheet {
   }
 
   // **Reasons.** Each exception's reason is true, so a `no_group` enlargement suits its roll.
-  claim every exception in result.exceptions { is_reason(exception.reason, lot, exception.roll) }
+  claim every exception in result.exceptions {
+    is_reason(exception.reason, lot, exception.roll) and exception.reason is not :late
+  }
 
   // **As approved.** The same lot and plan give the same sheet in every release.
   claim result.groups == groups_of(lot, patterns, held)
@@ -238,7 +240,7 @@ pub fn find_place(lot: Lot, roll: Name, patterns: [Pattern], held: Map<Name, Pat
 }
 
 fn reason_for(lot: Lot, roll: Name) -> Reason {
-  claim is_reason(result, lot, roll)
+  claim is_reason(result, lot, roll) and result is not :late
 
   test = lot.rolls[roll]
   match test {

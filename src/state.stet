@@ -59,8 +59,7 @@ fn respects_approval(was: Lot?, now: Lot?) -> Bool {
   is_same_lot = lot.square == approved.square
     and lot.terms == approved.terms
     and lot.rolls.keys() == approved.rolls.keys()
-    and lot.deliveries.is_empty()
-    and lot.earlier.is_empty()
+    and lot.has_one_delivery()
   if lot.recipe != approved.recipe { return is_same_lot and is_fresh(lot) }
   is_same_lot
     and approved.rolls.all((roll, test) => approved.is_late(roll) or lot.rolls.get(roll) == test)
@@ -124,6 +123,10 @@ pub fn State.lot(self, id: LotId) -> Lot {
     identical(result, saved) or (not saved.is_checked() and result.awaits_readings())
   }
 
+  claim if succeeds and @saved(id) is some(saved) and saved.approval is not none {
+    result.approval is not none and result.keeps_approved(saved)
+  }
+
   var lot = @lots.get(id.name) else fail Rejection.no_such_lot
   if lot.serial != id.serial { fail Rejection.no_such_lot }
   lot.screen()
@@ -151,7 +154,14 @@ pub fn State.edit_lot<T: Owned>(
   claim changes_only(id, old self, self)
 
   var lot = @lot(id)
+  spec screened = lot
   outcome = make_edit(edit lot)
+  prove if @saved(id) is some(saved) and saved.approval is not none and lot.approval is not none {
+    lot.keeps_approved(saved)
+  } by {
+    if @saved(id) is some(saved) { lots.kept_twice(saved, screened, lot) }
+  }
+
   @lots.put(id.name, lot)
   outcome
 }

@@ -31,3 +31,35 @@ proof fn same_answer(pattern: Pattern, a: Window, b: Window, lot: Lot, rolls: [N
   require is_allowed_by(a, lot, rolls), is_allowed_by(b, lot, rolls)
   claim a.has(pattern) == b.has(pattern)
 }
+
+pub proof fn same_places(
+  lot: Lot,
+  patterns: [Pattern],
+  a: Map<Name, Pattern>,
+  b: Map<Name, Pattern>,
+) {
+  require a == b
+  claim every place: Int? {
+    rolls_at(place, lot, patterns, a) == rolls_at(place, lot, patterns, b)
+  }
+
+  claim groups_of(lot, patterns, a) == groups_of(lot, patterns, b)
+
+  prove every roll: Name { a.get(roll) == b.get(roll) }
+  prove every roll: Name {
+    place_of(lot, roll, patterns, a) == place_of(lot, roll, patterns, b)
+  }
+}
+
+pub proof fn only_reason(lot: Lot, roll: Name, a: Reason, b: Reason) {
+  require is_reason(a, lot, roll), is_reason(b, lot, roll), a is not :late, b is not :late
+  claim a == b
+
+  prove every window: Window {
+    if is_allowed_by(window, lot, [roll]) and a is :no_group(one) and b is :no_group(other) {
+      one == other
+    }
+  } by {
+    only_middle(window, lot, [roll])
+  }
+}
