@@ -56,8 +56,6 @@ pub proof fn approved_sheet_stays(was: Lot, now: Lot, first: Approval, latest: A
 
   if planned_sheet(was.without_approval(), first.patterns, first.held) returns before {
     if planned_sheet(now.without_approval(), latest.patterns, latest.held) returns after {
-      prove is_sheet_of(before, was.without_approval(), was.approvals())
-      prove is_sheet_of(after, now.without_approval(), now.approvals())
       adds_from(was, now, before, after, now.approvals().size)
     }
   }
@@ -125,7 +123,6 @@ pub fn sheet_of(lot: Lot, approvals: [Approval]) -> Sheet {
   var sheet = Sheet { groups: [], exceptions: [] }
   for done, approval in approvals {
     invariant is_sheet_of(sheet, lot, approvals[..done])
-    invariant is_sound(sheet, lot) and lists_up_to(sheet, lot, done)
 
     delivery = lot.delivery(done + 1)
     proof sound_in_whole(delivery, lot)
@@ -178,7 +175,6 @@ pub fn with_delivery(
   var sheet = copy before
   rolls = delivery.rolls.keys()
   for done, roll in rolls {
-    invariant sheet.groups.size == standing.size and sheet.exceptions == before.exceptions
     invariant every at, group in sheet.groups {
       group.pattern == standing[at]
         and group.rolls
@@ -214,16 +210,11 @@ pub fn with_delivery(
     listed_once(delivery, name)
   }
 
-  prove every exception in own.exceptions { rest.rolls.has(exception.roll) }
   prove every exception in own.exceptions { not has_pattern(delivery, exception.roll, standing) }
-  prove every exception in own.exceptions {
-    every pattern in patterns { not may_cut(delivery, exception.roll, pattern) }
-  }
 
   prove every group in own.groups { patterns.has(group.pattern) }
   sheet.groups += own.groups
   sheet.exceptions += own.exceptions
-  proof listed_in_both(joined, own, sheet)
   sheet
 }
 
@@ -235,11 +226,6 @@ pub fn unsuited(lot: Lot, patterns: [Pattern]) -> Lot {
     result.rolls.has(roll) == (lot.rolls.has(roll) and not has_pattern(lot, roll, patterns))
   }
 
-  proof filter_same(
-    lot.rolls.keys(),
-    roll => not is_suited(lot, roll, patterns),
-    roll => not has_pattern(lot, roll, patterns),
-  )
   lot.only(roll => not is_suited(lot, roll, patterns))
 }
 

@@ -115,7 +115,6 @@ fn held_in_place(start: Plan) -> Plan {
   var plan = copy start
   loop {
     decreases left_out(lot, plan.patterns) + plan.patterns.size
-    invariant identical(plan.lot, lot) and plan.patterns.size <= start.patterns.size
 
     sheet = sheets.make(lot, plan.patterns, plan.held)
     moved = recentered(lot, sheet.groups)

@@ -50,13 +50,6 @@ proof fn middle_in_whole(pattern: Pattern, piece: Lot, lot: Lot, rolls: [Name]) 
   }
 }
 
-proof fn listed_in_both(a: Sheet, b: Sheet, both: Sheet) {
-  require both.groups == a.groups + b.groups, both.exceptions == a.exceptions + b.exceptions
-  claim every roll: Name {
-    times_listed(both, roll) == times_listed(a, roll) + times_listed(b, roll)
-  }
-}
-
 proof fn listed_once(lot: Lot, roll: Name) {
   claim lot.rolls.keys().count(it => it == roll) == if lot.rolls.has(roll) { 1 } else { 0 }
 }
@@ -147,14 +140,9 @@ proof fn held_in_any_order(
     if with_delivery(before, delivery, patterns, b) returns other {
       spec others = unsuited(delivery, before.patterns())
       sheets.same_places(others, patterns, a, b)
-      prove one.groups == other.groups
       prove every at in before.exceptions.size..one.exceptions.size {
         one.exceptions[at] == other.exceptions[at]
       } by {
-        prove one.exceptions[at].roll
-          == rolls_at(none, others, patterns, a)[at - before.exceptions.size]
-        prove other.exceptions[at].roll
-          == rolls_at(none, others, patterns, a)[at - before.exceptions.size]
         sheets.only_reason(
           others,
           one.exceptions[at].roll,

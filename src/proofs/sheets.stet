@@ -45,7 +45,6 @@ pub proof fn same_places(
 
   claim groups_of(lot, patterns, a) == groups_of(lot, patterns, b)
 
-  prove every roll: Name { a.get(roll) == b.get(roll) }
   prove every roll: Name {
     place_of(lot, roll, patterns, a) == place_of(lot, roll, patterns, b)
   }
