@@ -35,7 +35,7 @@ spec fn lists_up_to(sheet: Sheet, lot: Lot, last: Int) -> Bool {
 }
 
 // These approvals give the lot's first deliveries this sheet.
-pub spec fn is_sheet_of(sheet: Sheet, lot: Lot, approvals: [Approval]) -> Bool {
+spec fn is_sheet_of(sheet: Sheet, lot: Lot, approvals: [Approval]) -> Bool {
   last = approvals.last() else return sheet.groups.is_empty() and sheet.exceptions.is_empty()
   any before: Sheet {
     is_sheet_of(before, lot, approvals[..approvals.size - 1])
@@ -134,7 +134,7 @@ pub fn sheet_of(lot: Lot, approvals: [Approval]) -> Sheet {
 
 // `delivery` has just the rolls to add. The patterns are for those that no group of `before` suits.
 // Approved sheets depend on these claims, as they do on the definitions in sheets.stet.
-pub fn with_delivery(
+fn with_delivery(
   before: Sheet,
   delivery: Lot,
   patterns: [Pattern],
@@ -171,6 +171,41 @@ pub fn with_delivery(
     if is_sound(before, lot) and stands_for(delivery, lot) { is_sound(result, lot) }
   }
 
+  rest = unsuited(delivery, before.patterns())
+  own = sheets.make(rest, patterns, held)
+  proof sound_in_whole(rest, delivery)
+  prove every exception in own.exceptions {
+    not has_pattern(delivery, exception.roll, before.patterns())
+  }
+
+  prove every group in own.groups { patterns.has(group.pattern) }
+
+  var sheet = joined(before, delivery)
+  sheet.groups += own.groups
+  sheet.exceptions += own.exceptions
+  sheet
+}
+
+// The same sheet, with each roll that one of its groups suits added to the closest.
+fn joined(before: Sheet, delivery: Lot) -> Sheet {
+  claim result.groups.size == before.groups.size and result.exceptions == before.exceptions
+  claim every at, group in before.groups {
+    result.groups[at].pattern == group.pattern
+      and result.groups[at].rolls == group.rolls + rolls_at(at, delivery, before.patterns(), Map())
+  }
+
+  claim every roll: Name {
+    times_listed(result, roll)
+      == times_listed(before, roll)
+        + if has_pattern(delivery, roll, before.patterns()) { 1 } else { 0 }
+  } by {
+    listed_once(delivery, roll)
+  }
+
+  claim every lot: Lot {
+    if is_sound(before, lot) and stands_for(delivery, lot) { is_sound(result, lot) }
+  }
+
   standing = before.patterns()
   var sheet = copy before
   rolls = delivery.rolls.keys()
@@ -199,22 +234,6 @@ pub fn with_delivery(
     if find_place(delivery, roll, standing, Map()) is some(at) { sheet.groups[at].rolls.push(roll) }
   }
 
-  rest = unsuited(delivery, standing)
-  proof sound_in_whole(rest, delivery)
-  own = sheets.make(rest, patterns, held)
-  spec joined = sheet
-  prove every name: Name {
-    times_listed(joined, name)
-      == times_listed(before, name) + if has_pattern(delivery, name, standing) { 1 } else { 0 }
-  } by {
-    listed_once(delivery, name)
-  }
-
-  prove every exception in own.exceptions { not has_pattern(delivery, exception.roll, standing) }
-
-  prove every group in own.groups { patterns.has(group.pattern) }
-  sheet.groups += own.groups
-  sheet.exceptions += own.exceptions
   sheet
 }
 

@@ -77,7 +77,8 @@ pub type Lot {
     if (old self).is_screened() and @withdrawals == old @withdrawals { @is_screened() }
   }
 
-  // In an approved lot, only a late roll is unmeasured or in doubt.
+  // In an approved lot, only a late roll is unmeasured or in doubt. This spells out `is_late`,
+  // since it's tested on each lot that's read.
   claim if @approval is not none {
     every roll in @rolls.keys() {
       @rolls[roll] is :single(_) | :confirmed(_) | :erratic(_) | :set_aside

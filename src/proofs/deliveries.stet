@@ -1,7 +1,7 @@
 // Lemmas about the definitions in deliveries.stet.
 part of deliveries
 
-// What's true of a roll in `part` is true of it in `lot`.
+// What's true of a roll in `piece` is true of it in `lot`.
 spec fn stands_for(piece: Lot, lot: Lot) -> Bool {
   every roll: Name {
     (every pattern: Pattern {
@@ -73,6 +73,7 @@ proof fn same_delivery(was: Lot, now: Lot, number: Int) {
   prove a.rolls.entry_list() == b.rolls.entry_list()
 }
 
+// Both lots have the same sheet for the deliveries that `was` had approved.
 proof fn same_sheet(was: Lot, now: Lot, a: Sheet, b: Sheet, count: Int) {
   require now.keeps_approved(was), 0 <= count <= was.approvals().size
   require is_sheet_of(a, was.without_approval(), was.approvals()[..count]),
@@ -107,6 +108,7 @@ proof fn same_sheet(was: Lot, now: Lot, a: Sheet, b: Sheet, count: Int) {
   }
 }
 
+// Each delivery after those only adds to it.
 proof fn adds_from(was: Lot, now: Lot, before: Sheet, after: Sheet, count: Int) {
   require now.keeps_approved(was), was.approvals().size <= count <= now.approvals().size
   require is_sheet_of(before, was.without_approval(), was.approvals()),
@@ -126,6 +128,7 @@ proof fn adds_from(was: Lot, now: Lot, before: Sheet, after: Sheet, count: Int) 
   }
 }
 
+// Approvals are compared with `==`, which ignores the order of their held rolls. So does a sheet.
 proof fn held_in_any_order(
   before: Sheet,
   delivery: Lot,
