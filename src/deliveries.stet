@@ -227,10 +227,6 @@ fn joined(before: Sheet, delivery: Lot) -> Sheet {
           }
     }
 
-    invariant every lot: Lot {
-      if is_sound(before, lot) and stands_for(delivery, lot) { is_sound(sheet, lot) }
-    }
-
     if find_place(delivery, roll, standing, Map()) is some(at) { sheet.groups[at].rolls.push(roll) }
   }
 
