@@ -1,7 +1,8 @@
 # Notes
 
 ## Open questions about the spec
-None.
+- Should TERMS be able to leave an approved roll outside the new tolerances? The ticket has TERMS answer `OK`, but then the roll would either stay in its group against rule 1, or leave it against rule 5. So those terms get `ERR approved`. If new terms are meant to bind only the late rolls, rule 1 has to say so, and then that refusal can go.
+- Should a sheet say which size each line is for? After TERMS changes a size, an approved line still gives its prediction for the old size, by rule 5, and a late roll's line in the same group gives one for the new size. The desk takes it that the cutting room applies the group's enlargement to the new size from then on, and judges rule 1 that way.
 
 ## Rules that must always hold
 1. Every roll in a group is predicted to finish within the customer's tolerances, in both length and width.
@@ -15,6 +16,8 @@ None.
 9. A command changes only the lot that I last chose, and never another that took its name. NEW and DELETE name their own lot, but the chosen lot's name means the chosen lot.
 10. Once an approval is withdrawn, by WITHDRAW or by a change of recipe, the lot is approved again only from a plan that was shown after that.
 11. A late roll is in a group on SHEET only once a plan that showed it there is approved, with a test beyond doubt that puts it within tolerance.
+12. TERMS never withdraws an approval or discards a test.
+13. A late roll is approved only under the terms that its plan was made for.
 
 ## Other rules
 - A measurement is doubtful if its square shrank by over 15% or grew by over 2%, or is over 3 points of shrinkage from the lot's median. Two readings agree if they're within 0.4% of the square's side, which is 2 mm in 500.
@@ -24,12 +27,14 @@ None.
 - WITHDRAW itself doubts nothing. Rolls that were approved are compared with the median again at once if no roll is waiting for a reading, and otherwise at the next reading, DROP or ASIDE.
 - An unapproved lot that an earlier release saved is judged by today's rules of doubt before any command sees it. STATUS shows those doubts and PLAN asks for their repeats, but no other reply does.
 - The technician gives each lot a limit of 1 to 12 groups. Keeping rolls off the exception list comes before saving a group, so a group may have just one roll.
-- A lot has one finished length and one finished width. For a range of sizes with the same tolerances, enter the largest, which has the least room for error.
+- A lot has one finished length and one finished width at a time. For a range of sizes with the same tolerances, enter the largest, which has the least room for error.
 - The same lot always gets the same plan, so the search's allowance is a count and not a time. PLAN may take two seconds for 1,000 rolls.
 - With uneven tolerances, a group's enlargement aims at the middle of the range and not at the nominal size.
 - A roll that suits two groups joins the closer one, by the gaps from its own middle in length and in width, added together. On rare lots that pulls against rule 7, because moving rolls keeps shifting the middles round in a circle. Then the middle comes first, and a roll may stay in a group that suits it but isn't its closest. The same goes for a lot whose rolls are still moving after 200 rounds of centering.
 - A late roll that any approved group suits joins the closest of those, even if a new group would be closer. A tie goes to the lower number. The other late rolls are planned as a lot of their own, within the groups that the limit leaves.
-- An approved exception stays one, even if a later delivery makes a group that would suit it.
+- An approved exception stays one, with the same line, even if a later delivery makes a group that would suit it, or new terms would let it join one.
+- TERMS on an approved lot gets `ERR approved` if its limit is below the number of groups on the sheet, or if a roll in one of them would finish outside the new tolerances, with its group's enlargement on the new size. So a larger size with the same tolerances is refused if a roll was already at their edge.
+- A plan is still good if the terms are changed and then changed back.
 - Each approval of late rolls is a delivery, however many LATE commands added them, and even if they're all exceptions. A sheet's last line gives only the latest approval.
 - A second LOGIN, and QUIT with more words after it, get `ERR unknown_command`, and so end the choice of lot too.
 - A plan is good for one APPROVE, even if that's refused or can't be saved. Another try takes a new PLAN.
