@@ -818,6 +818,14 @@ test "LATE is refused as ROLLS is, and then adds no roll" {
   })
 }
 
+test "ROLLS on an approved lot is refused with advice to send LATE" {
+  with_server(() => {
+    _ = approve_first_delivery()
+    refusal = write_bytes("ayse", "ROLLS R4\n", 10s).bytes()
+    expect refusal.starts_with("ERR approved ") and refusal.contains(" LATE ")
+  })
+}
+
 test "only a late roll can be changed, and dropping it leaves the sheet as it was" {
   with_server(() => {
     sheet = approve_first_delivery()

@@ -26,7 +26,7 @@ pub table Rejection | advice: Str {
   impossible        | "a washed side is half to one and a half times the square's, in mm"
   no_rolls          | "the lot has no rolls to plan for"
   unmeasured        | "measure the rolls that are listed, or set them ASIDE"
-  approved          | "the lot is approved, so see its SHEET, or WITHDRAW the approval to change it"
+  approved          | "the lot is approved, so see its SHEET, send LATE to add rolls, or WITHDRAW to change it"
   not_approved      | "the lot has no approval, so don't cut it"
   no_plan           | "send PLAN first, and check what it proposes"
   plan_outdated     | "the lot has changed, so send PLAN again"
