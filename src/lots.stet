@@ -1,5 +1,5 @@
 // A lot is the rolls for one order, which all get the same wash.
-part proofs/lots
+part saved_lots, proofs/lots
 
 import server/store
 import ./fit { Pattern, Window }
@@ -11,11 +11,13 @@ import ./washes { compared, is_unusual, Reading, stands_out, Test }
 pub const max_rolls = 1_000
 
 // The plan's patterns and held rolls are saved, so that a better search in a later release can't
-// change them. For late rolls, they're those of the new groups.
+// change them. For late rolls, they're those of the new groups. Its terms are saved so that new
+// ones can't change its lines.
 pub data Approval {
   number: Int,
   technician: Text,
   at: Moment,
+  terms: Terms,
   patterns: List<Pattern>,
   held: Map<Name, Pattern> = Map(),
 }
@@ -86,7 +88,10 @@ pub type Lot {
     }
   }
 
-pub Lot is store.Row
+pub Lot is store.Row {
+  version = 2
+  fn upgrade(take old: LotV1) -> Lot { old.upgraded() }
+}
 
 pub fn Lot.new(recipe: Name, square: Length, terms: Terms) -> Lot {
   claim result.has_one_delivery() and result.has_no_unusual() and result.is_screened()

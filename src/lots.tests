@@ -27,7 +27,14 @@ test "late rolls count toward the thousand" {
   var lot = lot_of(List.filled_by(999, i => Name("r{i}")))
   for _, edit test in lot.rolls { test = :set_aside }
 
-  lot.approve(lot, Approval { number: 1, technician: "ayse", at: Moment.epoch(), patterns: [] })
+  lot.approve(lot, Approval {
+    number: 1,
+    technician: "ayse",
+    at: Moment.epoch(),
+    terms,
+    patterns: [],
+  })
+
   expect lot.add_late_rolls(["a", "b"]) fails :too_many_rolls
   lot.add_late_rolls(["a"])
   expect lot.add_late_rolls(["b"]) fails :too_many_rolls

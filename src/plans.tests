@@ -54,7 +54,14 @@ fn Desk.run(edit self, step: Step) {
     :approve => {
       Plan { lot, patterns, held } = @shown else return
       at = Moment.epoch()
-      @lot.approve(lot, Approval { number: 1, technician: "ayse", at, patterns, held })
+      @lot.approve(lot, Approval {
+        number: 1,
+        technician: "ayse",
+        at,
+        terms: lot.terms,
+        patterns,
+        held,
+      })
     }
     :withdraw => _ = @lot.withdraw()
   }
@@ -122,7 +129,14 @@ fn lot_of(squares: [(Length, Length)], terms: Terms = jeans) -> Lot {
 test "an approved sheet that's off its middle reads as it did, until it's withdrawn" {
   var lot = lot_of([(478, 486), (475, 486), (487, 484)])
   patterns = [Pattern { length: 36, width: 31 }, Pattern { length: 52, width: 29 }]
-  lot.approve(lot, Approval { number: 1, technician: "ayse", at: Moment.epoch(), patterns })
+  lot.approve(lot, Approval {
+    number: 1,
+    technician: "ayse",
+    at: Moment.epoch(),
+    terms: jeans,
+    patterns,
+  })
+
   expect replies.approved("A", lot).starts_with("""
     GROUP 1 LENGTH +3.6% WIDTH +3.1% ROLLS 1
     ROLL R3 FINISHES 1049.4 BY 419.2

@@ -137,7 +137,15 @@ fn approved_lot(saved: Saved) -> Lot {
 
   var lot = lots.as_saved("taş", 500, saved.terms, tests)
   at = Moment.epoch()
-  lot.approve(lot, Approval { number: 7, technician: "ayse", at, patterns: saved.patterns, held })
+  lot.approve(lot, Approval {
+    number: 7,
+    technician: "ayse",
+    at,
+    terms: saved.terms,
+    patterns: saved.patterns,
+    held,
+  })
+
   lot
 }
 
@@ -222,7 +230,15 @@ test "whatever an approval saved, each delivery adds to its sheet as the model d
     expect proposed("A", plan) == paper.text("PROPOSED")
 
     Plan { lot: seen, patterns, held } = plan
-    lot.approve(seen, Approval { number, technician: "ayse", at: Moment.epoch(), patterns, held })
+    lot.approve(seen, Approval {
+      number,
+      technician: "ayse",
+      at: Moment.epoch(),
+      terms: seen.terms,
+      patterns,
+      held,
+    })
+
     expect approved("A", lot) == paper.text("APPROVED {number} BY ayse AT {Moment.epoch()}")
   }
 }

@@ -1,4 +1,6 @@
 // Dialogues about lots that an earlier release saved, and that no command can make today.
+import bytes
+import codec
 import system { FakeDisk }
 import server/saved_state
 import ./lots { Approval }
@@ -25,7 +27,7 @@ fn lot_of(lengths: [Length], width: Length = 490) -> Lot {
 
 fn approved_earlier(take lot: Lot) -> Lot {
   patterns = plans.propose(lot).patterns
-  lot.approve(lot, Approval { number: 7, technician: "emre", at: Moment.epoch(), patterns })
+  lot.approve(lot, Approval { number: 7, technician: "emre", at: Moment.epoch(), terms, patterns })
   lot
 }
 
@@ -112,4 +114,39 @@ test "a lot that was approved on single readings takes late rolls, and isn't che
     expect dialogue.respond("DROP R3") == "OK"
     expect_both_repeated(edit dialogue)
   }
+}
+
+// ## Lots from before an approval saved its terms
+
+// The row is in hex, as the last release wrote it.
+fn lot_from_row(row: Str) -> Lot {
+  cell = codec.from_hex(row.replace("\n", "")) else panic("the row is in hex")
+  bytes.read_row<Lot>(cell) else panic("an old row has to be readable")
+}
+
+const row_of_two_deliveries = """
+  8925045a12b416b17bfa875493eaa0f0a656d285a71fad42766b0fa05ecb601ea090083ea16806036044617973656c42
+  5231c1ca3982c5b598fb19f212195613425232c1ca3982c5b598fb19e812195613425233c1ca3982c5b598fb197a1219
+  5613425234c1ca3982c5b598fb191013194c13425235c1ca3982c5b598fb194c13196013425236c05b6b01447461c59f
+  6642523402425235024252360301a105a71fad42766b0fa05ecba202c5b598fb18200a18390a1e6071083ea168060260
+  446179736519881383f405c5b598fb0283f963d4b3fcfa1864186419a02883f963d4b3fcfa18321832196810
+  """
+
+const sheet_of_two_deliveries = """
+  GROUP 1 LENGTH +3.2% WIDTH +1.0% ROLLS 3
+  ROLL R1 FINISHES 1041.1 BY 420
+  ROLL R2 FINISHES 1038.9 BY 420
+  ROLL R4 FINISHES 1047.5 BY 419.1 DELIVERY 2
+  GROUP 2 LENGTH +5.7% WIDTH +1.0% ROLLS 1
+  ROLL R3 FINISHES 1039.9 BY 420
+  EXCEPTION R5 no_group LENGTH +1.2% WIDTH +0.8% DELIVERY 2
+  EXCEPTION R6 late
+  OK APPROVED 3 BY ayse AT 2027-03-01T09:00:00.036Z LOT A RECIPE taş GROUPS 2 EXCEPTIONS 2
+  """
+
+test "an old row is read with its history, and each approval gets the lot's terms" {
+  lot = lot_from_row(row_of_two_deliveries)
+  expect lot.terms == Terms { ..terms, max_groups: 2 } and (lot.serial, lot.withdrawals) == (1, 1)
+  expect lot.approvals().map(it => (it.number, it.terms)) == [(2, lot.terms), (3, lot.terms)]
+  expect replies.approved("A", lot) == sheet_of_two_deliveries
 }

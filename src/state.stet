@@ -192,8 +192,9 @@ pub fn State.approve(edit self, id: LotId, plan: Plan, technician: Str, now: Mom
       and lot.is_checked())
 
   number = @approvals_given + 1
-  approval = Approval { number, technician, at: now, patterns: plan.patterns, held: plan.held }
-  @edit_lot(id, lot => lot.approve(plan.lot, approval))
+  Plan { lot: seen, patterns, held } = plan
+  approval = Approval { number, technician, at: now, terms: seen.terms, patterns, held }
+  @edit_lot(id, lot => lot.approve(seen, approval))
   @approvals_given = number
   @lot(id)
 }

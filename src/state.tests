@@ -33,6 +33,7 @@ fn approved(take lot: Lot, number: Int = 1) -> Lot {
     number,
     technician: "ayse",
     at: Moment.epoch(),
+    terms: lot.terms,
     patterns: [],
   })
 
