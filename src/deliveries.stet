@@ -19,11 +19,14 @@ pub spec fn only_adds(after: Sheet, before: Sheet) -> Bool {
     }
 }
 
-// **Tolerance** and **Reasons**, as in sheets.make.
+// **Tolerance** and **Reasons**, as in sheets.make, by the terms of each roll's delivery.
 pub spec fn is_sound(sheet: Sheet, lot: Lot) -> Bool {
   (every group in sheet.groups {
-    every roll in group.rolls { may_cut(lot, roll, group.pattern) }
-  }) and every exception in sheet.exceptions { is_reason(exception.reason, lot, exception.roll) }
+    every roll in group.rolls { may_cut(lot.for_roll(roll), roll, group.pattern) }
+  })
+    and every exception in sheet.exceptions {
+      is_reason(exception.reason, lot.for_roll(exception.roll), exception.roll)
+    }
 }
 
 // Each roll of the deliveries up to `last` is listed once, and nothing else is listed.
@@ -50,12 +53,12 @@ pub proof fn approved_sheet_stays(was: Lot, now: Lot, first: Approval, latest: A
   require identical(was.approval, some(first)), identical(now.approval, some(latest))
   require now.keeps_approved(was)
   claim only_adds(
-    planned_sheet(now.without_approval(), latest.patterns, latest.held),
-    planned_sheet(was.without_approval(), first.patterns, first.held),
+    planned_sheet(now.before_approval(), latest.patterns, latest.held),
+    planned_sheet(was.before_approval(), first.patterns, first.held),
   )
 
-  if planned_sheet(was.without_approval(), first.patterns, first.held) returns before {
-    if planned_sheet(now.without_approval(), latest.patterns, latest.held) returns after {
+  if planned_sheet(was.before_approval(), first.patterns, first.held) returns before {
+    if planned_sheet(now.before_approval(), latest.patterns, latest.held) returns after {
       adds_from(was, now, before, after, now.approvals().size)
     }
   }
@@ -111,7 +114,7 @@ fn planned_sheet(lot: Lot, patterns: [Pattern], held: Map<Name, Pattern>) -> She
     one_more_approval(lot, approval)
   }
 
-  proof sound_in_whole(lot.last_delivery(), lot)
+  proof delivery_in_whole(lot.last_delivery(), lot, lot.earlier.size + 1)
   with_delivery(sheet_of(lot, lot.earlier), lot.last_delivery(), patterns, held)
 }
 
@@ -125,7 +128,7 @@ pub fn sheet_of(lot: Lot, approvals: [Approval]) -> Sheet {
     invariant is_sheet_of(sheet, lot, approvals[..done])
 
     delivery = lot.delivery(done + 1)
-    proof sound_in_whole(delivery, lot)
+    proof delivery_in_whole(delivery, lot, done + 1)
     sheet = with_delivery(sheet, delivery, approval.patterns, approval.held)
   }
 
@@ -168,7 +171,7 @@ fn with_delivery(
   }
 
   claim every lot: Lot {
-    if is_sound(before, lot) and stands_for(delivery, lot) { is_sound(result, lot) }
+    if is_sound(before, lot) and is_delivery_of(delivery, lot) { is_sound(result, lot) }
   }
 
   rest = unsuited(delivery, before.patterns())
@@ -203,7 +206,7 @@ fn joined(before: Sheet, delivery: Lot) -> Sheet {
   }
 
   claim every lot: Lot {
-    if is_sound(before, lot) and stands_for(delivery, lot) { is_sound(result, lot) }
+    if is_sound(before, lot) and is_delivery_of(delivery, lot) { is_sound(result, lot) }
   }
 
   standing = before.patterns()
@@ -241,7 +244,7 @@ pub fn unsuited(lot: Lot, patterns: [Pattern]) -> Lot {
     result.rolls.has(roll) == (lot.rolls.has(roll) and not has_pattern(lot, roll, patterns))
   }
 
-  lot.only(roll => not is_suited(lot, roll, patterns))
+  lot.only(lot.terms, roll => not is_suited(lot, roll, patterns))
 }
 
 fn is_suited(lot: Lot, roll: Name, patterns: [Pattern]) -> Bool {

@@ -205,6 +205,20 @@ pub fn Lot.late_rolls(self) -> List<Name> { @rolls.keys().filter(roll => @is_lat
 
 pub fn Lot.late_count(self) -> Int { @deliveries.count((roll, _) => @is_late(roll)) }
 
+// The terms that a delivery was approved under, or the lot's own if it hasn't been.
+pub fn Lot.terms_for(self, delivery: Int) -> Terms {
+  if delivery == @earlier.size + 1 and @approval is some(latest) { return latest.terms }
+  @earlier.get(delivery - 1)?.terms else @terms
+}
+
+pub fn Lot.terms_of(self, roll: Name) -> Terms { @terms_for(@delivery_of(roll)) }
+
+// The lot as it would be with other terms.
+pub spec fn Lot.under(self, terms: Terms) -> Lot { Lot { ..self, terms } }
+
+// The lot with the terms that a roll's line goes by.
+pub spec fn Lot.for_roll(self, roll: Name) -> Lot { @under(@terms_of(roll)) }
+
 // Each of this lot's rolls is in `whole`, and would finish the same there.
 pub spec fn Lot.is_part_of(self, whole: Lot) -> Bool {
   @square == whole.square and @terms == whole.terms and every roll: Name {
@@ -212,25 +226,25 @@ pub spec fn Lot.is_part_of(self, whole: Lot) -> Bool {
   }
 }
 
-// Some of the rolls, as a new lot of their own.
-pub fn Lot.only(self, is_wanted: fn(Name) -> Bool) -> Lot {
-  claim result.is_part_of(self) and result.rolls.keys() == @rolls.keys().filter(is_wanted)
+// Some of the rolls, as a new lot of their own with these terms.
+pub fn Lot.only(self, terms: Terms, is_wanted: fn(Name) -> Bool) -> Lot {
+  claim result.is_part_of(@under(terms)) and result.rolls.keys() == @rolls.keys().filter(is_wanted)
   claim every roll: Name {
     result.rolls.has(roll) == (@rolls.has(roll) and is_wanted(roll))
   }
 
   rolls = @rolls.filter((roll, _) => is_wanted(roll))
-  Lot { recipe: @recipe, square: @square, terms: @terms, rolls }
+  Lot { recipe: @recipe, square: @square, terms, rolls }
 }
 
 pub fn Lot.delivery(self, number: Int) -> Lot {
-  claim result.is_part_of(self)
+  claim result.is_part_of(@under(@terms_for(number)))
   claim result.rolls.keys() == @rolls.keys().filter(roll => @delivery_of(roll) == number)
   claim every roll: Name {
     result.rolls.has(roll) == (@rolls.has(roll) and @delivery_of(roll) == number)
   }
 
-  @only(roll => @delivery_of(roll) == number)
+  @only(@terms_for(number), roll => @delivery_of(roll) == number)
 }
 
 // The delivery that the lot's approval is for, or else its plan.
@@ -493,7 +507,10 @@ pub fn Lot.approve(edit self, seen: Lot, approval: Approval) {
   self = Lot { ..seen, approval }
 }
 
-pub fn Lot.without_approval(self) -> Lot { Lot { ..self, approval: none } }
+// The lot as the plan for its latest approval had it, but with any rolls that have come since.
+pub fn Lot.before_approval(self) -> Lot {
+  Lot { ..self, terms: @approval?.terms else @terms, approval: none }
+}
 
 // Withdraws every delivery, and returns the latest approval.
 pub fn Lot.withdraw(edit self) -> Approval {

@@ -84,3 +84,6 @@ pub fn with_tests(take lot: Lot, tests: [(Name, Test)]) -> Lot {
 
   lot
 }
+
+// The lot with these terms, whether or not they'd be refused.
+pub fn with_terms(lot: Lot, lot_terms: Terms) -> Lot { Lot { ..lot, terms: lot_terms } }

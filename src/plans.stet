@@ -24,7 +24,7 @@ pub fn Plan.sheet(self) -> Sheet { deliveries.whole_sheet(@lot, @patterns, @held
 // Returns none if the lot isn't approved.
 pub fn approved_plan(lot: Lot) -> Plan? {
   approval = try lot.approval
-  Plan { lot: lot.without_approval(), patterns: approval.patterns, held: approval.held }
+  Plan { lot: lot.before_approval(), patterns: approval.patterns, held: approval.held }
 }
 
 // Plans the rolls that no approval covers. Those that an approved group suits need no pattern.

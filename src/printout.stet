@@ -16,11 +16,13 @@ type Percent = Decimal(1)
 
 pub fn lines_of(lot: Lot, sheet: Sheet) -> List<Text> {
   proved require every group in sheet.groups {
-    every roll in group.rolls { may_cut(lot, roll, group.pattern) and not lot.is_late(roll) }
+    every roll in group.rolls {
+      may_cut(lot.for_roll(roll), roll, group.pattern) and not lot.is_late(roll)
+    }
   }
 
   proved require every exception in sheet.exceptions {
-    is_reason(exception.reason, lot, exception.roll)
+    is_reason(exception.reason, lot.for_roll(exception.roll), exception.roll)
   }
 
   claim are_true(as_bytes(result), lot) and every line in result { is_detail(line) }
@@ -51,7 +53,7 @@ pub fn lines_of(lot: Lot, sheet: Sheet) -> List<Text> {
 
 fn add_group(edit lines: List<Text>, lot: Lot, number: Int, group: Group) {
   proved require every roll in group.rolls {
-    may_cut(lot, roll, group.pattern) and not lot.is_late(roll)
+    may_cut(lot.for_roll(roll), roll, group.pattern) and not lot.is_late(roll)
   }
 
   proved require are_true(as_bytes(lines), lot) and every line in lines { is_detail(line) }
@@ -87,20 +89,20 @@ fn group_line(number: Int, group: Group) -> Text {
 }
 
 fn roll_line(lot: Lot, roll: Name, pattern: Pattern) -> Text {
-  proved require may_cut(lot, roll, pattern) and not lot.is_late(roll)
+  proved require may_cut(lot.for_roll(roll), roll, pattern) and not lot.is_late(roll)
   claim not result.has('\n')
     and word(result, 0) == "ROLL"
     and is_true_roll(result, lot, roll, pattern)
 
-  readings = lot.rolls[roll].trusted()
-  length = sizes(lot.terms.length, lot.square, readings.map(it => it.length), pattern.length)
-  width = sizes(lot.terms.width, lot.square, readings.map(it => it.width), pattern.width)
+  (readings, terms) = (lot.rolls[roll].trusted(), lot.terms_of(roll))
+  length = sizes(terms.length, lot.square, readings.map(it => it.length), pattern.length)
+  width = sizes(terms.width, lot.square, readings.map(it => it.width), pattern.width)
   proof names.is_one_word(roll)
   marked_line(lot, roll, ["ROLL", roll, "FINISHES", length, "BY", width])
 }
 
 fn exception_line(lot: Lot, exception: Exception) -> Text {
-  proved require is_reason(exception.reason, lot, exception.roll)
+  proved require is_reason(exception.reason, lot.for_roll(exception.roll), exception.roll)
   claim not result.has('\n') and word(result, 0) == "EXCEPTION"
   claim is_true_exception(result, lot, exception.roll, exception.reason)
 

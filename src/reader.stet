@@ -70,24 +70,25 @@ pub spec fn is_marked(line: [u8], at: Int, lot: Lot, roll: Name) -> Bool {
     and word(line, at + 1) == signed_decimal(lot.delivery_of(roll))
 }
 
-// A ROLL line, for a roll that's to be cut with this pattern.
+// A ROLL line, for a roll that's to be cut with this pattern. It goes by the terms of the roll's
+// delivery, as an EXCEPTION line does.
 pub spec fn is_true_roll(line: [u8], lot: Lot, roll: Name, pattern: Pattern) -> Bool {
   test = lot.rolls.get(roll) else return false
   readings = test.trusted()
   word(line, 1) == roll.bytes
     and not lot.is_late(roll)
     and is_marked(line, 6, lot, roll)
-    and may_cut(lot, roll, pattern)
+    and may_cut(lot.for_roll(roll), roll, pattern)
     and shows_sizes(
       word(line, 3),
-      lot.terms.length,
+      lot.terms_of(roll).length,
       lot.square,
       readings.map(it => it.length),
       pattern.length,
     )
     and shows_sizes(
       word(line, 5),
-      lot.terms.width,
+      lot.terms_of(roll).width,
       lot.square,
       readings.map(it => it.width),
       pattern.width,
@@ -96,7 +97,7 @@ pub spec fn is_true_roll(line: [u8], lot: Lot, roll: Name, pattern: Pattern) -> 
 
 // An EXCEPTION line.
 pub spec fn is_true_exception(line: [u8], lot: Lot, roll: Name, reason: Reason) -> Bool {
-  word(line, 1) == roll.bytes and is_reason(reason, lot, roll) and match reason {
+  word(line, 1) == roll.bytes and is_reason(reason, lot.for_roll(roll), roll) and match reason {
     :no_group(own) =>
       word(line, 2) == "no_group" and gives(line, 3, own) and is_marked(line, 7, lot, roll)
     :no_pattern => word(line, 2) == "no_pattern" and is_marked(line, 3, lot, roll)

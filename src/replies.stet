@@ -101,7 +101,7 @@ pub fn proposed(name: Name, plan: Plan) -> Text {
 // The reply to APPROVE and to SHEET.
 pub fn approved(name: Name, lot: Lot) -> Text {
   claim succeeds == (lot.approval is not none)
-  claim if succeeds { is_true_sheet(details_in(result), lot.without_approval()) }
+  claim if succeeds { is_true_sheet(details_in(result), lot.before_approval()) }
 
   // Above the last line, it's what PLAN gave for the same plan.
   claim if succeeds {

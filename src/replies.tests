@@ -154,6 +154,11 @@ test "whatever an approval saved, its sheet reads as it did in the first release
   expect approved("A", approved_lot(saved)) == plain_sheet(saved).join("\n")
 }
 
+test "an approval's sheet goes by its own terms, whatever the lot's are" (seed: u64, other: Terms) {
+  saved = drawn(seed)
+  expect approved("A", lots.with_terms(approved_lot(saved), other)) == plain_sheet(saved).join("\n")
+}
+
 // ## Late rolls
 
 // A sheet as the cutting room has it on paper. A delivery only adds lines to it.

@@ -176,7 +176,7 @@ pub fn State.approve(edit self, id: LotId, plan: Plan, technician: Str, now: Mom
 
   // **Doubt.** No new approval rests on one reading that stands out, or that has no median to be
   // checked by, whatever was saved.
-  claim if succeeds { result.without_approval().is_checked() }
+  claim if succeeds { result.before_approval().is_checked() }
 
   // **Withdrawal.** The lot has lost no approval since the plan was made.
   claim if succeeds { (old self).saved(id)?.withdrawals == plan.lot.withdrawals }

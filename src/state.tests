@@ -117,14 +117,14 @@ fn with_second_delivery(take lot: Lot) -> Lot {
 test "an approved lot may gain a delivery on top of the approval that it has, and never lose one" {
   (stone, twice) = (approved_lot("stone"), with_second_delivery(approved_lot("stone")))
   expect may_save(stone, twice)
-  expect not may_save(twice, each(stone, with_late_roll(stone), twice.without_approval()))
+  expect not may_save(twice, each(stone, with_late_roll(stone), twice.before_approval()))
   expect not may_save(stone, with_second_delivery(approved(measured(untested_lot()), number: 3)))
   expect not may_save(stone, with_second_delivery(approved(measured(untested_lot(), 484))))
 }
 
 test "a lot that loses its approval keeps its late rolls, as ordinary ones" {
   with_late = with_late_roll(approved_lot("stone"))
-  expect not may_save(with_late, each(with_late.without_approval(), measured(untested_lot())))
+  expect not may_save(with_late, each(with_late.before_approval(), measured(untested_lot())))
 
   var withdrawn = copy with_late
   _ = withdrawn.withdraw()

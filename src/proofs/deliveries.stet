@@ -28,6 +28,31 @@ proof fn sound_in_whole(piece: Lot, lot: Lot) {
   }
 }
 
+// The same, by the terms of each roll's own delivery.
+spec fn is_delivery_of(piece: Lot, lot: Lot) -> Bool {
+  every roll: Name {
+    (every pattern: Pattern {
+      if may_cut(piece, roll, pattern) { may_cut(lot.for_roll(roll), roll, pattern) }
+    })
+      and every reason: sheets.Reason {
+        if is_reason(reason, piece, roll) and reason is not :late {
+          is_reason(reason, lot.for_roll(roll), roll)
+        }
+      }
+  }
+}
+
+proof fn delivery_in_whole(piece: Lot, lot: Lot, number: Int) {
+  require piece.is_part_of(lot.under(lot.terms_for(number)))
+  require every roll: Name {
+    if piece.rolls.has(roll) { lot.delivery_of(roll) == number }
+  }
+
+  claim is_delivery_of(piece, lot)
+
+  sound_in_whole(piece, lot.under(lot.terms_for(number)))
+}
+
 pub proof fn centered_in_whole(
   piece: Lot,
   lot: Lot,
@@ -63,11 +88,11 @@ proof fn one_more_approval(lot: Lot, approval: Approval) {
 // A lot that keeps what was approved has the same rolls in each of those deliveries.
 proof fn same_delivery(was: Lot, now: Lot, number: Int) {
   require now.keeps_approved(was), number <= was.approvals().size
-  claim identical(now.without_approval().delivery(number), was.without_approval().delivery(number))
+  claim identical(now.before_approval().delivery(number), was.before_approval().delivery(number))
 
   maps_go_by_entries()
   lots.same_rolls(was, now, number)
-  spec (a, b) = (now.without_approval().delivery(number), was.without_approval().delivery(number))
+  spec (a, b) = (now.before_approval().delivery(number), was.before_approval().delivery(number))
   prove a.rolls.keys() == b.rolls.keys()
   prove every roll: Name { a.rolls.get(roll) == b.rolls.get(roll) }
   prove a.rolls.entry_list() == b.rolls.entry_list()
@@ -76,14 +101,14 @@ proof fn same_delivery(was: Lot, now: Lot, number: Int) {
 // Both lots have the same sheet for the deliveries that `was` had approved.
 proof fn same_sheet(was: Lot, now: Lot, a: Sheet, b: Sheet, count: Int) {
   require now.keeps_approved(was), 0 <= count <= was.approvals().size
-  require is_sheet_of(a, was.without_approval(), was.approvals()[..count]),
-    is_sheet_of(b, now.without_approval(), now.approvals()[..count])
+  require is_sheet_of(a, was.before_approval(), was.approvals()[..count]),
+    is_sheet_of(b, now.before_approval(), now.approvals()[..count])
   claim a == b
 
   if count > 0 {
     same_delivery(was, now, count)
     spec (first, second) = (was.approvals()[count - 1], now.approvals()[count - 1])
-    spec delivery = was.without_approval().delivery(count)
+    spec delivery = was.before_approval().delivery(count)
     prove first.patterns == second.patterns and first.held == second.held
     prove every x: Sheet {
       if with_delivery(x, delivery, first.patterns, first.held) returns one {
@@ -97,8 +122,8 @@ proof fn same_sheet(was: Lot, now: Lot, a: Sheet, b: Sheet, count: Int) {
     prove now.approvals()[..count][..count - 1] == now.approvals()[..count - 1]
     prove every x: Sheet {
       every y: Sheet {
-        if is_sheet_of(x, was.without_approval(), was.approvals()[..count - 1])
-            and is_sheet_of(y, now.without_approval(), now.approvals()[..count - 1]) {
+        if is_sheet_of(x, was.before_approval(), was.approvals()[..count - 1])
+            and is_sheet_of(y, now.before_approval(), now.approvals()[..count - 1]) {
           x == y
         }
       }
@@ -111,15 +136,15 @@ proof fn same_sheet(was: Lot, now: Lot, a: Sheet, b: Sheet, count: Int) {
 // Each delivery after those only adds to it.
 proof fn adds_from(was: Lot, now: Lot, before: Sheet, after: Sheet, count: Int) {
   require now.keeps_approved(was), was.approvals().size <= count <= now.approvals().size
-  require is_sheet_of(before, was.without_approval(), was.approvals()),
-    is_sheet_of(after, now.without_approval(), now.approvals()[..count])
+  require is_sheet_of(before, was.before_approval(), was.approvals()),
+    is_sheet_of(after, now.before_approval(), now.approvals()[..count])
   claim only_adds(after, before)
 
   if count == was.approvals().size {
     same_sheet(was, now, before, after, count)
   } else {
     prove every x: Sheet {
-      if is_sheet_of(x, now.without_approval(), now.approvals()[..count - 1]) {
+      if is_sheet_of(x, now.before_approval(), now.approvals()[..count - 1]) {
         only_adds(x, before)
       }
     } by {
