@@ -5,6 +5,7 @@ part proofs/deliveries
 import ./fit { Pattern }
 import ./lots { Approval, Lot }
 import ./names { Name }
+import ./sizing { Terms }
 import ./sheets {
   Exception, find_place, groups_of, has_pattern, is_reason, may_cut, rolls_at, Sheet, times_listed,
 }
@@ -133,6 +134,15 @@ pub fn sheet_of(lot: Lot, approvals: [Approval]) -> Sheet {
   }
 
   sheet
+}
+
+// Whether the approved groups could stand under these terms. Their rolls can't leave them, so each
+// has to be within the new tolerances too.
+pub fn allows_terms(lot: Lot, terms: Terms) -> Bool {
+  groups = sheet_of(lot, lot.approvals()).groups
+  revised = lot.only(terms, _ => true)
+  groups.size <= terms.max_groups
+    and groups.all(group => group.rolls.all(roll => is_suited(revised, roll, [group.pattern])))
 }
 
 // `delivery` has just the rolls to add. The patterns are for those that no group of `before` suits.

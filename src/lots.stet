@@ -2,6 +2,7 @@
 part saved_lots, proofs/lots
 
 import server/store
+import ./deliveries { allows_terms }
 import ./fit { Pattern, Window }
 import ./names { Name }
 import ./rejection { Rejection }
@@ -101,9 +102,10 @@ pub fn Lot.new(recipe: Name, square: Length, terms: Terms) -> Lot {
 
 pub fn Lot.with_serial(self, serial: Int) -> Lot { Lot { ..self, serial } }
 
-// The tests are kept, since they don't depend on what the customer asks for.
+// The tests are kept, since they don't depend on what the customer asks for. So is each approval,
+// which has its own terms.
 pub fn Lot.set_terms(edit self, terms: Terms) {
-  @check_not_approved()
+  if @approval is not none and not allows_terms(self, terms) { fail Rejection.approved }
   @terms = terms
 }
 
@@ -261,7 +263,7 @@ fn rolls_up_to(last: Int, rolls: [Name], deliveries: Map<Name, LaterDelivery>) -
 // Each approval that `was` has is in this lot too, with the same rolls and tests in the same order.
 pub fn Lot.keeps_approved(self, was: Lot) -> Bool {
   count = was.approved_deliveries()
-  (@recipe, @square, @terms) == (was.recipe, was.square, was.terms)
+  (@recipe, @square) == (was.recipe, was.square)
     and @approvals().first_items(count) == was.approvals()
     and rolls_up_to(count, @rolls.keys(), @deliveries)
       == rolls_up_to(count, was.rolls.keys(), was.deliveries)

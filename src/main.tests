@@ -277,12 +277,12 @@ test "a plan can't be approved once its rolls are in another order, since the sh
   })
 }
 
-test "an approved lot can't change until its approval is withdrawn" {
+test "an approved lot's rolls can't change until its approval is withdrawn" {
   with_server(() => {
     share_plan()
     send_all("ayse", ["APPROVE"])
     edits = ["ROLLS c", "DROP a", "ASIDE a", "RETEST a", "MEASURE a 480 490"]
-    for request in edits[..] + [wider_terms, "DELETE PO-1", "PLAN"] {
+    for request in edits[..] + ["DELETE PO-1", "PLAN"] {
       expect send("ayse", request) == "ERR approved"
     }
 
@@ -778,8 +778,8 @@ const first_delivery = """
   """
 
 // Ayşe approves lot A as number 1. Returns its sheet.
-fn approve_first_delivery() -> Text {
-  measure_lot("A", three_groups, ["485 495", "484 495", "473 495"])
+fn approve_first_delivery(terms: Str = three_groups) -> Text {
+  measure_lot("A", terms, ["485 495", "484 495", "473 495"])
   send_all("ayse", ["PLAN"])
   sheet = send("ayse", "APPROVE")
   expect sheet.starts_with("{first_delivery}\nOK APPROVED 1 BY ayse ")
@@ -831,7 +831,7 @@ test "only a late roll can be changed, and dropping it leaves the sheet as it wa
     sheet = approve_first_delivery()
     send_all("ayse", ["LATE R4"])
     edits = ["DROP R1", "ASIDE R2", "RETEST R3", "MEASURE R9 485 495", "REPEAT R1 2 485 495"]
-    for request in edits[..] + ["ROLLS R5", "DELETE A", wider_terms] {
+    for request in edits[..] + ["ROLLS R5", "DELETE A"] {
       expect send("ayse", request) == "ERR approved"
     }
 
@@ -1070,5 +1070,165 @@ test "whatever fails, a delivery is approved whole or stays late, and a confirme
     if reply == "ERR not_saved" { expect sheet == before }
     expect sheet == before
       or (details_of(sheet) == details_of(plan) and sheet.contains("OK APPROVED 2 BY ayse"))
+  })
+}
+
+// ## Changing an approved lot's terms
+
+fn terms_line(length: Str, groups: Int, width: Str = "420-5+5") -> Text {
+  "TERMS LENGTH {length} WIDTH {width} GROUPS {groups}"
+}
+
+const one_more_group = terms_line("1040-10+10", 3)
+
+// Ayşe approves lot A with all the groups that its limit allows. Returns its sheet.
+fn approve_at_limit() -> Text { approve_first_delivery(jeans) }
+
+// Neither of these suits an approved group.
+fn add_late_pair() {
+  send_all("ayse", ["LATE R4 R5", "MEASURE R4 492 495", "MEASURE R5 494 496"])
+}
+
+const with_third_group = """
+  {first_delivery}
+  GROUP 3 LENGTH +1.4% WIDTH +0.9% ROLLS 2
+  ROLL R4 FINISHES 1037.7 BY 419.5 DELIVERY 2
+  ROLL R5 FINISHES 1041.9 BY 420.4 DELIVERY 2
+  """
+
+test "a higher limit gives late rolls a group of their own, even after a power failure" {
+  with_server(() => {
+    sheet = approve_at_limit()
+    add_late_pair()
+    expect send("ayse", "PLAN").count(" no_group ") == 2
+    expect send("ayse", one_more_group) == "OK"
+
+    if each(false, true) {
+      power_loss()
+      start([])
+    }
+
+    sign_in("again")
+    line = "LOT A {three_groups} ROLLS 5 APPROVED 1 LATE 2"
+    expect send("again", "USE A") == "OK {line}" and send("again", "LOTS") == "{line}\nOK END"
+    expect send("again", "STATUS").ends_with(line)
+    expect send("again", "SHEET") == with_late_lines(sheet, ["R4", "R5"])
+    expect send("again", "PLAN")
+      == "{with_third_group}\nOK PROPOSED LOT A RECIPE taş GROUPS 3 EXCEPTIONS 0"
+    expect send("again", "APPROVE").starts_with("{with_third_group}\nOK APPROVED 2 ")
+  })
+}
+
+test "wider tolerances let a late roll join a group, and stay once the approval has gone" {
+  with_server(() => {
+    _ = approve_at_limit()
+    add_late_pair()
+    expect send("ayse", terms_line("1040-10+20", 2)) == "OK"
+    lines = first_delivery
+        .replace("ROLLS 2", "ROLLS 3")
+        .replace("GROUP 2", "ROLL R4 FINISHES 1056.1 BY 420 DELIVERY 2\nGROUP 2")
+      + "\nEXCEPTION R5 no_group LENGTH +1.7% WIDTH +0.8% DELIVERY 2"
+    expect send("ayse", "PLAN").starts_with("{lines}\nOK PROPOSED ")
+    expect send("ayse", "APPROVE").starts_with("{lines}\nOK APPROVED 2 ")
+    expect send("ayse", each("WITHDRAW", "CHANGE RECIPE enzim")) == "OK WITHDRAWN 2"
+    expect send("ayse", "STATUS").ends_with("LENGTH 1040-10+20 WIDTH 420-5+5 GROUPS 2 ROLLS 5")
+  })
+}
+
+test "new terms are no delivery, and tighter ones keep a later roll out of a group" {
+  with_server(() => {
+    sheet = approve_at_limit()
+    expect send("ayse", terms_line("1040-5+5", 3)) == "OK"
+    expect send("ayse", "PLAN") == "ERR approved" and send("ayse", "SHEET") == sheet
+    send_all("ayse", ["LATE R4", "MEASURE R4 488 494"])
+    expect send("ayse", "PLAN") == """
+      {first_delivery}
+      GROUP 3 LENGTH +2.4% WIDTH +1.2% ROLLS 1
+      ROLL R4 FINISHES 1039.4 BY 419.9 DELIVERY 2
+      OK PROPOSED LOT A RECIPE taş GROUPS 3 EXCEPTIONS 0
+      """
+  })
+}
+
+// Leaves lot A with the late pair, its plan shown to Ayşe, and Emre using it too.
+fn share_late_pair() {
+  _ = approve_at_limit()
+  add_late_pair()
+  send_all("ayse", ["PLAN"])
+  sign_in("emre", "emre")
+  send_all("emre", ["USE A"])
+}
+
+test "a plan for late rolls is refused under other terms, but not if the same are sent again" {
+  with_server(() => {
+    share_late_pair()
+    expect send("emre", one_more_group) == "OK"
+    expect send("ayse", "APPROVE") == "ERR plan_outdated"
+    send_all("ayse", ["PLAN"])
+    expect send("emre", one_more_group) == "OK"
+    expect send("ayse", "APPROVE").starts_with("{with_third_group}\nOK APPROVED 2 ")
+  })
+}
+
+test "a plan is still good if the terms are changed back" {
+  with_server(() => {
+    share_late_pair()
+    send_all("emre", [terms_line("1060-10+20", 3), terms_line("1040-10+10", 2)])
+    expect send("ayse", "APPROVE").contains("OK APPROVED 2 ")
+  })
+}
+
+test "the limit can't go below the number of approved groups" {
+  with_server(() => {
+    _ = approve_at_limit()
+    expect send("ayse", terms_line("1040-10+10", 1)) == "ERR approved"
+    expect send("ayse", terms_line("1040-10+10", 13)) == "ERR bad_groups"
+    expect send("ayse", "STATUS").ends_with("GROUPS 2 ROLLS 3 APPROVED 1")
+    for groups in [12, 2] {
+      expect send("ayse", terms_line("1040-10+10", groups)) == "OK"
+    }
+
+    add_late_pair()
+    send_all("ayse", [one_more_group, "PLAN", "APPROVE"])
+    expect send("ayse", terms_line("1040-10+10", 2)) == "ERR approved"
+  })
+}
+
+// Before rounding, R1 finishes at 1041.08 by 419.96, and R2 at 1038.94.
+test "terms are refused if they would leave an approved roll out of tolerance" {
+  with_server(() => {
+    sheet = approve_at_limit()
+    (length, width) = each(
+      ("1040-10+1", "420-5+5"),
+      ("1040-1+10", "420-5+5"),
+      ("1040-10+10", "420-0+5"),
+      ("1100-1.1+1.1", "420-5+5"),
+    )
+    expect send("ayse", terms_line(length, 3, width)) == "ERR approved"
+    expect send("ayse", "USE A") == "OK LOT A {jeans} ROLLS 3 APPROVED 1"
+    expect send("ayse", terms_line("1040-1.1+1.1", 2, "420-0.1+0")) == "OK"
+    expect send("ayse", "SHEET") == sheet
+  })
+}
+
+test "new sizes leave the approved lines as they are, and are used for late rolls" {
+  with_server(() => {
+    sheet = approve_at_limit()
+    expect send("ayse", terms_line("1060-10+10", 2, "430-5+5")) == "OK"
+    expect send("ayse", "SHEET") == sheet
+    send_all("ayse", ["LATE R4", "MEASURE R4 473 495"])
+    plan = send("ayse", "PLAN")
+    expect plan.starts_with(first_delivery.replace("ROLLS 1", "ROLLS 2"))
+    expect plan.contains("\nROLL R4 FINISHES 1059.9 BY 430 DELIVERY 2\nOK PROPOSED ")
+    expect_approved_as_shown("A", plan)
+  })
+}
+
+test "an approved exception keeps its line, though new terms would let it join a group" {
+  with_server(() => {
+    share_late_pair()
+    sheet = send("ayse", "APPROVE")
+    expect sheet.count(" no_group ") == 2
+    expect send("emre", terms_line("1040-10+30", 3)) == "OK" and send("emre", "SHEET") == sheet
   })
 }
