@@ -20,17 +20,19 @@ type Step =
   | slip
   | blank
   | change_recipe(Recipe)
+  | set_limit(Int)
   | late
   | measure
   | plan
   | approve
   | withdraw
 
-// Every lot has the same terms and readings, so that only its history tells it from another. Its
-// rolls are R1, R2 and so on, and are measured and approved in that order.
+// Every lot has the same sizes and readings, so that only its history tells it from another. Its
+// rolls are R1, R2 and so on, are measured and approved in that order, and make one group.
 data ModelLot {
   name: LotName,
   recipe: Recipe = :stone,
+  limit: Int = 2,
   rolls: Int = 3,
   measured: Int = 0,
   approved: Int = 0,
@@ -84,6 +86,7 @@ fn Model.run_on_chosen(edit self, edit me: Technician, step: Step) -> Text {
       if recipe == lot.recipe { return "OK UNCHANGED" }
       lot = ModelLot { ..lot, recipe, measured: 0, approved: 0 }
     }
+    :set_limit(limit) => lot.limit = limit
     :late => {
       if not lot.is_approved() { return "not_approved" }
       lot.rolls += 1
@@ -111,12 +114,12 @@ fn Model.run_on_chosen(edit self, edit me: Technician, step: Step) -> Text {
   "OK"
 }
 
-const terms = "SQUARE 500 LENGTH 1040-10+10 WIDTH 420-5+5 GROUPS 2"
+const sizes = "LENGTH 1040-10+10 WIDTH 420-5+5"
 
 // `lot` is the one that the technician chose. If it's all measured, its last roll is sent again.
 fn requests_for(step: Step, lot: ModelLot) -> List<Text> {
   match step {
-    :make(name) => ["NEW {name.name} RECIPE stone {terms}", "ROLLS R1 R2 R3"]
+    :make(name) => ["NEW {name.name} RECIPE stone SQUARE 500 {sizes} GROUPS 2", "ROLLS R1 R2 R3"]
     :use(name) => ["USE {name.name}"]
     :delete(name) => ["DELETE {name.name}"]
     :slip => ["UES b"]
@@ -125,6 +128,7 @@ fn requests_for(step: Step, lot: ModelLot) -> List<Text> {
     :approve => ["APPROVE"]
     :withdraw => ["WITHDRAW"]
     :change_recipe(next) => ["CHANGE RECIPE {next.name}"]
+    :set_limit(limit) => ["TERMS {sizes} GROUPS {limit}"]
     :late => ["LATE R{lot.rolls + 1}"]
     :measure => {
       var requests: List<Text> = ["RECIPE {lot.recipe.name}"]
@@ -156,7 +160,7 @@ fn expect_same_lots(model: Model) {
     expect is_there == (model.find(name) is not none)
     lot = model.lots[model.find(name) else continue]
     status = onlooker.respond("STATUS")
-    expect status.contains(" RECIPE {lot.recipe.name} ")
+    expect status.contains(" RECIPE {lot.recipe.name} ") and status.contains(" GROUPS {lot.limit} ")
     expect status.contains(" APPROVED ") == lot.is_approved()
     expect status.count(" measured ") == lot.measured
     late = if lot.is_approved() { lot.rolls - lot.approved } else { 0 }
@@ -171,7 +175,7 @@ fn expect_same_lots(model: Model) {
 // The steps that end a choice are rare, so that a plan often waits while a colleague acts.
 fn drawn_step(edit rng: random.Rng) -> Step {
   (name, recipe) = (LotName.all[rng.below(3) / 2], Recipe.all[rng.below(2)])
-  match rng.below(35) {
+  match rng.below(38) {
     0 => :make(name)
     1..=3 => :use(name)
     4 => :delete(name)
@@ -181,6 +185,7 @@ fn drawn_step(edit rng: random.Rng) -> Step {
     14..=22 => :plan
     23..=26 => :approve
     27..=29 => :late
+    30..=32 => :set_limit(1 + rng.below(2))
     else => :withdraw
   }
 }

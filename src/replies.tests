@@ -162,7 +162,7 @@ test "an approval's sheet goes by its own terms, whatever the lot's are" (seed: 
 // ## Late rolls
 
 // A sheet as the cutting room has it on paper. A delivery only adds lines to it.
-data PaperGroup { pattern: Pattern, lines: List<Text> }
+data PaperGroup { pattern: Pattern, rolls: List<Roll> = [], lines: List<Text> = [] }
 data Paper { groups: List<PaperGroup> = [], exceptions: List<Text> = [] }
 
 fn Paper.patterns(self) -> List<Pattern> { @groups.map(group => group.pattern) }
@@ -171,7 +171,7 @@ fn Paper.patterns(self) -> List<Pattern> { @groups.map(group => group.pattern) }
 fn Paper.add(edit self, saved: Saved, delivery: Int) {
   mark = if delivery == 1 { "" } else { " DELIVERY {delivery}" }
   standing = Saved { ..saved, patterns: @patterns() }
-  for pattern in saved.patterns { @groups.push(PaperGroup { pattern, lines: [] }) }
+  for pattern in saved.patterns { @groups.push(PaperGroup { pattern }) }
   for roll in saved.rolls {
     at = match (verdict_on(Roll { ..roll, held_with: none }, standing), verdict_on(roll, saved)) {
       (:joins(approved), _) => approved
@@ -184,6 +184,7 @@ fn Paper.add(edit self, saved: Saved, delivery: Int) {
 
     length = plain_sizes(saved.terms.length, roll.lengths, @groups[at].pattern.length)
     width = plain_sizes(saved.terms.width, roll.widths, @groups[at].pattern.width)
+    @groups[at].rolls.push(roll)
     @groups[at].lines.push("ROLL {roll.name} FINISHES {length} BY {width}{mark}")
   }
 
@@ -214,23 +215,58 @@ fn plan_apart(late: Saved, paper: Paper) -> Saved {
   Saved { ..late, rolls, patterns: plan.patterns }
 }
 
+// Each part of the terms stays as it is about half the time.
+fn revised(edit rng: random.Rng, terms: Terms) -> Terms {
+  [length, width] = [terms.length, terms.width].map(target => {
+    if rng.below(2) == 0 { return target }
+    Target {
+      size: Length.units(target.size.units + (rng.below(3) - 1) * 200),
+      under: Tolerance.units(rng.below(target.under.units + 50)),
+      over: Tolerance.units(rng.below(target.over.units + 50)),
+    }
+  }) else panic("two were given")
+
+  max_groups = if rng.below(2) == 0 { terms.max_groups } else { GroupLimit(1 + rng.below(8)) }
+  Terms { length, width, max_groups }
+}
+
+// The limit has room for the groups, and each of their rolls would still be within tolerance.
+fn Paper.can_stand(self, terms: Terms) -> Bool {
+  @groups.size <= terms.max_groups and @groups.all(group => group.rolls.all(roll => {
+    allowed(terms.length, roll.lengths).has(group.pattern.length)
+      and allowed(terms.width, roll.widths).has(group.pattern.width)
+  }))
+}
+
 // The first approval may have patterns that no roll uses, or the same one twice, and late rolls
 // mustn't bring those to life.
-test "whatever an approval saved, each delivery adds to its sheet as the model does" (seed: u64) {
+fn expect_deliveries_as_on_paper(seed: u64, revisions: Int) {
   var rng = random.new(seed)
   whole = drawn(seed, roll_count: 30)
   first = Saved { ..whole, rolls: whole.rolls[..1 + rng.below(8)] }
   var lot = approved_lot(first), paper = Paper {}, done = first.rolls.size, number = 7
+  var terms = whole.terms
   paper.add(first, 1)
   while done < whole.rolls.size {
     late = whole.rolls[done..].first_items(1 + rng.below(10))
       .map(roll => Roll { ..roll, held_with: none })
     lot.add_late_rolls(late.map(roll => roll.name))
     lot = lots.with_tests(lot, late.map(roll => (roll.name, test_of(roll))))
+    for _ in 0..revisions {
+      next = revised(edit rng, terms)
+      if paper.can_stand(next) {
+        lot.set_terms(next)
+        terms = next
+      } else {
+        expect lot.set_terms(next) fails :approved
+      }
+    }
+
+    expect lot.terms == terms
     expect approved("A", lot) == paper.text("APPROVED {number} BY ayse AT {Moment.epoch()}", late)
 
     (done, number) = (done + late.size, number + 1)
-    paper.add(plan_apart(Saved { ..whole, rolls: late, patterns: [] }, paper), number - 6)
+    paper.add(plan_apart(Saved { terms, rolls: late, patterns: [] }, paper), number - 6)
     plan = plans.propose(lot)
     expect proposed("A", plan) == paper.text("PROPOSED")
 
@@ -239,11 +275,19 @@ test "whatever an approval saved, each delivery adds to its sheet as the model d
       number,
       technician: "ayse",
       at: Moment.epoch(),
-      terms: seen.terms,
+      terms,
       patterns,
       held,
     })
 
     expect approved("A", lot) == paper.text("APPROVED {number} BY ayse AT {Moment.epoch()}")
   }
+}
+
+test "whatever an approval saved, each delivery adds to its sheet as the model does" (seed: u64) {
+  expect_deliveries_as_on_paper(seed, revisions: 0)
+}
+
+test "however the terms change, a delivery goes by the latest and only adds lines" (seed: u64) {
+  expect_deliveries_as_on_paper(seed, revisions: 2)
 }
