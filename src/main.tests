@@ -1232,3 +1232,47 @@ test "an approved exception keeps its line, though new terms would let it join a
     expect send("emre", terms_line("1040-10+30", 3)) == "OK" and send("emre", "SHEET") == sheet
   })
 }
+
+test "however an approval races with new terms, late rolls are approved only as they were shown" {
+  with_server(() => {
+    share_late_pair()
+    (before, plan) = (send("ayse", "SHEET"), send("ayse", "PLAN"))
+    (approval, change) = simulate(only: [], () => {
+      tasks.all(() => send("ayse", "APPROVE"), () => send("emre", terms_line("1040-10+20", 3)))
+    })
+
+    sheet = send("ayse", "SHEET")
+    expect change == "OK"
+    expect (approval == sheet and details_of(sheet) == details_of(plan))
+      or (approval == "ERR plan_outdated" and sheet == before)
+  })
+}
+
+test "when the approval of a new group races with a lower limit, only one of them succeeds" {
+  with_server(() => {
+    share_late_pair()
+    send_all("ayse", [one_more_group, "PLAN"])
+    (approval, change) = simulate(only: [], () => {
+      tasks.all(() => send("ayse", "APPROVE"), () => send("emre", terms_line("1040-10+10", 2)))
+    })
+
+    expect (approval.contains("OK APPROVED 2 ") and change == "ERR approved")
+      or (approval == "ERR plan_outdated" and change == "OK")
+  })
+}
+
+test "whatever fails, new terms cost no approval and no test, and confirmed ones are kept" {
+  with_server(() => {
+    share_late_pair()
+    (sheet, before) = (send("ayse", "SHEET"), send("ayse", "STATUS"))
+    after = before.replace("1040-10+10", "1060-10+20").replace("GROUPS 2", "GROUPS 3")
+    reply = simulate(() => send("ayse", terms_line("1060-10+20", 3)))
+
+    sign_in("cutter")
+    send_all("cutter", ["USE A"])
+    status = send("cutter", "STATUS")
+    if reply == "OK" { expect status == after }
+    if reply == "ERR not_saved" { expect status == before }
+    expect (status == before or status == after) and send("cutter", "SHEET") == sheet
+  })
+}

@@ -35,7 +35,7 @@ fn approved_earlier(take lot: Lot) -> Lot {
 fn dialogue_about(lot: Lot) -> Session {
   _ = database.change(rules.no_caller(), (state, _) => state.add_lot("A", lot))
   var dialogue = Session("ayse")
-  for request in ["USE A", "RECIPE stone"] { _ = dialogue.respond(request) }
+  for request in ["USE A", "RECIPE {lot.recipe}"] { _ = dialogue.respond(request) }
 
   dialogue
 }
@@ -124,6 +124,13 @@ fn lot_from_row(row: Str) -> Lot {
   bytes.read_row<Lot>(cell) else panic("an old row has to be readable")
 }
 
+const row_of_one_delivery = """
+  8925045a12b416b17bfa875493eaa0f0a656d285a71fad42766b0fa05ecba202c5b598fb18200a18390a1ec061083ea1
+  68060160446179736566425231c1ca3982c5b598fb19f212195613425232c1ca3982c5b598fb19e812195613425233c1
+  ca3982c5b598fb197a1219561301447461c59f60006019881383f405c5b598fb0283f963d4b3fcfa1864186419a02883
+  f963d4b3fcfa18321832196810
+  """
+
 const row_of_two_deliveries = """
   8925045a12b416b17bfa875493eaa0f0a656d285a71fad42766b0fa05ecb601ea090083ea16806036044617973656c42
   5231c1ca3982c5b598fb19f212195613425232c1ca3982c5b598fb19e812195613425233c1ca3982c5b598fb197a1219
@@ -149,4 +156,33 @@ test "an old row is read with its history, and each approval gets the lot's term
   expect lot.terms == Terms { ..terms, max_groups: 2 } and (lot.serial, lot.withdrawals) == (1, 1)
   expect lot.approvals().map(it => (it.number, it.terms)) == [(2, lot.terms), (3, lot.terms)]
   expect replies.approved("A", lot) == sheet_of_two_deliveries
+}
+
+test "an old row's sheet reads as it did after a change of terms" {
+  with saved_state.Store = database.open_in("data") {
+    var dialogue = dialogue_about(lot_from_row(row_of_two_deliveries))
+    expect dialogue.respond("TERMS LENGTH 1060-10+30 WIDTH 430-5+5 GROUPS 3") == "OK"
+    expect dialogue.respond("SHEET") == sheet_of_two_deliveries
+  }
+}
+
+test "an old row's late rolls get a group of their own under a higher limit" {
+  with saved_state.Store = database.open_in("data") {
+    var dialogue = dialogue_about(lot_from_row(row_of_one_delivery))
+    for request in ["LATE R4 R5", "MEASURE R4 492 495", "MEASURE R5 494 496"] {
+      _ = dialogue.respond(request)
+    }
+
+    expect dialogue.respond("TERMS LENGTH 1040-10+10 WIDTH 420-5+5 GROUPS 3") == "OK"
+    sheet = """
+      {sheet_of_two}
+      GROUP 2 LENGTH +5.7% WIDTH +1.0% ROLLS 1
+      ROLL R3 FINISHES 1039.9 BY 420
+      GROUP 3 LENGTH +1.4% WIDTH +0.9% ROLLS 2
+      ROLL R4 FINISHES 1037.7 BY 419.5 DELIVERY 2
+      ROLL R5 FINISHES 1041.9 BY 420.4 DELIVERY 2
+      """
+    expect dialogue.respond("PLAN").starts_with("{sheet}\nOK PROPOSED ")
+    expect dialogue.respond("APPROVE").starts_with("{sheet}\nOK APPROVED ")
+  }
 }

@@ -122,6 +122,12 @@ test "an approved lot may gain a delivery on top of the approval that it has, an
   expect not may_save(stone, with_second_delivery(approved(measured(untested_lot(), 484))))
 }
 
+test "an approved lot's terms may change, but not those of its approval" {
+  (stone, other) = (approved_lot("stone"), Terms { ..terms, max_groups: 2 })
+  expect may_save(stone, lots.with_terms(stone, other))
+  expect not may_save(stone, approved(measured(untested_lot(lot_terms: other))))
+}
+
 test "a lot that loses its approval keeps its late rolls, as ordinary ones" {
   with_late = with_late_roll(approved_lot("stone"))
   expect not may_save(with_late, each(with_late.before_approval(), measured(untested_lot())))
