@@ -177,6 +177,23 @@ def approve_deliveries(lot, spread, groups):
     return sheet, int(sheet[-1][-1])
 
 
+def approve_with_new_terms(lot, spread):
+    """Fills a lot in two deliveries, with a higher limit for the second, and then resizes it."""
+    client = Client()
+    readings = measure_lot(client, lot, spread, 2, count=500)
+    client.ask("PLAN")
+    first = client.ask("APPROVE")
+    measure_rolls(client, random.Random(2), spread, readings, 500, "LATE")
+    left_over = int(client.ask("PLAN")[-1][-1])
+    client.ask(f"TERMS {TERMS} GROUPS 12")
+    check_delivery(first, client.ask("PLAN"), 2, readings)
+    sheet = client.ask("APPROVE")
+    assert int(sheet[-1][-1]) < left_over, "the new groups took no rolls"
+    client.ask("TERMS LENGTH 1060-20+20 WIDTH 430-10+10 GROUPS 12")
+    assert client.ask("SHEET") == sheet, "new terms changed the approved sheet"
+    return sheet, int(sheet[-1][-1])
+
+
 def plan_of(lot, tolerances, groups, squares):
     """Enters squares in tenths of a millimeter, with equal repeats, and returns their plan."""
     client = Client()
@@ -251,6 +268,7 @@ def main():
             results = dict(zip(lots, pool.map(lambda lot: approve_lot(lot, *lots[lot]), lots)))
         assert results["even"][1] == 0, "an even lot needs no exceptions"
         results["late"] = approve_deliveries("late", 200, 8)
+        results["revised"] = approve_with_new_terms("revised", 200)
 
         large_lots = [*known_lots(), *map(planted_lot, range(12))]
         with ThreadPoolExecutor(4) as pool:
