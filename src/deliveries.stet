@@ -30,6 +30,13 @@ pub spec fn is_sound(sheet: Sheet, lot: Lot) -> Bool {
     }
 }
 
+// The groups keep the lot's own terms, whichever their rolls were approved under.
+pub spec fn meets_terms(sheet: Sheet, lot: Lot) -> Bool {
+  sheet.groups.size <= lot.terms.max_groups and every group in sheet.groups {
+    every roll in group.rolls { may_cut(lot, roll, group.pattern) }
+  }
+}
+
 // Each roll of the deliveries up to `last` is listed once, and nothing else is listed.
 spec fn lists_up_to(sheet: Sheet, lot: Lot, last: Int) -> Bool {
   every roll: Name {
@@ -139,6 +146,8 @@ pub fn sheet_of(lot: Lot, approvals: [Approval]) -> Sheet {
 // Whether the approved groups could stand under these terms. Their rolls can't leave them, so each
 // has to be within the new tolerances too.
 pub fn allows_terms(lot: Lot, terms: Terms) -> Bool {
+  claim result == meets_terms(sheet_of(lot, lot.approvals()), lot.under(terms))
+
   groups = sheet_of(lot, lot.approvals()).groups
   revised = lot.only(terms, _ => true)
   groups.size <= terms.max_groups

@@ -2,7 +2,7 @@
 part saved_lots, proofs/lots
 
 import server/store
-import ./deliveries { allows_terms }
+import ./deliveries { allows_terms, meets_terms, sheet_of }
 import ./fit { Pattern, Window }
 import ./names { Name }
 import ./rejection { Rejection }
@@ -105,6 +105,14 @@ pub fn Lot.with_serial(self, serial: Int) -> Lot { Lot { ..self, serial } }
 // The tests are kept, since they don't depend on what the customer asks for. So is each approval,
 // which has its own terms.
 pub fn Lot.set_terms(edit self, terms: Terms) {
+  // **Only the terms.** No approval is withdrawn, and no test is discarded.
+  claim identical(self, if succeeds { (old self).under(terms) } else { old self })
+
+  // **Tolerance.** The approved groups keep the new terms too, and nothing else is asked of them.
+  claim succeeds
+    == (old @approval is none
+      or meets_terms(sheet_of(old self, (old self).approvals()), (old self).under(terms)))
+
   if @approval is not none and not allows_terms(self, terms) { fail Rejection.approved }
   @terms = terms
 }

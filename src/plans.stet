@@ -34,6 +34,11 @@ pub fn propose(lot: Lot) -> Plan {
   // **Middle.** Each new group's enlargement is the middle of what the rolls listed under it allow.
   claim every at, group in result.sheet().groups { at < approved or is_centered(lot, group) }
 
+  // **Terms.** Each roll that's newly grouped is within the tolerances that the lot has now.
+  claim every group in result.sheet().groups {
+    every roll in group.rolls { not lot.is_open(roll) or may_cut(lot, roll, group.pattern) }
+  }
+
   // The search and the centering both come to an end.
   claim terminates
 

@@ -178,6 +178,11 @@ pub fn State.approve(edit self, id: LotId, plan: Plan, technician: Str, now: Mom
   // checked by, whatever was saved.
   claim if succeeds { result.before_approval().is_checked() }
 
+  // **Terms.** The plan was made for the terms that the lot has, and is approved under those.
+  claim if succeeds {
+    (old self).saved(id)?.terms == plan.lot.terms and result.approval?.terms == plan.lot.terms
+  }
+
   // **Withdrawal.** The lot has lost no approval since the plan was made.
   claim if succeeds { (old self).saved(id)?.withdrawals == plan.lot.withdrawals }
 

@@ -87,7 +87,7 @@ proof fn one_more_approval(lot: Lot, approval: Approval) {
 
 // A lot that keeps what was approved has the same rolls in each of those deliveries.
 proof fn same_delivery(was: Lot, now: Lot, number: Int) {
-  require now.keeps_approved(was), number <= was.approvals().size
+  require now.keeps_approved(was), 1 <= number <= was.approvals().size
   claim identical(now.before_approval().delivery(number), was.before_approval().delivery(number))
 
   maps_go_by_entries()
