@@ -82,6 +82,13 @@ Rolls that arrive after an approval are added with `LATE`, and measured as usual
 
 Approved groups and lines stay as they are. A late roll joins the closest approved group that suits it, and the others get new groups if the lot's limit leaves any. `APPROVE` then approves the whole sheet under a new number, and more rolls may follow. The first approval is delivery 1, and the line of each later roll ends with its delivery.
 
+## New terms for an approved lot
+`TERMS` also works on an approved lot, say to allow another group for late rolls, or when the customer revises a size. The lot keeps its approval and its tests, and the next `PLAN` places the late rolls by the new terms.
+
+Approved lines stay as they are, so each gives its prediction for the sizes that it was approved under. After a change of size, one group can have lines for both sizes, and its enlargement applies to either.
+
+`TERMS` gets `ERR approved` if its limit is below the number of approved groups, or if a roll in one of them would finish outside the new tolerances, with its group's enlargement on the new size. Those terms take a `WITHDRAW` first.
+
 ## Commands
 A reply is any number of detail lines, and then one line that begins with `OK`, or with `ERR`, a word and some advice. A refused request changes no lot, apart from `ERR maybe_saved`. Lengths are in millimeters, with one decimal at most, after a point or a comma. Commands may be in either case, but names are case-sensitive.
 
@@ -98,9 +105,9 @@ A refused `NEW` or `USE` ends your choice of lot, with its recipe and plan. So d
 | `REPEAT roll number length width` | Gives the second or third reading, when asked. |
 | `RETEST roll`, `ASIDE roll` | Discard a roll's readings, to start again or to put it on the exception list. |
 | `STATUS` | Lists each roll and its readings. |
-| `TERMS LENGTH size WIDTH size GROUPS most` | Changes the sizes or the limit on groups, and keeps the tests. |
+| `TERMS LENGTH size WIDTH size GROUPS most` | Changes the sizes or the limit on groups, and keeps the tests and any approval. |
 | `PLAN` | Proposes groups, or lists the readings that are still needed. |
-| `APPROVE` | Approves the plan that you were last shown, unless the lot is no longer as it was then, or anyone has approved it since. The lot is then locked, apart from late rolls. |
+| `APPROVE` | Approves the plan that you were last shown, unless the lot is no longer as it was then, or anyone has approved it since. The lot is then locked, apart from late rolls and `TERMS`. |
 | `SHEET` | Prints the approved groups and exceptions. Check it before cutting, since nobody is told of a withdrawal. |
 | `WITHDRAW` | Withdraws the approval of every delivery, and keeps the tests. No roll is then late, and every reading is checked again before a plan. |
 | `CHANGE RECIPE name` | Changes this lot's wash, withdraws the approval and **discards the tests**. Naming the recipe that it already has changes nothing, and gets `OK UNCHANGED`. |
@@ -122,14 +129,14 @@ The desk holds 10,000 lots of up to 1,000 rolls, and a line may have 4,096 bytes
 A small lot gets the best plan that there is, with the fewest exceptions and then the fewest groups. **A large lot's plan isn't always the best, and the reply doesn't say when.** From about 100 scattered rolls up, there can be too many groupings to try them all, and the desk gives the best that it finds in a fixed amount of work. That takes under a second for 1,000 rolls, and the same lot always gets the same plan. Of 80 lots of 100 to 1,000 rolls, a much longer search improved on one, by one roll.
 
 ## What's proved
-**The printed sheet.** These are proved of the text of a reply to `PLAN`, `APPROVE` or `SHEET`, above its last line. src/reader.stet says how the claims read it.
+**The printed sheet.** These are proved of the text of a reply to `PLAN`, `APPROVE` or `SHEET`, above its last line. src/reader.stet says how the claims read it. Each line goes by the terms that its delivery was approved under, or is being planned under.
 - Every roll on a `ROLL` line has a settled test. With the enlargement in the `GROUP` line above it, it's predicted to finish within tolerance in both length and width, with no rounding. The sizes on its line are those predictions, to the nearest tenth, and are within tolerance too.
 - Each roll of the lot is on exactly one `ROLL` or `EXCEPTION` line, and no other roll is on one.
 - Each exception's reason is true, and the enlargement on a `no_group` line suits its roll.
 - No roll is on a `ROLL` line while it's late for that sheet. Each line but a `late` one ends with its roll's delivery, unless that's the first.
 
 **The plan.** These stop at the sheet's contents, before they're printed.
-- A roll is planned as an exception only if none of that sheet's enlargements suits it. A later delivery may add one that does. That the plan has good groups, or any at all, is only tested.
+- A roll is planned as an exception only if none of that sheet's enlargements suits it. One may suit it later, after another delivery or new terms. That the plan has good groups, or any at all, is only tested.
 - A late roll that an approved group suits joins the closest such group, or the first of those that are equally close.
 - In a proposed plan, each new group's enlargement is the middle of what the rolls listed under it allow, in both length and width, or the lower step if the middle falls between two.
 - A plan never has more groups than the lot's limit. Centering the search's patterns adds none, and leaves out no roll that one of them suited.
@@ -143,6 +150,11 @@ A small lot gets the best plan that there is, with the fewest exceptions and the
 - A saved plan has just one sheet: the claims fix each roll's group, the order of groups and rolls, and each exception. So a change to how rolls are placed can't alter an approved sheet and still be proved, unless it also edits those claims' definitions in src/sheets.stet, src/deliveries.stet or src/fit.stet.
 - While a lot stays approved, its sheet is only added to, apart from the `late` exceptions. Each group keeps its place, its enlargement and its rolls, and each exception keeps its reason. That their lines keep their wording is only tested.
 
+**Terms.**
+- Setting a lot's terms changes nothing else, so it withdraws no approval and discards no test.
+- New terms are refused exactly if the lot is approved, and has more groups than they allow or a grouped roll that would be outside their tolerances. That's apart from badly written terms and a failure to save.
+- Each roll that a plan newly puts in a group is within the tolerances that the lot has then. A plan is approved only while the lot has the terms that it was made for, and the approval saves those.
+
 **Doubt.** The median is the whole lot's, but these are about the rolls that no approval covers. An approved roll's test never changes while the lot stays approved.
 - A first reading that shrank by over 15% or grew by over 2% is doubted. After each reading, so is every unrepeated one that's over 3 points from the lot's median, if enough rolls have been read to give one. No other is marked as an outlier.
 - No change to a lot leaves such a reading trusted, once every roll has been read or set aside. A withdrawal may leave one, which is then doubted before any plan.
@@ -152,7 +164,7 @@ A small lot gets the best plan that there is, with the fewest exceptions and the
 - A possible reading that a lot is waiting for is always taken, unless it's given for another recipe, and then it never is. That's apart from a failure to save.
 
 **Saved lots.** These are proved for every command, and each save checks them too.
-- An approved lot can't be deleted or replaced. While it stays approved, it keeps its recipe, its terms and each approval, and each approved roll keeps its test, its delivery and its place in the order.
+- An approved lot can't be deleted or replaced. While it stays approved, it keeps its recipe and each approval with its terms, and each approved roll keeps its test, its delivery and its place in the order.
 - It can lose its approval, or else change its recipe and lose its approval and its tests together. Either way it keeps every roll, and none is late or marked.
 - Whatever changes a lot's recipe leaves it with no approval and no tests.
 - Each new lot gets a serial that no earlier lot has had, and keeps it.
@@ -162,7 +174,8 @@ A small lot gets the best plan that there is, with the fewest exceptions and the
 The proofs take the store's word that it keeps what it's given. They're about requests that finish, and not one that panics or runs out of memory.
 
 ## What's only tested
-- That the wording and rounding of an approved sheet stay as they were in the first releases, with its groups' numbers and its last line. A plain model prints generated approvals, and has to match to the byte. It then adds drawn deliveries to them, where the rolls that no approved group suits have to get the plan of a lot of their own.
+- That the wording and rounding of an approved sheet stay as they were in the first releases, with its groups' numbers and its last line. A plain model prints generated approvals, and has to match to the byte. It then adds drawn deliveries to them, with and without changes of terms, where the rolls that no approved group suits have to get the plan of a lot of their own.
+- That a lot which an earlier release saved is read as it was, with its terms given to each of its approvals.
 - Reading requests, and wording the other replies, including which repeats they ask for.
 - That only `APPROVE` ends a roll's lateness while the lot stays approved, and which edits an approved lot refuses.
 - That `TERMS`, `ROLLS`, `LATE`, `DROP`, `ASIDE`, `RETEST`, `WITHDRAW` and `DELETE` make the change that was asked for, and that a reading or a change of recipe is then saved in the chosen lot.
@@ -170,4 +183,4 @@ The proofs take the store's word that it keeps what it's given. They're about re
 - That `PLAN` is refused while a roll is waiting for a reading, and which readings are refused as impossible.
 - That the search finds the fewest exceptions and then the fewest groups. It's compared with trying every grouping on small lots. Large ones are compared with groupings that are known to work, and have to get the same plan twice. How long it takes was only measured.
 - That a plan seldom has to hold a roll away from its closest group. NOTES.md says when it may.
-- Signing in, technicians who act at once, and that confirmed changes survive a crash or a power failure. A reading, a first and a later approval, and a change of recipe are each tried with a fault at every write.
+- Signing in, technicians who act at once, and that confirmed changes survive a crash or a power failure. A reading, a first and a later approval, a change of terms and a change of recipe are each tried with a fault at every write.
