@@ -152,7 +152,7 @@ A small lot gets the best plan that there is, with the fewest exceptions and the
 
 **Terms.**
 - Setting a lot's terms changes nothing else, so it withdraws no approval and discards no test.
-- New terms are refused exactly if the lot is approved, and has more groups than they allow or a grouped roll that would be outside their tolerances. That's apart from badly written terms and a failure to save.
+- New terms are refused exactly if the lot is approved, and has more groups than they allow or a grouped roll that would be outside their tolerances. That's once they're well written and the lot is found, and apart from a failure to save.
 - Each roll that a plan newly puts in a group is within the tolerances that the lot has then. A plan is approved only while the lot has the terms that it was made for, and the approval saves those.
 
 **Doubt.** The median is the whole lot's, but these are about the rolls that no approval covers. An approved roll's test never changes while the lot stays approved.

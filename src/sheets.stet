@@ -94,11 +94,11 @@ pub spec fn is_reason(reason: Reason, lot: Lot, roll: Name) -> Bool {
 
 // ## What a saved plan means
 //
-// An approval saves only `patterns` and `held`, and its sheet is worked out again each time that
-// it's printed. These definitions, with those above and in deliveries.stet, leave only one sheet
-// for each approval. Don't change them to suit new code, since that would change sheets that may
-// have been cut already. To group new plans differently, have plans.stet hold each roll where it
-// should go.
+// An approval saves only `terms`, `patterns` and `held`, and its sheet is worked out again each
+// time that it's printed. These definitions, with those above and in deliveries.stet, leave only
+// one sheet for each approval. Don't change them to suit new code, since that would change sheets
+// that may have been cut already. To group new plans differently, have plans.stet hold each roll
+// where it should go.
 
 // The pattern suits the roll, and none of the others that do is closer to the roll's own middle.
 spec fn is_closest(pattern: Pattern, lot: Lot, roll: Name, patterns: [Pattern]) -> Bool {
