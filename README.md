@@ -85,7 +85,7 @@ Approved groups and lines stay as they are. A late roll joins the closest approv
 ## New terms for an approved lot
 `TERMS` also works on an approved lot, say to allow another group for late rolls, or when the customer revises a size. The lot keeps its approval and its tests, and the next `PLAN` places the late rolls by the new terms.
 
-Approved lines stay as they are, so each gives its prediction for the sizes that it was approved under. After a change of size, one group can have lines for both sizes, and its enlargement applies to either.
+Approved lines stay as they are, so each gives its prediction for the sizes that it was approved under. After a change of size, one group can have lines for both sizes, and the sheet doesn't mark them. Apply the group's enlargement to the new size from then on, since a late roll isn't checked against the old one.
 
 `TERMS` gets `ERR approved` if its limit is below the number of approved groups, or if a roll in one of them would finish outside the new tolerances, with its group's enlargement on the new size. Those terms take a `WITHDRAW` first.
 
@@ -129,49 +129,51 @@ The desk holds 10,000 lots of up to 1,000 rolls, and a line may have 4,096 bytes
 A small lot gets the best plan that there is, with the fewest exceptions and then the fewest groups. **A large lot's plan isn't always the best, and the reply doesn't say when.** From about 100 scattered rolls up, there can be too many groupings to try them all, and the desk gives the best that it finds in a fixed amount of work. That takes under a second for 1,000 rolls, and the same lot always gets the same plan. Of 80 lots of 100 to 1,000 rolls, a much longer search improved on one, by one roll.
 
 ## What's proved
-**The printed sheet.** These are proved of the text of a reply to `PLAN`, `APPROVE` or `SHEET`, above its last line. src/reader.stet says how the claims read it. Each line goes by the terms that its delivery was approved under, or is being planned under.
-- Every roll on a `ROLL` line has a settled test. With the enlargement in the `GROUP` line above it, it's predicted to finish within tolerance in both length and width, with no rounding. The sizes on its line are those predictions, to the nearest tenth, and are within tolerance too.
-- Each roll of the lot is on exactly one `ROLL` or `EXCEPTION` line, and no other roll is on one.
-- Each exception's reason is true, and the enlargement on a `no_group` line suits its roll.
-- No roll is on a `ROLL` line while it's late for that sheet. Each line but a `late` one ends with its roll's delivery, unless that's the first.
+These rules are about a lot and its sheet. That a command is read correctly, and asks for the right change to the chosen lot, is only tested, as the next section says. The proofs trust the store to keep what it's given, and don't cover a request that panics or runs out of memory.
 
-**The plan.** These stop at the sheet's contents, before they're printed.
-- A roll is planned as an exception only if none of that sheet's enlargements suits it. One may suit it later, after another delivery or new terms. That the plan has good groups, or any at all, is only tested.
+**The printed sheet.** These hold for the text of a sheet from `PLAN`, `APPROVE` or `SHEET`, above its last line. A line goes by the terms that its roll was planned under, so after `TERMS` an approved line may show sizes that the lot no longer allows.
+- Every roll on a `ROLL` line has a test that's beyond doubt. With the enlargement in the `GROUP` line above it, it's predicted to finish within tolerance in both length and width, with no rounding.
+- The sizes on its line are those predictions, to the nearest tenth, and are within tolerance too.
+- Each roll of the lot is on exactly one `ROLL` or `EXCEPTION` line, and no other roll is on one.
+- The enlargement on a `no_group` line suits its roll. Every other exception's reason is true.
+- An approved sheet has no `ROLL` line for a late roll until that roll is approved too.
+- A roll's line ends with its delivery, unless that's the first or the line says `late`.
+
+**The plan.** These hold for the groups and exceptions that the desk works out. That it prints those same groups, with the right numbers and in the same order, is only tested.
+- A roll is planned as an exception only if none of that plan's enlargements suits it. That the plan has good groups, or any at all, is only tested.
 - A late roll that an approved group suits joins the closest such group, or the first of those that are equally close.
-- In a proposed plan, each new group's enlargement is the middle of what the rolls listed under it allow, in both length and width, or the lower step if the middle falls between two.
-- A plan never has more groups than the lot's limit. Centering the search's patterns adds none, and leaves out no roll that one of them suited.
-- The annealing that follows a search that was cut short never leaves more rolls without a pattern.
-- The search and the centering both come to an end.
+- Each new group's enlargement is the middle of what its rolls allow, in both length and width, or the lower step if the middle falls between two.
+- A plan never has more groups than the lot's limit.
+- Moving the enlargements to their middles adds no group and no exception. The extra search that a large lot gets adds no exception either.
+- The search for groups, and for their middles, always comes to an end.
 
 **Approval.**
-- `APPROVE` saves the plan that `PLAN` printed, and that plan is what's read back from the lot. It prints as the same text, above the last line.
-- Approval is refused exactly if the lot is gone, is approved and has no late roll, has an unapproved roll that's waiting for a reading or rests on one that's an outlier or unchecked, or differs from the one that the plan was made for, even in the order of its rolls. That's once the connection has a plan, and apart from a failure to save.
-- Each of a lot's methods counts an approval that it withdraws, and never takes that back. A plan is refused unless the count is what it was when the plan was made.
-- A saved plan has just one sheet: the claims fix each roll's group, the order of groups and rolls, and each exception. So a change to how rolls are placed can't alter an approved sheet and still be proved, unless it also edits those claims' definitions in src/sheets.stet, src/deliveries.stet or src/fit.stet.
+- `APPROVE` saves the plan that `PLAN` printed, and the saved plan prints as the same text, above the last line.
+- A plan is refused exactly if the lot is gone, has nothing left to approve, needs another reading, or has changed since the plan was made. That's apart from a failure to save. The checks for whether a lot has changed, and whether it has late rolls to approve, are only tested.
+- Once an approval is withdrawn, no plan from before that can be approved.
 - While a lot stays approved, its sheet is only added to, apart from the `late` exceptions. Each group keeps its place, its enlargement and its rolls, and each exception keeps its reason. That their lines keep their wording is only tested.
+- A saved approval fixes each roll's group, each exception, and their order. So a later release can't regroup it and still be proved, unless it changes the claims or the definitions that they use.
 
 **Terms.**
-- Setting a lot's terms changes nothing else, so it withdraws no approval and discards no test.
-- New terms are refused exactly if the lot is approved, and has more groups than they allow or a grouped roll that would be outside their tolerances. That's once they're well written and the lot is found, and apart from a failure to save.
-- Each roll that a plan newly puts in a group is within the tolerances that the lot has then. A plan is approved only while the lot has the terms that it was made for, and the approval saves those.
+- Setting a lot's terms changes nothing else, so it withdraws no approval and discards no test. That the `TERMS` command does just this is only tested.
+- A lot refuses new terms exactly if it's approved, and has more groups than they allow or a grouped roll that would finish outside their tolerances.
+- Each roll that a plan newly puts in a group is within the tolerances that the lot has then.
+- A plan is approved only while the lot has the terms that it was made for, and the approval saves those.
 
-**Doubt.** The median is the whole lot's, but these are about the rolls that no approval covers. An approved roll's test never changes while the lot stays approved.
-- A first reading that shrank by over 15% or grew by over 2% is doubted. After each reading, so is every unrepeated one that's over 3 points from the lot's median, if enough rolls have been read to give one. No other is marked as an outlier.
-- No change to a lot leaves such a reading trusted, once every roll has been read or set aside. A withdrawal may leave one, which is then doubted before any plan.
-- A reading marks the unrepeated ones as unchecked exactly if it leaves the lot with no median and nothing to wait for. `DROP` and `ASIDE` leave none trusted in such a lot either.
-- No roll is newly planned or approved on an unrepeated outlier, or on a single reading in a lot with no median, even in a lot that an earlier release saved.
-- A doubted reading counts only if another is within 0.4% of the square's side of it. A roll is erratic only if its second reading doesn't agree with the first, and its third agrees with neither.
-- A possible reading that a lot is waiting for is always taken, unless it's given for another recipe, and then it never is. That's apart from a failure to save.
+**Doubt.** These are about rolls that aren't approved yet, though the median is the whole lot's.
+- A first reading that shrank by over 15% or grew by over 2% is doubted.
+- After each reading, `DROP` or `ASIDE`, a roll that was read just once is doubted if it's over 3 points of shrinkage from the median. It's also doubted if the lot has no median, and no roll is waiting for a reading.
+- A reading raises no doubts but those above, unless it's a repeat that disagrees.
+- No roll is newly planned or approved on one reading that's so far from the median, or that has no median to check it by. That holds after a withdrawal too, and in a lot that an earlier release saved.
+- A plan uses a doubted reading only if another agrees with it, to within 0.4% of the square's side. A roll is erratic only if no two of its three readings agree.
+- A lot takes any reading that it's waiting for, unless that's impossible or the save fails. It never takes one that's given for another recipe.
 
 **Saved lots.** These are proved for every command, and each save checks them too.
 - An approved lot can't be deleted or replaced. While it stays approved, it keeps its recipe and each approval with its terms, and each approved roll keeps its test, its delivery and its place in the order.
-- It can lose its approval, or else change its recipe and lose its approval and its tests together. Either way it keeps every roll, and none is late or marked.
+- A lot that loses its approval keeps every roll, and starts again with no late roll and no later delivery. Unless its recipe changed, it keeps the approved rolls' tests. That it keeps the late rolls' tests is only tested, and so is that only `WITHDRAW` and `CHANGE RECIPE` withdraw an approval.
 - Whatever changes a lot's recipe leaves it with no approval and no tests.
-- Each new lot gets a serial that no earlier lot has had, and keeps it.
 
-**The right lot.** An edit, an approval or a deletion is given a name and a serial, and changes no lot but the one that has both. That a connection gives those of the lot that it chose is proved for `APPROVE`, and otherwise only tested.
-
-The proofs take the store's word that it keeps what it's given. They're about requests that finish, and not one that panics or runs out of memory.
+**The right lot.** Each new lot gets a hidden serial number that no earlier lot has had, and keeps it. A change that's meant for one lot changes no other, even one that has taken its name. That it's meant for the lot that you chose is proved for `APPROVE`, and otherwise only tested.
 
 ## What's only tested
 - That the wording and rounding of an approved sheet stay as they were in the first releases, with its groups' numbers and its last line. A plain model prints generated approvals, and has to match to the byte. It then adds drawn deliveries to them, with and without changes of terms, where the rolls that no approved group suits have to get the plan of a lot of their own.
