@@ -19,3 +19,21 @@ Each of these could hurt a user, though most are deliberate. The worst come firs
 6. **An approved exception can't gain from new terms.** With `GROUPS 1`, lot A's R3 is `no_group`. After TERMS with `GROUPS 2`, PLAN, `DROP R3` and `LATE R3` are all refused. Likewise `no_pattern` stays on a sheet after the tolerances are widened enough. Should an exception be able to come back as a late roll?
 7. **Nobody is told of a withdrawal, and WITHDRAW takes whichever approval stands.** If Emre withdraws lot A and approves it again, Ayşe's WITHDRAW takes his approval, which she never saw. Should WITHDRAW name the approval's number?
 8. **Mishandled files can bring a withdrawn approval back.** This is the store's doing. After `CHANGE RECIPE x` on lot A, a kill, and 40 bytes cut from the end of the journal's text, the server started with A approved, and said only in its log that it had dropped a torn line. After a clean stop, it refuses such a file. Also, when the data folder was swapped for a copy under a running server, the next change got `OK` but wasn't in the copy, and later ones got `ERR not_saved`. Should the README say how to back up and restore?
+
+## 2027-01-09, at a835212
+**No bug found.** This looked where the review above didn't, again on the built server.
+- Plans against a separate search, with up to 12 groups. It bettered none of 5,224 lots of 25 to 95 rolls. It saved one or two rolls in 9 of 385 lots of 100 to 1,000, which is the limit that README.md gives.
+- 4,024 lots of up to 1,000 rolls, each built from a known grouping. None got more exceptions than that grouping leaves.
+- 189 lots of 1,000 rolls that lie in rings, lines, crosses and clouds, with tolerances of 0.5 to 200 mm. Every roll was in its closest group. The slowest PLAN took 1.05 s, and three took just over the second that README.md gives.
+- One data folder taken through all six earlier releases in turn, and each release's data opened directly. Every approved sheet was the same to the byte, and then took TERMS and a late delivery. Each earlier release refuses to start on today's data, and leaves it unharmed.
+- Writes that fail and then work again, and a full memory. Each refused change got `ERR not_saved`, and a restart after the failed writes showed the same lots. With memory full, CHANGE RECIPE and DELETE still worked.
+- 60 large PLANs at once, which all gave the same plan, though a STATUS and a new sign-in then took up to 8 s together. Also 20 sent in one write by a client that then closes its side, a shutdown between PLAN and APPROVE, and two minutes' silence in the middle of a line.
+- Every byte at ten places in a request, CRLF, rolls named `OK` and `ERR`, odd `TOKENS`, and three pages of LOTS with Turkish names.
+
+### For the owner to decide
+These follow the rules as they're written, but could hurt a user. The worst come first. Each lot has lot A's terms and square, unless it says otherwise.
+
+1. **A square that's read sideways gets its own pattern, with no repeat.** With R1 485x495, R2 484x495 and R3 486x495, R4 was typed as 495x485. That's 2 points from the median, so it isn't doubted, and PLAN gives it a group of its own at +1.0% by +3.1%. If it's really 485x495, its jeans finish at 1018.9 by 428.7, and both are out of tolerance. Should a roll that's alone in its group be read twice?
+2. **A slip in SQUARE isn't noticed, and can't be mended.** With `SQUARE 490` for 500, those first three rolls get +1.0% by -1.0%, and finish about 20 mm short. The sheet doesn't give the square, and no command changes it, so the lot has to be deleted and every reading typed again. Should the sheet show it, and should an unapproved lot take a new one?
+3. **TERMS doesn't check a `no_group` enlargement.** With `GROUPS 1`, R1 and R2 at 485x495 and R3 473x495, the approved sheet gives R3 +5.7%. `TERMS LENGTH 1040-0+20 …` gets `OK`, and the line stays, though R3 would finish at 1039.9, which is now too short. A grouped roll would have had those terms refused. Should an exception too?
+4. **One roll can be on two approved sheets.** Lots that each have an R1 are all approved, with different enlargements for it, and one lot can have both R1 and r1. That's right if names start afresh in each lot. If they're the mill's numbers, should the desk warn of one that it has already?
