@@ -1084,6 +1084,21 @@ const one_more_group = terms_line("1040-10+10", 3)
 // Ayşe approves lot A with all the groups that its limit allows. Returns its sheet.
 fn approve_at_limit() -> Text { approve_first_delivery(jeans) }
 
+// The sheet as it's printed once its deliveries were for these other lengths.
+fn resized(
+  sheet: Str,
+  length: Str,
+  earlier: [Str] = ["1040-10+10"],
+  width: Str = "420-5+5",
+) -> Text {
+  var top = "CUT TO LENGTH {length} WIDTH {width}\n"
+  for index, was in earlier {
+    top += "DELIVERY {index + 1} WAS FOR LENGTH {was} WIDTH 420-5+5\n"
+  }
+
+  top + sheet
+}
+
 // Neither of these suits an approved group.
 fn add_late_pair() {
   send_all("ayse", ["LATE R4 R5", "MEASURE R4 492 495", "MEASURE R5 494 496"])
@@ -1128,8 +1143,8 @@ test "wider tolerances let a late roll join a group, and stay once the approval 
         .replace("ROLLS 2", "ROLLS 3")
         .replace("GROUP 2", "ROLL R4 FINISHES 1056.1 BY 420 DELIVERY 2\nGROUP 2")
       + "\nEXCEPTION R5 no_group LENGTH +1.7% WIDTH +0.8% DELIVERY 2"
-    expect send("ayse", "PLAN").starts_with("{lines}\nOK PROPOSED ")
-    expect send("ayse", "APPROVE").starts_with("{lines}\nOK APPROVED 2 ")
+    expect send("ayse", "PLAN").starts_with(resized("{lines}\nOK PROPOSED ", "1040-10+20"))
+    expect send("ayse", "APPROVE").starts_with(resized("{lines}\nOK APPROVED 2 ", "1040-10+20"))
     expect send("ayse", each("WITHDRAW", "CHANGE RECIPE enzim")) == "OK WITHDRAWN 2"
     expect send("ayse", "STATUS").ends_with("LENGTH 1040-10+20 WIDTH 420-5+5 GROUPS 2 ROLLS 5")
   })
@@ -1139,9 +1154,12 @@ test "new terms are no delivery, and tighter ones keep a later roll out of a gro
   with_server(() => {
     sheet = approve_at_limit()
     expect send("ayse", terms_line("1040-5+5", 3)) == "OK"
-    expect send("ayse", "PLAN") == "ERR approved" and send("ayse", "SHEET") == sheet
+    expect send("ayse", "PLAN") == "ERR approved"
+    expect send("ayse", "SHEET") == resized(sheet, "1040-5+5")
     send_all("ayse", ["LATE R4", "MEASURE R4 488 494"])
     expect send("ayse", "PLAN") == """
+      CUT TO LENGTH 1040-5+5 WIDTH 420-5+5
+      DELIVERY 1 WAS FOR LENGTH 1040-10+10 WIDTH 420-5+5
       {first_delivery}
       GROUP 3 LENGTH +2.4% WIDTH +1.2% ROLLS 1
       ROLL R4 FINISHES 1039.4 BY 419.9 DELIVERY 2
@@ -1207,7 +1225,7 @@ test "terms are refused if they would leave an approved roll out of tolerance" {
     expect send("ayse", terms_line(length, 3, width)) == "ERR approved"
     expect send("ayse", "USE A") == "OK LOT A {jeans} ROLLS 3 APPROVED 1"
     expect send("ayse", terms_line("1040-1.1+1.1", 2, "420-0.1+0")) == "OK"
-    expect send("ayse", "SHEET") == sheet
+    expect send("ayse", "SHEET") == resized(sheet, "1040-1.1+1.1", width: "420-0.1+0")
   })
 }
 
@@ -1215,10 +1233,11 @@ test "new sizes leave the approved lines as they are, and are used for late roll
   with_server(() => {
     sheet = approve_at_limit()
     expect send("ayse", terms_line("1060-10+10", 2, "430-5+5")) == "OK"
-    expect send("ayse", "SHEET") == sheet
+    expect send("ayse", "SHEET") == resized(sheet, "1060-10+10", width: "430-5+5")
     send_all("ayse", ["LATE R4", "MEASURE R4 473 495"])
     plan = send("ayse", "PLAN")
-    expect plan.starts_with(first_delivery.replace("ROLLS 1", "ROLLS 2"))
+    lines = first_delivery.replace("ROLLS 1", "ROLLS 2")
+    expect plan.starts_with(resized(lines, "1060-10+10", width: "430-5+5"))
     expect plan.contains("\nROLL R4 FINISHES 1059.9 BY 430 DELIVERY 2\nOK PROPOSED ")
     expect_approved_as_shown("A", plan)
   })
@@ -1229,7 +1248,8 @@ test "an approved exception keeps its line, though new terms would let it join a
     share_late_pair()
     sheet = send("ayse", "APPROVE")
     expect sheet.count(" no_group ") == 2
-    expect send("emre", terms_line("1040-10+30", 3)) == "OK" and send("emre", "SHEET") == sheet
+    expect send("emre", terms_line("1040-10+30", 3)) == "OK"
+    expect send("emre", "SHEET") == resized(sheet, "1040-10+30", ["1040-10+10", "1040-10+10"])
   })
 }
 
@@ -1243,8 +1263,12 @@ test "however an approval races with new terms, late rolls are approved only as 
 
     sheet = send("ayse", "SHEET")
     expect change == "OK"
-    expect (approval == sheet and details_of(sheet) == details_of(plan))
-      or (approval == "ERR plan_outdated" and sheet == before)
+    if approval == "ERR plan_outdated" {
+      expect sheet == resized(before, "1040-10+20")
+    } else {
+      expect details_of(approval) == details_of(plan)
+      expect sheet == resized(approval, "1040-10+20", ["1040-10+10", "1040-10+10"])
+    }
   })
 }
 
@@ -1273,6 +1297,70 @@ test "whatever fails, new terms cost no approval and no test, and confirmed ones
     status = send("cutter", "STATUS")
     if reply == "OK" { expect status == after }
     if reply == "ERR not_saved" { expect status == before }
-    expect (status == before or status == after) and send("cutter", "SHEET") == sheet
+    expect [(before, sheet), (after, resized(sheet, "1060-10+20"))].has(
+      (status, send("cutter", "SHEET"))
+    )
+  })
+}
+
+// ## A sheet says which sizes to cut
+
+test "after a change of size, a sheet begins with the sizes to cut and those of each delivery" {
+  with_server(() => {
+    first = approve_at_limit()
+    expect send("ayse", terms_line("1000-10+10", 2)) == "OK"
+    if each(false, true) {
+      power_loss()
+      start([])
+    }
+
+    sign_in("again")
+    send_all("again", ["USE A", "RECIPE taş"])
+    top = """
+      CUT TO LENGTH 1000-10+10 WIDTH 420-5+5
+      DELIVERY 1 WAS FOR LENGTH 1040-10+10 WIDTH 420-5+5
+      """
+    expect send("again", "SHEET") == "{top}\n{first}"
+
+    send_all("again", ["LATE R4", "MEASURE R4 489.3 495"])
+    lines = first_delivery
+      .replace("ROLLS 2", "ROLLS 3")
+      .replace("GROUP 2", "ROLL R4 FINISHES 1009.9 BY 420 DELIVERY 2\nGROUP 2")
+    expect send("again", "PLAN").starts_with("{top}\n{lines}\nOK PROPOSED ")
+    expect send("again", "APPROVE").starts_with("{top}\n{lines}\nOK APPROVED 2 ")
+
+    expect send("again", terms_line("1000-10+15", 2)) == "OK"
+    expect send("again", "SHEET").starts_with("""
+      CUT TO LENGTH 1000-10+15 WIDTH 420-5+5
+      DELIVERY 1 WAS FOR LENGTH 1040-10+10 WIDTH 420-5+5
+      DELIVERY 2 WAS FOR LENGTH 1000-10+10 WIDTH 420-5+5
+      {lines}
+      OK APPROVED 2
+      """)
+
+    send_all("again", ["WITHDRAW"])
+    expect send("again", "PLAN").starts_with("GROUP 1 ")
+  })
+}
+
+test "a sheet is the same to the byte under another limit, or once its size is changed back" {
+  with_server(() => {
+    sheet = approve_at_limit()
+    expect send("ayse", one_more_group) == "OK" and send("ayse", "SHEET") == sheet
+    send_all("ayse", [terms_line("1060-10+10", 3), one_more_group])
+    expect send("ayse", "SHEET") == sheet
+  })
+}
+
+test "only the deliveries that were for other sizes are named" {
+  with_server(() => {
+    _ = approve_at_limit()
+    send_all("ayse", [terms_line("1040-10+10", 2, "430-5+5"), "LATE R4", "ASIDE R4"])
+    send_all("ayse", ["PLAN", "APPROVE", one_more_group])
+    expect send("ayse", "SHEET").starts_with("""
+      CUT TO LENGTH 1040-10+10 WIDTH 420-5+5
+      DELIVERY 2 WAS FOR LENGTH 1040-10+10 WIDTH 430-5+5
+      {first_delivery}
+      """)
   })
 }

@@ -158,11 +158,16 @@ test "an old row is read with its history, and each approval gets the lot's term
   expect replies.approved("A", lot) == sheet_of_two_deliveries
 }
 
-test "an old row's sheet reads as it did after a change of terms" {
+test "an old row's lines read as they did after a change of terms" {
   with saved_state.Store = database.open_in("data") {
     var dialogue = dialogue_about(lot_from_row(row_of_two_deliveries))
     expect dialogue.respond("TERMS LENGTH 1060-10+30 WIDTH 430-5+5 GROUPS 3") == "OK"
-    expect dialogue.respond("SHEET") == sheet_of_two_deliveries
+    expect dialogue.respond("SHEET") == """
+      CUT TO LENGTH 1060-10+30 WIDTH 430-5+5
+      DELIVERY 1 WAS FOR LENGTH 1040-10+10 WIDTH 420-5+5
+      DELIVERY 2 WAS FOR LENGTH 1040-10+10 WIDTH 420-5+5
+      {sheet_of_two_deliveries}
+      """
   }
 }
 

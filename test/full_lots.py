@@ -189,8 +189,11 @@ def approve_with_new_terms(lot, spread):
     check_delivery(first, client.ask("PLAN"), 2, readings)
     sheet = client.ask("APPROVE")
     assert int(sheet[-1][-1]) < left_over, "the new groups took no rolls"
-    client.ask("TERMS LENGTH 1060-20+20 WIDTH 430-10+10 GROUPS 12")
-    assert client.ask("SHEET") == sheet, "new terms changed the approved sheet"
+    sizes = "LENGTH 1060-20+20 WIDTH 430-10+10"
+    client.ask(f"TERMS {sizes} GROUPS 12")
+    top = [f"CUT TO {sizes}", f"DELIVERY 1 WAS FOR {TERMS}", f"DELIVERY 2 WAS FOR {TERMS}"]
+    sheet = [line.split() for line in top] + sheet
+    assert client.ask("SHEET") == sheet, "new sizes aren't named above the approved lines"
     return sheet, int(sheet[-1][-1])
 
 
