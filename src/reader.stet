@@ -4,7 +4,7 @@ import ./fit { Pattern, prediction }
 import ./lots { Lot }
 import ./names { Name }
 import ./sheets { is_reason, may_cut, Reason }
-import ./sizing { Length, Target }
+import ./sizing { Length, Target, Terms }
 
 // ## Words and figures
 
@@ -28,7 +28,37 @@ pub spec fn range_text(least: Int, most: Int) -> [u8] {
   millimeters_text(least) + "..".bytes + millimeters_text(most)
 }
 
+// As in 1040-10+15.
+pub spec fn target_text(target: Target) -> [u8] {
+  millimeters_text(target.size.units)
+    + "-".bytes
+    + millimeters_text(target.under.units)
+    + "+".bytes
+    + millimeters_text(target.over.units)
+}
+
 // ## Lines
+
+// The line ends with these sizes, in the words from `at` on.
+pub spec fn gives_sizes(line: [u8], at: Int, terms: Terms) -> Bool {
+  word(line, at) == "LENGTH"
+    and word(line, at + 1) == target_text(terms.length)
+    and word(line, at + 2) == "WIDTH"
+    and word(line, at + 3) == target_text(terms.width)
+    and line.parts(' ').size == at + 4
+}
+
+pub spec fn says_cut_to(line: [u8], terms: Terms) -> Bool {
+  word(line, 0) == "CUT" and word(line, 1) == "TO" and gives_sizes(line, 2, terms)
+}
+
+pub spec fn says_was_for(line: [u8], delivery: Int, terms: Terms) -> Bool {
+  word(line, 0) == "DELIVERY"
+    and word(line, 1) == signed_decimal(delivery)
+    and word(line, 2) == "WAS"
+    and word(line, 3) == "FOR"
+    and gives_sizes(line, 4, terms)
+}
 
 // The line has these enlargements, in the words from `at` on.
 pub spec fn gives(line: [u8], at: Int, pattern: Pattern) -> Bool {
@@ -121,6 +151,17 @@ pub spec fn details_in(reply: [u8]) -> [[u8]] {
   lines[..lines.find_where(line => word(line, 0) == "OK") else lines.size]
 }
 
+pub spec fn is_about_sizes(line: [u8]) -> Bool {
+  word(line, 0) == "CUT" or word(line, 0) == "DELIVERY"
+}
+
+// A sheet's top is its first lines, as long as they're about sizes. The rest is its body.
+pub spec fn top_of(lines: [[u8]]) -> [[u8]] {
+  lines[..lines.find_where(line => not is_about_sizes(line)) else lines.size]
+}
+
+pub spec fn body_of(lines: [[u8]]) -> [[u8]] { lines[top_of(lines).size..] }
+
 // The last of these lines that begins with GROUP.
 pub spec fn heading(above: [[u8]]) -> [u8] {
   line = above.last() else return []
@@ -152,9 +193,27 @@ pub spec fn times_printed(lines: [[u8]], roll: Name) -> Int {
   lines.count(line => word(line, 0) != "GROUP" and word(line, 1) == roll.bytes)
 }
 
+// **Sizes.** If any delivery's lines go by other sizes than `now` has, the top says to cut to those
+// of `now`, and then gives each such delivery's own. Otherwise there's no top.
+pub spec fn is_true_top(top: [[u8]], lot: Lot, now: Terms) -> Bool {
+  others = range_list(1, lot.earlier.size + 2).filter(delivery => {
+    lot.terms_for(delivery).length != now.length or lot.terms_for(delivery).width != now.width
+  })
+
+  if others.is_empty() { return top.is_empty() }
+  top.size == others.size + 1 and says_cut_to(top[0], now) and every at, delivery in others {
+    says_was_for(top[at + 1], delivery, lot.terms_for(delivery))
+  }
+}
+
 // **Tolerance** and **Exactly once**, as they're printed.
-pub spec fn is_true_sheet(lines: [[u8]], lot: Lot) -> Bool {
+pub spec fn is_true_body(lines: [[u8]], lot: Lot) -> Bool {
   are_true(lines, lot) and every roll: Name {
     times_printed(lines, roll) == if lot.rolls.has(roll) { 1 } else { 0 }
   }
+}
+
+// `lot` is as the sheet's plan has it, and `now` is what the customer asks for today.
+pub spec fn is_true_sheet(lines: [[u8]], lot: Lot, now: Terms) -> Bool {
+  is_true_top(top_of(lines), lot, now) and is_true_body(body_of(lines), lot)
 }

@@ -92,7 +92,7 @@ pub fn proposed(name: Name, plan: Plan) -> Text {
   // **Doubt.** No plan that's shown rests on one reading that stands out, or that has no median to
   // be checked by, whatever was saved.
   proved require plan.lot.is_checked()
-  claim is_true_sheet(details_in(result), plan.lot)
+  claim is_true_sheet(details_in(result), plan.lot, plan.lot.terms)
   claim details_in(result) == as_bytes(printed(plan))
 
   describe_plan(name, plan, "PROPOSED")
@@ -101,7 +101,9 @@ pub fn proposed(name: Name, plan: Plan) -> Text {
 // The reply to APPROVE and to SHEET.
 pub fn approved(name: Name, lot: Lot) -> Text {
   claim succeeds == (lot.approval is not none)
-  claim if succeeds { is_true_sheet(details_in(result), lot.before_approval()) }
+  claim if succeeds {
+    is_true_sheet(details_in(result), lot.before_approval(), lot.terms)
+  }
 
   // Above the last line, it's what PLAN gave for the same plan.
   claim if succeeds {
@@ -119,7 +121,7 @@ pub fn withdrawn(approval: Approval?) -> Text {
 }
 
 fn describe_plan(name: Name, plan: Plan, standing: Str) -> Text {
-  claim is_true_sheet(details_in(result), plan.lot)
+  claim is_true_sheet(details_in(result), plan.lot, plan.lot.terms)
   claim details_in(result) == as_bytes(printed(plan))
 
   lot = plan.lot

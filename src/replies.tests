@@ -59,6 +59,29 @@ fn plain_sizes(target: Target, sides: [Int], enlargement: Int) -> Text {
   sizes.join("..")
 }
 
+fn plain_target(target: Target) -> Text {
+  [size, under, over] = [target.size.units, target.under.units, target.over.units].map(tenths => {
+    if tenths % 10 == 0 { "{tenths / 10}" } else { "{tenths / 10}.{tenths % 10}" }
+  }) else panic("three were given")
+
+  "{size}-{under}+{over}"
+}
+
+// The lines above a sheet whose deliveries were planned under these terms.
+fn plain_top(planned: [Terms], now: Terms) -> List<Text> {
+  sizes = (planned + [now]).map(terms => {
+    "LENGTH {plain_target(terms.length)} WIDTH {plain_target(terms.width)}"
+  })
+
+  var lines = List<Text>()
+  for at, was in sizes {
+    if was != sizes[planned.size] { lines.push("DELIVERY {at + 1} WAS FOR {was}") }
+  }
+
+  if not lines.is_empty() { lines.insert(0, "CUT TO {sizes[planned.size]}") }
+  lines
+}
+
 fn plain_sheet(saved: Saved) -> List<Text> {
   verdicts = saved.rolls.map(roll => (roll, verdict_on(roll, saved)))
   var lines = List<Text>(), groups = 0, exceptions = 0
@@ -154,16 +177,17 @@ test "whatever an approval saved, its sheet reads as it did in the first release
   expect approved("A", approved_lot(saved)) == plain_sheet(saved).join("\n")
 }
 
-test "an approval's sheet goes by its own terms, whatever the lot's are" (seed: u64, other: Terms) {
+test "an approval's lines go by its own terms, whatever the lot's are" (seed: u64, other: Terms) {
   saved = drawn(seed)
-  expect approved("A", lots.with_terms(approved_lot(saved), other)) == plain_sheet(saved).join("\n")
+  expect approved("A", lots.with_terms(approved_lot(saved), other))
+    == (plain_top([saved.terms], other) + plain_sheet(saved)).join("\n")
 }
 
 // ## Late rolls
 
 // A sheet as the cutting room has it on paper. A delivery only adds lines to it.
 data PaperGroup { pattern: Pattern, rolls: List<Roll> = [], lines: List<Text> = [] }
-data Paper { groups: List<PaperGroup> = [], exceptions: List<Text> = [] }
+data Paper { groups: List<PaperGroup> = [], exceptions: List<Text> = [], planned: List<Terms> = [] }
 
 fn Paper.patterns(self) -> List<Pattern> { @groups.map(group => group.pattern) }
 
@@ -171,6 +195,7 @@ fn Paper.patterns(self) -> List<Pattern> { @groups.map(group => group.pattern) }
 fn Paper.add(edit self, saved: Saved, delivery: Int) {
   mark = if delivery == 1 { "" } else { " DELIVERY {delivery}" }
   standing = Saved { ..saved, patterns: @patterns() }
+  @planned.push(saved.terms)
   for pattern in saved.patterns { @groups.push(PaperGroup { pattern }) }
   for roll in saved.rolls {
     at = match (verdict_on(Roll { ..roll, held_with: none }, standing), verdict_on(roll, saved)) {
@@ -191,8 +216,8 @@ fn Paper.add(edit self, saved: Saved, delivery: Int) {
   @groups.retain(group => not group.lines.is_empty())
 }
 
-fn Paper.text(self, standing: Str, late: [Roll] = []) -> Text {
-  var lines = List<Text>()
+fn Paper.text(self, now: Terms, standing: Str, late: [Roll] = []) -> Text {
+  var lines = plain_top(@planned, now)
   for at, group in @groups {
     lines.push("GROUP {at + 1} {plain_pattern(group.pattern)} ROLLS {group.lines.size}")
     lines += group.lines
@@ -263,12 +288,13 @@ fn expect_deliveries_as_on_paper(seed: u64, revisions: Int) {
     }
 
     expect lot.terms == terms
-    expect approved("A", lot) == paper.text("APPROVED {number} BY ayse AT {Moment.epoch()}", late)
+    expect approved("A", lot)
+      == paper.text(terms, "APPROVED {number} BY ayse AT {Moment.epoch()}", late)
 
     (done, number) = (done + late.size, number + 1)
     paper.add(plan_apart(Saved { terms, rolls: late, patterns: [] }, paper), number - 6)
     plan = plans.propose(lot)
-    expect proposed("A", plan) == paper.text("PROPOSED")
+    expect proposed("A", plan) == paper.text(terms, "PROPOSED")
 
     Plan { lot: seen, patterns, held } = plan
     lot.approve(seen, Approval {
@@ -280,7 +306,7 @@ fn expect_deliveries_as_on_paper(seed: u64, revisions: Int) {
       held,
     })
 
-    expect approved("A", lot) == paper.text("APPROVED {number} BY ayse AT {Moment.epoch()}")
+    expect approved("A", lot) == paper.text(terms, "APPROVED {number} BY ayse AT {Moment.epoch()}")
   }
 }
 
