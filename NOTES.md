@@ -2,7 +2,6 @@
 
 ## Open questions about the spec
 - Should TERMS be able to leave an approved roll outside the new tolerances? The ticket has TERMS answer `OK`, but then the roll would either stay in its group against rule 1, or leave it against rule 5. So those terms get `ERR approved`. If new terms are meant to bind only the late rolls, rule 1 has to say so, and then that refusal can go.
-- Should a sheet say which size each line is for? After TERMS changes a size, an approved line still gives its prediction for the old size, by rule 5, and a late roll's line in the same group gives one for the new size. The desk takes it that the cutting room applies the group's enlargement to the new size from then on, and judges rule 1 that way.
 
 ## Rules that must always hold
 1. Every roll in a group is predicted to finish within the customer's tolerances, in both length and width.
@@ -18,6 +17,7 @@
 11. A late roll is in a group on SHEET only once a plan that showed it there is approved, with a test beyond doubt that puts it within tolerance.
 12. TERMS never withdraws an approval or discards a test.
 13. A late roll is approved only under the terms that its plan was made for.
+14. A sheet with lines that were planned for other sizes says so, and names the sizes to cut. A size includes its tolerances.
 
 ## Other rules
 - A measurement is doubtful if its square shrank by over 15% or grew by over 2%, or is over 3 points of shrinkage from the lot's median. Two readings agree if they're within 0.4% of the square's side, which is 2 mm in 500.

@@ -85,7 +85,12 @@ Approved groups and lines stay as they are. A late roll joins the closest approv
 ## New terms for an approved lot
 `TERMS` also works on an approved lot, say to allow another group for late rolls, or when the customer revises a size. The lot keeps its approval and its tests, and the next `PLAN` places the late rolls by the new terms.
 
-Approved lines stay as they are, so each gives its prediction for the sizes that it was approved under. After a change of size, one group can have lines for both sizes, and the sheet doesn't mark them. Apply the group's enlargement to the new size from then on, since a late roll isn't checked against the old one.
+Approved lines stay as they are, so each gives its prediction for the sizes that it was approved under. If an approved delivery was for other sizes or tolerances than the lot has now, the sheet from `PLAN`, `APPROVE` and `SHEET` begins with the sizes to cut, and then a line for each such delivery:
+
+    CUT TO LENGTH 1000-10+10 WIDTH 420-5+5
+    DELIVERY 1 WAS FOR LENGTH 1040-10+10 WIDTH 420-5+5
+
+Apply each enlargement to the `CUT TO` sizes from then on, since a late roll isn't checked against the old ones.
 
 `TERMS` gets `ERR approved` if its limit is below the number of approved groups, or if a roll in one of them would finish outside the new tolerances, with its group's enlargement on the new size. Those terms take a `WITHDRAW` first.
 
@@ -132,6 +137,7 @@ A small lot gets the best plan that there is, with the fewest exceptions and the
 These rules are about a lot and its sheet. That a command is read correctly, and asks for the right change to the chosen lot, is only tested, as the next section says. The proofs trust the store to keep what it's given, and don't cover a request that panics or runs out of memory.
 
 **The printed sheet.** These hold for the text of a sheet from `PLAN`, `APPROVE` or `SHEET`, above its last line. A line goes by the terms that its roll was planned under, so after `TERMS` an approved line may show sizes that the lot no longer allows.
+- A sheet begins with `CUT TO` and the lot's sizes exactly if one of its deliveries goes by other sizes. Each such delivery, and no other, then has a `WAS FOR` line with its own, in order.
 - Every roll on a `ROLL` line has a test that's beyond doubt. With the enlargement in the `GROUP` line above it, it's predicted to finish within tolerance in both length and width, with no rounding.
 - The sizes on its line are those predictions, to the nearest tenth, and are within tolerance too.
 - Each roll of the lot is on exactly one `ROLL` or `EXCEPTION` line, and no other roll is on one.

@@ -7,12 +7,25 @@ import ./lots { Lot }
 import ./names { Name }
 import ./reader {
   are_true, as_bytes, heading, is_detail, is_true_line, times_printed, gives, is_true_exception,
-  is_marked, is_true_roll, is_word, millimeters_text, percent_text, range_text, shows_sizes, word,
+  is_marked, is_true_roll, is_true_top, is_word, millimeters_text, percent_text, range_text,
+  says_cut_to, says_was_for, shows_sizes, target_text, is_about_sizes, word,
 }
 import ./sheets { Exception, Group, is_reason, may_cut, Sheet, times_listed }
-import ./sizing { Length, Millimeters, Target }
+import ./sizing { Length, Millimeters, Target, Terms }
 
 type Percent = Decimal(1)
+
+// The lines that a sheet begins with, if any of its deliveries was for other sizes than `now`.
+pub fn top_lines(lot: Lot, now: Terms) -> List<Text> {
+  claim is_true_top(as_bytes(result), lot, now)
+  claim every line in result { is_detail(line) and is_about_sizes(line) }
+
+  deliveries = List.filled_by(lot.earlier.size + 1, at => at + 1)
+  others = deliveries.filter(delivery => not lot.terms_for(delivery).has_same_sizes(now))
+  prove deliveries == range_list(1, lot.earlier.size + 2)
+  if others.is_empty() { return [] }
+  [cut_to_line(now)] + others.map(delivery => was_for_line(delivery, lot.terms_for(delivery)))
+}
 
 pub fn lines_of(lot: Lot, sheet: Sheet) -> List<Text> {
   proved require every group in sheet.groups {
@@ -78,6 +91,26 @@ fn add_group(edit lines: List<Text>, lot: Lot, number: Int, group: Group) {
 }
 
 // ## Lines
+
+fn cut_to_line(terms: Terms) -> Text {
+  claim not result.has('\n') and says_cut_to(result, terms)
+
+  line_of([
+    "CUT",
+    "TO",
+    "LENGTH",
+    describe_target(terms.length),
+    "WIDTH",
+    describe_target(terms.width),
+  ])
+}
+
+fn was_for_line(delivery: Int, terms: Terms) -> Text {
+  claim not result.has('\n') and says_was_for(result, delivery, terms)
+
+  (length, width) = (describe_target(terms.length), describe_target(terms.width))
+  line_of(["DELIVERY", "{delivery}", "WAS", "FOR", "LENGTH", length, "WIDTH", width])
+}
 
 fn group_line(number: Int, group: Group) -> Text {
   claim not result.has('\n') and word(result, 0) == "GROUP" and gives(result, 2, group.pattern)
@@ -165,6 +198,12 @@ fn percent(tenths: Int) -> Text {
 }
 
 expect [35, 0, -5].map(tenths => percent(tenths)) == ["+3.5%", "+0.0%", "-0.5%"]
+
+pub fn describe_target(target: Target) -> Text {
+  claim is_word(result) and result.bytes == target_text(target)
+
+  "{millimeters(target.size)}-{millimeters(target.under)}+{millimeters(target.over)}"
+}
 
 pub fn millimeters(amount: Millimeters) -> Text {
   claim is_word(result) and result.bytes == millimeters_text(amount.units)

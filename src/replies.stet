@@ -5,10 +5,10 @@ import server/store
 import ./lots { Approval, Lot }
 import ./names { Name }
 import ./plans { Plan }
-import ./printout { millimeters }
+import ./printout { describe_target, millimeters }
 import ./reader { as_bytes, details_in, is_detail, is_true_sheet, word }
 import ./rejection { Rejection }
-import ./sizing { Target }
+import ./sizing { Terms }
 import ./washes { Reading, Test }
 
 const lots_per_page = 100
@@ -66,10 +66,6 @@ fn describe_lot(name: Name, lot: Lot) -> Text {
     + " GROUPS {terms.max_groups} ROLLS {lot.rolls.size}{approval}{late}"
 }
 
-fn describe_target(target: Target) -> Text {
-  "{millimeters(target.size)}-{millimeters(target.under)}+{millimeters(target.over)}"
-}
-
 fn describe_test(test: Test) -> Text {
   match test {
     :untested => "untested"
@@ -93,9 +89,9 @@ pub fn proposed(name: Name, plan: Plan) -> Text {
   // be checked by, whatever was saved.
   proved require plan.lot.is_checked()
   claim is_true_sheet(details_in(result), plan.lot, plan.lot.terms)
-  claim details_in(result) == as_bytes(printed(plan))
+  claim details_in(result) == as_bytes(printed(plan, plan.lot.terms))
 
-  describe_plan(name, plan, "PROPOSED")
+  describe_plan(name, plan, plan.lot.terms, "PROPOSED")
 }
 
 // The reply to APPROVE and to SHEET.
@@ -105,32 +101,38 @@ pub fn approved(name: Name, lot: Lot) -> Text {
     is_true_sheet(details_in(result), lot.before_approval(), lot.terms)
   }
 
-  // Above the last line, it's what PLAN gave for the same plan.
+  // Above the last line, it's what PLAN gave for the same plan, as long as the terms are the same.
   claim if succeeds {
-    plans.approved_plan(lot) is some(plan) and details_in(result) == as_bytes(printed(plan))
+    plans.approved_plan(lot) is some(plan)
+      and details_in(result) == as_bytes(printed(plan, lot.terms))
   }
 
   approval = lot.approval else fail Rejection.not_approved
   plan = plans.approved_plan(lot) else fail Rejection.not_approved
   standing = "APPROVED {approval.number} BY {approval.technician} AT {approval.at}"
-  describe_plan(name, plan, standing)
+  describe_plan(name, plan, lot.terms, standing)
 }
 
 pub fn withdrawn(approval: Approval?) -> Text {
   if approval is some(given) { "OK WITHDRAWN {given.number}" } else { "OK" }
 }
 
-fn describe_plan(name: Name, plan: Plan, standing: Str) -> Text {
-  claim is_true_sheet(details_in(result), plan.lot, plan.lot.terms)
-  claim details_in(result) == as_bytes(printed(plan))
+// `now` is the lot's terms, which may have changed since the plan was approved.
+fn describe_plan(name: Name, plan: Plan, now: Terms, standing: Str) -> Text {
+  claim is_true_sheet(details_in(result), plan.lot, now)
+  claim details_in(result) == as_bytes(printed(plan, now))
 
   lot = plan.lot
   sheet = plan.sheet()
   counts = "GROUPS {sheet.groups.size} EXCEPTIONS {sheet.exceptions.size}"
-  reply(printout.lines_of(lot, sheet), "{standing} LOT {name} RECIPE {lot.recipe} {counts}")
+  (top, body) = (printout.top_lines(lot, now), printout.lines_of(lot, sheet))
+  proof sheet_reads_back(top, body, lot, now)
+  reply(top + body, "{standing} LOT {name} RECIPE {lot.recipe} {counts}")
 }
 
-fn printed(plan: Plan) -> List<Text> { printout.lines_of(plan.lot, plan.sheet()) }
+fn printed(plan: Plan, now: Terms) -> List<Text> {
+  printout.top_lines(plan.lot, now) + printout.lines_of(plan.lot, plan.sheet())
+}
 
 // ## Pieces
 

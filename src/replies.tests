@@ -3,7 +3,7 @@
 // mend the program and not the model.
 import random
 import ./fit { Pattern }
-import ./sizing { GroupLimit, Length, Terms, Tolerance }
+import ./sizing { GroupLimit, Length, Target, Tolerance }
 
 // A roll's readings that count, in tenths of a millimeter. It was set aside if there are none.
 data Roll { name: Name, lengths: List<Int>, widths: List<Int>, held_with: Pattern? }

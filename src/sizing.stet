@@ -12,3 +12,8 @@ pub type GroupLimit = Int where 1 <= it <= 12
 
 // What a lot's plan has to meet.
 pub data Terms { length: Target, width: Target, max_groups: GroupLimit }
+
+// A size includes its tolerances.
+pub fn Terms.has_same_sizes(self, other: Terms) -> Bool {
+  @length == other.length and @width == other.width
+}

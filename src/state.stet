@@ -180,7 +180,9 @@ pub fn State.approve(edit self, id: LotId, plan: Plan, technician: Str, now: Mom
 
   // **Terms.** The plan was made for the terms that the lot has, and is approved under those.
   claim if succeeds {
-    (old self).saved(id)?.terms == plan.lot.terms and result.approval?.terms == plan.lot.terms
+    (old self).saved(id)?.terms == plan.lot.terms
+      and result.terms == plan.lot.terms
+      and result.approval?.terms == plan.lot.terms
   }
 
   // **Withdrawal.** The lot has lost no approval since the plan was made.

@@ -15,3 +15,14 @@ proof fn reply_reads_back(details: [[u8]], outcome: [u8]) {
     prove word(last.parts('\n')[0], 0) == "OK"
   }
 }
+
+proof fn sheet_reads_back(top: [Text], body: [Text], lot: Lot, now: Terms) {
+  require reader.is_true_top(as_bytes(top), lot, now), reader.is_true_body(as_bytes(body), lot)
+  require every line in top { reader.is_about_sizes(line) }
+  claim is_true_sheet(as_bytes(top + body), lot, now)
+
+  prove as_bytes(top + body) == as_bytes(top) + as_bytes(body)
+  prove body.is_empty() or not reader.is_about_sizes(as_bytes(body)[0])
+  prove reader.top_of(as_bytes(top + body)) == as_bytes(top)
+  prove reader.body_of(as_bytes(top + body)) == as_bytes(body)
+}
