@@ -1364,3 +1364,77 @@ test "only the deliveries that were for other sizes are named" {
       """)
   })
 }
+
+// ## A square that's read sideways
+
+const usual_three: List<Str> = ["485 495", "484 495", "486 495"]
+const r4_doubted = "REPEAT R4 2 sideways\nOK R4 doubted 495x485"
+
+test "a square that's typed sideways is asked for again, and joins its group once that's mended" {
+  with_server(() => {
+    sign_in("ayse")
+    make_lot("A", "R1 R2 R3 R4", usual_three)
+    expect send("ayse", "MEASURE R4 495 485") == r4_doubted
+    expect send("ayse", "REPEAT R4 2 485 495")
+      == "REPEAT R4 3 disagrees\nOK R4 disputed 495x485 485x495"
+    expect send("ayse", "REPEAT R4 3 485 495") == "OK R4 confirmed 485x495 485x495"
+    expect send("ayse", "PLAN").starts_with("GROUP 1 LENGTH +3.1% WIDTH +1.0% ROLLS 4\n")
+  })
+}
+
+test "the doubt survives a power failure, and a square that's really that way gets its own group" {
+  with_server(() => {
+    sign_in("ayse")
+    make_lot("A", "R1 R2 R3 R4", usual_three + ["495 485"])
+    power_loss()
+    start([])
+    sign_in("again")
+    send_all("again", ["USE A", "RECIPE taş"])
+    expect send("again", "PLAN") == "REPEAT R4 2 sideways\nERR unmeasured"
+    expect send("again", "REPEAT R4 2 495 485") == "OK R4 confirmed 495x485 495x485"
+    expect send("again", "PLAN").contains("LENGTH +1.0% WIDTH +3.1% ROLLS 1\nROLL R4 ")
+  })
+}
+
+test "a late roll's square is doubted if it's sideways" {
+  with_server(() => {
+    _ = approve_at_limit()
+    send_all("ayse", ["LATE R4"])
+    expect send("ayse", "MEASURE R4 495 485") == r4_doubted
+  })
+}
+
+test "a square is sideways if it and the median are over 1% longer in opposite directions" {
+  with_server(() => {
+    (others, square, first_line) = each(
+      (usual_three, "492 487", "OK R4 measured 492x487"),
+      (usual_three, "492.1 487", "REPEAT R4 2 sideways"),
+      (usual_three, "495 478", "REPEAT R4 2 outlier"),
+      (usual_three, "495 420", "REPEAT R4 2 unusual"),
+      (List.filled(3, "490 495"[..]), "495 485", "OK R4 measured 495x485"),
+      (List.filled(3, "489.9 495"[..]), "495 485", "REPEAT R4 2 sideways"),
+      (List.filled(3, "495 485"[..]), "485 495", "REPEAT R4 2 sideways"),
+    )
+    sign_in("ayse")
+    make_lot("A", "R1 R2 R3 R4", others)
+    expect send("ayse", "MEASURE R4 {square}").lines()[0] == first_line
+  })
+}
+
+test "a first square that's sideways is noticed once there's a median" {
+  with_server(() => {
+    sign_in("ayse")
+    make_lot("A", "R1 R2 R3", ["495 485", "484 495"])
+    expect send("ayse", "MEASURE R3 486 495") == "REPEAT R1 2 sideways\nOK R3 measured 486x495"
+  })
+}
+
+test "a square that's sideways once another roll has gone is asked for again" {
+  with_server(() => {
+    sign_in("ayse")
+    make_lot("A", "R1 R2 R3 R4", ["490 495", "485 495", "484 495", "495 485"])
+
+    // This moves the median from 490x495 to 485x495.
+    expect send("ayse", each("ASIDE R1", "DROP R1")) == "REPEAT R4 2 sideways\nOK"
+  })
+}

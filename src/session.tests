@@ -116,6 +116,53 @@ test "a lot that was approved on single readings takes late rolls, and isn't che
   }
 }
 
+// ## Lots from before a sideways square was doubted
+
+const sideways = Test.single(Reading { length: 495, width: 485 })
+
+fn lot_with_sideways() -> Lot {
+  lots.with_tests(lot_of([485, 484, 486], 495), [("R4", sideways)])
+}
+
+fn expect_sideways_repeated(edit dialogue: Session) {
+  expect dialogue.respond("PLAN").starts_with("REPEAT R4 2 sideways\nERR unmeasured")
+  expect dialogue.respond("REPEAT R4 2 495 485") == "OK R4 confirmed 495x485 495x485"
+  expect dialogue.respond("PLAN").contains("\nOK PROPOSED ")
+}
+
+test "a sideways square that an earlier release trusted is asked for again before there's a plan" {
+  with saved_state.Store = database.open_in("data") {
+    var dialogue = dialogue_about(lot_with_sideways())
+    expect_sideways_repeated(edit dialogue)
+  }
+}
+
+test "so is a late roll's" {
+  with saved_state.Store = database.open_in("data") {
+    var lot = approved_earlier(lot_of([485, 484, 473], 495))
+    lot.add_late_rolls(["R4"])
+    var dialogue = dialogue_about(lots.with_tests(lot, [("R4", sideways)]))
+    expect_sideways_repeated(edit dialogue)
+  }
+}
+
+test "a sheet that was approved with a sideways square reads as it did, until it's withdrawn" {
+  with saved_state.Store = database.open_in("data") {
+    var dialogue = dialogue_about(approved_earlier(lot_with_sideways()))
+    expect dialogue.respond("SHEET") == """
+      GROUP 1 LENGTH +1.0% WIDTH +3.1% ROLLS 1
+      ROLL R4 FINISHES 1039.9 BY 420
+      GROUP 2 LENGTH +3.1% WIDTH +1.0% ROLLS 3
+      ROLL R1 FINISHES 1040.1 BY 420
+      ROLL R2 FINISHES 1037.9 BY 420
+      ROLL R3 FINISHES 1042.2 BY 420
+      OK APPROVED 7 BY emre AT {Moment.epoch()} LOT A RECIPE stone GROUPS 2 EXCEPTIONS 0
+      """
+    expect dialogue.respond("WITHDRAW") == "OK WITHDRAWN 7"
+    expect_sideways_repeated(edit dialogue)
+  }
+}
+
 // ## Lots from before an approval saved its terms
 
 // The row is in hex, as the last release wrote it.

@@ -198,7 +198,7 @@ def approve_with_new_terms(lot, spread):
 
 
 def plan_of(lot, tolerances, groups, squares):
-    """Enters squares in tenths of a millimeter, with equal repeats, and returns their plan."""
+    """Enters squares in tenths of a millimeter, with equal repeats. Returns the plan and doubts."""
     client = Client()
     terms = "LENGTH 1040-{0}+{0} WIDTH 420-{1}+{1}".format(*tolerances)
     client.ask(f"NEW {lot} RECIPE taş SQUARE {SQUARE} {terms} GROUPS {groups}")
@@ -206,27 +206,33 @@ def plan_of(lot, tolerances, groups, squares):
     for first in range(0, len(rolls), 500):
         client.ask("ROLLS " + " ".join(rolls[first : first + 500]))
     sides = {roll: f"{length / 10} {width / 10}" for roll, (length, width) in zip(rolls, squares)}
+    doubts = {}
     for roll in rolls:
-        for _, asked, _, _ in client.ask(f"MEASURE {roll} {sides[roll]}")[:-1]:
+        for _, asked, _, doubt in client.ask(f"MEASURE {roll} {sides[roll]}")[:-1]:
+            doubts[asked] = doubt
             client.ask(f"REPEAT {asked} 2 {sides[asked]}")
     plan = client.ask("PLAN")
     assert client.ask("PLAN") == plan, f"{lot} got another plan when asked again"
-    return plan
+    return plan, doubts
 
 
-def check_exceptions(lot, tolerances, groups, squares, enough):
+def check_exceptions(lot, tolerances, groups, squares, enough, known_doubts=None):
     """Returns a complaint if the plan has more exceptions than are known to be enough."""
-    exceptions = sum(words[0] == "EXCEPTION" for words in plan_of(lot, tolerances, groups, squares))
+    plan, doubts = plan_of(lot, tolerances, groups, squares)
+    assert known_doubts in (None, doubts), f"{lot} was asked to repeat {doubts}"
+    exceptions = sum(words[0] == "EXCEPTION" for words in plan)
     return [f"{lot} has {exceptions} exceptions where {enough} will do"] * (exceptions > enough)
 
 
 def known_lots():
-    """Two lots of 500 rolls, each with the exceptions that a known grouping leaves."""
+    """Two lots of 500 rolls, each with the exceptions that a known grouping leaves, and its doubts."""
     numbers = range(1, 501)
     g = [(462 + i % 11 + i % 19, 476 + i % 9 + i % 13) for i in numbers]
     h = [(462 + i % 7 + i % 9 + i % 11, 476 + i % 8 + i % 13) for i in numbers]
-    yield "G", (10, 5), 4, [(length * 10, width * 10) for length, width in g], 57
-    yield "H", (5, 2.5), 10, [(length * 10, width * 10) for length, width in h], 29
+    turned = (18, 54, 130, 131, 208, 261, 262, 263, 378, 379, 416, 417)
+    sideways = {f"R{i}": "sideways" for i in turned}
+    yield "G", (10, 5), 4, [(length * 10, width * 10) for length, width in g], 57, sideways
+    yield "H", (5, 2.5), 10, [(length * 10, width * 10) for length, width in h], 29, {}
 
 
 def planted_lot(seed):
