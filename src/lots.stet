@@ -7,7 +7,7 @@ import ./fit { Pattern, Window }
 import ./names { Name }
 import ./rejection { Rejection }
 import ./sizing { Length, Terms }
-import ./washes { compared, is_unusual, Reading, stands_out, Test }
+import ./washes { compared, is_unusual, looks_sideways, Reading, stands_out, Test }
 
 pub const max_rolls = 1_000
 
@@ -152,7 +152,7 @@ fn Lot.append(edit self, names: [Name]) {
 // have to be measured again because of it.
 pub fn Lot.drop_roll(edit self, roll: Name) -> List<Name> {
   claim if succeeds {
-    @has_no_outlier() and (@has_no_unchecked() or @awaits_readings())
+    @agrees_with_median() and (@has_no_unchecked() or @awaits_readings())
   }
 
   _ = @open_test(roll)
@@ -171,7 +171,7 @@ pub fn Lot.drop_roll(edit self, roll: Name) -> List<Name> {
 
 pub fn Lot.set_aside(edit self, roll: Name) -> List<Name> {
   claim if succeeds {
-    @has_no_outlier() and (@has_no_unchecked() or @awaits_readings())
+    @agrees_with_median() and (@has_no_unchecked() or @awaits_readings())
   }
 
   _ = @open_test(roll)
@@ -284,10 +284,11 @@ pub fn Lot.keeps_approved(self, was: Lot) -> Bool {
 // ## Measurements
 
 // The median is the whole lot's, but an approved roll isn't checked again.
-spec fn Lot.has_no_outlier(self) -> Bool {
+spec fn Lot.agrees_with_median(self) -> Bool {
   every roll, test in @rolls {
     if @is_open(roll) and test is :single(reading) {
       not stands_out(reading, compared(@rolls.values()), @square)
+        and not looks_sideways(reading, compared(@rolls.values()), @square)
     }
   }
 }
@@ -299,8 +300,8 @@ spec fn Lot.has_no_unchecked(self) -> Bool {
   }
 }
 
-// Each open roll's single reading has been compared with a median, and is near it.
-pub spec fn Lot.is_checked(self) -> Bool { @has_no_outlier() and @has_no_unchecked() }
+// Each open roll's single reading has been compared with a median, is near it and isn't sideways.
+pub spec fn Lot.is_checked(self) -> Bool { @agrees_with_median() and @has_no_unchecked() }
 
 spec fn Lot.has_no_unusual(self) -> Bool {
   every _, test in @rolls {
@@ -308,10 +309,10 @@ spec fn Lot.has_no_unusual(self) -> Bool {
   }
 }
 
-// No open roll rests on an outlier or an unchecked reading, by the time that the lot can be
-// planned.
+// No open roll rests on an outlier, or a sideways or unchecked reading, by the time that the lot
+// can be planned.
 spec fn Lot.is_screened(self) -> Bool {
-  (@has_no_outlier() or any _, test in @rolls { test is :untested })
+  (@agrees_with_median() or any _, test in @rolls { test is :untested })
     and (@has_no_unchecked() or @awaits_readings())
 }
 
@@ -350,8 +351,9 @@ pub fn Lot.measure(
       and (old @rolls).get(roll) is some(test)
       and test.next_number() == number)
 
-  // **Outliers.** No reading that stands out from the lot is left undoubted, whenever it was given.
-  claim if succeeds { @has_no_outlier() }
+  // **Outliers.** No reading that stands out from the lot or looks sideways is left undoubted,
+  // whenever it was given.
+  claim if succeeds { @agrees_with_median() }
 
   // The reading goes to its roll, and no test changes otherwise, except that an open roll is
   // doubted as an outlier or, if it was the last that the lot was waiting for, as unchecked.

@@ -1,3 +1,4 @@
+import random
 import ./sizing { Target }
 
 const terms = Terms {
@@ -87,3 +88,21 @@ pub fn with_tests(take lot: Lot, tests: [(Name, Test)]) -> Lot {
 
 // The lot with these terms, whether or not they'd be refused.
 pub fn with_terms(lot: Lot, lot_terms: Terms) -> Lot { Lot { ..lot, terms: lot_terms } }
+
+// The cloth shrinks by 1.3 to 3.5 points more one way than the other, and all its squares are
+// alike.
+test "whichever square is typed sideways, that one is doubted, and no other" (seed: u64) {
+  var rng = random.new(seed)
+  rolls = List.filled_by(3 + rng.below(8), i => Name("r{i}"))
+  (slipped, is_longer) = (rolls[rng.below(rolls.size)], rng.below(2) == 0)
+  (shorter, gap) = (4_500 + rng.below(300), 75 + rng.below(90))
+  var lot = lot_of(rolls), doubted = List<Name>()
+  for roll in rolls {
+    short = Length.units(shorter + rng.below(11))
+    long = Length.units(shorter + gap + rng.below(11))
+    (length, width) = if is_longer != (roll == slipped) { (long, short) } else { (short, long) }
+    doubted += lot.measure_first(roll, length, width)
+  }
+
+  expect doubted == [slipped]
+}

@@ -174,8 +174,8 @@ pub fn State.approve(edit self, id: LotId, plan: Plan, technician: Str, now: Mom
     identical(@saved(id), some(result)) and identical(plans.approved_plan(result), some(plan))
   }
 
-  // **Doubt.** No new approval rests on one reading that stands out, or that has no median to be
-  // checked by, whatever was saved.
+  // **Doubt.** No new approval rests on one reading that stands out, looks sideways or has no
+  // median to be checked by, whatever was saved.
   claim if succeeds { result.before_approval().is_checked() }
 
   // **Terms.** The plan was made for the terms that the lot has, and is approved under those.

@@ -71,6 +71,28 @@ spec fn is_far(side: Length, sides: [Length], square: Length) -> Bool {
     or sides.count(it => (side.units - it.units) * 100 > square.units * 3) * 2 > sides.size
 }
 
+// The reading is over 1% of the square longer in one direction, and the median of three or more is
+// in the other.
+pub spec fn looks_sideways(reading: Reading, others: [Reading], square: Length) -> Bool {
+  others.size >= 3 and any median: Reading {
+    is_median(median.length, others.map(it => it.length))
+      and is_median(median.width, others.map(it => it.width))
+      and ((exceeds(reading.length, reading.width, square)
+          and exceeds(median.width, median.length, square))
+        or (exceeds(reading.width, reading.length, square)
+          and exceeds(median.length, median.width, square)))
+  }
+}
+
+// At most half of the sides are shorter, and under half are longer.
+spec fn is_median(side: Length, sides: [Length]) -> Bool {
+  sides.count(it => it < side) * 2 <= sides.size and sides.count(it => it > side) * 2 < sides.size
+}
+
+spec fn exceeds(side: Length, other: Length, square: Length) -> Bool {
+  (side.units - other.units) * 100 > square.units
+}
+
 // ## Judging a reading
 
 // No wash halves a square or stretches it by half, so such a reading is a slip, as of the unit.
