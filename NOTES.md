@@ -18,9 +18,11 @@
 12. TERMS never withdraws an approval or discards a test.
 13. A late roll is approved only under the terms that its plan was made for.
 14. A sheet with lines that were planned for other sizes says so, and names the sizes to cut. A size includes its tolerances.
+15. No roll is newly planned or approved on one reading that looks sideways.
 
 ## Other rules
 - A measurement is doubtful if its square shrank by over 15% or grew by over 2%, or is over 3 points of shrinkage from the lot's median. Two readings agree if they're within 0.4% of the square's side, which is 2 mm in 500.
+- Wherever a single reading is compared with the median, it's also doubted as `sideways` if its length exceeds its width by over 1% of the square's side while the median's width exceeds its length by over 1%, or the other way round. `unusual` and `outlier` come first.
 - A lot has a median once three of its rolls have a reading that counts. A doubted one does, and so does the first of those that agree, but a disputed or erratic roll has none. Of an even number, it's the longer of the middle two. Every reading is compared with it again after each new one, and after a roll is dropped or set aside, so DROP and ASIDE may ask for repeats. A doubt is never taken back.
 - When a reading, DROP or ASIDE leaves a lot with no median and no roll waiting for a reading, each roll that rests on one reading is doubted as `unchecked`. So if rolls are added and measured one at a time, the first two are read twice.
 - In an approved lot, the median is that of all the rolls, but only late ones are doubted.
@@ -39,6 +41,6 @@
 - A second LOGIN, and QUIT with more words after it, get `ERR unknown_command`, and so end the choice of lot too.
 - A plan is good for one APPROVE, even if that's refused or can't be saved. Another try takes a new PLAN.
 - Dropping a roll and entering it again moves it to the end of the lot. That changes the sheet's order, so it takes a new PLAN, even with the same readings.
-- A sheet that an earlier release approved stays as it is, since it may have been cut already, even if a group is off its middle or rests on an unrepeated outlier or an unchecked reading. It isn't checked again, and SHEET gives no warning. After WITHDRAW, PLAN asks for the repeats and gives a centered one.
+- A sheet that an earlier release approved stays as it is, since it may have been cut already, even if a group is off its middle or rests on an unrepeated outlier, or a sideways or unchecked reading. It isn't checked again, and SHEET gives no warning. After WITHDRAW, PLAN asks for the repeats and gives a centered one.
 - A change of recipe covers just the chosen lot, and discards its tests, so they don't count if it goes back to an earlier recipe. It also brings back the rolls that were set aside, since each gets a new square.
 - An altered wash needs a new name, on each lot that uses it. `CHANGE RECIPE` with the lot's own name keeps the approval and the tests, so that it's safe to send twice.

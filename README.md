@@ -121,6 +121,8 @@ A refused `NEW` or `USE` ends your choice of lot, with its recipe and plan. So d
 
 A finished size is predicted as `size × (1 + enlargement) × washed side ÷ square`, and enlargements go in steps of 0.1%. A roll that was measured again has to fit by each of the readings that agree. NOTES.md says when a reading is doubted.
 
+A square whose length and width seem to have been swapped gets `REPEAT roll 2 sideways`. **This misses slips in cloth that shrinks about equally both ways,** since the square's two sides have to differ by over 1% of the marked side, and so do the median's. It also goes by the lot's median, so it misses a lot whose squares were all read sideways.
+
 | Exception | Why the roll needs separate treatment |
 |-|-|
 | `no_group` | No group's pattern suited it when it was planned. The line gives an enlargement that would. |
@@ -168,9 +170,9 @@ These rules are about a lot and its sheet. That a command is read correctly, and
 
 **Doubt.** These are about rolls that aren't approved yet, though the median is the whole lot's.
 - A first reading that shrank by over 15% or grew by over 2% is doubted.
-- After each reading, `DROP` or `ASIDE`, a roll that was read just once is doubted if it's over 3 points of shrinkage from the median. It's also doubted if the lot has no median, and no roll is waiting for a reading.
+- After each reading, `DROP` or `ASIDE`, a roll that was read just once is doubted if it's over 3 points of shrinkage from the median, or looks sideways beside it. It's also doubted if the lot has no median, and no roll is waiting for a reading.
 - A reading raises no doubts but those above, unless it's a repeat that disagrees.
-- No roll is newly planned or approved on one reading that's so far from the median, or that has no median to check it by. That holds after a withdrawal too, and in a lot that an earlier release saved.
+- No roll is newly planned or approved on one reading that's so far from the median, looks sideways, or has no median to check it by. That holds after a withdrawal too, and in a lot that an earlier release saved.
 - A plan uses a doubted reading only if another agrees with it, to within 0.4% of the square's side. A roll is erratic only if no two of its three readings agree.
 - A lot takes any reading that it's waiting for, unless that's impossible or the save fails. It never takes one that's given for another recipe.
 

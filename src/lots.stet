@@ -356,7 +356,8 @@ pub fn Lot.measure(
   claim if succeeds { @agrees_with_median() }
 
   // The reading goes to its roll, and no test changes otherwise, except that an open roll is
-  // doubted as an outlier or, if it was the last that the lot was waiting for, as unchecked.
+  // doubted as an outlier, as sideways or, if it was the last that the lot was waiting for, as
+  // unchecked.
   claim if succeeds and (old @rolls).get(roll) is some(earlier) {
     every name, test in old @rolls {
       @rolls.get(name) == screened(
@@ -379,9 +380,9 @@ pub fn Lot.measure(
   if test.next_number() is none { doubted } else { [roll] + doubted }
 }
 
-// Doubts any outlier or unchecked reading in a lot that's otherwise ready for a plan. A lot can
-// have one only if an earlier release saved it, or its approval was withdrawn. If it's waiting for
-// a reading, it's judged after that.
+// Doubts any outlier, or sideways or unchecked reading, in a lot that's otherwise ready for a plan.
+// A lot can have one only if an earlier release saved it, or its approval was withdrawn. If it's
+// waiting for a reading, it's judged after that.
 pub fn Lot.screen(edit self) {
   claim if not @awaits_readings() { @is_checked() }
 
@@ -453,6 +454,7 @@ spec fn screened(
   if not is_open { return test }
   match test {
     :single(reading) if stands_out(reading, others, square) => :doubted(reading, :outlier)
+    :single(reading) if looks_sideways(reading, others, square) => :doubted(reading, :sideways)
     :single(reading) if others.size < 3 and is_complete => :doubted(reading, :unchecked)
     else => test
   }

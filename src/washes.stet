@@ -10,6 +10,7 @@ pub data Reading { length: Length, width: Length }
 pub type Doubt =
   | unusual    // The square shrank or grew more than denim normally does.
   | outlier    // It's far from the lot's other squares.
+  | sideways   // Its length and width seem to have been swapped.
   | unchecked  // The lot has too few other squares to compare it with.
 
 pub type Test =
@@ -26,6 +27,7 @@ const max_usual_shrinkage = 150
 const max_usual_growth = 20
 const max_gap_from_median = 30
 const max_gap_between_readings = 4
+const max_gap_between_even_sides = 10
 
 const min_readings_for_median = 3
 
@@ -125,6 +127,13 @@ pub fn median_of(tests: [Test]) -> Reading? {
     }
   }
 
+  claim every reading: Reading {
+    every square: Length {
+      looks_sideways(reading, compared(tests), square)
+        == (result is some(median) and is_sideways(reading, median, square))
+    }
+  }
+
   readings = tests.filter_map(test => test.best_guess())
   prove readings == compared(tests)
   if readings.size < min_readings_for_median { return none }
@@ -142,7 +151,13 @@ fn median_side(sides: [Length]) -> Length {
     }
   }
 
+  claim every side: Length { is_median(side, sides) == (side == result) }
+
   sorted = sides.sorted()
+  prove every side: Length { is_median(side, sides) == (side == sorted[sides.size / 2]) } by {
+    only_median(side, sides, sorted)
+  }
+
   prove every side: Length {
     every square: Length {
       is_far(side, sides, square)
@@ -164,6 +179,7 @@ pub fn doubt_about(
 ) -> Doubt? {
   match median {
     some(usual) if is_outlier(reading, usual, square) => :outlier
+    some(usual) if is_sideways(reading, usual, square) => :sideways
     none if is_complete => :unchecked
     else => none
   }
@@ -171,6 +187,17 @@ pub fn doubt_about(
 
 fn is_outlier(reading: Reading, median: Reading, square: Length) -> Bool {
   not are_within(max_gap_from_median, reading, median, square)
+}
+
+// Swapped sides can each be near the median. Only cloth that shrinks more one way shows them up.
+fn is_sideways(reading: Reading, median: Reading, square: Length) -> Bool {
+  lean(reading, square) * lean(median, square) == -1
+}
+
+// 1 if the length is clearly the longer side, -1 if the width is, and otherwise 0.
+fn lean(reading: Reading, square: Length) -> Int {
+  gap = reading.length - reading.width
+  if gap.abs() * 1_000 > square * max_gap_between_even_sides { gap.units.sign() } else { 0 }
 }
 
 // ## A test's steps

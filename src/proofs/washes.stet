@@ -15,6 +15,19 @@ proof fn far_from_median(side: Length, sides: [Length], sorted: [Length], square
   split_count(sorted, half, it => (side.units - it.units) * 100 > square.units * 3)
 }
 
+proof fn only_median(side: Length, sides: [Length], sorted: [Length]) {
+  require sides.size > 0, is_permutation(sorted, sides)
+  require every j in 0..sorted.size {
+    every i in 0..j { sorted[i] <= sorted[j] }
+  }
+
+  spec half = sides.size / 2
+  claim is_median(side, sides) == (side == sorted[half])
+
+  split_count(sorted, half, it => it < side)
+  split_count(sorted, half, it => it > side)
+}
+
 proof fn split_count(sides: [Length], at: Int, f: fn(Length) -> Bool) {
   require 0 <= at < sides.size
   claim if every i in 0..=at { f(sides[i]) } { sides.count(f) > at }
