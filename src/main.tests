@@ -1438,3 +1438,23 @@ test "a square that's sideways once another roll has gone is asked for again" {
     expect send("ayse", each("ASIDE R1", "DROP R1")) == "REPEAT R4 2 sideways\nOK"
   })
 }
+
+// ## Terms that an approved sheet stands in the way of
+
+// Ayşe approves lot A with one group, which R3 doesn't fit. Returns its sheet.
+fn approve_with_exception() -> Text {
+  measure_lot("A", jeans.replace("GROUPS 2", "GROUPS 1"), ["485 495", "485 495", "473 495"])
+  send_all("ayse", ["PLAN"])
+  sheet = send("ayse", "APPROVE")
+  expect sheet.contains("\nEXCEPTION R3 no_group LENGTH +5.7% WIDTH +1.0%\n")
+  sheet
+}
+
+test "terms are refused if a `no_group` line's enlargement would put its roll out of tolerance" {
+  with_server(() => {
+    sheet = approve_with_exception()
+    expect send("ayse", terms_line("1040-0+20", 1)) == "ERR approved"
+    expect send("ayse", "SHEET") == sheet
+    expect send("ayse", terms_line("1040-0.1+20", 1)) == "OK"
+  })
+}

@@ -27,7 +27,14 @@ fn lot_of(lengths: [Length], width: Length = 490) -> Lot {
 
 fn approved_earlier(take lot: Lot) -> Lot {
   patterns = plans.propose(lot).patterns
-  lot.approve(lot, Approval { number: 7, technician: "emre", at: Moment.epoch(), terms, patterns })
+  lot.approve(lot, Approval {
+    number: 7,
+    technician: "emre",
+    at: Moment.epoch(),
+    terms: lot.terms,
+    patterns,
+  })
+
   lot
 }
 
@@ -236,5 +243,31 @@ test "an old row's late rolls get a group of their own under a higher limit" {
       """
     expect dialogue.respond("PLAN").starts_with("{sheet}\nOK PROPOSED ")
     expect dialogue.respond("APPROVE").starts_with("{sheet}\nOK APPROVED ")
+  }
+}
+
+// ## Lots from before TERMS checked a `no_group` enlargement
+
+test "a lot keeps terms that a `no_group` roll doesn't meet, but isn't given them again" {
+  with saved_state.Store = database.open_in("data") {
+    one_group = Terms { ..terms, max_groups: 1 }
+    lot = approved_earlier(lots.with_terms(lot_of([485, 485, 473], 495), one_group))
+    taken = Terms { ..one_group, length: Target { size: 1040, under: 0, over: 20 } }
+    var dialogue = dialogue_about(lots.with_terms(lot, taken))
+    expect dialogue.respond("STATUS").contains(" LENGTH 1040-0+20 WIDTH 420-5+5 GROUPS 1 ")
+    expect dialogue.respond("SHEET").starts_with("""
+      CUT TO LENGTH 1040-0+20 WIDTH 420-5+5
+      DELIVERY 1 WAS FOR LENGTH 1040-10+10 WIDTH 420-5+5
+      GROUP 1 LENGTH +3.1% WIDTH +1.0% ROLLS 2
+      ROLL R1 FINISHES 1040.1 BY 420
+      ROLL R2 FINISHES 1040.1 BY 420
+      EXCEPTION R3 no_group LENGTH +5.7% WIDTH +1.0%
+      OK APPROVED 7
+      """)
+
+    expect dialogue.respond(
+      "TERMS LENGTH 1040-0+20 WIDTH 420-5+5 GROUPS 2"
+    ) fails Rejection.approved
+    expect dialogue.respond("TERMS LENGTH 1040-0.1+20 WIDTH 420-5+5 GROUPS 2") == "OK"
   }
 }
