@@ -30,10 +30,18 @@ pub spec fn is_sound(sheet: Sheet, lot: Lot) -> Bool {
     }
 }
 
-// The groups keep the lot's own terms, whichever their rolls were approved under.
+// The sheet has the roll cut with this enlargement, in a group or by itself.
+pub spec fn prescribes(sheet: Sheet, roll: Name, pattern: Pattern) -> Bool {
+  (any group in sheet.groups { group.pattern == pattern and group.rolls.has(roll) })
+    or sheet.exceptions.has(Exception { roll, reason: :no_group(pattern) })
+}
+
+// The sheet keeps the lot's own terms, whichever its rolls were approved under.
 pub spec fn meets_terms(sheet: Sheet, lot: Lot) -> Bool {
-  sheet.groups.size <= lot.terms.max_groups and every group in sheet.groups {
-    every roll in group.rolls { may_cut(lot, roll, group.pattern) }
+  sheet.groups.size <= lot.terms.max_groups and every roll: Name {
+    every pattern: Pattern {
+      if prescribes(sheet, roll, pattern) { may_cut(lot, roll, pattern) }
+    }
   }
 }
 

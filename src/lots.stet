@@ -108,7 +108,7 @@ pub fn Lot.set_terms(edit self, terms: Terms) {
   // **Only the terms.** No approval is withdrawn, and no test is discarded.
   claim identical(self, if succeeds { (old self).under(terms) } else { old self })
 
-  // **Tolerance.** The approved groups keep the new terms too, and nothing else is asked of them.
+  // **Tolerance.** The approved sheet keeps the new terms too, and nothing else is asked of it.
   claim succeeds
     == (old @approval is none
       or meets_terms(sheet_of(old self, (old self).approvals()), (old self).under(terms)))

@@ -18,16 +18,16 @@ fn allowed(target: Target, sides: [Int]) -> List<Int> {
 }
 
 // The position of the roll's pattern, or else the reason that it has none.
-type Verdict = joins(Int) | left_out(Text)
+type Verdict = joins(Int) | left_out(Text, own: Pattern?)
 
 fn verdict_on(roll: Roll, saved: Saved) -> Verdict {
-  if roll.lengths.is_empty() { return :left_out("set_aside") }
+  if roll.lengths.is_empty() { return :left_out("set_aside", none) }
   lengths = allowed(saved.terms.length, roll.lengths)
   widths = allowed(saved.terms.width, roll.widths)
-  if lengths.is_empty() or widths.is_empty() { return :left_out("no_pattern") }
+  if lengths.is_empty() or widths.is_empty() { return :left_out("no_pattern", none) }
 
   own = Pattern { length: lengths[(lengths.size - 1) / 2], width: widths[(widths.size - 1) / 2] }
-  var verdict = Verdict.left_out("no_group {plain_pattern(own)}"), least_gap = Int.max_value()
+  var verdict = Verdict.left_out("no_group {plain_pattern(own)}", own), least_gap = Int.max_value()
   for at, pattern in saved.patterns {
     if not lengths.has(pattern.length) or not widths.has(pattern.width) { continue }
     if roll.held_with == pattern { return :joins(at) }
@@ -98,7 +98,7 @@ fn plain_sheet(saved: Saved) -> List<Text> {
   }
 
   for (roll, verdict) in verdicts {
-    :left_out(reason) = verdict else continue
+    :left_out(reason, _) = verdict else continue
     exceptions += 1
     lines.push("EXCEPTION {roll.name} {reason}")
   }
@@ -187,7 +187,13 @@ test "an approval's lines go by its own terms, whatever the lot's are" (seed: u6
 
 // A sheet as the cutting room has it on paper. A delivery only adds lines to it.
 data PaperGroup { pattern: Pattern, rolls: List<Roll> = [], lines: List<Text> = [] }
-data Paper { groups: List<PaperGroup> = [], exceptions: List<Text> = [], planned: List<Terms> = [] }
+
+data Paper {
+  groups: List<PaperGroup> = [],
+  exceptions: List<Text> = [],
+  cut_apart: List<(Roll, Pattern)> = [],  // The exceptions whose lines give an enlargement.
+  planned: List<Terms> = [],              // Each delivery's terms.
+}
 
 fn Paper.patterns(self) -> List<Pattern> { @groups.map(group => group.pattern) }
 
@@ -201,7 +207,8 @@ fn Paper.add(edit self, saved: Saved, delivery: Int) {
     at = match (verdict_on(Roll { ..roll, held_with: none }, standing), verdict_on(roll, saved)) {
       (:joins(approved), _) => approved
       (_, :joins(added)) => standing.patterns.size + added
-      (_, :left_out(reason)) => {
+      (_, :left_out(reason, own)) => {
+        if own is some(pattern) { @cut_apart.push((roll, pattern)) }
         @exceptions.push("EXCEPTION {roll.name} {reason}{mark}")
         continue
       }
@@ -232,7 +239,7 @@ fn Paper.text(self, now: Terms, standing: Str, late: [Roll] = []) -> Text {
 fn plan_apart(late: Saved, paper: Paper) -> Saved {
   room = GroupLimit.of(late.terms.max_groups - paper.groups.size) else return late
   rest = late.rolls.filter(
-    roll => verdict_on(roll, Saved { ..late, patterns: paper.patterns() }) is :left_out(_)
+    roll => verdict_on(roll, Saved { ..late, patterns: paper.patterns() }) is :left_out(_, _)
   )
   tests = Map.of(rest, roll => (roll.name, test_of(roll)))
   plan = plans.propose(lots.as_saved("taş", 500, Terms { ..late.terms, max_groups: room }, tests))
@@ -255,12 +262,14 @@ fn revised(edit rng: random.Rng, terms: Terms) -> Terms {
   Terms { length, width, max_groups }
 }
 
-// The limit has room for the groups, and each of their rolls would still be within tolerance.
+// The limit has room for the groups, and each enlargement would still put its roll within
+// tolerance.
 fn Paper.can_stand(self, terms: Terms) -> Bool {
-  @groups.size <= terms.max_groups and @groups.all(group => group.rolls.all(roll => {
-    allowed(terms.length, roll.lengths).has(group.pattern.length)
-      and allowed(terms.width, roll.widths).has(group.pattern.width)
-  }))
+  grouped = @groups.flat_map(group => group.rolls.map(roll => (roll, group.pattern)))
+  @groups.size <= terms.max_groups and (grouped + @cut_apart).all(((roll, pattern)) => {
+    allowed(terms.length, roll.lengths).has(pattern.length)
+      and allowed(terms.width, roll.widths).has(pattern.width)
+  })
 }
 
 // The first approval may have patterns that no roll uses, or the same one twice, and late rolls
