@@ -1,7 +1,7 @@
 # Notes
 
 ## Open questions about the spec
-- Should TERMS be able to leave an approved roll outside the new tolerances? The ticket has TERMS answer `OK`, but then the roll would either stay in its group against rule 1, or leave it against rule 5. So those terms get `ERR approved`. If new terms are meant to bind only the late rolls, rule 1 has to say so, and then that refusal can go.
+None.
 
 ## Rules that must always hold
 1. Every roll in a group is predicted to finish within the customer's tolerances, in both length and width.
@@ -19,6 +19,7 @@
 13. A late roll is approved only under the terms that its plan was made for.
 14. A sheet with lines that were planned for other sizes says so, and names the sizes to cut. A size includes its tolerances.
 15. No roll is newly planned or approved on one reading that looks sideways.
+16. TERMS is never taken if an enlargement on the approved sheet would put its roll out of tolerance.
 
 ## Other rules
 - A measurement is doubtful if its square shrank by over 15% or grew by over 2%, or is over 3 points of shrinkage from the lot's median. Two readings agree if they're within 0.4% of the square's side, which is 2 mm in 500.
@@ -35,7 +36,8 @@
 - A roll that suits two groups joins the closer one, by the gaps from its own middle in length and in width, added together. On rare lots that pulls against rule 7, because moving rolls keeps shifting the middles round in a circle. Then the middle comes first, and a roll may stay in a group that suits it but isn't its closest. The same goes for a lot whose rolls are still moving after 200 rounds of centering.
 - A late roll that any approved group suits joins the closest of those, even if a new group would be closer. A tie goes to the lower number. The other late rolls are planned as a lot of their own, within the groups that the limit leaves.
 - An approved exception stays one, with the same line, even if a later delivery makes a group that would suit it, or new terms would let it join one.
-- TERMS on an approved lot gets `ERR approved` if its limit is below the number of groups on the sheet, or if a roll in one of them would finish outside the new tolerances, with its group's enlargement on the new size. So a larger size with the same tolerances is refused if a roll was already at their edge.
+- TERMS on an approved lot gets `ERR approved` if its limit is below the number of groups on the sheet, or if a grouped or `no_group` roll would finish outside the new tolerances, with the sheet's enlargement on the new size. So a larger size with the same tolerances is refused if a roll was already at their edge.
+- An earlier release took terms that left a `no_group` roll out of tolerance. Such a lot keeps its terms and its lines, but TERMS refuses those sizes there too, even just to change the limit on groups.
 - A plan is still good if the terms are changed and then changed back.
 - Each approval of late rolls is a delivery, however many LATE commands added them, and even if they're all exceptions. A sheet's last line gives only the latest approval.
 - A second LOGIN, and QUIT with more words after it, get `ERR unknown_command`, and so end the choice of lot too.

@@ -92,7 +92,7 @@ Approved lines stay as they are, so each gives its prediction for the sizes that
 
 Apply each enlargement to the `CUT TO` sizes from then on, since a late roll isn't checked against the old ones.
 
-`TERMS` gets `ERR approved` if its limit is below the number of approved groups, or if a roll in one of them would finish outside the new tolerances, with its group's enlargement on the new size. Those terms take a `WITHDRAW` first.
+`TERMS` gets `ERR approved` if its limit is below the number of approved groups, or if a grouped or `no_group` roll would finish outside the new tolerances, with the sheet's enlargement on the new size. Those terms take a `WITHDRAW` first.
 
 ## Commands
 A reply is any number of detail lines, and then one line that begins with `OK`, or with `ERR`, a word and some advice. A refused request changes no lot, apart from `ERR maybe_saved`. Lengths are in millimeters, with one decimal at most, after a point or a comma. Commands may be in either case, but names are case-sensitive.
@@ -164,7 +164,7 @@ These rules are about a lot and its sheet. That a command is read correctly, and
 
 **Terms.**
 - Setting a lot's terms changes nothing else, so it withdraws no approval and discards no test. That the `TERMS` command does just this is only tested.
-- A lot refuses new terms exactly if it's approved, and has more groups than they allow or a grouped roll that would finish outside their tolerances.
+- A lot refuses new terms exactly if it's approved, and has more groups than they allow or a grouped or `no_group` roll that would finish outside their tolerances.
 - Each roll that a plan newly puts in a group is within the tolerances that the lot has then.
 - A plan is approved only while the lot has the terms that it was made for, and the approval saves those.
 

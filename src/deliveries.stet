@@ -151,15 +151,35 @@ pub fn sheet_of(lot: Lot, approvals: [Approval]) -> Sheet {
   sheet
 }
 
-// Whether the approved groups could stand under these terms. Their rolls can't leave them, so each
-// has to be within the new tolerances too.
+// A roll, and the enlargement that a sheet gives it.
+pub data Cut { roll: Name, pattern: Pattern }
+
+// These are in the sheet's order.
+fn cuts_on(sheet: Sheet) -> List<Cut> {
+  claim every cut: Cut { result.has(cut) == prescribes(sheet, cut.roll, cut.pattern) }
+
+  grouped =
+    sheet.groups.flat_map(group => group.rolls.map(roll => Cut { roll, pattern: group.pattern }))
+  apart = sheet.exceptions.filter_map(exception => {
+    if exception.reason is :no_group(pattern) {
+      Cut { roll: exception.roll, pattern }
+    } else {
+      none
+    }
+  })
+
+  grouped + apart
+}
+
+// Whether the approved sheet could stand under these terms. Its enlargements can't change, so each
+// has to put its roll within the new tolerances too.
 pub fn allows_terms(lot: Lot, terms: Terms) -> Bool {
   claim result == meets_terms(sheet_of(lot, lot.approvals()), lot.under(terms))
 
-  groups = sheet_of(lot, lot.approvals()).groups
+  sheet = sheet_of(lot, lot.approvals())
   revised = lot.only(terms, _ => true)
-  groups.size <= terms.max_groups
-    and groups.all(group => group.rolls.all(roll => is_suited(revised, roll, [group.pattern])))
+  sheet.groups.size <= terms.max_groups
+    and cuts_on(sheet).all(cut => is_suited(revised, cut.roll, [cut.pattern]))
 }
 
 // `delivery` has just the rolls to add. The patterns are for those that no group of `before` suits.
