@@ -27,6 +27,12 @@ fn send(connection: Str, request: Str) -> Text {
   reply.lines().map(line => without_advice(line)).join("\n")
 }
 
+// Sends a request that has to be refused, and returns the reply's last line with its advice.
+fn refusal_of(connection: Str, request: Str) -> Text {
+  reply = write_bytes(connection, "{request}\n", 10s).bytes().utf8_lossy()
+  reply.lines().last() else panic("there was no reply")
+}
+
 fn without_advice(line: Str) -> Text {
   if line.starts_with("ERR ") { line.words().list().first_items(2).join(" ") } else { line }
 }
@@ -1199,7 +1205,7 @@ test "a plan is still good if the terms are changed back" {
 test "the limit can't go below the number of approved groups" {
   with_server(() => {
     _ = approve_at_limit()
-    expect send("ayse", terms_line("1040-10+10", 1)) == "ERR approved"
+    expect send("ayse", terms_line("1040-10+10", 1)) == "NEEDS GROUPS 2\nERR approved"
     expect send("ayse", terms_line("1040-10+10", 13)) == "ERR bad_groups"
     expect send("ayse", "STATUS").ends_with("GROUPS 2 ROLLS 3 APPROVED 1")
     for groups in [12, 2] {
@@ -1208,7 +1214,7 @@ test "the limit can't go below the number of approved groups" {
 
     add_late_pair()
     send_all("ayse", [one_more_group, "PLAN", "APPROVE"])
-    expect send("ayse", terms_line("1040-10+10", 2)) == "ERR approved"
+    expect send("ayse", terms_line("1040-10+10", 2)) == "NEEDS GROUPS 3\nERR approved"
   })
 }
 
@@ -1216,13 +1222,18 @@ test "the limit can't go below the number of approved groups" {
 test "terms are refused if they would leave an approved roll out of tolerance" {
   with_server(() => {
     sheet = approve_at_limit()
-    (length, width) = each(
-      ("1040-10+1", "420-5+5"),
-      ("1040-1+10", "420-5+5"),
-      ("1040-10+10", "420-0+5"),
-      ("1100-1.1+1.1", "420-5+5"),
+    (r1, r2) = ("MISFIT R1 FINISHES 1041.1 BY 420", "MISFIT R2 FINISHES 1038.9 BY 420")
+    (length, width, misfits) = each(
+      ("1040-10+1", "420-5+5", "{r1}"),
+      ("1040-1+10", "420-5+5", "{r2}"),
+      ("1040-10+10", "420-0+5", "{r1}\n{r2}\nMISFIT R3 FINISHES 1039.9 BY 420"),
+      (
+        "1100-1.1+1.1",
+        "420-5+5",
+        "MISFIT R1 FINISHES 1101.1 BY 420\nMISFIT R2 FINISHES 1098.9 BY 420",
+      ),
     )
-    expect send("ayse", terms_line(length, 3, width)) == "ERR approved"
+    expect send("ayse", terms_line(length, 3, width)) == "{misfits}\nERR approved"
     expect send("ayse", "USE A") == "OK LOT A {jeans} ROLLS 3 APPROVED 1"
     expect send("ayse", terms_line("1040-1.1+1.1", 2, "420-0.1+0")) == "OK"
     expect send("ayse", "SHEET") == resized(sheet, "1040-1.1+1.1", width: "420-0.1+0")
@@ -1280,7 +1291,7 @@ test "when the approval of a new group races with a lower limit, only one of the
       tasks.all(() => send("ayse", "APPROVE"), () => send("emre", terms_line("1040-10+10", 2)))
     })
 
-    expect (approval.contains("OK APPROVED 2 ") and change == "ERR approved")
+    expect (approval.contains("OK APPROVED 2 ") and change == "NEEDS GROUPS 3\nERR approved")
       or (approval == "ERR plan_outdated" and change == "OK")
   })
 }
@@ -1453,8 +1464,59 @@ fn approve_with_exception() -> Text {
 test "terms are refused if a `no_group` line's enlargement would put its roll out of tolerance" {
   with_server(() => {
     sheet = approve_with_exception()
-    expect send("ayse", terms_line("1040-0+20", 1)) == "ERR approved"
+    expect send("ayse", terms_line("1040-0+20", 1))
+      == "MISFIT R3 FINISHES 1039.9 BY 420\nERR approved"
     expect send("ayse", "SHEET") == sheet
     expect send("ayse", terms_line("1040-0.1+20", 1)) == "OK"
+  })
+}
+
+test "refused terms get their reasons, and advice to WITHDRAW that doesn't offer LATE" {
+  with_server(() => {
+    _ = approve_at_limit()
+    (request, reasons) = each(
+      (
+        terms_line("1040-1+1", 1),
+        """
+          NEEDS GROUPS 2
+          MISFIT R1 FINISHES 1041.1 BY 420
+          MISFIT R2 FINISHES 1038.9 BY 420
+          """,
+      ),
+      (terms_line("1040-10+10", 1), "NEEDS GROUPS 2"),
+      (terms_line("1100-1+2", 2, "430-5+5"), "MISFIT R2 FINISHES 1098.9 BY 430"),
+    )
+    expect send("ayse", request) == "{reasons}\nERR approved"
+    refusal = refusal_of("ayse", request)
+    expect refusal.contains(" WITHDRAW") and not refusal.upper_ascii().contains("LATE")
+    expect send("ayse", "STATUS").ends_with("{jeans} ROLLS 3 APPROVED 1")
+
+    expect send("ayse", "ROLLS R4") == "ERR approved"
+    expect refusal_of("ayse", "ROLLS R4")
+      == "ERR approved the lot is approved, so see its SHEET, send LATE to add rolls, or WITHDRAW to change it"
+  })
+}
+
+test "misfits are in the sheet's order, with a range for two readings, and no delivery" {
+  with_server(() => {
+    _ = approve_at_limit()
+    send_all("ayse", ["LATE R4 R5", "MEASURE R4 400 495", "REPEAT R4 2 401 495"])
+    send_all("ayse", ["MEASURE R5 488 494", "PLAN", "APPROVE", "LATE R6", "MEASURE R6 488 494"])
+    expect send("ayse", terms_line("1040-0+0", 2)) == """
+      MISFIT R1 FINISHES 1041.1 BY 420
+      MISFIT R2 FINISHES 1038.9 BY 420
+      MISFIT R5 FINISHES 1047.5 BY 419.1
+      MISFIT R3 FINISHES 1039.9 BY 420
+      MISFIT R4 FINISHES 1038.3..1040.9 BY 420
+      ERR approved
+      """
+  })
+}
+
+test "refused terms save nothing, so they get their reasons even if the disk is full" {
+  with_server(() => {
+    _ = approve_at_limit()
+    set_disk_fault(:full)
+    expect send("ayse", terms_line("1040-10+10", 1)) == "NEEDS GROUPS 2\nERR approved"
   })
 }

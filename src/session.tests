@@ -265,9 +265,8 @@ test "a lot keeps terms that a `no_group` roll doesn't meet, but isn't given the
       OK APPROVED 7
       """)
 
-    expect dialogue.respond(
-      "TERMS LENGTH 1040-0+20 WIDTH 420-5+5 GROUPS 2"
-    ) fails Rejection.approved
+    expect dialogue.respond("TERMS LENGTH 1040-0+20 WIDTH 420-5+5 GROUPS 2")
+      .starts_with("MISFIT R3 FINISHES 1039.9 BY 420\nERR approved ")
     expect dialogue.respond("TERMS LENGTH 1040-0.1+20 WIDTH 420-5+5 GROUPS 2") == "OK"
   }
 }
