@@ -2,8 +2,15 @@
 // here prints one as the first releases did, and shares no code with the program. If a test fails,
 // mend the program and not the model.
 import random
+import system { FakeDisk, FakeEnv }
+import server/rules
+import server/saved_state
 import ./fit { Pattern }
+import ./session { Session }
 import ./sizing { GroupLimit, Length, Target, Tolerance }
+import ./state { database }
+
+with Fs, Disk, FileInfo, FileControl = FakeDisk.new(), Env = FakeEnv.new()
 
 // A roll's readings that count, in tenths of a millimeter. It was set aside if there are none.
 data Roll { name: Name, lengths: List<Int>, widths: List<Int>, held_with: Pattern? }
@@ -262,14 +269,34 @@ fn revised(edit rng: random.Rng, terms: Terms) -> Terms {
   Terms { length, width, max_groups }
 }
 
-// The limit has room for the groups, and each enlargement would still put its roll within
+// The limit has to have room for the groups, and each enlargement has to put its roll within
 // tolerance.
-fn Paper.can_stand(self, terms: Terms) -> Bool {
+fn Paper.reasons_against(self, terms: Terms) -> List<Text> {
+  var reasons = List<Text>()
+  if @groups.size > terms.max_groups { reasons.push("NEEDS GROUPS {@groups.size}") }
   grouped = @groups.flat_map(group => group.rolls.map(roll => (roll, group.pattern)))
-  @groups.size <= terms.max_groups and (grouped + @cut_apart).all(((roll, pattern)) => {
-    allowed(terms.length, roll.lengths).has(pattern.length)
+  for (roll, pattern) in grouped + @cut_apart {
+    fits = allowed(terms.length, roll.lengths).has(pattern.length)
       and allowed(terms.width, roll.widths).has(pattern.width)
-  })
+    if fits { continue }
+    length = plain_sizes(terms.length, roll.lengths, pattern.length)
+    width = plain_sizes(terms.width, roll.widths, pattern.width)
+    reasons.push("MISFIT {roll.name} FINISHES {length} BY {width}")
+  }
+
+  reasons
+}
+
+// Saves a copy of the lot under a new name, and sends TERMS for it.
+fn reply_to_terms(lot: Lot, terms: Terms) -> Text {
+  name = Name("L{database.state().lots_after(none).count()}")
+  _ = database.change(rules.no_caller(), (state, _) => state.add_lot(name, lot))
+  var dialogue = Session("ayse")
+  _ = dialogue.respond("USE {name}")
+  sizes = "LENGTH {plain_target(terms.length)} WIDTH {plain_target(terms.width)}"
+  dialogue.respond("TERMS {sizes} GROUPS {terms.max_groups}") catch Rejection(reason) {
+    reason.line()
+  }
 }
 
 // The first approval may have patterns that no roll uses, or the same one twice, and late rolls
@@ -288,11 +315,13 @@ fn expect_deliveries_as_on_paper(seed: u64, revisions: Int) {
     lot = lots.with_tests(lot, late.map(roll => (roll.name, test_of(roll))))
     for _ in 0..revisions {
       next = revised(edit rng, terms)
-      if paper.can_stand(next) {
+      reasons = paper.reasons_against(next)
+      if reasons.is_empty() {
         lot.set_terms(next)
         terms = next
       } else {
-        expect lot.set_terms(next) fails :approved
+        expect lot.set_terms(next) fails _
+        expect reply_to_terms(lot, next).starts_with("{reasons.join("\n")}\nERR approved ")
       }
     }
 
@@ -320,9 +349,13 @@ fn expect_deliveries_as_on_paper(seed: u64, revisions: Int) {
 }
 
 test "whatever an approval saved, each delivery adds to its sheet as the model does" (seed: u64) {
-  expect_deliveries_as_on_paper(seed, revisions: 0)
+  with saved_state.Store = database.open_in("data") {
+    expect_deliveries_as_on_paper(seed, revisions: 0)
+  }
 }
 
 test "however the terms change, a delivery goes by the latest and only adds lines" (seed: u64) {
-  expect_deliveries_as_on_paper(seed, revisions: 2)
+  with saved_state.Store = database.open_in("data") {
+    expect_deliveries_as_on_paper(seed, revisions: 2)
+  }
 }
