@@ -19,7 +19,7 @@ None.
 13. A late roll is approved only under the terms that its plan was made for.
 14. A sheet with lines that were planned for other sizes says so, and names the sizes to cut. A size includes its tolerances.
 15. No roll is newly planned or approved on one reading that looks sideways.
-16. TERMS is never taken if an enlargement on the approved sheet would put its roll out of tolerance.
+16. TERMS is never taken if an enlargement on the approved sheet would put its roll out of tolerance, and its refusal names exactly those rolls.
 
 ## Other rules
 - A measurement is doubtful if its square shrank by over 15% or grew by over 2%, or is over 3 points of shrinkage from the lot's median. Two readings agree if they're within 0.4% of the square's side, which is 2 mm in 500.

@@ -92,7 +92,17 @@ Approved lines stay as they are, so each gives its prediction for the sizes that
 
 Apply each enlargement to the `CUT TO` sizes from then on, since a late roll isn't checked against the old ones.
 
-`TERMS` gets `ERR approved` if its limit is below the number of approved groups, or if a grouped or `no_group` roll would finish outside the new tolerances, with the sheet's enlargement on the new size. Those terms take a `WITHDRAW` first.
+`TERMS` gets `ERR approved` if its limit is below the number of approved groups, or if a grouped or `no_group` roll would finish outside the new tolerances, with the sheet's enlargement on the new size. Those terms take a `WITHDRAW` first. The reply gives its reasons:
+
+    > TERMS LENGTH 1040-1+1 WIDTH 420-5+5 GROUPS 1
+    NEEDS GROUPS 2
+    MISFIT R1 FINISHES 1041.1 BY 420.4
+    MISFIT R2 FINISHES 1037.9 BY 419.5
+    MISFIT R3 FINISHES 1038.7 BY 419.4
+    MISFIT R4 FINISHES 1040.9..1042 BY 420.3
+    ERR approved the approved sheet stands in the way, so these terms take a WITHDRAW first
+
+`NEEDS GROUPS` is there if the limit is too low. Each roll that stands in the way has a `MISFIT` line, in the sheet's order, with its sizes under the refused terms. They're rounded and the check isn't, so a roll that only just misses may seem to be on the limit.
 
 ## Commands
 A reply is any number of detail lines, and then one line that begins with `OK`, or with `ERR`, a word and some advice. A refused request changes no lot, apart from `ERR maybe_saved`. Lengths are in millimeters, with one decimal at most, after a point or a comma. Commands may be in either case, but names are case-sensitive.
@@ -165,6 +175,7 @@ These rules are about a lot and its sheet. That a command is read correctly, and
 **Terms.**
 - Setting a lot's terms changes nothing else, so it withdraws no approval and discards no test. That the `TERMS` command does just this is only tested.
 - A lot refuses new terms exactly if it's approved, and has more groups than they allow or a grouped or `no_group` roll that would finish outside their tolerances.
+- The reasons that the desk works out for that refusal have exactly those rolls, and the number of groups just if the limit is below it. That the reply prints them, in the sheet's order and with the right sizes, is only tested.
 - Each roll that a plan newly puts in a group is within the tolerances that the lot has then.
 - A plan is approved only while the lot has the terms that it was made for, and the approval saves those.
 

@@ -171,15 +171,36 @@ fn cuts_on(sheet: Sheet) -> List<Cut> {
   grouped + apart
 }
 
-// Whether the approved sheet could stand under these terms. Its enlargements can't change, so each
-// has to put its roll within the new tolerances too.
-pub fn allows_terms(lot: Lot, terms: Terms) -> Bool {
-  claim result == meets_terms(sheet_of(lot, lot.approvals()), lot.under(terms))
+// Why an approved sheet can't stand under new terms. `lot` has those terms, and `misfits` has the
+// rolls that would finish outside them.
+pub data Clash { lot: Lot, groups_needed: Int?, misfits: List<Cut> }
+
+// Returns none if the approved sheet could stand under these terms. Its enlargements can't change,
+// so each has to put its roll within the new tolerances too.
+pub fn clash_with(lot: Lot, terms: Terms) -> Clash? {
+  spec approved = sheet_of(lot, lot.approvals())
+  claim (result is none) == meets_terms(approved, lot.under(terms))
+
+  // **Why.** A clash has exactly what stands in the way.
+  claim if result is some(clash) {
+    clash.groups_needed
+      == if approved.groups.size > terms.max_groups { some(approved.groups.size) } else { none }
+  }
+
+  claim if result is some(clash) {
+    every cut: Cut {
+      clash.misfits.has(cut)
+        == (prescribes(approved, cut.roll, cut.pattern)
+          and not may_cut(lot.under(terms), cut.roll, cut.pattern))
+    }
+  }
 
   sheet = sheet_of(lot, lot.approvals())
   revised = lot.only(terms, _ => true)
-  sheet.groups.size <= terms.max_groups
-    and cuts_on(sheet).all(cut => is_suited(revised, cut.roll, [cut.pattern]))
+  groups_needed = if sheet.groups.size > terms.max_groups { some(sheet.groups.size) } else { none }
+  misfits = cuts_on(sheet).filter(cut => not is_suited(revised, cut.roll, [cut.pattern]))
+  if groups_needed is none and misfits.is_empty() { return none }
+  Clash { lot: revised, groups_needed, misfits }
 }
 
 // `delivery` has just the rolls to add. The patterns are for those that no group of `before` suits.

@@ -2,7 +2,7 @@
 part saved_lots, proofs/lots
 
 import server/store
-import ./deliveries { allows_terms, meets_terms, sheet_of }
+import ./deliveries { clash_with, meets_terms, sheet_of }
 import ./fit { Pattern, Window }
 import ./names { Name }
 import ./rejection { Rejection }
@@ -113,7 +113,7 @@ pub fn Lot.set_terms(edit self, terms: Terms) {
     == (old @approval is none
       or meets_terms(sheet_of(old self, (old self).approvals()), (old self).under(terms)))
 
-  if @approval is not none and not allows_terms(self, terms) { fail Rejection.approved }
+  if @approval is not none and clash_with(self, terms) is some(clash) { fail clash }
   @terms = terms
 }
 

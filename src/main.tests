@@ -1517,6 +1517,7 @@ test "refused terms save nothing, so they get their reasons even if the disk is 
   with_server(() => {
     _ = approve_at_limit()
     set_disk_fault(:full)
+    expect send("ayse", one_more_group) == "ERR not_saved"
     expect send("ayse", terms_line("1040-10+10", 1)) == "NEEDS GROUPS 2\nERR approved"
   })
 }

@@ -127,11 +127,15 @@ fn roll_line(lot: Lot, roll: Name, pattern: Pattern) -> Text {
     and word(result, 0) == "ROLL"
     and is_true_roll(result, lot, roll, pattern)
 
-  (readings, terms) = (lot.rolls[roll].trusted(), lot.terms_of(roll))
-  length = sizes(terms.length, lot.square, readings.map(it => it.length), pattern.length)
-  width = sizes(terms.width, lot.square, readings.map(it => it.width), pattern.width)
+  (length, width) = finished(lot, roll, pattern, lot.terms_of(roll))
   proof names.is_one_word(roll)
   marked_line(lot, roll, ["ROLL", roll, "FINISHES", length, "BY", width])
+}
+
+// For a roll that this pattern would put outside the lot's tolerances.
+pub fn misfit_line(lot: Lot, roll: Name, pattern: Pattern) -> Text {
+  (length, width) = finished(lot, roll, pattern, lot.terms)
+  "MISFIT {roll} FINISHES {length} BY {width}"
 }
 
 fn exception_line(lot: Lot, exception: Exception) -> Text {
@@ -179,13 +183,23 @@ fn line_of(words: [Str]) -> Text {
 
 // ## Figures
 
+// A roll's predicted length and width.
+fn finished(lot: Lot, roll: Name, pattern: Pattern, terms: Terms) -> (Text, Text) {
+  readings = lot.rolls[roll].trusted()
+  length = sizes(terms.length, lot.square, readings.map(it => it.length), pattern.length)
+  width = sizes(terms.width, lot.square, readings.map(it => it.width), pattern.width)
+  (length, width)
+}
+
 // Gives a range if a roll's readings predict different sizes.
 fn sizes(target: Target, square: Length, sides: [Length], enlargement: Int) -> Text {
-  proved require every side in sides { is_in_tolerance(target, square, side, enlargement) }
-  claim is_word(result) and shows_sizes(result, target, square, sides, enlargement)
+  claim is_word(result)
+  claim if every side in sides { is_in_tolerance(target, square, side, enlargement) } {
+    shows_sizes(result, target, square, sides, enlargement)
+  }
 
-  shortest = sides.min() else panic("a grouped roll has readings")
-  longest = sides.max() else panic("a grouped roll has readings")
+  shortest = sides.min() else panic("a roll with an enlargement has readings")
+  longest = sides.max() else panic("a roll with an enlargement has readings")
   least = fit.finished_size(target, square, shortest, enlargement)
   most = fit.finished_size(target, square, longest, enlargement)
   if least == most { millimeters(least) } else { "{millimeters(least)}..{millimeters(most)}" }

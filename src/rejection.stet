@@ -33,3 +33,8 @@ pub table Rejection | advice: Str {
 }
 
 pub fn Rejection.line(self) -> Text { "ERR {@name} {@advice}" }
+
+// TERMS gets the same word as any other change to an approved lot, but the usual advice wouldn't
+// help.
+pub const refused_terms_line: Text =
+  "ERR approved the approved sheet stands in the way, so these terms take a WITHDRAW first"

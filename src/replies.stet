@@ -2,6 +2,7 @@
 part proofs/replies
 
 import server/store
+import ./deliveries { Clash }
 import ./lots { Approval, Lot }
 import ./names { Name }
 import ./plans { Plan }
@@ -45,6 +46,13 @@ pub fn taken_out(lot: Lot, to_repeat: [Name]) -> Text {
 pub fn unmeasured(lot: Lot) -> Text {
   requests = lot.rolls.filter_map((roll, test) => request_for(roll, test))
   (requests + [Rejection.unmeasured.line()]).join("\n")
+}
+
+pub fn refused_terms(clash: Clash) -> Text {
+  var lines = List<Text>()
+  if clash.groups_needed is some(count) { lines.push("NEEDS GROUPS {count}") }
+  lines += clash.misfits.map(cut => printout.misfit_line(clash.lot, cut.roll, cut.pattern))
+  (lines + [rejection.refused_terms_line]).join("\n")
 }
 
 // Asks for a roll's next reading, with the words that the answer begins with.

@@ -294,9 +294,7 @@ fn reply_to_terms(lot: Lot, terms: Terms) -> Text {
   var dialogue = Session("ayse")
   _ = dialogue.respond("USE {name}")
   sizes = "LENGTH {plain_target(terms.length)} WIDTH {plain_target(terms.width)}"
-  dialogue.respond("TERMS {sizes} GROUPS {terms.max_groups}") catch Rejection(reason) {
-    reason.line()
-  }
+  dialogue.respond("TERMS {sizes} GROUPS {terms.max_groups}")
 }
 
 // The first approval may have patterns that no roll uses, or the same one twice, and late rolls
@@ -320,7 +318,7 @@ fn expect_deliveries_as_on_paper(seed: u64, revisions: Int) {
         lot.set_terms(next)
         terms = next
       } else {
-        expect lot.set_terms(next) fails _
+        expect lot.set_terms(next) fails Clash { .. }
         expect reply_to_terms(lot, next).starts_with("{reasons.join("\n")}\nERR approved ")
       }
     }

@@ -1,6 +1,7 @@
 // One technician's dialogue with the desk, once they've signed in.
 import cores
 import server/rules
+import ./deliveries { Clash }
 import ./lots { Lot }
 import ./names { Name }
 import ./plans { Plan }
@@ -77,7 +78,9 @@ pub fn Session.respond(edit self, line: [u8]) -> Text {
     :approve => @approve()
     :sheet => replies.approved(@chosen_id().name, @chosen_lot())
     :withdraw => @change_lot(lot => replies.withdrawn(lot.withdraw()))
-    :set_terms(terms) => @update(lot => lot.set_terms(terms))
+    :set_terms(terms) => @update(lot => lot.set_terms(terms)) catch Clash(clash) {
+      replies.refused_terms(clash)
+    }
     :list_lots(after) => replies.lot_list(database.state().lots_after(after))
     :delete_lot(name) => {
       // The chosen lot's name means that lot, even if another has taken it since.
@@ -125,16 +128,19 @@ fn Session.chosen_id(self) -> LotId { @chosen else fail Rejection.no_lot_chosen 
 fn Session.chosen_lot(self) -> Lot { database.state().lot(@chosen_id()) }
 
 // Saves an edit to the chosen lot, and returns the reply that the edit gives.
-fn Session.change_lot(
+fn Session.change_lot<E: Copy + Owned>(
   self,
-  make_edit: pure fn(edit Lot) -> Text fails Rejection uses nothing,
+  make_edit: pure fn(edit Lot) -> Text fails E uses nothing,
 ) -> Text {
   id = @chosen_id()
   database.change(rules.no_caller(), (state, _) => state.edit_lot(id, make_edit))
 }
 
 // The same, for an edit whose reply is just "OK".
-fn Session.update(self, make_edit: pure fn(edit Lot) fails Rejection uses nothing) -> Text {
+fn Session.update<E: Copy + Owned>(
+  self,
+  make_edit: pure fn(edit Lot) fails E uses nothing,
+) -> Text {
   @change_lot(lot => {
     make_edit(edit lot)
     "OK"

@@ -146,10 +146,10 @@ pub fn State.delete_lot(edit self, id: LotId) {
 }
 
 // If the edit fails, the lot stays as it was.
-pub fn State.edit_lot<T: Owned>(
+pub fn State.edit_lot<T: Owned, E>(
   edit self,
   id: LotId,
-  make_edit: fn(edit Lot) -> T fails Rejection,
+  make_edit: fn(edit Lot) -> T fails E,
 ) -> T {
   claim changes_only(id, old self, self)
 
