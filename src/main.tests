@@ -1521,3 +1521,15 @@ test "refused terms save nothing, so they get their reasons even if the disk is 
     expect send("ayse", terms_line("1040-10+10", 1)) == "NEEDS GROUPS 2\nERR approved"
   })
 }
+
+// ## Advice
+
+test "a mistyped recipe gets a warning that CHANGE RECIPE discards the tests" {
+  with_server(() => {
+    sheet = approve_at_limit()
+    refusal = refusal_of("ayse", "RECIPE Taş")
+    expect refusal.starts_with("ERR wrong_recipe ")
+    expect refusal.contains("CHANGE RECIPE") and refusal.contains("discards")
+    expect send("ayse", "SHEET") == sheet
+  })
+}
