@@ -21,7 +21,7 @@ pub table Rejection | advice: Str {
   too_many_rolls    | "a lot may have 1000 rolls"
   not_utf8          | "send text as UTF-8"
   no_recipe_chosen  | "send RECIPE and the name of the wash that your squares had"
-  wrong_recipe      | "the lot has another recipe, which STATUS shows and CHANGE RECIPE replaces"
+  wrong_recipe      | "the lot has another recipe, which STATUS shows, and CHANGE RECIPE discards the lot's tests"
   not_asked         | "the desk isn't waiting for that reading, and STATUS shows what it has"
   impossible        | "a washed side is half to one and a half times the square's, in mm"
   no_rolls          | "the lot has no rolls to plan for"
