@@ -38,13 +38,13 @@ class Client:
         self.lines.readline()
         self.ask(f"LOGIN {TOKEN}")
 
-    def ask(self, request):
-        """Returns the reply's lines as lists of words. The request has to be accepted."""
+    def ask(self, request, outcome="OK"):
+        """Returns the reply's lines as lists of words. The last has to begin with `outcome`."""
         self.socket.sendall(f"{request}\n".encode())
         reply = []
         while not reply or reply[-1][0] not in ("OK", "ERR"):
             reply.append(self.lines.readline().split())
-        assert reply[-1][0] == "OK", (request, reply[-1])
+        assert reply[-1][0] == outcome, (request, reply[-1])
         return reply
 
 
@@ -189,6 +189,10 @@ def approve_with_new_terms(lot, spread):
     check_delivery(first, client.ask("PLAN"), 2, readings)
     sheet = client.ask("APPROVE")
     assert int(sheet[-1][-1]) < left_over, "the new groups took no rolls"
+    refusal = client.ask("TERMS LENGTH 1040-0+0 WIDTH 420-0+0 GROUPS 1", "ERR")
+    assert refusal[0] == ["NEEDS", "GROUPS", sheet[-1][-3]]
+    listed = [["MISFIT", words[1]] for words in sheet if words[0] in ("ROLL", "EXCEPTION")]
+    assert [words[:2] for words in refusal[1:-1]] == listed, "no roll is exactly to size"
     sizes = "LENGTH 1060-20+20 WIDTH 430-10+10"
     client.ask(f"TERMS {sizes} GROUPS 12")
     top = [f"CUT TO {sizes}", f"DELIVERY 1 WAS FOR {TERMS}", f"DELIVERY 2 WAS FOR {TERMS}"]
