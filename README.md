@@ -92,7 +92,7 @@ Approved lines stay as they are, so each gives its prediction for the sizes that
 
 Apply each enlargement to the `CUT TO` sizes from then on, since a late roll isn't checked against the old ones.
 
-`TERMS` gets `ERR approved` if its limit is below the number of approved groups, or if a grouped or `no_group` roll would finish outside the new tolerances, with the sheet's enlargement on the new size. Those terms take a `WITHDRAW` first. The reply gives its reasons:
+`TERMS` gets `ERR approved` if its limit is below the number of approved groups, or if a grouped or `no_group` roll would finish outside the new tolerances, with the sheet's enlargement on the new size. Those terms take a `WITHDRAW` first. The reply gives its reasons, as here for the lot of the first dialogue:
 
     > TERMS LENGTH 1040-1+1 WIDTH 420-5+5 GROUPS 1
     NEEDS GROUPS 2
@@ -100,9 +100,12 @@ Apply each enlargement to the `CUT TO` sizes from then on, since a late roll isn
     MISFIT R2 FINISHES 1037.9 BY 419.5
     MISFIT R3 FINISHES 1038.7 BY 419.4
     MISFIT R4 FINISHES 1040.9..1042 BY 420.3
+    MISFIT R5 FINISHES 1038.7..1041.2 BY 419.8
     ERR approved the approved sheet stands in the way, so these terms take a WITHDRAW first
 
 `NEEDS GROUPS` is there if the limit is too low. Each roll that stands in the way has a `MISFIT` line, in the sheet's order, with its sizes under the refused terms. They're rounded and the check isn't, so a roll that only just misses may seem to be on the limit.
+
+Earlier releases didn't check `no_group` rolls, so a lot that took new sizes then may have such a line with a wrong enlargement. To find out, send the lot's own terms again, and look for a `MISFIT`.
 
 ## Commands
 A reply is any number of detail lines, and then one line that begins with `OK`, or with `ERR`, a word and some advice. A refused request changes no lot, apart from `ERR maybe_saved`. Lengths are in millimeters, with one decimal at most, after a point or a comma. Commands may be in either case, but names are case-sensitive.
@@ -166,7 +169,7 @@ These rules are about a lot and its sheet. That a command is read correctly, and
 - The search for groups, and for their middles, always comes to an end.
 
 **Approval.**
-- `APPROVE` saves the plan that `PLAN` printed, and the saved plan prints as the same text, above the last line.
+- `APPROVE` saves the plan that `PLAN` printed, and the saved plan prints as the same text, above the last line, while the lot has the same terms.
 - A plan is refused exactly if the lot is gone, has nothing left to approve, needs another reading, or has changed since the plan was made. That's apart from a failure to save. The checks for whether a lot has changed, and whether it has late rolls to approve, are only tested.
 - Once an approval is withdrawn, no plan from before that can be approved.
 - While a lot stays approved, its sheet is only added to, apart from the `late` exceptions. Each group keeps its place, its enlargement and its rolls, and each exception keeps its reason. That their lines keep their wording is only tested.
@@ -195,7 +198,7 @@ These rules are about a lot and its sheet. That a command is read correctly, and
 **The right lot.** Each new lot gets a hidden serial number that no earlier lot has had, and keeps it. A change that's meant for one lot changes no other, even one that has taken its name. That it's meant for the lot that you chose is proved for `APPROVE`, and otherwise only tested.
 
 ## What's only tested
-- That the wording and rounding of an approved sheet stay as they were in the first releases, with its groups' numbers and its last line. A plain model prints generated approvals, and has to match to the byte. It then adds drawn deliveries to them, with and without changes of terms, where the rolls that no approved group suits have to get the plan of a lot of their own.
+- That the wording and rounding of an approved sheet stay as they were in the first releases, with its groups' numbers and its last line. A plain model prints generated approvals, and has to match to the byte. It then adds drawn deliveries to them, with and without changes of terms, where the rolls that no approved group suits have to get the plan of a lot of their own. It also gives the reasons for each refusal of terms.
 - That a lot which an earlier release saved is read as it was, with its terms given to each of its approvals.
 - Reading requests, and wording the other replies, including which repeats they ask for.
 - That only `APPROVE` ends a roll's lateness while the lot stays approved, and which edits an approved lot refuses.

@@ -1,4 +1,5 @@
 # Reviews
+The owner has settled every question below. The desk now names a sheet's sizes, doubts a sideways square, checks `no_group` enlargements against new terms, says why it refuses terms, and warns that CHANGE RECIPE discards the tests. The rest stay as the desk works today.
 
 ## 2027-01-09, at 501f48e
 **No bug found.** All of this was tried on the built server.
