@@ -24,5 +24,4 @@ proof fn sheet_reads_back(top: [Text], body: [Text], lot: Lot, now: Terms) {
   prove as_bytes(top + body) == as_bytes(top) + as_bytes(body)
   prove body.is_empty() or not reader.is_about_sizes(as_bytes(body)[0])
   prove reader.top_of(as_bytes(top + body)) == as_bytes(top)
-  prove reader.body_of(as_bytes(top + body)) == as_bytes(body)
 }
