@@ -95,14 +95,8 @@ fn add_group(edit lines: List<Text>, lot: Lot, number: Int, group: Group) {
 fn cut_to_line(terms: Terms) -> Text {
   claim not result.has('\n') and says_cut_to(result, terms)
 
-  line_of([
-    "CUT",
-    "TO",
-    "LENGTH",
-    describe_target(terms.length),
-    "WIDTH",
-    describe_target(terms.width),
-  ])
+  (length, width) = (describe_target(terms.length), describe_target(terms.width))
+  line_of(["CUT", "TO", "LENGTH", length, "WIDTH", width])
 }
 
 fn was_for_line(delivery: Int, terms: Terms) -> Text {

@@ -229,7 +229,7 @@ def check_exceptions(lot, tolerances, groups, squares, enough, known_doubts=None
 
 
 def known_lots():
-    """Two lots of 500 rolls, each with the exceptions that a known grouping leaves, and its doubts."""
+    """Two lots of 500 rolls, with the exceptions that a known grouping leaves, and the doubts."""
     numbers = range(1, 501)
     g = [(462 + i % 11 + i % 19, 476 + i % 9 + i % 13) for i in numbers]
     h = [(462 + i % 7 + i % 9 + i % 11, 476 + i % 8 + i % 13) for i in numbers]
