@@ -44,12 +44,23 @@ fn send_all(connection: Str, requests: [Str]) {
   }
 }
 
+// Signs in, and chooses a lot that has to be there.
+fn sign_in_to(lot: Str, connection: Str, technician: Str = "ayse") {
+  sign_in(connection, technician)
+  send_all(connection, ["USE {lot}"])
+}
+
+// Cuts the power, which ends every connection, and starts the server again.
+fn restart() {
+  power_loss()
+  start([])
+}
+
 test "a new lot survives a power failure, and its name can't be used again" {
   with_server(() => {
     sign_in("before")
     expect send("before", new_lot).starts_with("OK LOT PO-1")
-    power_loss()
-    start([])
+    restart()
     sign_in("after")
     expect send("after", new_lot) == "ERR lot_exists"
   })
@@ -241,8 +252,7 @@ test "approval yields the plan that was shown, and so does SHEET after a power f
     expect details_of(sheet) == details_of(plan) and details_of(sheet).size == 4
     expect sheet.contains("OK APPROVED 1 BY emre AT 20")
 
-    power_loss()
-    start([])
+    restart()
     sign_in("cutter")
     expect send("cutter", "USE PO-1") == "OK {lot_line} ROLLS 2 APPROVED 1"
     expect send("cutter", "SHEET") == sheet
@@ -390,8 +400,7 @@ test "whatever fails, the recipe and the approval change together, and a confirm
     before = send("ayse", "STATUS")
     reply = simulate(() => send("ayse", "CHANGE RECIPE enzyme"))
 
-    sign_in("cutter")
-    send_all("cutter", ["USE PO-1"])
+    sign_in_to("PO-1", "cutter")
     after = send("cutter", "STATUS")
     changed = "ROLL a untested\nROLL b untested\nOK {lot_line.replace("stone", "enzyme")} ROLLS 2"
     match reply {
@@ -408,8 +417,7 @@ test "whatever fails, an approval is saved whole or not at all, and a confirmed 
     plan = send("ayse", "PLAN")
     reply = simulate(() => send("ayse", "APPROVE"))
 
-    sign_in("cutter")
-    send_all("cutter", ["USE PO-1"])
+    sign_in_to("PO-1", "cutter")
     sheet = send("cutter", "SHEET")
     if reply.contains("OK APPROVED") { expect sheet == reply }
     if reply == "ERR not_saved" { expect sheet == "ERR not_approved" }
@@ -425,8 +433,7 @@ test "whatever fails, a reading is saved with the doubts that it raises, and a c
     before = send("ayse", "STATUS")
     reply = simulate(() => send("ayse", "MEASURE c 484 490"))
 
-    sign_in("cutter")
-    send_all("cutter", ["USE PO-1"])
+    sign_in_to("PO-1", "cutter")
     after = send("cutter", "STATUS")
     changed = before.replace("a measured", "a doubted").replace("c untested", "c measured 484x490")
     match reply {
@@ -482,12 +489,15 @@ test "HELP shows how to write each command" {
 
 const jeans = "RECIPE taş SQUARE 500 LENGTH 1040-10+10 WIDTH 420-5+5 GROUPS 2"
 
-// Makes a lot whose rolls R1, R2 and so on have these squares.
-fn measure_lot(name: Str, terms: Str, squares: [Str]) {
-  sign_in("ayse")
-  send_all("ayse", ["NEW {name} {terms}"])
-  for number in 1..=squares.size { send_all("ayse", ["ROLLS R{number}"]) }
-  for index, square in squares { send_all("ayse", ["MEASURE R{index + 1} {square}"]) }
+// None of these squares is doubted.
+const usual_three: List<Str> = ["485 495", "484 495", "486 495"]
+
+// Ayşe makes a lot whose rolls R1, R2 and so on have these squares, with `untested` more after
+// them. All are added before the first is measured.
+fn make_lot(name: Str, squares: [Str], terms: Str = jeans, untested: Size = 0) {
+  rolls = List.filled_by(squares.size + untested, index => "R{index + 1}")
+  send_all("ayse", ["NEW {name} {terms}", "ROLLS {rolls.join(" ")}"])
+  for index, square in squares { send_all("ayse", ["MEASURE {rolls[index]} {square}"]) }
 }
 
 // The plan has to be what APPROVE gives, and what SHEET gives after a restart.
@@ -495,16 +505,15 @@ fn expect_approved_as_shown(name: Str, plan: Str) {
   sheet = send("ayse", "APPROVE")
   expect details_of(sheet) == details_of(plan)
 
-  power_loss()
-  start([])
-  sign_in("cutter")
-  send_all("cutter", ["USE {name}"])
+  restart()
+  sign_in_to(name, "cutter")
   expect send("cutter", "SHEET") == sheet
 }
 
 test "a roll that has a group to itself gets the middle of what it allows" {
   with_server(() => {
-    measure_lot("A", jeans.replace("GROUPS 2", "GROUPS 3"), ["478 486", "475 486", "487 484"])
+    sign_in("ayse")
+    make_lot("A", ["478 486", "475 486", "487 484"], jeans.replace("GROUPS 2", "GROUPS 3"))
     plan = send("ayse", "PLAN")
     expect plan == """
       GROUP 1 LENGTH +2.6% WIDTH +3.3% ROLLS 1
@@ -518,9 +527,10 @@ test "a roll that has a group to itself gets the middle of what it allows" {
   })
 }
 
-test "a group is in the middle in width too" {
+test "a group's enlargement in width is the middle of what its rolls allow" {
   with_server(() => {
-    measure_lot("B", jeans, ["480 476", "480 488", "480 477"])
+    sign_in("ayse")
+    make_lot("B", ["480 476", "480 488", "480 477"])
     expect send("ayse", "PLAN") == """
       GROUP 1 LENGTH +4.1% WIDTH +2.4% ROLLS 1
       ROLL R2 FINISHES 1039.3 BY 419.8
@@ -535,7 +545,8 @@ test "a group is in the middle in width too" {
 test "with uneven tolerances, a group aims at the middle of the range" {
   with_server(() => {
     squares = ["478 490", "487 490", "477 490", "487 490"]
-    measure_lot("C", jeans.replace("1040-10+10", "1040-5+15"), squares)
+    sign_in("ayse")
+    make_lot("C", squares, jeans.replace("1040-10+10", "1040-5+15"))
     expect send("ayse", "PLAN") == """
       GROUP 1 LENGTH +3.1% WIDTH +2.0% ROLLS 2
       ROLL R2 FINISHES 1044.4 BY 419.8
@@ -550,7 +561,8 @@ test "with uneven tolerances, a group aims at the middle of the range" {
 
 test "groups are in the middle with the rolls in another order, and one set aside" {
   with_server(() => {
-    measure_lot("D", jeans, ["487 484", "475 486", "478 486"])
+    sign_in("ayse")
+    make_lot("D", ["487 484", "475 486", "478 486"])
     send_all("ayse", ["ROLLS R4", "ASIDE R4"])
     expect send("ayse", "PLAN") == """
       GROUP 1 LENGTH +2.6% WIDTH +3.3% ROLLS 1
@@ -594,24 +606,12 @@ test "a roll that's held in its group stays there in the approved sheet" {
 
 // ## A lot with no median
 
-// Makes a lot on Ayşe's connection, with all of its rolls added before the first is measured. Those
-// after the last square are left untested.
-fn make_lot(name: Str, rolls: Str, squares: [Str]) {
-  send_all("ayse", ["NEW {name} {jeans}", "ROLLS {rolls}"])
-  for index, square in squares { send_all("ayse", ["MEASURE R{index + 1} {square}"]) }
-}
-
-// None of these rolls is doubted.
-fn make_usual_lot(name: Str) {
-  make_lot(name, "R1 R2 R3", ["485 495", "484 495", "486 495"])
-}
-
 const both_unchecked = "REPEAT R1 2 unchecked\nREPEAT R2 2 unchecked"
 
 test "a lot of two rolls has both read again, which shows up a typing slip" {
   with_server(() => {
     sign_in("ayse")
-    make_lot("S", "R1 R2", [])
+    make_lot("S", [], untested: 2)
     expect send("ayse", "MEASURE R1 458 495") == "OK R1 measured 458x495"
     expect send("ayse", "MEASURE R2 484 495") == "{both_unchecked}\nOK R2 doubted 484x495"
     expect send("ayse", "REPEAT R1 2 485 495")
@@ -630,7 +630,7 @@ test "a lot of two rolls has both read again, which shows up a typing slip" {
 test "taking out the third roll has the other two read again" {
   with_server(() => {
     sign_in("ayse")
-    make_usual_lot("A")
+    make_lot("A", usual_three)
     expect send("ayse", each("ASIDE R3", "DROP R3")) == "{both_unchecked}\nOK"
     expect send("ayse", "PLAN") == "{both_unchecked}\nERR unmeasured"
   })
@@ -639,7 +639,7 @@ test "taking out the third roll has the other two read again" {
 test "when the third roll turns out erratic, the other two are read again" {
   with_server(() => {
     sign_in("ayse")
-    make_lot("A", "R1 R2 R3", ["485 495", "484 495", "448 495"])
+    make_lot("A", ["485 495", "484 495", "448 495"])
     expect send("ayse", "REPEAT R3 2 460 495")
       == "REPEAT R3 3 disagrees\nOK R3 disputed 448x495 460x495"
     expect send("ayse", "REPEAT R3 3 470 495")
@@ -650,7 +650,7 @@ test "when the third roll turns out erratic, the other two are read again" {
 test "a lot with no median asks for repeats once nothing else is awaited, and just of single ones" {
   with_server(() => {
     sign_in("ayse")
-    make_lot("A", "R1 R2 R3", ["400 495", "484 495"])
+    make_lot("A", ["400 495", "484 495"], untested: 1)
     expect send("ayse", "DROP R3") == "OK"
     expect send("ayse", "REPEAT R1 2 400 495")
       == "REPEAT R2 2 unchecked\nOK R1 confirmed 400x495 400x495"
@@ -662,13 +662,13 @@ test "a lot with no median asks for repeats once nothing else is awaited, and ju
 test "a mistyped command ends the choice of lot, and a blank line doesn't" {
   with_server(() => {
     sign_in("ayse")
-    make_usual_lot("A")
+    make_lot("A", usual_three)
     send_all("ayse", ["PLAN"])
     sheet = send("ayse", "APPROVE")
     for blank in ["", " \t\r"] { expect send("ayse", blank) == "ERR unknown_command" }
     expect send("ayse", "SHEET") == sheet
 
-    refusal = write_bytes("ayse", "UES B\n", 10s).bytes()
+    refusal = refusal_of("ayse", "UES B")
     expect refusal.starts_with("ERR unknown_command ") and refusal.contains("send USE again")
     expect send("ayse", "CHANGE RECIPE enzim") == "ERR no_lot_chosen"
     send_all("ayse", ["USE A"])
@@ -677,7 +677,7 @@ test "a mistyped command ends the choice of lot, and a blank line doesn't" {
   })
 }
 
-test "a mistyped command ends the choice of recipe and the plan too" {
+test "a mistyped command ends the choice of recipe, and the plan that was shown" {
   with_server(() => {
     share_plan()
     expect send("ayse", each("APROVE", "LOGIN again", "\u{feff}USE B")) == "ERR unknown_command"
@@ -708,7 +708,7 @@ test "a connection doesn't follow its lot's name to another lot, however alike" 
   })
 }
 
-test "DELETE also takes a deleted lot's name to be free until the next USE, but LOTS lists it" {
+test "until the next USE, DELETE misses a lot that replaced the chosen one, but LOTS lists it" {
   with_server(() => {
     replace_lot(jeans)
     expect send("ayse", "LOTS") == "LOT L {jeans} ROLLS 3\nOK END"
@@ -737,7 +737,7 @@ test "however a change races with the replacing of its lot, the new lot doesn't 
 test "a plan from before an approval is refused after its withdrawal, but only for that lot" {
   with_server(() => {
     for name in ["ayse", "emre"] { sign_in(name, name) }
-    for lot in ["B", "A"] { make_usual_lot(lot) }
+    for lot in ["B", "A"] { make_lot(lot, usual_three) }
     send_all("ayse", ["PLAN"])
     send_all("emre", ["USE A", "PLAN", "APPROVE", "WITHDRAW"])
     expect send("ayse", "APPROVE") == "ERR plan_outdated"
@@ -749,7 +749,7 @@ test "a plan from before an approval is refused after its withdrawal, but only f
   })
 }
 
-test "so is one whose approval a change of recipe withdrew, though the lot is put back as it was" {
+test "a plan from before a change of recipe withdrew an approval is refused, even for the same tests" {
   with_server(() => {
     share_plan()
     send_all("emre", ["APPROVE", "CHANGE RECIPE enzyme", "CHANGE RECIPE stone"])
@@ -785,7 +785,8 @@ const first_delivery = """
 
 // Ayşe approves lot A as number 1. Returns its sheet.
 fn approve_first_delivery(terms: Str = three_groups) -> Text {
-  measure_lot("A", terms, ["485 495", "484 495", "473 495"])
+  sign_in("ayse")
+  make_lot("A", ["485 495", "484 495", "473 495"], terms)
   send_all("ayse", ["PLAN"])
   sheet = send("ayse", "APPROVE")
   expect sheet.starts_with("{first_delivery}\nOK APPROVED 1 BY ayse ")
@@ -821,14 +822,6 @@ test "LATE is refused as ROLLS is, and then adds no roll" {
     expect send("ayse", "PLAN") == "ERR approved" and send("ayse", "SHEET") == sheet
     send_all("ayse", ["WITHDRAW"])
     expect send("ayse", "LATE R4") == "ERR not_approved"
-  })
-}
-
-test "ROLLS on an approved lot is refused with advice to send LATE" {
-  with_server(() => {
-    _ = approve_first_delivery()
-    refusal = write_bytes("ayse", "ROLLS R4\n", 10s).bytes()
-    expect refusal.starts_with("ERR approved ") and refusal.contains(" LATE ")
   })
 }
 
@@ -900,7 +893,7 @@ test "after WITHDRAW no roll is late, and a plan starts afresh" {
   })
 }
 
-test "a change of recipe discards the late rolls' tests too" {
+test "a change of recipe discards the tests of approved and late rolls alike" {
   with_server(() => {
     _ = approve_first_delivery()
     send_all("ayse", ["LATE R4", "MEASURE R4 488 494"])
@@ -940,10 +933,8 @@ test "late rolls join the approved groups or make new ones, once that's approved
   with_server(() => {
     first = approve_first_delivery()
     measure_second_delivery()
-    power_loss()
-    start([])
-    sign_in("emre", "emre")
-    send_all("emre", ["USE A"])
+    restart()
+    sign_in_to("A", "emre", "emre")
     counts = "LOT A RECIPE taş GROUPS 3 EXCEPTIONS 1"
     expect send("emre", "PLAN") == "{two_deliveries}\nOK PROPOSED {counts}"
     expect send("emre", "SHEET") == with_late_lines(first, ["R4", "R5", "R6", "R7", "R8"])
@@ -951,10 +942,8 @@ test "late rolls join the approved groups or make new ones, once that's approved
     second = send("emre", "APPROVE")
     expect second.starts_with("{two_deliveries}\nOK APPROVED 2 BY emre AT ")
       and second.ends_with(counts)
-    power_loss()
-    start([])
-    sign_in("cutter")
-    send_all("cutter", ["USE A"])
+    restart()
+    sign_in_to("A", "cutter")
     expect send("cutter", "SHEET") == second and send("cutter", "PLAN") == "ERR approved"
     expect send("cutter", "STATUS").ends_with("ROLLS 8 APPROVED 2")
   })
@@ -983,7 +972,8 @@ test "a third delivery adds to the second, and after WITHDRAW they count from 1 
 
 test "a late roll joins the closest approved group, and of two the lower number" {
   with_server(() => {
-    measure_lot("B", three_groups, ["488 495", "483 495", "477 493", "477 493"])
+    sign_in("ayse")
+    make_lot("B", ["488 495", "483 495", "477 493", "477 493"], three_groups)
     send_all("ayse", ["PLAN", "APPROVE", "LATE R5 R6", "MEASURE R5 481 494", "MEASURE R6 481 493"])
     expect send("ayse", "PLAN") == """
       GROUP 1 LENGTH +3.0% WIDTH +1.0% ROLLS 3
@@ -1013,12 +1003,19 @@ test "an approved roll isn't checked again when a later delivery is planned or a
   })
 }
 
-// Leaves lot A with the late roll R4, and its plan shown to both technicians.
-fn share_late_plan() {
-  _ = approve_first_delivery()
-  sign_in("emre", "emre")
-  send_all("ayse", ["LATE R4", "MEASURE R4 488 494", "PLAN"])
-  send_all("emre", ["USE A", "PLAN"])
+// Ayşe adds the late rolls R4, R5 and so on to lot A, and gives them these squares.
+fn add_late_rolls(squares: [Str]) {
+  rolls = List.filled_by(squares.size, index => "R{index + 4}")
+  send_all("ayse", ["LATE {rolls.join(" ")}"])
+  for index, square in squares { send_all("ayse", ["MEASURE {rolls[index]} {square}"]) }
+}
+
+// Leaves lot A with these late rolls, and its plan shown to both technicians.
+fn share_late_plan(squares: [Str] = ["488 494"], terms: Str = three_groups) {
+  _ = approve_first_delivery(terms)
+  add_late_rolls(squares)
+  sign_in_to("A", "emre", "emre")
+  for name in ["ayse", "emre"] { send_all(name, ["PLAN"]) }
 }
 
 test "a plan for late rolls is refused once they're approved, or more have come" {
@@ -1069,8 +1066,7 @@ test "whatever fails, a delivery is approved whole or stays late, and a confirme
     (before, plan) = (send("ayse", "SHEET"), send("ayse", "PLAN"))
     reply = simulate(() => send("ayse", "APPROVE"))
 
-    sign_in("cutter")
-    send_all("cutter", ["USE A"])
+    sign_in_to("A", "cutter")
     sheet = send("cutter", "SHEET")
     if reply.contains("OK APPROVED") { expect sheet == reply }
     if reply == "ERR not_saved" { expect sheet == before }
@@ -1105,10 +1101,8 @@ fn resized(
   top + sheet
 }
 
-// Neither of these suits an approved group.
-fn add_late_pair() {
-  send_all("ayse", ["LATE R4 R5", "MEASURE R4 492 495", "MEASURE R5 494 496"])
-}
+// Neither of these squares suits an approved group of lot A.
+const late_pair: List<Str> = ["492 495", "494 496"]
 
 const with_third_group = """
   {first_delivery}
@@ -1120,15 +1114,11 @@ const with_third_group = """
 test "a higher limit gives late rolls a group of their own, even after a power failure" {
   with_server(() => {
     sheet = approve_at_limit()
-    add_late_pair()
+    add_late_rolls(late_pair)
     expect send("ayse", "PLAN").count(" no_group ") == 2
     expect send("ayse", one_more_group) == "OK"
 
-    if each(false, true) {
-      power_loss()
-      start([])
-    }
-
+    if each(false, true) { restart() }
     sign_in("again")
     line = "LOT A {three_groups} ROLLS 5 APPROVED 1 LATE 2"
     expect send("again", "USE A") == "OK {line}" and send("again", "LOTS") == "{line}\nOK END"
@@ -1143,7 +1133,7 @@ test "a higher limit gives late rolls a group of their own, even after a power f
 test "wider tolerances let a late roll join a group, and stay once the approval has gone" {
   with_server(() => {
     _ = approve_at_limit()
-    add_late_pair()
+    add_late_rolls(late_pair)
     expect send("ayse", terms_line("1040-10+20", 2)) == "OK"
     lines = first_delivery
         .replace("ROLLS 2", "ROLLS 3")
@@ -1174,18 +1164,9 @@ test "new terms are no delivery, and tighter ones keep a later roll out of a gro
   })
 }
 
-// Leaves lot A with the late pair, its plan shown to Ayşe, and Emre using it too.
-fn share_late_pair() {
-  _ = approve_at_limit()
-  add_late_pair()
-  send_all("ayse", ["PLAN"])
-  sign_in("emre", "emre")
-  send_all("emre", ["USE A"])
-}
-
 test "a plan for late rolls is refused under other terms, but not if the same are sent again" {
   with_server(() => {
-    share_late_pair()
+    share_late_plan(late_pair, jeans)
     expect send("emre", one_more_group) == "OK"
     expect send("ayse", "APPROVE") == "ERR plan_outdated"
     send_all("ayse", ["PLAN"])
@@ -1196,13 +1177,13 @@ test "a plan for late rolls is refused under other terms, but not if the same ar
 
 test "a plan is still good if the terms are changed back" {
   with_server(() => {
-    share_late_pair()
+    share_late_plan(late_pair, jeans)
     send_all("emre", [terms_line("1060-10+20", 3), terms_line("1040-10+10", 2)])
     expect send("ayse", "APPROVE").contains("OK APPROVED 2 ")
   })
 }
 
-test "the limit can't go below the number of approved groups" {
+test "TERMS can't take the limit on groups below the number that are approved" {
   with_server(() => {
     _ = approve_at_limit()
     expect send("ayse", terms_line("1040-10+10", 1)) == "NEEDS GROUPS 2\nERR approved"
@@ -1212,7 +1193,7 @@ test "the limit can't go below the number of approved groups" {
       expect send("ayse", terms_line("1040-10+10", groups)) == "OK"
     }
 
-    add_late_pair()
+    add_late_rolls(late_pair)
     send_all("ayse", [one_more_group, "PLAN", "APPROVE"])
     expect send("ayse", terms_line("1040-10+10", 2)) == "NEEDS GROUPS 3\nERR approved"
   })
@@ -1256,7 +1237,7 @@ test "new sizes leave the approved lines as they are, and are used for late roll
 
 test "an approved exception keeps its line, though new terms would let it join a group" {
   with_server(() => {
-    share_late_pair()
+    share_late_plan(late_pair, jeans)
     sheet = send("ayse", "APPROVE")
     expect sheet.count(" no_group ") == 2
     expect send("emre", terms_line("1040-10+30", 3)) == "OK"
@@ -1266,7 +1247,7 @@ test "an approved exception keeps its line, though new terms would let it join a
 
 test "however an approval races with new terms, late rolls are approved only as they were shown" {
   with_server(() => {
-    share_late_pair()
+    share_late_plan(late_pair, jeans)
     (before, plan) = (send("ayse", "SHEET"), send("ayse", "PLAN"))
     (approval, change) = simulate(only: [], () => {
       tasks.all(() => send("ayse", "APPROVE"), () => send("emre", terms_line("1040-10+20", 3)))
@@ -1285,7 +1266,7 @@ test "however an approval races with new terms, late rolls are approved only as 
 
 test "when the approval of a new group races with a lower limit, only one of them succeeds" {
   with_server(() => {
-    share_late_pair()
+    share_late_plan(late_pair, jeans)
     send_all("ayse", [one_more_group, "PLAN"])
     (approval, change) = simulate(only: [], () => {
       tasks.all(() => send("ayse", "APPROVE"), () => send("emre", terms_line("1040-10+10", 2)))
@@ -1298,13 +1279,12 @@ test "when the approval of a new group races with a lower limit, only one of the
 
 test "whatever fails, new terms cost no approval and no test, and confirmed ones are kept" {
   with_server(() => {
-    share_late_pair()
+    share_late_plan(late_pair, jeans)
     (sheet, before) = (send("ayse", "SHEET"), send("ayse", "STATUS"))
     after = before.replace("1040-10+10", "1060-10+20").replace("GROUPS 2", "GROUPS 3")
     reply = simulate(() => send("ayse", terms_line("1060-10+20", 3)))
 
-    sign_in("cutter")
-    send_all("cutter", ["USE A"])
+    sign_in_to("A", "cutter")
     status = send("cutter", "STATUS")
     if reply == "OK" { expect status == after }
     if reply == "ERR not_saved" { expect status == before }
@@ -1320,11 +1300,7 @@ test "after a change of size, a sheet begins with the sizes to cut and those of 
   with_server(() => {
     first = approve_at_limit()
     expect send("ayse", terms_line("1000-10+10", 2)) == "OK"
-    if each(false, true) {
-      power_loss()
-      start([])
-    }
-
+    if each(false, true) { restart() }
     sign_in("again")
     send_all("again", ["USE A", "RECIPE taş"])
     top = """
@@ -1378,13 +1354,12 @@ test "only the deliveries that were for other sizes are named" {
 
 // ## A square that's read sideways
 
-const usual_three: List<Str> = ["485 495", "484 495", "486 495"]
 const r4_doubted = "REPEAT R4 2 sideways\nOK R4 doubted 495x485"
 
 test "a square that's typed sideways is asked for again, and joins its group once that's mended" {
   with_server(() => {
     sign_in("ayse")
-    make_lot("A", "R1 R2 R3 R4", usual_three)
+    make_lot("A", usual_three, untested: 1)
     expect send("ayse", "MEASURE R4 495 485") == r4_doubted
     expect send("ayse", "REPEAT R4 2 485 495")
       == "REPEAT R4 3 disagrees\nOK R4 disputed 495x485 485x495"
@@ -1393,12 +1368,11 @@ test "a square that's typed sideways is asked for again, and joins its group onc
   })
 }
 
-test "the doubt survives a power failure, and a square that's really that way gets its own group" {
+test "a sideways doubt survives a power failure, and a square that's really so gets its own group" {
   with_server(() => {
     sign_in("ayse")
-    make_lot("A", "R1 R2 R3 R4", usual_three + ["495 485"])
-    power_loss()
-    start([])
+    make_lot("A", usual_three + ["495 485"])
+    restart()
     sign_in("again")
     send_all("again", ["USE A", "RECIPE taş"])
     expect send("again", "PLAN") == "REPEAT R4 2 sideways\nERR unmeasured"
@@ -1427,7 +1401,7 @@ test "a square is sideways if it and the median are over 1% longer in opposite d
       (List.filled(3, "495 485"[..]), "485 495", "REPEAT R4 2 sideways"),
     )
     sign_in("ayse")
-    make_lot("A", "R1 R2 R3 R4", others)
+    make_lot("A", others, untested: 1)
     expect send("ayse", "MEASURE R4 {square}").lines()[0] == first_line
   })
 }
@@ -1435,7 +1409,7 @@ test "a square is sideways if it and the median are over 1% longer in opposite d
 test "a first square that's sideways is noticed once there's a median" {
   with_server(() => {
     sign_in("ayse")
-    make_lot("A", "R1 R2 R3", ["495 485", "484 495"])
+    make_lot("A", ["495 485", "484 495"], untested: 1)
     expect send("ayse", "MEASURE R3 486 495") == "REPEAT R1 2 sideways\nOK R3 measured 486x495"
   })
 }
@@ -1443,7 +1417,7 @@ test "a first square that's sideways is noticed once there's a median" {
 test "a square that's sideways once another roll has gone is asked for again" {
   with_server(() => {
     sign_in("ayse")
-    make_lot("A", "R1 R2 R3 R4", ["490 495", "485 495", "484 495", "495 485"])
+    make_lot("A", ["490 495", "485 495", "484 495", "495 485"])
 
     // This moves the median from 490x495 to 485x495.
     expect send("ayse", each("ASIDE R1", "DROP R1")) == "REPEAT R4 2 sideways\nOK"
@@ -1454,7 +1428,8 @@ test "a square that's sideways once another roll has gone is asked for again" {
 
 // Ayşe approves lot A with one group, which R3 doesn't fit. Returns its sheet.
 fn approve_with_exception() -> Text {
-  measure_lot("A", jeans.replace("GROUPS 2", "GROUPS 1"), ["485 495", "485 495", "473 495"])
+  sign_in("ayse")
+  make_lot("A", ["485 495", "485 495", "473 495"], jeans.replace("GROUPS 2", "GROUPS 1"))
   send_all("ayse", ["PLAN"])
   sheet = send("ayse", "APPROVE")
   expect sheet.contains("\nEXCEPTION R3 no_group LENGTH +5.7% WIDTH +1.0%\n")
@@ -1471,7 +1446,7 @@ test "terms are refused if a `no_group` line's enlargement would put its roll ou
   })
 }
 
-test "refused terms get their reasons, and advice to WITHDRAW that doesn't offer LATE" {
+test "refused terms get their reasons and advice to WITHDRAW, and only refused ROLLS offers LATE" {
   with_server(() => {
     _ = approve_at_limit()
     (request, reasons) = each(

@@ -66,7 +66,7 @@ test "an outlier that an earlier release left trusted is asked for again before 
   }
 }
 
-test "a sheet that was approved with such an outlier reads as it did, until it's withdrawn" {
+test "a sheet that was approved with an outlier reads as it did, until it's withdrawn" {
   with saved_state.Store = database.open_in("data") {
     var dialogue = dialogue_about(approved_earlier(lot_with_outlier()))
     expect dialogue.respond("SHEET").contains("ROLL R2 FINISHES 1040.2 BY 419.8\nOK APPROVED 7 ")
@@ -144,7 +144,7 @@ test "a sideways square that an earlier release trusted is asked for again befor
   }
 }
 
-test "so is a late roll's" {
+test "a late roll's sideways square that an earlier release trusted is asked for again" {
   with saved_state.Store = database.open_in("data") {
     var lot = approved_earlier(lot_of([485, 484, 473], 495))
     lot.add_late_rolls(["R4"])
