@@ -1,59 +1,22 @@
 // These tests run the real main on a simulated network, disk and clock.
 import tasks
-import server/scenarios { power_loss, set_disk_fault, start, wait, write_bytes }
+import server/scenarios { set_disk_fault, wait, write_bytes }
+import ./scenes/client {
+  details_of, refusal_of, restart, send, send_all, sign_in, sign_in_to, token_of,
+}
+import ./scenes/setups {
+  add_late_rolls, approve_at_limit, approve_first_delivery, expect_approved_as_shown,
+  first_delivery, jeans, lot_line, make_lot, new_lot, read_twice, share_late_plan, share_lot,
+  share_plan, three_groups, usual_three, with_late_lines,
+}
 
 with scenarios
 
-const new_lot = "NEW PO-1 RECIPE stone SQUARE 500 LENGTH 1000-10+10 WIDTH 400-4+4 GROUPS 2"
-const lot_line = "LOT PO-1 RECIPE stone SQUARE 500 LENGTH 1000-10+10 WIDTH 400-4+4 GROUPS 2"
 const wider_terms = "TERMS LENGTH 1000-20+20 WIDTH 400-4+4 GROUPS 2"
 
-fn with_server(scenario: fn()) {
+pub fn with_server(scenario: fn()) {
   tokens = "TOKENS=ayse:{token_of("ayse")},emre:{token_of("emre")}"
   scenarios.run(main, settings: ["--listen", "127.0.0.1:8090", tokens], scenario)
-}
-
-fn token_of(technician: Str) -> Text { "{technician}-0123456789abcdef" }
-
-fn sign_in(connection: Str, technician: Str = "ayse") {
-  expect send(connection, "LOGIN {token_of(technician)}")
-    == "OK denim desk, please LOGIN\nOK hello {technician}"
-}
-
-// Sends a request on the named connection, which stays open. Returns the reply without a refusal's
-// advice, or nothing if there wasn't one.
-fn send(connection: Str, request: Str) -> Text {
-  reply = write_bytes(connection, "{request}\n", 10s).bytes().utf8_lossy()
-  reply.lines().map(line => without_advice(line)).join("\n")
-}
-
-// Sends a request that has to be refused, and returns the reply's last line with its advice.
-fn refusal_of(connection: Str, request: Str) -> Text {
-  reply = write_bytes(connection, "{request}\n", 10s).bytes().utf8_lossy()
-  reply.lines().last() else panic("there was no reply")
-}
-
-fn without_advice(line: Str) -> Text {
-  if line.starts_with("ERR ") { line.words().list().first_items(2).join(" ") } else { line }
-}
-
-// Sends requests that all have to be accepted.
-fn send_all(connection: Str, requests: [Str]) {
-  for request in requests {
-    expect send(connection, request).lines().last() is some(last) and last.starts_with("OK")
-  }
-}
-
-// Signs in, and chooses a lot that has to be there.
-fn sign_in_to(lot: Str, connection: Str, technician: Str = "ayse") {
-  sign_in(connection, technician)
-  send_all(connection, ["USE {lot}"])
-}
-
-// Cuts the power, which ends every connection, and starts the server again.
-fn restart() {
-  power_loss()
-  start([])
 }
 
 test "a new lot survives a power failure, and its name can't be used again" {
@@ -145,13 +108,6 @@ test "a technician has to name the lot's recipe before measuring" {
   })
 }
 
-// Signs both technicians in, each on a connection with their name, to work on PO-1.
-fn share_lot(rolls: Str) {
-  for name in ["ayse", "emre"] { sign_in(name, name) }
-  send_all("ayse", [new_lot, "ROLLS {rolls}"])
-  send_all("emre", ["USE PO-1", "RECIPE stone"])
-}
-
 test "when two technicians measure one roll at once, only one reading is taken" {
   with_server(() => {
     share_lot("a b")
@@ -224,23 +180,6 @@ test "a roll with two readings is predicted as a range" {
     send_all("ayse", ["MEASURE a 401 500", "REPEAT a 2 400 500"])
     expect send("ayse", "PLAN").contains("ROLL a FINISHES 998.4..1000.9 BY 400\n")
   })
-}
-
-// In a lot of under three rolls, each square has to be read twice.
-fn read_twice(connection: Str, squares: [(Str, Str)]) {
-  for (roll, sides) in squares { send_all(connection, ["MEASURE {roll} {sides}"]) }
-  for (roll, sides) in squares { send_all(connection, ["REPEAT {roll} 2 {sides}"]) }
-}
-
-// Leaves PO-1 measured, with its plan shown to both technicians.
-fn share_plan() {
-  share_lot("a b")
-  read_twice("ayse", [("a", "485 495"), ("b", "470 490")])
-  for name in ["ayse", "emre"] { send_all(name, ["PLAN"]) }
-}
-
-fn details_of(reply: Str) -> List<Text> {
-  reply.lines().filter(line => not line.starts_with("OK")).map(line => Text(line))
 }
 
 test "approval yields the plan that was shown, and so does SHEET after a power failure" {
@@ -486,29 +425,6 @@ test "HELP shows how to write each command" {
 }
 
 // ## A group's enlargement is the middle of what its rolls allow
-
-const jeans = "RECIPE taş SQUARE 500 LENGTH 1040-10+10 WIDTH 420-5+5 GROUPS 2"
-
-// None of these squares is doubted.
-const usual_three: List<Str> = ["485 495", "484 495", "486 495"]
-
-// Ayşe makes a lot whose rolls R1, R2 and so on have these squares, with `untested` more after
-// them. All are added before the first is measured.
-fn make_lot(name: Str, squares: [Str], terms: Str = jeans, untested: Size = 0) {
-  rolls = List.filled_by(squares.size + untested, index => "R{index + 1}")
-  send_all("ayse", ["NEW {name} {terms}", "ROLLS {rolls.join(" ")}"])
-  for index, square in squares { send_all("ayse", ["MEASURE {rolls[index]} {square}"]) }
-}
-
-// The plan has to be what APPROVE gives, and what SHEET gives after a restart.
-fn expect_approved_as_shown(name: Str, plan: Str) {
-  sheet = send("ayse", "APPROVE")
-  expect details_of(sheet) == details_of(plan)
-
-  restart()
-  sign_in_to(name, "cutter")
-  expect send("cutter", "SHEET") == sheet
-}
 
 test "a roll that has a group to itself gets the middle of what it allows" {
   with_server(() => {
@@ -773,34 +689,6 @@ test "however an earlier plan's APPROVE races with a withdrawal, the lot ends up
 
 // ## Late rolls
 
-const three_groups = "RECIPE taş SQUARE 500 LENGTH 1040-10+10 WIDTH 420-5+5 GROUPS 3"
-
-const first_delivery = """
-  GROUP 1 LENGTH +3.2% WIDTH +1.0% ROLLS 2
-  ROLL R1 FINISHES 1041.1 BY 420
-  ROLL R2 FINISHES 1038.9 BY 420
-  GROUP 2 LENGTH +5.7% WIDTH +1.0% ROLLS 1
-  ROLL R3 FINISHES 1039.9 BY 420
-  """
-
-// Ayşe approves lot A as number 1. Returns its sheet.
-fn approve_first_delivery(terms: Str = three_groups) -> Text {
-  sign_in("ayse")
-  make_lot("A", ["485 495", "484 495", "473 495"], terms)
-  send_all("ayse", ["PLAN"])
-  sheet = send("ayse", "APPROVE")
-  expect sheet.starts_with("{first_delivery}\nOK APPROVED 1 BY ayse ")
-  sheet
-}
-
-// The sheet of lot A's first approval, once these rolls have come.
-fn with_late_lines(sheet: Str, rolls: [Str]) -> Text {
-  late = rolls.map(roll => "EXCEPTION {roll} late\n").join("")
-  sheet
-    .replace("OK APPROVED", "{late}OK APPROVED")
-    .replace("EXCEPTIONS 0", "EXCEPTIONS {rolls.size}")
-}
-
 test "late rolls are counted in the lot's line, and are exceptions on the standing sheet" {
   with_server(() => {
     sheet = approve_first_delivery()
@@ -1003,21 +891,6 @@ test "an approved roll isn't checked again when a later delivery is planned or a
   })
 }
 
-// Ayşe adds the late rolls R4, R5 and so on to lot A, and gives them these squares.
-fn add_late_rolls(squares: [Str]) {
-  rolls = List.filled_by(squares.size, index => "R{index + 4}")
-  send_all("ayse", ["LATE {rolls.join(" ")}"])
-  for index, square in squares { send_all("ayse", ["MEASURE {rolls[index]} {square}"]) }
-}
-
-// Leaves lot A with these late rolls, and its plan shown to both technicians.
-fn share_late_plan(squares: [Str] = ["488 494"], terms: Str = three_groups) {
-  _ = approve_first_delivery(terms)
-  add_late_rolls(squares)
-  sign_in_to("A", "emre", "emre")
-  for name in ["ayse", "emre"] { send_all(name, ["PLAN"]) }
-}
-
 test "a plan for late rolls is refused once they're approved, or more have come" {
   with_server(() => {
     share_late_plan()
@@ -1082,9 +955,6 @@ fn terms_line(length: Str, groups: Int, width: Str = "420-5+5") -> Text {
 }
 
 const one_more_group = terms_line("1040-10+10", 3)
-
-// Ayşe approves lot A with all the groups that its limit allows. Returns its sheet.
-fn approve_at_limit() -> Text { approve_first_delivery(jeans) }
 
 // The sheet as it's printed once its deliveries were for these other lengths.
 fn resized(
