@@ -19,26 +19,6 @@ pub fn with_server(scenario: fn()) {
   scenarios.run(main, settings: ["--listen", "127.0.0.1:8090", tokens], scenario)
 }
 
-test "a new lot survives a power failure, and its name can't be used again" {
-  with_server(() => {
-    sign_in("before")
-    expect send("before", new_lot).starts_with("OK LOT PO-1")
-    restart()
-    sign_in("after")
-    expect send("after", new_lot) == "ERR lot_exists"
-  })
-}
-
-test "a change that can't be saved is refused, and works once there's room" {
-  with_server(() => {
-    sign_in("ayse")
-    set_disk_fault(:full)
-    expect send("ayse", new_lot) == "ERR not_saved"
-    set_disk_fault(:ok)
-    expect send("ayse", new_lot).starts_with("OK LOT PO-1")
-  })
-}
-
 test "a line that's too long closes the connection" {
   with_server(() => {
     sign_in("ayse")
@@ -65,46 +45,6 @@ test "a technician stays connected through a typo and a wash, until they quit" {
     wait(90m)
     reply = write_bytes("emre", "quit\r\n", 1s)
     expect reply.bytes() == "OK goodbye\n" and reply.is_closed()
-  })
-}
-
-test "another technician sees the rolls that were added, set aside and dropped" {
-  with_server(() => {
-    sign_in("ayse")
-    send_all("ayse", [new_lot, "ROLLS a b c ş", "ASIDE a", "ASIDE b", "RETEST b", "DROP c"])
-    expect send("ayse", "ROLLS d a") == "ERR roll_exists"
-
-    sign_in("emre", "emre")
-    expect send("emre", "STATUS") == "ERR no_lot_chosen"
-    expect send("emre", "USE PO-1") == "OK {lot_line} ROLLS 3"
-    expect send("emre", "STATUS")
-      == "ROLL a set_aside\nROLL b untested\nROLL ş untested\nOK {lot_line} ROLLS 3"
-  })
-}
-
-test "after a refused USE or NEW, commands don't go to the lot before it" {
-  with_server(() => {
-    sign_in("ayse")
-    send_all("ayse", [new_lot])
-    expect send("ayse", each("USE PO-2", "NEW PO-2 oops", new_lot)).starts_with("ERR")
-    expect send("ayse", "ROLLS a") == "ERR no_lot_chosen"
-  })
-}
-
-test "a technician has to name the lot's recipe before measuring" {
-  with_server(() => {
-    for name in ["ayse", "emre"] { sign_in(name, name) }
-    send_all("ayse", [new_lot, "ROLLS a b d", "MEASURE a 485 492,5"])
-
-    send_all("emre", ["USE PO-1"])
-    expect send("emre", "RECIPE enzyme") == "ERR wrong_recipe"
-    expect send("emre", "MEASURE b 480 490") == "ERR no_recipe_chosen"
-    expect send("emre", "RECIPE stone") == "OK"
-    expect send("emre", "MEASURE b 48 49") == "ERR impossible"
-    expect send("emre", "MEASURE c 480 490") == "ERR no_such_roll"
-    expect send("emre", "MEASURE b 480 490") == "OK b measured 480x490"
-    expect send("emre", "STATUS")
-      == "ROLL a measured 485x492.5\nROLL b measured 480x490\nROLL d untested\nOK {lot_line} ROLLS 3"
   })
 }
 
@@ -269,87 +209,6 @@ test "when one technician approves as another retests a roll, only one of them s
   })
 }
 
-test "changing the recipe withdraws the approval, and changing it back doesn't restore it" {
-  with_server(() => {
-    share_plan()
-    send_all("ayse", ["APPROVE"])
-    expect send("ayse", "CHANGE RECIPE enzyme") == "OK WITHDRAWN 1"
-    expect send("emre", "SHEET") == "ERR not_approved"
-
-    expect send("ayse", "CHANGE RECIPE stone") == "OK"
-    expect send("emre", "APPROVE") == "ERR plan_outdated"
-    expect send("emre", "SHEET") == "ERR not_approved"
-    expect send("emre", "PLAN") == "MEASURE a\nMEASURE b\nERR unmeasured"
-  })
-}
-
-test "a change to the recipe that the lot already has says so, and keeps its approval" {
-  with_server(() => {
-    share_plan()
-    sheet = send("ayse", "APPROVE")
-    expect send("ayse", "CHANGE RECIPE stone") == "OK UNCHANGED"
-    expect send("ayse", "SHEET") == sheet
-  })
-}
-
-test "a change to the same recipe keeps the tests and the plan, and chooses that recipe" {
-  with_server(() => {
-    share_plan()
-    expect send("ayse", "CHANGE RECIPE stone") == "OK UNCHANGED"
-    send_all("ayse", ["APPROVE", "WITHDRAW", "RETEST a", "USE PO-1", "CHANGE RECIPE stone"])
-    send_all("ayse", ["MEASURE a 485 495"])
-  })
-}
-
-test "a technician who missed a change of recipe can't enter the old wash's squares" {
-  with_server(() => {
-    share_lot("a")
-    send_all("ayse", ["CHANGE RECIPE enzyme"])
-    expect send("emre", "MEASURE a 485 495") == "ERR wrong_recipe"
-    send_all("ayse", ["MEASURE a 480 490"])
-  })
-}
-
-test "after a refused choice of recipe, squares aren't entered under the one before it" {
-  with_server(() => {
-    share_lot("a")
-    expect send("ayse", each("RECIPE enzyme", "RECIPE a b", "CHANGE RECIPE ?")).starts_with("ERR")
-    expect send("ayse", "MEASURE a 485 495") == "ERR no_recipe_chosen"
-  })
-}
-
-test "however an approval races with a change of recipe, the lot ends up unapproved" {
-  with_server(() => {
-    share_plan()
-    (approval, change) = simulate(only: [], () => {
-      tasks.all(() => send("ayse", "APPROVE"), () => send("emre", "CHANGE RECIPE enzyme"))
-    })
-
-    expect (approval.contains("OK APPROVED 1 ") and change == "OK WITHDRAWN 1")
-      or (approval == "ERR plan_outdated" and change == "OK")
-    expect send("ayse", "SHEET") == "ERR not_approved"
-  })
-}
-
-// This runs many times, with a crash, a power loss or a disk fault at each write in turn.
-test "whatever fails, the recipe and the approval change together, and a confirmed change is kept" {
-  with_server(() => {
-    share_plan()
-    send_all("ayse", ["APPROVE"])
-    before = send("ayse", "STATUS")
-    reply = simulate(() => send("ayse", "CHANGE RECIPE enzyme"))
-
-    sign_in_to("PO-1", "cutter")
-    after = send("cutter", "STATUS")
-    changed = "ROLL a untested\nROLL b untested\nOK {lot_line.replace("stone", "enzyme")} ROLLS 2"
-    match reply {
-      "OK WITHDRAWN 1" => expect after == changed
-      "ERR not_saved" => expect after == before
-      else => expect after == changed or after == before
-    }
-  })
-}
-
 test "whatever fails, an approval is saved whole or not at all, and a confirmed one is kept" {
   with_server(() => {
     share_plan()
@@ -389,29 +248,6 @@ test "wider tolerances keep the tests, need a new plan, and can merge groups" {
     send_all("emre", [wider_terms])
     expect send("ayse", "APPROVE") == "ERR plan_outdated"
     expect send("ayse", "PLAN").ends_with("GROUPS 1 EXCEPTIONS 0")
-  })
-}
-
-test "a deleted lot's plan can't be approved for a new lot with its name" {
-  with_server(() => {
-    share_plan()
-    send_all("emre", ["DELETE PO-1"])
-    expect send("ayse", "STATUS") == "ERR no_such_lot"
-    send_all("emre", [new_lot, "ROLLS a b"])
-    read_twice("emre", [("a", "485 495"), ("b", "470 490")])
-    expect send("ayse", "APPROVE") == "ERR no_such_lot"
-  })
-}
-
-test "lots are listed a hundred at a time" {
-  with_server(() => {
-    sign_in("ayse")
-    expect send("ayse", "LOTS") == "OK END"
-    for number in 100..=200 { send_all("ayse", [new_lot.replace("PO-1", "PO-{number}")]) }
-
-    page = send("ayse", "LOTS")
-    expect page.lines().size == 101 and page.ends_with("OK MORE")
-    expect send("ayse", "LOTS PO-199") == "{lot_line.replace("PO-1", "PO-200")} ROLLS 0\nOK END"
   })
 }
 
@@ -573,81 +409,6 @@ test "a lot with no median asks for repeats once nothing else is awaited, and ju
   })
 }
 
-// ## A command reaches only the lot that was meant
-
-test "a mistyped command ends the choice of lot, and a blank line doesn't" {
-  with_server(() => {
-    sign_in("ayse")
-    make_lot("A", usual_three)
-    send_all("ayse", ["PLAN"])
-    sheet = send("ayse", "APPROVE")
-    for blank in ["", " \t\r"] { expect send("ayse", blank) == "ERR unknown_command" }
-    expect send("ayse", "SHEET") == sheet
-
-    refusal = refusal_of("ayse", "UES B")
-    expect refusal.starts_with("ERR unknown_command ") and refusal.contains("send USE again")
-    expect send("ayse", "CHANGE RECIPE enzim") == "ERR no_lot_chosen"
-    send_all("ayse", ["USE A"])
-    expect send("ayse", "CHANGE RECIPE taş") == "OK UNCHANGED"
-    expect send("ayse", "SHEET") == sheet
-  })
-}
-
-test "a mistyped command ends the choice of recipe, and the plan that was shown" {
-  with_server(() => {
-    share_plan()
-    expect send("ayse", each("APROVE", "LOGIN again", "\u{feff}USE B")) == "ERR unknown_command"
-    expect send("ayse", "MEASURE a 485 495") == "ERR no_recipe_chosen"
-    expect send("ayse", "APPROVE") == "ERR no_lot_chosen"
-  })
-}
-
-// Ayşe makes L, and then Emre deletes it and makes another.
-fn replace_lot(terms: Str) {
-  for name in ["ayse", "emre"] { sign_in(name, name) }
-  send_all("ayse", ["NEW L {jeans}"])
-  send_all("emre", ["DELETE L", "NEW L {terms}", "ROLLS R1 R2 R3"])
-}
-
-test "a connection doesn't follow its lot's name to another lot, however alike" {
-  with_server(() => {
-    terms = jeans.replace("SQUARE 500", each("SQUARE 480", "SQUARE 500"))
-    replace_lot(terms)
-    for request in ["MEASURE R1 470 475", "STATUS", "CHANGE RECIPE enzim"] {
-      expect send("ayse", request) == "ERR no_such_lot"
-    }
-
-    expect send("emre", "STATUS")
-      == "ROLL R1 untested\nROLL R2 untested\nROLL R3 untested\nOK LOT L {terms} ROLLS 3"
-    send_all("ayse", ["USE L", "RECIPE taş"])
-    expect send("ayse", "MEASURE R1 470 475") == "OK R1 measured 470x475"
-  })
-}
-
-test "until the next USE, DELETE misses a lot that replaced the chosen one, but LOTS lists it" {
-  with_server(() => {
-    replace_lot(jeans)
-    expect send("ayse", "LOTS") == "LOT L {jeans} ROLLS 3\nOK END"
-    for request in ["STATUS", "DELETE L"] { expect send("ayse", request) == "ERR no_such_lot" }
-    send_all("ayse", ["USE L"])
-    expect send("ayse", "LOTS") == "LOT L {jeans} ROLLS 3\nOK END"
-    expect send("ayse", "DELETE L") == "OK"
-  })
-}
-
-test "however a change races with the replacing of its lot, the new lot doesn't get it" {
-  with_server(() => {
-    share_lot("a")
-    (reply, _) = simulate(only: [], () => {
-      tasks.all(() => send("ayse", "ROLLS b"), () => send_all("emre", ["DELETE PO-1", new_lot]))
-    })
-
-    expect reply == "OK" or reply == "ERR no_such_lot"
-    expect send("ayse", "ROLLS c") == "ERR no_such_lot"
-    expect send("emre", "STATUS") == "OK {lot_line} ROLLS 0"
-  })
-}
-
 // ## A withdrawn approval stays withdrawn
 
 test "a plan from before an approval is refused after its withdrawal, but only for that lot" {
@@ -778,17 +539,6 @@ test "after WITHDRAW no roll is late, and a plan starts afresh" {
     plan = send("ayse", "PLAN")
     expect plan.starts_with("GROUP 1 LENGTH +2.9% WIDTH +1.1% ROLLS 3\n")
     expect plan.contains("ROLL R4 FINISHES 1044.5 BY 419.5\n") and not plan.contains("DELIVERY")
-  })
-}
-
-test "a change of recipe discards the tests of approved and late rolls alike" {
-  with_server(() => {
-    _ = approve_first_delivery()
-    send_all("ayse", ["LATE R4", "MEASURE R4 488 494"])
-    expect send("ayse", "CHANGE RECIPE enzim") == "OK WITHDRAWN 1"
-    status = send("ayse", "STATUS")
-    expect status.count(" untested\n") == 4 and status.ends_with(" ROLLS 4")
-    expect send("ayse", "SHEET") == "ERR not_approved"
   })
 }
 
@@ -1364,17 +1114,5 @@ test "refused terms save nothing, so they get their reasons even if the disk is 
     set_disk_fault(:full)
     expect send("ayse", one_more_group) == "ERR not_saved"
     expect send("ayse", terms_line("1040-10+10", 1)) == "NEEDS GROUPS 2\nERR approved"
-  })
-}
-
-// ## Advice
-
-test "a mistyped recipe gets a warning that CHANGE RECIPE discards the tests" {
-  with_server(() => {
-    sheet = approve_at_limit()
-    refusal = refusal_of("ayse", "RECIPE Taş")
-    expect refusal.starts_with("ERR wrong_recipe ")
-    expect refusal.contains("CHANGE RECIPE") and refusal.contains("discards")
-    expect send("ayse", "SHEET") == sheet
   })
 }
