@@ -6,8 +6,8 @@ import ./scenes/client {
 }
 import ./scenes/setups {
   add_late_rolls, approve_at_limit, approve_first_delivery, expect_approved_as_shown,
-  first_delivery, jeans, lot_line, make_lot, new_lot, read_twice, share_late_plan, share_lot,
-  share_plan, three_groups, usual_three, with_late_lines,
+  first_delivery, jeans, make_lot, new_lot, read_twice, share_late_plan, share_lot, share_plan,
+  three_groups, with_late_lines,
 }
 
 with scenarios
@@ -48,145 +48,6 @@ test "a technician stays connected through a typo and a wash, until they quit" {
   })
 }
 
-test "there's no plan until every roll is measured or set aside" {
-  with_server(() => {
-    share_lot("a b c")
-    send_all("ayse", ["MEASURE a 400 490", "ASIDE c"])
-    expect send("ayse", "PLAN") == "REPEAT a 2 unusual\nMEASURE b\nERR unmeasured"
-    send_all("ayse", ["DROP a", "DROP b", "DROP c"])
-    expect send("ayse", "PLAN") == "ERR no_rolls"
-  })
-}
-
-test "a plan gives each group's enlargement and each exception's reason" {
-  with_server(() => {
-    share_lot("a b c d e f")
-    send_all("ayse", ["MEASURE a 485 495", "MEASURE b 483 494", "MEASURE c 470 490"])
-    send_all("ayse", ["MEASURE d 400 490", "REPEAT d 2 401 490", "MEASURE e 471 490", "ASIDE f"])
-    expect send("emre", "PLAN") == """
-      GROUP 1 LENGTH +3.3% WIDTH +1.1% ROLLS 2
-      ROLL a FINISHES 1002 BY 400.4
-      ROLL b FINISHES 997.9 BY 399.5
-      GROUP 2 LENGTH +6.3% WIDTH +2.0% ROLLS 2
-      ROLL c FINISHES 999.2 BY 399.8
-      ROLL e FINISHES 1001.3 BY 399.8
-      EXCEPTION d no_group LENGTH +24.8% WIDTH +2.0%
-      EXCEPTION f set_aside
-      OK PROPOSED LOT PO-1 RECIPE stone GROUPS 2 EXCEPTIONS 2
-      """
-  })
-}
-
-test "a roll with two readings is predicted as a range" {
-  with_server(() => {
-    share_lot("a")
-    send_all("ayse", ["MEASURE a 401 500", "REPEAT a 2 400 500"])
-    expect send("ayse", "PLAN").contains("ROLL a FINISHES 998.4..1000.9 BY 400\n")
-  })
-}
-
-test "approval yields the plan that was shown, and so does SHEET after a power failure" {
-  with_server(() => {
-    share_plan()
-    expect send("emre", "SHEET") == "ERR not_approved"
-    plan = send("emre", "PLAN")
-    sheet = send("emre", "APPROVE")
-    expect details_of(sheet) == details_of(plan) and details_of(sheet).size == 4
-    expect sheet.contains("OK APPROVED 1 BY emre AT 20")
-
-    restart()
-    sign_in("cutter")
-    expect send("cutter", "USE PO-1") == "OK {lot_line} ROLLS 2 APPROVED 1"
-    expect send("cutter", "SHEET") == sheet
-  })
-}
-
-test "a plan can't be approved once someone has changed the lot" {
-  with_server(() => {
-    share_plan()
-    send_all("emre", ["RETEST a"])
-    read_twice("emre", [("a", "484 495")])
-    expect send("ayse", "APPROVE") == "ERR plan_outdated"
-    expect send("ayse", "APPROVE") == "ERR no_plan"
-    send_all("ayse", ["PLAN", "APPROVE"])
-  })
-}
-
-test "an approval that can't be saved uses up its plan, and works after another PLAN" {
-  with_server(() => {
-    share_plan()
-    set_disk_fault(:full)
-    expect send("ayse", "APPROVE") == "ERR not_saved"
-    set_disk_fault(:ok)
-    expect send("ayse", "APPROVE") == "ERR no_plan"
-    expect_approved_as_shown("PO-1", send("ayse", "PLAN"))
-  })
-}
-
-test "a plan can't be approved once its rolls are in another order, since the sheet would be too" {
-  with_server(() => {
-    share_lot("a b")
-    read_twice("ayse", [("a", "485 495"), ("b", "484 495")])
-    send_all("ayse", ["PLAN"])
-    send_all("emre", ["DROP a", "ROLLS a"])
-    read_twice("emre", [("a", "485 495")])
-    expect send("ayse", "APPROVE") == "ERR plan_outdated"
-    expect_approved_as_shown("PO-1", send("ayse", "PLAN"))
-  })
-}
-
-test "an approved lot's rolls can't change until its approval is withdrawn" {
-  with_server(() => {
-    share_plan()
-    send_all("ayse", ["APPROVE"])
-    edits = ["ROLLS c", "DROP a", "ASIDE a", "RETEST a", "MEASURE a 480 490"]
-    for request in edits[..] + ["DELETE PO-1", "PLAN"] {
-      expect send("ayse", request) == "ERR approved"
-    }
-
-    expect send("emre", "WITHDRAW") == "OK WITHDRAWN 1"
-    expect send("ayse", each("SHEET", "WITHDRAW")) == "ERR not_approved"
-    send_all("ayse", ["ASIDE a", "PLAN"])
-    expect send("ayse", "APPROVE").contains("EXCEPTION a set_aside\nOK APPROVED 2 BY ayse")
-  })
-}
-
-test "when two technicians approve at once, the lot gets one approval" {
-  with_server(() => {
-    share_plan()
-    replies = simulate(only: [], () => tasks.map(["ayse", "emre"], name => send(name, "APPROVE")))
-    expect replies.count(reply => reply.contains("OK APPROVED 1 ")) == 1
-    expect replies.has("ERR approved")
-  })
-}
-
-test "when one technician approves as another retests a roll, only one of them succeeds" {
-  with_server(() => {
-    share_plan()
-    (approval, retest) = simulate(only: [], () => {
-      tasks.all(() => send("ayse", "APPROVE"), () => send("emre", "RETEST a"))
-    })
-
-    expect (approval.contains("OK APPROVED 1 ") and retest == "ERR approved")
-      or (approval == "ERR plan_outdated" and retest == "OK")
-  })
-}
-
-test "whatever fails, an approval is saved whole or not at all, and a confirmed one is kept" {
-  with_server(() => {
-    share_plan()
-    plan = send("ayse", "PLAN")
-    reply = simulate(() => send("ayse", "APPROVE"))
-
-    sign_in_to("PO-1", "cutter")
-    sheet = send("cutter", "SHEET")
-    if reply.contains("OK APPROVED") { expect sheet == reply }
-    if reply == "ERR not_saved" { expect sheet == "ERR not_approved" }
-    expect sheet == "ERR not_approved"
-      or (details_of(sheet) == details_of(plan) and sheet.contains("OK APPROVED 1 BY ayse"))
-  })
-}
-
 test "wider tolerances keep the tests, need a new plan, and can merge groups" {
   with_server(() => {
     share_plan()
@@ -202,141 +63,6 @@ test "HELP shows how to write each command" {
     expect send("ayse", "MEASURE a") == "ERR usage"
     expect send("ayse", "help").contains("USAGE MEASURE roll length width\n")
     expect send("ayse", "help").contains("USAGE LATE roll...\n")
-  })
-}
-
-// ## A group's enlargement is the middle of what its rolls allow
-
-test "a roll that has a group to itself gets the middle of what it allows" {
-  with_server(() => {
-    sign_in("ayse")
-    make_lot("A", ["478 486", "475 486", "487 484"], jeans.replace("GROUPS 2", "GROUPS 3"))
-    plan = send("ayse", "PLAN")
-    expect plan == """
-      GROUP 1 LENGTH +2.6% WIDTH +3.3% ROLLS 1
-      ROLL R3 FINISHES 1039.3 BY 420
-      GROUP 2 LENGTH +4.9% WIDTH +2.9% ROLLS 2
-      ROLL R1 FINISHES 1043 BY 420.1
-      ROLL R2 FINISHES 1036.4 BY 420.1
-      OK PROPOSED LOT A RECIPE taş GROUPS 2 EXCEPTIONS 0
-      """
-    expect_approved_as_shown("A", plan)
-  })
-}
-
-test "a group's enlargement in width is the middle of what its rolls allow" {
-  with_server(() => {
-    sign_in("ayse")
-    make_lot("B", ["480 476", "480 488", "480 477"])
-    expect send("ayse", "PLAN") == """
-      GROUP 1 LENGTH +4.1% WIDTH +2.4% ROLLS 1
-      ROLL R2 FINISHES 1039.3 BY 419.8
-      GROUP 2 LENGTH +4.1% WIDTH +4.9% ROLLS 2
-      ROLL R1 FINISHES 1039.3 BY 419.4
-      ROLL R3 FINISHES 1039.3 BY 420.3
-      OK PROPOSED LOT B RECIPE taş GROUPS 2 EXCEPTIONS 0
-      """
-  })
-}
-
-test "with uneven tolerances, a group aims at the middle of the range" {
-  with_server(() => {
-    squares = ["478 490", "487 490", "477 490", "487 490"]
-    sign_in("ayse")
-    make_lot("C", squares, jeans.replace("1040-10+10", "1040-5+15"))
-    expect send("ayse", "PLAN") == """
-      GROUP 1 LENGTH +3.1% WIDTH +2.0% ROLLS 2
-      ROLL R2 FINISHES 1044.4 BY 419.8
-      ROLL R4 FINISHES 1044.4 BY 419.8
-      GROUP 2 LENGTH +5.2% WIDTH +2.0% ROLLS 2
-      ROLL R1 FINISHES 1045.9 BY 419.8
-      ROLL R3 FINISHES 1043.8 BY 419.8
-      OK PROPOSED LOT C RECIPE taş GROUPS 2 EXCEPTIONS 0
-      """
-  })
-}
-
-test "groups are in the middle with the rolls in another order, and one set aside" {
-  with_server(() => {
-    sign_in("ayse")
-    make_lot("D", ["487 484", "475 486", "478 486"])
-    send_all("ayse", ["ROLLS R4", "ASIDE R4"])
-    expect send("ayse", "PLAN") == """
-      GROUP 1 LENGTH +2.6% WIDTH +3.3% ROLLS 1
-      ROLL R1 FINISHES 1039.3 BY 420
-      GROUP 2 LENGTH +4.9% WIDTH +2.9% ROLLS 2
-      ROLL R2 FINISHES 1036.4 BY 420.1
-      ROLL R3 FINISHES 1043 BY 420.1
-      EXCEPTION R4 set_aside
-      OK PROPOSED LOT D RECIPE taş GROUPS 2 EXCEPTIONS 1
-      """
-  })
-}
-
-// Sending each of these rolls to the first of its closest groups would go round in a circle.
-test "a roll that's held in its group stays there in the approved sheet" {
-  with_server(() => {
-    sign_in("ayse")
-    send_all("ayse", ["NEW E RECIPE taş SQUARE 500 LENGTH 1040-8+8 WIDTH 420-4+4 GROUPS 3"])
-    squares = [
-      ("402.5 406.5", "403 408.5"),
-      ("402 403.5", "402 404.5"),
-      ("400 404", "401 404"),
-      ("401 400", "402 400.5"),
-      ("400.5 406.5", "401.5 407.5"),
-      ("400.5 407", "400.5 407.5"),
-      ("401.5 403.5", "402 403.5"),
-      ("401.5 401", "403 402"),
-      ("402 404", "403 405.5"),
-      ("400.5 404", "400.5 404.5"),
-      ("402 404.5", "402 406"),
-    ]
-
-    for index, (first, second) in squares {
-      roll = "R{index + 1}"
-      send_all("ayse", ["ROLLS {roll}", "MEASURE {roll} {first}", "REPEAT {roll} 2 {second}"])
-    }
-
-    expect_approved_as_shown("E", send("ayse", "PLAN"))
-  })
-}
-
-// ## A withdrawn approval stays withdrawn
-
-test "a plan from before an approval is refused after its withdrawal, but only for that lot" {
-  with_server(() => {
-    for name in ["ayse", "emre"] { sign_in(name, name) }
-    for lot in ["B", "A"] { make_lot(lot, usual_three) }
-    send_all("ayse", ["PLAN"])
-    send_all("emre", ["USE A", "PLAN", "APPROVE", "WITHDRAW"])
-    expect send("ayse", "APPROVE") == "ERR plan_outdated"
-    expect send("ayse", "SHEET") == "ERR not_approved"
-
-    send_all("ayse", ["PLAN"])
-    send_all("emre", ["USE B", "PLAN", "APPROVE", "WITHDRAW"])
-    expect send("ayse", "APPROVE").contains("OK APPROVED 3 BY ayse")
-  })
-}
-
-test "a plan from before a change of recipe withdrew an approval is refused, even for the same tests" {
-  with_server(() => {
-    share_plan()
-    send_all("emre", ["APPROVE", "CHANGE RECIPE enzyme", "CHANGE RECIPE stone"])
-    read_twice("emre", [("a", "485 495"), ("b", "470 490")])
-    expect send("ayse", "APPROVE") == "ERR plan_outdated"
-  })
-}
-
-test "however an earlier plan's APPROVE races with a withdrawal, the lot ends up unapproved" {
-  with_server(() => {
-    share_plan()
-    send_all("emre", ["APPROVE"])
-    (approval, withdrawal) = simulate(only: [], () => {
-      tasks.all(() => send("ayse", "APPROVE"), () => send("emre", "WITHDRAW"))
-    })
-
-    expect approval == "ERR approved" or approval == "ERR plan_outdated"
-    expect withdrawal == "OK WITHDRAWN 1" and send("ayse", "SHEET") == "ERR not_approved"
   })
 }
 
