@@ -2,7 +2,7 @@
 // about the connection itself, and scenes/ has a file for each other subject.
 import server/scenarios { wait, write_bytes }
 import ./scenes/client { send, sign_in, token_of }
-import ./scenes/setups { new_lot }
+import ./scenes/setups { approve_at_limit, new_lot }
 
 with scenarios
 
@@ -18,6 +18,27 @@ test "a line that's too long closes the connection" {
     sign_in("ayse")
     reply = write_bytes("ayse", "x".repeat(5_000), 1s)
     expect reply.bytes().starts_with("ERR too_long") and reply.is_closed()
+  })
+}
+
+test "a line may have 4,096 bytes, and no more" {
+  with_server(() => {
+    sheet = approve_at_limit()
+    expect send("ayse", "SHEET".pad_end(4_096)) == sheet
+    expect send("ayse", "SHEET".pad_end(4_097)) == "ERR too_long"
+  })
+}
+
+test "a request with a bad size, or that isn't UTF-8, leaves the sheet as it was" {
+  with_server(() => {
+    sheet = approve_at_limit()
+    for sizes in ["LENGTH 1040 WIDTH 420-5+5", "LENGTH 1040-10+10 WIDTH 420-420+5"] {
+      expect send("ayse", "TERMS {sizes} GROUPS 2") == "ERR bad_target"
+      expect send("ayse", "SHEET") == sheet
+    }
+
+    expect send("ayse", concat(["LATE ta", [0xFE]])) == "ERR not_utf8"
+    expect send("ayse", "SHEET") == sheet
   })
 }
 
@@ -39,6 +60,14 @@ test "a technician stays connected through a typo and a wash, until they quit" {
     wait(90m)
     reply = write_bytes("emre", "quit\r\n", 1s)
     expect reply.bytes() == "OK goodbye\n" and reply.is_closed()
+  })
+}
+
+test "QUIT with more words leaves the connection open, and ends the choice of lot" {
+  with_server(() => {
+    _ = approve_at_limit()
+    expect send("ayse", "QUIT now") == "ERR unknown_command"
+    expect send("ayse", "SHEET") == "ERR no_lot_chosen"
   })
 }
 

@@ -2,8 +2,8 @@
 """Takes the largest lots through the built server, whole or in deliveries, and checks the sheets.
 
 The check works from the readings that were sent, in exact fractions, and shares no code with the
-server. Other large lots have to get no more exceptions than a grouping that's known to work.
-The test runner sets PROGRAM and PORT.
+server. Other large lots have to get no more exceptions than a grouping that's known to work, and
+the desk is filled to its limit on lots. The test runner sets PROGRAM and PORT.
 """
 import math
 import os
@@ -272,11 +272,31 @@ def planted_lot(seed):
     return f"planted-{seed}", tolerances, groups, squares, strays
 
 
+def fill_desk():
+    """Makes as many lots as an empty desk holds, and then deletes them."""
+    client = Client()
+    lots = [f"L{number}" for number in range(10_000)]
+
+    def make(lot, outcome="OK"):
+        terms = "LENGTH 1040-10+10 WIDTH 420-5+5 GROUPS 2"
+        return client.ask(f"NEW {lot} RECIPE taş SQUARE {SQUARE} {terms}", outcome)
+
+    for lot in lots:
+        make(lot)
+    assert make("X", "ERR")[0][:2] == ["ERR", "too_many_lots"]
+    assert make("L1", "ERR")[0][:2] == ["ERR", "lot_exists"]
+    client.ask("DELETE L1")
+    make("X")
+    for lot in ["X", lots[0], *lots[2:]]:
+        client.ask(f"DELETE {lot}")
+
+
 def main():
     # Each lot has its squares' spread in tenths of a millimeter, and its limit on groups.
     lots = {"even": (80, 6), "mixed": (200, 4), "wild": (2000, 12)}
     server = start_server()
     try:
+        fill_desk()
         with ThreadPoolExecutor() as pool:
             results = dict(zip(lots, pool.map(lambda lot: approve_lot(lot, *lots[lot]), lots)))
         assert results["even"][1] == 0, "an even lot needs no exceptions"

@@ -1,10 +1,11 @@
 // Approving a lot for the first time, and withdrawing an approval.
 import tasks
-import server/scenarios { set_disk_fault }
+import server/scenarios { close, kill, set_disk_fault, start }
 import ../main { with_server }
 import ./client { details_of, restart, send, send_all, sign_in, sign_in_to }
 import ./setups {
-  expect_approved_as_shown, lot_line, make_lot, read_twice, share_lot, share_plan, usual_three,
+  approve_at_limit, expect_approved_as_shown, first_delivery, lot_line, make_lot, read_twice,
+  share_lot, share_plan, usual_three,
 }
 
 with scenarios
@@ -149,5 +150,20 @@ test "however an earlier plan's APPROVE races with a withdrawal, the lot ends up
 
     expect approval == "ERR approved" or approval == "ERR plan_outdated"
     expect withdrawal == "OK WITHDRAWN 1" and send("ayse", "SHEET") == "ERR not_approved"
+  })
+}
+
+test "an approval's number isn't given out again, though its lot is deleted and the desk killed" {
+  with_server(() => {
+    _ = approve_at_limit()
+    send_all("ayse", ["WITHDRAW", "DELETE A"])
+    kill()
+    close("ayse")
+    start([])
+
+    sign_in("ayse")
+    make_lot("A", ["485 495", "484 495", "473 495"])
+    send_all("ayse", ["PLAN"])
+    expect send("ayse", "APPROVE").starts_with("{first_delivery}\nOK APPROVED 2 ")
   })
 }

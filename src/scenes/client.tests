@@ -16,9 +16,12 @@ pub fn sign_in_to(lot: Str, connection: Str, technician: Str = "ayse") {
 
 // Sends a request on the named connection, which stays open. Returns the reply without a refusal's
 // advice, or nothing if there wasn't one.
-pub fn send(connection: Str, request: Str) -> Text {
-  reply = write_bytes(connection, "{request}\n", 10s).bytes().utf8_lossy()
-  reply.lines().map(line => without_advice(line)).join("\n")
+pub fn send(connection: Str, request: [u8]) -> Text {
+  whole_reply(connection, request).lines().map(line => without_advice(line)).join("\n")
+}
+
+fn whole_reply(connection: Str, request: [u8]) -> Text {
+  write_bytes(connection, concat([request, "\n"]), 10s).bytes().utf8_lossy()
 }
 
 fn without_advice(line: Str) -> Text {
@@ -34,7 +37,7 @@ pub fn send_all(connection: Str, requests: [Str]) {
 
 // Sends a request that has to be refused, and returns the reply's last line with its advice.
 pub fn refusal_of(connection: Str, request: Str) -> Text {
-  reply = write_bytes(connection, "{request}\n", 10s).bytes().utf8_lossy()
+  reply = whole_reply(connection, request)
   reply.lines().last() else panic("there was no reply")
 }
 

@@ -45,6 +45,24 @@ test "a roll with two readings is predicted as a range" {
   })
 }
 
+test "cloth that grows is planned smaller" {
+  with_server(() => {
+    sign_in("ayse")
+    make_lot("A", [], untested: 3)
+    for square in ["R1 505 500", "R2 504 500", "R3 506 500"] {
+      expect send("ayse", "MEASURE {square}").starts_with("OK")
+    }
+
+    expect send("ayse", "PLAN") == """
+      GROUP 1 LENGTH -1.0% WIDTH +0.0% ROLLS 3
+      ROLL R1 FINISHES 1039.9 BY 420
+      ROLL R2 FINISHES 1037.8 BY 420
+      ROLL R3 FINISHES 1042 BY 420
+      OK PROPOSED LOT A RECIPE taş GROUPS 1 EXCEPTIONS 0
+      """
+  })
+}
+
 // ## A group's enlargement is the middle of what its rolls allow
 
 test "a roll that has a group to itself gets the middle of what it allows" {

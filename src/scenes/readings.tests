@@ -49,6 +49,17 @@ test "a square that's an outlier once another roll has gone is asked for again" 
   })
 }
 
+test "a doubt stays though the median moves to its reading" {
+  with_server(() => {
+    sign_in("ayse")
+    make_lot("A", ["470 490", "470 490"], untested: 2)
+    expect send("ayse", "MEASURE R3 490 490") == "REPEAT R3 2 outlier\nOK R3 doubted 490x490"
+    first_two = "REPEAT R1 2 outlier\nREPEAT R2 2 outlier"
+    expect send("ayse", "MEASURE R4 490 490") == "{first_two}\nOK R4 measured 490x490"
+    expect send("ayse", "PLAN") == "{first_two}\nREPEAT R3 2 outlier\nERR unmeasured"
+  })
+}
+
 test "whatever fails, a reading is saved with the doubts that it raises, and a confirmed one is kept" {
   with_server(() => {
     share_lot("a b c")

@@ -4,7 +4,8 @@ import server/scenarios
 import ../main { with_server }
 import ./client { refusal_of, send, send_all, sign_in, sign_in_to }
 import ./setups {
-  approve_at_limit, approve_first_delivery, lot_line, new_lot, share_lot, share_plan,
+  approve_at_limit, approve_first_delivery, lot_line, make_lot, new_lot, share_lot, share_plan,
+  usual_three,
 }
 
 with scenarios
@@ -79,6 +80,17 @@ test "a change of recipe discards the tests of approved and late rolls alike" {
     status = send("ayse", "STATUS")
     expect status.count(" untested\n") == 4 and status.ends_with(" ROLLS 4")
     expect send("ayse", "SHEET") == "ERR not_approved"
+  })
+}
+
+test "a change of recipe brings back a roll that was set aside, and names are case-sensitive" {
+  with_server(() => {
+    sign_in("ayse")
+    make_lot("A", usual_three)
+    send_all("ayse", ["ROLLS r1", "ASIDE r1", "PLAN"])
+    expect send("ayse", "APPROVE").contains("\nEXCEPTION r1 set_aside\nOK APPROVED 1 ")
+    expect send("ayse", "CHANGE RECIPE enzim") == "OK WITHDRAWN 1"
+    expect send("ayse", "PLAN") == "MEASURE R1\nMEASURE R2\nMEASURE R3\nMEASURE r1\nERR unmeasured"
   })
 }
 

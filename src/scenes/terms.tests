@@ -317,6 +317,29 @@ test "terms are refused if a `no_group` line's enlargement would put its roll ou
   })
 }
 
+test "an exception with no enlargement never stands in the way of new terms" {
+  with_server(() => {
+    _ = approve_at_limit()
+    send_all("ayse", [terms_line("1040-2+2", 2), "LATE R4 R5 R6"])
+    send_all("ayse", ["MEASURE R4 440 495", "REPEAT R4 2 450 495", "REPEAT R4 3 460 495"])
+    send_all("ayse", ["MEASURE R5 400 495", "REPEAT R5 2 402 495", "ASIDE R6", "PLAN", "APPROVE"])
+    expect send("ayse", terms_line("1040-10+10", 2)) == "OK"
+
+    sheet = send("ayse", "SHEET")
+    expect sheet.ends_with(" GROUPS 2 EXCEPTIONS 3")
+    expect details_of(sheet).join("\n") == """
+      CUT TO LENGTH 1040-10+10 WIDTH 420-5+5
+      DELIVERY 2 WAS FOR LENGTH 1040-2+2 WIDTH 420-5+5
+      {first_delivery}
+      EXCEPTION R4 erratic DELIVERY 2
+      EXCEPTION R5 no_pattern DELIVERY 2
+      EXCEPTION R6 set_aside DELIVERY 2
+      """
+    expect send("ayse", terms_line("1040-1+1", 2))
+      == "MISFIT R1 FINISHES 1041.1 BY 420\nMISFIT R2 FINISHES 1038.9 BY 420\nERR approved"
+  })
+}
+
 test "refused terms get their reasons and advice to WITHDRAW, and only refused ROLLS offers LATE" {
   with_server(() => {
     _ = approve_at_limit()
