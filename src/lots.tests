@@ -1,82 +1,11 @@
 import random
-import ./sizing { Target }
+import ./sample_lots { untested_lot, with_approval }
 
-const terms = Terms {
-  length: Target { size: 1000, under: 10, over: 10 },
-  width: Target { size: 400, under: 4, over: 4 },
-  max_groups: 2,
-}
-
-fn lot_of(names: [Name]) -> Lot {
-  var lot = Lot("stone", 500, terms)
-  lot.add_rolls(names)
-  lot
-}
-
-test "a roll can't be added twice, even on one line" {
-  var lot = lot_of(["a"])
-  expect lot.add_rolls(["a"]) fails :roll_exists
-  expect lot.add_rolls(["b", "b"]) fails :roll_exists
-}
-
-test "a lot holds a thousand rolls" {
-  var lot = lot_of(List.filled_by(1_000, i => Name("r{i}")))
-  expect lot.add_rolls(["extra"]) fails :too_many_rolls
-}
-
-test "late rolls count toward the thousand" {
-  var lot = lot_of(List.filled_by(999, i => Name("r{i}")))
-  for _, edit test in lot.rolls { test = :set_aside }
-
-  lot.approve(lot, Approval {
-    number: 1,
-    technician: "ayse",
-    at: Moment.epoch(),
-    terms,
-    patterns: [],
-  })
-
-  expect lot.add_late_rolls(["a", "b"]) fails :too_many_rolls
-  lot.add_late_rolls(["a"])
-  expect lot.add_late_rolls(["b"]) fails :too_many_rolls
-}
-
-test "dropping a roll keeps the others in order" {
-  var lot = lot_of(["a", "b", "c"])
-  _ = lot.drop_roll("a")
-  expect lot.rolls.keys() == ["b", "c"]
-  expect lot.drop_roll("a") fails :no_such_roll
-}
-
-fn Lot.measure_first(edit self, roll: Name, length: Length, width: Length) -> List<Name> {
-  @measure(@recipe, roll, 1, Reading { length, width })
-}
-
-test "a square over 3 points from the median is doubted, in either direction" {
-  var lot = lot_of(["a", "b", "c", "d", "e", "f"])
-  for roll in ["a", "b", "c"] { expect lot.measure_first(Name(roll), 480, 490) == [] }
-  expect lot.measure_first("d", 465, 505) == []
-  expect lot.measure_first("e", 495.1, 490) == ["e"]
-  expect lot.measure_first("f", 480, 474.9) == ["f"]
-}
-
-test "a slip in the first square is noticed once there are others to compare it with" {
-  var lot = lot_of(["a", "b", "c"])
-  expect lot.measure_first("a", 458, 490) == []
-  expect lot.measure_first("b", 485, 490) == []
-  expect lot.measure_first("c", 484, 490) == ["a"]
-}
-
-test "of an even number of squares, the median is the longer of the middle two" {
-  var lot = lot_of(["a", "b", "c", "d"])
-  expect lot.measure_first("a", 470, 490) == [] and lot.measure_first("b", 470, 490) == []
-  expect lot.measure_first("c", 490, 490) == ["c"]
-  expect lot.measure_first("d", 490, 490) == ["a", "b"]
-}
+// ## Lots that no method could make
 
 // A lot with any tests at all, as an earlier release might have saved it.
-pub fn as_saved(recipe: Name, square: Length, lot_terms: Terms, rolls: Map<Name, Test>) -> Lot {
-  Lot { recipe, square, terms: lot_terms, rolls }
+pub fn as_saved(recipe: Name, square: Length, terms: Terms, rolls: Map<Name, Test>) -> Lot {
+  Lot { recipe, square, terms, rolls }
 }
 
 // The lot with these tests, whatever doubts their readings would have raised.
@@ -87,7 +16,65 @@ pub fn with_tests(take lot: Lot, tests: [(Name, Test)]) -> Lot {
 }
 
 // The lot with these terms, whether or not they'd be refused.
-pub fn with_terms(lot: Lot, lot_terms: Terms) -> Lot { Lot { ..lot, terms: lot_terms } }
+pub fn with_terms(lot: Lot, terms: Terms) -> Lot { Lot { ..lot, terms } }
+
+// ## Rolls
+
+test "a roll can't be added twice, even on one line" {
+  var lot = untested_lot(["a"])
+  expect lot.add_rolls(["a"]) fails :roll_exists
+  expect lot.add_rolls(["b", "b"]) fails :roll_exists
+}
+
+test "a lot holds a thousand rolls" {
+  var lot = untested_lot(List.filled_by(1_000, i => Name("r{i}")))
+  expect lot.add_rolls(["extra"]) fails :too_many_rolls
+}
+
+test "late rolls count toward the thousand" {
+  var lot = untested_lot(List.filled_by(999, i => Name("r{i}")))
+  for _, edit test in lot.rolls { test = :set_aside }
+
+  lot = with_approval(lot)
+  expect lot.add_late_rolls(["a", "b"]) fails :too_many_rolls
+  lot.add_late_rolls(["a"])
+  expect lot.add_late_rolls(["b"]) fails :too_many_rolls
+}
+
+test "dropping a roll keeps the others in order" {
+  var lot = untested_lot(["a", "b", "c"])
+  _ = lot.drop_roll("a")
+  expect lot.rolls.keys() == ["b", "c"]
+  expect lot.drop_roll("a") fails :no_such_roll
+}
+
+// ## Doubt
+
+fn Lot.measure_first(edit self, roll: Name, length: Length, width: Length) -> List<Name> {
+  @measure(@recipe, roll, 1, Reading { length, width })
+}
+
+test "a square over 3 points from the median is doubted, in either direction" {
+  var lot = untested_lot(["a", "b", "c", "d", "e", "f"])
+  for roll in ["a", "b", "c"] { expect lot.measure_first(Name(roll), 480, 490) == [] }
+  expect lot.measure_first("d", 465, 505) == []
+  expect lot.measure_first("e", 495.1, 490) == ["e"]
+  expect lot.measure_first("f", 480, 474.9) == ["f"]
+}
+
+test "a slip in the first square is noticed once there are others to compare it with" {
+  var lot = untested_lot(["a", "b", "c"])
+  expect lot.measure_first("a", 458, 490) == []
+  expect lot.measure_first("b", 485, 490) == []
+  expect lot.measure_first("c", 484, 490) == ["a"]
+}
+
+test "of an even number of squares, the median is the longer of the middle two" {
+  var lot = untested_lot(["a", "b", "c", "d"])
+  expect lot.measure_first("a", 470, 490) == [] and lot.measure_first("b", 470, 490) == []
+  expect lot.measure_first("c", 490, 490) == ["c"]
+  expect lot.measure_first("d", 490, 490) == ["a", "b"]
+}
 
 // The cloth shrinks by 1.3 to 3.5 points more one way than the other, and all its squares are
 // alike.
@@ -96,7 +83,7 @@ test "whichever square is typed sideways, that one is doubted, and no other" (se
   rolls = List.filled_by(3 + rng.below(8), i => Name("r{i}"))
   (slipped, is_longer) = (rolls[rng.below(rolls.size)], rng.below(2) == 0)
   (shorter, gap) = (4_500 + rng.below(300), 75 + rng.below(90))
-  var lot = lot_of(rolls), doubted = List<Name>()
+  var lot = untested_lot(rolls), doubted = List<Name>()
   for roll in rolls {
     short = Length.units(shorter + rng.below(11))
     long = Length.units(shorter + gap + rng.below(11))

@@ -1,10 +1,10 @@
 import random
-import ./lots { Approval }
 import ./names { Name }
 import ./replies
+import ./sample_lots { approve, jeans, measured_lot, trusted_lot, untested_lot, with_approval }
 import ./sheets
 import ./sizing { GroupLimit, Length, Target, Terms, Tolerance }
-import ./washes { Reading, Test }
+import ./washes { Reading }
 
 // There are few rolls and recipes, so that steps often meet on the same one.
 type Roll = a | b | c | d
@@ -51,18 +51,7 @@ fn Desk.run(edit self, step: Step) {
       _ = @lot.change_recipe(Name(recipe.name))
     }
     :plan => @shown = propose(@lot)
-    :approve => {
-      Plan { lot, patterns, held } = @shown else return
-      at = Moment.epoch()
-      @lot.approve(lot, Approval {
-        number: 1,
-        technician: "ayse",
-        at,
-        terms: lot.terms,
-        patterns,
-        held,
-      })
-    }
+    :approve => if @shown is some(plan) { approve(edit @lot, plan) }
     :withdraw => _ = @lot.withdraw()
   }
 }
@@ -82,8 +71,8 @@ fn Desk.expect_good_sheet(self) {
 
 fn expect_good_sheets(steps: [Step]) {
   size = Target { size: 1000, under: 10, over: 10 }
-  var desk = Desk { lot: Lot("stone", 500, Terms { length: size, width: size, max_groups: 2 }) }
-  desk.lot.add_rolls(["a", "b", "c", "d"])
+  terms = Terms { length: size, width: size, max_groups: 2 }
+  var desk = Desk { lot: untested_lot(["a", "b", "c", "d"], terms) }
   for step in steps {
     desk.run(step) catch _ {}  // A step may be refused, and the sheet still has to be right.
     desk.expect_good_sheet()
@@ -110,33 +99,9 @@ test "a lot can be approved after one roll's repeats have put others in doubt" {
 
 // ## A group's enlargement is the middle of what its rolls allow
 
-const jeans = Terms {
-  length: Target { size: 1040, under: 10, over: 10 },
-  width: Target { size: 420, under: 5, over: 5 },
-  max_groups: 3,
-}
-
-// Each roll has one reading, which is trusted. The rolls are R1, R2 and so on.
-fn lot_of(squares: [(Length, Length)], terms: Terms = jeans) -> Lot {
-  var rolls = Map<Name, Test>()
-  for index, (length, width) in squares {
-    rolls[Name("R{index + 1}")] = :single(Reading { length, width })
-  }
-
-  lots.as_saved("taş", 500, terms, rolls)
-}
-
 test "an approved sheet that's off its middle reads as it did, until it's withdrawn" {
-  var lot = lot_of([(478, 486), (475, 486), (487, 484)])
   patterns = [Pattern { length: 36, width: 31 }, Pattern { length: 52, width: 29 }]
-  lot.approve(lot, Approval {
-    number: 1,
-    technician: "ayse",
-    at: Moment.epoch(),
-    terms: jeans,
-    patterns,
-  })
-
+  var lot = with_approval(trusted_lot([(478, 486), (475, 486), (487, 484)]), patterns)
   expect replies.approved("A", lot).starts_with("""
     GROUP 1 LENGTH +3.6% WIDTH +3.1% ROLLS 1
     ROLL R3 FINISHES 1049.4 BY 419.2
@@ -153,7 +118,7 @@ test "an approved sheet that's off its middle reads as it did, until it's withdr
     GROUP 2 LENGTH +4.9% WIDTH +2.9% ROLLS 2
     ROLL R1 FINISHES 1043 BY 420.1
     ROLL R2 FINISHES 1036.4 BY 420.1
-    OK PROPOSED LOT A RECIPE taş GROUPS 2 EXCEPTIONS 0
+    OK PROPOSED LOT A RECIPE stone GROUPS 2 EXCEPTIONS 0
     """
 }
 
@@ -195,7 +160,7 @@ fn drawn_lot(seed: u64) -> Lot {
     (Length.units(4_730 + rng.below(150)), Length.units(4_760 + rng.below(150)))
   })
 
-  lot_of(squares, terms)
+  trusted_lot(squares, terms)
 }
 
 fn expect_centered(plan: Plan) {
@@ -228,7 +193,7 @@ test "in ordinary lots, each roll is also in its closest group" {
 }
 
 test "a roll that was left out joins a group whose pattern moves to suit it" {
-  lot = lot_of([(487, 484), (491, 484)])
+  lot = trusted_lot([(487, 484), (491, 484)])
   expect settled(lot, [Pattern { length: 36, width: 33 }]).sheet().groups
     == [Group { pattern: Pattern { length: 22, width: 33 }, rolls: ["R1", "R2"] }]
 }
@@ -238,15 +203,13 @@ test "a roll that was left out joins a group whose pattern moves to suit it" {
 fn lot_read_twice(leg: Tolerance, waist: Tolerance, squares: [[Length; 4]]) -> Lot {
   length = Target { size: 1040, under: leg, over: leg }
   width = Target { size: 420, under: waist, over: waist }
-  var lot = Lot("taş", 500, Terms { ..jeans, length, width })
-  for index, sides in squares {
-    roll = Name("R{index + 1}")
-    lot.add_rolls([roll])
-    _ = lot.measure("taş", roll, 1, Reading { length: sides[0], width: sides[1] })
-    _ = lot.measure("taş", roll, 2, Reading { length: sides[2], width: sides[3] })
-  }
+  rolls = List.filled_by(squares.size, index => {
+    sides = squares[index]
+    readings = [0, 2].map(at => Reading { length: sides[at], width: sides[at + 1] })
+    (Name("R{index + 1}"), readings)
+  })
 
-  lot
+  measured_lot(rolls, Terms { ..jeans, length, width })
 }
 
 test "if only ties send rolls round in a circle, both rules are kept" {
@@ -295,7 +258,7 @@ test "however soon the rounds run out, groups are centered and no roll is lost" 
 }
 
 test "once every roll is held, an exception can still join a group" {
-  lot = lot_of([(487, 484), (491, 484)])
+  lot = trusted_lot([(487, 484), (491, 484)])
   expect settled(lot, [Pattern { length: 36, width: 33 }], rounds: 0).sheet().groups
     == [Group { pattern: Pattern { length: 22, width: 33 }, rolls: ["R1", "R2"] }]
 }
@@ -303,7 +266,7 @@ test "once every roll is held, an exception can still join a group" {
 test "once every roll is held, groups that have the same middle become one" {
   patterns = [Pattern { length: 24, width: 33 }, Pattern { length: 28, width: 33 }]
   held = Map.of_pairs([(Name("R2"), patterns[1])])
-  start = Plan { lot: lot_of([(487, 484), (487, 484)]), patterns, held }
+  start = Plan { lot: trusted_lot([(487, 484), (487, 484)]), patterns, held }
   expect start.sheet().groups.size == 2
   expect held_in_place(start).sheet().groups
     == [Group { pattern: Pattern { length: 26, width: 33 }, rolls: ["R1", "R2"] }]

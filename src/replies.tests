@@ -6,6 +6,7 @@ import system { FakeDisk, FakeEnv }
 import server/rules
 import server/saved_state
 import ./fit { Pattern }
+import ./sample_lots { approve, with_approval }
 import ./session { Session }
 import ./sizing { GroupLimit, Length, Target, Tolerance }
 import ./state { database }
@@ -165,18 +166,7 @@ fn approved_lot(saved: Saved) -> Lot {
     if roll.held_with is some(pattern) { held[roll.name] = pattern }
   }
 
-  var lot = lots.as_saved("taş", 500, saved.terms, tests)
-  at = Moment.epoch()
-  lot.approve(lot, Approval {
-    number: 7,
-    technician: "ayse",
-    at,
-    terms: saved.terms,
-    patterns: saved.patterns,
-    held,
-  })
-
-  lot
+  with_approval(lots.as_saved("taş", 500, saved.terms, tests), saved.patterns, held, number: 7)
 }
 
 test "whatever an approval saved, its sheet reads as it did in the first releases" (seed: u64) {
@@ -332,16 +322,7 @@ fn expect_deliveries_as_on_paper(seed: u64, revisions: Int) {
     plan = plans.propose(lot)
     expect proposed("A", plan) == paper.text(terms, "PROPOSED")
 
-    Plan { lot: seen, patterns, held } = plan
-    lot.approve(seen, Approval {
-      number,
-      technician: "ayse",
-      at: Moment.epoch(),
-      terms,
-      patterns,
-      held,
-    })
-
+    approve(edit lot, plan, number)
     expect approved("A", lot) == paper.text(terms, "APPROVED {number} BY ayse AT {Moment.epoch()}")
   }
 }

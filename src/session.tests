@@ -3,40 +3,13 @@ import bytes
 import codec
 import system { FakeDisk }
 import server/saved_state
-import ./lots { Approval }
-import ./sizing { Length, Target, Terms }
+import ./sample_lots { jeans, trusted_lot, with_approval }
+import ./sizing { Target, Terms }
 import ./washes { Reading, Test }
 
 with Fs, Disk, FileInfo, FileControl = FakeDisk.new()
 
-const terms = Terms {
-  length: Target { size: 1040, under: 10, over: 10 },
-  width: Target { size: 420, under: 5, over: 5 },
-  max_groups: 3,
-}
-
-// Each roll has one reading, which is trusted. The rolls are R1, R2 and so on.
-fn lot_of(lengths: [Length], width: Length = 490) -> Lot {
-  var rolls = Map<Name, Test>()
-  for index, length in lengths {
-    rolls[Name("R{index + 1}")] = :single(Reading { length, width })
-  }
-
-  lots.as_saved("stone", 500, terms, rolls)
-}
-
-fn approved_earlier(take lot: Lot) -> Lot {
-  patterns = plans.propose(lot).patterns
-  lot.approve(lot, Approval {
-    number: 7,
-    technician: "emre",
-    at: Moment.epoch(),
-    terms: lot.terms,
-    patterns,
-  })
-
-  lot
-}
+fn approved_earlier(lot: Lot) -> Lot { with_approval(lot, plans.propose(lot).patterns, number: 7) }
 
 // Returns a dialogue in which the lot and its recipe have been chosen.
 fn dialogue_about(lot: Lot) -> Session {
@@ -48,7 +21,9 @@ fn dialogue_about(lot: Lot) -> Session {
 }
 
 // The median was 485 until a fifth roll was dropped. Now it's 495, which is 5 points from R2.
-fn lot_with_outlier() -> Lot { lot_of([485, 470, 495, 495]) }
+fn lot_with_outlier() -> Lot {
+  trusted_lot([(485, 490), (470, 490), (495, 490), (495, 490)])
+}
 
 fn expect_repeat_before_approval(edit dialogue: Session) {
   expect dialogue.respond("PLAN").starts_with("REPEAT R2 2 outlier\nERR unmeasured")
@@ -76,7 +51,7 @@ test "a sheet that was approved with an outlier reads as it did, until it's with
 }
 
 // Neither reading has a median to be checked by.
-fn lot_of_two() -> Lot { lot_of([485, 484], width: 495) }
+fn lot_of_two() -> Lot { trusted_lot([(485, 495), (484, 495)]) }
 
 const sheet_of_two = """
   GROUP 1 LENGTH +3.2% WIDTH +1.0% ROLLS 2
@@ -128,7 +103,7 @@ test "a lot that was approved on single readings takes late rolls, and isn't che
 const sideways = Test.single(Reading { length: 495, width: 485 })
 
 fn lot_with_sideways() -> Lot {
-  lots.with_tests(lot_of([485, 484, 486], 495), [("R4", sideways)])
+  lots.with_tests(trusted_lot([(485, 495), (484, 495), (486, 495)]), [("R4", sideways)])
 }
 
 fn expect_sideways_repeated(edit dialogue: Session) {
@@ -146,7 +121,7 @@ test "a sideways square that an earlier release trusted is asked for again befor
 
 test "a late roll's sideways square that an earlier release trusted is asked for again" {
   with saved_state.Store = database.open_in("data") {
-    var lot = approved_earlier(lot_of([485, 484, 473], 495))
+    var lot = approved_earlier(trusted_lot([(485, 495), (484, 495), (473, 495)]))
     lot.add_late_rolls(["R4"])
     var dialogue = dialogue_about(lots.with_tests(lot, [("R4", sideways)]))
     expect_sideways_repeated(edit dialogue)
@@ -163,7 +138,7 @@ test "a sheet that was approved with a sideways square reads as it did, until it
       ROLL R1 FINISHES 1040.1 BY 420
       ROLL R2 FINISHES 1037.9 BY 420
       ROLL R3 FINISHES 1042.2 BY 420
-      OK APPROVED 7 BY emre AT {Moment.epoch()} LOT A RECIPE stone GROUPS 2 EXCEPTIONS 0
+      OK APPROVED 7 BY ayse AT {Moment.epoch()} LOT A RECIPE stone GROUPS 2 EXCEPTIONS 0
       """
     expect dialogue.respond("WITHDRAW") == "OK WITHDRAWN 7"
     expect_sideways_repeated(edit dialogue)
@@ -207,7 +182,7 @@ const sheet_of_two_deliveries = """
 
 test "an old row is read with its history, and each approval gets the lot's terms" {
   lot = lot_from_row(row_of_two_deliveries)
-  expect lot.terms == Terms { ..terms, max_groups: 2 } and (lot.serial, lot.withdrawals) == (1, 1)
+  expect lot.terms == Terms { ..jeans, max_groups: 2 } and (lot.serial, lot.withdrawals) == (1, 1)
   expect lot.approvals().map(it => (it.number, it.terms)) == [(2, lot.terms), (3, lot.terms)]
   expect replies.approved("A", lot) == sheet_of_two_deliveries
 }
@@ -250,8 +225,8 @@ test "an old row's late rolls get a group of their own under a higher limit" {
 
 test "a lot keeps terms that a `no_group` roll doesn't meet, but isn't given them again" {
   with saved_state.Store = database.open_in("data") {
-    one_group = Terms { ..terms, max_groups: 1 }
-    lot = approved_earlier(lots.with_terms(lot_of([485, 485, 473], 495), one_group))
+    one_group = Terms { ..jeans, max_groups: 1 }
+    lot = approved_earlier(trusted_lot([(485, 495), (485, 495), (473, 495)], one_group))
     taken = Terms { ..one_group, length: Target { size: 1040, under: 0, over: 20 } }
     var dialogue = dialogue_about(lots.with_terms(lot, taken))
     expect dialogue.respond("STATUS").contains(" LENGTH 1040-0+20 WIDTH 420-5+5 GROUPS 1 ")

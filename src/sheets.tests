@@ -1,55 +1,47 @@
+import ./sample_lots { measured_lot, round_sizes }
 import ./sizing { Length, Target, Terms }
 import ./washes { Reading }
 
-const terms = Terms {
-  length: Target { size: 1000, under: 10, over: 10 },
-  width: Target { size: 400, under: 4, over: 4 },
-  max_groups: 2,
-}
-
-// Each roll has these lengths for its readings, and keeps its width.
-fn lot_of(rolls: [(Name, List<Length>)], lot_terms: Terms = terms) -> Lot {
-  var lot = Lot("stone", 500, lot_terms)
-  for (roll, lengths) in rolls {
-    lot.add_rolls([roll])
-    for index, length in lengths {
-      _ = lot.measure("stone", roll, index + 1, Reading { length, width: 500 })
-    }
-  }
-
-  lot
-}
+// Readings of a square that kept its width.
+fn lengths(sides: [Length]) -> List<Reading> { sides.map(length => Reading { length, width: 500 }) }
 
 fn longer_by(length: Int) -> Pattern { Pattern { length, width: 0 } }
 
 test "a roll that two patterns suit joins the closer one, and an unused pattern has no group" {
-  sheet = make(lot_of([("a", [500, 500])]), [longer_by(9), longer_by(-2), longer_by(50)], Map())
+  lot = measured_lot([("a", lengths([500, 500]))])
+  sheet = make(lot, [longer_by(9), longer_by(-2), longer_by(50)], Map())
   expect sheet == Sheet { groups: [Group { pattern: longer_by(-2), rolls: ["a"] }], exceptions: [] }
 }
 
 test "a held roll stays with its pattern, but only if the plan has it and it suits the roll" {
   (held_with, joins) = each((9, 9), (8, -2), (50, -2))
   held = Map.of_pairs([(Name("a"), longer_by(held_with))])
-  sheet = make(lot_of([("a", [500, 500])]), [longer_by(9), longer_by(-2), longer_by(50)], held)
+  lot = measured_lot([("a", lengths([500, 500]))])
+  sheet = make(lot, [longer_by(9), longer_by(-2), longer_by(50)], held)
   expect sheet.groups == [Group { pattern: longer_by(joins), rolls: ["a"] }]
 }
 
 test "each exception has its reason" {
-  var lot = lot_of([("far", [400, 400]), ("wild", [400, 410, 420]), ("torn", []), ("open", [400])])
+  var lot = measured_lot([
+    ("far", lengths([400, 400])),
+    ("wild", lengths([400, 410, 420])),
+    ("torn", []),
+    ("open", lengths([400])),
+  ])
   _ = lot.set_aside("torn")
   expect make(lot, [longer_by(0)], Map()).exceptions.map(exception => exception.reason)
     == [:no_group(longer_by(250)), :erratic, :set_aside, :unmeasured]
 }
 
 test "a roll whose two readings span more than the tolerance has no pattern" {
-  tight = Terms { ..terms, length: Target { size: 1000, under: 2, over: 2 } }
-  sheet = make(lot_of([("a", [400, 402])], tight), [longer_by(247)], Map())
+  tight = Terms { ..round_sizes, length: Target { size: 1000, under: 2, over: 2 } }
+  sheet = make(measured_lot([("a", lengths([400, 402]))], tight), [longer_by(247)], Map())
   expect sheet.exceptions == [Exception { roll: "a", reason: :no_pattern }]
 }
 
 test "the enlargement that a `no_group` line gives would put its roll in a group" (loss: u8) {
   length = Length.units(4_200 - Int(loss))
-  lot = lot_of([("far", [length, Length(length + 1.5)])])
+  lot = measured_lot([("far", lengths([length, Length(length + 1.5)]))])
   expect make(lot, [], Map()).exceptions is [Exception { reason: :no_group(own), .. }]
     and make(lot, [own], Map()).groups == [Group { pattern: own, rolls: ["far"] }]
 }

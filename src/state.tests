@@ -1,21 +1,10 @@
 // These tests break the rules on purpose. No command does, so nothing else would notice if one of
 // them allowed too much.
-import ./sizing { Length, Target, Terms }
+import ./sample_lots { round_sizes, untested_lot, with_approval }
+import ./sizing { Length, Terms }
 import ./washes { Reading }
 
-const size = Target { size: 1000, under: 10, over: 10 }
-const terms = Terms { length: size, width: size, max_groups: 1 }
-
-fn untested_lot(
-  recipe: Name = "stone",
-  rolls: [Name] = ["a", "b"],
-  square: Length = 500,
-  lot_terms: Terms = terms,
-) -> Lot {
-  var lot = Lot(recipe, square, lot_terms)
-  lot.add_rolls(rolls)
-  lot
-}
+const other_terms = Terms { ..round_sizes, max_groups: 3 }
 
 // These lots are too small for a median, so each roll is read twice.
 fn measured(take lot: Lot, length: Length = 485) -> Lot {
@@ -28,19 +17,7 @@ fn measured(take lot: Lot, length: Length = 485) -> Lot {
   lot
 }
 
-fn approved(take lot: Lot, number: Int = 1) -> Lot {
-  lot.approve(lot.for_plan(), Approval {
-    number,
-    technician: "ayse",
-    at: Moment.epoch(),
-    terms: lot.terms,
-    patterns: [],
-  })
-
-  lot
-}
-
-fn approved_lot(recipe: Name) -> Lot { approved(measured(untested_lot(recipe))) }
+fn approved_lot(recipe: Name) -> Lot { with_approval(measured(untested_lot(recipe: recipe))) }
 
 // Whether the store's rules let `now` take the place of `was`.
 fn may_save(was: Lot, now: Lot?) -> Bool {
@@ -60,7 +37,7 @@ fn may_follow(before: State, after: State) -> Bool {
 test "the store refuses to replace or remove an approved lot" {
   stone = approved_lot("stone")
   expect not may_save(stone, approved_lot("enzyme"))
-  expect not may_save(stone, approved(measured(untested_lot()), number: 2))
+  expect not may_save(stone, with_approval(measured(untested_lot()), number: 2))
   expect not may_save(stone, none)
 
   var changed = copy stone
@@ -76,16 +53,17 @@ test "an approved lot may stay as it is, or lose just its approval" {
 test "no other unapproved lot can take an approved lot's place" {
   recipe = each(Name("stone"), Name("enzyme"))
   other = each(
-    untested_lot(recipe, rolls: ["a"]),
-    untested_lot(recipe, rolls: ["b", "a"]),
-    untested_lot(recipe, square: 499),
-    untested_lot(recipe, lot_terms: Terms { ..terms, max_groups: 2 }),
+    untested_lot(["a"], recipe: recipe),
+    untested_lot(["b", "a"], recipe: recipe),
+    untested_lot(recipe: recipe, square: 499),
+    untested_lot(terms: other_terms, recipe: recipe),
   )
   expect not may_save(approved_lot("stone"), each(other, measured(other)))
 }
 
 test "an approved lot's tests go only with its recipe, and then all of them do" {
-  other = each(untested_lot(), measured(untested_lot(), 484), measured(untested_lot("enzyme")))
+  other =
+    each(untested_lot(), measured(untested_lot(), 484), measured(untested_lot(recipe: "enzyme")))
   expect not may_save(approved_lot("stone"), other)
 }
 
@@ -99,11 +77,11 @@ test "an approved lot may gain and lose late rolls, but nothing else may change 
   expect may_save(stone, with_late) and may_save(with_late, stone)
 
   other = each(
-    approved(measured(untested_lot(), 484)),
-    approved(measured(untested_lot(rolls: ["b", "a"]))),
-    approved(measured(untested_lot(rolls: ["a"]))),
-    approved(measured(untested_lot(square: 499))),
-    approved(measured(untested_lot()), number: 2),
+    with_approval(measured(untested_lot(), 484)),
+    with_approval(measured(untested_lot(["b", "a"]))),
+    with_approval(measured(untested_lot(["a"]))),
+    with_approval(measured(untested_lot(square: 499))),
+    with_approval(measured(untested_lot()), number: 2),
   )
   expect not may_save(stone, with_late_roll(other))
 }
@@ -111,21 +89,24 @@ test "an approved lot may gain and lose late rolls, but nothing else may change 
 fn with_second_delivery(take lot: Lot) -> Lot {
   lot = with_late_roll(lot)
   _ = lot.set_aside("c")
-  approved(lot, number: 2)
+  with_approval(lot, number: 2)
 }
 
 test "an approved lot may gain a delivery on top of the approval that it has, and never lose one" {
   (stone, twice) = (approved_lot("stone"), with_second_delivery(approved_lot("stone")))
   expect may_save(stone, twice)
   expect not may_save(twice, each(stone, with_late_roll(stone), twice.before_approval()))
-  expect not may_save(stone, with_second_delivery(approved(measured(untested_lot()), number: 3)))
-  expect not may_save(stone, with_second_delivery(approved(measured(untested_lot(), 484))))
+  expect not may_save(
+    stone,
+    with_second_delivery(with_approval(measured(untested_lot()), number: 3)),
+  )
+  expect not may_save(stone, with_second_delivery(with_approval(measured(untested_lot(), 484))))
 }
 
 test "an approved lot's terms may change, but not those of its approval" {
-  (stone, other) = (approved_lot("stone"), Terms { ..terms, max_groups: 2 })
-  expect may_save(stone, lots.with_terms(stone, other))
-  expect not may_save(stone, approved(measured(untested_lot(lot_terms: other))))
+  stone = approved_lot("stone")
+  expect may_save(stone, lots.with_terms(stone, other_terms))
+  expect not may_save(stone, with_approval(measured(untested_lot(terms: other_terms))))
 }
 
 test "a lot that loses its approval keeps its late rolls, as ordinary ones" {
@@ -139,9 +120,9 @@ test "a lot that loses its approval keeps its late rolls, as ordinary ones" {
 
 test "the store refuses a new recipe that keeps a test, even if the lot isn't approved" {
   stone = measured(untested_lot())
-  expect not may_save(stone, each(measured(untested_lot("enzyme")), approved_lot("enzyme")))
-  expect not may_save(stone, approved(untested_lot("enzyme", rolls: [])))
-  expect may_save(stone, untested_lot("enzyme")) and may_save(stone, none)
+  expect not may_save(stone, each(measured(untested_lot(recipe: "enzyme")), approved_lot("enzyme")))
+  expect not may_save(stone, with_approval(untested_lot([], recipe: "enzyme")))
+  expect may_save(stone, untested_lot(recipe: "enzyme")) and may_save(stone, none)
 }
 
 test "the store refuses to change a lot's serial, or to give one out twice" {
