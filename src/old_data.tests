@@ -2,9 +2,16 @@
 import bytes
 import codec
 import system { FakeDisk }
+import server/rules
 import server/saved_state
+import ./lots { Lot }
+import ./plans
+import ./rejection { Rejection }
+import ./replies
 import ./sample_lots { jeans, trusted_lot, with_approval }
+import ./session { Session }
 import ./sizing { Target, Terms }
+import ./state { database }
 import ./washes { Reading, Test }
 
 with Fs, Disk, FileInfo, FileControl = FakeDisk.new()
@@ -19,6 +26,8 @@ fn dialogue_about(lot: Lot) -> Session {
 
   dialogue
 }
+
+// ## Lots from before DROP and ASIDE checked for outliers
 
 // The median was 485 until a fifth roll was dropped. Now it's 495, which is 5 points from R2.
 fn lot_with_outlier() -> Lot {
@@ -49,6 +58,8 @@ test "a sheet that was approved with an outlier reads as it did, until it's with
     expect_repeat_before_approval(edit dialogue)
   }
 }
+
+// ## Lots from before a reading with no median was doubted
 
 // Neither reading has a median to be checked by.
 fn lot_of_two() -> Lot { trusted_lot([(485, 495), (484, 495)]) }
@@ -147,7 +158,8 @@ test "a sheet that was approved with a sideways square reads as it did, until it
 
 // ## Lots from before an approval saved its terms
 
-// The row is in hex, as the last release wrote it.
+// These rows are in hex, and have the layout of `LotV1`. No release writes that any more, so they
+// can't be made again.
 fn lot_from_row(row: Str) -> Lot {
   cell = codec.from_hex(row.replace("\n", "")) else panic("the row is in hex")
   bytes.read_row<Lot>(cell) else panic("an old row has to be readable")
