@@ -5,7 +5,6 @@ part proofs/deliveries
 import ./fit { Pattern }
 import ./lots { Approval, Lot }
 import ./names { Name }
-import ./sizing { Terms }
 import ./sheets {
   Exception, find_place, groups_of, has_pattern, is_reason, may_cut, rolls_at, Sheet, times_listed,
 }
@@ -28,21 +27,6 @@ pub spec fn is_sound(sheet: Sheet, lot: Lot) -> Bool {
     and every exception in sheet.exceptions {
       is_reason(exception.reason, lot.for_roll(exception.roll), exception.roll)
     }
-}
-
-// The sheet has the roll cut with this enlargement, in a group or by itself.
-pub spec fn prescribes(sheet: Sheet, roll: Name, pattern: Pattern) -> Bool {
-  (any group in sheet.groups { group.pattern == pattern and group.rolls.has(roll) })
-    or sheet.exceptions.has(Exception { roll, reason: :no_group(pattern) })
-}
-
-// The sheet keeps the lot's own terms, whichever its rolls were approved under.
-pub spec fn meets_terms(sheet: Sheet, lot: Lot) -> Bool {
-  sheet.groups.size <= lot.terms.max_groups and every roll: Name {
-    every pattern: Pattern {
-      if prescribes(sheet, roll, pattern) { may_cut(lot, roll, pattern) }
-    }
-  }
 }
 
 // Each roll of the deliveries up to `last` is listed once, and nothing else is listed.
@@ -149,58 +133,6 @@ pub fn sheet_of(lot: Lot, approvals: [Approval]) -> Sheet {
   }
 
   sheet
-}
-
-// A roll, and the enlargement that a sheet gives it.
-pub data Cut { roll: Name, pattern: Pattern }
-
-// These are in the sheet's order.
-fn cuts_on(sheet: Sheet) -> List<Cut> {
-  claim every cut: Cut { result.has(cut) == prescribes(sheet, cut.roll, cut.pattern) }
-
-  grouped =
-    sheet.groups.flat_map(group => group.rolls.map(roll => Cut { roll, pattern: group.pattern }))
-  apart = sheet.exceptions.filter_map(exception => {
-    if exception.reason is :no_group(pattern) {
-      Cut { roll: exception.roll, pattern }
-    } else {
-      none
-    }
-  })
-
-  grouped + apart
-}
-
-// Why an approved sheet can't stand under new terms. `lot` has those terms, and `misfits` has the
-// rolls that would finish outside them.
-pub data Clash { lot: Lot, groups_needed: Int?, misfits: List<Cut> }
-
-// Returns none if the approved sheet could stand under these terms. Its enlargements can't change,
-// so each has to put its roll within the new tolerances too.
-pub fn clash_with(lot: Lot, terms: Terms) -> Clash? {
-  spec approved = sheet_of(lot, lot.approvals())
-  claim (result is none) == meets_terms(approved, lot.under(terms))
-
-  // **Why.** A clash has exactly what stands in the way.
-  claim if result is some(clash) {
-    clash.groups_needed
-      == if approved.groups.size > terms.max_groups { some(approved.groups.size) } else { none }
-  }
-
-  claim if result is some(clash) {
-    every cut: Cut {
-      clash.misfits.has(cut)
-        == (prescribes(approved, cut.roll, cut.pattern)
-          and not may_cut(lot.under(terms), cut.roll, cut.pattern))
-    }
-  }
-
-  sheet = sheet_of(lot, lot.approvals())
-  revised = lot.only(terms, _ => true)
-  groups_needed = if sheet.groups.size > terms.max_groups { some(sheet.groups.size) } else { none }
-  misfits = cuts_on(sheet).filter(cut => not is_suited(revised, cut.roll, [cut.pattern]))
-  if groups_needed is none and misfits.is_empty() { return none }
-  Clash { lot: revised, groups_needed, misfits }
 }
 
 // `delivery` has just the rolls to add. The patterns are for those that no group of `before` suits.

@@ -2,7 +2,8 @@
 part saved_lots, proofs/lots
 
 import server/store
-import ./deliveries { clash_with, meets_terms, sheet_of }
+import ./clashes { clash_with, meets_terms }
+import ./deliveries { sheet_of }
 import ./fit { Pattern, Window }
 import ./names { Name }
 import ./rejection { Rejection }

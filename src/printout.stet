@@ -126,9 +126,9 @@ fn roll_line(lot: Lot, roll: Name, pattern: Pattern) -> Text {
   marked_line(lot, roll, ["ROLL", roll, "FINISHES", length, "BY", width])
 }
 
-// For a roll that this pattern would put outside the lot's tolerances.
-pub fn misfit_line(lot: Lot, roll: Name, pattern: Pattern) -> Text {
-  (length, width) = finished(lot, roll, pattern, lot.terms)
+// For a roll that this pattern would put outside the tolerances of `terms`.
+pub fn misfit_line(lot: Lot, roll: Name, pattern: Pattern, terms: Terms) -> Text {
+  (length, width) = finished(lot, roll, pattern, terms)
   "MISFIT {roll} FINISHES {length} BY {width}"
 }
 

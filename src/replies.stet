@@ -2,7 +2,7 @@
 part proofs/replies
 
 import server/store
-import ./deliveries { Clash }
+import ./clashes { Clash }
 import ./lots { Approval, Lot }
 import ./names { Name }
 import ./plans { Plan }
@@ -51,7 +51,9 @@ pub fn unmeasured(lot: Lot) -> Text {
 pub fn refused_terms(clash: Clash) -> Text {
   var lines = List<Text>()
   if clash.groups_needed is some(count) { lines.push("NEEDS GROUPS {count}") }
-  lines += clash.misfits.map(cut => printout.misfit_line(clash.lot, cut.roll, cut.pattern))
+  lines += clash.misfits.map(
+    cut => printout.misfit_line(clash.lot, cut.roll, cut.pattern, clash.terms)
+  )
   (lines + [rejection.refused_terms_line]).join("\n")
 }
 

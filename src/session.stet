@@ -1,7 +1,7 @@
 // One technician's dialogue with the desk, once they've signed in.
 import cores
 import server/rules
-import ./deliveries { Clash }
+import ./clashes { Clash }
 import ./lots { Lot }
 import ./names { Name }
 import ./plans { Plan }
