@@ -4,9 +4,9 @@
 import random
 import system { FakeDisk, FakeEnv }
 import server/saved_state
-import ./rejection { Rejection }
 import ./session { Session }
 import ./state { database }
+import ./talk { reply_to }
 
 with Fs, Disk, FileInfo, FileControl = FakeDisk.new(), Env = FakeEnv.new()
 
@@ -144,8 +144,8 @@ fn requests_for(step: Step, lot: ModelLot) -> List<Text> {
 // Sends a step's requests until one is refused, and returns the outcome in the model's words.
 fn outcome_of(edit dialogue: Session, requests: [Text]) -> Text {
   for request in requests {
-    reply = dialogue.respond(request) catch Rejection(reason) { return reason.name }
-    if reply.contains("ERR unmeasured") { return "unmeasured" }
+    reply = reply_to(edit dialogue, request)
+    if reply.lines().last()?.words().list() is some(["ERR", word, ..]) { return word }
     if reply == "OK UNCHANGED" { return reply }
   }
 

@@ -12,6 +12,7 @@ import ./sample_lots { jeans, trusted_lot, with_approval }
 import ./session { Session }
 import ./sizing { Target, Terms }
 import ./state { database }
+import ./talk { reply_to }
 import ./washes { Reading, Test }
 
 with Fs, Disk, FileInfo, FileControl = FakeDisk.new()
@@ -35,7 +36,7 @@ fn lot_with_outlier() -> Lot {
 }
 
 fn expect_repeat_before_approval(edit dialogue: Session) {
-  expect dialogue.respond("PLAN").starts_with("REPEAT R2 2 outlier\nERR unmeasured")
+  expect reply_to(edit dialogue, "PLAN").starts_with("REPEAT R2 2 outlier\nERR unmeasured")
   expect dialogue.respond("APPROVE") fails Rejection.no_plan
   expect dialogue.respond("STATUS").contains("ROLL R2 doubted 470x490\n")
   expect dialogue.respond("REPEAT R2 2 471 490") == "OK R2 confirmed 470x490 471x490"
@@ -71,7 +72,7 @@ const sheet_of_two = """
   """
 
 fn expect_both_repeated(edit dialogue: Session) {
-  expect dialogue.respond("PLAN")
+  expect reply_to(edit dialogue, "PLAN")
     .starts_with("REPEAT R1 2 unchecked\nREPEAT R2 2 unchecked\nERR unmeasured")
   expect dialogue.respond("REPEAT R1 2 485 495") == "OK R1 confirmed 485x495 485x495"
   expect dialogue.respond("REPEAT R2 2 484 495") == "OK R2 confirmed 484x495 484x495"
@@ -118,7 +119,7 @@ fn lot_with_sideways() -> Lot {
 }
 
 fn expect_sideways_repeated(edit dialogue: Session) {
-  expect dialogue.respond("PLAN").starts_with("REPEAT R4 2 sideways\nERR unmeasured")
+  expect reply_to(edit dialogue, "PLAN").starts_with("REPEAT R4 2 sideways\nERR unmeasured")
   expect dialogue.respond("REPEAT R4 2 495 485") == "OK R4 confirmed 495x485 495x485"
   expect dialogue.respond("PLAN").contains("\nOK PROPOSED ")
 }
@@ -252,7 +253,7 @@ test "a lot keeps terms that a `no_group` roll doesn't meet, but isn't given the
       OK APPROVED 7
       """)
 
-    expect dialogue.respond("TERMS LENGTH 1040-0+20 WIDTH 420-5+5 GROUPS 2")
+    expect reply_to(edit dialogue, "TERMS LENGTH 1040-0+20 WIDTH 420-5+5 GROUPS 2")
       .starts_with("MISFIT R3 FINISHES 1039.9 BY 420\nERR approved ")
     expect dialogue.respond("TERMS LENGTH 1040-0.1+20 WIDTH 420-5+5 GROUPS 2") == "OK"
   }

@@ -14,7 +14,7 @@ import ./washes { Reading, Test }
 
 const lots_per_page = 100
 
-pub fn help(usages: [Text]) -> Text { reply(usages.map(usage => "USAGE {usage}"), "HELP") }
+pub fn help(usages: [Text]) -> Text { reply(usages.map(usage => "USAGE {usage}"), "OK HELP") }
 
 // ## Lots and measurements
 
@@ -23,38 +23,25 @@ pub fn summary(name: Name, lot: Lot) -> Text { "OK {describe_lot(name, lot)}" }
 pub fn lot_list(take rows: store.Iter<Name, Lot>) -> Text {
   var lines = List<Text>()
   for row in take rows {
-    if lines.size == lots_per_page { return reply(lines, "MORE") }
+    if lines.size == lots_per_page { return reply(lines, "OK MORE") }
     lines.push(describe_lot(row.key(), row.value()))
   }
 
-  reply(lines, "END")
+  reply(lines, "OK END")
 }
 
 pub fn status(name: Name, lot: Lot) -> Text {
-  reply(lot.rolls.map((roll, test) => "ROLL {roll} {describe_test(test)}"), describe_lot(name, lot))
+  reply(lot.rolls.map((roll, test) => "ROLL {roll} {describe_test(test)}"), summary(name, lot))
 }
 
 pub fn measured(lot: Lot, roll: Name, to_repeat: [Name]) -> Text {
-  requests = to_repeat.filter_map(name => request_for(name, lot.rolls[name]))
-  reply(requests, "{roll} {describe_test(lot.rolls[roll])}")
+  reply(requests_for(lot, to_repeat), "OK {roll} {describe_test(lot.rolls[roll])}")
 }
 
-pub fn taken_out(lot: Lot, to_repeat: [Name]) -> Text {
-  (to_repeat.filter_map(name => request_for(name, lot.rolls[name])) + ["OK"]).join("\n")
-}
+pub fn taken_out(lot: Lot, to_repeat: [Name]) -> Text { reply(requests_for(lot, to_repeat), "OK") }
 
-pub fn unmeasured(lot: Lot) -> Text {
-  requests = lot.rolls.filter_map((roll, test) => request_for(roll, test))
-  (requests + [Rejection.unmeasured.line()]).join("\n")
-}
-
-pub fn refused_terms(clash: Clash) -> Text {
-  var lines = List<Text>()
-  if clash.groups_needed is some(count) { lines.push("NEEDS GROUPS {count}") }
-  lines += clash.misfits.map(
-    cut => printout.misfit_line(clash.lot, cut.roll, cut.pattern, clash.terms)
-  )
-  (lines + [rejection.refused_terms_line]).join("\n")
+fn requests_for(lot: Lot, rolls: [Name]) -> List<Text> {
+  rolls.filter_map(roll => request_for(roll, lot.rolls[roll]))
 }
 
 // Asks for a roll's next reading, with the words that the answer begins with.
@@ -137,19 +124,36 @@ fn describe_plan(name: Name, plan: Plan, now: Terms, standing: Str) -> Text {
   counts = "GROUPS {sheet.groups.size} EXCEPTIONS {sheet.exceptions.size}"
   (top, body) = (printout.top_lines(lot, now), printout.lines_of(lot, sheet))
   proof sheet_reads_back(top, body, lot, now)
-  reply(top + body, "{standing} LOT {name} RECIPE {lot.recipe} {counts}")
+  reply(top + body, "OK {standing} LOT {name} RECIPE {lot.recipe} {counts}")
 }
 
 fn printed(plan: Plan, now: Terms) -> List<Text> {
   printout.top_lines(plan.lot, now) + printout.lines_of(plan.lot, plan.sheet())
 }
 
+// ## Refusals that have details
+
+pub fn unmeasured(lot: Lot) -> Text {
+  requests = lot.rolls.filter_map((roll, test) => request_for(roll, test))
+  reply(requests, Rejection.unmeasured.line())
+}
+
+pub fn refused_terms(clash: Clash) -> Text {
+  var lines = List<Text>()
+  if clash.groups_needed is some(count) { lines.push("NEEDS GROUPS {count}") }
+  lines += clash.misfits.map(
+    cut => printout.misfit_line(clash.lot, cut.roll, cut.pattern, clash.terms)
+  )
+  reply(lines, rejection.refused_terms_line)
+}
+
 // ## Pieces
 
-fn reply(details: [Text], outcome: Str) -> Text {
-  claim if every line in details { is_detail(line) } { details_in(result) == as_bytes(details) }
+fn reply(details: [Text], last: Str) -> Text {
+  claim if last.starts_with("OK ") and every line in details { is_detail(line) } {
+    details_in(result) == as_bytes(details)
+  }
 
-  last = "OK {outcome}"
-  proof reply_reads_back(as_bytes(details), outcome)
-  (details + [last]).join("\n")
+  proof reply_reads_back(as_bytes(details), last)
+  (details + [Text(last)]).join("\n")
 }

@@ -10,6 +10,7 @@ import ./sample_lots { approve, with_approval }
 import ./session { Session }
 import ./sizing { GroupLimit, Length, Target, Tolerance }
 import ./state { database }
+import ./talk
 
 with Fs, Disk, FileInfo, FileControl = FakeDisk.new(), Env = FakeEnv.new()
 
@@ -284,7 +285,7 @@ fn reply_to_terms(lot: Lot, terms: Terms) -> Text {
   var dialogue = Session("ayse")
   _ = dialogue.respond("USE {name}")
   sizes = "LENGTH {plain_target(terms.length)} WIDTH {plain_target(terms.width)}"
-  dialogue.respond("TERMS {sizes} GROUPS {terms.max_groups}")
+  talk.reply_to(edit dialogue, "TERMS {sizes} GROUPS {terms.max_groups}")
 }
 
 // The first approval may have patterns that no roll uses, or the same one twice, and late rolls

@@ -1,7 +1,6 @@
 // One technician's dialogue with the desk, once they've signed in.
 import cores
 import server/rules
-import ./clashes { Clash }
 import ./lots { Lot }
 import ./names { Name }
 import ./plans { Plan }
@@ -17,9 +16,12 @@ pub type Session {
   shown: Plan? = none,   // The plan that APPROVE would approve.
 }
 
+// PLAN was refused, because this lot is still waiting for readings.
+pub data Unmeasured { lot: Lot }
+
 pub fn Session.new(technician: Str) -> Session { Session { technician } }
 
-// Returns the reply, by which time any change is on disk.
+// Returns the reply, by which time any change is on disk. Fails if the command is refused.
 pub fn Session.respond(edit self, line: [u8]) -> Text {
   // Even a refused choice ends the one before it, since the next lines are meant for the new one.
   if protocol.may_be_choice_of_lot(line) { self = Session(@technician) }
@@ -78,9 +80,7 @@ pub fn Session.respond(edit self, line: [u8]) -> Text {
     :approve => @approve()
     :sheet => replies.approved(@chosen_id().name, @chosen_lot())
     :withdraw => @change_lot(lot => replies.withdrawn(lot.withdraw()))
-    :set_terms(terms) => @update(lot => lot.set_terms(terms)) catch Clash(clash) {
-      replies.refused_terms(clash)
-    }
+    :set_terms(terms) => @update(lot => lot.set_terms(terms))
     :list_lots(after) => replies.lot_list(database.state().lots_after(after))
     :delete_lot(name) => {
       // The chosen lot's name means that lot, even if another has taken it since.
@@ -94,15 +94,15 @@ pub fn Session.respond(edit self, line: [u8]) -> Text {
 
 fn Session.propose(edit self) -> Text {
   // The plan that's kept for APPROVE is the one in the reply.
-  claim if succeeds and @shown is some(plan) {
-    @chosen is some(id) and result == replies.proposed(id.name, plan)
+  claim if succeeds {
+    @shown is some(plan) and @chosen is some(id) and result == replies.proposed(id.name, plan)
   }
 
   @shown = none
   lot = @chosen_lot()
   lot.check_open()
   if lot.rolls.is_empty() { fail Rejection.no_rolls }
-  if lot.awaits_readings() { return replies.unmeasured(lot) }
+  if lot.awaits_readings() { fail Unmeasured { lot } }
   plan = cores.compute(() => plans.propose(lot)) else fail Rejection.busy
   @shown = plan
   replies.proposed(@chosen_id().name, plan)

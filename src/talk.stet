@@ -4,9 +4,11 @@ import net
 import server/auth_throttle
 import server/config
 import server/listener
+import ./clashes { Clash }
 import ./protocol
 import ./rejection { Rejection }
-import ./session { Session }
+import ./replies
+import ./session { Session, Unmeasured }
 
 const max_line_size = 4_096
 
@@ -25,14 +27,20 @@ pub fn handle_connection(edit connection: listener.Connection, tokens: config.To
     connection.mark_idle()  // A shutdown doesn't wait for a connection that is between requests.
     line = connection.read_line(max_line_size)
     if protocol.is_quit(line) { return connection.send("OK goodbye\n") }
-    reply = dialogue.respond(line) catch e {
-      match e {
-        Rejection(reason) => reason.line()
-        error.Error(failure) => report_failure(failure)
-      }
-    }
-
+    reply = reply_to(edit dialogue, line)
     connection.send("{reply}\n")
+  }
+}
+
+// A command is always refused by failing, and this is where each kind of failure gets its reply.
+pub fn reply_to(edit dialogue: Session, line: [u8]) -> Text {
+  dialogue.respond(line) catch e {
+    match e {
+      Rejection(reason) => reason.line()
+      Clash(clash) => replies.refused_terms(clash)
+      Unmeasured(refusal) => replies.unmeasured(refusal.lot)
+      error.Error(failure) => report_failure(failure)
+    }
   }
 }
 

@@ -1,13 +1,13 @@
 // Lemmas for the proofs in replies.stet.
 part of replies
 
-proof fn reply_reads_back(details: [[u8]], outcome: [u8]) {
-  spec last = "OK ".bytes + outcome
-  claim if every line in details { is_detail(line) } {
-    details_in((details + [last]).join("\n")) == details
-  }
+proof fn reply_reads_back(details: [[u8]], last: [u8]) {
+  spec is_accepted = last.starts_with("OK ") and every line in details { is_detail(line) }
+  claim if is_accepted { details_in((details + [last]).join("\n")) == details }
 
-  if every line in details { is_detail(line) } {
+  if is_accepted {
+    spec outcome = last[3..]
+    prove last == "OK ".bytes + outcome
     prove (details + [last]).join("\n").parts('\n') == details + last.parts('\n')
     spec first = outcome.parts('\n')[0]
     prove last.parts('\n')[0] == "OK ".bytes + first
