@@ -1,4 +1,4 @@
-// Lemmas about the definitions in lots.stet.
+// Lemmas about the definitions in lots.stet and lots/.
 part of lots
 
 // A doubt doesn't move the median.
