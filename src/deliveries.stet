@@ -42,8 +42,14 @@ spec fn is_sheet_of(sheet: Sheet, lot: Lot, approvals: [Approval]) -> Bool {
   last = approvals.last() else return sheet.groups.is_empty() and sheet.exceptions.is_empty()
   any before: Sheet {
     is_sheet_of(before, lot, approvals[..approvals.size - 1])
-      and with_delivery(before, lot.delivery(approvals.size), last.patterns, last.held) returns _
-      and with_delivery(before, lot.delivery(approvals.size), last.patterns, last.held) == sheet
+      and with_delivery(
+        before,
+        lot.only_delivery(approvals.size),
+        last.patterns,
+        last.held,
+      ) returns _
+      and with_delivery(before, lot.only_delivery(approvals.size), last.patterns, last.held)
+        == sheet
   }
 }
 
@@ -103,7 +109,7 @@ pub fn whole_sheet(lot: Lot, patterns: [Pattern], held: Map<Name, Pattern>) -> S
 
 // The sheet of the lot's earlier approvals, and of one more delivery with these patterns.
 fn planned_sheet(lot: Lot, patterns: [Pattern], held: Map<Name, Pattern>) -> Sheet {
-  claim is_sound(result, lot) and lists_up_to(result, lot, lot.earlier.size + 1)
+  claim is_sound(result, lot) and lists_up_to(result, lot, lot.current_delivery())
   claim every approval: Approval {
     if approval.patterns == patterns
         and identical(approval.held, held)
@@ -114,8 +120,9 @@ fn planned_sheet(lot: Lot, patterns: [Pattern], held: Map<Name, Pattern>) -> She
     one_more_approval(lot, approval)
   }
 
-  proof delivery_in_whole(lot.last_delivery(), lot, lot.earlier.size + 1)
-  with_delivery(sheet_of(lot, lot.earlier), lot.last_delivery(), patterns, held)
+  delivery = lot.only_delivery(lot.current_delivery())
+  proof delivery_in_whole(delivery, lot, lot.current_delivery())
+  with_delivery(sheet_of(lot, lot.earlier), delivery, patterns, held)
 }
 
 // The sheet of the lot's first deliveries, which got these approvals.
@@ -127,7 +134,7 @@ pub fn sheet_of(lot: Lot, approvals: [Approval]) -> Sheet {
   for done, approval in approvals {
     invariant is_sheet_of(sheet, lot, approvals[..done])
 
-    delivery = lot.delivery(done + 1)
+    delivery = lot.only_delivery(done + 1)
     proof delivery_in_whole(delivery, lot, done + 1)
     sheet = with_delivery(sheet, delivery, approval.patterns, approval.held)
   }

@@ -1,4 +1,19 @@
-// A lot is the rolls for one order, which all get the same wash.
+// A lot is the rolls for one order, which all get the same wash. They come in deliveries, which are
+// numbered from 1, and each is planned and approved in turn.
+//
+// A `Lot` value is one of three things, and only the first is ever saved:
+// - **The saved lot.** Commands read and edit this one.
+// - **A plan's view,** from `for_plan` or `before_approval`. It has all the rolls, but no
+//   `approval`: `earlier` has those of the deliveries before the one that the plan is for. So a
+//   sheet is worked out in the same way before its approval and after it.
+// - **A piece,** from `only` or `only_delivery`. It has some of the rolls and one set of terms,
+//   as a new lot with a single delivery. Rolls are sorted into groups a piece at a time.
+//
+// The *current* delivery is the one that `approval` is for, or else the one that's being planned.
+// A roll is *late* if it came after that delivery, and *open* if no approval in the value covers
+// it. A sheet lists a late roll as an exception, and only an open roll can be edited or doubted.
+// The two differ just where there's no `approval`, since the current delivery is then open, but not
+// late.
 part lots/rolls, lots/doubts, lots/numbering, lots/approvals, lots/views
 part saved_lots, proofs/lots
 
@@ -39,8 +54,7 @@ pub type Lot {
   // The delivery of each roll that came after the lot's first approval. The others are delivery 1.
   pub readonly deliveries: Map<Name, LaterDelivery> = Map(),
 
-  // The approvals of the deliveries before the one that `approval` is for, starting with
-  // delivery 1.
+  // The approvals of the deliveries before the current one, starting with delivery 1.
   pub readonly earlier: List<Approval> = [],
 }
   // **Recipe.** Whatever changes the wash leaves no approval and no test behind.

@@ -15,8 +15,8 @@ import ./sheets {
 const max_free_rounds = 200
 
 // `lot` is the lot as it was when the patterns were chosen, and they're for the new groups of its
-// last delivery. `held` has the rolls that are kept with a pattern even if another is as close or
-// closer, and is nearly always empty.
+// current delivery. `held` has the rolls that are kept with a pattern even if another is as close
+// or closer, and is nearly always empty.
 pub data Plan { lot: Lot, patterns: List<Pattern>, held: Map<Name, Pattern> }
 
 pub fn Plan.sheet(self) -> Sheet { deliveries.whole_sheet(@lot, @patterns, @held) }
@@ -48,7 +48,7 @@ pub fn propose(lot: Lot) -> Plan {
 
   planned = lot.for_plan()
   standing = deliveries.sheet_of(planned, planned.earlier).patterns()
-  rest = deliveries.unsuited(planned.last_delivery(), standing)
+  rest = deliveries.unsuited(planned.only_delivery(planned.current_delivery()), standing)
   windows = rest.rolls.filter_map((_, test) => rest.window_of(test))
   own = settled(rest, search.find_patterns(windows, lot.terms.max_groups - standing.size))
   proof deliveries.centered_in_whole(rest, lot, own.patterns, own.held)

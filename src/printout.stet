@@ -20,9 +20,9 @@ pub fn top_lines(lot: Lot, now: Terms) -> List<Text> {
   claim is_true_top(as_bytes(result), lot, now)
   claim every line in result { is_detail(line) and is_about_sizes(line) }
 
-  deliveries = List.filled_by(lot.earlier.size + 1, at => at + 1)
+  deliveries = List.filled_by(lot.current_delivery(), at => at + 1)
   others = deliveries.filter(delivery => not lot.terms_for(delivery).has_same_sizes(now))
-  prove deliveries == range_list(1, lot.earlier.size + 2)
+  prove deliveries == range_list(1, lot.current_delivery() + 1)
   if others.is_empty() { return [] }
   [cut_to_line(now)] + others.map(delivery => was_for_line(delivery, lot.terms_for(delivery)))
 }

@@ -194,7 +194,8 @@ pub spec fn times_printed(lines: [[u8]], roll: Name) -> Int {
 }
 
 // **Sizes.** If any delivery's lines go by other sizes than `now` has, the top says to cut to those
-// of `now`, and then gives each such delivery's own. Otherwise there's no top.
+// of `now`, and then gives each such delivery's own. Otherwise there's no top. This counts the
+// deliveries for itself, so that a slip in `current_delivery` can't change it too.
 pub spec fn is_true_top(top: [[u8]], lot: Lot, now: Terms) -> Bool {
   others = range_list(1, lot.earlier.size + 2).filter(delivery => {
     lot.terms_for(delivery).length != now.length or lot.terms_for(delivery).width != now.width

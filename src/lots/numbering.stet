@@ -1,7 +1,13 @@
-// Which delivery each roll is in, and which terms it goes by.
+// Which delivery each roll is in, and which terms it goes by. The top of lots.stet says what
+// current, late and open mean.
 part of lots
 
 type LaterDelivery = Int where it >= 2
+
+pub fn Lot.current_delivery(self) -> Int { @earlier.size + 1 }
+
+// The delivery that a late roll is in.
+fn Lot.next_delivery(self) -> LaterDelivery { @current_delivery() + 1 }
 
 pub fn Lot.delivery_of(self, roll: Name) -> Int { delivery_in(@deliveries, roll) }
 
@@ -15,11 +21,9 @@ fn Lot.approved_deliveries(self) -> Int {
 
 pub fn Lot.has_one_delivery(self) -> Bool { @deliveries.is_empty() and @earlier.is_empty() }
 
-// No approval covers the roll, because it's late or the lot isn't approved.
 pub fn Lot.is_open(self, roll: Name) -> Bool { @delivery_of(roll) > @approved_deliveries() }
 
-// The roll came after the latest approval.
-pub fn Lot.is_late(self, roll: Name) -> Bool { @delivery_of(roll) > @earlier.size + 1 }
+pub fn Lot.is_late(self, roll: Name) -> Bool { @delivery_of(roll) > @current_delivery() }
 
 pub fn Lot.late_rolls(self) -> List<Name> { @rolls.keys().filter(roll => @is_late(roll)) }
 
@@ -27,7 +31,7 @@ pub fn Lot.late_count(self) -> Int { @deliveries.count((roll, _) => @is_late(rol
 
 // The terms that a delivery was approved under, or the lot's own if it hasn't been.
 pub fn Lot.terms_for(self, delivery: Int) -> Terms {
-  if delivery == @earlier.size + 1 and @approval is some(latest) { return latest.terms }
+  if delivery == @current_delivery() and @approval is some(latest) { return latest.terms }
   @earlier.get(delivery - 1)?.terms else @terms
 }
 

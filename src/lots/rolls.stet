@@ -28,9 +28,9 @@ fn Lot.append(edit self, names: [Name]) {
     if @rolls.has(name) { fail Rejection.roll_exists }
     spec (rolls, deliveries) = (@rolls.keys(), @deliveries)
     @rolls[name] = :untested
-    if @approval is not none { @deliveries[name] = @earlier.size + 2 }
+    if @approval is not none { @deliveries[name] = @next_delivery() }
     prove @rolls.keys() == rolls + [name]
-    proof one_more_late(@earlier.size + 1, rolls, deliveries, name, @deliveries)
+    proof one_more_late(@current_delivery(), rolls, deliveries, name, @deliveries)
   }
 }
 

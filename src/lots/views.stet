@@ -1,10 +1,11 @@
-// The lots that are made from a saved one, and are never saved themselves.
+// The lots that are made from a saved one, and are never saved themselves. The top of lots.stet
+// says what each kind is for.
 part of lots
 
 // ## A plan's view
 
-// The lot as a plan has it: any approval is now an earlier one, and the late rolls are the last
-// delivery. It's never saved like this.
+// The lot as a plan has it: any approval is now an earlier one, and the late rolls are the current
+// delivery.
 pub fn Lot.for_plan(self) -> Lot { Lot { ..self, approval: none, earlier: @approvals() } }
 
 // The lot as the plan for its latest approval had it, but with any rolls that have come since.
@@ -25,7 +26,8 @@ pub fn Lot.only(self, terms: Terms, is_wanted: fn(Name) -> Bool) -> Lot {
   Lot { recipe: @recipe, square: @square, terms, rolls }
 }
 
-pub fn Lot.delivery(self, number: Int) -> Lot {
+// One delivery's rolls, with the terms that they go by.
+pub fn Lot.only_delivery(self, number: Int) -> Lot {
   claim result.is_part_of(@under(@terms_for(number)))
   claim result.rolls.keys() == @rolls.keys().filter(roll => @delivery_of(roll) == number)
   claim every roll: Name {
@@ -34,9 +36,6 @@ pub fn Lot.delivery(self, number: Int) -> Lot {
 
   @only(@terms_for(number), roll => @delivery_of(roll) == number)
 }
-
-// The delivery that the lot's approval is for, or else its plan.
-pub fn Lot.last_delivery(self) -> Lot { @delivery(@earlier.size + 1) }
 
 // Each of this lot's rolls is in `whole`, and would finish the same there.
 pub spec fn Lot.is_part_of(self, whole: Lot) -> Bool {

@@ -88,11 +88,15 @@ proof fn one_more_approval(lot: Lot, approval: Approval) {
 // A lot that keeps what was approved has the same rolls in each of those deliveries.
 proof fn same_delivery(was: Lot, now: Lot, number: Int) {
   require now.keeps_approved(was), 1 <= number <= was.approvals().size
-  claim identical(now.before_approval().delivery(number), was.before_approval().delivery(number))
+  claim identical(
+    now.before_approval().only_delivery(number),
+    was.before_approval().only_delivery(number),
+  )
 
   maps_go_by_entries()
   lots.same_rolls(was, now, number)
-  spec (a, b) = (now.before_approval().delivery(number), was.before_approval().delivery(number))
+  spec (a, b) =
+    (now.before_approval().only_delivery(number), was.before_approval().only_delivery(number))
   prove a.rolls.keys() == b.rolls.keys()
   prove every roll: Name { a.rolls.get(roll) == b.rolls.get(roll) }
   prove a.rolls.entry_list() == b.rolls.entry_list()
@@ -108,7 +112,7 @@ proof fn same_sheet(was: Lot, now: Lot, a: Sheet, b: Sheet, count: Int) {
   if count > 0 {
     same_delivery(was, now, count)
     spec (first, second) = (was.approvals()[count - 1], now.approvals()[count - 1])
-    spec delivery = was.before_approval().delivery(count)
+    spec delivery = was.before_approval().only_delivery(count)
     prove first.patterns == second.patterns and first.held == second.held
     prove every x: Sheet {
       if with_delivery(x, delivery, first.patterns, first.held) returns one {
