@@ -83,13 +83,16 @@ pub type Lot {
   }
 
   // **Doubt.** No change leaves a doubtful reading trusted. A new lot has none. A withdrawal opens
-  // rolls that the median may have moved away from, and `screen` checks those before any plan.
+  // rolls that the median may have moved away from, and `raise_overdue_doubts` checks those before
+  // any plan.
   claim every method {
     if (old self).has_no_unusual() { @has_no_unusual() }
   }
 
   claim every method {
-    if (old self).is_screened() and @withdrawals == old @withdrawals { @is_screened() }
+    if (old self).has_no_overdue_doubt() and @withdrawals == old @withdrawals {
+      @has_no_overdue_doubt()
+    }
   }
 
   // In an approved lot, only a late roll is unmeasured or in doubt. This spells out `is_late`,
@@ -107,7 +110,7 @@ pub Lot is store.Row {
 }
 
 pub fn Lot.new(recipe: Name, square: Length, terms: Terms) -> Lot {
-  claim result.has_one_delivery() and result.has_no_unusual() and result.is_screened()
+  claim result.has_one_delivery() and result.has_no_unusual() and result.has_no_overdue_doubt()
 
   Lot { recipe, square, terms }
 }

@@ -84,7 +84,7 @@ fn describe_readings(readings: [Reading]) -> Text {
 pub fn proposed(name: Name, plan: Plan) -> Text {
   // **Doubt.** No plan that's shown rests on one reading that stands out, looks sideways or has
   // no median to be checked by, whatever was saved.
-  proved require plan.lot.is_checked()
+  proved require plan.lot.passes_median_check()
   claim is_true_sheet(details_in(result), plan.lot, plan.lot.terms)
   claim details_in(result) == as_bytes(printed(plan, plan.lot.terms))
 

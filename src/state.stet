@@ -115,12 +115,12 @@ spec fn changes_only(id: LotId, before: State, after: State) -> Bool {
 
 // Commands get their lot from here, so that its readings are judged by today's rules of doubt.
 pub fn State.lot(self, id: LotId) -> Lot {
-  claim if succeeds and not result.awaits_readings() { result.is_checked() }
+  claim if succeeds and not result.awaits_readings() { result.passes_median_check() }
 
   // It's the lot that was saved, unless that had a reading to doubt, and now waits for its repeat.
   claim succeeds == (@saved(id) is not none)
   claim if succeeds and @saved(id) is some(saved) {
-    identical(result, saved) or (not saved.is_checked() and result.awaits_readings())
+    identical(result, saved) or (not saved.passes_median_check() and result.awaits_readings())
   }
 
   claim if succeeds and @saved(id) is some(saved) and saved.approval is not none {
@@ -129,7 +129,7 @@ pub fn State.lot(self, id: LotId) -> Lot {
 
   var lot = @lots.get(id.name) else fail Rejection.no_such_lot
   if lot.serial != id.serial { fail Rejection.no_such_lot }
-  lot.screen()
+  lot.raise_overdue_doubts()
   lot
 }
 
@@ -154,12 +154,12 @@ pub fn State.edit_lot<T: Owned, E>(
   claim changes_only(id, old self, self)
 
   var lot = @lot(id)
-  spec screened = lot
+  spec before_edit = lot
   outcome = make_edit(edit lot)
   prove if @saved(id) is some(saved) and saved.approval is not none and lot.approval is not none {
     lot.keeps_approved(saved)
   } by {
-    if @saved(id) is some(saved) { lots.kept_twice(saved, screened, lot) }
+    if @saved(id) is some(saved) { lots.kept_twice(saved, before_edit, lot) }
   }
 
   @lots.put(id.name, lot)
@@ -176,7 +176,7 @@ pub fn State.approve(edit self, id: LotId, plan: Plan, technician: Str, now: Mom
 
   // **Doubt.** No new approval rests on one reading that stands out, looks sideways or has no
   // median to be checked by, whatever was saved.
-  claim if succeeds { result.before_approval().is_checked() }
+  claim if succeeds { result.before_approval().passes_median_check() }
 
   // **Terms.** The plan was made for the terms that the lot has, and is approved under those.
   claim if succeeds {
@@ -196,7 +196,7 @@ pub fn State.approve(edit self, id: LotId, plan: Plan, technician: Str, now: Mom
       and lot.for_plan().is_same_as(plan.lot)
       and (lot.approval is none or lot.late_count() > 0)
       and not lot.awaits_readings()
-      and lot.is_checked())
+      and lot.passes_median_check())
 
   number = @approvals_given + 1
   Plan { lot: seen, patterns, held } = plan

@@ -22,7 +22,7 @@ pub fn Lot.approve(edit self, seen: Lot, approval: Approval) {
       and (old @approval is none or (old self).late_count() > 0)
       and not old @awaits_readings())
   claim if succeeds { identical(self, Lot { ..seen, approval }) }
-  claim if succeeds and (old self).is_checked() { seen.is_checked() }
+  claim if succeeds and (old self).passes_median_check() { seen.passes_median_check() }
 
   @check_open()
   if not @for_plan().is_same_as(seen) { fail Rejection.plan_outdated }
@@ -65,11 +65,7 @@ fn rolls_up_to(last: Int, rolls: [Name], deliveries: Map<Name, LaterDelivery>) -
 
 // Withdraws every delivery, and returns the latest approval.
 pub fn Lot.withdraw(edit self) -> Approval {
-  approval = @approval.take() else fail Rejection.not_approved
-  @withdrawals += 1
-  @deliveries.clear()
-  @earlier.clear()
-  approval
+  @withdraw_if_approved() else fail Rejection.not_approved
 }
 
 // Returns the approval that this withdrew, if any. Naming the recipe that the lot already has
@@ -79,11 +75,17 @@ pub fn Lot.change_recipe(edit self, recipe: Name) -> Approval? {
   claim @rolls.keys() == (old @rolls).keys()
 
   if recipe == @recipe { return none }
+  withdrawn = @withdraw_if_approved()
   @recipe = recipe
   for _, edit test in @rolls { test = :untested }
 
-  if @approval is not none { @withdrawals += 1 }
+  withdrawn
+}
+
+fn Lot.withdraw_if_approved(edit self) -> Approval? {
+  approval = try @approval.take()
+  @withdrawals += 1
   @deliveries.clear()
   @earlier.clear()
-  @approval.take()
+  approval
 }

@@ -4,11 +4,11 @@ part of lots
 // ## What the claims say of a lot
 
 // Each open roll's single reading has been compared with a median, is near it and isn't sideways.
-pub spec fn Lot.is_checked(self) -> Bool { @agrees_with_median() and @has_no_unchecked() }
+pub spec fn Lot.passes_median_check(self) -> Bool { @agrees_with_median() and @has_no_unchecked() }
 
 // No open roll rests on an outlier, or a sideways or unchecked reading, by the time that the lot
 // can be planned.
-spec fn Lot.is_screened(self) -> Bool {
+spec fn Lot.has_no_overdue_doubt(self) -> Bool {
   (@agrees_with_median() or any _, test in @rolls { test is :untested })
     and (@has_no_unchecked() or @awaits_readings())
 }
@@ -38,7 +38,7 @@ spec fn Lot.has_no_unusual(self) -> Bool {
 
 // A test as it should be after a comparison with these readings. `is_complete` says that no roll is
 // waiting for another.
-spec fn screened(
+spec fn after_median_check(
   is_open: Bool,
   test: Test,
   others: [Reading],
@@ -59,39 +59,33 @@ spec fn screened(
 // Doubts any outlier, or sideways or unchecked reading, in a lot that's otherwise ready for a plan.
 // A lot can have one only if an earlier release saved it, or its approval was withdrawn. If it's
 // waiting for a reading, it's judged after that.
-pub fn Lot.screen(edit self) {
-  claim if not @awaits_readings() { @is_checked() }
+pub fn Lot.raise_overdue_doubts(edit self) {
+  claim if not @awaits_readings() { @passes_median_check() }
 
   claim identical(self, Lot { ..old self, rolls: @rolls })
 
   // Any other lot stays as it is.
-  claim identical(self, old self) or (not (old self).is_checked() and @awaits_readings())
+  claim identical(self, old self) or (not (old self).passes_median_check() and @awaits_readings())
 
-  if not @awaits_readings() {
-    _ = raise_doubts(edit @rolls, @square, @deliveries, @approved_deliveries())
-  }
+  if not @awaits_readings() { _ = @raise_doubts() }
 }
 
-// This looks at every roll that came after the `approved` deliveries, since a slip in one of the
+// Returns the rolls that it doubted. This looks at every open roll, since a slip in one of the
 // first only shows once others are in. A doubt stays even if the median moves back, so a technician
 // who was asked for a reading can give it.
-fn raise_doubts(
-  edit rolls: Map<Name, Test>,
-  square: Length,
-  deliveries: Map<Name, LaterDelivery>,
-  approved: Int,
-) -> List<Name> {
-  claim rolls.keys() == (old rolls).keys()
+fn Lot.raise_doubts(edit self) -> List<Name> {
+  claim identical(self, Lot { ..old self, rolls: @rolls })
+  claim @rolls.keys() == (old @rolls).keys()
   claim every roll: Name {
-    rolls.get(roll)
-      == if (old rolls).get(roll) is some(test) {
+    @rolls.get(roll)
+      == if (old @rolls).get(roll) is some(test) {
         some(
-          screened(
-            delivery_in(deliveries, roll) > approved,
+          after_median_check(
+            @is_open(roll),
             test,
-            compared((old rolls).values()),
-            square,
-            not is_waiting(old rolls),
+            compared((old @rolls).values()),
+            @square,
+            not old @awaits_readings(),
           )
         )
       } else {
@@ -99,21 +93,21 @@ fn raise_doubts(
       }
   }
 
-  claim compared(rolls.values()) == compared((old rolls).values())
+  claim compared(@rolls.values()) == compared((old @rolls).values())
 
-  median = washes.median_of(rolls.values())
-  is_complete = not is_waiting(rolls)
-  spec before = rolls
+  median = washes.median_of(@rolls.values())
+  is_complete = not @awaits_readings()
+  approved = @approved_deliveries()
   var doubted = List<Name>()
-  for roll, edit test in rolls {
+  for roll, edit test in @rolls {
     if test is :single(reading)
-        and washes.doubt_about(reading, median, square, is_complete) is some(doubt)
-        and delivery_in(deliveries, roll) > approved {
+        and washes.doubt_about(reading, median, @square, is_complete) is some(doubt)
+        and delivery_in(@deliveries, roll) > approved {
       test = :doubted(reading, doubt)
       doubted.push(roll)
     }
   }
 
-  proof same_compared(before.values(), rolls.values())
+  proof same_compared((old @rolls).values(), @rolls.values())
   doubted
 }

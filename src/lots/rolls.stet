@@ -18,17 +18,18 @@ pub fn Lot.add_late_rolls(edit self, names: [Name]) {
 
 fn Lot.append(edit self, names: [Name]) {
   if @rolls.size + names.size > max_rolls { fail Rejection.too_many_rolls }
+  delivery = @next_delivery()
   for name in names {
     invariant identical(self, Lot { ..old self, rolls: @rolls, deliveries: @deliveries })
     invariant if @approval is not none { @keeps_approved(old self) }
     invariant if @approval is none { identical(@deliveries, old @deliveries) }
     invariant if (old self).has_no_unusual() { @has_no_unusual() }
-    invariant if (old self).is_screened() { @is_screened() }
+    invariant if (old self).has_no_overdue_doubt() { @has_no_overdue_doubt() }
 
     if @rolls.has(name) { fail Rejection.roll_exists }
     spec (rolls, deliveries) = (@rolls.keys(), @deliveries)
     @rolls[name] = :untested
-    if @approval is not none { @deliveries[name] = @next_delivery() }
+    if @approval is not none { @deliveries[name] = delivery }
     prove @rolls.keys() == rolls + [name]
     proof one_more_late(@current_delivery(), rolls, deliveries, name, @deliveries)
   }
@@ -52,7 +53,7 @@ pub fn Lot.drop_roll(edit self, roll: Name) -> List<Name> {
     roll,
     @deliveries,
   )
-  raise_doubts(edit @rolls, @square, @deliveries, @approved_deliveries())
+  @raise_doubts()
 }
 
 pub fn Lot.set_aside(edit self, roll: Name) -> List<Name> {
@@ -62,7 +63,7 @@ pub fn Lot.set_aside(edit self, roll: Name) -> List<Name> {
 
   _ = @open_test(roll)
   @rolls[roll] = :set_aside
-  raise_doubts(edit @rolls, @square, @deliveries, @approved_deliveries())
+  @raise_doubts()
 }
 
 // Starts a roll's test again. The others are compared with the median once this one is settled.
@@ -112,7 +113,7 @@ pub fn Lot.measure(
   // unchecked.
   claim if succeeds and (old @rolls).get(roll) is some(earlier) {
     every name, test in old @rolls {
-      @rolls.get(name) == screened(
+      @rolls.get(name) == after_median_check(
         @is_open(name),
         if name == roll { test.with_reading(number, reading, @square) } else { test },
         compared(@rolls.values()),
@@ -128,15 +129,11 @@ pub fn Lot.measure(
   @check_recipe(recipe)
   test = @open_test(roll).with_reading(number, reading, @square)
   @rolls[roll] = test
-  doubted = raise_doubts(edit @rolls, @square, @deliveries, @approved_deliveries())
+  doubted = @raise_doubts()
   if test.next_number() is none { doubted } else { [roll] + doubted }
 }
 
-pub fn Lot.awaits_readings(self) -> Bool { is_waiting(@rolls) }
-
-fn is_waiting(rolls: Map<Name, Test>) -> Bool {
-  rolls.any((_, test) => test.next_number() is not none)
-}
+pub fn Lot.awaits_readings(self) -> Bool { @rolls.any((_, test) => test.next_number() is not none) }
 
 // The patterns that suit a roll with this test, or none if it has no readings to trust.
 pub fn Lot.window_of(self, test: Test) -> Window? {
