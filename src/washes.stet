@@ -31,7 +31,7 @@ const max_gap_between_even_sides = 10
 
 const min_readings_for_median = 3
 
-// ## The rules in NOTES.md
+// ## The rules of doubt
 //
 // These have their own figures, so that a slip in the code or its constants can't change them too.
 
@@ -59,36 +59,41 @@ pub spec fn counted(test: Test) -> Reading? {
   }
 }
 
-// The reading is over 3 points of shrinkage from the median of three or more.
+// A lot has a median once it has three readings to compare.
+spec fn is_median(median: Reading, readings: [Reading]) -> Bool {
+  readings.size >= 3
+    and is_median_side(median.length, readings.map(it => it.length))
+    and is_median_side(median.width, readings.map(it => it.width))
+}
+
+// At most half of the sides are shorter, and under half are longer. So of an even number, it's the
+// longer of the middle two.
+spec fn is_median_side(side: Length, sides: [Length]) -> Bool {
+  sides.count(it => it < side) * 2 <= sides.size and sides.count(it => it > side) * 2 < sides.size
+}
+
+// The reading is over 3 points of shrinkage from the median.
 pub spec fn stands_out(reading: Reading, others: [Reading], square: Length) -> Bool {
-  others.size >= 3
-    and (is_far(reading.length, others.map(it => it.length), square)
-      or is_far(reading.width, others.map(it => it.width), square))
+  any median: Reading {
+    is_median(median, others)
+      and (is_far(reading.length, median.length, square)
+        or is_far(reading.width, median.width, square))
+  }
 }
 
-// The median is that far from a side just if half of the sides are, in one direction. Of an even
-// number, the median is the longer of the middle two.
-spec fn is_far(side: Length, sides: [Length], square: Length) -> Bool {
-  sides.count(it => (it.units - side.units) * 100 > square.units * 3) * 2 >= sides.size
-    or sides.count(it => (side.units - it.units) * 100 > square.units * 3) * 2 > sides.size
+spec fn is_far(side: Length, other: Length, square: Length) -> Bool {
+  (side.units - other.units).abs() * 100 > square.units * 3
 }
 
-// The reading is over 1% of the square longer in one direction, and the median of three or more is
-// in the other.
+// The reading is over 1% of the square longer in one direction, and the median is in the other.
 pub spec fn looks_sideways(reading: Reading, others: [Reading], square: Length) -> Bool {
-  others.size >= 3 and any median: Reading {
-    is_median(median.length, others.map(it => it.length))
-      and is_median(median.width, others.map(it => it.width))
+  any median: Reading {
+    is_median(median, others)
       and ((exceeds(reading.length, reading.width, square)
           and exceeds(median.width, median.length, square))
         or (exceeds(reading.width, reading.length, square)
           and exceeds(median.length, median.width, square)))
   }
-}
-
-// At most half of the sides are shorter, and under half are longer.
-spec fn is_median(side: Length, sides: [Length]) -> Bool {
-  sides.count(it => it < side) * 2 <= sides.size and sides.count(it => it > side) * 2 < sides.size
 }
 
 spec fn exceeds(side: Length, other: Length, square: Length) -> Bool {
@@ -120,6 +125,7 @@ fn agree(a: Reading, b: Reading, square: Length) -> Bool {
 // Returns a lot's median length and median width, if it has enough readings to compare one with.
 pub fn median_of(tests: [Test]) -> Reading? {
   claim (result is none) == (compared(tests).size < 3)
+  claim every reading: Reading { is_median(reading, compared(tests)) == (result == reading) }
   claim every reading: Reading {
     every square: Length {
       stands_out(reading, compared(tests), square)
@@ -137,34 +143,30 @@ pub fn median_of(tests: [Test]) -> Reading? {
   readings = tests.filter_map(test => test.best_guess())
   prove readings == compared(tests)
   if readings.size < min_readings_for_median { return none }
-  Reading {
+  median = Reading {
     length: median_side(readings.map(reading => reading.length)),
     width: median_side(readings.map(reading => reading.width)),
   }
+
+  prove every reading: Reading {
+    if is_median(reading, readings) {
+      reading.length == median.length and reading.width == median.width
+    }
+  }
+
+  prove is_median(median, compared(tests))
+  median
 }
 
 fn median_side(sides: [Length]) -> Length {
   require sides.size > 0
-  claim every side: Length {
-    every square: Length {
-      is_far(side, sides, square) == ((side.units - result.units).abs() * 100 > square.units * 3)
-    }
-  }
-
-  claim every side: Length { is_median(side, sides) == (side == result) }
+  claim every side: Length { is_median_side(side, sides) == (side == result) }
 
   sorted = sides.sorted()
-  prove every side: Length { is_median(side, sides) == (side == sorted[sides.size / 2]) } by {
-    only_median(side, sides, sorted)
-  }
-
   prove every side: Length {
-    every square: Length {
-      is_far(side, sides, square)
-        == ((side.units - sorted[sides.size / 2].units).abs() * 100 > square.units * 3)
-    }
+    is_median_side(side, sides) == (side == sorted[sides.size / 2])
   } by {
-    far_from_median(side, sides, sorted, square)
+    only_median(side, sides, sorted)
   }
 
   sorted[sides.size / 2]

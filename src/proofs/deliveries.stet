@@ -1,21 +1,19 @@
 // Lemmas about the definitions in deliveries.stet.
 part of deliveries
 
-// What's true of a roll in `piece` is true of it in `lot`.
-spec fn stands_for(piece: Lot, lot: Lot) -> Bool {
-  every roll: Name {
-    (every pattern: Pattern {
-      if may_cut(piece, roll, pattern) { may_cut(lot, roll, pattern) }
-    })
-      and every reason: sheets.Reason {
-        if is_reason(reason, piece, roll) and reason is not :late { is_reason(reason, lot, roll) }
-      }
-  }
+// What's true of the roll in `piece` is true of it in `lot`.
+spec fn stands_for(piece: Lot, lot: Lot, roll: Name) -> Bool {
+  (every pattern: Pattern {
+    if may_cut(piece, roll, pattern) { may_cut(lot, roll, pattern) }
+  })
+    and every reason: sheets.Reason {
+      if is_reason(reason, piece, roll) and reason is not :late { is_reason(reason, lot, roll) }
+    }
 }
 
 proof fn sound_in_whole(piece: Lot, lot: Lot) {
   require piece.is_part_of(lot)
-  claim stands_for(piece, lot)
+  claim every roll: Name { stands_for(piece, lot, roll) }
 
   prove every roll: Name {
     every own: Pattern {
@@ -28,18 +26,9 @@ proof fn sound_in_whole(piece: Lot, lot: Lot) {
   }
 }
 
-// The same, by the terms of each roll's own delivery.
+// The piece stands for the lot, with each roll going by the terms of its own delivery.
 spec fn is_delivery_of(piece: Lot, lot: Lot) -> Bool {
-  every roll: Name {
-    (every pattern: Pattern {
-      if may_cut(piece, roll, pattern) { may_cut(lot.for_roll(roll), roll, pattern) }
-    })
-      and every reason: sheets.Reason {
-        if is_reason(reason, piece, roll) and reason is not :late {
-          is_reason(reason, lot.for_roll(roll), roll)
-        }
-      }
-  }
+  every roll: Name { stands_for(piece, lot.for_roll(roll), roll) }
 }
 
 proof fn delivery_in_whole(piece: Lot, lot: Lot, number: Int) {

@@ -1,20 +1,6 @@
 // Lemmas about the definitions in washes.stet.
 part of washes
 
-proof fn far_from_median(side: Length, sides: [Length], sorted: [Length], square: Length) {
-  require sides.size > 0, is_permutation(sorted, sides)
-  require every j in 0..sorted.size {
-    every i in 0..j { sorted[i] <= sorted[j] }
-  }
-
-  spec half = sides.size / 2
-  claim is_far(side, sides, square)
-    == ((side.units - sorted[half].units).abs() * 100 > square.units * 3)
-
-  split_count(sorted, half, it => (it.units - side.units) * 100 > square.units * 3)
-  split_count(sorted, half, it => (side.units - it.units) * 100 > square.units * 3)
-}
-
 proof fn only_median(side: Length, sides: [Length], sorted: [Length]) {
   require sides.size > 0, is_permutation(sorted, sides)
   require every j in 0..sorted.size {
@@ -22,7 +8,7 @@ proof fn only_median(side: Length, sides: [Length], sorted: [Length]) {
   }
 
   spec half = sides.size / 2
-  claim is_median(side, sides) == (side == sorted[half])
+  claim is_median_side(side, sides) == (side == sorted[half])
 
   split_count(sorted, half, it => it < side)
   split_count(sorted, half, it => it > side)
