@@ -155,7 +155,17 @@ pub fn State.edit_lot<T: Owned, E>(
 
   var lot = @lot(id)
   spec before_edit = lot
+  prove if @saved(id) is some(saved) and saved.approval is not none {
+    before_edit.approval is not none
+      and before_edit.keeps_approved(saved)
+      and before_edit.approved_deliveries() == saved.approved_deliveries()
+  }
+
   outcome = make_edit(edit lot)
+  prove if before_edit.approval is not none and lot.approval is not none {
+    lot.keeps_approved(before_edit)
+  }
+
   prove if @saved(id) is some(saved) and saved.approval is not none and lot.approval is not none {
     lot.keeps_approved(saved)
   } by {

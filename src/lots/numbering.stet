@@ -15,7 +15,7 @@ fn delivery_in(deliveries: Map<Name, LaterDelivery>, roll: Name) -> Int {
   deliveries.get(roll) else 1
 }
 
-fn Lot.approved_deliveries(self) -> Int {
+pub fn Lot.approved_deliveries(self) -> Int {
   @earlier.size + if @approval is none { 0 } else { 1 }
 }
 
