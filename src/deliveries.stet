@@ -150,7 +150,7 @@ fn with_delivery(
   patterns: [Pattern],
   held: Map<Name, Pattern>,
 ) -> Sheet {
-  spec others = unsuited(delivery, before.patterns())
+  spec others = only_unsuited(delivery, before.patterns())
   claim only_adds(result, before) and result.groups.size <= before.groups.size + patterns.size
 
   // **Joining.** A roll that any of the groups suits joins the closest, or the first of those.
@@ -181,7 +181,7 @@ fn with_delivery(
     if is_sound(before, lot) and is_delivery_of(delivery, lot) { is_sound(result, lot) }
   }
 
-  rest = unsuited(delivery, before.patterns())
+  rest = only_unsuited(delivery, before.patterns())
   own = sheets.make(rest, patterns, held)
   proof sound_in_whole(rest, delivery)
   prove every exception in own.exceptions {
@@ -243,8 +243,8 @@ fn joined(before: Sheet, delivery: Lot) -> Sheet {
   sheet
 }
 
-// The rolls that none of these patterns suits, as a lot of their own.
-pub fn unsuited(lot: Lot, patterns: [Pattern]) -> Lot {
+// The rolls that none of these patterns suits, as a piece of the lot.
+pub fn only_unsuited(lot: Lot, patterns: [Pattern]) -> Lot {
   claim result.is_part_of(lot)
   claim result.rolls.keys() == lot.rolls.keys().filter(roll => not has_pattern(lot, roll, patterns))
   claim every roll: Name {

@@ -7,8 +7,8 @@ import ./lots { Lot }
 import ./names { Name }
 import ./search
 import ./sheets {
-  are_apart, Group, groups_of, has_pattern, is_centered, left_out, may_cut, place_of, rolls_at,
-  Sheet,
+  are_apart, count_left_out, Group, groups_of, has_pattern, is_centered, may_cut, place_of,
+  rolls_at, Sheet,
 }
 
 // How long rolls may go on changing groups. The most that 1,500 drawn lots needed was 25 rounds.
@@ -48,7 +48,7 @@ pub fn propose(lot: Lot) -> Plan {
 
   planned = lot.for_plan()
   standing = deliveries.sheet_of(planned, planned.earlier).patterns()
-  rest = deliveries.unsuited(planned.only_delivery(planned.current_delivery()), standing)
+  rest = deliveries.only_unsuited(planned.only_delivery(planned.current_delivery()), standing)
   windows = rest.rolls.filter_map((_, test) => rest.window_of(test))
   own = settled(rest, search.find_patterns(windows, lot.terms.max_groups - standing.size))
   proof deliveries.centered_in_whole(rest, lot, own.patterns, own.held)
@@ -119,7 +119,7 @@ fn held_in_place(start: Plan) -> Plan {
   lot = start.lot
   var plan = copy start
   loop {
-    decreases left_out(lot, plan.patterns) + plan.patterns.size
+    decreases count_left_out(lot, plan.patterns) + plan.patterns.size
 
     sheet = sheets.make(lot, plan.patterns, plan.held)
     moved = recentered(lot, sheet.groups)

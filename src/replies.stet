@@ -127,6 +127,8 @@ fn describe_plan(name: Name, plan: Plan, now: Terms, standing: Str) -> Text {
   reply(top + body, "OK {standing} LOT {name} RECIPE {lot.recipe} {counts}")
 }
 
+// A sheet's lines above its last. Only claims call this, to say that PLAN, APPROVE and SHEET print
+// the same.
 fn printed(plan: Plan, now: Terms) -> List<Text> {
   printout.top_lines(plan.lot, now) + printout.lines_of(plan.lot, plan.sheet())
 }

@@ -15,7 +15,7 @@ const annealing_runs = 100
 data Choice { pattern: Pattern, suited: Int }
 
 // How many of the windows have none of the patterns in them.
-spec fn missed(windows: [Window], patterns: [Pattern]) -> Int {
+spec fn count_left_out(windows: [Window], patterns: [Pattern]) -> Int {
   windows.count(window => not patterns.any(pattern => window.has(pattern)))
 }
 
@@ -36,7 +36,7 @@ pub fn find_patterns(windows: [Window], limit: Size) -> List<Pattern> {
 // Keeps adding the pattern that suits the most rolls that are left, and then moves one pattern at a
 // time for as long as that helps.
 fn refined(start: [Pattern], windows: [Window], limit: Size) -> List<Pattern> {
-  claim missed(windows, result) <= missed(windows, start)
+  claim count_left_out(windows, result) <= count_left_out(windows, start)
 
   var patterns = copy start
   while patterns.size < limit and best_choice(left_out(windows, patterns)) is some(choice) {
@@ -44,8 +44,8 @@ fn refined(start: [Pattern], windows: [Window], limit: Size) -> List<Pattern> {
   }
 
   while move_one(edit patterns, windows) {
-    decreases missed(windows, patterns)
-    invariant missed(windows, patterns) <= missed(windows, start)
+    decreases count_left_out(windows, patterns)
+    invariant count_left_out(windows, patterns) <= count_left_out(windows, start)
   }
 
   patterns
@@ -54,7 +54,7 @@ fn refined(start: [Pattern], windows: [Window], limit: Size) -> List<Pattern> {
 // Returns false if no move of one pattern would leave fewer rolls out.
 fn move_one(edit patterns: List<Pattern>, windows: [Window]) -> Bool {
   claim if result {
-    missed(windows, patterns) < missed(windows, old patterns)
+    count_left_out(windows, patterns) < count_left_out(windows, old patterns)
   } else {
     patterns == old patterns
   }
@@ -73,6 +73,7 @@ fn move_one(edit patterns: List<Pattern>, windows: [Window]) -> Bool {
   false
 }
 
+// The windows that have none of the patterns in them.
 fn left_out(windows: [Window], patterns: [Pattern]) -> List<Window> {
   windows.filter(window => not patterns.any(pattern => window.has(pattern)))
 }
@@ -114,16 +115,16 @@ fn Search.improve(edit self, guess: [Pattern], windows: [Window], limit: Size) -
 
   var best = copy guess
   loop {
-    decreases missed(windows, best)
+    decreases count_left_out(windows, best)
 
     misses = left_out(windows, best).size
-    prove misses == missed(windows, best)
+    prove misses == count_left_out(windows, best)
     if misses == 0 { break }
 
     // If a roll has to be left out, no pattern can be spared, since that roll could have had it.
     better = @cover(windows, limit, misses - 1) else return best
     best = refined(better, windows, limit)
-    prove missed(windows, best) < misses
+    prove count_left_out(windows, best) < misses
   }
 
   while best.size > 1 { best = @cover(windows, best.size - 1, 0) else break }
@@ -137,7 +138,9 @@ fn Search.improve(edit self, guess: [Pattern], windows: [Window], limit: Size) -
 // pattern may as well be as long as the first window allows, and only its width has to be chosen.
 fn Search.cover(edit self, windows: [Window], limit: Size, misses: Int) -> List<Pattern>? {
   claim terminates
-  claim if result is some(found) { found.size <= limit and missed(windows, found) <= misses }
+  claim if result is some(found) {
+    found.size <= limit and count_left_out(windows, found) <= misses
+  }
 
   if windows.size <= misses { return [] }
   if limit == 0 { return none }
@@ -195,7 +198,7 @@ fn annealed(
   runs: Size = annealing_runs,
 ) -> List<Pattern> {
   claim terminates
-  claim missed(windows, result) <= missed(windows, start)
+  claim count_left_out(windows, result) <= count_left_out(windows, start)
   claim if start.size <= limit { result.size <= limit }
 
   var annealer = Annealer(windows), best = copy start

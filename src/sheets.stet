@@ -1,5 +1,6 @@
-// Sorts a lot's rolls into groups and exceptions. Every roll that's shown or approved is placed
-// here, so the rules hold whatever patterns the search proposes.
+// Sorts one piece of a lot into groups and exceptions, so that the rules hold whatever patterns the
+// search proposes. deliveries.stet places the other rolls: `joined` has those that an approved
+// group suits, and `whole_sheet` has those that are late.
 part proofs/sheets
 
 import ./fit { gap, Pattern, Span, suits, Window }
@@ -11,8 +12,11 @@ pub type Reason =
   | no_pattern              // The tolerances are too tight for any pattern to suit it.
   | erratic
   | set_aside
-  | unmeasured
   | late  // It came after the latest approval.
+
+  // No command prints this, since PLAN refuses a lot that's waiting for a reading. It's here so
+  // that `make` lists every roll of any lot, and its claims need no condition.
+  | unmeasured
 
 pub data Group { pattern: Pattern, rolls: List<Name> }
 pub data Exception { roll: Name, reason: Reason }
@@ -38,7 +42,8 @@ pub spec fn has_pattern(lot: Lot, roll: Name, patterns: [Pattern]) -> Bool {
   any pattern in patterns { may_cut(lot, roll, pattern) }
 }
 
-pub spec fn left_out(lot: Lot, patterns: [Pattern]) -> Int {
+// How many of the rolls none of the patterns suits.
+pub spec fn count_left_out(lot: Lot, patterns: [Pattern]) -> Int {
   lot.rolls.keys().count(roll => not has_pattern(lot, roll, patterns))
 }
 
@@ -166,7 +171,7 @@ pub fn make(lot: Lot, patterns: [Pattern], held: Map<Name, Pattern>) -> Sheet {
 
   // These are what centering relies on.
   claim result.groups.size <= patterns.size and are_apart(result.groups)
-  claim result.exceptions.size == left_out(lot, patterns)
+  claim result.exceptions.size == count_left_out(lot, patterns)
   claim every roll: Name {
     has_pattern(lot, roll, patterns) == any group in result.groups { group.rolls.has(roll) }
   }

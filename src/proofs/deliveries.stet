@@ -159,7 +159,7 @@ proof fn held_in_any_order(
 
   if with_delivery(before, delivery, patterns, a) returns one {
     if with_delivery(before, delivery, patterns, b) returns other {
-      spec others = unsuited(delivery, before.patterns())
+      spec others = only_unsuited(delivery, before.patterns())
       sheets.same_places(others, patterns, a, b)
       prove every at in before.exceptions.size..one.exceptions.size {
         one.exceptions[at] == other.exceptions[at]

@@ -13,8 +13,8 @@ proof fn fewer_left_out(lot: Lot, before: [Pattern], after: [Pattern]) {
     if has_pattern(lot, roll, before) { has_pattern(lot, roll, after) }
   }
 
-  claim left_out(lot, after) <= left_out(lot, before)
-  claim if left_out(lot, after) == left_out(lot, before) {
+  claim count_left_out(lot, after) <= count_left_out(lot, before)
+  claim if count_left_out(lot, after) == count_left_out(lot, before) {
     every roll: Name {
       if has_pattern(lot, roll, after) { has_pattern(lot, roll, before) }
     }

@@ -1,7 +1,8 @@
 // Lemmas for the proof that the search ends.
 part of search
 
-spec fn unsuited(windows: [Window], patterns: [Pattern]) -> [Window] {
+// The windows that `left_out` returns. A lemma can't call that, since its lists have no size limit.
+spec fn windows_left_out(windows: [Window], patterns: [Pattern]) -> [Window] {
   windows.filter(window => not patterns.any(pattern => window.has(pattern)))
 }
 
@@ -9,16 +10,17 @@ spec fn unsuited(windows: [Window], patterns: [Pattern]) -> [Window] {
 proof fn one_replaced(windows: [Window], patterns: [Pattern], index: Int, next: Pattern) {
   require 0 <= index < patterns.size
 
-  spec rest = unsuited(windows, patterns[..index] + patterns[index + 1..])
-  claim missed(windows, patterns.with_item_at(index, next)) + rest.count(window => window.has(next))
-    == missed(windows, patterns) + rest.count(window => window.has(patterns[index]))
+  spec rest = windows_left_out(windows, patterns[..index] + patterns[index + 1..])
+  claim count_left_out(windows, patterns.with_item_at(index, next))
+      + rest.count(window => window.has(next))
+    == count_left_out(windows, patterns) + rest.count(window => window.has(patterns[index]))
 }
 
 proof fn one_added(windows: [Window], skipped: Int, patterns: [Pattern], first: Pattern) {
   require 0 <= skipped <= windows.size
-  claim missed(windows, patterns + [first])
-    <= skipped + missed(unsuited(windows[skipped..], [first]), patterns)
+  claim count_left_out(windows, patterns + [first])
+    <= skipped + count_left_out(windows_left_out(windows[skipped..], [first]), patterns)
 
-  prove missed(windows[skipped..], patterns + [first])
-    == missed(unsuited(windows[skipped..], [first]), patterns)
+  prove count_left_out(windows[skipped..], patterns + [first])
+    == count_left_out(windows_left_out(windows[skipped..], [first]), patterns)
 }
