@@ -1,7 +1,7 @@
 // Lemmas for the proof that the search ends.
 part of search
 
-// The windows that `left_out` returns. A lemma can't call that, since its lists have no size limit.
+// The same windows as `left_out` returns, for the lemmas below.
 spec fn windows_left_out(windows: [Window], patterns: [Pattern]) -> [Window] {
   windows.filter(window => not patterns.any(pattern => window.has(pattern)))
 }
