@@ -19,16 +19,13 @@ None.
 ## Other rules
 - A lot has a median once three of its rolls have a reading that counts. A doubted one does, and so does the first of those that agree, but a disputed or erratic roll has none. Of an even number, it's the longer of the middle two.
 - A doubt is never taken back, even if the median moves to its reading. If several apply, the desk gives the first of `unusual`, `outlier` and `sideways`.
-- A roll is doubted as `unchecked` as soon as its lot has no median and no roll is waiting for a reading. So if rolls are added and measured one at a time, the first two are read twice.
+- If rolls are added and measured one at a time, the first two are read twice, since the lot can't know that more will come.
 - WITHDRAW itself doubts nothing. Rolls that were approved are compared with the median again at once if no roll is waiting for a reading, and otherwise at the next reading, DROP or ASIDE.
 - If an earlier release trusted a reading that today's rules doubt, and the roll isn't approved, STATUS shows the doubt and PLAN asks for the repeat, but no other reply does.
 - A lot has one finished length and one finished width at a time. For a range of sizes with the same tolerances, enter the largest, which has the least room for error.
-- The technician gives each lot a limit of 1 to 12 groups, and a group may have just one roll.
-- PLAN may take two seconds for 1,000 rolls.
 - A roll that suits two groups joins the closer one, by the gaps from its own middle in length and in width, added together. On rare lots that pulls against rule 7, because moving rolls keeps shifting the middles round in a circle. Then the middle comes first, and a roll may stay in a group that suits it but isn't its closest. The same goes for a lot whose rolls are still moving after 200 rounds of centering.
 - A plan is good for one APPROVE, even if that's refused or can't be saved. It's still good if the terms are changed and then changed back, but not if a roll is dropped and entered again, which moves that roll to the end of the lot.
 - Each approval of late rolls is a delivery, however many LATE commands added them, and even if they're all exceptions. A sheet's last line gives only the latest approval, and no approval's number is given out again.
 - If an earlier release took terms that left a `no_group` roll out of tolerance, TERMS refuses those sizes for that lot too, even just to change the limit on groups.
 - A change of recipe brings back the rolls that were set aside, since each gets a new square.
-- An altered wash needs a new name, on each lot that uses it.
 - A second LOGIN, and QUIT with more words after it, get `ERR unknown_command`, and so end the choice of lot too.
